@@ -1,0 +1,59 @@
+// The plants in the ground. There's no month anywhere in this file, so a dormant plant keeps its
+// ground just as any other does.
+import ./outline { Outline, Point }
+
+pub type Ground = Int where 1 <= it <= 100
+
+// `ground` is the radius of the circle that the plant has to itself.
+pub data Plant { group: Int, species: Int, at: Point, ground: Ground }
+
+fn Plant.shares_ground(self, other: Plant) -> Bool {
+  @at.is_within(@ground + other.ground, other.at)
+}
+
+pub type Bed { pub readonly outline: Outline, pub readonly plants: List<Plant> }
+  claim every plant in @plants { @outline.holds(plant.at, plant.ground) }
+  claim every later in 0..@plants.size {
+    every earlier in 0..later { not @plants[later].shares_ground(@plants[earlier]) }
+  }
+
+pub fn Bed.new(take outline: Outline) -> Bed {
+  claim result.plants.is_empty()
+
+  Bed { outline, plants: [] }
+}
+
+pub fn Bed.has_room_for(self, plant: Plant) -> Bool {
+  not @plants.any(other => plant.shares_ground(other)) and @outline.holds(plant.at, plant.ground)
+}
+
+// Adds the plant if there's room for it. No other plant ever moves to make room.
+pub fn Bed.add(edit self, plant: Plant) -> ignorable Bool {
+  claim result == old @has_room_for(plant)
+  claim @plants == if result { old @plants + [plant] } else { old @plants }
+  claim @outline == old @outline
+
+  if not @has_room_for(plant) { return false }
+  @plants.push(plant)
+  true
+}
+
+pub fn Bed.dig_up(edit self, group: Int) {
+  claim @plants == (old @plants).filter(plant => plant.group != group)
+  claim @outline == old @outline
+
+  @plants.retain(plant => plant.group != group)
+}
+
+// Plants that are left outside the new outline are dug up, and the rest stay where they are.
+pub fn Bed.reshape(edit self, take outline: Outline) {
+  claim @outline == outline
+  claim @plants == (old @plants).filter(plant => outline.holds(plant.at, plant.ground))
+
+  @plants.retain(plant => outline.holds(plant.at, plant.ground))
+  @outline = outline
+}
+
+pub fn Bed.plants_of(self, group: Int) -> List<Plant> {
+  @plants.filter(plant => plant.group == group)
+}

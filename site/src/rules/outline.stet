@@ -1,0 +1,117 @@
+// The shape of a bed, seen from above. Lengths are in centimeters, and y grows toward the path.
+
+pub const farthest = 4000
+pub const most_corners = 40
+
+pub type Coordinate = Int where -farthest <= it <= farthest
+pub data Point { x: Coordinate, y: Coordinate }
+
+// The closest point of the garden to a place that may be outside it.
+pub fn Point.nearest(x: F64, y: F64) -> Point {
+  Point {
+    x: x.round().to_int_clamped(-farthest, farthest),
+    y: y.round().to_int_clamped(-farthest, farthest),
+  }
+}
+
+pub fn Point.moved(self, dx: F64, dy: F64) -> Point { Point.nearest(F64(@x) + dx, F64(@y) + dy) }
+
+pub fn Point.squared_distance(self, other: Point) -> Int {
+  (@x - other.x) * (@x - other.x) + (@y - other.y) * (@y - other.y)
+}
+
+pub fn Point.distance(self, other: Point) -> F64 { F64(@squared_distance(other)).sqrt() }
+
+pub fn Point.is_within(self, reach: Int, other: Point) -> Bool {
+  @squared_distance(other) < reach * reach
+}
+
+// The smallest upright rectangle round some points.
+pub data Bounds { left: Int, top: Int, right: Int, bottom: Int }
+
+pub fn Bounds.around(points: [Point]) -> Bounds {
+  (xs, ys) = (points.map(point => point.x), points.map(point => point.y))
+  Bounds {
+    left: xs.min() else 0,
+    top: ys.min() else 0,
+    right: xs.max() else 0,
+    bottom: ys.max() else 0,
+  }
+}
+
+pub fn Bounds.width(self) -> Int { @right - @left }
+pub fn Bounds.depth(self) -> Int { @bottom - @top }
+
+pub fn Bounds.center(self) -> Point {
+  Point.nearest(F64(@left + @right) / 2.0, F64(@top + @bottom) / 2.0)
+}
+
+pub data Edge { from: Point, to: Point }
+
+// Twice the area of the triangle that the edge makes with the point. Its sign gives the side.
+fn Edge.side_of(self, point: Point) -> Int {
+  (@to.x - @from.x) * (point.y - @from.y) - (@to.y - @from.y) * (point.x - @from.x)
+}
+
+fn Edge.is_within(self, reach: Int, point: Point) -> Bool {
+  along = (@to.x - @from.x) * (point.x - @from.x) + (@to.y - @from.y) * (point.y - @from.y)
+  squared_length = @from.squared_distance(@to)
+  if along <= 0 { return point.is_within(reach, @from) }
+  if along >= squared_length { return point.is_within(reach, @to) }
+  side = @side_of(point)
+  side * side < reach * reach * squared_length
+}
+
+// Whether a ray from the point, going left, crosses the edge.
+fn Edge.is_left_of(self, point: Point) -> Bool {
+  (@from.y > point.y) != (@to.y > point.y) and (@side_of(point) < 0) == (@to.y > @from.y)
+}
+
+fn Edge.separates(self, other: Edge) -> Bool { @side_of(other.from) * @side_of(other.to) < 0 }
+
+pub fn Edge.middle(self) -> Point { Bounds.around([@from, @to]).center() }
+
+pub data Outline { corners: List<Point> } where 3 <= corners.size <= most_corners
+
+pub fn Outline.edge(self, index: Size) -> Edge {
+  Edge { from: @corners[index % @corners.size], to: @corners[(index + 1) % @corners.size] }
+}
+
+pub fn Outline.edges(self) -> List<Edge> { List.filled_by(@corners.size, index => @edge(index)) }
+
+pub fn Outline.bounds(self) -> Bounds { Bounds.around(@corners) }
+
+// Whether all of a circle is inside the outline.
+pub fn Outline.holds(self, center: Point, radius: Int) -> Bool {
+  var is_inside = false
+  for index in 0..@corners.size {
+    edge = @edge(index)
+    if edge.is_within(radius, center) { return false }
+    if edge.is_left_of(center) { is_inside = not is_inside }
+  }
+
+  is_inside
+}
+
+pub fn Outline.square_meters(self) -> F64 {
+  F64(@edges().sum(edge => edge.side_of(@corners[0])).abs()) / 20_000.0
+}
+
+// Whether this could be a real bed: it has some ground, and no edge crosses another.
+pub fn Outline.is_sound(self) -> Bool {
+  edges = @edges()
+  @square_meters() >= 0.1 and not edges.any(a => edges.any(b => a.separates(b) and b.separates(a)))
+}
+
+// Stretches the outline about its center.
+pub fn Outline.resized(self, width: Int, depth: Int) -> Outline {
+  (from, center) = (@bounds(), @bounds().center())
+  (left, top) = (F64(center.x - width / 2), F64(center.y - depth / 2))
+  corners = @corners.map(
+    corner => Point.nearest(
+      left + F64((corner.x - from.left) * width) / F64(max(1, from.width())),
+      top + F64((corner.y - from.top) * depth) / F64(max(1, from.depth())),
+    )
+  )
+  Outline { corners }
+}
