@@ -45,6 +45,13 @@ pub fn Bed.dig_up(edit self, group: Int) {
   @plants.retain(plant => plant.group != group)
 }
 
+pub fn Bed.dig_up_species(edit self, species: Int) {
+  claim @plants == (old @plants).filter(plant => plant.species != species)
+  claim @outline == old @outline
+
+  @plants.retain(plant => plant.species != species)
+}
+
 // Plants that are left outside the new outline are dug up, and the rest stay where they are.
 pub fn Bed.reshape(edit self, take outline: Outline) {
   claim @outline == outline

@@ -4,6 +4,7 @@ pub const farthest = 4000
 pub const most_corners = 40
 
 pub type Coordinate = Int where -farthest <= it <= farthest
+pub type Reach = Int where 0 <= it <= farthest
 pub data Point { x: Coordinate, y: Coordinate }
 
 // The closest point of the garden to a place that may be outside it.
@@ -22,7 +23,7 @@ pub fn Point.squared_distance(self, other: Point) -> Int {
 
 pub fn Point.distance(self, other: Point) -> F64 { F64(@squared_distance(other)).sqrt() }
 
-pub fn Point.is_within(self, reach: Int, other: Point) -> Bool {
+pub fn Point.is_within(self, reach: Reach, other: Point) -> Bool {
   @squared_distance(other) < reach * reach
 }
 
@@ -53,7 +54,7 @@ fn Edge.side_of(self, point: Point) -> Int {
   (@to.x - @from.x) * (point.y - @from.y) - (@to.y - @from.y) * (point.x - @from.x)
 }
 
-fn Edge.is_within(self, reach: Int, point: Point) -> Bool {
+fn Edge.is_within(self, reach: Reach, point: Point) -> Bool {
   along = (@to.x - @from.x) * (point.x - @from.x) + (@to.y - @from.y) * (point.y - @from.y)
   squared_length = @from.squared_distance(@to)
   if along <= 0 { return point.is_within(reach, @from) }
@@ -82,7 +83,7 @@ pub fn Outline.edges(self) -> List<Edge> { List.filled_by(@corners.size, index =
 pub fn Outline.bounds(self) -> Bounds { Bounds.around(@corners) }
 
 // Whether all of a circle is inside the outline.
-pub fn Outline.holds(self, center: Point, radius: Int) -> Bool {
+pub fn Outline.holds(self, center: Point, radius: Reach) -> Bool {
   var is_inside = false
   for index in 0..@corners.size {
     edge = @edge(index)

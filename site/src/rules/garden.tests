@@ -1,0 +1,92 @@
+import ./group { Drift, Spacing }
+import ./outline { Bounds }
+import ./samples { Plantings, bed_with, bulb, empty_bed, giant, group_of, pink, planted }
+import ./shapes { Shape }
+
+fn places(garden: Garden, group: Int) -> List<Point> {
+  garden.bed.plants_of(group).map(plant => plant.at)
+}
+
+fn nearest_gap(points: [Point]) -> F64 {
+  points.flat_map(a => points.filter(b => b != a).map(b => a.distance(b))).min() else 0.0
+}
+
+test "a single plant goes just where it's put" (drift: Drift) {
+  garden = bed_with([Group { ..group_of(1, pink, 130, 70), drift }])
+  expect places(garden, 1) == [Point { x: 130, y: 70 }]
+}
+
+test "plants are set out at their spacing" {
+  for (spacing, pitch) in [(Spacing.close, 26.0), (:normal, 36.0), (:wide, 48.0)] {
+    found = places(bed_with([Group { ..group_of(7, pink, 200, 100), spacing }]), 1)
+    expect found.size == 7
+    expect pitch <= nearest_gap(found) <= pitch + 3.0
+    expect found.all(at => at.distance(Point { x: 200, y: 100 }) <= pitch + 3.0)
+  }
+}
+
+test "a drift is longer in its own direction" {
+  across =
+    Bounds.around(places(bed_with([Group { ..group_of(20, bulb, 200, 100), drift: :across }]), 1))
+  deep =
+    Bounds.around(places(bed_with([Group { ..group_of(20, bulb, 200, 100), drift: :deep }]), 1))
+  expect across.width() > 2 * across.depth() and deep.depth() > 2 * deep.width()
+}
+
+test "a group at the edge flows into the bed" {
+  expect places(bed_with([group_of(3, pink, 0, 100)]), 1).size == 3
+}
+
+test "a group leaves its neighbors room to grow where it can" {
+  garden = bed_with([group_of(1, pink, 200, 100), group_of(3, pink, 200, 100)])
+  expect garden.bed.plants.size == 4
+  expect nearest_gap(garden.bed.plants.map(plant => plant.at)) >= 30.0
+}
+
+test "a group with no room gets its plants when the room comes free" {
+  var garden = bed_with([group_of(1, giant, 200, 100), group_of(3, bulb, 200, 100)])
+  expect places(garden, 2).is_empty()
+  garden.remove_group(1)
+  expect places(garden, 2).size == 3
+}
+
+test "a bed that grows takes the plants that didn't fit" {
+  var garden = bed_with([group_of(5, pink, 600, 100)])
+  expect garden.bed.plants.is_empty()
+  garden.reshape(Shape.straight.filling(Bounds { left: 0, top: 0, right: 800, bottom: 200 }))
+  expect garden.bed.plants.size == 5
+}
+
+test "a new spread spaces a species afresh, and a new color doesn't" {
+  var garden = bed_with([group_of(1, giant, 200, 100), group_of(3, pink, 250, 100)])
+  garden.remove_group(1)
+  before = places(garden, 2)
+  garden.set_species(pink, Species { ..garden.species_for(pink), color: :blue })
+  expect places(garden, 2) == before
+  garden.set_species(pink, Species { ..garden.species_for(pink), spread: 80 })
+  expect places(garden, 2).size == 3 and nearest_gap(places(garden, 2)) >= 72.0
+}
+
+test "a species is removed only if it's unused, and what was owned of it is forgotten" {
+  var garden = bed_with([group_of(1, pink, 200, 100)])
+  garden.set_owned(bulb, 4)
+  garden.remove_species(pink)
+  garden.remove_species(bulb)
+  expect garden.species.keys() == [pink, giant] and garden.owned.is_empty()
+}
+
+test "the last spot can't be removed" {
+  var garden = empty_bed()
+  garden.remove_spot(0)
+  expect garden.spots.size == 1
+}
+
+test "no group has more plants than were asked for, or has them too close" (plantings: Plantings) {
+  garden = planted(plantings)
+  for number, group in garden.groups {
+    found = places(garden, number)
+    expect found.size <= group.count
+    expect found.size < 2
+      or nearest_gap(found) >= F64(garden.species_for(group.species).spread * 9 / 10)
+  }
+}

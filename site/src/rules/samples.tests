@@ -1,0 +1,79 @@
+// Small gardens for tests, with round numbers that can be worked through by hand.
+import ./garden { Garden, Spot }
+import ./group { Count, Group }
+import ./month { Month }
+import ./outline { Bounds, Coordinate, Point }
+import ./shapes { Shape }
+import ./species { Species }
+
+pub const pink = 1
+pub const giant = 2
+pub const bulb = 3
+
+// The pink is low and flowers from May to July. The giant is dormant until June, and then towers
+// over it. The bulb is above ground only in spring.
+pub fn sample_species() -> Map<Int, Species> {
+  var all = Map<Int, Species>()
+  all[pink] = Species {
+    name: "Pink",
+    form: :mound,
+    color: :pink,
+    spread: 40,
+    years_to_mature: 1,
+    heights: [20; 12],
+    flowering: Month.may.through(:july),
+  }
+
+  all[giant] = Species {
+    name: "Giant",
+    form: :bush,
+    color: :yellow,
+    spread: 120,
+    years_to_mature: 3,
+    heights: [0, 0, 0, 0, 0, 180, 180, 180, 180, 0, 0, 0],
+    flowering: [:august],
+  }
+
+  all[bulb] = Species {
+    name: "Bulb",
+    form: :cup,
+    color: :red,
+    spread: 12,
+    years_to_mature: 1,
+    heights: [0, 0, 20, 40, 0, 0, 0, 0, 0, 0, 0, 0],
+    flowering: [:april],
+  }
+
+  all
+}
+
+// A bed that's 4 m wide and 2 m deep, with a path 3 m in front of its middle.
+pub fn empty_bed() -> Garden {
+  outline = Shape.straight.filling(Bounds { left: 0, top: 0, right: 400, bottom: 200 })
+  path = Spot { name: "Path", setting: :path, at: Point { x: 200, y: 500 }, eye: 160 }
+  Garden(outline, sample_species(), path)
+}
+
+pub fn group_of(count: Count, species: Int, x: Coordinate, y: Coordinate) -> Group {
+  Group { species, center: Point { x, y }, count }
+}
+
+// The groups are numbered from 1.
+pub fn bed_with(groups: [Group]) -> Garden {
+  var garden = empty_bed()
+  for group in groups { garden.set_group(garden.next_group(), group) }
+  garden
+}
+
+pub type Across = Int where -20 <= it <= 420
+pub type Down = Int where -20 <= it <= 220
+pub type Few = Int where 1 <= it <= 7
+pub type Kind = Int where 1 <= it <= 3
+
+// A group for a test to generate.
+pub data Planting { count: Few, species: Kind, x: Across, y: Down }
+pub type Plantings = List<Planting> where it.size <= 8
+
+pub fn planted(plantings: [Planting]) -> Garden {
+  bed_with(plantings.map(it => group_of(it.count, it.species, it.x, it.y)))
+}
