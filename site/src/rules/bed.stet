@@ -4,8 +4,9 @@ import ./outline { Outline, Point }
 
 pub type Ground = Int where 1 <= it <= 100
 
-// `ground` is the radius of the circle that the plant has to itself.
-pub data Plant { group: Int, species: Int, at: Point, ground: Ground }
+// `ground` is the radius of the circle that the plant has to itself. `seed` makes it look a little
+// unlike its neighbors, and stays the same while its group is dragged.
+pub data Plant { group: Int, species: Int, at: Point, ground: Ground, seed: u8 = 0 }
 
 fn Plant.shares_ground(self, other: Plant) -> Bool {
   @at.is_within(@ground + other.ground, other.at)

@@ -138,7 +138,14 @@ fn Garden.fill(edit self, number: Int) {
         continue
       }
 
-      if @bed.add(Plant { group: number, species: group.species, at, ground: species.ground() }) {
+      seed = u8.wrap(number *% 37 +% placed.size)
+      if @bed.add(Plant {
+        group: number,
+        species: group.species,
+        at,
+        ground: species.ground(),
+        seed,
+      }) {
         placed.push(at)
       }
     }
