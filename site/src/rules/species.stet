@@ -95,6 +95,10 @@ pub fn Species.spread_in(self, year: Year) -> Int {
   @spread * @percent_grown(year) / 100
 }
 
+pub proof fn never_shrinks(species: Species, earlier: Year, later: Year) {
+  claim if earlier <= later { species.spread_in(earlier) <= species.spread_in(later) }
+}
+
 // The radius of the ground that a plant takes up when it's planted, which no other may share.
 pub fn Species.ground(self) -> Int { @spread / 4 }
 

@@ -1,0 +1,64 @@
+import ./crowding { squeezes_in }
+import ./display { displays_of }
+import ./group { Group }
+import ./samples { Plantings, bed_with, bulb, empty_bed, giant, group_of, pink, planted }
+import ./sight { Viewer }
+
+fn from_path(garden: Garden, year: Year = 3) -> List<Display> {
+  displays_of(garden, Viewer(garden, garden.spots[0]), year)
+}
+
+fn pink_behind_giant() -> Garden {
+  bed_with([group_of(1, pink, 200, 30), group_of(1, giant, 200, 150)])
+}
+
+test "a month counts only the flowers that are blooming and in view" {
+  displays = from_path(pink_behind_giant())
+  expect displays.map(it => it.seen) == [0, 0, 0, 0, 13, 0, 0, 20, 0, 0, 0, 0]
+  expect displays.map(it => it.hidden) == [0, 0, 0, 0, 0, 13, 13, 0, 0, 0, 0, 0]
+}
+
+test "a month whose flowers are all hidden is bare" {
+  expect bare_spells(from_path(pink_behind_giant()))
+    == [[:june, :july], Month.september.through(:april)]
+  expect bare_spells(from_path(empty_bed())) == [Month.january.through(:december)]
+}
+
+test "a hidden group is reported with its months and the group in its way" {
+  garden = pink_behind_giant()
+  [found] = hidden_groups(garden, from_path(garden)) else panic("one group is hidden")
+  expect (found.showing.group, found.culprit, found.months) == (1, 2, [:june, :july])
+}
+
+test "a warning takes half of the flowers" {
+  expect Showing { group: 1, species: 1, seen: 2, behind: [2, 2] }.is_mostly_hidden()
+  expect not Showing { group: 1, species: 1, seen: 3, behind: [2, 2] }.is_mostly_hidden()
+}
+
+test "the groups' flowers add up to the month's" (plantings: Plantings, year: Year) {
+  for display in from_path(planted(plantings), year: year) {
+    expect display.showings.sum(it => it.seen) == display.seen
+    expect display.showings.sum(it => it.behind.size) == display.hidden
+  }
+}
+
+// Giants are 60, 90 and 120 cm wide in their first three years, so they're crowded within 45, 67
+// and 90 cm. Close spacing puts them 78 cm apart.
+test "a closely spaced group crowds itself once it's grown" {
+  close = bed_with([Group { ..group_of(2, giant, 200, 100), spacing: :close }])
+  expect crowded_groups(squeezes_in(close)) == [CrowdedGroups { first: 1, second: 1, from: 3 }]
+  expect squeezes_in(bed_with([group_of(2, giant, 200, 100)])).is_empty()
+}
+
+// The bulb can't get clear of the giant, so it takes the nearest free ground, 33 cm away. The two
+// are crowded within 27 cm in the first year, and 38 cm in the second.
+test "plants crowd each other even if they're never above ground together" {
+  garden = bed_with([group_of(1, giant, 200, 100), group_of(1, bulb, 215, 100)])
+  expect crowded_groups(squeezes_in(garden)) == [CrowdedGroups { first: 1, second: 2, from: 2 }]
+}
+
+test "a group that doesn't all fit is reported" {
+  garden =
+    bed_with([group_of(1, giant, 200, 100), group_of(3, bulb, 200, 100), group_of(3, pink, 50, 50)])
+  expect short_groups(garden) == [ShortGroup { group: 2, planted: 0, wanted: 3 }]
+}

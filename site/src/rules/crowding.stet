@@ -1,0 +1,95 @@
+// Finds the plants that will grow into one another. Plants need their room while they're dormant
+// too, so the month plays no part.
+import ./bed { Plant }
+import ./garden { Garden }
+import ./group { are_crowded }
+import ./species { Year, last_year, never_shrinks }
+
+fn is_crowding(garden: Garden, a: Plant, b: Plant, year: Year) -> Bool {
+  are_crowded(
+    a.at,
+    garden.species_for(a.species).spread_in(year),
+    b.at,
+    garden.species_for(b.species).spread_in(year),
+  )
+}
+
+// Two plants that are crowded from the year `from` on.
+pub data Squeeze { a: Plant, b: Plant, from: Year }
+
+proof fn stays_crowded(garden: Garden, a: Plant, b: Plant, earlier: Year, later: Year) {
+  require garden.species.has(a.species) and garden.species.has(b.species)
+  claim if earlier <= later and is_crowding(garden, a, b, earlier) {
+    is_crowding(garden, a, b, later)
+  }
+
+  never_shrinks(garden.species_for(a.species), earlier, later)
+  never_shrinks(garden.species_for(b.species), earlier, later)
+}
+
+fn first_crowded_year(garden: Garden, a: Plant, b: Plant) -> Year? {
+  require garden.species.has(a.species) and garden.species.has(b.species)
+  claim every year: Year {
+    is_crowding(garden, a, b, year) == (result is some(from) and from <= year)
+  }
+
+  prove every earlier: Year {
+    every later: Year {
+      if earlier <= later and is_crowding(garden, a, b, earlier) {
+        is_crowding(garden, a, b, later)
+      }
+    }
+  } by {
+    stays_crowded(garden, a, b, earlier, later)
+  }
+
+  // Plants never shrink, so the last year rules out most pairs at once.
+  if not is_crowding(garden, a, b, last_year) { return none }
+  for year in 1..=last_year {
+    if is_crowding(garden, a, b, year) { return year }
+  }
+
+  none
+}
+
+spec fn is_reported(garden: Garden, a: Plant, b: Plant, squeezes: [Squeeze]) -> Bool {
+  every year: Year {
+    if is_crowding(garden, a, b, year) {
+      any it in squeezes { it.a == a and it.b == b and it.from <= year }
+    }
+  }
+}
+
+pub fn squeezes_in(garden: Garden) -> List<Squeeze> {
+  spec plants = garden.bed.plants
+
+  // No crowding is missed, in any year, and none is reported too soon.
+  claim every j in 0..plants.size {
+    every i in 0..j { is_reported(garden, plants[i], plants[j], result) }
+  }
+
+  claim every it in result { is_crowding(garden, it.a, it.b, it.from) }
+
+  var found = List<Squeeze>()
+  for later, b in garden.bed.plants {
+    invariant every j in 0..later {
+      every i in 0..j { is_reported(garden, plants[i], plants[j], found) }
+    }
+
+    for earlier, a in garden.bed.plants[..later] {
+      invariant every j in 0..later {
+        every i in 0..j { is_reported(garden, plants[i], plants[j], found) }
+      }
+
+      invariant every i in 0..earlier { is_reported(garden, plants[i], b, found) }
+
+      if first_crowded_year(garden, a, b) is some(from) { found.push(Squeeze { a, b, from }) }
+    }
+  }
+
+  found
+}
+
+pub fn is_squeezed(plant: Plant, squeezes: [Squeeze], year: Year) -> Bool {
+  squeezes.any(squeeze => squeeze.from <= year and (squeeze.a == plant or squeeze.b == plant))
+}
