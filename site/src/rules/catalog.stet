@@ -124,7 +124,9 @@ table heights(stock: Stock) -> [Height; 12] {
   :mahonia       => [200, 195, 190, 190, 195, 200, 200, 200, 200, 200, 205, 205]
 }
 
-const evergreens: List<Stock> = [:hellebore, :heather, :spurge, :choisya, :foxglove, :lavender, :cyclamen, :mahonia]
+const evergreens: List<Stock> = [
+  :hellebore, :heather, :spurge, :choisya, :foxglove, :lavender, :cyclamen, :mahonia,
+]
 
 pub fn Stock.number(self) -> Int { Int(self) + 1 }
 

@@ -19,7 +19,7 @@ pub table Form | label: Str | dense: Percent | lowest: Percent | highest: Percen
   mound | "Mound of small flowers"  | 92 | 40 | 98 | 3
   bush  | "Bush with large flowers" | 95 | 48 | 96 | 6
   daisy | "Daisies"                 | 80 | 66 | 98 | 4
-  spire | "Spires"                  | 66 | 68 | 84 | 6
+  spire | "Spires"                  | 66 | 62 | 86 | 9
   plate | "Flat heads"              | 80 | 78 | 98 | 6
   cup   | "Cups on short stems"     | 60 | 76 | 90 | 7
   globe | "Globes on bare stems"    | 28 | 78 | 94 | 20
