@@ -1,15 +1,14 @@
-import ./rules/month { Month }
-import ./state/viewing
-import ./views/scene { Scene }
+// A planner for a flower bed, which shows the blooms that can really be seen in each month.
+import icons { Icon }
+import widgets/tooltips
+import ./views/outlook { Outlook }
 
 view Page() {
-  <main>
-    <h1>"Flower Border Through the Year"</h1>
-    <div style.height="32rem"><Scene/></div>
-    for month in Month.all {
-      <button aria-pressed={month == viewing.month} on.click={viewing.show_month(month)}>
-        {month.label}
-      </button>
-    }
-  </main>
+  <div class="app">
+    <header class="masthead">
+      <h1><Icon name={icons.flower_2}/>"Flower Border " <span>"Through the Year"</span></h1>
+    </header>
+    <main class="workspace"><Outlook/></main>
+    <tooltips.Tooltips/>
+  </div>
 }

@@ -4,8 +4,8 @@ import math { pi, tau }
 import ../rules/figure { Figure, radian }
 import ../rules/garden { Garden }
 import ../rules/outline { Bounds, Point }
-import ../rules/sight { Viewer }
-import ./sketch { Sketch, pair, polygon }
+import ../rules/sight { Sighting, Viewer }
+import ./sketch { Sketch, oval_path, pair, polygon }
 
 const unit = 1000.0
 const fence_height = 185.0
@@ -17,6 +17,22 @@ pub data Footing { x: F64, y: F64, scale: F64 }
 pub fn Footing.new(figure: Figure, viewer: Viewer) -> Footing {
   scale = unit / F64(figure.distance)
   Footing { x: F64(figure.bearing) * unit / F64(radian), y: F64(viewer.eye) * scale, scale }
+}
+
+// A path with a ring where each hidden flower would be.
+pub fn mark_hidden_flowers(sightings: [Sighting], viewer: Viewer) -> Text {
+  sightings
+    .flat_map(sighting => {
+      foot = Footing(sighting.figure, viewer)
+      sighting.hidden.map(hidden => {
+        (x, y) = (
+          foot.x + F64(hidden.bloom.across) * foot.scale,
+          foot.y - F64(hidden.bloom.up) * foot.scale,
+        )
+        oval_path(x, y, 3.0 * foot.scale, 3.0 * foot.scale)
+      })
+    })
+    .join("")
 }
 
 fn project(viewer: Viewer, place: (F64, F64), height: F64) -> (F64, F64) {

@@ -26,12 +26,16 @@ pub fn pair(x: F64, y: F64) -> Text { "{(x * 10.0).round() / 10.0} {(y * 10.0).r
 
 pub fn polygon(points: [(F64, F64)]) -> Text { "M{points.map(((x, y)) => pair(x, y)).join("L")}z" }
 
+pub fn oval_path(x: F64, y: F64, rx: F64, ry: F64) -> Text {
+  arc = "a{pair(rx, ry)} 0 1 1"
+  "M{pair(x - rx, y)}{arc} {pair(2.0 * rx, 0.0)}{arc} {pair(-2.0 * rx, 0.0)}"
+}
+
 // Every shape is traced clockwise, so that overlapping ones don't cut holes in each other.
 pub fn Sketch.add(edit self, ink: Ink, path: Str) { @paths[Int(ink)].add(path) }
 
 pub fn Sketch.oval(edit self, ink: Ink, x: F64, y: F64, rx: F64, ry: F64) {
-  arc = "a{pair(rx, ry)} 0 1 1"
-  @add(ink, "M{pair(x - rx, y)}{arc} {pair(2.0 * rx, 0.0)}{arc} {pair(-2.0 * rx, 0.0)}")
+  @add(ink, oval_path(x, y, rx, ry))
 }
 
 pub fn Sketch.dot(edit self, ink: Ink, x: F64, y: F64, radius: F64) {

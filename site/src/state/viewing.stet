@@ -1,4 +1,5 @@
 // When the garden is being looked at, from where, and what's seen.
+import ../rules/display { displays_of }
 import ../rules/month { Month }
 import ../rules/sight { Viewer, look }
 import ../rules/species { Year }
@@ -6,6 +7,8 @@ import ./document
 
 pub var month = Month.june
 pub var year: Year = 3
+pub var is_playing = false
+pub var marks_hidden = true
 var chosen_spot: Size = 0
 
 // The spot that was chosen may since have been removed.
@@ -13,7 +16,21 @@ pub live spot_index: Size = min(@chosen_spot, document.garden.spots.size - 1)
 pub live spot = document.garden.spots[@spot_index]
 pub live viewer = Viewer(document.garden, @spot)
 pub live sightings = look(document.garden, @viewer, @month, @year)
+pub live displays = displays_of(document.garden, @viewer, @year)
+pub live display = @displays[Int(@month)]
 
-pub fn show_month(month: Month) { @month = month }
-pub fn show_year(year: Year) { @year = year }
+pub fn show_month(month: Month) { (@month, @is_playing) = (month, false) }
+pub fn show_year(year: Year) { (@year, @is_playing) = (year, false) }
 pub fn look_from(index: Size) { @chosen_spot = index }
+pub fn mark_hidden(is_on: Bool) { @marks_hidden = is_on }
+pub fn play_or_pause() { @is_playing = not @is_playing }
+
+task turn_the_calendar {
+  run while @is_playing
+
+  loop {
+    await sleep(800ms)
+    @month = @month.plus(1)
+    if @month == :january { @year = Year.of(@year + 1) else 1 }
+  }
+}

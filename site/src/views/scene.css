@@ -6,8 +6,8 @@
   --fence: #c3c8b8;
 
   display: block;
-  inline-size: 100%;
-  block-size: 100%;
+  inline-size: 100cqw;
+  block-size: 100cqh;
   background-color: var(--sky);
   transition: background-color 0.6s;
 }
@@ -43,3 +43,12 @@
 .soil { fill: var(--soil); stroke: #3f2f2155; stroke-width: 2px; vector-effect: non-scaling-stroke }
 .shadow { fill: #1c120a38 }
 .dormant { fill: #ffffff14; stroke: #ffffff4d; stroke-width: 0.6; stroke-dasharray: 1.5 1.5 }
+
+.hidden-flowers {
+  fill: #1d251a59;
+  stroke: #fff;
+  stroke-width: 1.2px;
+  stroke-dasharray: 2 1.6;
+  vector-effect: non-scaling-stroke;
+  pointer-events: none;
+}

@@ -1,5 +1,5 @@
 // The view of the bed from the chosen spot.
-import ../art/scenery { Footing, Scenery, frame_for }
+import ../art/scenery { Footing, Scenery, frame_for, mark_hidden_flowers }
 import ../art/sprite { Sprite }
 import ../rules/figure { Figure }
 import ../state/document
@@ -27,6 +27,9 @@ pub view Scene() {
     <path class="soil" d={@scenery.soil}/>
     for sighting in @far_to_near key "{sighting.figure.plant.at.x} {sighting.figure.plant.at.y}" {
       <Standing figure={sighting.figure}/>
+    }
+    if viewing.marks_hidden {
+      <path class="hidden-flowers" d={mark_hidden_flowers(viewing.sightings, viewing.viewer)}/>
     }
   </svg>
 }

@@ -1,0 +1,19 @@
+.outlook { display: grid; grid-template: minmax(0, 1fr) auto / minmax(0, 1fr); block-size: 100% }
+.picture { position: relative; overflow: hidden; container-type: size }
+
+/* From a window, the picture gets a painted frame. */
+.picture[data-setting="window"]::after {
+  content: "";
+  position: absolute;
+  inset: 0;
+  box-shadow: inset 0 0 0 6px #f7f3e8, inset 0 0 0 7px #b9b09a, inset 0 0 22px 6px #0003;
+  pointer-events: none;
+}
+
+.caption, .spots, .marks { position: absolute; z-index: 1 }
+.caption, .marks { padding: 0.25rem 0.65rem; border-radius: var(--radius); background: var(--veil) }
+.caption { inset: 0.7rem auto auto 0.7rem; display: flex; gap: 0.7rem; align-items: baseline; pointer-events: none }
+.caption h2 { font-size: 1.15rem }
+.caption p { font-size: 0.85rem; font-variant-numeric: tabular-nums }
+.spots { inset: 0.7rem 0.7rem auto auto; max-inline-size: 50%; overflow-x: auto; white-space: nowrap }
+.marks { inset: auto auto 0.7rem 0.7rem; font-size: 0.8rem }
