@@ -1,14 +1,14 @@
 // A planner for a flower bed, which shows the blooms that can really be seen in each month.
-import icons { Icon }
+import widgets/toasts
 import widgets/tooltips
+import ./views/masthead { Masthead }
 import ./views/outlook { Outlook }
 
 view Page() {
   <div class="app">
-    <header class="masthead">
-      <h1><Icon name={icons.flower_2}/>"Flower Border " <span>"Through the Year"</span></h1>
-    </header>
+    <Masthead/>
     <main class="workspace"><Outlook/></main>
+    <toasts.ToastList/>
     <tooltips.Tooltips/>
   </div>
 }

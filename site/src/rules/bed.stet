@@ -1,5 +1,6 @@
 // The plants in the ground. There's no month anywhere in this file, so a dormant plant keeps its
 // ground just as any other does.
+import json { Json }
 import ./outline { Outline, Point }
 
 pub type Ground = Int where 1 <= it <= 100
@@ -14,9 +15,12 @@ fn Plant.shares_ground(self, other: Plant) -> Bool {
 
 pub type Bed { pub readonly outline: Outline, pub readonly plants: List<Plant> }
   claim every plant in @plants { @outline.holds(plant.at, plant.ground) }
+  // allow(slow-guard): a bed has hundreds of plants, which take a few milliseconds to compare.
   claim every later in 0..@plants.size {
     every earlier in 0..later { not @plants[later].shares_ground(@plants[earlier]) }
   }
+
+pub Bed is Json
 
 pub fn Bed.new(take outline: Outline) -> Bed {
   claim result.plants.is_empty()

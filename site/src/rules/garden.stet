@@ -1,4 +1,5 @@
 // A whole plan, and every way to change it.
+import json { Json }
 import ./bed { Bed, Plant }
 import ./group { Group, are_crowded }
 import ./outline { Outline, Point }
@@ -31,6 +32,9 @@ pub type Garden {
       and @species.get(plant.species) is some(species)
       and plant.ground == species.ground()
   }
+
+// Reading a plan tests the claims above, and those of its bed.
+pub Garden is Json
 
 pub fn Garden.new(
   take outline: Outline,

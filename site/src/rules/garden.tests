@@ -90,3 +90,22 @@ test "no group has more plants than were asked for, or has them too close" (plan
       or nearest_gap(found) >= F64(garden.species_for(group.species).spread * 9 / 10)
   }
 }
+
+test "a plan reads back as it was saved" (plantings: Plantings) {
+  garden = planted(plantings)
+  expect json.try_decode<Garden>(json.encode(garden)) == garden
+}
+
+test "a saved plan that breaks a rule isn't read" {
+  saved = json.encode(bed_with([group_of(1, pink, 100, 100), group_of(1, pink, 300, 100)]))
+  for (sound, broken) in [
+    (`"at":{"x":300,`, `"at":{"x":105,`),
+    (`"at":{"x":300,`, `"at":{"x":395,`),
+    (`"group":2,`, `"group":9,`),
+    (`"ground":10,`, `"ground":9,`),
+    (`"spread":12,`, `"spread":0,`),
+  ] {
+    expect saved.contains(sound)
+    expect json.try_decode<Garden>(saved.replace(sound, broken)) is none
+  }
+}

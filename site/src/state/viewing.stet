@@ -3,7 +3,7 @@ import ../rules/display { displays_of }
 import ../rules/month { Month }
 import ../rules/sight { Viewer, look }
 import ../rules/species { Year }
-import ./document
+import ./plan
 
 pub var month = Month.june
 pub var year: Year = 3
@@ -12,11 +12,11 @@ pub var marks_hidden = true
 var chosen_spot: Size = 0
 
 // The spot that was chosen may since have been removed.
-pub live spot_index: Size = min(@chosen_spot, document.garden.spots.size - 1)
-pub live spot = document.garden.spots[@spot_index]
-pub live viewer = Viewer(document.garden, @spot)
-pub live sightings = look(document.garden, @viewer, @month, @year)
-pub live displays = displays_of(document.garden, @viewer, @year)
+pub live spot_index: Size = min(@chosen_spot, plan.garden.spots.size - 1)
+pub live spot = plan.garden.spots[@spot_index]
+pub live viewer = Viewer(plan.garden, @spot)
+pub live sightings = look(plan.garden, @viewer, @month, @year)
+pub live displays = displays_of(plan.garden, @viewer, @year)
 pub live display = @displays[Int(@month)]
 
 pub fn show_month(month: Month) { (@month, @is_playing) = (month, false) }

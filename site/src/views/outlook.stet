@@ -3,7 +3,7 @@ import icons { Icon }
 import extra/zoomable { Zoomable }
 import ../rules/display { Display }
 import ../rules/garden { Setting }
-import ../state/document
+import ../state/plan
 import ../state/viewing
 import ./scene { Scene }
 import ./timeline { Timeline }
@@ -14,10 +14,10 @@ pub view Outlook() {
       <Zoomable label="View of the bed" fills={true} most={4.0}><Scene/></Zoomable>
       <div class="caption">
         <h2>"{viewing.month.label}, year {viewing.year}"</h2>
-        <p id="tally">{tally(viewing.display)}</p>
+        <p id="tally">{describe_display(viewing.display)}</p>
       </div>
       <div class="spots segmented" role="group" aria-label="Look from">
-        for index, spot in document.garden.spots key index {
+        for index, spot in plan.garden.spots key index {
           <button
             class="small"
             aria-pressed={index == viewing.spot_index}
@@ -40,7 +40,7 @@ pub view Outlook() {
   </section>
 }
 
-fn tally(display: Display) -> Text {
+fn describe_display(display: Display) -> Text {
   if display.seen + display.hidden == 0 { return "Nothing in bloom" }
   seen = "{display.seen.with_noun("flower", "flowers")} in view"
   if display.hidden == 0 { seen } else { "{seen}, {display.hidden} hidden" }

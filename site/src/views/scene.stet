@@ -2,14 +2,14 @@
 import ../art/scenery { Footing, Scenery, frame_for, mark_hidden_flowers }
 import ../art/sprite { Sprite }
 import ../rules/figure { Figure }
-import ../state/document
+import ../state/plan
 import ../state/viewing
 import ./drawing { Drawing }
 
 pub view Scene() {
-  live corners = document.garden.bed.outline.corners
+  live corners = plan.garden.bed.outline.corners
   live scenery = Scenery(@corners, viewing.viewer)
-  live frame = frame_for(document.garden, viewing.viewer)
+  live frame = frame_for(plan.garden, viewing.viewer)
   live far_to_near = viewing.sightings.sorted_by(sighting => -sighting.figure.distance)
 
   <svg
@@ -37,7 +37,7 @@ pub view Scene() {
 view Standing(figure: Figure) {
   live footing = Footing(figure, viewing.viewer)
 
-  species = document.garden.species.get(figure.plant.species) else return
+  species = plan.garden.species.get(figure.plant.species) else return
 
   // The ground under a plant is a circle, seen at a slant.
   slant = min(@footing.y / 1000.0, 0.45)

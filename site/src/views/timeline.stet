@@ -2,7 +2,7 @@
 import icons { Icon }
 import ../rules/display { Display }
 import ../rules/species { Color, last_year }
-import ../state/document
+import ../state/plan
 import ../state/viewing
 
 pub view Timeline() {
@@ -67,6 +67,6 @@ view MonthBar(display: Display, fullest: Int) {
 
 fn seen_in_color(display: Display, color: Color) -> Int {
   display.showings
-    .filter(it => document.garden.species.get(it.species)?.color == color)
+    .filter(it => plan.garden.species.get(it.species)?.color == color)
     .sum(it => it.seen)
 }

@@ -1,0 +1,29 @@
+// Helpers for the page tests.
+import json
+import test_tabs { BrowserTab, css, open_blank_tab }
+import ./rules/garden { Garden }
+import ./rules/samples { bed_with, giant, group_of, pink }
+
+pub const storage_key = "flower-border"
+
+pub fn open_with(garden: Garden) -> BrowserTab {
+  tab = open_blank_tab()
+  tab.store(:local, storage_key, json.encode(garden))
+  tab.visit("/")
+  tab
+}
+
+pub fn saved_plan(tab: BrowserTab) -> Garden {
+  json.decode<Garden>(tab.stored(:local, storage_key) else "") catch _ { panic("no plan is saved") }
+}
+
+// Group 1 is a pink with 13 flowers. Group 2 is a giant that hides it in June and July.
+pub fn pink_behind_giant() -> Garden {
+  bed_with([group_of(1, pink, 200, 30), group_of(1, giant, 200, 150)])
+}
+
+pub fn tally(tab: BrowserTab) -> Text { tab.texts(css("#tally")).join("") }
+
+pub fn plants_in_view(tab: BrowserTab, species: Str) -> Int {
+  tab.count(css("#scene [data-species=\"{species}\"]"))
+}

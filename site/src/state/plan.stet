@@ -1,0 +1,56 @@
+// The plan that's being worked on, which is saved in the browser, and its history.
+import storage
+import extra/undo { History }
+import ../rules/example { example_garden }
+import ../rules/garden { Garden }
+
+live store = storage.slot("flower-border", example_garden(), on.outside_change: start_afresh())
+var history = History<Garden>.new(max_steps: 200)
+
+// The plan as it would be if the drag that's under way ended now. It isn't saved.
+var draft: Garden? = none
+
+pub live saved = @store.value
+pub live garden = @draft else @saved
+pub live is_unreadable = @store.is_unreadable
+pub live can_undo = @history.can_undo()
+pub live can_redo = @history.can_redo()
+
+// Another tab has changed the plan, and Undo mustn't erase its work.
+fn start_afresh() {
+  @history.clear()
+  @draft = none
+}
+
+// Saves a plan, as one step of the history.
+pub fn replace_with(take changed: Garden) {
+  @draft = none
+  if changed == @saved { return }
+  @history.record(@saved)
+  @store.set(changed)
+}
+
+pub fn change(make_change: fn(edit Garden)) {
+  var changed = @saved
+  make_change(edit changed)
+  replace_with(changed)
+}
+
+pub fn show_draft(take changed: Garden) { @draft = changed }
+pub fn drop_draft() { @draft = none }
+
+pub fn keep_draft() {
+  if @draft.take() is some(changed) { replace_with(changed) }
+}
+
+pub fn step_back() {
+  var earlier = copy @saved
+  @draft = none
+  if @history.undo(edit earlier) { @store.set(earlier) }
+}
+
+pub fn step_forward() {
+  var later = copy @saved
+  @draft = none
+  if @history.redo(edit later) { @store.set(later) }
+}

@@ -1,0 +1,15 @@
+.masthead {
+  grid-column: 1 / -1;
+  display: flex;
+  flex-wrap: wrap;
+  gap: 0.25rem;
+  align-items: center;
+  min-block-size: 3rem;
+  padding-inline: 0.9rem;
+  border-block-end: 1px solid var(--border);
+}
+
+.masthead h1 { flex: 1; font-size: 1.25rem; letter-spacing: 0; color: var(--primary-text); white-space: nowrap }
+.masthead h1 :global(svg) { margin-inline-end: 0.45rem; vertical-align: -0.12em }
+.masthead h1 span { font-style: italic; font-weight: 400 }
+.alert { flex-basis: 100%; margin-block: 0.4rem }

@@ -1,0 +1,82 @@
+// The title, and the commands that apply to the whole plan.
+import browser
+import icons { Icon }
+import json
+import uploads
+import widgets/menus
+import widgets/toasts
+import ../rules/example { empty_garden, example_garden }
+import ../rules/garden { Garden }
+import ../state/plan
+
+pub view Masthead() {
+  <header class="masthead">
+    <h1><Icon name={icons.flower_2}/>"Flower Border " <span>"Through the Year"</span></h1>
+    <button
+      class="ghost icon"
+      aria-label="Undo"
+      data-tip="Undo"
+      disabled={not plan.can_undo}
+      on.click={plan.step_back()}
+    >
+      <Icon name={icons.undo_2}/>
+    </button>
+    <button
+      class="ghost icon"
+      aria-label="Redo"
+      data-tip="Redo"
+      disabled={not plan.can_redo}
+      on.click={plan.step_forward()}
+    >
+      <Icon name={icons.redo_2}/>
+    </button>
+    <menus.Menu class="ghost" aria-label="New">
+      view label() {
+        <Icon name={icons.file_plus}/><span class="wide-only">"New"</span>
+      }
+      <menus.MenuItem on.click={switch_to(empty_garden(), "Started an empty bed.")}>
+        "Empty bed"
+      </menus.MenuItem>
+      <menus.MenuItem on.click={switch_to(example_garden(), "Opened the example.")}>
+        "Example border"
+      </menus.MenuItem>
+    </menus.Menu>
+    <uploads.FileButton
+      class="ghost"
+      aria-label="Open"
+      accept=".json,application/json"
+      multiple={false}
+      on.files={for file in value { open_file(file) }}
+    >
+      <Icon name={icons.folder_open}/><span class="wide-only">"Open"</span>
+    </uploads.FileButton>
+    <button
+      class="ghost"
+      aria-label="Save a copy"
+      on.click={Files.download(File([json.encode(plan.saved)], "flower-border.json"))}
+    >
+      <Icon name={icons.download}/><span class="wide-only">"Save a copy"</span>
+    </button>
+    if plan.is_unreadable {
+      <p class="alert warning" role="alert">
+        "The plan that was saved in this browser couldn't be read, so this is the example."
+      </p>
+    }
+  </header>
+}
+
+fn switch_to(take garden: Garden, news: Str) {
+  plan.replace_with(garden)
+  toasts.show("{news} Undo brings back the plan that you had.")
+}
+
+action open_file(file: File) {
+  queue if running
+
+  text = await Files.read_text(file) else ""
+  if json.try_decode<Garden>(text) is some(garden) {
+    switch_to(garden, "Opened the file.")
+  } else {
+    toasts.show("That file isn't a plan from this page, so nothing has changed.", kind: :error)
+  }
+}

@@ -1,0 +1,57 @@
+import test_tabs { css, open_blank_tab, open_tab }
+import ../page { open_with, pink_behind_giant, plants_in_view, saved_plan, storage_key }
+
+with test_tabs
+
+fn start_empty(tab: test_tabs.BrowserTab) {
+  tab.click("New")
+  tab.click("Empty bed")
+}
+
+test "starting again is saved, and can be undone and redone" {
+  tab = open_with(pink_behind_giant())
+  expect tab.is_disabled("Undo") and tab.is_disabled("Redo")
+  start_empty(tab)
+  expect tab.count(css("#scene .plant")) == 0
+  tab.click("Undo")
+  expect saved_plan(tab) == pink_behind_giant()
+  tab.click("Redo")
+  tab.reload()
+  expect tab.count(css("#scene .plant")) == 0
+}
+
+test "a saved copy opens as the same plan" {
+  tab = open_with(pink_behind_giant())
+  tab.click("Save a copy")
+  tab.add_file("plan.json", "application/json", tab.downloads()[0].body)
+  start_empty(tab)
+  tab.type(css("input[type=file]"), "plan.json")
+  expect saved_plan(tab) == pink_behind_giant()
+}
+
+test "a file that isn't a plan changes nothing" {
+  tab = open_with(pink_behind_giant())
+  tab.add_file("notes.json", "application/json", `{"bed": 1}`.bytes)
+  tab.type(css("input[type=file]"), "notes.json")
+  expect tab.is_visible("That file isn't a plan from this page, so nothing has changed.")
+  expect saved_plan(tab) == pink_behind_giant() and tab.is_disabled("Undo")
+}
+
+test "two tabs show the same plan, and one can't undo the other's work" {
+  first = open_with(pink_behind_giant())
+  second = open_tab("/")
+  start_empty(first)
+  expect plants_in_view(second, "Pink") == 0
+  second.click("New")
+  second.click("Example border")
+  expect plants_in_view(first, "Peony") == 1 and first.is_disabled("Undo")
+}
+
+test "a saved plan that can't be read is set aside, and the page says so" {
+  tab = open_blank_tab()
+  tab.store(:local, storage_key, "\{broken")
+  tab.visit("/")
+  expect tab.has_text(css("[role=alert]"), "couldn't be read")
+  start_empty(tab)
+  expect tab.stored(:local, "{storage_key}.unread") == "\{broken"
+}

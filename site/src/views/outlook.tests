@@ -1,0 +1,56 @@
+import test_tabs { BrowserTab, css }
+import ../page { open_with, pink_behind_giant, tally }
+import ../rules/garden { Spot }
+import ../rules/outline { Point }
+import ../rules/samples { bed_with, giant, group_of, pink }
+
+with test_tabs
+
+fn rings(tab: BrowserTab) -> Int {
+  (tab.attribute(css(".hidden-flowers"), "d") else "").bytes.count(byte => byte == 'M')
+}
+
+test "the caption counts the flowers in view, and the hidden ones are ringed" {
+  tab = open_with(pink_behind_giant())
+  expect tally(tab) == "0 flowers in view, 13 hidden" and rings(tab) == 13
+  tab.click("May")
+  expect tally(tab) == "13 flowers in view" and rings(tab) == 0
+  tab.click("April")
+  expect tally(tab) == "Nothing in bloom"
+  tab.click("July")
+  tab.click("Ring hidden flowers")
+  expect tab.count(css(".hidden-flowers")) == 0
+}
+
+// The fullest month is August, with the giant's 20 flowers, so the pink's 13 are 65% of a bar.
+test "each month's bar shows its colors, its hidden share, and whether it's bare" {
+  tab = open_with(pink_behind_giant())
+  expect tab.count(css(".month .bare")) == 10
+  expect tab.attribute(css("[aria-label=May] [data-color=pink]"), "style")?.contains("height: 65%")
+    == true
+  expect tab.attribute(css("[aria-label=August] [data-color=yellow]"), "style")
+      ?.contains("height: 100%")
+    == true
+  expect tab.attribute(css("[aria-label=June] .hatched"), "style")?.contains("height: 65%") == true
+  expect tab.count(css("[aria-label=June] [data-color]")) == 0
+}
+
+// From the bench, the pink is 200 cm straight ahead and 110 cm below the eye.
+test "the nearer plant is drawn in front, larger and lower, from whichever spot is chosen" {
+  var garden = pink_behind_giant()
+  garden.add_spot(Spot { name: "Bench", setting: :seat, at: Point { x: 200, y: -170 }, eye: 110 })
+  tab = open_with(garden)
+  expect tab.count(css("[data-species=Pink] + [data-species=Giant]")) == 1
+  tab.click("Bench")
+  expect tab.count(css("[data-species=Giant] + [data-species=Pink]")) == 1
+  expect tab.attribute(css("[data-species=Pink]"), "transform") == "translate(0 550) scale(5)"
+  expect tally(tab) == "13 flowers in view"
+}
+
+test "a later year shows what the spreading plants will hide" {
+  tab = open_with(bed_with([group_of(1, pink, 260, 30), group_of(1, giant, 200, 150)]))
+  tab.type("Year", "1")
+  expect tally(tab) == "13 flowers in view"
+  tab.type("Year", "3")
+  expect tally(tab) == "0 flowers in view, 13 hidden"
+}
