@@ -47,6 +47,10 @@ pub fn Bounds.center(self) -> Point {
   Point.nearest(F64(@left + @right) / 2.0, F64(@top + @bottom) / 2.0)
 }
 
+pub fn Bounds.nearest_to(self, point: Point) -> Point {
+  Point.nearest(F64(point.x.clamp(@left, @right)), F64(point.y.clamp(@top, @bottom)))
+}
+
 pub data Edge { from: Point, to: Point }
 
 // Twice the area of the triangle that the edge makes with the point. Its sign gives the side.

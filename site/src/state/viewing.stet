@@ -1,4 +1,5 @@
 // When the garden is being looked at, from where, and what's seen.
+import ../rules/crowding { squeezes_in }
 import ../rules/display { displays_of }
 import ../rules/month { Month }
 import ../rules/sight { Viewer, look }
@@ -17,6 +18,7 @@ pub live spot = plan.garden.spots[@spot_index]
 pub live viewer = Viewer(plan.garden, @spot)
 pub live sightings = look(plan.garden, @viewer, @month, @year)
 pub live displays = displays_of(plan.garden, @viewer, @year)
+pub live squeezes = squeezes_in(plan.garden)
 pub live display = @displays[Int(@month)]
 
 pub fn show_month(month: Month) { (@month, @is_playing) = (month, false) }

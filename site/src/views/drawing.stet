@@ -1,8 +1,9 @@
-// One plant, seen from the side.
+// One plant, seen from the side or from above.
+import ../art/overhead { overhead_layers }
 import ../art/sprite { Sprite }
 
-pub view Drawing(sprite: Sprite) {
-  live layers = sprite.layers()
+pub view Drawing(sprite: Sprite, is_from_above: Bool = false) {
+  live layers = if is_from_above { overhead_layers(sprite) } else { sprite.layers() }
 
   <g
     class="drawing"

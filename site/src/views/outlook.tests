@@ -43,7 +43,8 @@ test "the nearer plant is drawn in front, larger and lower, from whichever spot 
   expect tab.count(css("[data-species=Pink] + [data-species=Giant]")) == 1
   tab.click("Bench")
   expect tab.count(css("[data-species=Giant] + [data-species=Pink]")) == 1
-  expect tab.attribute(css("[data-species=Pink]"), "transform") == "translate(0 550) scale(5)"
+  expect tab.attribute(css("#scene [data-species=Pink]"), "transform")
+    == "translate(0 550) scale(5)"
   expect tally(tab) == "13 flowers in view"
 }
 

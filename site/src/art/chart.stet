@@ -1,0 +1,45 @@
+// The part of the garden that the plan shows, and where things go on it.
+import ../rules/garden { Garden }
+import ../rules/outline { Bounds, Point }
+
+pub data Chart { bounds: Bounds }
+
+// While planting, the bed fills the chart. A spot that's farther off is pinned to its rim.
+pub fn Chart.of_bed(garden: Garden) -> Chart { Chart.around(garden.bed.outline.corners, 0.045) }
+
+fn Chart.around(points: [Point], margin_share: F64) -> Chart {
+  inner = Bounds.around(points)
+  margin = 12 + (F64(max(inner.width(), 2 * inner.depth())) * margin_share).to_int_clamped()
+  Chart {
+    bounds: Bounds {
+      left: inner.left - margin,
+      top: inner.top - margin,
+      right: inner.right + margin,
+      bottom: inner.bottom + margin,
+    },
+  }
+}
+
+pub fn Chart.view_box(self) -> Text {
+  "{@bounds.left} {@bounds.top} {@bounds.width()} {@bounds.depth()}"
+}
+
+pub fn Chart.aspect(self) -> F64 { F64(@bounds.width()) / F64(@bounds.depth()) }
+
+// How far across and down the chart a point is, in percent. One that's outside is kept on the rim.
+pub fn Chart.percent_of(self, point: Point) -> (F64, F64) {
+  across = 100.0 * F64(point.x - @bounds.left) / F64(@bounds.width())
+  down = 100.0 * F64(point.y - @bounds.top) / F64(@bounds.depth())
+  (across.clamp(2.0, 98.0), down.clamp(4.0, 96.0))
+}
+
+// Lines a meter apart, which run well past the chart to fill a frame of any shape.
+pub fn Chart.grid(self) -> Text {
+  (x, y) = (@bounds.center().x / 100 * 100, @bounds.center().y / 100 * 100)
+  List
+    .filled_by(121, i => 100 * (i - 60))
+    .map(step => "M{x + step} {y - 6000}v12000M{x - 6000} {y + step}h12000")
+    .join("")
+}
+
+pub fn meters(centimeters: F64) -> Text { "{(centimeters / 100.0).to_fixed(1)} m" }

@@ -1,0 +1,42 @@
+// What happens when something on the plan is dragged, or nudged with the arrow keys.
+import ./garden { Garden, Spot }
+import ./group { Group }
+import ./outline { Bounds, Point }
+
+pub type Handle = group(Int) | spot(Size)
+
+// The garden after a move, or none if that's no place for the thing, or it no longer exists.
+pub fn after_move(take garden: Garden, handle: Handle, dx: F64, dy: F64) -> Garden? {
+  match handle {
+    :group(number) => {
+      group = try garden.groups.get(number)
+      center = garden.bed.outline.bounds().nearest_to(group.center).moved(dx, dy)
+      with_group(garden, number, Group { ..group, center })
+    }
+    :spot(index) => {
+      spot = try garden.spots.get(index)
+      garden.set_spot(index, Spot { ..spot, at: spot.at.moved(dx, dy) })
+      garden
+    }
+  }
+}
+
+// A group can't be put so far outside the bed that none of it is in.
+pub fn with_group(take garden: Garden, number: Int, group: Group) -> Garden? {
+  garden.set_group(number, group)
+  if garden.bed.plants_of(number).is_empty() and not garden.bed.outline.holds(group.center, 0) {
+    return none
+  }
+
+  garden
+}
+
+// Where a group's label goes: among its plants, or where they would be.
+pub fn label_place(garden: Garden, number: Int, group: Group) -> Point {
+  places = garden.bed.plants_of(number).map(plant => plant.at)
+  if places.is_empty() {
+    garden.bed.outline.bounds().nearest_to(group.center)
+  } else {
+    Bounds.around(places).center()
+  }
+}

@@ -1,0 +1,61 @@
+.plot {
+  position: relative;
+  display: grid;
+  place-items: center;
+  block-size: 100%;
+  overflow: clip;
+  container-type: size;
+  background: light-dark(#dfe8c8, #27321f);
+  user-select: none;
+}
+
+/* The plan is as large as it can be while it keeps its shape, so pixels scale evenly to centimeters. */
+#plan { position: relative; inline-size: min(100cqw, 100cqh * var(--aspect)); aspect-ratio: var(--aspect) }
+#plan > svg { position: absolute; inset: 0; inline-size: 100%; overflow: visible; touch-action: none }
+.soil { fill: #7a5f48; stroke: #54402f; stroke-width: 2px; stroke-linejoin: round; vector-effect: non-scaling-stroke }
+.grid { stroke: light-dark(#0000001a, #ffffff17); vector-effect: non-scaling-stroke; pointer-events: none }
+
+.group { cursor: grab }
+.reach { fill: transparent; vector-effect: non-scaling-stroke }
+.dormant .reach { fill: #ffffff12; stroke: #f3e9d8a6; stroke-dasharray: 3 3 }
+.selected .reach { stroke: #fff; stroke-width: 2px }
+.crowded .reach { stroke: #ffa53d; stroke-width: 2px }
+
+.pin {
+  position: absolute;
+  display: flex;
+  align-items: center;
+  justify-content: center;
+  min-block-size: 0;
+  translate: -50% -50%;
+  border-radius: 1rem;
+  box-shadow: 0 1px 3px #0006;
+  background: #fffdf7;
+  color: #2b2a24;
+  cursor: grab;
+  touch-action: none;
+}
+
+.pin:active, .group:active { cursor: grabbing }
+.pin[aria-pressed="true"] { z-index: 2; background: #28502f; color: #fff; box-shadow: 0 0 0 2px #fff, 0 1px 5px 2px #0006 }
+.label { inline-size: 1.2rem; block-size: 1.2rem; font-size: 0.68rem; font-weight: 700 }
+.label.short { background: #b3391a; color: #fff }
+.label:hover { z-index: 3 }
+.spot { inline-size: 1.7rem; block-size: 1.7rem; font-size: 0.85rem }
+
+.name {
+  display: none;
+  position: absolute;
+  inset-block-end: calc(100% + 5px);
+  padding: 0 0.45rem;
+  border-radius: 0.4rem;
+  background: #1d251ae0;
+  color: #fff;
+  font-size: 0.75rem;
+  font-weight: 500;
+  white-space: nowrap;
+  pointer-events: none;
+}
+
+.label:is(:hover, :focus-visible, [aria-pressed="true"]) .name { display: block }
+.invitation { position: absolute; padding: 0.4rem 0.9rem; border-radius: var(--radius); background: var(--veil); pointer-events: none }

@@ -1,0 +1,91 @@
+import test_tabs { BrowserTab, css }
+import ../page { open_with, pink_behind_giant, saved_plan, tally }
+import ../rules/samples { bed_with, bulb, giant, group_of, pink }
+
+with test_tabs
+
+// The sample bed is 400 by 200 cm, and its chart has a margin of 30 cm.
+fn point_to(tab: BrowserTab, x: F64, y: F64) {
+  scale = tab.bounding_box(css("#plan")).width / 460.0
+  tab.point_at(css("#plan"), (x + 30.0) * scale, (y + 30.0) * scale)
+}
+
+fn pick_up_and_carry(tab: BrowserTab, from: (F64, F64), to: (F64, F64)) {
+  point_to(tab, from.0, from.1)
+  tab.pointer_down()
+  point_to(tab, to.0, to.1)
+}
+
+fn place_of(tab: BrowserTab, group: Int) -> Point { saved_plan(tab).bed.plants_of(group)[0].at }
+
+test "the plan draws each plant where it stands, as wide as it is that year" {
+  tab = open_with(pink_behind_giant())
+  expect tab.attribute(css("#plan [data-species=Giant]"), "transform") == "translate(200 150)"
+  expect tab.attribute(css("#plan [data-species=Giant] .reach"), "r") == "60"
+  tab.type("Year", "1")
+  expect tab.attribute(css("#plan [data-species=Giant] .reach"), "r") == "30"
+}
+
+test "the view follows a drag, which is saved as one step when it's dropped" {
+  tab = open_with(pink_behind_giant())
+  pick_up_and_carry(tab, (200.0, 30.0), (100.0, 100.0))
+  point_to(tab, 50.0, 150.0)
+  expect tally(tab) == "13 flowers in view" and saved_plan(tab) == pink_behind_giant()
+  tab.pointer_up()
+  expect place_of(tab, 1).distance(Point { x: 50, y: 150 }) <= 2.0
+  tab.click("Undo")
+  expect saved_plan(tab) == pink_behind_giant() and tab.is_disabled("Undo")
+}
+
+test "a click selects a group and moves nothing" {
+  tab = open_with(pink_behind_giant())
+  pick_up_and_carry(tab, (230.0, 150.0), (231.0, 150.0))
+  tab.pointer_up()
+  expect tab.attribute("Group 2, Giant", "aria-pressed") == "true" and tab.is_disabled("Undo")
+}
+
+test "a group that's dragged off the bed stays where it last fitted" {
+  tab = open_with(pink_behind_giant())
+  pick_up_and_carry(tab, (200.0, 30.0), (30.0, 30.0))
+  point_to(tab, -28.0, -28.0)
+  tab.pointer_up()
+  expect place_of(tab, 1).distance(Point { x: 30, y: 30 }) <= 2.0
+}
+
+test "a dormant plant keeps its ground when another is dropped on it" {
+  tab = open_with(bed_with([group_of(1, bulb, 100, 100), group_of(1, pink, 300, 100)]))
+  expect tab.count(css("#plan .dormant[data-species=Bulb]")) == 1
+  pick_up_and_carry(tab, (300.0, 100.0), (100.0, 100.0))
+  tab.pointer_up()
+  expect place_of(tab, 1) == Point { x: 100, y: 100 }
+  expect 13.0 <= place_of(tab, 2).distance(place_of(tab, 1)) <= 30.0
+}
+
+test "a touch that the browser takes over leaves the plan as it was" {
+  tab = open_with(pink_behind_giant())
+  tab.finger_down("Group 1, Pink", 5.0, 5.0)
+  tab.finger_move(css("#plan"), 100.0, 250.0)
+  expect tally(tab) == "13 flowers in view"
+  tab.cancel_touch()
+  expect tally(tab) == "0 flowers in view, 13 hidden" and tab.is_disabled("Undo")
+}
+
+test "the arrow keys move a group or a spot" {
+  tab = open_with(pink_behind_giant())
+  tab.press_in("Group 1, Pink", "right")
+  tab.press_in("Group 1, Pink", "shift+left")
+  tab.press_in("Move Path", "down")
+  expect place_of(tab, 1) == Point { x: 160, y: 30 }
+  expect saved_plan(tab).spots[0].at == Point { x: 200, y: 510 }
+}
+
+test "crowded plants are ringed from the year that they meet" {
+  tab = open_with(bed_with([
+    group_of(1, giant, 200, 100),
+    group_of(1, bulb, 215, 100),
+    group_of(1, pink, 50, 50),
+  ]))
+  expect tab.count(css(".crowded")) == 2
+  tab.type("Year", "1")
+  expect tab.count(css(".crowded")) == 0
+}
