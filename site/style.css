@@ -6,6 +6,7 @@
   --font-heading: "Iowan Old Style", "Palatino Linotype", Palatino, Georgia, serif;
   --paper: light-dark(#f6f2e7, #1c1e1a);
   --veil: light-dark(#fffdf7e0, #1c1e1ad9);
+  --backdrop: light-dark(#d9e0cf, #3a4338);
   --alarm: light-dark(#a8451c, #f2a071);
 }
 

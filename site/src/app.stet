@@ -2,14 +2,16 @@
 import extra/panes { Pane, Panes }
 import widgets/toasts
 import widgets/tooltips
+import ./state/commands
 import ./views/masthead { Masthead }
 import ./views/outlook { Outlook }
 import ./views/plot { Plot }
+import ./views/sidebar { Sidebar }
 
-const halves = [Pane { label: "View", least: 220 }, Pane { label: "Plan", least: 200 }]
+const halves = [Pane { label: "View", least: 220 }, Pane { label: "Plan", size: 330, least: 200 }]
 
 view Page() {
-  <div class="app">
+  <div class="app" on.keydown={commands.press(event)}>
     <Masthead/>
     <main class="workspace">
       <Panes panes={halves} is_stacked={true}>
@@ -18,6 +20,7 @@ view Page() {
         }
       </Panes>
     </main>
+    <Sidebar/>
     <toasts.ToastList/>
     <tooltips.Tooltips/>
   </div>

@@ -35,6 +35,18 @@ pub fn mark_hidden_flowers(sightings: [Sighting], viewer: Viewer) -> Text {
     .join("")
 }
 
+// A path with an arrowhead above each plant of a group.
+pub fn point_out(group: Int, sightings: [Sighting], viewer: Viewer) -> Text {
+  sightings
+    .filter(it => it.figure.plant.group == group)
+    .map(sighting => {
+      foot = Footing(sighting.figure, viewer)
+      (y, size) = (foot.y - (F64(sighting.figure.height) + 5.0) * foot.scale, 5.0 * foot.scale)
+      polygon([(foot.x, y), (foot.x - size, y - size * 1.6), (foot.x + size, y - size * 1.6)])
+    })
+    .join("")
+}
+
 fn project(viewer: Viewer, place: (F64, F64), height: F64) -> (F64, F64) {
   distance = max((place.0 - F64(viewer.at.x)).hypot(place.1 - F64(viewer.at.y)), 5.0)
   (viewer.angle_to(place.0, place.1) * unit, (F64(viewer.eye) - height) * unit / distance)

@@ -1,5 +1,5 @@
 // A drawing of one plant from the side, in centimeters from its foot.
-import ../rules/figure { Bloom, Figure }
+import ../rules/figure { Bloom, Figure, scatter_blooms }
 import ../rules/month { Month }
 import ../rules/species { Color, Foliage, Form, Height, Species }
 import ./flowers { draw_flower }
@@ -29,6 +29,24 @@ pub fn Sprite.new(figure: Figure, species: Species, month: Month) -> Sprite {
     height: figure.height,
     blooms: figure.blooms,
     seed: figure.plant.seed,
+  }
+}
+
+pub fn Sprite.full_grown(species: Species, month: Month) -> Sprite {
+  (height, radius) = (species.heights[Int(month)], species.spread / 2)
+  Sprite {
+    form: species.form,
+    color: species.color,
+    foliage: species.foliage,
+    condition: condition_of(species, month),
+    clump: Clump { height: height * species.form.dense / 100, radius },
+    height,
+    blooms: if species.is_blooming(month) {
+      scatter_blooms(species.form, height, radius, 1)
+    } else {
+      []
+    },
+    seed: 1,
   }
 }
 

@@ -17,7 +17,15 @@ pub live selected = if @chosen_group is some(number) and plan.garden.groups.has(
   none
 }
 
+pub live is_dragging = @drag is not none
+
 pub fn select(group: Int?) { @chosen_group = group }
+
+pub fn remove_selected() {
+  number = @selected else return
+  plan.change(garden => garden.remove_group(number))
+  select(none)
+}
 
 pub fn grab(handle: Handle, event: PointerEvent) {
   if event.button != 0 { return }

@@ -89,3 +89,23 @@ test "crowded plants are ringed from the year that they meet" {
   tab.type("Year", "1")
   expect tab.count(css(".crowded")) == 0
 }
+
+test "Escape or Undo in the middle of a drag gives it up, and nothing else" {
+  tab = open_with(pink_behind_giant())
+  tab.press_in("Group 2, Giant", "up")
+  before = saved_plan(tab)
+  pick_up_and_carry(tab, (200.0, 30.0), (50.0, 150.0))
+  tab.press(each("escape", "ctrl+z"))
+  point_to(tab, 60.0, 150.0)
+  tab.pointer_up()
+  expect saved_plan(tab) == before and tally(tab) == "0 flowers in view, 13 hidden"
+}
+
+test "a plant can be selected in the view" {
+  tab = open_with(bed_with([group_of(1, giant, 200, 100)]))
+  box = tab.bounding_box(css("#scene .plant"))
+  tab.point_at(css("#scene .plant"), box.width / 2.0, box.height / 2.0)
+  tab.pointer_down()
+  tab.pointer_up()
+  expect tab.is_visible("1. Giant") and tab.count(css(".pointers")) == 1
+}

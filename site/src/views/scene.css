@@ -52,3 +52,6 @@
   vector-effect: non-scaling-stroke;
   pointer-events: none;
 }
+
+.plant { cursor: pointer }
+.pointers { fill: #28502f; stroke: #fff; stroke-width: 1.5px; vector-effect: non-scaling-stroke; pointer-events: none }

@@ -1,7 +1,8 @@
 // The view of the bed from the chosen spot.
-import ../art/scenery { Footing, Scenery, frame_for, mark_hidden_flowers }
+import ../art/scenery { Footing, Scenery, frame_for, mark_hidden_flowers, point_out }
 import ../art/sprite { Sprite }
 import ../rules/figure { Figure }
+import ../state/editing
 import ../state/plan
 import ../state/viewing
 import ./drawing { Drawing }
@@ -31,6 +32,9 @@ pub view Scene() {
     if viewing.marks_hidden {
       <path class="hidden-flowers" d={mark_hidden_flowers(viewing.sightings, viewing.viewer)}/>
     }
+    if editing.selected is some(group) {
+      <path class="pointers" d={point_out(group, viewing.sightings, viewing.viewer)}/>
+    }
   </svg>
 }
 
@@ -45,6 +49,7 @@ view Standing(figure: Figure) {
   <g
     class="plant"
     data-species={species.name}
+    on.click={editing.select(figure.plant.group)}
     transform="translate({@footing.x} {@footing.y}) scale({@footing.scale})"
   >
     if figure.height == 0 {

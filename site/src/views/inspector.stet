@@ -1,0 +1,74 @@
+// The selected group: how it's doing this month, and its settings.
+import icons { Icon }
+import ../rules/group { Count, Drift, Group, Spacing }
+import ../rules/species { Species }
+import ../state/editing
+import ../state/plan
+import ../state/viewing
+import ./portrait { Portrait }
+
+pub view Inspector(number: Int) {
+  fn set(changed: Group) { plan.change(garden => garden.set_group(number, changed)) }
+
+  group = plan.garden.groups.get(number) else return
+  species = plan.garden.species_for(group.species)
+  planted = plan.garden.bed.plants_of(number).size
+
+  <section class="inspector" aria-label="Selected group">
+    <header>
+      <Portrait species={species}/>
+      <div>
+        <h2>"{number}. {species.name}"</h2>
+        <p id="progress" class="muted">{progress(number, species)}</p>
+      </div>
+      <button class="ghost icon small" aria-label="Deselect" on.click={editing.select(none)}>
+        <Icon name={icons.x}/>
+      </button>
+    </header>
+    <div class="settings">
+      <label>
+        "How many"
+        <input
+          type="number"
+          min="1"
+          max="50"
+          value={group.count}
+          on.change={set(Group { ..group, count: value })}
+        />
+      </label>
+      <label>
+        "Spacing"
+        <select value={group.spacing} on.change={set(Group { ..group, spacing: value })}>
+          for spacing in Spacing.all { <option value={spacing.name}>{spacing.label}</option> }
+        </select>
+      </label>
+      <label>
+        "Shape"
+        <select value={group.drift} on.change={set(Group { ..group, drift: value })}>
+          for drift in Drift.all { <option value={drift.name}>{drift.label}</option> }
+        </select>
+      </label>
+    </div>
+    <p id="fit" class="muted" class.short={planted < group.count}>
+      if planted < group.count {
+        "There's room here for {planted} of the {group.count}."
+      } else if planted > 1 {
+        "Plant them {group.pitch(species.spread)} cm apart."
+      } else {
+        "It spreads to {species.spread} cm."
+      }
+    </p>
+    <footer>
+      <button class="small ghost" on.click={editing.remove_selected()}>
+        <Icon name={icons.trash_2}/>"Remove"
+      </button>
+    </footer>
+  </section>
+}
+
+fn progress(number: Int, species: Species) -> Text {
+  (month, height) = (viewing.month, species.height_in(viewing.month, viewing.year))
+  if height == 0 { return "Dormant in {month.label}" }
+  showing = viewing.display.showing(number) else return "{height} cm tall in {month.label}"
+  "{height} cm tall, {showing.seen} of {showing.total().with_noun("flower", "flowers")} in view"
+}

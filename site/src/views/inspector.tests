@@ -1,0 +1,57 @@
+import test_tabs { css }
+import ../page { open_with, pink_behind_giant, plants_in_view, saved_plan }
+import ../rules/samples { bed_with, bulb, giant, group_of, pink }
+
+with test_tabs
+
+test "the selected group says how it's doing in the month that's shown" {
+  tab = open_with(pink_behind_giant())
+  tab.click("Group 1, Pink")
+  expect tab.texts(css("#progress")) == ["20 cm tall, 0 of 13 flowers in view"]
+  tab.click("Group 2, Giant")
+  tab.type("Year", "2")
+  expect tab.texts(css("#progress")) == ["135 cm tall in June"]
+  tab.press("[")
+  expect tab.texts(css("#progress")) == ["Dormant in May"]
+}
+
+test "a group's number, spacing and shape can be changed" {
+  tab = open_with(bed_with([group_of(1, pink, 200, 100)]))
+  tab.click("Group 1, Pink")
+  tab.type("How many", "5")
+  tab.press("enter")
+  expect plants_in_view(tab, "Pink") == 5 and tab.is_visible("Plant them 36 cm apart.")
+  tab.type("Spacing", "Wide")
+  tab.type("Shape", "Left to right")
+  expect tab.is_visible("Plant them 48 cm apart.")
+  expect saved_plan(tab).groups.get(1)
+    == Group { ..group_of(5, pink, 200, 100), spacing: :wide, drift: :across }
+}
+
+test "a number that makes no sense is turned down" {
+  tab = open_with(bed_with([group_of(3, pink, 200, 100)]))
+  tab.click("Group 1, Pink")
+  for typed in ["0", "51", "", "2.5"] {
+    tab.type("How many", typed)
+    tab.press("enter")
+    expect plants_in_view(tab, "Pink") == 3
+  }
+}
+
+test "a group that doesn't fit says so" {
+  tab = open_with(bed_with([group_of(1, giant, 200, 100), group_of(3, bulb, 200, 100)]))
+  tab.click("Group 2, Bulb")
+  expect tab.texts(css("#fit")) == ["There's room here for 0 of the 3."]
+}
+
+test "Delete removes just the selected group, and not while typing" {
+  tab = open_with(pink_behind_giant())
+  tab.click("Group 2, Giant")
+  tab.press_in("How many", "backspace")
+  expect plants_in_view(tab, "Giant") == 1
+  tab.press_in("Group 2, Giant", "delete")
+  tab.press("delete")
+  expect saved_plan(tab).groups.keys() == [1]
+  tab.press("ctrl+z")
+  expect saved_plan(tab) == pink_behind_giant()
+}
