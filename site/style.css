@@ -23,3 +23,5 @@ h2, h3 { font-family: var(--font-heading); letter-spacing: 0 }
 
 /* Stripes stand for hidden flowers wherever there's a bar. */
 .hatched { background: repeating-linear-gradient(135deg, #8b867b 0 1.5px, #8b867b26 1.5px 4.5px) }
+
+.tab-row { flex: none; margin: 0; padding-inline: 0.9rem }

@@ -1,0 +1,123 @@
+// The advice: hidden blooms, bare months, crowding to come, and groups that don't fit.
+import icons { Icon }
+import ../rules/advice {
+  CrowdedGroups, HiddenGroup, ShortGroup, bare_spells, crowded_groups, hidden_groups, short_groups,
+}
+import ../rules/display { display_of }
+import ../rules/month { Month, describe }
+import ../rules/sight { Viewer }
+import ../state/editing
+import ../state/plan
+import ../state/viewing
+
+live hidden = hidden_groups(plan.garden, viewing.displays)
+live bare = bare_spells(viewing.displays)
+live crowded = crowded_groups(viewing.squeezes)
+live short = short_groups(plan.garden)
+
+pub live count = @hidden.size + @bare.size + @crowded.size + @short.size
+
+pub view Findings() {
+  <div class="findings" tabindex="-1">
+    <p class="muted">"As seen from " <b>{viewing.spot.name}</b> " in year {viewing.year}."</p>
+    if @count == 0 {
+      <p class="all-clear">
+        <Icon name={icons.circle_check}/>
+        "Every month has flowers in view, no group is mostly hidden, and everything has room to grow."
+      </p>
+    }
+    for found in @hidden key found.showing.group { <HiddenCard found={found}/> }
+    for spell in @bare key spell[0] { <BareCard months={spell}/> }
+    for found in @short key found.group { <ShortCard found={found}/> }
+    for found in @crowded key "{found.first} {found.second}" { <CrowdedCard found={found}/> }
+  </div>
+}
+
+fn group_name(number: Int) -> Text {
+  group = plan.garden.groups.get(number) else return ""
+  "{plan.garden.species_for(group.species).name} ({number})"
+}
+
+view HiddenCard(found: HiddenGroup) {
+  live showing = found.showing
+
+  // The other spots from which most of the group can be seen in its worst month.
+  live better_spots = plan.garden.spots.filter(spot => {
+    there = display_of(plan.garden, Viewer(plan.garden, spot), found.worst, viewing.year)
+    there.showing(@showing.group)?.is_mostly_hidden() == false
+  })
+
+  fn show() {
+    viewing.show_month(found.worst)
+    viewing.mark_hidden(true)
+    editing.select(@showing.group)
+  }
+
+  <article data-kind="hidden">
+    <h3>
+      <Icon name={icons.eye_off}/>
+      "{group_name(@showing.group)} is hidden in {describe(found.months)}"
+    </h3>
+    <p>
+      "In {found.worst.label}, {@showing.seen} of its {@showing.total().with_noun("flower", "flowers")} can be seen. "
+      if found.culprit == @showing.group {
+        "Its own plants are in the way."
+      } else {
+        "{group_name(found.culprit)} is in the way."
+      }
+      if @better_spots.first() is some(spot) { " It shows better from {spot.name}." }
+    </p>
+    <footer><button class="small" on.click={show()}>"Show me"</button></footer>
+  </article>
+}
+
+view BareCard(months: List<Month>) {
+  live has_hidden = months.any(month => viewing.displays[Int(month)].hidden > 0)
+
+  <article data-kind="bare">
+    <h3><Icon name={icons.calendar_x}/>"No flowers to see in {describe(months)}"</h3>
+    <p>
+      if @has_hidden {
+        "What's in bloom then is out of sight."
+      } else {
+        "Nothing in the bed is in bloom then."
+      }
+    </p>
+    <footer>
+      <button class="small" on.click={viewing.show_month(months[0])}>"Show me"</button>
+    </footer>
+  </article>
+}
+
+view ShortCard(found: ShortGroup) {
+  <article data-kind="short">
+    <h3><Icon name={icons.circle_alert}/>"{group_name(found.group)} doesn't fit"</h3>
+    <p>
+      "There's room for {found.planted} of its {found.wanted}. The rest aren't drawn or on the shopping list."
+    </p>
+    <footer><button class="small" on.click={editing.select(found.group)}>"Show me"</button></footer>
+  </article>
+}
+
+view CrowdedCard(found: CrowdedGroups) {
+  fn show() {
+    viewing.show_year(found.from)
+    editing.select(found.second)
+  }
+
+  <article data-kind="crowded">
+    if found.first == found.second {
+      <h3>
+        <Icon name={icons.shrink}/>"{group_name(found.first)} is crowded from year {found.from}"
+      </h3>
+      <p>"Space its plants wider, or plan to thin them."</p>
+    } else {
+      <h3>
+        <Icon name={icons.shrink}/>
+        "{group_name(found.first)} and {group_name(found.second)} crowd each other from year {found.from}"
+      </h3>
+      <p>"Move one of them, or plant fewer."</p>
+    }
+    <footer><button class="small" on.click={show()}>"Show me"</button></footer>
+  </article>
+}

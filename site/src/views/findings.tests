@@ -1,0 +1,60 @@
+import test_tabs { BrowserTab, css }
+import ../page { open_with, pink_behind_giant, tally }
+import ../rules/garden { Spot }
+import ../rules/outline { Point }
+import ../rules/samples { bed_with, bulb, giant, group_of, pink }
+import ../rules/species { Species }
+
+with test_tabs
+
+fn card(tab: BrowserTab, kind: Str) -> List<Text> {
+  tab.texts(css("[data-kind={kind}] :is(h3, p)"))
+}
+
+test "a hidden group is named, with what hides it and where it can be seen from" {
+  var garden = pink_behind_giant()
+  garden.add_spot(Spot { name: "Bench", setting: :seat, at: Point { x: 200, y: -170 }, eye: 110 })
+  tab = open_with(garden)
+  expect card(tab, "hidden") == [
+    "Pink (1) is hidden in June and July",
+    "In June, 0 of its 13 flowers can be seen. Giant (2) is in the way. It shows better from Bench.",
+  ]
+  tab.click("January")
+  tab.click(css("[data-kind=hidden] button", text: "Show me"))
+  expect tab.is_visible("June, year 3") and tab.is_visible("1. Pink")
+  tab.click("Bench")
+  expect card(tab, "hidden") == []
+}
+
+test "bare months are told apart by whether anything is in bloom" {
+  expect card(open_with(pink_behind_giant()), "bare") == [
+    "No flowers to see in June and July",
+    "What's in bloom then is out of sight.",
+    "No flowers to see in September to April",
+    "Nothing in the bed is in bloom then.",
+  ]
+}
+
+test "crowding is announced before the year that it begins" {
+  tab = open_with(bed_with([group_of(1, giant, 200, 100), group_of(1, bulb, 215, 100)]))
+  tab.type("Year", "1")
+  expect card(tab, "crowded")[0] == "Giant (1) and Bulb (2) crowd each other from year 2"
+  tab.click(css("[data-kind=crowded] button", text: "Show me"))
+  expect tab.is_visible("June, year 2")
+}
+
+test "a group with no room is pointed out" {
+  tab = open_with(bed_with([group_of(1, giant, 200, 100), group_of(3, bulb, 200, 100)]))
+  expect card(tab, "short") == [
+    "Bulb (2) doesn't fit",
+    "There's room for 0 of its 3. The rest aren't drawn or on the shopping list.",
+  ]
+  expect tab.texts(css(".sidebar .badge")) == ["2"]
+}
+
+test "a bed with no faults is told so" {
+  var garden = bed_with([group_of(1, pink, 200, 100)])
+  garden.set_species(pink, Species { ..garden.species_for(pink), flowering: Month.all })
+  tab = open_with(garden)
+  expect tab.count(css(".all-clear")) == 1 and tab.count(css(".findings article")) == 0
+}
