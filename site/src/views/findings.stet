@@ -3,10 +3,11 @@ import icons { Icon }
 import ../rules/advice {
   CrowdedGroups, HiddenGroup, ShortGroup, bare_spells, crowded_groups, hidden_groups, short_groups,
 }
-import ../rules/display { display_of }
+import ../rules/display { displays_of }
 import ../rules/month { Month, describe }
 import ../rules/sight { Viewer }
 import ../state/editing
+import ../state/helping
 import ../state/plan
 import ../state/viewing
 
@@ -14,6 +15,11 @@ live hidden = hidden_groups(plan.garden, viewing.displays)
 live bare = bare_spells(viewing.displays)
 live crowded = crowded_groups(viewing.squeezes)
 live short = short_groups(plan.garden)
+
+// The year from each of the other spots. It waits for a drag to end, which keeps the drag smooth.
+live outlooks = plan.saved.spots
+  .filter(spot => plan.saved.spots.get(viewing.spot_index) != spot)
+  .map(spot => (spot.name, displays_of(plan.saved, Viewer(plan.saved, spot), viewing.year)))
 
 pub live count = @hidden.size + @bare.size + @crowded.size + @short.size
 
@@ -38,14 +44,22 @@ fn group_name(number: Int) -> Text {
   "{plan.garden.species_for(group.species).name} ({number})"
 }
 
+view Remedies(group: Int, on.show) {
+  <footer>
+    <button class="small" on.click={on.show()}>"Show me"</button>
+    <button class="small" on.click={helping.find_better_place(group)}>
+      <Icon name={icons.wand_sparkles}/>"Find a better place"
+    </button>
+  </footer>
+}
+
 view HiddenCard(found: HiddenGroup) {
   live showing = found.showing
 
-  // The other spots from which most of the group can be seen in its worst month.
-  live better_spots = plan.garden.spots.filter(spot => {
-    there = display_of(plan.garden, Viewer(plan.garden, spot), found.worst, viewing.year)
-    there.showing(@showing.group)?.is_mostly_hidden() == false
-  })
+  live better_spot = @outlooks.first_where(
+    ((_, displays)) => displays[Int(found.worst)].showing(@showing.group)?.is_mostly_hidden()
+      == false
+  )
 
   fn show() {
     viewing.show_month(found.worst)
@@ -65,9 +79,9 @@ view HiddenCard(found: HiddenGroup) {
       } else {
         "{group_name(found.culprit)} is in the way."
       }
-      if @better_spots.first() is some(spot) { " It shows better from {spot.name}." }
+      if @better_spot is some((name, _)) { " It shows better from {name}." }
     </p>
-    <footer><button class="small" on.click={show()}>"Show me"</button></footer>
+    <Remedies group={@showing.group} on.show={show()}/>
   </article>
 }
 
@@ -95,7 +109,7 @@ view ShortCard(found: ShortGroup) {
     <p>
       "There's room for {found.planted} of its {found.wanted}. The rest aren't drawn or on the shopping list."
     </p>
-    <footer><button class="small" on.click={editing.select(found.group)}>"Show me"</button></footer>
+    <Remedies group={found.group} on.show={editing.select(found.group)}/>
   </article>
 }
 
@@ -118,6 +132,6 @@ view CrowdedCard(found: CrowdedGroups) {
       </h3>
       <p>"Move one of them, or plant fewer."</p>
     }
-    <footer><button class="small" on.click={show()}>"Show me"</button></footer>
+    <Remedies group={found.second} on.show={show()}/>
   </article>
 }

@@ -58,3 +58,14 @@ test "a bed with no faults is told so" {
   tab = open_with(garden)
   expect tab.count(css(".all-clear")) == 1 and tab.count(css(".findings article")) == 0
 }
+
+test "finding a better place clears the warning, says what changed, and can be undone" {
+  tab = open_with(pink_behind_giant())
+  tab.click("Find a better place")
+  expect card(tab, "hidden") == [] and tally(tab) == "13 flowers in view"
+  expect tab.is_visible("Rearranged: 26 fewer flowers hidden over the year, fewer bare months.")
+  tab.click("Find a better place")
+  expect tab.has_text(css(".toasts"), "No better place turned up.")
+  tab.click("Undo")
+  expect tally(tab) == "0 flowers in view, 13 hidden"
+}

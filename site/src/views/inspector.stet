@@ -3,6 +3,7 @@ import icons { Icon }
 import ../rules/group { Count, Drift, Group, Spacing }
 import ../rules/species { Species }
 import ../state/editing
+import ../state/helping
 import ../state/plan
 import ../state/viewing
 import ./portrait { Portrait }
@@ -59,6 +60,9 @@ pub view Inspector(number: Int) {
       }
     </p>
     <footer>
+      <button class="small" on.click={helping.find_better_place(number)}>
+        <Icon name={icons.wand_sparkles}/>"Find a better place"
+      </button>
       <button class="small ghost" on.click={editing.remove_selected()}>
         <Icon name={icons.trash_2}/>"Remove"
       </button>

@@ -20,7 +20,7 @@ pub live chart = Chart.of_bed(plan.saved)
 pub view Plot() {
   live outline = plan.garden.bed.outline
 
-  <div class="plot" on.click={if event.target_is_self { editing.select(none) }}>
+  <div class="plot" role="presentation" on.click={if event.target_is_self { editing.select(none) }}>
     <div
       id="plan"
       style.--aspect={@chart.aspect()}
@@ -31,6 +31,7 @@ pub view Plot() {
       <svg viewBox={@chart.view_box()} role="img" aria-label="Plan of the bed">
         <path
           class="soil"
+          role="presentation"
           d={polygon(@outline.corners.map(corner => (F64(corner.x), F64(corner.y))))}
           on.click={editing.select(none)}
         />

@@ -48,6 +48,7 @@ view Standing(figure: Figure) {
 
   <g
     class="plant"
+    role="presentation"
     data-species={species.name}
     on.click={editing.select(figure.plant.group)}
     transform="translate({@footing.x} {@footing.y}) scale({@footing.scale})"

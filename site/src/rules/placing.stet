@@ -1,0 +1,124 @@
+// Looks for a good place for a group, by trying it all over the bed.
+import ./advice { short_groups }
+import ./crowding { squeezes_in }
+import ./display { displays_of }
+import ./garden { Garden }
+import ./group { Count, Group }
+import ./moves { with_group }
+import ./outline { Point }
+import ./sight { Viewer }
+import ./species { Species, Year }
+
+// What's wrong with a plan, over one year as a viewer sees it.
+pub data Faults { missing_plants: Int, squeezes: Int, bare_months: Int, hidden_flowers: Int }
+
+pub fn faults_of(garden: Garden, viewer: Viewer, year: Year) -> Faults {
+  displays = displays_of(garden, viewer, year)
+  Faults {
+    missing_plants: short_groups(garden).sum(short => short.wanted - short.planted),
+    squeezes: squeezes_in(garden).size,
+    bare_months: displays.count(display => display.is_bare()),
+    hidden_flowers: displays.sum(display => display.hidden),
+  }
+}
+
+// How much the faults matter, counted in hidden flowers.
+fn Faults.weight(self) -> Int {
+  60 * @missing_plants + 60 * @bare_months + 20 * @squeezes + @hidden_flowers
+}
+
+fn Faults.improves_on(self, other: Faults) -> Bool {
+  self != other
+    and @missing_plants <= other.missing_plants
+    and @squeezes <= other.squeezes
+    and @bare_months <= other.bare_months
+    and @hidden_flowers <= other.hidden_flowers
+}
+
+// About sixty places spread over the bed, nearest to `start` first.
+fn places_to_try(garden: Garden, start: Point) -> List<Point> {
+  bounds = garden.bed.outline.bounds()
+  step = (F64(bounds.width() * bounds.depth()) / 60.0).sqrt().to_int_clamped(15, 2000)
+  var places = List<Point>()
+  for row in 0..=bounds.depth() / step {
+    for column in 0..=bounds.width() / step {
+      place = Point.nearest(
+        F64(bounds.left + step * column + step / 2),
+        F64(bounds.top + step * row + step / 2),
+      )
+      if garden.bed.outline.holds(place, 0) { places.push(place) }
+    }
+  }
+
+  places.sorted_by(place => place.squared_distance(start))
+}
+
+// The plans in which a group has moved, or has changed places with one of its nearest neighbors.
+fn rearrangements(garden: Garden, number: Int) -> List<Garden> {
+  group = garden.groups.get(number) else return []
+  moves = places_to_try(garden, group.center)
+    .filter_map(center => with_group(garden, number, Group { ..group, center }))
+  neighbors = garden.groups
+    .map((other, it) => (other, it))
+    .filter(((other, _)) => other != number)
+    .sorted_by(((_, it)) => it.center.squared_distance(group.center))
+  swaps = neighbors[..min(neighbors.size, 16)].map(((other, neighbor)) => {
+    var swapped = garden
+    swapped.remove_group(number)
+    swapped.set_group(other, Group { ..neighbor, center: group.center })
+    swapped.set_group(number, Group { ..group, center: neighbor.center })
+    swapped
+  })
+
+  moves + swaps
+}
+
+// The best rearrangement that mends something, if there's one.
+pub fn improve(garden: Garden, number: Int, viewer: Viewer, year: Year) -> Garden? {
+  // Nothing gets worse for the sake of something else.
+  claim if result is some(better) {
+    faults_of(better, viewer, year).improves_on(faults_of(garden, viewer, year))
+  }
+
+  before = faults_of(garden, viewer, year)
+  var best: Garden? = none, lightest = before.weight()
+  for candidate in rearrangements(garden, number) {
+    after = faults_of(candidate, viewer, year)
+    if after.improves_on(before) and after.weight() < lightest {
+      (best, lightest) = (candidate, after.weight())
+    }
+  }
+
+  best
+}
+
+// Gardeners plant small things by the dozen and shrubs singly.
+pub table usual_count(spread: Int) -> Count {
+  ..=19   => 12
+  20..=34 => 7
+  35..=69 => 3
+  else    => 1
+}
+
+// Adds a group in the place with the fewest faults, and moves no other plant. Among equally good
+// places, a tall plant goes toward the back and a low one toward the viewer.
+pub fn with_new_group(garden: Garden, species: Int, viewer: Viewer, year: Year) -> Garden {
+  plant = garden.species_for(species)
+  start = natural_place(garden, plant, viewer)
+  group = Group { species, center: start, count: usual_count(plant.spread) }
+  var fallback = garden
+  fallback.set_group(garden.next_group(), group)
+  places_to_try(garden, start)
+      .filter_map(center => with_group(garden, garden.next_group(), Group { ..group, center }))
+      .min_by(candidate => faults_of(candidate, viewer, year).weight())
+    else fallback
+}
+
+fn natural_place(garden: Garden, species: Species, viewer: Viewer) -> Point {
+  bounds = garden.bed.outline.bounds()
+  farther = (F64(species.tallest() - 85) / 170.0).clamp(-0.4, 0.4)
+  bounds.center().moved(
+    viewer.facing.cos() * farther * F64(bounds.width()),
+    viewer.facing.sin() * farther * F64(bounds.depth()),
+  )
+}

@@ -1,0 +1,33 @@
+import ./samples { bed_with, bulb, empty_bed, giant, group_of, pink }
+
+fn path(garden: Garden) -> Viewer { Viewer(garden, garden.spots[0]) }
+
+test "a hidden group is moved into view, and then left alone" {
+  garden = bed_with([group_of(1, pink, 200, 30), group_of(1, giant, 200, 150)])
+  expect faults_of(garden, path(garden), 3)
+    == Faults { missing_plants: 0, squeezes: 0, bare_months: 10, hidden_flowers: 26 }
+  better = improve(garden, 1, path(garden), 3) else panic("there's room beside the giant")
+  expect faults_of(better, path(garden), 3)
+    == Faults { missing_plants: 0, squeezes: 0, bare_months: 8, hidden_flowers: 0 }
+  expect better.bed.plants_of(2) == garden.bed.plants_of(2)
+  expect improve(better, 1, path(garden), 3) is none
+}
+
+test "a crowded group and one that doesn't fit are given room" {
+  garden = bed_with([group_of(1, giant, 200, 100), group_of(3, bulb, each(200, 215), 100)])
+  better = improve(garden, 2, path(garden), 3) else panic("the bed is mostly empty")
+  expect better.bed.plants.size == 4 and squeezes_in(better).is_empty()
+}
+
+test "in an empty bed, a tall plant goes at the back and a low one at the front" {
+  garden = empty_bed()
+  expect with_new_group(garden, giant, path(garden), 3).bed.plants.all(plant => plant.at.y < 70)
+  expect with_new_group(garden, bulb, path(garden), 3).bed.plants.all(plant => plant.at.y > 115)
+}
+
+test "a new group isn't hidden, and moves nothing" {
+  garden = bed_with([group_of(1, giant, 200, 160)])
+  planted = with_new_group(garden, pink, path(garden), 3)
+  expect planted.bed.plants_of(2).size == 3 and planted.bed.plants_of(1) == garden.bed.plants
+  expect faults_of(planted, path(garden), 3).hidden_flowers == 0
+}

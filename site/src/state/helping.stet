@@ -1,0 +1,34 @@
+// The changes that the page works out for the gardener.
+import widgets/toasts
+import ../rules/placing { Faults, faults_of, improve }
+import ./editing
+import ./plan
+import ./viewing
+
+pub fn find_better_place(number: Int) {
+  editing.select(number)
+  better = improve(plan.saved, number, viewing.viewer, viewing.year) else {
+    toasts.show("No better place turned up. Try fewer plants, or move the group's neighbors.")
+    return
+  }
+
+  news = describe_gains(
+    faults_of(plan.saved, viewing.viewer, viewing.year),
+    faults_of(better, viewing.viewer, viewing.year),
+  )
+  plan.replace_with(better)
+  toasts.show("Rearranged: {news}.", kind: :success)
+}
+
+fn describe_gains(before: Faults, after: Faults) -> Text {
+  var gains = List<Text>()
+  if after.hidden_flowers < before.hidden_flowers {
+    fewer = before.hidden_flowers - after.hidden_flowers
+    gains.push("{fewer.with_noun("fewer flower", "fewer flowers")} hidden over the year")
+  }
+
+  if after.bare_months < before.bare_months { gains.push("fewer bare months") }
+  if after.squeezes < before.squeezes { gains.push("less crowding") }
+  if after.missing_plants < before.missing_plants { gains.push("more plants fit") }
+  gains.join(", ")
+}
