@@ -33,6 +33,15 @@ pub fn Chart.percent_of(self, point: Point) -> (F64, F64) {
   (across.clamp(2.0, 98.0), down.clamp(4.0, 96.0))
 }
 
+// The point that's some fraction of the way across and down the chart, if that's on it.
+pub fn Chart.point_at(self, across: F64, down: F64) -> Point? {
+  if not (0.0 <= across <= 1.0 and 0.0 <= down <= 1.0) { return none }
+  Point.nearest(
+    F64(@bounds.left) + across * F64(@bounds.width()),
+    F64(@bounds.top) + down * F64(@bounds.depth()),
+  )
+}
+
 // Lines a meter apart, which run well past the chart to fill a frame of any shape.
 pub fn Chart.grid(self) -> Text {
   (x, y) = (@bounds.center().x / 100 * 100, @bounds.center().y / 100 * 100)

@@ -67,3 +67,11 @@ pub fn Group.sites(self, spread: Int) -> List<Point> {
 pub fn are_crowded(a: Point, a_spread: Int, b: Point, b_spread: Int) -> Bool {
   a.is_within((a_spread + b_spread) * 3 / 8, b)
 }
+
+// Gardeners plant small things by the dozen and shrubs singly.
+pub table usual_count(spread: Int) -> Count {
+  ..=19   => 12
+  20..=34 => 7
+  35..=69 => 3
+  else    => 1
+}

@@ -1,6 +1,6 @@
 // What happens when something on the plan is dragged, or nudged with the arrow keys.
 import ./garden { Garden, Spot }
-import ./group { Group }
+import ./group { Group, usual_count }
 import ./outline { Bounds, Point }
 
 pub type Handle = group(Int) | spot(Size)
@@ -29,6 +29,11 @@ pub fn with_group(take garden: Garden, number: Int, group: Group) -> Garden? {
   }
 
   garden
+}
+
+pub fn with_species_at(garden: Garden, species: Int, center: Point) -> Garden? {
+  count = usual_count((try garden.species.get(species)).spread)
+  with_group(garden, garden.next_group(), Group { species, center, count })
 }
 
 // Where a group's label goes: among its plants, or where they would be.

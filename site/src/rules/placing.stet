@@ -3,7 +3,7 @@ import ./advice { short_groups }
 import ./crowding { squeezes_in }
 import ./display { displays_of }
 import ./garden { Garden }
-import ./group { Count, Group }
+import ./group { Group, usual_count }
 import ./moves { with_group }
 import ./outline { Point }
 import ./sight { Viewer }
@@ -90,14 +90,6 @@ pub fn improve(garden: Garden, number: Int, viewer: Viewer, year: Year) -> Garde
   }
 
   best
-}
-
-// Gardeners plant small things by the dozen and shrubs singly.
-pub table usual_count(spread: Int) -> Count {
-  ..=19   => 12
-  20..=34 => 7
-  35..=69 => 3
-  else    => 1
 }
 
 // Adds a group in the place with the fewest faults, and moves no other plant. Among equally good

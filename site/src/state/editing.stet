@@ -1,11 +1,15 @@
 // What's selected, and what's being dragged.
-import ../rules/moves { Handle, after_move }
+import ../rules/moves { Handle, after_move, with_species_at }
+import ../rules/outline { Point }
 import ./plan
 
 // A press has to travel this many pixels to become a drag, so that a click moves nothing.
 const drag_threshold = 4.0
 
-data Drag { handle: Handle, pointer: Int, from_x: F64, from_y: F64, has_moved: Bool = false }
+// Either something on the plan is being moved, or a species is being carried there from the list.
+type Held = on_plan(Handle) | from_list(species: Int)
+
+data Drag { held: Held, pointer: Int, from: (F64, F64), to: (F64, F64)? = none }
 
 var drag: Drag? = none
 var chosen_group: Int? = none
@@ -19,6 +23,13 @@ pub live selected = if @chosen_group is some(number) and plan.garden.groups.has(
 
 pub live is_dragging = @drag is not none
 
+// A species that's being carried, and where the pointer is, until it's over the bed.
+pub live in_the_air: (Int, F64, F64)? = match @drag {
+  some(Drag { held: :from_list(species), to: some((x, y)), .. }) if not plan.has_draft =>
+    (species, x, y)
+  else => none
+}
+
 pub fn select(group: Int?) { @chosen_group = group }
 
 pub fn remove_selected() {
@@ -27,28 +38,50 @@ pub fn remove_selected() {
   select(none)
 }
 
-pub fn grab(handle: Handle, event: PointerEvent) {
+fn begin(held: Held, event: PointerEvent) {
   if event.button != 0 { return }
 
   // A second finger takes over from the first, whose drag is given up.
   plan.drop_draft()
-  @drag = Drag { handle, pointer: event.id, from_x: event.client_x, from_y: event.client_y }
-  if handle is :group(number) { select(number) }
+  @drag = Drag { held, pointer: event.id, from: (event.client_x, event.client_y) }
+  if held is :on_plan(:group(number)) { select(number) }
+}
+
+pub fn grab(handle: Handle, event: PointerEvent) { begin(:on_plan(handle), event) }
+
+pub fn pick_up(species: Int, event: PointerEvent) { begin(:from_list(species), event) }
+
+// Notes where the pointer is. Returns how far it has come, if it's dragging anything.
+fn track(event: PointerEvent) -> (F64, F64)? {
+  current = try @drag
+  (dx, dy) = (event.client_x - current.from.0, event.client_y - current.from.1)
+  if event.id != current.pointer { return none }
+  if current.to is none and dx.hypot(dy) < drag_threshold { return none }
+  @drag = Drag { ..current, to: (event.client_x, event.client_y) }
+  (dx, dy)
 }
 
 // Each draft starts from the saved plan, so whatever the drag passes over is left as it was.
 pub fn follow(event: PointerEvent, centimeters_per_pixel: F64) {
-  held = @drag else return
-  (dx, dy) = (event.client_x - held.from_x, event.client_y - held.from_y)
-  if event.id != held.pointer or (not held.has_moved and dx.hypot(dy) < drag_threshold) { return }
-  @drag = Drag { ..held, has_moved: true }
-  moved =
-    after_move(plan.saved, held.handle, dx * centimeters_per_pixel, dy * centimeters_per_pixel)
+  (dx, dy) = track(event) else return
+  some(:on_plan(handle)) = @drag?.held else return
+  moved = after_move(plan.saved, handle, dx * centimeters_per_pixel, dy * centimeters_per_pixel)
   if moved is some(garden) { plan.show_draft(garden) }
+}
+
+pub fn carry(event: PointerEvent, place: Point?) {
+  if track(event) is none { return }
+  some(:from_list(species)) = @drag?.held else return
+  if place is some(center) and with_species_at(plan.saved, species, center) is some(garden) {
+    plan.show_draft(garden)
+  } else {
+    plan.drop_draft()
+  }
 }
 
 pub fn release(event: PointerEvent) {
   if @drag?.pointer != event.id { return }
+  if @drag?.held is some(:from_list(_)) and plan.has_draft { select(plan.saved.next_group()) }
   @drag = none
   plan.keep_draft()
 }

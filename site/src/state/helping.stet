@@ -1,9 +1,14 @@
 // The changes that the page works out for the gardener.
 import widgets/toasts
-import ../rules/placing { Faults, faults_of, improve }
+import ../rules/placing { Faults, faults_of, improve, with_new_group }
 import ./editing
 import ./plan
 import ./viewing
+
+pub fn add_group(species: Int) {
+  editing.select(plan.saved.next_group())
+  plan.replace_with(with_new_group(plan.saved, species, viewing.viewer, viewing.year))
+}
 
 pub fn find_better_place(number: Int) {
   editing.select(number)

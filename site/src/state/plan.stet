@@ -12,6 +12,7 @@ var draft: Garden? = none
 
 pub live saved = @store.value
 pub live garden = @draft else @saved
+pub live has_draft = @draft is not none
 pub live is_unreadable = @store.is_unreadable
 pub live can_undo = @history.can_undo()
 pub live can_redo = @history.can_redo()

@@ -8,6 +8,7 @@ import ../rules/month { Month, describe }
 import ../rules/sight { Viewer }
 import ../state/editing
 import ../state/helping
+import ../state/panels
 import ../state/plan
 import ../state/viewing
 
@@ -87,6 +88,12 @@ view HiddenCard(found: HiddenGroup) {
 
 view BareCard(months: List<Month>) {
   live has_hidden = months.any(month => viewing.displays[Int(month)].hidden > 0)
+  live target = if months.has(viewing.month) { viewing.month } else { months[0] }
+
+  fn browse() {
+    viewing.show_month(@target)
+    panels.browse_plants(@target)
+  }
 
   <article data-kind="bare">
     <h3><Icon name={icons.calendar_x}/>"No flowers to see in {describe(months)}"</h3>
@@ -99,6 +106,9 @@ view BareCard(months: List<Month>) {
     </p>
     <footer>
       <button class="small" on.click={viewing.show_month(months[0])}>"Show me"</button>
+      <button class="small" on.click={browse()}>
+        <Icon name={icons.sprout}/>"Plants for {@target.label}"
+      </button>
     </footer>
   </article>
 }

@@ -1,5 +1,5 @@
 import test_tabs { css }
-import ../page { open_with, pink_behind_giant, plants_in_view, saved_plan }
+import ../helpers { open_with, pink_behind_giant, plants_in_view, saved_plan }
 import ../rules/samples { bed_with, bulb, giant, group_of, pink }
 
 with test_tabs

@@ -1,5 +1,5 @@
 import test_tabs { css, open_blank_tab, open_tab }
-import ../page { open_with, pink_behind_giant, plants_in_view, saved_plan, storage_key }
+import ../helpers { open_with, pink_behind_giant, plants_in_view, saved_plan, storage_key }
 
 with test_tabs
 

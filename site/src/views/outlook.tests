@@ -1,5 +1,5 @@
 import test_tabs { BrowserTab, css }
-import ../page { open_with, pink_behind_giant, tally }
+import ../helpers { open_with, pink_behind_giant, tally }
 import ../rules/garden { Spot }
 import ../rules/outline { Point }
 import ../rules/samples { bed_with, giant, group_of, pink }

@@ -58,4 +58,4 @@
 }
 
 .label:is(:hover, :focus-visible, [aria-pressed="true"]) .name { display: block }
-.invitation { position: absolute; padding: 0.4rem 0.9rem; border-radius: var(--radius); background: var(--veil); pointer-events: none }
+.invitation { position: absolute }

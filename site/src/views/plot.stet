@@ -9,6 +9,7 @@ import ../rules/group { Group }
 import ../rules/moves { Handle, label_place }
 import ../rules/outline { Point }
 import ../state/editing
+import ../state/panels
 import ../state/plan
 import ../state/viewing
 import ./drawing { Drawing }
@@ -42,7 +43,9 @@ pub view Plot() {
       for index, spot in plan.garden.spots key index { <SpotMarker index={index} spot={spot}/> }
     </div>
     if plan.garden.groups.is_empty() {
-      <p class="invitation">"Add plants from the list to fill the bed."</p>
+      <button class="primary invitation" on.click={panels.browse_plants(none)}>
+        "Choose some plants"
+      </button>
     }
   </div>
 }

@@ -1,14 +1,8 @@
 import test_tabs { BrowserTab, css }
-import ../page { open_with, pink_behind_giant, saved_plan, tally }
+import ../helpers { open_with, pink_behind_giant, point_to, saved_plan, tally }
 import ../rules/samples { bed_with, bulb, giant, group_of, pink }
 
 with test_tabs
-
-// The sample bed is 400 by 200 cm, and its chart has a margin of 30 cm.
-fn point_to(tab: BrowserTab, x: F64, y: F64) {
-  scale = tab.bounding_box(css("#plan")).width / 460.0
-  tab.point_at(css("#plan"), (x + 30.0) * scale, (y + 30.0) * scale)
-}
 
 fn pick_up_and_carry(tab: BrowserTab, from: (F64, F64), to: (F64, F64)) {
   point_to(tab, from.0, from.1)

@@ -4,6 +4,7 @@ import ../state/editing
 import ../state/panels { Side }
 import ./findings { Findings }
 import ./inspector { Inspector }
+import ./nursery { CarriedPlant, Nursery }
 
 pub view Sidebar() {
   <aside class="sidebar">
@@ -25,8 +26,10 @@ pub view Sidebar() {
     <tabs.Panel id="side" class="panel" key={panels.side}>
       match panels.side {
         :advice => <Findings/>
+        :plants => <Nursery/>
       }
     </tabs.Panel>
     if editing.selected is some(number) { <Inspector key={number} number={number}/> }
+    <CarriedPlant/>
   </aside>
 }

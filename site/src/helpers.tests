@@ -27,3 +27,9 @@ pub fn tally(tab: BrowserTab) -> Text { tab.texts(css("#tally")).join("") }
 pub fn plants_in_view(tab: BrowserTab, species: Str) -> Int {
   tab.count(css("#scene [data-species=\"{species}\"]"))
 }
+
+// The sample bed is 400 by 200 cm, and its chart has a margin of 30 cm.
+pub fn point_to(tab: BrowserTab, x: F64, y: F64) {
+  scale = tab.bounding_box(css("#plan")).width / 460.0
+  tab.point_at(css("#plan"), (x + 30.0) * scale, (y + 30.0) * scale)
+}
