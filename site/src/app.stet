@@ -3,10 +3,12 @@ import extra/panes { Pane, Panes }
 import widgets/toasts
 import widgets/tooltips
 import ./state/commands
+import ./state/panels
 import ./views/masthead { Masthead }
 import ./views/outlook { Outlook }
 import ./views/plot { Plot }
 import ./views/sidebar { Sidebar }
+import ./views/species_form { SpeciesForm }
 
 const halves = [Pane { label: "View", least: 220 }, Pane { label: "Plan", size: 330, least: 200 }]
 
@@ -21,6 +23,11 @@ view Page() {
       </Panes>
     </main>
     <Sidebar/>
+    match panels.subject {
+      some(:new_plant) => <SpeciesForm number={none}/>
+      some(:plant(number)) => <SpeciesForm number={number}/>
+      none => {}
+    }
     <toasts.ToastList/>
     <tooltips.Tooltips/>
   </div>

@@ -141,7 +141,7 @@ fn Stock.species(self) -> Species {
     is_evergreen: evergreens.has(self),
     spread,
     heights: heights(self),
-    flowering: first.through(last),
+    flowering: Month.all.filter(month => first.through(last).has(month)),
     years_to_mature,
   }
 }

@@ -12,8 +12,17 @@ pub var side = Side.advice
 pub var search = ""
 pub var wanted_month: Month? = none
 
+pub type Subject = new_plant | plant(Int)
+
+// What the plant form is open for, if it's open.
+pub var subject: Subject? = none
+
+pub fn open_form(subject: Subject) { @subject = subject }
+pub fn close_form() { @subject = none }
+
 pub fn show_side(side: Side) { @side = side }
 pub fn want_month(month: Month?) { @wanted_month = month }
 pub fn search_for(text: Str) { @search = text }
 
 pub fn browse_plants(month: Month?) { (@side, @search, @wanted_month) = (:plants, "", month) }
+pub fn find_plant(name: Str) { (@side, @search, @wanted_month) = (:plants, name, none) }

@@ -4,6 +4,7 @@ import ../rules/group { Count, Drift, Group, Spacing }
 import ../rules/species { Species }
 import ../state/editing
 import ../state/helping
+import ../state/panels
 import ../state/plan
 import ../state/viewing
 import ./portrait { Portrait }
@@ -62,6 +63,9 @@ pub view Inspector(number: Int) {
     <footer>
       <button class="small" on.click={helping.find_better_place(number)}>
         <Icon name={icons.wand_sparkles}/>"Find a better place"
+      </button>
+      <button class="small ghost" on.click={panels.open_form(:plant(group.species))}>
+        "Details"
       </button>
       <button class="small ghost" on.click={editing.remove_selected()}>
         <Icon name={icons.trash_2}/>"Remove"

@@ -1,4 +1,4 @@
-.filters { display: grid; grid-template-columns: minmax(0, 1fr) auto; gap: 0.4rem }
+.filters { display: grid; grid-template-columns: minmax(0, 1fr) auto auto; gap: 0.4rem }
 .hint { margin-block: 0.5rem; font-size: 0.8rem }
 .nursery { margin: 0; padding: 0; list-style: none }
 li { display: flex; gap: 0.3rem; align-items: center; margin: 0; padding-block: 0.4rem; border-block-start: 1px solid var(--border) }

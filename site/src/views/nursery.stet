@@ -40,6 +40,13 @@ pub view Nursery() {
       <option value="">"Any month"</option>
       for month in Month.all { <option value={month.name}>{month.label}</option> }
     </select>
+    <button
+      aria-label="New plant"
+      data-tip="Describe a plant of your own"
+      on.click={panels.open_form(:new_plant)}
+    >
+      "New"
+    </button>
   </div>
   if @rows.is_empty() {
     <p class="hint muted">"No plant matches that."</p>
@@ -81,6 +88,13 @@ view Offer(number: Int, species: Species) {
         }
       </span>
     </div>
+    <button
+      class="ghost icon small"
+      aria-label="Edit {species.name}"
+      on.click={panels.open_form(:plant(number))}
+    >
+      <Icon name={icons.pencil}/>
+    </button>
     <button class="icon small" aria-label="Add {species.name}" on.click={helping.add_group(number)}>
       <Icon name={icons.plus}/>
     </button>

@@ -1,0 +1,84 @@
+import test_tabs { BrowserTab, css, role }
+import ../helpers { open_with, pink_behind_giant, saved_plan, tally }
+import ../rules/samples { bulb, empty_bed, giant, pink }
+
+with test_tabs
+
+fn open_new_form() -> BrowserTab {
+  tab = open_with(empty_bed())
+  tab.click("Plants")
+  tab.click("New plant")
+  tab
+}
+
+fn refusal(tab: BrowserTab) -> Text {
+  tab.click("Save plant")
+  tab.texts(css("dialog .alert")).join("")
+}
+
+test "a plant of one's own is saved as it was described, and can be planted" {
+  tab = open_new_form()
+  tab.type("Name", " Winter iris ")
+  tab.type("Form", "Cups on short stems")
+  tab.type("Flowers", "Blue")
+  tab.type("Spread in cm", "28")
+  tab.type("Height in January", "30")
+  tab.click("Flowers in January")
+  tab.click("Flowers in July")
+  tab.click("Save plant")
+  expect saved_plan(tab).species.get(4) == Species {
+    name: "Winter iris",
+    form: :cup,
+    color: :blue,
+    spread: 28,
+    years_to_mature: 2,
+    heights: [30, 0, 10, 25, 45, 60, 70, 70, 60, 40, 0, 0],
+    flowering: [:january, :august],
+  }
+
+  expect tab.texts(css(".nursery b")) == ["Winter iris"]
+  tab.click("Add Winter iris")
+  expect saved_plan(tab).bed.plants.size == 7
+}
+
+test "a form that's half filled says what it needs, and saves nothing" {
+  tab = open_new_form()
+  expect refusal(tab) == "Give the plant a short name."
+  tab.type("Name", "PINK")
+  expect refusal(tab) == "There's already a plant with that name."
+  tab.type("Name", "Iris")
+  tab.click("Flowers in December")
+  expect refusal(tab) == "It can't flower in December unless it has a height then."
+  tab.type("Spread in cm", "")
+  expect refusal(tab) == "Give the plant's spread."
+  tab.click("Cancel")
+  expect saved_plan(tab) == empty_bed()
+  tab.click("New plant")
+  expect tab.value("Name") == ""
+}
+
+test "a height that isn't a number stops the form" {
+  tab = open_new_form()
+  tab.type("Name", "Iris")
+  tab.type("Height in May", each("tall", "401", "-1"))
+  tab.click("Save plant")
+  expect tab.is_visible("A plant of your own") and saved_plan(tab) == empty_bed()
+}
+
+test "changing a plant's heights changes what it hides" {
+  tab = open_with(pink_behind_giant())
+  tab.click("Group 2, Giant")
+  tab.click("Details")
+  expect not tab.is_visible("Delete plant")
+  tab.type("Height in June", "0")
+  tab.click("Save plant")
+  expect tally(tab) == "13 flowers in view"
+}
+
+test "a plant that isn't in the bed can be deleted" {
+  tab = open_with(pink_behind_giant())
+  tab.click("Plants")
+  tab.click("Edit Bulb")
+  tab.click("Delete plant")
+  expect saved_plan(tab).species.keys() == [pink, giant]
+}
