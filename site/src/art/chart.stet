@@ -7,6 +7,9 @@ pub data Chart { bounds: Bounds }
 // While planting, the bed fills the chart. A spot that's farther off is pinned to its rim.
 pub fn Chart.of_bed(garden: Garden) -> Chart { Chart.around(garden.bed.outline.corners, 0.045) }
 
+// While the outline is being drawn, there's room to pull it outward.
+pub fn Chart.for_shaping(garden: Garden) -> Chart { Chart.around(garden.bed.outline.corners, 0.08) }
+
 fn Chart.around(points: [Point], margin_share: F64) -> Chart {
   inner = Bounds.around(points)
   margin = 12 + (F64(max(inner.width(), 2 * inner.depth())) * margin_share).to_int_clamped()

@@ -1,6 +1,7 @@
 // A drawing that's built up from small shapes. All the shapes in one ink share an SVG path, so a
 // plant with hundreds of leaves is only a few elements. As in SVG, y grows downward.
 import random { Rng }
+import ../rules/outline { Outline }
 
 // Inks are painted in this order. The style sheet gives them their colors.
 pub type Ink = body | deep | leaf | light | stem | shade | petal | heart
@@ -25,6 +26,10 @@ pub fn Sketch.between(edit self, low: F64, high: F64) -> F64 { low + (high - low
 pub fn pair(x: F64, y: F64) -> Text { "{(x * 10.0).round() / 10.0} {(y * 10.0).round() / 10.0}" }
 
 pub fn polygon(points: [(F64, F64)]) -> Text { "M{points.map(((x, y)) => pair(x, y)).join("L")}z" }
+
+pub fn outline_path(outline: Outline) -> Text {
+  polygon(outline.corners.map(corner => (F64(corner.x), F64(corner.y))))
+}
 
 pub fn oval_path(x: F64, y: F64, rx: F64, ry: F64) -> Text {
   arc = "a{pair(rx, ry)} 0 1 1"

@@ -1,9 +1,10 @@
 // What happens when something on the plan is dragged, or nudged with the arrow keys.
 import ./garden { Garden, Spot }
 import ./group { Group, usual_count }
-import ./outline { Bounds, Point }
+import ./outline { Bounds, Outline, Point, most_corners }
 
-pub type Handle = group(Int) | spot(Size)
+// Moving the middle of an edge makes a new corner there.
+pub type Handle = group(Int) | spot(Size) | corner(Size) | edge(Size)
 
 // The garden after a move, or none if that's no place for the thing, or it no longer exists.
 pub fn after_move(take garden: Garden, handle: Handle, dx: F64, dy: F64) -> Garden? {
@@ -18,7 +19,33 @@ pub fn after_move(take garden: Garden, handle: Handle, dx: F64, dy: F64) -> Gard
       garden.set_spot(index, Spot { ..spot, at: spot.at.moved(dx, dy) })
       garden
     }
+    :corner(index) => {
+      var corners = garden.bed.outline.corners
+      corners[index] = (try corners.get(index)).moved(dx, dy)
+      with_corners(garden, corners)
+    }
+    :edge(index) => {
+      var corners = garden.bed.outline.corners
+      middle = (try garden.bed.outline.edges().get(index)).middle()
+      corners.insert(index + 1, middle.moved(dx, dy))
+      with_corners(garden, corners)
+    }
   }
+}
+
+pub fn without_corner(take garden: Garden, index: Size) -> Garden? {
+  var corners = garden.bed.outline.corners
+  if index >= corners.size { return none }
+  _ = corners.remove(index)
+  with_corners(garden, corners)
+}
+
+fn with_corners(take garden: Garden, take corners: List<Point>) -> Garden? {
+  if not (3 <= corners.size <= most_corners) { return none }
+  outline = Outline { corners }
+  if not outline.is_sound() { return none }
+  garden.reshape(outline)
+  garden
 }
 
 // A group can't be put so far outside the bed that none of it is in.

@@ -1,9 +1,11 @@
 // Which panels are showing.
 import ../rules/month { Month }
+import ./editing
 
 pub table Side | label: Str {
   advice       | "Advice"
   plants       | "Plants"
+  bed          | "Bed"
 }
 
 pub var side = Side.advice
@@ -20,7 +22,12 @@ pub var subject: Subject? = none
 pub fn open_form(subject: Subject) { @subject = subject }
 pub fn close_form() { @subject = none }
 
-pub fn show_side(side: Side) { @side = side }
+// The selected group's settings would only be in the way of drawing the bed.
+pub fn show_side(side: Side) {
+  @side = side
+  if side is not (:advice | :plants) { editing.select(none) }
+}
+
 pub fn want_month(month: Month?) { @wanted_month = month }
 pub fn search_for(text: Str) { @search = text }
 

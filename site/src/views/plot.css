@@ -41,6 +41,12 @@
 .label { inline-size: 1.2rem; block-size: 1.2rem; font-size: 0.68rem; font-weight: 700 }
 .label.short { background: #b3391a; color: #fff }
 .label:hover { z-index: 3 }
+.corner { z-index: 1; inline-size: 0.85rem; block-size: 0.85rem; border-radius: 2px; box-shadow: 0 0 0 2px #28502f }
+.edge { inline-size: 0.55rem; block-size: 0.55rem }
+
+/* The small handles are easier to hit than they look. */
+.corner::before, .edge::before { content: ""; position: absolute; inset: -0.35rem }
+
 .spot { inline-size: 1.7rem; block-size: 1.7rem; font-size: 0.85rem }
 
 .name {

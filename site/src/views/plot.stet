@@ -1,13 +1,14 @@
 // The bed from above, where things are dragged into place.
+import widgets/toasts
 import ../art/chart { Chart, meters }
-import ../art/sketch { polygon }
+import ../art/sketch { outline_path }
 import ../art/sprite { Sprite }
 import ../rules/crowding { is_squeezed }
 import ../rules/figure { Figure }
 import ../rules/garden { Spot }
 import ../rules/group { Group }
-import ../rules/moves { Handle, label_place }
-import ../rules/outline { Point }
+import ../rules/moves { Handle, label_place, without_corner }
+import ../rules/outline { Outline, Point }
 import ../state/editing
 import ../state/panels
 import ../state/plan
@@ -16,7 +17,10 @@ import ./drawing { Drawing }
 import ./outlook { SettingIcon }
 
 // This follows the saved plan and not the draft, so that the ground stays still under a drag.
-pub live chart = Chart.of_bed(plan.saved)
+pub live chart = match panels.side {
+  :advice | :plants => Chart.of_bed(plan.saved)
+  :bed => Chart.for_shaping(plan.saved)
+}
 
 pub view Plot() {
   live outline = plan.garden.bed.outline
@@ -33,16 +37,20 @@ pub view Plot() {
         <path
           class="soil"
           role="presentation"
-          d={polygon(@outline.corners.map(corner => (F64(corner.x), F64(corner.y))))}
+          d={outline_path(@outline)}
           on.click={editing.select(none)}
         />
         <path class="grid" d={@chart.grid()}/>
         for number, _ in plan.garden.groups { <GroupOfPlants number={number}/> }
       </svg>
-      for number, group in plan.garden.groups { <GroupLabel number={number} group={group}/> }
+      if panels.side == :bed {
+        <OutlineHandles outline={@outline}/>
+      } else {
+        for number, group in plan.garden.groups { <GroupLabel number={number} group={group}/> }
+      }
       for index, spot in plan.garden.spots key index { <SpotMarker index={index} spot={spot}/> }
     </div>
-    if plan.garden.groups.is_empty() {
+    if plan.garden.groups.is_empty() and panels.side == :advice {
       <button class="primary invitation" on.click={panels.browse_plants(none)}>
         "Choose some plants"
       </button>
@@ -115,6 +123,40 @@ view GroupLabel(number: Int, group: Group) {
   >
     "{number}"<span class="name">{name}</span>
   </Pin>
+}
+
+view OutlineHandles(outline: Outline) {
+  fn remove(index: Size) {
+    if without_corner(plan.saved, index) is some(garden) {
+      plan.replace_with(garden)
+    } else {
+      toasts.show("The bed needs that corner to keep a shape.")
+    }
+  }
+
+  fn remove_on_delete(index: Size, event: KeyEvent) {
+    if event.key is not ("Delete" | "Backspace") { return }
+    event.stop_propagation()
+    remove(index)
+  }
+
+  for index, edge in outline.edges() key index {
+    <span on.keydown={if not event.repeat { remove_on_delete(index, event) }} role="presentation">
+      <Pin
+        class="corner"
+        handle={:corner(index)}
+        at={edge.from}
+        aria-label="Corner {index + 1}"
+        on.dblclick={remove(index)}
+      />
+    </span>
+    <Pin
+      class="edge"
+      handle={:edge(index)}
+      at={edge.middle()}
+      aria-label="New corner after {index + 1}"
+    />
+  }
 }
 
 view SpotMarker(index: Size, spot: Spot) {

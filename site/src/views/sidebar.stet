@@ -2,6 +2,7 @@
 import widgets/tabs
 import ../state/editing
 import ../state/panels { Side }
+import ./bed_form { BedForm }
 import ./findings { Findings }
 import ./inspector { Inspector }
 import ./nursery { CarriedPlant, Nursery }
@@ -27,6 +28,7 @@ pub view Sidebar() {
       match panels.side {
         :advice => <Findings/>
         :plants => <Nursery/>
+        :bed => <BedForm/>
       }
     </tabs.Panel>
     if editing.selected is some(number) { <Inspector key={number} number={number}/> }

@@ -1,0 +1,72 @@
+import test_tabs { BrowserTab, css }
+import ../helpers { open_with, plants_in_view, saved_plan }
+import ../rules/outline { Point }
+import ../rules/samples { bed_with, group_of, pink }
+
+with test_tabs
+
+fn open_bed() -> BrowserTab {
+  tab = open_with(bed_with([group_of(1, pink, 380, 100)]))
+  tab.click("Bed")
+  tab
+}
+
+fn corners(tab: BrowserTab) -> List<Point> { saved_plan(tab).bed.outline.corners }
+
+// While it's being shaped, the sample bed's chart has a margin of 44 cm.
+fn drag_handle(tab: BrowserTab, handle: Str, x: F64, y: F64) {
+  scale = tab.bounding_box(css("#plan")).width / 488.0
+  tab.hover(handle)
+  tab.pointer_down()
+  tab.point_at(css("#plan"), (x + 44.0) * scale, (y + 44.0) * scale)
+  tab.pointer_up()
+}
+
+test "the bed takes a new size, and loses the plants that are left outside" {
+  tab = open_bed()
+  expect tab.is_visible("The bed covers 8.0 m².")
+  tab.type("Width in cm", "250")
+  tab.press("enter")
+  expect tab.is_visible("The bed covers 5.0 m².") and plants_in_view(tab, "Pink") == 0
+  tab.type("Width in cm", "500")
+  tab.press("enter")
+  tab.type("Depth in cm", "300")
+  tab.press("enter")
+  expect tab.is_visible("The bed covers 15.0 m².") and plants_in_view(tab, "Pink") == 1
+}
+
+test "a size that's blank or silly changes nothing" {
+  tab = open_bed()
+  tab.type("Width in cm", each("", "4", "99999"))
+  tab.press("enter")
+  expect tab.is_visible("The bed covers 8.0 m².") and tab.is_disabled("Undo")
+}
+
+// Sixteen corners on an ellipse of 4 m by 2 m enclose 8 × 2 × 1 × sin 22.5° square meters.
+test "a shape fills the bed's width and depth" {
+  tab = open_bed()
+  tab.click("Island")
+  expect tab.is_visible("The bed covers 6.1 m².")
+}
+
+test "a corner can be dragged, and so can a new one out of an edge" {
+  tab = open_bed()
+  drag_handle(tab, "Corner 4", 60.0, 180.0)
+  expect corners(tab)[3].distance(Point { x: 60, y: 180 }) <= 2.0
+  drag_handle(tab, "New corner after 1", 200.0, 50.0)
+  expect corners(tab).size == 5 and corners(tab)[1].distance(Point { x: 200, y: 50 }) <= 2.0
+}
+
+test "the outline can't be made to cross itself" {
+  tab = open_bed()
+  drag_handle(tab, "Corner 1", 430.0, 100.0)
+  expect tab.is_disabled("Undo")
+}
+
+test "corners can be removed until three are left" {
+  tab = open_bed()
+  tab.double_click("Corner 4")
+  expect tab.is_visible("The bed covers 4.0 m².")
+  tab.press_in("Corner 1", "delete")
+  expect corners(tab).size == 3 and tab.is_visible("The bed needs that corner to keep a shape.")
+}
