@@ -4,11 +4,15 @@ import ../rules/outline { Bounds, Point }
 
 pub data Chart { bounds: Bounds }
 
-// While planting, the bed fills the chart. A spot that's farther off is pinned to its rim.
+// While planting, the bed fills the chart.
 pub fn Chart.of_bed(garden: Garden) -> Chart { Chart.around(garden.bed.outline.corners, 0.045) }
 
 // While the outline is being drawn, there's room to pull it outward.
 pub fn Chart.for_shaping(garden: Garden) -> Chart { Chart.around(garden.bed.outline.corners, 0.08) }
+
+pub fn Chart.with_spots(garden: Garden) -> Chart {
+  Chart.around(garden.bed.outline.corners + garden.spots.map(spot => spot.at), 0.045)
+}
 
 fn Chart.around(points: [Point], margin_share: F64) -> Chart {
   inner = Bounds.around(points)
@@ -29,11 +33,11 @@ pub fn Chart.view_box(self) -> Text {
 
 pub fn Chart.aspect(self) -> F64 { F64(@bounds.width()) / F64(@bounds.depth()) }
 
-// How far across and down the chart a point is, in percent. One that's outside is kept on the rim.
+// How far across and down the chart a point is, in percent.
 pub fn Chart.percent_of(self, point: Point) -> (F64, F64) {
   across = 100.0 * F64(point.x - @bounds.left) / F64(@bounds.width())
   down = 100.0 * F64(point.y - @bounds.top) / F64(@bounds.depth())
-  (across.clamp(2.0, 98.0), down.clamp(4.0, 96.0))
+  (across, down)
 }
 
 // The point that's some fraction of the way across and down the chart, if that's on it.

@@ -1,5 +1,5 @@
 // What happens when something on the plan is dragged, or nudged with the arrow keys.
-import ./garden { Garden, Spot }
+import ./garden { Garden, Setting, Spot }
 import ./group { Group, usual_count }
 import ./outline { Bounds, Outline, Point, most_corners }
 
@@ -61,6 +61,15 @@ pub fn with_group(take garden: Garden, number: Int, group: Group) -> Garden? {
 pub fn with_species_at(garden: Garden, species: Int, center: Point) -> Garden? {
   count = usual_count((try garden.species.get(species)).spread)
   with_group(garden, garden.next_group(), Group { species, center, count })
+}
+
+// Each new spot starts a little farther round the bed than the last.
+pub fn new_spot(garden: Garden) -> Spot {
+  var number = garden.spots.size + 1
+  while garden.spots.any(spot => spot.name == "Seat {number}") { number += 1 }
+  (bounds, angle) = (garden.bed.outline.bounds(), 1.0 + 0.45 * F64(number))
+  at = bounds.center().moved(angle.cos() * F64(bounds.width() / 2 + 280), angle.sin() * F64(bounds.depth() / 2 + 280))
+  Spot { name: "Seat {number}", setting: :seat, at, eye: Setting.seat.eye }
 }
 
 // Where a group's label goes: among its plants, or where they would be.

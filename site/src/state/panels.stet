@@ -6,6 +6,7 @@ pub table Side | label: Str {
   advice       | "Advice"
   plants       | "Plants"
   bed          | "Bed"
+  spots | "Spots"
 }
 
 pub var side = Side.advice

@@ -15,14 +15,19 @@
 .soil { fill: #7a5f48; stroke: #54402f; stroke-width: 2px; stroke-linejoin: round; vector-effect: non-scaling-stroke }
 .grid { stroke: light-dark(#0000001a, #ffffff17); vector-effect: non-scaling-stroke; pointer-events: none }
 
+.gaze { stroke: light-dark(#28502f, #cfe6cf); stroke-width: 1.5px; stroke-dasharray: 4 4; vector-effect: non-scaling-stroke }
+
 .group { cursor: grab }
 .reach { fill: transparent; vector-effect: non-scaling-stroke }
 .dormant .reach { fill: #ffffff12; stroke: #f3e9d8a6; stroke-dasharray: 3 3 }
 .selected .reach { stroke: #fff; stroke-width: 2px }
 .crowded .reach { stroke: #ffa53d; stroke-width: 2px }
 
+/* A pin that would be out of sight, such as a distant window, is held at the edge of the frame. */
 .pin {
   position: absolute;
+  left: clamp(50% - 50cqw + 1.1rem, var(--across), 50% + 50cqw - 1.1rem);
+  top: clamp(50% - 50cqh + 1.1rem, var(--down), 50% + 50cqh - 1.1rem);
   display: flex;
   align-items: center;
   justify-content: center;
@@ -63,5 +68,6 @@
   pointer-events: none;
 }
 
-.label:is(:hover, :focus-visible, [aria-pressed="true"]) .name { display: block }
+.spot .name { inset: auto auto auto calc(100% + 6px) }
+.pin:is(:hover, :focus-visible, [aria-pressed="true"]) .name { display: block }
 .invitation { position: absolute }

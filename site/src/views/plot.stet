@@ -20,6 +20,7 @@ import ./outlook { SettingIcon }
 pub live chart = match panels.side {
   :advice | :plants => Chart.of_bed(plan.saved)
   :bed => Chart.for_shaping(plan.saved)
+  :spots => Chart.with_spots(plan.saved)
 }
 
 pub view Plot() {
@@ -42,10 +43,14 @@ pub view Plot() {
         />
         <path class="grid" d={@chart.grid()}/>
         for number, _ in plan.garden.groups { <GroupOfPlants number={number}/> }
+        if panels.side == :spots {
+          (eye, middle) = (viewing.spot.at, @outline.bounds().center())
+          <line class="gaze" x1={eye.x} y1={eye.y} x2={middle.x} y2={middle.y}/>
+        }
       </svg>
       if panels.side == :bed {
         <OutlineHandles outline={@outline}/>
-      } else {
+      } else if panels.side != :spots {
         for number, group in plan.garden.groups { <GroupLabel number={number} group={group}/> }
       }
       for index, spot in plan.garden.spots key index { <SpotMarker index={index} spot={spot}/> }
@@ -97,8 +102,8 @@ view Pin(handle: Handle, at: Point, children: view(), ...button) {
 
   <button
     class="plain pin"
-    style.left="{@place.0}%"
-    style.top="{@place.1}%"
+    style.--across="{@place.0}%"
+    style.--down="{@place.1}%"
     on.pointerdown={editing.grab(handle, event)}
     on.pointermove={}
     on.keydown={editing.nudge(handle, event)}
@@ -168,10 +173,9 @@ view SpotMarker(index: Size, spot: Spot) {
     at={spot.at}
     aria-label="Move {spot.name}"
     aria-pressed={index == viewing.spot_index}
-    data-tip="{spot.name}, {meters(@distance)} from the middle of the bed"
     on.focus={viewing.look_from(index)}
     on.click={viewing.look_from(index)}
   >
-    <SettingIcon setting={spot.setting}/>
+    <SettingIcon setting={spot.setting}/><span class="name">"{spot.name}, {meters(@distance)}"</span>
   </Pin>
 }

@@ -6,6 +6,7 @@ import ./bed_form { BedForm }
 import ./findings { Findings }
 import ./inspector { Inspector }
 import ./nursery { CarriedPlant, Nursery }
+import ./spots_form { SpotsForm }
 
 pub view Sidebar() {
   <aside class="sidebar">
@@ -29,6 +30,7 @@ pub view Sidebar() {
         :advice => <Findings/>
         :plants => <Nursery/>
         :bed => <BedForm/>
+        :spots => <SpotsForm/>
       }
     </tabs.Panel>
     if editing.selected is some(number) { <Inspector key={number} number={number}/> }
