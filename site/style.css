@@ -4,7 +4,7 @@
 
 :root {
   --font-heading: "Iowan Old Style", "Palatino Linotype", Palatino, Georgia, serif;
-  --paper: light-dark(#f6f2e7, #1c1e1a);
+  --background: light-dark(#f6f2e7, #1c1e1a);
   --veil: light-dark(#fffdf7e0, #1c1e1ad9);
   --backdrop: light-dark(#d9e0cf, #3a4338);
   --alarm: light-dark(#a8451c, #f2a071);
@@ -13,12 +13,17 @@
 h1, h2, h3, p { margin: 0 }
 h2, h3 { font-family: var(--font-heading); letter-spacing: 0 }
 
-.app {
-  display: grid;
-  grid-template: auto minmax(0, 1fr) / minmax(0, 1fr) 22.5rem;
-  block-size: 100dvh;
-  min-block-size: 40rem;
-  background: var(--paper);
+.screen {
+  block-size: 100%;
+  margin: 0;
+  padding: 1.4rem max(0.9rem, (100% - 72rem) / 2) 2rem;
+}
+
+.screen[data-screen="design"] { display: grid; grid-template: minmax(0, 1fr) / minmax(0, 1fr) 22.5rem; padding: 0 }
+
+@media screen {
+  .app { display: grid; grid-template: auto minmax(0, 1fr) / minmax(0, 1fr); block-size: 100dvh; min-block-size: 40rem }
+  .screen { overflow-y: auto }
 }
 
 /* Stripes stand for hidden flowers wherever there's a bar. */

@@ -1,5 +1,6 @@
 // A planner for a flower bed, which shows the blooms that can really be seen in each month.
 import extra/panes { Pane, Panes }
+import widgets/tabs
 import widgets/toasts
 import widgets/tooltips
 import ./state/commands
@@ -7,6 +8,7 @@ import ./state/panels
 import ./views/masthead { Masthead }
 import ./views/outlook { Outlook }
 import ./views/plot { Plot }
+import ./views/shop { Shop }
 import ./views/sidebar { Sidebar }
 import ./views/species_form { SpeciesForm }
 
@@ -15,14 +17,14 @@ const halves = [Pane { label: "View", least: 220 }, Pane { label: "Plan", size: 
 view Page() {
   <div class="app" on.keydown={commands.press(event)}>
     <Masthead/>
-    <main class="workspace">
-      <Panes panes={halves} is_stacked={true}>
-        view pane(index) {
-          if index == 0 { <Outlook/> } else { <Plot/> }
+    <main>
+      <tabs.Panel id="screen" class="screen" data-screen={panels.screen.name} key={panels.screen}>
+        match panels.screen {
+          :design => <Design/>
+          :shopping => <Shop/>
         }
-      </Panes>
+      </tabs.Panel>
     </main>
-    <Sidebar/>
     match panels.subject {
       some(:new_plant) => <SpeciesForm number={none}/>
       some(:plant(number)) => <SpeciesForm number={number}/>
@@ -31,4 +33,13 @@ view Page() {
     <toasts.ToastList/>
     <tooltips.Tooltips/>
   </div>
+}
+
+view Design() {
+  <Panes class="workspace" panes={halves} is_stacked={true}>
+    view pane(index) {
+      if index == 0 { <Outlook/> } else { <Plot/> }
+    }
+  </Panes>
+  <Sidebar/>
 }

@@ -68,7 +68,8 @@ pub fn new_spot(garden: Garden) -> Spot {
   var number = garden.spots.size + 1
   while garden.spots.any(spot => spot.name == "Seat {number}") { number += 1 }
   (bounds, angle) = (garden.bed.outline.bounds(), 1.0 + 0.45 * F64(number))
-  at = bounds.center().moved(angle.cos() * F64(bounds.width() / 2 + 280), angle.sin() * F64(bounds.depth() / 2 + 280))
+  at = bounds.center()
+    .moved(angle.cos() * F64(bounds.width() / 2 + 280), angle.sin() * F64(bounds.depth() / 2 + 280))
   Spot { name: "Seat {number}", setting: :seat, at, eye: Setting.seat.eye }
 }
 

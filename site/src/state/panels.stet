@@ -2,13 +2,19 @@
 import ../rules/month { Month }
 import ./editing
 
+pub table Screen | label: Str {
+  design         | "Design"
+  shopping       | "Shopping list"
+}
+
 pub table Side | label: Str {
   advice       | "Advice"
   plants       | "Plants"
   bed          | "Bed"
-  spots | "Spots"
+  spots        | "Spots"
 }
 
+pub var screen = Screen.design
 pub var side = Side.advice
 
 // These narrow the list of plants.
@@ -22,6 +28,12 @@ pub var subject: Subject? = none
 
 pub fn open_form(subject: Subject) { @subject = subject }
 pub fn close_form() { @subject = none }
+
+// Nothing stays selected out of sight, where the Delete key could remove it unnoticed.
+pub fn show_screen(screen: Screen) {
+  @screen = screen
+  editing.select(none)
+}
 
 // The selected group's settings would only be in the way of drawing the bed.
 pub fn show_side(side: Side) {

@@ -4,14 +4,27 @@ import icons { Icon }
 import json
 import uploads
 import widgets/menus
+import widgets/tabs
 import widgets/toasts
 import ../rules/example { empty_garden, example_garden }
 import ../rules/garden { Garden }
+import ../state/editing
+import ../state/panels { Screen }
 import ../state/plan
 
 pub view Masthead() {
   <header class="masthead">
     <h1><Icon name={icons.flower_2}/>"Flower Border " <span>"Through the Year"</span></h1>
+    <tabs.Tabs
+      id="screen"
+      class="screens"
+      aria-label="Screens"
+      items={Screen.all}
+      selected={panels.screen}
+      on.select={panels.show_screen(value)}
+    >
+      view label(screen) { {screen.label} }
+    </tabs.Tabs>
     <button
       class="ghost icon"
       aria-label="Undo"
@@ -67,6 +80,7 @@ pub view Masthead() {
 
 fn switch_to(take garden: Garden, news: Str) {
   plan.replace_with(garden)
+  editing.select(none)
   toasts.show("{news} Undo brings back the plan that you had.")
 }
 

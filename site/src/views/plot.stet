@@ -176,6 +176,7 @@ view SpotMarker(index: Size, spot: Spot) {
     on.focus={viewing.look_from(index)}
     on.click={viewing.look_from(index)}
   >
-    <SettingIcon setting={spot.setting}/><span class="name">"{spot.name}, {meters(@distance)}"</span>
+    <SettingIcon setting={spot.setting}/>
+    <span class="name">"{spot.name}, {meters(@distance)}"</span>
   </Pin>
 }

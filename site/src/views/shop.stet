@@ -1,0 +1,136 @@
+// The shopping list, beside a table in which to say what's already owned.
+import browser
+import fields
+import icons { Icon }
+import locale
+import extra/data_table
+import widgets/toasts
+import ../rules/garden { Owned }
+import ../rules/shopping { Need, needs_of, shopping_list }
+import ../state/plan
+import ./portrait { Portrait }
+
+data Row { species: Int, name: Text, latin: Text, planted: Int, owned: Int, to_buy: Int }
+Row is fields.Fields
+
+fn rows_for(needs: [Need]) -> List<Row> {
+  var rows = needs.map(need => {
+    species = plan.garden.species_for(need.species)
+    Row {
+      species: need.species,
+      name: species.name,
+      latin: species.latin,
+      planted: need.planted,
+      owned: need.owned,
+      to_buy: need.to_buy,
+    }
+  })
+
+  locale.sort_by(edit rows, row => row.name)
+  rows
+}
+
+pub view Shop() {
+  <div class="shop">
+    <section class="stock">
+      <h2>"What's in the plan"</h2>
+      <p class="muted">"Say how many you already have, and they come off the list."</p>
+      <StockTable/>
+    </section>
+    <Slip/>
+  </div>
+}
+
+view StockTable() {
+  live columns = [
+    data_table.column("name", "Plant"),
+    data_table.column("planted", "Planted", width: 84, numeric: true),
+    data_table.column("owned", "Have", width: 96, numeric: true),
+    data_table.column("to_buy", "To buy", width: 72, numeric: true),
+  ]
+  live table = data_table.table(
+    rows_for(needs_of(plan.garden)),
+    row => "{row.species}",
+    @columns,
+    is_paged: false,
+  )
+
+  <data_table.Table
+    table={@table}
+    label="Plants in the plan"
+    empty="Nothing is planted yet."
+    cards={false}
+  >
+    view cell(row, field) {
+      match field {
+        "name" => <span class="plant">
+          if plan.garden.species.get(row.species) is some(species) {
+            <Portrait class="thumb" species={species}/>
+          }
+          {row.name}
+        </span>
+        "owned" => <input
+          type="number"
+          min="0"
+          aria-label="{row.name} already owned"
+          value={Owned.of(row.owned)}
+          on.change={plan.change(garden => garden.set_owned(row.species, value else 0))}
+        />
+        else => "{@table.cell_text(row, field)}"
+      }
+    }
+  </data_table.Table>
+}
+
+fn as_text(rows: [Row]) -> Text {
+  rows
+    .map(
+      row => "{row.to_buy} × {row.name}"
+        + if row.latin.is_empty() { "\n" } else { " ({row.latin})\n" }
+    )
+    .join("")
+}
+
+action copy_list(text: Text) {
+  skip if running
+
+  toasts.show(
+    if await Clipboard.write(text) {
+      "The list is copied."
+    } else {
+      "This browser wouldn't copy the list."
+    }
+  )
+}
+
+view Slip() {
+  live rows = rows_for(shopping_list(plan.garden))
+  live total = @rows.sum(row => row.to_buy)
+
+  <section class="slip">
+    <h2>"To buy: {@total.with_noun("plant", "plants")}"</h2>
+    if plan.garden.bed.plants.is_empty() {
+      <p class="muted">"Plants appear here as you put them in the bed."</p>
+    } else if @rows.is_empty() {
+      <p class="muted">"You already have every plant in the plan."</p>
+    } else {
+      <footer>
+        <button class="small primary" on.click={copy_list(as_text(@rows))}>
+          <Icon name={icons.clipboard_list}/>"Copy"
+        </button>
+        <button
+          class="small"
+          on.click={Files.download(File([as_text(@rows)], "shopping-list.txt"))}
+        >
+          <Icon name={icons.download}/>"Download"
+        </button>
+        <button class="small" on.click={Window.print()}><Icon name={icons.printer}/>"Print"</button>
+      </footer>
+      <ul>
+        for row in @rows key row.species {
+          <li><span>"{row.to_buy} × {row.name}"</span> <i class="muted">{row.latin}</i></li>
+        }
+      </ul>
+    }
+  </section>
+}
