@@ -5,6 +5,7 @@ import widgets/toasts
 import widgets/tooltips
 import ./state/commands
 import ./state/panels
+import ./views/calendar { Calendar }
 import ./views/masthead { Masthead }
 import ./views/outlook { Outlook }
 import ./views/plot { Plot }
@@ -21,6 +22,7 @@ view Page() {
       <tabs.Panel id="screen" class="screen" data-screen={panels.screen.name} key={panels.screen}>
         match panels.screen {
           :design => <Design/>
+          :calendar => <Calendar/>
           :shopping => <Shop/>
         }
       </tabs.Panel>

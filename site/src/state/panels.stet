@@ -4,6 +4,7 @@ import ./editing
 
 pub table Screen | label: Str {
   design         | "Design"
+  calendar       | "Calendar"
   shopping       | "Shopping list"
 }
 

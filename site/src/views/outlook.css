@@ -10,10 +10,10 @@
   pointer-events: none;
 }
 
-.caption, .spots, .marks { position: absolute; z-index: 1 }
+.caption, .corner, .marks { position: absolute; z-index: 1 }
 .caption, .marks { padding: 0.25rem 0.65rem; border-radius: var(--radius); background: var(--veil) }
 .caption { inset: 0.7rem auto auto 0.7rem; display: flex; gap: 0.7rem; align-items: baseline; pointer-events: none }
 .caption h2 { font-size: 1.15rem }
 .caption p { font-size: 0.85rem; font-variant-numeric: tabular-nums }
-.spots { inset: 0.7rem 0.7rem auto auto; max-inline-size: 50%; overflow-x: auto; white-space: nowrap }
+.corner { inset: 0.7rem 0.7rem auto auto; max-inline-size: calc(100% - 26rem) }
 .marks { inset: auto auto 0.7rem 0.7rem; font-size: 0.8rem }

@@ -14,7 +14,7 @@ import ../state/panels
 import ../state/plan
 import ../state/viewing
 import ./drawing { Drawing }
-import ./outlook { SettingIcon }
+import ./pickers { SettingIcon }
 
 // This follows the saved plan and not the draft, so that the ground stays still under a drag.
 pub live chart = match panels.side {

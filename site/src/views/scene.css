@@ -1,4 +1,4 @@
-#scene {
+.scene {
   --sky: #b5dcef;
   --trees: #7fa878;
   --lawn: #8fb760;
@@ -12,21 +12,21 @@
   transition: background-color 0.6s;
 }
 
-#scene:is([data-month="march"], [data-month="april"], [data-month="may"]) {
+.scene:is([data-month="march"], [data-month="april"], [data-month="may"]) {
   --sky: #cbe6f0;
   --trees: #a9c787;
   --lawn: #9cc469;
 }
 
-#scene:is([data-month="september"], [data-month="october"], [data-month="november"]) {
+.scene:is([data-month="september"], [data-month="october"], [data-month="november"]) {
   --sky: #ebe2c8;
   --trees: #b5b070;
   --lawn: #9fb266;
 }
 
-#scene:is([data-month="october"], [data-month="november"]) { --trees: #d2a163 }
+.scene:is([data-month="october"], [data-month="november"]) { --trees: #d2a163 }
 
-#scene:is([data-month="december"], [data-month="january"], [data-month="february"]) {
+.scene:is([data-month="december"], [data-month="january"], [data-month="february"]) {
   --sky: #dce4ee;
   --trees: #b3b2b8;
   --lawn: #b9cbb4;
@@ -34,7 +34,7 @@
   --fence: #c6cac4;
 }
 
-#scene > path { transition: fill 0.6s }
+.scene > path { transition: fill 0.6s }
 .trees { fill: var(--trees) }
 .fence { fill: var(--fence) }
 .planks { stroke: #3c4a3a26; stroke-width: 1px; vector-effect: non-scaling-stroke }

@@ -18,5 +18,3 @@
 .bar > span { min-block-size: 2px; transition: height 0.2s }
 .bar > [data-color="white"] { box-shadow: inset 0 0 0 1px #0000001f }
 .bare { color: var(--alarm); font-family: var(--font-heading); font-weight: 400 }
-.year { flex: none; inline-size: 7rem; gap: 0.2rem; font-size: 0.85rem; text-align: center }
-.year input { inline-size: 100% }

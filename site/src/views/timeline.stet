@@ -1,9 +1,10 @@
 // The twelve months, each with a bar of the colors that can be seen, and the year.
 import icons { Icon }
 import ../rules/display { Display }
-import ../rules/species { Color, last_year }
+import ../rules/species { Color }
 import ../state/plan
 import ../state/viewing
+import ./pickers { YearPicker }
 
 pub view Timeline() {
   live fullest = viewing.displays.map(display => display.seen + display.hidden).max() else 0
@@ -21,17 +22,7 @@ pub view Timeline() {
         <MonthBar display={display} fullest={@fullest}/>
       }
     </div>
-    <label class="year">
-      "Year {viewing.year}"
-      <input
-        type="range"
-        aria-label="Year"
-        min="1"
-        max={last_year}
-        value={viewing.year}
-        on.input={viewing.show_year(value)}
-      />
-    </label>
+    <YearPicker/>
   </div>
 }
 

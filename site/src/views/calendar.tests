@@ -1,0 +1,37 @@
+import test_tabs { BrowserTab, css }
+import ../helpers { open_with, pink_behind_giant }
+import ../rules/samples { bed_with, empty_bed, giant, group_of, pink }
+
+with test_tabs
+
+test "each month has its own picture and count" {
+  tab = open_with(pink_behind_giant())
+  tab.click("Calendar")
+  expect tab.texts(css(".postcard small")) == [
+    "bare", "bare", "bare", "bare", "13 in view", "bare", "bare", "20 in view", "bare", "bare",
+    "bare", "bare",
+  ]
+  expect tab.count(css("[data-month=may] [data-species=Giant] .dormant")) == 1
+  expect tab.count(css("[data-month=august] [data-species=Giant] .ink-petal")) == 1
+  tab.click("Open August")
+  expect tab.is_visible("August, year 3")
+}
+
+test "the chart has a row for each group, in order of flowering, and follows the year" {
+  tab = open_with(bed_with([group_of(1, giant, 200, 150), group_of(1, pink, 260, 30)]))
+  tab.click("Calendar")
+  expect tab.texts(css("tbody td")) == [
+    "2. Pink", "", "", "", "", "13", "0 of 13", "0 of 13", "", "", "", "", "",
+    "1. Giant", "", "", "", "", "", "", "", "20", "", "", "", "",
+  ]
+  expect tab.count(css("tbody .leafy")) == 9 + 3
+  tab.type("Year", "1")
+  tab.click("2. Pink in July: 13 of 13 in view")
+  expect tab.is_visible("July, year 1") and tab.is_visible("2. Pink")
+}
+
+test "an empty bed has a calendar too" {
+  tab = open_with(empty_bed())
+  tab.click("Calendar")
+  expect tab.count(css(".postcard .bare")) == 12 and tab.is_visible("Nothing is planted yet.")
+}
