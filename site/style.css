@@ -11,7 +11,7 @@
 }
 
 h1, h2, h3, p { margin: 0 }
-h2, h3 { font-family: var(--font-heading); letter-spacing: 0 }
+h2, h3 { font-family: var(--font-heading); letter-spacing: 0; text-wrap: wrap }
 
 .screen {
   block-size: 100%;
@@ -21,9 +21,19 @@ h2, h3 { font-family: var(--font-heading); letter-spacing: 0 }
 
 .screen[data-screen="design"] { display: grid; grid-template: minmax(0, 1fr) / minmax(0, 1fr) 22.5rem; padding: 0 }
 
-@media screen {
-  .app { display: grid; grid-template: auto minmax(0, 1fr) / minmax(0, 1fr); block-size: 100dvh; min-block-size: 40rem }
+/* A wide window holds the whole design at once. */
+@media screen and (width >= 60rem) {
+  .app { display: grid; grid-template: auto minmax(0, 1fr) / minmax(0, 1fr); block-size: 100dvh; min-block-size: 38rem }
   .screen { overflow-y: auto }
+}
+
+/* Anywhere else, the panels go below the plan, and the page scrolls. */
+@media print, (width < 60rem) {
+  .screen[data-screen="design"] { grid-template: min(88vw + 14.5rem, 50rem) auto / minmax(0, 1fr) }
+}
+
+@media print {
+  .app { print-color-adjust: exact }
 }
 
 /* Stripes stand for hidden flowers wherever there's a bar. */

@@ -13,8 +13,6 @@ import ./views/shop { Shop }
 import ./views/sidebar { Sidebar }
 import ./views/species_form { SpeciesForm }
 
-const halves = [Pane { label: "View", least: 220 }, Pane { label: "Plan", size: 330, least: 200 }]
-
 view Page() {
   <div class="app" on.keydown={commands.press(event)}>
     <Masthead/>
@@ -37,8 +35,17 @@ view Page() {
   </div>
 }
 
+// The plan starts with two fifths of the window's height, or less if it's too narrow to use them.
+fn first_layout() -> List<Pane> {
+  (width, height) = Window.size()
+  plan_height = min(height * 41 / 100, width / 2).clamp(160, 2000)
+  [Pane { label: "View", least: 220 }, Pane { label: "Plan", size: plan_height, least: 160 }]
+}
+
 view Design() {
-  <Panes class="workspace" panes={halves} is_stacked={true}>
+  var halves = first_layout()
+
+  <Panes class="workspace" panes={@halves} is_stacked={true}>
     view pane(index) {
       if index == 0 { <Outlook/> } else { <Plot/> }
     }

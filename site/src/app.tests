@@ -20,3 +20,12 @@ test "playing goes on into the next year, and choosing a month stops it" {
   wait(3s)
   expect tab.is_visible("May, year 4") and tab.is_visible("Play through the years")
 }
+
+test "every screen fits a phone" {
+  tab = open_tab("/")
+  tab.resize(360, 740)
+  for place in ["Plants", "Bed", "Spots", "Calendar", "Shopping list", "How it works"] {
+    tab.click(place)
+    expect not tab.overflows_horizontally(css("html"))
+  }
+}

@@ -130,7 +130,12 @@ fn trees(viewer: Viewer) -> Text {
     height = 42.0 + 34.0 * (direction * 9.0).sin() + 20.0 * (direction * 23.0).sin()
     radius = sketch.between(16.0, 30.0)
     sketch.dot(:leaf, x, -height, radius)
-    sketch.oval(:leaf, x, 200.0, 34.0, 200.0 + height)
+    sketch.add(:leaf, polygon([
+      (x - 14.0, -height),
+      (x + 14.0, -height),
+      (x + 14.0, 2000.0),
+      (x - 14.0, 2000.0),
+    ]))
   }
 
   sketch.layers()[0].path

@@ -8,6 +8,7 @@ import ./viewing
 pub fn add_group(species: Int) {
   editing.select(plan.saved.next_group())
   plan.replace_with(with_new_group(plan.saved, species, viewing.viewer, viewing.year))
+  viewing.bring_into_sight()
 }
 
 pub fn find_better_place(number: Int) {
@@ -22,6 +23,7 @@ pub fn find_better_place(number: Int) {
     faults_of(better, viewing.viewer, viewing.year),
   )
   plan.replace_with(better)
+  viewing.bring_into_sight()
   toasts.show("Rearranged: {news}.", kind: :success)
 }
 

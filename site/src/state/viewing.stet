@@ -36,3 +36,6 @@ task turn_the_calendar {
     if @month == :january { @year = Year.of(@year + 1) else 1 }
   }
 }
+
+// On a phone, the panels are below the view, which may have been scrolled away.
+pub fn bring_into_sight() { Window.scroll_into_view("outlook") }

@@ -47,7 +47,15 @@ fn group_name(number: Int) -> Text {
 
 view Remedies(group: Int, on.show) {
   <footer>
-    <button class="small" on.click={on.show()}>"Show me"</button>
+    <button
+      class="small"
+      on.click={
+        on.show()
+        viewing.bring_into_sight()
+      }
+    >
+      "Show me"
+    </button>
     <button class="small" on.click={helping.find_better_place(group)}>
       <Icon name={icons.wand_sparkles}/>"Find a better place"
     </button>
@@ -105,7 +113,15 @@ view BareCard(months: List<Month>) {
       }
     </p>
     <footer>
-      <button class="small" on.click={viewing.show_month(months[0])}>"Show me"</button>
+      <button
+        class="small"
+        on.click={
+          viewing.show_month(months[0])
+          viewing.bring_into_sight()
+        }
+      >
+        "Show me"
+      </button>
       <button class="small" on.click={browse()}>
         <Icon name={icons.sprout}/>"Plants for {@target.label}"
       </button>

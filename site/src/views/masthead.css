@@ -15,3 +15,15 @@
 .screens { flex: 1; align-self: stretch; margin: 0 0 0 2rem; border: 0; box-shadow: none }
 
 @media print { .masthead > :global(:not(h1)) { display: none } }
+
+@media (width < 66rem) {
+  .masthead { column-gap: 0; padding-block-start: 0.3rem }
+  .masthead h1 { flex: 1 }
+  .screens { order: 1; flex-basis: 100%; margin: 0 }
+}
+
+@media (width < 44rem) {
+  .masthead h1 { font-size: 1.05rem }
+  .masthead h1 span { display: none }
+  .masthead > :global(button) { inline-size: 2.1rem; min-inline-size: 0; padding-inline: 0 }
+}

@@ -11,8 +11,11 @@ import ../rules/garden { Garden }
 import ../state/editing
 import ../state/panels { Screen }
 import ../state/plan
+import ./help { Help }
 
 pub view Masthead() {
+  var shows_help = false
+
   <header class="masthead">
     <h1><Icon name={icons.flower_2}/>"Flower Border " <span>"Through the Year"</span></h1>
     <tabs.Tabs
@@ -70,6 +73,15 @@ pub view Masthead() {
     >
       <Icon name={icons.download}/><span class="wide-only">"Save a copy"</span>
     </button>
+    <button
+      class="ghost icon"
+      aria-label="How it works"
+      data-tip="How it works"
+      on.click={@shows_help = true}
+    >
+      <Icon name={icons.info}/>
+    </button>
+    if @shows_help { <Help on.close={@shows_help = false}/> }
     if plan.is_unreadable {
       <p class="alert warning" role="alert">
         "The plan that was saved in this browser couldn't be read, so this is the example."

@@ -17,3 +17,11 @@
 .caption p { font-size: 0.85rem; font-variant-numeric: tabular-nums }
 .corner { inset: 0.7rem 0.7rem auto auto; max-inline-size: calc(100% - 26rem) }
 .marks { inset: auto auto 0.7rem 0.7rem; font-size: 0.8rem }
+
+@container (width < 40rem) {
+  .caption { inset: 0.4rem auto auto 0.4rem; padding-block: 0.1rem }
+  .caption h2 { font-size: 0.95rem }
+  .caption p { font-size: 0.75rem }
+  .corner { inset: auto auto 0.4rem 0.4rem; max-inline-size: calc(100% - 8.5rem) }
+  .marks { inset: 2.3rem auto auto 0.4rem; padding-block: 0.1rem; font-size: 0.7rem }
+}

@@ -7,7 +7,7 @@ import ./scene { Markings, Scene }
 import ./timeline { Timeline }
 
 pub view Outlook() {
-  <section class="outlook" aria-label="View">
+  <section id="outlook" class="outlook" aria-label="View">
     <div class="picture" data-setting={viewing.spot.setting.name}>
       <Zoomable label="View of the bed" fills={true} most={4.0}>
         <Scene id="scene" month={viewing.month} sightings={viewing.sightings}><Markings/></Scene>

@@ -71,3 +71,9 @@
 .spot .name { inset: auto auto auto calc(100% + 6px) }
 .pin:is(:hover, :focus-visible, [aria-pressed="true"]) .name { display: block }
 .invitation { position: absolute }
+
+.hint { position: absolute; inset: 0.35rem auto auto 0.7rem; font-size: 0.78rem; color: light-dark(#47562f, #b9c9a4); pointer-events: none }
+
+@container (width < 34rem) {
+  .label { inline-size: 0.95rem; block-size: 0.95rem; font-size: 0.58rem }
+}

@@ -55,6 +55,9 @@ pub view Plot() {
       }
       for index, spot in plan.garden.spots key index { <SpotMarker index={index} spot={spot}/> }
     </div>
+    if not plan.garden.groups.is_empty() and panels.side is :advice | :plants {
+      <p class="hint">"Drag a group, and watch the view change."</p>
+    }
     if plan.garden.groups.is_empty() and panels.side == :advice {
       <button class="primary invitation" on.click={panels.browse_plants(none)}>
         "Choose some plants"

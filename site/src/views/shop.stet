@@ -44,9 +44,9 @@ pub view Shop() {
 view StockTable() {
   live columns = [
     data_table.column("name", "Plant"),
-    data_table.column("planted", "Planted", width: 84, numeric: true),
-    data_table.column("owned", "Have", width: 96, numeric: true),
-    data_table.column("to_buy", "To buy", width: 72, numeric: true),
+    data_table.column("planted", "Needed", width: 96, numeric: true),
+    data_table.column("owned", "Have", width: 84, numeric: true),
+    data_table.column("to_buy", "Buy", width: 60, numeric: true),
   ]
   live table = data_table.table(
     rows_for(needs_of(plan.garden)),

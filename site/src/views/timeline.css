@@ -18,3 +18,11 @@
 .bar > span { min-block-size: 2px; transition: height 0.2s }
 .bar > [data-color="white"] { box-shadow: inset 0 0 0 1px #0000001f }
 .bare { color: var(--alarm); font-family: var(--font-heading); font-weight: 400 }
+
+@media (width < 44rem) {
+  .timeline { flex-wrap: wrap; gap: 0.1rem 0.8rem; padding-inline: 0.4rem }
+  .months { order: -1; flex-basis: 100%; gap: 0 }
+  .month { padding-inline: 2px; font-size: 0.68rem }
+  .bar { block-size: 1.9rem }
+  .timeline > :global(.year) { flex: 1; display: flex; gap: 0.6rem; align-items: center; white-space: nowrap }
+}
