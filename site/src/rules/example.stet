@@ -1,7 +1,7 @@
 // The plans to start from.
 import ./catalog { Stock, catalog }
 import ./garden { Garden, Spot }
-import ./group { Count, Drift, Group }
+import ./group { Count, Drift, Group, Spacing }
 import ./outline { Bounds, Coordinate, Point }
 import ./shapes { Shape }
 
@@ -12,27 +12,29 @@ pub fn empty_garden() -> Garden {
 }
 
 const example_groups: List<(Stock, Count, Drift, Coordinate, Coordinate)> = [
-  (:rose, 1, :round, 60, 55),
-  (:delphinium, 3, :across, 195, 28),
-  (:anemone, 2, :across, 345, 32),
-  (:foxglove, 3, :across, 478, 24),
-  (:helenium, 2, :across, 582, 28),
-  (:silver_grass, 1, :round, 672, 48),
+  (:rose, 1, :round, 58, 52),
+  (:delphinium, 3, :across, 190, 28),
+  (:anemone, 3, :across, 340, 30),
+  (:foxglove, 3, :across, 492, 22),
+  (:helenium, 2, :across, 590, 26),
+  (:silver_grass, 1, :round, 676, 46),
   (:astrantia, 3, :across, 290, 84),
-  (:lupine, 3, :across, 290, 135),
-  (:allium, 7, :across, 165, 88),
-  (:peony, 1, :round, 425, 92),
-  (:coneflower, 3, :across, 535, 82),
-  (:yarrow, 3, :round, 175, 142),
-  (:tulip, 12, :across, 400, 160),
-  (:rudbeckia, 3, :round, 510, 145),
-  (:aster, 3, :round, 640, 130),
-  (:hellebore, 3, :round, 60, 150),
-  (:cranesbill, 2, :falling, 150, 208),
-  (:salvia, 3, :across, 285, 190),
-  (:daffodil, 9, :across, 580, 200),
-  (:ladys_mantle, 2, :across, 470, 220),
-  (:crocus, 12, :across, 365, 230),
+  (:lupine, 3, :across, 290, 132),
+  (:allium, 9, :across, 165, 84),
+  (:peony, 1, :round, 405, 96),
+  (:coneflower, 3, :across, 520, 72),
+  (:yarrow, 3, :round, 170, 140),
+  (:shasta, 2, :across, 640, 104),
+  (:tulip, 12, :across, 415, 156),
+  (:rudbeckia, 3, :across, 505, 122),
+  (:aster, 2, :rising, 660, 152),
+  (:hellebore, 3, :round, 60, 142),
+  (:cranesbill, 2, :falling, 140, 205),
+  (:salvia, 3, :across, 270, 182),
+  (:daffodil, 12, :across, 545, 166),
+  (:catmint, 3, :across, 405, 212),
+  (:ladys_mantle, 2, :rising, 570, 212),
+  (:crocus, 12, :across, 268, 226),
 ]
 
 // This border has a few faults on purpose, so that the first visit has advice to show.
@@ -46,10 +48,12 @@ pub fn example_garden() -> Garden {
   })
 
   for (stock, count, drift, x, y) in example_groups {
+    spacing = if stock == :anemone { Spacing.close } else { :normal }
     garden.set_group(garden.next_group(), Group {
       species: stock.number(),
       center: Point { x, y },
       count,
+      spacing,
       drift,
     })
   }
