@@ -40,3 +40,6 @@ h2, h3 { font-family: var(--font-heading); letter-spacing: 0; text-wrap: wrap }
 .hatched { background: repeating-linear-gradient(135deg, #8b867b 0 1.5px, #8b867b26 1.5px 4.5px) }
 
 .tab-row { flex: none; margin: 0; padding-inline: 0.9rem }
+
+/* Toasts keep clear of the selected group's settings, which are in the other corner. */
+.toasts { --toasts-inset: auto auto 1rem 1rem }

@@ -57,6 +57,11 @@ pub fn Garden.species_for(self, number: Int) -> read Species {
   @species.get(number) else panic("no species has this number")
 }
 
+pub fn Garden.group_name(self, number: Int) -> Text {
+  group = @groups.get(number) else return "Group {number}"
+  "{@species_for(group.species).name} ({number})"
+}
+
 // Adds or replaces a group, and spaces its plants round all the others, which stay where they are.
 pub fn Garden.set_group(edit self, number: Int, group: Group) {
   claim every plant in old @bed.plants { plant.group == number or @bed.plants.has(plant) }

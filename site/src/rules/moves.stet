@@ -73,12 +73,10 @@ pub fn new_spot(garden: Garden) -> Spot {
   Spot { name: "Seat {number}", setting: :seat, at, eye: Setting.seat.eye }
 }
 
-// Where a group's label goes: among its plants, or where they would be.
+// Where a group's label goes: on its middle plant, or where its plants would be.
 pub fn label_place(garden: Garden, number: Int, group: Group) -> Point {
   places = garden.bed.plants_of(number).map(plant => plant.at)
-  if places.is_empty() {
-    garden.bed.outline.bounds().nearest_to(group.center)
-  } else {
-    Bounds.around(places).center()
-  }
+  middle = Bounds.around(places).center()
+  places.min_by(place => place.squared_distance(middle))
+    else garden.bed.outline.bounds().nearest_to(group.center)
 }

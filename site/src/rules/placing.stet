@@ -5,7 +5,7 @@ import ./display { displays_of }
 import ./garden { Garden }
 import ./group { Group, usual_count }
 import ./moves { with_group }
-import ./outline { Point }
+import ./outline { Bounds, Point }
 import ./sight { Viewer }
 import ./species { Species, Year }
 
@@ -25,6 +25,13 @@ pub fn faults_of(garden: Garden, viewer: Viewer, year: Year) -> Faults {
 // How much the faults matter, counted in hidden flowers.
 fn Faults.weight(self) -> Int {
   60 * @missing_plants + 60 * @bare_months + 20 * @squeezes + @hidden_flowers
+}
+
+// A small cost for a group that's strung out, so that a place where it stays together is preferred.
+fn sprawl(garden: Garden, number: Int) -> Int {
+  places = garden.bed.plants_of(number).map(plant => plant.at)
+  middle = Bounds.around(places).center()
+  places.sum(place => place.distance(middle).to_int_clamped()) / 8
 }
 
 fn Faults.improves_on(self, other: Faults) -> Bool {
@@ -81,12 +88,11 @@ pub fn improve(garden: Garden, number: Int, viewer: Viewer, year: Year) -> Garde
   }
 
   before = faults_of(garden, viewer, year)
-  var best: Garden? = none, lightest = before.weight()
+  var best: Garden? = none, lightest = Int.max_value()
   for candidate in rearrangements(garden, number) {
     after = faults_of(candidate, viewer, year)
-    if after.improves_on(before) and after.weight() < lightest {
-      (best, lightest) = (candidate, after.weight())
-    }
+    weight = after.weight() + sprawl(candidate, number)
+    if after.improves_on(before) and weight < lightest { (best, lightest) = (candidate, weight) }
   }
 
   best
@@ -102,7 +108,10 @@ pub fn with_new_group(garden: Garden, species: Int, viewer: Viewer, year: Year) 
   fallback.set_group(garden.next_group(), group)
   places_to_try(garden, start)
       .filter_map(center => with_group(garden, garden.next_group(), Group { ..group, center }))
-      .min_by(candidate => faults_of(candidate, viewer, year).weight())
+      .min_by(
+        candidate => faults_of(candidate, viewer, year).weight()
+          + sprawl(candidate, garden.next_group())
+      )
     else fallback
 }
 

@@ -1,5 +1,6 @@
 // The changes that the page works out for the gardener.
 import widgets/toasts
+import ../rules/garden { Garden }
 import ../rules/placing { Faults, faults_of, improve, with_new_group }
 import ./editing
 import ./plan
@@ -22,9 +23,20 @@ pub fn find_better_place(number: Int) {
     faults_of(plan.saved, viewing.viewer, viewing.year),
     faults_of(better, viewing.viewer, viewing.year),
   )
+  deed = describe_move(plan.saved, better, number)
   plan.replace_with(better)
   viewing.bring_into_sight()
-  toasts.show("Rearranged: {news}.", kind: :success)
+  toasts.show("{deed}: {news}.", kind: :success)
+}
+
+fn describe_move(before: Garden, after: Garden, number: Int) -> Text {
+  for other, group in after.groups {
+    if other != number and before.groups.get(other) != group {
+      return "Swapped with {after.group_name(other)}"
+    }
+  }
+
+  "Moved"
 }
 
 fn describe_gains(before: Faults, after: Faults) -> Text {

@@ -40,11 +40,6 @@ pub view Findings() {
   </div>
 }
 
-fn group_name(number: Int) -> Text {
-  group = plan.garden.groups.get(number) else return ""
-  "{plan.garden.species_for(group.species).name} ({number})"
-}
-
 view Remedies(group: Int, on.show) {
   <footer>
     <button
@@ -79,14 +74,14 @@ view HiddenCard(found: HiddenGroup) {
   <article data-kind="hidden">
     <h3>
       <Icon name={icons.eye_off}/>
-      "{group_name(@showing.group)} is hidden in {describe(found.months)}"
+      "{plan.garden.group_name(@showing.group)} is hidden in {describe(found.months)}"
     </h3>
     <p>
       "In {found.worst.label}, {@showing.seen} of its {@showing.total().with_noun("flower", "flowers")} can be seen. "
       if found.culprit == @showing.group {
         "Its own plants are in the way."
       } else {
-        "{group_name(found.culprit)} is in the way."
+        "{plan.garden.group_name(found.culprit)} is in the way."
       }
       if @better_spot is some((name, _)) { " It shows better from {name}." }
     </p>
@@ -131,7 +126,7 @@ view BareCard(months: List<Month>) {
 
 view ShortCard(found: ShortGroup) {
   <article data-kind="short">
-    <h3><Icon name={icons.circle_alert}/>"{group_name(found.group)} doesn't fit"</h3>
+    <h3><Icon name={icons.circle_alert}/>"{plan.garden.group_name(found.group)} doesn't fit"</h3>
     <p>
       "There's room for {found.planted} of its {found.wanted}. The rest aren't drawn or on the shopping list."
     </p>
@@ -148,13 +143,14 @@ view CrowdedCard(found: CrowdedGroups) {
   <article data-kind="crowded">
     if found.first == found.second {
       <h3>
-        <Icon name={icons.shrink}/>"{group_name(found.first)} is crowded from year {found.from}"
+        <Icon name={icons.shrink}/>
+        "{plan.garden.group_name(found.first)} is crowded from year {found.from}"
       </h3>
       <p>"Space its plants wider, or plan to thin them."</p>
     } else {
       <h3>
         <Icon name={icons.shrink}/>
-        "{group_name(found.first)} and {group_name(found.second)} crowd each other from year {found.from}"
+        "{plan.garden.group_name(found.first)} and {plan.garden.group_name(found.second)} crowd each other from year {found.from}"
       </h3>
       <p>"Move one of them, or plant fewer."</p>
     }

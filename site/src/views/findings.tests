@@ -1,8 +1,9 @@
 import test_tabs { BrowserTab, css }
 import ../helpers { open_with, pink_behind_giant, tally }
 import ../rules/garden { Spot }
-import ../rules/outline { Point }
+import ../rules/outline { Bounds, Point }
 import ../rules/samples { bed_with, bulb, giant, group_of, pink }
+import ../rules/shapes { Shape }
 import ../rules/species { Species }
 
 with test_tabs
@@ -63,9 +64,18 @@ test "finding a better place clears the warning, says what changed, and can be u
   tab = open_with(pink_behind_giant())
   tab.click("Find a better place")
   expect card(tab, "hidden") == [] and tally(tab) == "13 flowers in view"
-  expect tab.is_visible("Rearranged: 26 fewer flowers hidden over the year, fewer bare months.")
+  expect tab.is_visible("Moved: 26 fewer flowers hidden over the year, fewer bare months.")
   tab.click("Find a better place")
   expect tab.has_text(css(".toasts"), "No better place turned up.")
   tab.click("Undo")
   expect tally(tab) == "0 flowers in view, 13 hidden"
+}
+
+test "in a bed that's too narrow to step aside, the two groups change places" {
+  var garden = pink_behind_giant()
+  garden.reshape(Shape.straight.filling(Bounds { left: 165, top: 0, right: 235, bottom: 184 }))
+  tab = open_with(garden)
+  tab.click("Find a better place")
+  expect tally(tab) == "13 flowers in view"
+    and tab.has_text(css(".toasts"), "Swapped with Giant (2)")
 }
