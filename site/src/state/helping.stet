@@ -1,6 +1,7 @@
 // The changes that the page works out for the gardener.
 import widgets/toasts
 import ../rules/garden { Garden }
+import ../rules/group { Group }
 import ../rules/placing { Faults, faults_of, improve, with_new_group }
 import ./editing
 import ./plan
@@ -10,6 +11,13 @@ pub fn add_group(species: Int) {
   editing.select(plan.saved.next_group())
   plan.replace_with(with_new_group(plan.saved, species, viewing.viewer, viewing.year))
   viewing.bring_into_sight()
+}
+
+pub fn space_out(number: Int) {
+  group = plan.saved.groups.get(number) else return
+  spaced = Group { ..group, spacing: :normal }
+  plan.change(garden => garden.set_group(number, spaced))
+  editing.select(number)
 }
 
 pub fn find_better_place(number: Int) {

@@ -40,17 +40,18 @@ pub view Findings() {
   </div>
 }
 
+view ShowMe(on.show) {
+  fn show() {
+    on.show()
+    viewing.bring_into_sight()
+  }
+
+  <button class="small" on.click={show()}>"Show me"</button>
+}
+
 view Remedies(group: Int, on.show) {
   <footer>
-    <button
-      class="small"
-      on.click={
-        on.show()
-        viewing.bring_into_sight()
-      }
-    >
-      "Show me"
-    </button>
+    <ShowMe on.show={on.show()}/>
     <button class="small" on.click={helping.find_better_place(group)}>
       <Icon name={icons.wand_sparkles}/>"Find a better place"
     </button>
@@ -108,15 +109,7 @@ view BareCard(months: List<Month>) {
       }
     </p>
     <footer>
-      <button
-        class="small"
-        on.click={
-          viewing.show_month(months[0])
-          viewing.bring_into_sight()
-        }
-      >
-        "Show me"
-      </button>
+      <ShowMe on.show={viewing.show_month(@target)}/>
       <button class="small" on.click={browse()}>
         <Icon name={icons.sprout}/>"Plants for {@target.label}"
       </button>
@@ -135,6 +128,9 @@ view ShortCard(found: ShortGroup) {
 }
 
 view CrowdedCard(found: CrowdedGroups) {
+  live first = plan.garden.group_name(found.first)
+  live second = plan.garden.group_name(found.second)
+
   fn show() {
     viewing.show_year(found.from)
     editing.select(found.second)
@@ -142,18 +138,20 @@ view CrowdedCard(found: CrowdedGroups) {
 
   <article data-kind="crowded">
     if found.first == found.second {
-      <h3>
-        <Icon name={icons.shrink}/>
-        "{plan.garden.group_name(found.first)} is crowded from year {found.from}"
-      </h3>
-      <p>"Space its plants wider, or plan to thin them."</p>
+      <h3><Icon name={icons.shrink}/>"{@first} is crowded from year {found.from}"</h3>
+      <p>"Close planting fills in sooner, but will need thinning."</p>
+      <footer>
+        <ShowMe on.show={show()}/>
+        <button class="small" on.click={helping.space_out(found.first)}>
+          <Icon name={icons.expand}/>"Space them out"
+        </button>
+      </footer>
     } else {
       <h3>
-        <Icon name={icons.shrink}/>
-        "{plan.garden.group_name(found.first)} and {plan.garden.group_name(found.second)} crowd each other from year {found.from}"
+        <Icon name={icons.shrink}/>"{@first} and {@second} crowd each other from year {found.from}"
       </h3>
       <p>"Move one of them, or plant fewer."</p>
+      <Remedies group={found.second} on.show={show()}/>
     }
-    <Remedies group={found.second} on.show={show()}/>
   </article>
 }

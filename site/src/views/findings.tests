@@ -1,6 +1,7 @@
 import test_tabs { BrowserTab, css }
 import ../helpers { open_with, pink_behind_giant, tally }
 import ../rules/garden { Spot }
+import ../rules/group { Group }
 import ../rules/outline { Bounds, Point }
 import ../rules/samples { bed_with, bulb, giant, group_of, pink }
 import ../rules/shapes { Shape }
@@ -78,4 +79,11 @@ test "in a bed that's too narrow to step aside, the two groups change places" {
   tab.click("Find a better place")
   expect tally(tab) == "13 flowers in view"
     and tab.has_text(css(".toasts"), "Swapped with Giant (2)")
+}
+
+test "a group that crowds itself can be spaced out" {
+  tab = open_with(bed_with([Group { ..group_of(2, giant, 200, 100), spacing: :close }]))
+  expect card(tab, "crowded")[0] == "Giant (1) is crowded from year 3"
+  tab.click("Space them out")
+  expect card(tab, "crowded") == [] and tab.is_visible("Plant them 108 cm apart.")
 }
