@@ -1,6 +1,7 @@
 // The keyboard's shortcuts.
 import widgets/shortcuts { Command, Listener }
 import ./editing
+import ./panels
 import ./plan
 import ./viewing
 
@@ -23,6 +24,8 @@ pub fn press(event: KeyEvent) {
   is_backspace = event.key == "Backspace" and not event.in_text_field
   shortcut =
     (if is_backspace { some(Shortcut.remove) } else { @listener.press(event, all) }) else return
+
+  if panels.screen != :design and shortcut is not (:undo | :redo) { return }
 
   // No shortcut acts on half of a drag.
   was_dragging = editing.is_dragging

@@ -1,6 +1,7 @@
 // Which panels are showing.
 import ../rules/month { Month }
 import ./editing
+import ./viewing
 
 pub table Screen | label: Str {
   design         | "Design"
@@ -30,10 +31,11 @@ pub var subject: Subject? = none
 pub fn open_form(subject: Subject) { @subject = subject }
 pub fn close_form() { @subject = none }
 
-// Nothing stays selected out of sight, where the Delete key could remove it unnoticed.
+// Nothing stays selected or playing out of sight, where it could change unnoticed.
 pub fn show_screen(screen: Screen) {
   @screen = screen
   editing.select(none)
+  viewing.pause()
 }
 
 // The selected group's settings would only be in the way of drawing the bed.

@@ -27,6 +27,8 @@ pub fn look_from(index: Size) { @chosen_spot = index }
 pub fn mark_hidden(is_on: Bool) { @marks_hidden = is_on }
 pub fn play_or_pause() { @is_playing = not @is_playing }
 
+pub fn pause() { @is_playing = false }
+
 task turn_the_calendar {
   run while @is_playing
 
