@@ -1,6 +1,8 @@
 // Which panels are showing.
+import ../art/chart { Chart }
 import ../rules/month { Month }
 import ./editing
+import ./plan
 import ./viewing
 
 pub table Screen | label: Str {
@@ -22,6 +24,13 @@ pub var side = Side.advice
 // These narrow the list of plants.
 pub var search = ""
 pub var wanted_month: Month? = none
+
+// This follows the saved plan and not the draft, so that the ground stays still under a drag.
+pub live chart = match @side {
+  :advice | :plants => Chart.of_bed(plan.saved)
+  :bed => Chart.for_shaping(plan.saved)
+  :spots => Chart.with_spots(plan.saved)
+}
 
 pub type Subject = new_plant | plant(Int)
 

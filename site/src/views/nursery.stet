@@ -10,7 +10,6 @@ import ../state/editing
 import ../state/helping
 import ../state/panels
 import ../state/plan
-import ./plot
 import ./portrait { Portrait }
 
 fn matches(species: Species) -> Bool {
@@ -104,7 +103,7 @@ view Offer(number: Int, species: Species) {
 // The point of the garden that the pointer is over, if it's over the plan.
 fn place_under(event: PointerEvent) -> Point? {
   box = try page.rect("#plan")
-  plot.chart.point_at((event.client_x - box.x) / box.width, (event.client_y - box.y) / box.height)
+  panels.chart.point_at((event.client_x - box.x) / box.width, (event.client_y - box.y) / box.height)
 }
 
 // The picture that follows the pointer until it reaches the bed.

@@ -1,0 +1,96 @@
+// The markers on the plan: groups' labels, the bed's corners, and the viewing spots.
+import widgets/toasts
+import ../art/chart { meters }
+import ../rules/garden { Spot }
+import ../rules/group { Group }
+import ../rules/moves { Handle, label_place, without_corner }
+import ../rules/outline { Outline, Point }
+import ../state/editing
+import ../state/panels
+import ../state/plan
+import ../state/viewing
+import ./pickers { SettingIcon }
+
+// A button that sits at a point of the plan, and is moved by dragging or with the arrow keys.
+view Pin(handle: Handle, at: Point, children: view(), ...button) {
+  live place = panels.chart.percent_of(at)
+
+  <button
+    class="plain pin"
+    style.--across="{@place.0}%"
+    style.--down="{@place.1}%"
+    on.pointerdown={editing.grab(handle, event)}
+    on.pointermove={}
+    on.keydown={editing.nudge(handle, event)}
+    ...
+  >
+    children()
+  </button>
+}
+
+pub view GroupLabel(number: Int, group: Group) {
+  name = plan.garden.species.get(group.species)?.name else return
+
+  <Pin
+    class="label"
+    class.short={plan.garden.bed.plants_of(number).size < group.count}
+    handle={:group(number)}
+    at={label_place(plan.garden, number, group)}
+    aria-label="Group {number}, {name}"
+    aria-pressed={editing.selected == number}
+    on.click={editing.select(number)}
+  >
+    "{number}"<span class="name">{name}</span>
+  </Pin>
+}
+
+pub view OutlineHandles(outline: Outline) {
+  fn remove(index: Size) {
+    if without_corner(plan.saved, index) is some(garden) {
+      plan.replace_with(garden)
+    } else {
+      toasts.show("The bed needs that corner to keep a shape.")
+    }
+  }
+
+  fn remove_on_delete(index: Size, event: KeyEvent) {
+    if event.key is not ("Delete" | "Backspace") { return }
+    event.stop_propagation()
+    remove(index)
+  }
+
+  for index, edge in outline.edges() key index {
+    <span on.keydown={if not event.repeat { remove_on_delete(index, event) }} role="presentation">
+      <Pin
+        class="corner"
+        handle={:corner(index)}
+        at={edge.from}
+        aria-label="Corner {index + 1}"
+        on.dblclick={remove(index)}
+      />
+    </span>
+    <Pin
+      class="edge"
+      handle={:edge(index)}
+      at={edge.middle()}
+      aria-label="New corner after {index + 1}"
+    />
+  }
+}
+
+pub view SpotMarker(index: Size, spot: Spot) {
+  live distance = spot.at.distance(plan.garden.bed.outline.bounds().center())
+
+  <Pin
+    class="spot"
+    handle={:spot(index)}
+    at={spot.at}
+    aria-label="Move {spot.name}"
+    aria-pressed={index == viewing.spot_index}
+    on.focus={viewing.look_from(index)}
+    on.click={viewing.look_from(index)}
+  >
+    <SettingIcon setting={spot.setting}/>
+    <span class="name">"{spot.name}, {meters(@distance)}"</span>
+  </Pin>
+}
