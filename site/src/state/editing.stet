@@ -2,6 +2,7 @@
 import ../rules/moves { Handle, after_move, with_species_at }
 import ../rules/outline { Point }
 import ./plan
+import ./viewing
 
 // A press has to travel this many pixels to become a drag, so that a click moves nothing.
 const drag_threshold = 4.0
@@ -38,13 +39,22 @@ pub fn remove_selected() {
   select(none)
 }
 
+// Whatever is being moved becomes the selected group, or the chosen spot.
+fn attend_to(handle: Handle) {
+  match handle {
+    :group(number) => select(number)
+    :spot(index) => viewing.look_from(index)
+    :corner(_) | :edge(_) => {}
+  }
+}
+
 fn begin(held: Held, event: PointerEvent) {
   if event.button != 0 { return }
 
   // A second finger takes over from the first, whose drag is given up.
   plan.drop_draft()
   @drag = Drag { held, pointer: event.id, from: (event.client_x, event.client_y) }
-  if held is :on_plan(:group(number)) { select(number) }
+  if held is :on_plan(handle) { attend_to(handle) }
 }
 
 pub fn grab(handle: Handle, event: PointerEvent) { begin(:on_plan(handle), event) }
@@ -104,5 +114,6 @@ pub fn nudge(handle: Handle, event: KeyEvent) {
   event.prevent_default()
   event.stop_propagation()
   cancel_drag()
+  attend_to(handle)
   if after_move(plan.saved, handle, dx, dy) is some(garden) { plan.replace_with(garden) }
 }

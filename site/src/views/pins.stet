@@ -87,7 +87,6 @@ pub view SpotMarker(index: Size, spot: Spot) {
     at={spot.at}
     aria-label="Move {spot.name}"
     aria-pressed={index == viewing.spot_index}
-    on.focus={viewing.look_from(index)}
     on.click={viewing.look_from(index)}
   >
     <SettingIcon setting={spot.setting}/>

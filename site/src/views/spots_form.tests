@@ -57,3 +57,12 @@ test "dragging a spot round the bed changes what's seen" {
   tab.pointer_up()
   expect tally(tab) == "13 flowers in view" and saved_plan(tab).spots[0].at.y < 100
 }
+
+test "tabbing past a spot's marker doesn't choose it, and moving it does" {
+  tab = open_spots()
+  tab.click("Add a spot")
+  tab.focus("Move Path")
+  expect chosen(tab) == ["Seat 2"]
+  tab.press("left")
+  expect chosen(tab) == ["Path"]
+}
