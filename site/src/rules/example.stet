@@ -4,11 +4,12 @@ import ./garden { Garden, Spot }
 import ./group { Count, Drift, Group, Spacing }
 import ./outline { Bounds, Coordinate, Point }
 import ./shapes { Shape }
+import ./species { Species }
 
-pub fn empty_garden() -> Garden {
+pub fn empty_garden(take species: Map<Int, Species>) -> Garden {
   outline = Shape.curved.filling(Bounds { left: 0, top: 0, right: 720, bottom: 260 })
   path = Spot { name: "Path", setting: :path, at: Point { x: 360, y: 560 }, eye: 160 }
-  Garden(outline, catalog(), path)
+  Garden(outline, species, path)
 }
 
 const example_groups: List<(Stock, Count, Drift, Coordinate, Coordinate)> = [
@@ -39,7 +40,7 @@ const example_groups: List<(Stock, Count, Drift, Coordinate, Coordinate)> = [
 
 // This border has a few faults on purpose, so that the first visit has advice to show.
 pub fn example_garden() -> Garden {
-  var garden = empty_garden()
+  var garden = empty_garden(catalog())
   garden.add_spot(Spot {
     name: "Kitchen window",
     setting: :window,

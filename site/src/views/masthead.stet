@@ -50,7 +50,9 @@ pub view Masthead() {
       view label() {
         <Icon name={icons.file_plus}/><span class="wide-only">"New"</span>
       }
-      <menus.MenuItem on.click={switch_to(empty_garden(), "Started an empty bed.")}>
+      <menus.MenuItem
+        on.click={switch_to(empty_garden(plan.saved.species), "Started an empty bed.")}
+      >
         "Empty bed"
       </menus.MenuItem>
       <menus.MenuItem on.click={switch_to(example_garden(), "Opened the example.")}>

@@ -20,6 +20,12 @@ test "starting again is saved, and can be undone and redone" {
   expect tab.count(css("#scene .plant")) == 0
 }
 
+test "an empty bed keeps one's own list of plants" {
+  tab = open_with(pink_behind_giant())
+  start_empty(tab)
+  expect saved_plan(tab).species == pink_behind_giant().species
+}
+
 test "a saved copy opens as the same plan" {
   tab = open_with(pink_behind_giant())
   tab.click("Save a copy")
