@@ -127,3 +127,10 @@ fn draw_plume(edit sketch: Sketch, x: F64, y: F64, length: F64) {
     )
   }
 }
+
+test "a flower is drawn at the point that's tested" {
+  var picture = Sketch(1)
+  draw_flower(edit picture, :daisy, Bloom { across: 12, up: 70 }, 80.0)
+  petals = picture.layers().first_where(layer => layer.ink == :petal)
+  expect petals?.path.starts_with("M12 -70q") == true
+}

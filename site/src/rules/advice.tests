@@ -62,3 +62,28 @@ test "a group that doesn't all fit is reported" {
     bed_with([group_of(1, giant, 200, 100), group_of(3, bulb, 200, 100), group_of(3, pink, 50, 50)])
   expect short_groups(garden) == [ShortGroup { group: 2, planted: 0, wanted: 3 }]
 }
+
+test "the worst month is the one with the smallest share, and the culprit hides the most then" {
+  displays = [
+    (Month.may, 2, [3, 3, 3][..]),
+    (Month.june, 1, [3, 2, 2][..]),
+    (Month.july, 9, [3][..]),
+  ].map(((month, seen, behind)) => Display {
+    month,
+    seen,
+    hidden: behind.size,
+    showings: [Showing { group: 1, species: pink, seen, behind }],
+  })
+
+  found = hidden_group(1, displays) else panic("the group is hidden in two months")
+  expect (found.months, found.worst, found.culprit) == ([:may, :june], :june, 2)
+}
+
+test "two groups are reported once, with the first year that any of their plants meet" {
+  plants = pink_behind_giant().bed.plants
+  squeezes = [
+    Squeeze { a: plants[0], b: plants[1], from: 5 },
+    Squeeze { a: plants[1], b: plants[0], from: 2 },
+  ]
+  expect crowded_groups(squeezes) == [CrowdedGroups { first: 1, second: 2, from: 2 }]
+}

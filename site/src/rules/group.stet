@@ -75,3 +75,7 @@ pub table usual_count(spread: Int) -> Count {
   35..=69 => 3
   else    => 1
 }
+
+// Plants that are 60 and 100 cm wide touch at 80 cm.
+expect are_crowded(Point { x: 0, y: 0 }, 60, Point { x: 59, y: 0 }, 100)
+expect not are_crowded(Point { x: 0, y: 0 }, 60, Point { x: 60, y: 0 }, 100)

@@ -13,6 +13,8 @@ test "each month has its own picture and count" {
   ]
   expect tab.count(css("[data-month=may] [data-species=Giant] .dormant")) == 1
   expect tab.count(css("[data-month=august] [data-species=Giant] .ink-petal")) == 1
+  expect tab.count(css("[data-month=august] [data-species=Pink] [data-condition=full]")) == 1
+  expect tab.count(css("[data-month=january] [data-species=Pink] [data-condition=dry]")) == 1
   tab.click("Open August")
   expect tab.is_visible("August, year 3")
 }
@@ -25,6 +27,8 @@ test "the chart has a row for each group, in order of flowering, and follows the
     "1. Giant", "", "", "", "", "", "", "", "20", "", "", "", "",
   ]
   expect tab.count(css("tbody .leafy")) == 9 + 3
+  expect tab.count(css(`[aria-label^="2. Pink in May"] [style*="width: 100%"]`)) == 1
+  expect tab.count(css(`[aria-label^="2. Pink in June"] [style*="width: 0%"]`)) == 1
   tab.type("Year", "1")
   tab.click("2. Pink in July: 13 of 13 in view")
   expect tab.is_visible("July, year 1") and tab.is_visible("2. Pink")

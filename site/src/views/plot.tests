@@ -1,7 +1,7 @@
 import test_tabs { BrowserTab, css }
 import ../helpers { open_with, pink_behind_giant, point_to, saved_plan, tally }
+import ../rules/outline { Point }
 import ../rules/samples { bed_with, bulb, giant, group_of, pink }
-import ../rules/outline
 
 with test_tabs
 
@@ -11,9 +11,7 @@ fn pick_up_and_carry(tab: BrowserTab, from: (F64, F64), to: (F64, F64)) {
   point_to(tab, to.0, to.1)
 }
 
-fn place_of(tab: BrowserTab, group: Int) -> outline.Point {
-  saved_plan(tab).bed.plants_of(group)[0].at
-}
+fn place_of(tab: BrowserTab, group: Int) -> Point { saved_plan(tab).bed.plants_of(group)[0].at }
 
 test "the plan draws each plant where it stands, as wide as it is that year" {
   tab = open_with(pink_behind_giant())
@@ -29,7 +27,7 @@ test "the view follows a drag, which is saved as one step when it's dropped" {
   point_to(tab, 50.0, 150.0)
   expect tally(tab) == "13 flowers in view" and saved_plan(tab) == pink_behind_giant()
   tab.pointer_up()
-  expect place_of(tab, 1).distance(outline.Point { x: 50, y: 150 }) <= 2.0
+  expect place_of(tab, 1).distance(Point { x: 50, y: 150 }) <= 2.0
   tab.click("Undo")
   expect saved_plan(tab) == pink_behind_giant() and tab.is_disabled("Undo")
 }
@@ -46,7 +44,7 @@ test "a group that's dragged off the bed stays where it last fitted" {
   pick_up_and_carry(tab, (200.0, 30.0), (30.0, 30.0))
   point_to(tab, -28.0, -28.0)
   tab.pointer_up()
-  expect place_of(tab, 1).distance(outline.Point { x: 30, y: 30 }) <= 2.0
+  expect place_of(tab, 1).distance(Point { x: 30, y: 30 }) <= 2.0
 }
 
 test "a dormant plant keeps its ground when another is dropped on it" {
@@ -54,7 +52,7 @@ test "a dormant plant keeps its ground when another is dropped on it" {
   expect tab.count(css("#plan .dormant[data-species=Bulb]")) == 1
   pick_up_and_carry(tab, (300.0, 100.0), (100.0, 100.0))
   tab.pointer_up()
-  expect place_of(tab, 1) == outline.Point { x: 100, y: 100 }
+  expect place_of(tab, 1) == Point { x: 100, y: 100 }
   expect 13.0 <= place_of(tab, 2).distance(place_of(tab, 1)) <= 30.0
 }
 
@@ -72,8 +70,8 @@ test "the arrow keys move a group or a spot" {
   tab.press_in("Group 1, Pink", "right")
   tab.press_in("Group 1, Pink", "shift+left")
   tab.press_in("Move Path", "down")
-  expect place_of(tab, 1) == outline.Point { x: 160, y: 30 }
-  expect saved_plan(tab).spots[0].at == outline.Point { x: 200, y: 510 }
+  expect place_of(tab, 1) == Point { x: 160, y: 30 }
+  expect saved_plan(tab).spots[0].at == Point { x: 200, y: 510 }
 }
 
 test "crowded plants are ringed from the year that they meet" {
