@@ -72,10 +72,6 @@ pub fn squeezes_in(garden: Garden) -> List<Squeeze> {
 
   var found = List<Squeeze>()
   for later, b in garden.bed.plants {
-    invariant every j in 0..later {
-      every i in 0..j { is_reported(garden, plants[i], plants[j], found) }
-    }
-
     for earlier, a in garden.bed.plants[..later] {
       invariant every j in 0..later {
         every i in 0..j { is_reported(garden, plants[i], plants[j], found) }
