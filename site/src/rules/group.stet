@@ -68,8 +68,13 @@ pub fn are_crowded(a: Point, a_spread: Int, b: Point, b_spread: Int) -> Bool {
   a.is_within((a_spread + b_spread) * 3 / 8, b)
 }
 
+// A new group is a drift, since the plants at the front of a round clump hide those at its back.
+pub fn Group.new(species: Int, spread: Int, center: Point) -> Group {
+  Group { species, center, count: usual_count(spread), drift: :across }
+}
+
 // Gardeners plant small things by the dozen and shrubs singly.
-pub table usual_count(spread: Int) -> Count {
+table usual_count(spread: Int) -> Count {
   ..=19   => 12
   20..=34 => 7
   35..=69 => 3

@@ -1,6 +1,6 @@
 // What happens when something on the plan is dragged, or nudged with the arrow keys.
 import ./garden { Garden, Setting, Spot }
-import ./group { Group, usual_count }
+import ./group { Group }
 import ./outline { Bounds, Outline, Point, most_corners }
 
 // Moving the middle of an edge makes a new corner there.
@@ -59,8 +59,8 @@ pub fn with_group(take garden: Garden, number: Int, group: Group) -> Garden? {
 }
 
 pub fn with_species_at(garden: Garden, species: Int, center: Point) -> Garden? {
-  count = usual_count((try garden.species.get(species)).spread)
-  with_group(garden, garden.next_group(), Group { species, center, count })
+  spread = (try garden.species.get(species)).spread
+  with_group(garden, garden.next_group(), Group(species, spread, center))
 }
 
 // Each new spot starts a little farther round the bed than the last.

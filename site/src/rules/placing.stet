@@ -3,11 +3,11 @@ import ./advice { short_groups }
 import ./crowding { squeezes_in }
 import ./display { displays_of }
 import ./garden { Garden }
-import ./group { Group, usual_count }
+import ./group { Group }
 import ./moves { with_group }
 import ./outline { Bounds, Point }
 import ./sight { Viewer }
-import ./species { Species, Year }
+import ./species { Species, Year, last_year }
 
 // What's wrong with a plan, over one year as a viewer sees it.
 pub data Faults { missing_plants: Int, squeezes: Int, bare_months: Int, hidden_flowers: Int }
@@ -98,23 +98,33 @@ pub fn improve(garden: Garden, number: Int, viewer: Viewer, year: Year) -> Garde
   best
 }
 
-// Adds a group in the place with the fewest faults, and moves no other plant. Among equally good
-// places, a tall plant goes toward the back and a low one toward the viewer.
-pub fn with_new_group(garden: Garden, species: Int, viewer: Viewer, year: Year) -> Garden {
-  plant = garden.species_for(species)
+// Adds a group where it does best once everything is full-grown, and moves no other plant.
+pub fn with_new_group(garden: Garden, species: Int, viewer: Viewer) -> Garden {
+  (number, plant) = (garden.next_group(), garden.species_for(species))
   start = natural_place(garden, plant, viewer)
-  group = Group { species, center: start, count: usual_count(plant.spread) }
+  group = Group(species, plant.spread, start)
+  candidates = places_to_try(garden, start).filter_map(center => {
+    candidate = try with_group(garden, number, Group { ..group, center })
+    faults = faults_of(candidate, viewer, last_year)
+    (faults.weight() + sprawl(candidate, number) + out_of_row(center, start, viewer), candidate)
+  })
+
+  if candidates.min_by(it => it.0) is some((_, best)) { return best }
+
   var fallback = garden
-  fallback.set_group(garden.next_group(), group)
-  places_to_try(garden, start)
-      .filter_map(center => with_group(garden, garden.next_group(), Group { ..group, center }))
-      .min_by(
-        candidate => faults_of(candidate, viewer, year).weight()
-          + sprawl(candidate, garden.next_group())
-      )
-    else fallback
+  fallback.set_group(number, group)
+  fallback
 }
 
+// A cost for standing in front of a plant's natural place or behind it, which leaves the right
+// rows free for the plants that are added later.
+fn out_of_row(place: Point, natural: Point, viewer: Viewer) -> Int {
+  depth =
+    F64(place.x - natural.x) * viewer.facing.cos() + F64(place.y - natural.y) * viewer.facing.sin()
+  depth.abs().to_int_clamped() / 5
+}
+
+// A tall plant belongs toward the back, and a low one toward the viewer.
 fn natural_place(garden: Garden, species: Species, viewer: Viewer) -> Point {
   bounds = garden.bed.outline.bounds()
   farther = (F64(species.tallest() - 85) / 170.0).clamp(-0.4, 0.4)

@@ -21,13 +21,19 @@ test "a crowded group and one that doesn't fit are given room" {
 
 test "in an empty bed, a tall plant goes at the back and a low one at the front" {
   garden = empty_bed()
-  expect with_new_group(garden, giant, path(garden), 3).bed.plants.all(plant => plant.at.y < 70)
-  expect with_new_group(garden, bulb, path(garden), 3).bed.plants.all(plant => plant.at.y > 115)
+  expect with_new_group(garden, giant, path(garden)).bed.plants.all(plant => plant.at.y < 70)
+  expect with_new_group(garden, bulb, path(garden)).bed.plants.all(plant => plant.at.y > 115)
 }
 
 test "a new group isn't hidden, and moves nothing" {
   garden = bed_with([group_of(1, giant, 200, 160)])
-  planted = with_new_group(garden, pink, path(garden), 3)
+  planted = with_new_group(garden, pink, path(garden))
   expect planted.bed.plants_of(2).size == 3 and planted.bed.plants_of(1) == garden.bed.plants
   expect faults_of(planted, path(garden), 3).hidden_flowers == 0
+}
+
+test "a tall plant isn't put at the front just because nothing is behind it yet" {
+  var garden = bed_with([group_of(1, giant, 200, 40)])
+  garden.set_species(pink, Species { ..garden.species_for(pink), heights: [140; 12] })
+  expect with_new_group(garden, pink, path(garden)).bed.plants_of(2).all(plant => plant.at.y < 100)
 }

@@ -9,7 +9,7 @@ import ./viewing
 
 pub fn add_group(species: Int) {
   editing.select(plan.saved.next_group())
-  plan.replace_with(with_new_group(plan.saved, species, viewing.viewer, viewing.year))
+  plan.replace_with(with_new_group(plan.saved, species, viewing.viewer))
   viewing.bring_into_sight()
 }
 
