@@ -35,10 +35,10 @@ view Page() {
   </div>
 }
 
-// The plan starts with two fifths of the window's height, or less if it's too narrow to use them.
+// The plan starts about as tall as the picture, or shorter if the window is too narrow for that.
 fn first_layout() -> List<Pane> {
   (width, height) = Window.size()
-  plan_height = min(height * 41 / 100, width / 2).clamp(160, 2000)
+  plan_height = min((height - 160) / 2, width / 2).clamp(160, 2000)
   [Pane { label: "View", least: 220 }, Pane { label: "Plan", size: plan_height, least: 160 }]
 }
 

@@ -69,7 +69,7 @@ fn draw_leaves(edit sketch: Sketch, clump: Clump, plumpness: F64) {
   (radius, height) = (F64(clump.radius), F64(clump.height))
   length = ((radius * (height + radius * 0.3)).sqrt() / 4.2).clamp(3.5, 15.0)
   count =
-    (radius * (height + radius * 0.3) * 3.6 / (length * length * plumpness)).to_int_clamped(8, 190)
+    (radius * (height + radius * 0.3) * 3.6 / (length * length * plumpness)).to_int_clamped(8, 520)
   for _ in 0..count {
     (side, level) = (sketch.between(-1.0, 1.0), sketch.between(-0.04, 1.06))
     angle = side * (1.9 - level) + sketch.between(-0.6, 0.6)
