@@ -104,7 +104,7 @@ pub fn with_new_group(garden: Garden, species: Int, viewer: Viewer) -> Garden {
   start = natural_place(garden, plant, viewer)
   group = Group(species, plant.spread, start)
   candidates = places_to_try(garden, start).filter_map(center => {
-    candidate = try with_group(garden, number, Group { ..group, center })
+    candidate = try with_group(copy garden, number, Group { ..group, center })
     faults = faults_of(candidate, viewer, last_year)
     (faults.weight() + sprawl(candidate, number) + out_of_row(center, start, viewer), candidate)
   })
