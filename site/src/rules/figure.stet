@@ -34,6 +34,8 @@ pub data Figure {
 pub fn crown(height: Height, radius: Radius, offset: Offset) -> Int {
   require offset.abs() <= radius
   claim 0 <= result <= height
+  claim if offset == 0 { result == height }
+  claim 3 * (height - result) <= 2 * min(height, radius)
 
   height - min(height, radius) * 2 * offset * offset / (3 * radius * radius)
 }
@@ -44,6 +46,24 @@ fn angle_between(a: Int, b: Int) -> Int {
 
   turn = (a - b).floor_mod(2 * half_turn)
   min(turn, 2 * half_turn - turn)
+}
+
+// The angle between two figures' middles, across the seam behind the viewer if that's shorter.
+spec fn Figure.angle_from(self, other: Figure) -> Int {
+  apart = (@bearing - other.bearing).abs()
+  min(apart, 2 * half_turn - apart)
+}
+
+// Whether the middle of this figure is at least `gap` centimeters to one side of the line from the
+// eye to the middle of `target`.
+pub spec fn Figure.is_aside(self, target: Figure, gap: Int) -> Bool {
+  @angle_from(target) * @distance >= gap * radian
+}
+
+// Whether the line from the eye to one of `target`'s flowers is lower than `level` as it passes
+// this figure.
+spec fn Figure.is_passed_below(self, level: Int, target: Figure, bloom: Bloom, eye: Int) -> Bool {
+  (level - eye) * target.distance > (bloom.up - eye) * @distance
 }
 
 // Whether this figure is in the way, for an eye that looks at one of `target`'s flowers.
@@ -62,9 +82,21 @@ pub fn Figure.hides(self, target: Figure, bloom: Bloom, eye: EyeHeight) -> Bool 
     result
   }
 
+  // It hides nothing if it's well off to one side, or if the line of sight passes over its leaves.
+  claim if @is_aside(target, @radius + bloom.across.abs()) { not result }
+  claim if result { @is_passed_below(@leafy, target, bloom, eye) }
+
+  // It does hide a flower whose line of sight is within its width, and below its rounded top.
+  claim if @distance < target.distance
+      and not @is_aside(target, @radius - bloom.across.abs())
+      and @is_passed_below(@leafy - 2 * min(@leafy, @radius) / 3, target, bloom, eye) {
+    result
+  }
+
   if @distance >= target.distance { return false }
   bearing = target.bearing + bloom.across * radian / target.distance
   offset = angle_between(@bearing, bearing) * @distance / radian
+  proof offset_is_bounded(self, target, bloom, bearing)
   if offset >= @radius { return false }
 
   // This compares the line of sight's height with the plant's, with both multiplied by a distance.
@@ -72,9 +104,29 @@ pub fn Figure.hides(self, target: Figure, bloom: Bloom, eye: EyeHeight) -> Bool 
   sight < crown(@leafy, @radius, offset) * target.distance
 }
 
+// As it passes a nearer figure, the line to a flower is no farther from the line to its plant's
+// middle than the flower itself is.
+proof fn offset_is_bounded(near: Figure, target: Figure, bloom: Bloom, bearing: Int) {
+  require near.distance < target.distance
+  require bearing == target.bearing + bloom.across * radian / target.distance
+
+  spec offset = angle_between(near.bearing, bearing) * near.distance / radian
+  claim if near.is_aside(target, near.radius + bloom.across.abs()) { offset >= near.radius }
+  claim if not near.is_aside(target, near.radius - bloom.across.abs()) { offset < near.radius }
+
+  spec shift = (bearing - target.bearing).abs()
+  spec angle = angle_between(near.bearing, bearing)
+  prove shift * target.distance <= bloom.across.abs() * radian
+  prove shift * near.distance <= bloom.across.abs() * radian
+  prove (angle - near.angle_from(target)).abs() <= shift
+  prove angle * near.distance >= (near.angle_from(target) - shift) * near.distance
+  prove angle * near.distance <= (near.angle_from(target) + shift) * near.distance
+}
+
 // Scatters flowers evenly over a plant. A wider plant has more, and every plant has at least one.
 pub fn scatter_blooms(form: Form, height: Height, radius: Radius, seed: u8) -> List<Bloom> {
-  claim not result.is_empty()
+  claim 1 <= result.size <= 20
+  claim every bloom in result { bloom.across.abs() <= radius and bloom.up <= height }
 
   count = (2 * radius / form.flower_gap).clamp(1, 20)
   List.filled_by(count, i => {
@@ -85,4 +137,15 @@ pub fn scatter_blooms(form: Form, height: Height, radius: Radius, seed: u8) -> L
     percent = form.lowest + (form.highest - form.lowest) * ((Int(seed) * 17 + i * 62) % 100) / 100
     Bloom { across, up: crown(height, radius, across) * percent / 100 }
   })
+}
+
+// A spire's flowers are from 62% to 86% of the way up to its rounded top.
+test "flowers are spread across a plant, at the heights that its form gives" (seed: u8) {
+  blooms = scatter_blooms(:spire, 200, 45, seed)
+  expect blooms.size == 10 and blooms.count(bloom => bloom.across < 0) == 5
+  expect blooms[0].across <= -32 and blooms[9].across >= 32
+  for bloom in blooms {
+    top = crown(200, 45, bloom.across)
+    expect top * 62 / 100 <= bloom.up <= top * 86 / 100
+  }
 }

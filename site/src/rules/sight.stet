@@ -4,7 +4,7 @@ import ./figure { Bearing, Bloom, Distance, Figure, half_turn, radian, scatter_b
 import ./garden { EyeHeight, Garden, Spot }
 import ./month { Month }
 import ./outline { Point }
-import ./species { Year }
+import ./species { Species, Year }
 
 // A viewer stands at a spot and faces the middle of the bed.
 pub data Viewer { at: Point, eye: EyeHeight, facing: F64 }
@@ -33,9 +33,22 @@ fn Viewer.distance_to(self, point: Point) -> Distance {
   @at.distance(point).round().to_int_clamped(1, 12_000)
 }
 
+// A figure is as tall and as wide as its species in that month and year, and as leafy as its form.
+// Its flowers are on it.
+spec fn is_true_to(figure: Figure, species: Species, month: Month, year: Year) -> Bool {
+  figure.height == species.height_in(month, year)
+    and figure.radius == species.spread_in(year) / 2
+    and figure.leafy == figure.height * species.form.dense / 100
+    and figure.blooms.size <= 20
+    and every bloom in figure.blooms {
+      bloom.across.abs() <= figure.radius and bloom.up <= figure.height
+    }
+}
+
 fn figure_of(garden: Garden, plant: Plant, viewer: Viewer, month: Month, year: Year) -> Figure {
   require garden.species.has(plant.species)
   claim result.plant == plant
+  claim is_true_to(result, garden.species_for(plant.species), month, year)
   claim result.blooms.is_empty() == not garden.species_for(plant.species).is_blooming(month)
   claim if garden.species_for(plant.species).is_dormant(month) { result.leafy == 0 }
 
@@ -67,6 +80,7 @@ fn sight(figure: Figure, figures: [Figure], eye: EyeHeight) -> Sighting {
   claim result.seen
     == figure.blooms.count(bloom => not figures.any(other => other.hides(figure, bloom, eye)))
   claim result.seen + result.hidden.size == figure.blooms.size
+  claim every hidden in result.hidden { figure.blooms.has(hidden.bloom) }
   claim every hidden in result.hidden {
     any other in figures {
       other.plant == hidden.behind and other.hides(figure, hidden.bloom, eye)
@@ -85,9 +99,17 @@ fn sight(figure: Figure, figures: [Figure], eye: EyeHeight) -> Sighting {
   Sighting { figure, seen, hidden }
 }
 
+spec fn stands_clear(other: Figure, target: Figure) -> Bool {
+  other.distance >= target.distance or other.is_aside(target, other.radius + target.radius)
+}
+
 // Every plant of the garden, whether or not it's above ground, in the bed's own order.
 pub fn look(garden: Garden, viewer: Viewer, month: Month, year: Year) -> List<Sighting> {
   claim result.map(sighting => sighting.figure.plant) == garden.bed.plants
+
+  claim every sighting in result {
+    is_true_to(sighting.figure, garden.species_for(sighting.figure.plant.species), month, year)
+  }
 
   // Only a plant that's blooming has flowers to count.
   claim every sighting in result {
@@ -100,6 +122,27 @@ pub fn look(garden: Garden, viewer: Viewer, month: Month, year: Year) -> List<Si
     sighting.seen == sighting.figure.blooms.count(
       bloom => not result.any(other => other.figure.hides(sighting.figure, bloom, viewer.eye))
     )
+  }
+
+  // The rest are hidden, each by a plant that really is in its way.
+  claim every sighting in result {
+    sighting.seen + sighting.hidden.size == sighting.figure.blooms.size
+  }
+
+  claim every sighting in result {
+    every hidden in sighting.hidden {
+      any other in result {
+        other.figure.plant == hidden.behind
+          and other.figure.hides(sighting.figure, hidden.bloom, viewer.eye)
+      }
+    }
+  }
+
+  // A plant shows all its flowers if each of the others is no nearer, or is clear to one side.
+  claim every sighting in result {
+    if every other in result { stands_clear(other.figure, sighting.figure) } {
+      sighting.hidden.is_empty()
+    }
   }
 
   // A dormant plant hides nothing.

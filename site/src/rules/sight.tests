@@ -1,3 +1,4 @@
+import ./catalog { Stock, catalog }
 import ./outline { Coordinate }
 import ./samples { Plantings, bed_with, giant, group_of, pink, planted }
 
@@ -51,6 +52,37 @@ test "a plant on the viewer's right has a positive bearing" {
   garden = bed_with([group_of(1, pink, 300, 100)])
   figure = copy look(garden, viewer_at(garden, 200, 200), :june, 1)[0].figure
   expect (figure.bearing, figure.distance) == (7854, 141)
+}
+
+// The bed's middle is at (200, 100). The dot and cross products measure along and across the line
+// to it, which gives each bearing's cosine and sine with no angles.
+test "from any spot, a figure's bearing and distance lead back to its plant" (
+  plantings: Plantings,
+  at: Point,
+) {
+  if at == Point { x: 200, y: 100 } { return }
+  garden = planted(plantings)
+  (ahead_x, ahead_y) = (F64(200 - at.x), F64(100 - at.y))
+  for sighting in look(garden, viewer_at(garden, at.x, at.y), :june, 1) {
+    figure = sighting.figure
+    (dx, dy) = (F64(figure.plant.at.x - at.x), F64(figure.plant.at.y - at.y))
+    along = (dx * ahead_x + dy * ahead_y) / ahead_x.hypot(ahead_y)
+    across = (dy * ahead_x - dx * ahead_y) / ahead_x.hypot(ahead_y)
+    (angle, distance) = (F64(figure.bearing) / 10_000.0, F64(figure.distance))
+    expect (along - distance * angle.cos()).hypot(across - distance * angle.sin()) <= 1.0
+  }
+}
+
+// Both are over 130 cm tall in August. The line to the sneezeweed's flowers passes at about a
+// meter.
+test "flowers are seen through tall verbena, and not through a rose" {
+  for (screen, is_seen) in [(Stock.verbena, true), (Stock.rose, false)] {
+    var garden = pink_behind_giant()
+    garden.set_species(pink, catalog()[Stock.helenium.number()])
+    garden.set_species(giant, catalog()[screen.number()])
+    (seen, hidden) = first_plant(garden, viewer_at(garden, 200, 500, eye: 100), :august, year: 10)
+    expect (seen > 0, hidden > 0) == (is_seen, not is_seen)
+  }
 }
 
 // A slow model with no bearings: it follows the line from the eye to the flower across the plan,

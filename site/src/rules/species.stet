@@ -79,10 +79,20 @@ fn Species.percent_grown(self, year: Year) -> Percent {
   50 + 50 * (year - 1) / (@years_to_mature - 1)
 }
 
+// Whether `size` is on the straight line from half of `full` in year 1 to all of it in the year
+// `mature`. Rounding may be out by a centimeter and a hundredth of the full size.
+spec fn is_on_course(size: Int, full: Int, year: Int, mature: Int) -> Bool {
+  steps = 2 * (mature - 1)
+  100 * (size * steps - full * (mature - 1 + year - 1)).abs() <= (100 + full) * steps
+}
+
 pub fn Species.height_in(self, month: Month, year: Year) -> Height {
   claim (result == 0) == @is_dormant(month)
   claim result <= @heights[Int(month)]
   claim if year >= @years_to_mature { result == @heights[Int(month)] }
+  claim if year < @years_to_mature {
+    is_on_course(result, @heights[Int(month)], year, @years_to_mature)
+  }
 
   (@heights[Int(month)] * @percent_grown(year)).ceil_div(100)
 }
@@ -91,6 +101,7 @@ pub fn Species.height_in(self, month: Month, year: Year) -> Height {
 pub fn Species.spread_in(self, year: Year) -> Int {
   claim @spread / 2 <= result <= @spread
   claim if year >= @years_to_mature { result == @spread }
+  claim if year < @years_to_mature { is_on_course(result, @spread, year, @years_to_mature) }
 
   @spread * @percent_grown(year) / 100
 }
