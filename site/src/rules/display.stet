@@ -18,12 +18,36 @@ pub data Display { month: Month, seen: Int, hidden: Int, showings: List<Showing>
 pub fn Display.is_bare(self) -> Bool { @seen == 0 }
 
 pub fn Display.showing(self, group: Int) -> Showing? {
+  claim if result is some(found) { found.group == group and @showings.has(found) }
+  claim (result is none) == every it in @showings { it.group != group }
+
   @showings.first_where(it => it.group == group)
 }
 
+spec fn seen_in(group: Int, sightings: [Sighting]) -> Int {
+  sightings.sum(it => if it.figure.plant.group == group { it.seen } else { 0 })
+}
+
+spec fn hidden_in(group: Int, sightings: [Sighting]) -> Int {
+  sightings.sum(it => if it.figure.plant.group == group { it.hidden.size } else { 0 })
+}
+
+spec fn is_in_the_way(blocker: Int, group: Int, sightings: [Sighting]) -> Bool {
+  any it in sightings {
+    it.figure.plant.group == group and any hidden in it.hidden { hidden.behind.group == blocker }
+  }
+}
+
+// A showing counts its own group's flowers, and blames only groups that hide some of them.
+spec fn is_tally_of(showing: Showing, sightings: [Sighting]) -> Bool {
+  showing.seen == seen_in(showing.group, sightings)
+    and showing.behind.size == hidden_in(showing.group, sightings)
+    and every blocker in showing.behind { is_in_the_way(blocker, showing.group, sightings) }
+}
+
 fn showing_of(group: Int, species: Int, sightings: [Sighting]) -> Showing {
-  claim result.group == group
-  claim result.seen == sightings.sum(it => if it.figure.plant.group == group { it.seen } else { 0 })
+  claim result.group == group and result.species == species
+  claim is_tally_of(result, sightings)
 
   var seen = 0, behind = List<Int>()
   for sighting in sightings {
@@ -36,8 +60,23 @@ fn showing_of(group: Int, species: Int, sightings: [Sighting]) -> Showing {
 }
 
 pub fn display_of(garden: Garden, viewer: Viewer, month: Month, year: Year) -> Display {
+  spec view_of_bed = look(garden, viewer, month, year)
   claim result.month == month
-  claim result.seen == look(garden, viewer, month, year).sum(sighting => sighting.seen)
+  claim result.seen == view_of_bed.sum(sighting => sighting.seen)
+  claim result.hidden == view_of_bed.sum(sighting => sighting.hidden.size)
+  claim every showing in result.showings {
+    garden.groups.get(showing.group)?.species == showing.species
+      and is_tally_of(showing, view_of_bed)
+  }
+
+  // A group has a showing just when it has flowers, whether they're seen or not.
+  claim every group, _ in garden.groups {
+    (result.showing(group) is not none)
+      == (seen_in(group, view_of_bed) + hidden_in(group, view_of_bed) > 0)
+  }
+
+  // A month is bare just when no plant has a flower in view.
+  claim result.is_bare() == every sighting in view_of_bed { sighting.seen == 0 }
 
   sightings = look(garden, viewer, month, year)
   showings = garden.groups.map((number, group) => showing_of(number, group.species, sightings))
@@ -51,5 +90,10 @@ pub fn display_of(garden: Garden, viewer: Viewer, month: Month, year: Year) -> D
 
 // The twelve displays, from January on.
 pub fn displays_of(garden: Garden, viewer: Viewer, year: Year) -> List<Display> {
+  claim result.size == 12
+  claim every month: Month {
+    result[Int(month)] == display_of(garden, viewer, month, year)
+  }
+
   Month.all.map(month => display_of(garden, viewer, month, year))
 }

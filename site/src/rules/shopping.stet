@@ -10,16 +10,32 @@ fn need_for(garden: Garden, species: Int) -> Need {
   Need { species, planted, owned, to_buy: max(0, planted - owned) }
 }
 
-// One for each species that has a plant in the bed.
-pub fn needs_of(garden: Garden) -> List<Need> {
-  garden.species.keys().map(species => need_for(garden, species)).filter(need => need.planted > 0)
-}
-
 spec fn drawn(garden: Garden, species: Int) -> Int {
   garden.bed.plants.count(plant => plant.species == species)
 }
 
 spec fn owned(garden: Garden, species: Int) -> Int { garden.owned.get(species) else 0 }
+
+// The rows of the Needed, Have and Buy table.
+pub fn needs_of(garden: Garden) -> List<Need> {
+  claim every row in result {
+    row.planted == drawn(garden, row.species)
+      and row.owned == owned(garden, row.species)
+      and row.to_buy == if row.owned >= row.planted { 0 } else { row.planted - row.owned }
+  }
+
+  // There's one row for each species that has a plant in the bed, and no other.
+  claim every row in result { row.planted > 0 }
+  claim every plant in garden.bed.plants {
+    any row in result { row.species == plant.species }
+  }
+
+  claim every later in 0..result.size {
+    every earlier in 0..later { result[earlier].species != result[later].species }
+  }
+
+  garden.species.keys().map(species => need_for(garden, species)).filter(need => need.planted > 0)
+}
 
 pub fn shopping_list(garden: Garden) -> List<Need> {
   // What's bought and what's owned make up just the plants that are drawn, with none left over.
