@@ -9,11 +9,61 @@ import ./species { Year }
 // smallest share is seen, and `culprit` is the group that hides the most then.
 pub data HiddenGroup { months: List<Month>, worst: Month, showing: Showing, culprit: Int }
 
+// The group has flowers that month, and at least half of them are hidden.
+spec fn is_spoiled(group: Int, display: Display) -> Bool {
+  display.showing(group) is some(it)
+    and it.behind.size > 0
+    and 2 * it.behind.size >= it.seen + it.behind.size
+}
+
+spec fn thousandths_seen(showing: Showing) -> Int {
+  1000 * showing.seen / (showing.seen + showing.behind.size)
+}
+
+// A warning has just the months in which its group is mostly hidden. Its counts are those of the
+// worst of them, and no group is blamed for more of those flowers than its culprit.
+spec fn is_fair(warning: HiddenGroup, displays: [Display]) -> Bool {
+  (group, behind) = (warning.showing.group, warning.showing.behind)
+  has_just_its_months = every month: Month {
+    warning.months.has(month) == any it in displays { it.month == month and is_spoiled(group, it) }
+  }
+
+  quotes_one_of_them = any it in displays {
+    it.month == warning.worst and is_spoiled(group, it) and it.showing(group) == warning.showing
+  }
+
+  none_is_worse = every it in displays {
+    if is_spoiled(group, it) and it.showing(group) is some(showing) {
+      thousandths_seen(warning.showing) <= thousandths_seen(showing)
+    }
+  }
+
+  blames_the_right_group = behind.has(warning.culprit) and every suspect in behind {
+    behind.count(it => it == suspect) <= behind.count(it => it == warning.culprit)
+  }
+
+  has_just_its_months and quotes_one_of_them and none_is_worse and blames_the_right_group
+}
+
 pub fn hidden_groups(garden: Garden, displays: [Display]) -> List<HiddenGroup> {
+  claim every group, _ in garden.groups {
+    (any warning in result { warning.showing.group == group })
+      == any display in displays { is_spoiled(group, display) }
+  }
+
+  claim every warning in result {
+    garden.groups.has(warning.showing.group) and is_fair(warning, displays)
+  }
+
   garden.groups.keys().filter_map(group => hidden_group(group, displays))
 }
 
 fn hidden_group(group: Int, displays: [Display]) -> HiddenGroup? {
+  claim (result is not none) == any display in displays { is_spoiled(group, display) }
+  claim if result is some(warning) {
+    warning.showing.group == group and is_fair(warning, displays)
+  }
+
   spoiled = displays
     .filter_map(display => display.showing(group).map(it => (display.month, it)))
     .filter(((_, showing)) => showing.is_mostly_hidden())
@@ -25,6 +75,11 @@ fn hidden_group(group: Int, displays: [Display]) -> HiddenGroup? {
 
 // Unbroken runs of months in which no flower can be seen.
 pub fn bare_spells(displays: [Display]) -> List<List<Month>> {
+  claim every month: Month {
+    (any spell in result { spell.has(month) })
+      == any display in displays { display.month == month and display.seen == 0 }
+  }
+
   runs(displays.filter(display => display.is_bare()).map(display => display.month))
 }
 
@@ -32,9 +87,40 @@ pub fn bare_spells(displays: [Display]) -> List<List<Month>> {
 // crowds itself.
 pub data CrowdedGroups { first: Int, second: Int, from: Year }
 
+spec fn is_about(warning: CrowdedGroups, squeeze: Squeeze) -> Bool {
+  (warning.first == squeeze.a.group and warning.second == squeeze.b.group)
+    or (warning.first == squeeze.b.group and warning.second == squeeze.a.group)
+}
+
 pub fn crowded_groups(squeezes: [Squeeze]) -> List<CrowdedGroups> {
+  // Every crowded pair is warned of in time, and every warning's year is a real pair's.
+  claim every squeeze in squeezes {
+    any warning in result { is_about(warning, squeeze) and warning.from <= squeeze.from }
+  }
+
+  claim every warning in result {
+    any squeeze in squeezes { is_about(warning, squeeze) and warning.from == squeeze.from }
+  }
+
+  // No two groups are reported twice, in either order.
+  claim every warning in result { warning.first <= warning.second }
+  claim every later in 0..result.size {
+    every earlier in 0..later {
+      result[earlier].first != result[later].first or result[earlier].second != result[later].second
+    }
+  }
+
   var found = List<CrowdedGroups>()
-  for squeeze in squeezes.sorted_by(it => it.from) {
+  soonest_first = squeezes.sorted_by(it => it.from)
+  for done, squeeze in soonest_first {
+    invariant every warning in found {
+      every later in soonest_first[done..] { warning.from <= later.from }
+    }
+
+    invariant every earlier in soonest_first[..done] {
+      any warning in found { is_about(warning, earlier) and warning.from <= earlier.from }
+    }
+
     (first, second) = (min(squeeze.a.group, squeeze.b.group), max(squeeze.a.group, squeeze.b.group))
     if found.any(it => it.first == first and it.second == second) { continue }
     found.push(CrowdedGroups { first, second, from: squeeze.from })
@@ -47,11 +133,24 @@ pub fn crowded_groups(squeezes: [Squeeze]) -> List<CrowdedGroups> {
 pub data ShortGroup { group: Int, planted: Int, wanted: Int }
 
 pub fn short_groups(garden: Garden) -> List<ShortGroup> {
-  garden.groups
-    .map((number, group) => ShortGroup {
-      group: number,
-      planted: garden.bed.plants_of(number).size,
-      wanted: group.count,
-    })
-    .filter(it => it.planted < it.wanted)
+  claim every it in result {
+    it.planted == garden.bed.plants.count(plant => plant.group == it.group)
+      and garden.groups.get(it.group)?.count == it.wanted
+      and it.planted < it.wanted
+  }
+
+  claim every number, group in garden.groups {
+    garden.bed.plants.count(plant => plant.group == number) >= group.count
+      or any it in result { it.group == number }
+  }
+
+  var found = List<ShortGroup>()
+  for number, group in garden.groups {
+    planted = garden.bed.plants_of(number).size
+    if planted < group.count {
+      found.push(ShortGroup { group: number, planted, wanted: group.count })
+    }
+  }
+
+  found
 }

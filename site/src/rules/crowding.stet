@@ -70,6 +70,9 @@ pub fn squeezes_in(garden: Garden) -> List<Squeeze> {
 
   claim every it in result { is_crowding(garden, it.a, it.b, it.from) }
 
+  // Each pair is two of the bed's plants, so none is said to crowd itself.
+  claim every it in result { plants.has(it.a) and plants.has(it.b) and it.a != it.b }
+
   var found = List<Squeeze>()
   for later, b in garden.bed.plants {
     for earlier, a in garden.bed.plants[..later] {

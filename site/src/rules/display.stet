@@ -5,7 +5,7 @@ import ./sight { Sighting, Viewer, look }
 import ./species { Year }
 
 // One group's flowers in one month. `behind` has a group's number for each flower that's hidden.
-pub data Showing { group: Int, species: Int, seen: Int, behind: List<Int> }
+pub data Showing { group: Int, species: Int, seen: Int, behind: List<Int> } where seen >= 0
 
 pub fn Showing.total(self) -> Int { @seen + @behind.size }
 

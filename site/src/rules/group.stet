@@ -65,6 +65,12 @@ pub fn Group.sites(self, spread: Int) -> List<Point> {
 // Leaves can mingle a little. Plants are crowded once they're closer than three quarters of the
 // distance at which they'd just touch.
 pub fn are_crowded(a: Point, a_spread: Int, b: Point, b_spread: Int) -> Bool {
+  // They touch at half the sum of their spreads. Rounding lets off less than a centimeter.
+  spec squared = (a.x - b.x) * (a.x - b.x) + (a.y - b.y) * (a.y - b.y)
+  spec eighths = 3 * (a_spread + b_spread)
+  claim if result { 64 * squared < eighths * eighths }
+  claim if eighths >= 8 and 64 * squared <= (eighths - 8) * (eighths - 8) { result }
+
   a.is_within((a_spread + b_spread) * 3 / 8, b)
 }
 
