@@ -45,6 +45,8 @@ pub fn Garden.new(
 }
 
 fn unused_number<T>(taken: Map<Int, T>) -> Int {
+  claim not taken.has(result)
+
   var number = 1
   while taken.has(number) { number += 1 }
   number
@@ -62,9 +64,65 @@ pub fn Garden.group_name(self, number: Int) -> Text {
   "{@species_for(group.species).name} ({number})"
 }
 
+// Whether a plant of this group can't go at a place: its ground would cross the bed's edge or
+// another plant's, or it would be closer to one of its own group than their spacing.
+spec fn is_blocked(bed: Bed, number: Int, group: Group, species: Species, at: Point) -> Bool {
+  not bed.outline.holds(at, species.ground()) or any other in bed.plants {
+    at.is_within(species.ground() + other.ground, other.at)
+      or (other.group == number and at.is_within(group.pitch(species.spread), other.at))
+  }
+}
+
+// A group has all its plants, or else none of its sites has room for another.
+spec fn Garden.has_filled(self, number: Int) -> Bool {
+  group = @groups.get(number) else return true
+  species = @species.get(group.species) else return true
+  @bed.plants.count(plant => plant.group == number) >= group.count
+    or every at in group.sites(species.spread) { is_blocked(@bed, number, group, species, at) }
+}
+
+pub spec fn Garden.is_filled(self) -> Bool {
+  every number, _ in @groups { @has_filled(number) }
+}
+
+// A plant is at one of the places round its group's center.
+spec fn Garden.is_on_a_site(self, plant: Plant) -> Bool {
+  @groups.get(plant.group) is some(group)
+    and @species.get(group.species) is some(species)
+    and group.sites(species.spread).has(plant.at)
+}
+
+// Whether two plans have the same outline, species, spots and plants owned.
+pub spec fn Garden.has_setting_of(self, other: Garden) -> Bool {
+  @bed.outline == other.bed.outline
+    and identical(@species, other.species)
+    and @spots == other.spots
+    and identical(@owned, other.owned)
+}
+
+// Whether this plan is `before` with some plants added, each on one of its group's sites.
+spec fn Garden.only_adds_to(self, before: Garden) -> Bool {
+  @has_setting_of(before)
+    and identical(@groups, before.groups)
+    and every plant in before.bed.plants { @bed.plants.has(plant) }
+    and every plant in @bed.plants { before.bed.plants.has(plant) or @is_on_a_site(plant) }
+}
+
 // Adds or replaces a group, and spaces its plants round all the others, which stay where they are.
 pub fn Garden.set_group(edit self, number: Int, group: Group) {
   claim every plant in old @bed.plants { plant.group == number or @bed.plants.has(plant) }
+  claim every other: Int {
+    other == number or @groups.get(other) == (old @groups).get(other)
+  }
+
+  claim @has_setting_of(old self)
+  claim if @species.has(group.species) {
+    @groups.get(number) == group
+      and every plant in @bed.plants { plant.group != number or @is_on_a_site(plant) }
+      and @is_filled()
+  } else {
+    identical(self, old self)
+  }
 
   if not @species.has(group.species) { return }
   @bed.dig_up(number)
@@ -76,6 +134,11 @@ pub fn Garden.set_group(edit self, number: Int, group: Group) {
 pub fn Garden.remove_group(edit self, number: Int) {
   claim every plant in old @bed.plants { plant.group == number or @bed.plants.has(plant) }
   claim every plant in @bed.plants { plant.group != number }
+  claim every other: Int {
+    @groups.get(other) == if other == number { none } else { (old @groups).get(other) }
+  }
+
+  claim @has_setting_of(old self) and @is_filled()
 
   @bed.dig_up(number)
   @groups.retain((other, _) => other != number)
@@ -83,12 +146,34 @@ pub fn Garden.remove_group(edit self, number: Int) {
 }
 
 pub fn Garden.reshape(edit self, take outline: Outline) {
+  // Every plant that's inside the new outline stays where it is.
+  claim @bed.outline == outline and @is_filled()
+  claim every plant in old @bed.plants {
+    @bed.plants.has(plant) == outline.holds(plant.at, plant.ground)
+  }
+
+  claim identical(self, Garden { ..old self, bed: @bed })
+
   @bed.reshape(outline)
   @fill_all()
 }
 
 // Adds or replaces a species. Its groups are spaced afresh if its spread has changed.
 pub fn Garden.set_species(edit self, number: Int, take species: Species) {
+  claim @species.get(number) == species and @is_filled()
+  claim every other: Int {
+    other == number or @species.get(other) == (old @species).get(other)
+  }
+
+  // No other species' plant moves, and its own only move if their spread has changed.
+  claim every plant in old @bed.plants {
+    @bed.plants.has(plant)
+      or (plant.species == number and (old @species).get(number)?.spread != species.spread)
+  }
+
+  claim @bed.outline == old @bed.outline
+  claim identical(@groups, old @groups) and @spots == old @spots and identical(@owned, old @owned)
+
   if @species.get(number)?.spread != species.spread { @bed.dig_up_species(number) }
   @species[number] = species
   @fill_all()
@@ -100,6 +185,16 @@ pub fn Garden.is_planted(self, species: Int) -> Bool {
 
 // A species that's in use stays.
 pub fn Garden.remove_species(edit self, number: Int) {
+  claim @bed == old @bed and identical(@groups, old @groups) and @spots == old @spots
+  claim every other: Int {
+    if other == number and not @is_planted(number) {
+      not @species.has(other) and not @owned.has(other)
+    } else {
+      @species.get(other) == (old @species).get(other)
+        and @owned.get(other) == (old @owned).get(other)
+    }
+  }
+
   if @is_planted(number) { return }
   @species.retain((other, _) => other != number)
   @owned.retain((other, _) => other != number)
@@ -118,16 +213,19 @@ pub fn Garden.remove_spot(edit self, index: Size) {
 
 // Gives each group that's short of plants any room that has come free.
 fn Garden.fill_all(edit self) {
-  claim every plant in old @bed.plants { @bed.plants.has(plant) }
-  claim identical(@groups, old @groups)
+  claim @only_adds_to(old self)
+  claim @is_filled()
 
   for number in @groups.keys() { @fill(number) }
 }
 
 // Adds the plants that a group lacks. Places with room to grow are used up before tighter ones.
 fn Garden.fill(edit self, number: Int) {
-  claim every plant in old @bed.plants { @bed.plants.has(plant) }
-  claim identical(@groups, old @groups)
+  claim @only_adds_to(old self)
+  claim @has_filled(number)
+  claim every other: Int {
+    if (old self).has_filled(other) { @has_filled(other) }
+  }
 
   group = @groups.get(number) else return
   var placed = @bed.plants_of(number).map(plant => plant.at)
@@ -138,8 +236,15 @@ fn Garden.fill(edit self, number: Int) {
   neighbors = @bed.plants
     .filter(plant => plant.group != number)
     .map(plant => (plant.at, @species_for(plant.species).spread))
-  for may_crowd in [false, true] {
-    for at in sites {
+  for pass, may_crowd in [false, true] {
+    invariant placed == @bed.plants.filter(plant => plant.group == number).map(plant => plant.at)
+    invariant pass < 2 or every at in sites { is_blocked(@bed, number, group, species, at) }
+
+    for tried, at in sites {
+      invariant placed == @bed.plants.filter(plant => plant.group == number).map(plant => plant.at)
+      invariant not may_crowd
+        or every site in sites[..tried] { is_blocked(@bed, number, group, species, site) }
+
       if placed.size >= group.count { return }
       if placed.any(other => at.is_within(group.pitch(species.spread), other)) { continue }
       if not may_crowd
