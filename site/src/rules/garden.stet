@@ -100,6 +100,25 @@ pub spec fn Garden.has_setting_of(self, other: Garden) -> Bool {
     and identical(@owned, other.owned)
 }
 
+// Whether two plans have the same groups, though perhaps in other places.
+pub spec fn Garden.has_groups_of(self, other: Garden) -> Bool {
+  every number: Int {
+    match (@groups.get(number), other.groups.get(number)) {
+      (some(mine), some(theirs)) => mine == Group { ..theirs, center: mine.center }
+      (none, none) => true
+      else => false
+    }
+  }
+}
+
+// Whether this plan is `before` with a new group of a species, and no plant moved.
+pub spec fn Garden.adds_a_group_to(self, before: Garden, species: Int) -> Bool {
+  @groups.get(before.next_group())?.species == species
+    and @has_setting_of(before)
+    and every number, group in before.groups { @groups.get(number) == group }
+    and every plant in before.bed.plants { @bed.plants.has(plant) }
+}
+
 // Whether this plan is `before` with some plants added, each on one of its group's sites.
 spec fn Garden.only_adds_to(self, before: Garden) -> Bool {
   @has_setting_of(before)

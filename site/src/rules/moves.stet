@@ -8,6 +8,16 @@ pub type Handle = group(Int) | spot(Size) | corner(Size) | edge(Size)
 
 // The garden after a move, or none if that's no place for the thing, or it no longer exists.
 pub fn after_move(take garden: Garden, handle: Handle, dx: F64, dy: F64) -> Garden? {
+  claim if result is some(after) {
+    after.has_groups_of(old garden) and every plant in (old garden).bed.plants {
+      after.bed.plants.has(plant) or match handle {
+        :group(number) => plant.group == number
+        :spot(_) => false
+        :corner(_) | :edge(_) => not after.bed.outline.holds(plant.at, plant.ground)
+      }
+    }
+  }
+
   match handle {
     :group(number) => {
       group = try garden.groups.get(number)
@@ -59,6 +69,8 @@ pub fn with_group(take garden: Garden, number: Int, group: Group) -> Garden? {
 }
 
 pub fn with_species_at(garden: Garden, species: Int, center: Point) -> Garden? {
+  claim if result is some(after) { after.adds_a_group_to(garden, species) }
+
   spread = (try garden.species.get(species)).spread
   with_group(garden, garden.next_group(), Group(species, spread, center))
 }

@@ -35,6 +35,14 @@ fn sprawl(garden: Garden, number: Int) -> Int {
 }
 
 fn Faults.improves_on(self, other: Faults) -> Bool {
+  spec changes = [
+    @missing_plants - other.missing_plants,
+    @squeezes - other.squeezes,
+    @bare_months - other.bare_months,
+    @hidden_flowers - other.hidden_flowers,
+  ]
+  claim result == (changes.all(change => change <= 0) and changes.any(change => change < 0))
+
   self != other
     and @missing_plants <= other.missing_plants
     and @squeezes <= other.squeezes
@@ -60,8 +68,14 @@ fn places_to_try(garden: Garden, start: Point) -> List<Point> {
   places.sorted_by(place => place.squared_distance(start))
 }
 
+spec fn is_rearranged(after: Garden, before: Garden) -> Bool {
+  after.has_groups_of(before) and after.has_setting_of(before)
+}
+
 // The plans in which a group has moved, or has changed places with one of its nearest neighbors.
 fn rearrangements(garden: Garden, number: Int) -> List<Garden> {
+  claim every candidate in result { is_rearranged(candidate, garden) }
+
   group = garden.groups.get(number) else return []
   moves = places_to_try(garden, group.center)
     .filter_map(center => with_group(garden, number, Group { ..group, center }))
@@ -87,6 +101,9 @@ pub fn improve(garden: Garden, number: Int, viewer: Viewer, year: Year) -> Garde
     faults_of(better, viewer, year).improves_on(faults_of(garden, viewer, year))
   }
 
+  // A fault is never mended by dropping a group, asking for fewer plants or changing the bed.
+  claim if result is some(better) { is_rearranged(better, garden) }
+
   before = faults_of(garden, viewer, year)
   var best: Garden? = none, lightest = Int.max_value()
   for candidate in rearrangements(garden, number) {
@@ -100,6 +117,8 @@ pub fn improve(garden: Garden, number: Int, viewer: Viewer, year: Year) -> Garde
 
 // Adds a group where it does best once everything is full-grown, and moves no other plant.
 pub fn with_new_group(garden: Garden, species: Int, viewer: Viewer) -> Garden {
+  claim result.adds_a_group_to(garden, species)
+
   (number, plant) = (garden.next_group(), garden.species_for(species))
   start = natural_place(garden, plant, viewer)
   group = Group(species, plant.spread, start)

@@ -13,6 +13,17 @@ test "a hidden group is moved into view, and then left alone" {
   expect improve(better, 1, path(garden), 3) is none
 }
 
+// The first giant leaves no room for three bulbs, and the next two are too close to each other.
+test "missing plants and crowded pairs are counted as faults" {
+  garden = bed_with([
+    group_of(1, giant, 70, 100),
+    group_of(3, bulb, 70, 100),
+    Group { ..group_of(2, giant, 280, 100), spacing: :close },
+  ])
+  faults = faults_of(garden, path(garden), 3)
+  expect (faults.missing_plants, faults.squeezes, faults.bare_months) == (3, 1, 11)
+}
+
 test "a crowded group and one that doesn't fit are given room" {
   garden = bed_with([group_of(1, giant, 200, 100), group_of(3, bulb, each(200, 215), 100)])
   better = improve(garden, 2, path(garden), 3) else panic("the bed is mostly empty")
