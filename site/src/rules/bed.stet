@@ -36,6 +36,12 @@ pub fn Bed.has_room_for(self, plant: Plant) -> Bool {
 pub fn Bed.add(edit self, plant: Plant) -> ignorable Bool {
   claim result == old @has_room_for(plant)
   claim @plants == if result { old @plants + [plant] } else { old @plants }
+  claim every group: Int {
+    @plants.count(it => it.group == group)
+      == (old @plants).count(it => it.group == group)
+        + if result and plant.group == group { 1 } else { 0 }
+  }
+
   claim @outline == old @outline
 
   if not @has_room_for(plant) { return false }

@@ -1,5 +1,6 @@
 // A whole plan, and every way to change it.
 import json { Json }
+import unicode
 import ./bed { Bed, Plant }
 import ./group { Group, are_crowded }
 import ./outline { Outline, Point }
@@ -32,6 +33,34 @@ pub type Garden {
       and @species.get(plant.species) is some(species)
       and plant.ground == species.ground()
   }
+  // No group has more plants than were asked for, or has them closer than its spacing.
+  // allow(slow-guard): a bed has tens of groups and hundreds of plants.
+  claim every number, group in @groups {
+    @bed.plants.count(plant => plant.group == number) <= group.count
+  }
+  // allow(slow-guard): this compares the same pairs as the bed's own claim.
+  claim every a in @bed.plants {
+    every b in @bed.plants {
+      a.group != b.group or a == b or are_spaced(a, b, @groups, @species)
+    }
+  }
+  // The shopping list goes by name, and a new species mustn't inherit a count of plants owned.
+  claim have_different_names(@species)
+  claim every number, _ in @owned { @species.has(number) }
+
+fn are_spaced(a: Plant, b: Plant, groups: Map<Int, Group>, species: Map<Int, Species>) -> Bool {
+  group = groups.get(a.group) else return false
+  spread = species.get(a.species)?.spread else return false
+  not a.at.is_within(group.pitch(spread), b.at)
+}
+
+fn have_different_names(species: Map<Int, Species>) -> Bool {
+  every a, first in species {
+    every b, second in species {
+      a == b or unicode.name_key(first.name) != unicode.name_key(second.name)
+    }
+  }
+}
 
 // Reading a plan tests the claims above, and those of its bed.
 pub Garden is Json
@@ -41,6 +70,8 @@ pub fn Garden.new(
   take species: Map<Int, Species>,
   take spot: Spot,
 ) -> Garden {
+  require have_different_names(species)
+
   Garden { bed: Bed(outline), species, groups: Map(), spots: [spot], owned: Map() }
 }
 
@@ -161,6 +192,7 @@ pub fn Garden.remove_group(edit self, number: Int) {
 
   @bed.dig_up(number)
   @groups.retain((other, _) => other != number)
+  prove every plant in @bed.plants { @groups.get(plant.group)?.species == plant.species }
   @fill_all()
 }
 
@@ -177,9 +209,21 @@ pub fn Garden.reshape(edit self, take outline: Outline) {
   @fill_all()
 }
 
-// Adds or replaces a species. Its groups are spaced afresh if its spread has changed.
+// Whether a species other than this one has the name, however it's capitalized.
+fn Garden.is_name_taken(self, number: Int, name: Str) -> Bool {
+  key = unicode.name_key(name)
+  @species.any((other, it) => other != number and unicode.name_key(it.name) == key)
+}
+
+// Adds or replaces a species, unless its name is taken. Its groups are spaced afresh if its spread
+// has changed.
 pub fn Garden.set_species(edit self, number: Int, take species: Species) {
-  claim @species.get(number) == species and @is_filled()
+  claim if (old self).is_name_taken(number, species.name) {
+    identical(self, old self)
+  } else {
+    @species.get(number) == species and @is_filled()
+  }
+
   claim every other: Int {
     other == number or @species.get(other) == (old @species).get(other)
   }
@@ -193,6 +237,7 @@ pub fn Garden.set_species(edit self, number: Int, take species: Species) {
   claim @bed.outline == old @bed.outline
   claim identical(@groups, old @groups) and @spots == old @spots and identical(@owned, old @owned)
 
+  if @is_name_taken(number, species.name) { return }
   if @species.get(number)?.spread != species.spread { @bed.dig_up_species(number) }
   @species[number] = species
   @fill_all()
@@ -219,7 +264,16 @@ pub fn Garden.remove_species(edit self, number: Int) {
   @owned.retain((other, _) => other != number)
 }
 
-pub fn Garden.set_owned(edit self, species: Int, count: Owned) { @owned[species] = count }
+pub fn Garden.set_owned(edit self, species: Int, count: Owned) {
+  claim @owned.get(species) == if @species.has(species) { some(count) } else { none }
+  claim every other: Int {
+    other == species or @owned.get(other) == (old @owned).get(other)
+  }
+
+  claim identical(self, Garden { ..old self, owned: @owned })
+
+  if @species.has(species) { @owned[species] = count }
+}
 
 pub fn Garden.add_spot(edit self, take spot: Spot) { @spots.push(spot) }
 
@@ -256,10 +310,18 @@ fn Garden.fill(edit self, number: Int) {
     .filter(plant => plant.group != number)
     .map(plant => (plant.at, @species_for(plant.species).spread))
   for pass, may_crowd in [false, true] {
+    invariant every other, it in @groups {
+      @bed.plants.count(plant => plant.group == other) <= it.count
+    }
+
     invariant placed == @bed.plants.filter(plant => plant.group == number).map(plant => plant.at)
     invariant pass < 2 or every at in sites { is_blocked(@bed, number, group, species, at) }
 
     for tried, at in sites {
+      invariant every other, it in @groups {
+        @bed.plants.count(plant => plant.group == other) <= it.count
+      }
+
       invariant placed == @bed.plants.filter(plant => plant.group == number).map(plant => plant.at)
       invariant not may_crowd
         or every site in sites[..tried] { is_blocked(@bed, number, group, species, site) }
@@ -271,6 +333,7 @@ fn Garden.fill(edit self, number: Int) {
         continue
       }
 
+      prove @bed.plants.count(plant => plant.group == number) < group.count
       seed = u8.wrap(number *% 37 +% placed.size)
       if @bed.add(Plant {
         group: number,

@@ -96,6 +96,33 @@ test "a plan reads back as it was saved" (plantings: Plantings) {
   expect json.try_decode<Garden>(json.encode(garden)) == garden
 }
 
+// Each edit comes with one just inside the rule, which shows that it's refused for that reason.
+test "a saved plan that the forms couldn't have made isn't read" {
+  var garden = bed_with([group_of(12, bulb, 100, 100), group_of(2, giant, 280, 100)])
+  garden.set_owned(pink, 4)
+  saved = json.encode(garden)
+  for (original, allowed, refused) in [
+    (`"count":12`, `"count":13`, `"count":11`),
+    (`"count":12`, `"count":13`, `"count":2`),
+    (`"spacing":"normal"`, `"spacing":"close"`, `"spacing":"wide"`),
+    (`"name":"Giant"`, `"name":"Bulbs"`, `"name":"Bulb"`),
+    (`"name":"Giant"`, `"name":"GIANT"`, `"name":" BULB"`),
+    (`"owned":[[1,4]]`, `"owned":[[3,4]]`, `"owned":[[4,4]]`),
+  ] {
+    expect saved.contains(original)
+    expect json.try_decode<Garden>(saved.replace(original, allowed)) is not none
+    expect json.try_decode<Garden>(saved.replace(original, refused)) is none
+  }
+}
+
+test "a species can't take another's name, and can keep its own" {
+  var garden = empty_bed()
+  garden.set_species(pink, Species { ..garden.species_for(pink), name: "giant" })
+  expect garden == empty_bed()
+  garden.set_species(pink, Species { ..garden.species_for(pink), name: "PINK" })
+  expect garden.species_for(pink).name == "PINK"
+}
+
 test "a saved plan that breaks a rule isn't read" {
   saved = json.encode(bed_with([group_of(1, pink, 100, 100), group_of(1, pink, 300, 100)]))
   for (sound, broken) in [
