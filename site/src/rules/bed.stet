@@ -10,10 +10,16 @@ pub type Ground = Int where 1 <= it <= 100
 pub data Plant { group: Int, species: Int, at: Point, ground: Ground, seed: u8 = 0 }
 
 fn Plant.shares_ground(self, other: Plant) -> Bool {
+  // Their circles overlap. Touching is allowed.
+  spec dx = @at.x - other.at.x
+  spec dy = @at.y - other.at.y
+  claim result == (dx * dx + dy * dy < (@ground + other.ground) * (@ground + other.ground))
+
   @at.is_within(@ground + other.ground, other.at)
 }
 
 pub type Bed { pub readonly outline: Outline, pub readonly plants: List<Plant> }
+  claim not @outline.crosses_itself()
   claim every plant in @plants { @outline.holds(plant.at, plant.ground) }
   // allow(slow-guard): a bed has hundreds of plants, which take a few milliseconds to compare.
   claim every later in 0..@plants.size {
@@ -23,6 +29,7 @@ pub type Bed { pub readonly outline: Outline, pub readonly plants: List<Plant> }
 pub Bed is Json
 
 pub fn Bed.new(take outline: Outline) -> Bed {
+  require outline.is_sound()
   claim result.plants.is_empty()
 
   Bed { outline, plants: [] }
@@ -65,6 +72,7 @@ pub fn Bed.dig_up_species(edit self, species: Int) {
 
 // Plants that are left outside the new outline are dug up, and the rest stay where they are.
 pub fn Bed.reshape(edit self, take outline: Outline) {
+  proved require outline.is_sound()
   claim @outline == outline
   claim @plants == (old @plants).filter(plant => outline.holds(plant.at, plant.ground))
 

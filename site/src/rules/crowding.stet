@@ -82,6 +82,11 @@ pub fn squeezes_in(garden: Garden) -> List<Squeeze> {
 
       invariant every i in 0..earlier { is_reported(garden, plants[i], b, found) }
 
+      // Two plants never share ground, so they're never equal.
+      invariant every it in found { plants.has(it.a) and plants.has(it.b) and it.a != it.b }
+
+      prove a.at != b.at
+
       if first_crowded_year(garden, a, b) is some(from) { found.push(Squeeze { a, b, from }) }
     }
   }

@@ -196,17 +196,21 @@ pub fn Garden.remove_group(edit self, number: Int) {
   @fill_all()
 }
 
-pub fn Garden.reshape(edit self, take outline: Outline) {
-  // Every plant that's inside the new outline stays where it is.
-  claim @bed.outline == outline and @is_filled()
-  claim every plant in old @bed.plants {
-    @bed.plants.has(plant) == outline.holds(plant.at, plant.ground)
-  }
-
+// Returns false, and changes nothing, if the outline couldn't be a real bed's.
+pub fn Garden.reshape(edit self, take outline: Outline) -> ignorable Bool {
+  claim result == outline.is_sound()
+  claim if result { @bed.outline == outline and @is_filled() } else { identical(self, old self) }
   claim identical(self, Garden { ..old self, bed: @bed })
 
+  // Every plant that's inside the new outline stays where it is.
+  claim every plant in old @bed.plants {
+    @bed.plants.has(plant) == @bed.outline.holds(plant.at, plant.ground)
+  }
+
+  if not outline.is_sound() { return false }
   @bed.reshape(outline)
   @fill_all()
+  true
 }
 
 // Whether a species other than this one has the name, however it's capitalized.

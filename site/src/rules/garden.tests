@@ -115,6 +115,21 @@ test "a saved plan that the forms couldn't have made isn't read" {
   }
 }
 
+// An earlier version of the page could save a bed that touches itself, or has almost no ground.
+test "a saved plan is read unless its outline crosses itself" {
+  saved = json.encode(empty_bed())
+  corners = `{"x":400,"y":200},{"x":0,"y":200}`
+  expect saved.contains(corners)
+  for (changed, is_read) in [
+    (`{"x":0,"y":200},{"x":300,"y":200}`, false),
+    (`{"x":400,"y":-100},{"x":200,"y":0},{"x":0,"y":200}`, false),
+    (`{"x":400,"y":200},{"x":200,"y":0},{"x":0,"y":200}`, true),
+    (`{"x":400,"y":1},{"x":0,"y":1}`, true),
+  ] {
+    expect (json.try_decode<Garden>(saved.replace(corners, changed)) is not none) == is_read
+  }
+}
+
 test "a species can't take another's name, and can keep its own" {
   var garden = empty_bed()
   garden.set_species(pink, Species { ..garden.species_for(pink), name: "giant" })

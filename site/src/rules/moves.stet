@@ -52,9 +52,7 @@ pub fn without_corner(take garden: Garden, index: Size) -> Garden? {
 
 fn with_corners(take garden: Garden, take corners: List<Point>) -> Garden? {
   if not (3 <= corners.size <= most_corners) { return none }
-  outline = Outline { corners }
-  if not outline.is_sound() { return none }
-  garden.reshape(outline)
+  if not garden.reshape(Outline { corners }) { return none }
   garden
 }
 

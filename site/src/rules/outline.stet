@@ -102,11 +102,40 @@ pub fn Outline.square_meters(self) -> F64 {
   F64(@edges().sum(edge => edge.side_of(@corners[0])).abs()) / 20_000.0
 }
 
-// Whether this could be a real bed: it has some ground, and no edge crosses another.
-pub fn Outline.is_sound(self) -> Bool {
-  edges = @edges()
-  @square_meters() >= 0.1 and not edges.any(a => edges.any(b => a.separates(b) and b.separates(a)))
+// Where the edge meets the level line that's half a centimeter below `y`, and which way it's going.
+// That line passes through no corner.
+fn Edge.meeting(self, y: Coordinate) -> (F64, Int)? {
+  if (@from.y > y) == (@to.y > y) { return none }
+  (dx, dy) = (@to.x - @from.x, @to.y - @from.y)
+  x = F64(2 * dy * @from.x + (2 * (y - @from.y) + 1) * dx) / F64(2 * dy)
+  (x, if dy > 0 { 1 } else { -1 })
 }
+
+// An outline can cross itself at a corner, where no edge separates another. It then goes round some
+// ground twice, or round two pieces in opposite directions.
+fn Outline.is_twisted(self) -> Bool {
+  edges = @edges()
+  var least = 0, most = 0
+  for corner in @corners {
+    meetings = edges.filter_map(edge => edge.meeting(corner.y))
+    for (x, _) in meetings {
+      turns = meetings.count(((at, way)) => at <= x and way > 0)
+        - meetings.count(((at, way)) => at <= x and way < 0)
+      (least, most) = (min(least, turns), max(most, turns))
+    }
+  }
+
+  most > least + 1
+}
+
+// An outline may touch itself without crossing.
+pub fn Outline.crosses_itself(self) -> Bool {
+  edges = @edges()
+  edges.any(a => edges.any(b => a.separates(b) and b.separates(a))) or @is_twisted()
+}
+
+// Whether this could be a real bed.
+pub fn Outline.is_sound(self) -> Bool { @square_meters() >= 0.1 and not @crosses_itself() }
 
 // Stretches the outline about its center.
 pub fn Outline.resized(self, width: Int, depth: Int) -> Outline {

@@ -111,6 +111,10 @@ pub proof fn never_shrinks(species: Species, earlier: Year, later: Year) {
 }
 
 // The radius of the ground that a plant takes up when it's planted, which no other may share.
-pub fn Species.ground(self) -> Int { @spread / 4 }
+pub fn Species.ground(self) -> Int {
+  claim 4 * result <= @spread < 4 * (result + 1)
+
+  @spread / 4
+}
 
 pub fn Species.tallest(self) -> Height { @heights.max() else 0 }

@@ -1,28 +1,33 @@
 // The bed's shape and size.
+import widgets/toasts
 import ../art/sketch { outline_path }
-import ../rules/outline { Bounds }
+import ../rules/outline { Bounds, Outline }
 import ../rules/shapes { Shape }
 import ../state/plan
 
 type Length = Int where 50 <= it <= 3000, "A bed is from 50 to 3000 cm each way."
 
+// Corners are rounded to the centimeter, so even a stretch can make a narrow bed cross itself.
+fn reshape(take outline: Outline) {
+  var garden = plan.saved
+  if garden.reshape(outline) {
+    plan.replace_with(garden)
+  } else {
+    toasts.show("Part of the bed would be too narrow, so it hasn't changed.")
+  }
+}
+
 pub view BedForm() {
   live outline = plan.garden.bed.outline
   live bounds = @outline.bounds()
 
-  fn resize(width: Int, depth: Int) {
-    plan.change(garden => garden.reshape(garden.bed.outline.resized(width, depth)))
-  }
+  fn resize(width: Int, depth: Int) { reshape(plan.saved.bed.outline.resized(width, depth)) }
 
   <div class="stack bed-form">
     <h3>"Start from a shape"</h3>
     <div class="shapes">
       for shape in Shape.all {
-        <button
-          on.click={plan.change(
-            garden => garden.reshape(shape.filling(garden.bed.outline.bounds()))
-          )}
-        >
+        <button on.click={reshape(shape.filling(plan.saved.bed.outline.bounds()))}>
           <svg viewBox="0 0 100 56" aria-hidden="true">
             <path
               d={outline_path(shape.filling(Bounds { left: 0, top: 0, right: 100, bottom: 56 }))}

@@ -1,6 +1,6 @@
 import test_tabs { BrowserTab, css }
 import ../helpers { open_with, plants_in_view, saved_plan }
-import ../rules/outline { Point }
+import ../rules/outline { Outline, Point }
 import ../rules/samples { bed_with, group_of, pink }
 
 with test_tabs
@@ -61,6 +61,20 @@ test "the outline can't be made to cross itself" {
   tab = open_bed()
   drag_handle(tab, "Corner 1", 430.0, 100.0)
   expect tab.is_disabled("Undo")
+}
+
+// The fourth corner is half a centimeter from the first edge, and would be rounded to its other
+// side.
+test "a size that would make the outline cross itself is refused" {
+  var garden = bed_with([])
+  notched = [(0, 0), (400, 100), (400, 200), (190, 48), (0, 200)]
+  expect garden.reshape(Outline { corners: notched.map(((x, y)) => Point { x, y }) })
+  tab = open_with(garden)
+  tab.click("Bed")
+  tab.type("Depth in cm", "60")
+  tab.press("enter")
+  expect tab.is_visible("Part of the bed would be too narrow, so it hasn't changed.")
+  expect saved_plan(tab) == garden and tab.value("Depth in cm") == "200"
 }
 
 test "corners can be removed until three are left" {
