@@ -3,7 +3,7 @@ import ../rules/figure { Bloom }
 import ../rules/garden { Spot }
 import ../rules/group { Group }
 import ../rules/month { Month }
-import ../rules/samples { empty_bed, pink }
+import ../rules/samples { bed_with, empty_bed, giant, group_of, pink }
 import ../rules/sight { Hidden, look }
 import ../rules/species { Species, Year }
 import ./overhead { overhead_layers }
@@ -59,4 +59,23 @@ test "a hidden flower's ring is drawn round that flower" {
   // At 4 m, a centimeter is 2.5 units, and the plant's foot is at (100, 400).
   expect mark_hidden_flowers([sighting], Viewer(garden, garden.spots[0]))
     == oval_path(125.0, 350.0, 7.5, 7.5)
+}
+
+// The pink is 400 cm ahead, where a centimeter is 2.5 units. Its foot is at (0, 400), and the
+// arrow's tip is 5 cm above its 20.
+test "an arrow points at each plant of the selected group, and at no other" {
+  garden = bed_with([group_of(1, pink, 200, 100), group_of(2, giant, 70, 100)])
+  viewer = Viewer(garden, garden.spots[0])
+  sightings = look(garden, viewer, :june, 3)
+  expect point_out(1, sightings, viewer) == "M0 337.5L-12.5 317.5L12.5 317.5z"
+  expect point_out(2, sightings, viewer).bytes.count(byte => byte == 'M') == 2
+}
+
+test "the picture has room for the top of the tallest plant" {
+  var garden = bed_with([group_of(1, giant, 200, 150)])
+  garden.set_species(giant, Species { ..garden.species_for(giant), heights: [400; 12] })
+  viewer = Viewer(garden, garden.spots[0])
+  foot = Footing(look(garden, viewer, :june, 10)[0].figure, viewer)
+  frame = frame_for(garden, viewer)
+  expect frame.top < foot.y - 400.0 * foot.scale and foot.y < frame.top + frame.height
 }

@@ -48,6 +48,14 @@ test "the nearer plant is drawn in front, larger and lower, from whichever spot 
   expect tally(tab) == "13 flowers in view"
 }
 
+// The giant is 120 cm wide when it's grown, and its own ground is half of that.
+test "a dormant plant is marked by the ground that it keeps" {
+  tab = open_with(pink_behind_giant())
+  tab.click("May")
+  expect tab.attribute(css("#scene [data-species=Giant] .dormant"), "rx") == "30"
+  expect tab.count(css("#scene [data-species=Giant] .drawing")) == 0
+}
+
 test "a later year shows what the spreading plants will hide" {
   tab = open_with(bed_with([group_of(1, pink, 260, 30), group_of(1, giant, 200, 150)]))
   tab.type("Year", "1")
