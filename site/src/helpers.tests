@@ -22,6 +22,11 @@ pub fn pink_behind_giant() -> Garden {
   bed_with([group_of(1, pink, 200, 30), group_of(1, giant, 200, 150)])
 }
 
+// The pink peeps round the giant. In June and July, 12 of its 13 flowers show in year 2, and 4 after.
+pub fn pink_beside_giant() -> Garden {
+  bed_with([group_of(1, pink, 276, 30), group_of(1, giant, 200, 150)])
+}
+
 pub fn tally(tab: BrowserTab) -> Text { tab.texts(css("#tally")).join("") }
 
 pub fn plants_in_view(tab: BrowserTab, species: Str) -> Int {

@@ -1,5 +1,5 @@
 import test_tabs { BrowserTab, css }
-import ../helpers { open_with, pink_behind_giant }
+import ../helpers { open_with, pink_behind_giant, pink_beside_giant }
 import ../rules/samples { bed_with, empty_bed, giant, group_of, pink }
 
 with test_tabs
@@ -32,6 +32,19 @@ test "the chart has a row for each group, in order of flowering, and follows the
   tab.type("Year", "1")
   tab.click("2. Pink in July: 13 of 13 in view")
   expect tab.is_visible("July, year 1") and tab.is_visible("2. Pink")
+}
+
+test "a month that's partly hidden counts what's in view, and is flagged from half" {
+  tab = open_with(pink_beside_giant())
+  tab.click("Calendar")
+  expect tab.texts(css(".postcard small"))[4..7] == ["13 in view", "4 in view", "4 in view"]
+  expect tab.texts(css("tbody .bare")) == ["4 of 13", "4 of 13"]
+  tab.type("Year", "2")
+  expect tab.texts(css("tbody small")) == ["13", "12 of 13", "12 of 13", "15"]
+  expect tab.count(css("tbody .bare")) == 0
+
+  // The pictures follow the year too, in which the giant is 90 cm wide.
+  expect tab.attribute(css("[data-month=june] [data-species=Giant] .shadow"), "rx") == "45"
 }
 
 test "an empty bed has a calendar too" {

@@ -1,5 +1,5 @@
 import test_tabs { BrowserTab, css }
-import ../helpers { open_with, pink_behind_giant, tally }
+import ../helpers { open_with, pink_behind_giant, pink_beside_giant, tally }
 import ../rules/garden { Spot }
 import ../rules/group { Group }
 import ../rules/outline { Bounds, Point }
@@ -28,6 +28,45 @@ test "a hidden group is named, with what hides it and where it can be seen from"
   expect card(tab, "hidden") == []
 }
 
+test "a group that's partly hidden has its counts, and a spot that's no better isn't offered" {
+  var garden = pink_beside_giant()
+  garden.add_spot(Spot { ..garden.spots[0], name: "Gate", eye: 150 })
+  tab = open_with(garden)
+  expect card(tab, "hidden")[1]
+    == "In June, 4 of its 13 flowers can be seen. Giant (2) is in the way."
+  tab.type("Year", "2")
+  expect card(tab, "hidden") == []
+}
+
+// At 56 cm, the giant is just low enough for the pink's highest flowers to show over it.
+test "the counts are those of the worst month, which needn't be the first" {
+  var garden = pink_behind_giant()
+  var low_in_june = copy garden.species_for(giant)
+  low_in_june.heights[Int(Month.june)] = 56
+  garden.set_species(giant, low_in_june)
+  expect card(open_with(garden), "hidden") == [
+    "Pink (1) is hidden in June and July",
+    "In July, 0 of its 13 flowers can be seen. Giant (2) is in the way.",
+  ]
+}
+
+// In a bed this narrow the three stand in line, and a bush's flowers don't rise clear of its
+// leaves, so only the first one's six show.
+test "a group that hides its own flowers is told so" {
+  var garden = bed_with([Group { ..group_of(3, pink, 200, 100), drift: :deep }])
+  garden.reshape(Shape.straight.filling(Bounds { left: 190, top: 0, right: 210, bottom: 200 }))
+  garden.set_species(pink, Species { ..garden.species_for(pink), form: :bush, heights: [200; 12] })
+  expect card(open_with(garden), "hidden")[1]
+    == "In May, 6 of its 18 flowers can be seen. Its own plants are in the way."
+}
+
+test "a bare spell mentions hidden flowers if any of its months has them" {
+  var garden = pink_behind_giant()
+  garden.set_species(giant, Species { ..garden.species_for(giant), flowering: [] })
+  expect card(open_with(garden), "bare")
+    == ["No flowers to see in June to April", "What's in bloom then is out of sight."]
+}
+
 test "bare months are told apart by whether anything is in bloom" {
   expect card(open_with(pink_behind_giant()), "bare") == [
     "No flowers to see in June and July",
@@ -41,6 +80,9 @@ test "crowding is announced before the year that it begins" {
   tab = open_with(bed_with([group_of(1, giant, 200, 100), group_of(1, bulb, 215, 100)]))
   tab.type("Year", "1")
   expect card(tab, "crowded")[0] == "Giant (1) and Bulb (2) crowd each other from year 2"
+
+  // The other two are the bare spells, from May to July and from September to March.
+  expect tab.texts(css(".sidebar .badge")) == ["3"]
   tab.click(css("[data-kind=crowded] button", text: "Show me"))
   expect tab.is_visible("June, year 2")
 }
@@ -52,6 +94,14 @@ test "a group with no room is pointed out" {
     "There's room for 0 of its 3. The rest aren't drawn or on the shopping list.",
   ]
   expect tab.texts(css(".sidebar .badge")) == ["2"]
+}
+
+test "a group that partly fits has the number that's drawn" {
+  var garden = bed_with([group_of(3, giant, 200, 100)])
+  garden.reshape(Shape.straight.filling(Bounds { left: 165, top: 65, right: 235, bottom: 135 }))
+  tab = open_with(garden)
+  expect card(tab, "short")[1].starts_with("There's room for 1 of its 3.")
+  expect tab.count(css("#plan .plant")) == 1
 }
 
 test "a bed with no faults is told so" {

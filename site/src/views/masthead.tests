@@ -1,3 +1,4 @@
+import json
 import test_tabs { css, open_blank_tab, open_tab }
 import ../helpers { open_with, pink_behind_giant, plants_in_view, saved_plan, storage_key }
 
@@ -41,6 +42,15 @@ test "a file that isn't a plan changes nothing" {
   tab.type(css("input[type=file]"), "notes.json")
   expect tab.is_visible("That file isn't a plan from this page, so nothing has changed.")
   expect saved_plan(tab) == pink_behind_giant() and tab.is_disabled("Undo")
+}
+
+test "a file in which two species have one name isn't opened" {
+  tab = open_with(pink_behind_giant())
+  text = json.encode(pink_behind_giant()).replace(`"name":"Giant"`, `"name":"Pink"`)
+  tab.add_file("plan.json", "application/json", text.bytes)
+  tab.type(css("input[type=file]"), "plan.json")
+  expect tab.is_visible("That file isn't a plan from this page, so nothing has changed.")
+  expect saved_plan(tab) == pink_behind_giant()
 }
 
 test "two tabs show the same plan, and one can't undo the other's work" {

@@ -1,5 +1,5 @@
 import test_tabs { BrowserTab, css }
-import ../helpers { open_with, pink_behind_giant, tally }
+import ../helpers { open_with, pink_behind_giant, pink_beside_giant, tally }
 import ../rules/garden { Spot }
 import ../rules/outline { Point }
 import ../rules/samples { bed_with, giant, group_of, pink }
@@ -20,6 +20,12 @@ test "the caption counts the flowers in view, and the hidden ones are ringed" {
   tab.click("July")
   tab.click("Ring hidden flowers")
   expect tab.count(css(".hidden-flowers")) == 0
+}
+
+test "a month that's partly hidden has both counts, and a ring for each hidden flower" {
+  tab = open_with(pink_beside_giant())
+  expect tally(tab) == "4 flowers in view, 9 hidden" and rings(tab) == 9
+  expect tab.attribute("July", "data-tip") == "4 in view, 9 hidden"
 }
 
 // The fullest month is August, with the giant's 20 flowers, so the pink's 13 are 65% of a bar.

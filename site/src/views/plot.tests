@@ -81,6 +81,8 @@ test "crowded plants are ringed from the year that they meet" {
     group_of(1, pink, 50, 50),
   ]))
   expect tab.count(css(".crowded")) == 2
+  tab.type("Year", "2")
+  expect tab.count(css(".crowded")) == 2
   tab.type("Year", "1")
   expect tab.count(css(".crowded")) == 0
 }

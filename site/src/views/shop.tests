@@ -1,5 +1,6 @@
 import test_tabs { BrowserTab, css, open_tab }
 import ../helpers { open_with, plants_in_view }
+import ../rules/catalog { Stock }
 import ../rules/samples { bed_with, bulb, empty_bed, giant, group_of, pink }
 
 with test_tabs
@@ -34,6 +35,7 @@ test "plants that are owned come off the list, and spares count for nothing else
   own(tab, "Giant", "4")
   expect lines(tab) == ["3 × Pink"] and tab.is_visible("To buy: 3 plants")
   expect tab.texts(css(".stock tbody td")) == ["Giant", "1", "", "0", "Pink", "5", "", "3"]
+  expect (tab.value("Giant already owned"), tab.value("Pink already owned")) == ("4", "2")
   own(tab, "Pink", "-1")
   expect lines(tab) == ["3 × Pink"]
   own(tab, "Pink", "5")
@@ -59,6 +61,29 @@ test "the example's list is just the plants on its plan and in its view, less th
   expect tab.count(css("#scene .plant")) == drawn
   tab.click("Shopping list")
   expect tab.is_visible("To buy: {drawn - 3} plants")
+}
+
+test "each of the example's lines is its plants on the plan, less those owned" {
+  tab = open_tab("/")
+  var expected = List<Text>()
+  for stock in Stock.all.sorted_by(stock => stock.label) {
+    drawn = tab.count(css("#plan [data-species=\"{stock.label}\"]"))
+    expect plants_in_view(tab, stock.label) == drawn
+    owned = match stock {
+      :rose => 1
+      :hellebore => 2
+      else => 0
+    }
+
+    if drawn > owned {
+      expected.push("{drawn - owned} × {stock.label} ({stock.latin})")
+    }
+  }
+
+  tab.click("Shopping list")
+  tab.click("Copy")
+  expect expected.size == 22 and tab.copied() == expected.join("\n") + "\n"
+  expect tab.texts(css(".slip li span")) == expected.map(line => copy line.cut_text(" (").0)
 }
 
 test "an empty bed has an empty list" {
