@@ -22,7 +22,8 @@ pub fn pink_behind_giant() -> Garden {
   bed_with([group_of(1, pink, 200, 30), group_of(1, giant, 200, 150)])
 }
 
-// The pink peeps round the giant. In June and July, 12 of its 13 flowers show in year 2, and 4 after.
+// The pink peeps round the giant. In June and July, 12 of its 13 flowers show in year 2, and 4
+// after.
 pub fn pink_beside_giant() -> Garden {
   bed_with([group_of(1, pink, 276, 30), group_of(1, giant, 200, 150)])
 }

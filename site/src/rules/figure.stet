@@ -36,6 +36,7 @@ pub fn crown(height: Height, radius: Radius, offset: Offset) -> Int {
   claim 0 <= result <= height
   claim if offset == 0 { result == height }
   claim 3 * (height - result) <= 2 * min(height, radius)
+  claim if offset.abs() == radius { result == height - 2 * min(height, radius) / 3 }
 
   height - min(height, radius) * 2 * offset * offset / (3 * radius * radius)
 }

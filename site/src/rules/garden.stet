@@ -192,6 +192,14 @@ pub fn Garden.remove_group(edit self, number: Int) {
 
   @bed.dig_up(number)
   @groups.retain((other, _) => other != number)
+
+  // The plants that are left keep their groups, and so their species and their spacing.
+  prove every plant in @bed.plants {
+    (old @bed.plants).has(plant)
+      and @groups.has(plant.group)
+      and @groups[plant.group] == (old @groups)[plant.group]
+  }
+
   prove every plant in @bed.plants { @groups.get(plant.group)?.species == plant.species }
   @fill_all()
 }

@@ -18,6 +18,13 @@ pub fn after_move(take garden: Garden, handle: Handle, dx: F64, dy: F64) -> Gard
     }
   }
 
+  // A group whose center is outside the bed's bounds is moved from the nearest point of them.
+  claim if result is some(after) and handle is :group(number) {
+    (old garden).groups.get(number) is some(group)
+      and after.groups.get(number)?.center
+        == after.bed.outline.bounds().nearest_to(group.center).moved(dx, dy)
+  }
+
   match handle {
     :group(number) => {
       group = try garden.groups.get(number)
