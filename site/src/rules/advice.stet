@@ -117,10 +117,6 @@ pub fn crowded_groups(squeezes: [Squeeze]) -> List<CrowdedGroups> {
       every later in soonest_first[done..] { warning.from <= later.from }
     }
 
-    invariant every earlier in soonest_first[..done] {
-      any warning in found { is_about(warning, earlier) and warning.from <= earlier.from }
-    }
-
     (first, second) = (min(squeeze.a.group, squeeze.b.group), max(squeeze.a.group, squeeze.b.group))
     if found.any(it => it.first == first and it.second == second) { continue }
     found.push(CrowdedGroups { first, second, from: squeeze.from })

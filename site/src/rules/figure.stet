@@ -117,11 +117,11 @@ proof fn offset_is_bounded(near: Figure, target: Figure, bloom: Bloom, bearing: 
 
   spec shift = (bearing - target.bearing).abs()
   spec angle = angle_between(near.bearing, bearing)
+
+  // The flower turns the line by `shift`, which moves it less at the nearer figure than at its own.
   prove shift * target.distance <= bloom.across.abs() * radian
   prove shift * near.distance <= bloom.across.abs() * radian
   prove (angle - near.angle_from(target)).abs() <= shift
-  prove angle * near.distance >= (near.angle_from(target) - shift) * near.distance
-  prove angle * near.distance <= (near.angle_from(target) + shift) * near.distance
 }
 
 // Scatters flowers evenly over a plant. A wider plant has more, and every plant has at least one.

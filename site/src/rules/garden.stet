@@ -48,7 +48,14 @@ pub type Garden {
   claim have_different_names(@species)
   claim every number, _ in @owned { @species.has(number) }
 
-fn are_spaced(a: Plant, b: Plant, groups: Map<Int, Group>, species: Map<Int, Species>) -> Bool {
+spec fn are_spaced(
+  a: Plant,
+  b: Plant,
+  groups: Map<Int, Group>,
+  species: Map<Int, Species>,
+) -> Bool {
+  opaque
+
   group = groups.get(a.group) else return false
   spread = species.get(a.species)?.spread else return false
   not a.at.is_within(group.pitch(spread), b.at)
@@ -181,6 +188,21 @@ pub fn Garden.set_group(edit self, number: Int, group: Group) {
   @fill_all()
 }
 
+// The plants that are left keep their groups, and so their species and their spacing.
+proof fn keeps_the_rest(before: Garden, left: [Plant], groups: Map<Int, Group>, removed: Int) {
+  require every plant in left { plant.group != removed and before.bed.plants.has(plant) }
+  require every number: Int {
+    number == removed or groups.get(number) == before.groups.get(number)
+  }
+
+  claim every plant in left { groups.get(plant.group)?.species == plant.species }
+  claim every a in left {
+    every b in left {
+      a.group != b.group or a == b or are_spaced(a, b, groups, before.species)
+    }
+  }
+}
+
 pub fn Garden.remove_group(edit self, number: Int) {
   claim every plant in old @bed.plants { plant.group == number or @bed.plants.has(plant) }
   claim every plant in @bed.plants { plant.group != number }
@@ -192,15 +214,7 @@ pub fn Garden.remove_group(edit self, number: Int) {
 
   @bed.dig_up(number)
   @groups.retain((other, _) => other != number)
-
-  // The plants that are left keep their groups, and so their species and their spacing.
-  prove every plant in @bed.plants {
-    (old @bed.plants).has(plant)
-      and @groups.has(plant.group)
-      and @groups[plant.group] == (old @groups)[plant.group]
-  }
-
-  prove every plant in @bed.plants { @groups.get(plant.group)?.species == plant.species }
+  proof keeps_the_rest(old self, @bed.plants, @groups, number)
   @fill_all()
 }
 

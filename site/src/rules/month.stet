@@ -43,22 +43,6 @@ spec fn is_unbroken(months: [Month], first: Month, last: Month) -> Bool {
   }
 }
 
-// Going back from any of the months leads to the start of its run, as long as there's a gap.
-proof fn has_a_start(months: [Month], month: Month, gap: Month) {
-  require months.has(month) and not months.has(gap)
-  claim any first: Month {
-    not months.has(first.plus(-1)) and is_unbroken(months, first, month)
-  }
-
-  decreases gap.until(month)
-
-  if months.has(month.plus(-1)) {
-    has_a_start(months, month.plus(-1), gap)
-  } else {
-    prove is_unbroken(months, month, month)
-  }
-}
-
 // Splits months into unbroken runs. December and January are neighbors.
 pub fn runs(months: [Month]) -> List<List<Month>> {
   claim every month: Month {
@@ -68,13 +52,12 @@ pub fn runs(months: [Month]) -> List<List<Month>> {
   if Month.all.all(month => months.has(month)) { return [Month.january.through(:december)] }
 
   var found = List<List<Month>>()
-  spec gap = Month.all.first_where(month => not months.has(month)) else Month.january
+
+  // There's a gap somewhere, so going back from any of the months leads to the start of its run.
   prove every month in months {
     any first: Month {
       not months.has(first.plus(-1)) and is_unbroken(months, first, month)
     }
-  } by {
-    has_a_start(months, month, gap)
   }
 
   for done, first in Month.all {

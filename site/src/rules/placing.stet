@@ -72,6 +72,18 @@ spec fn is_rearranged(after: Garden, before: Garden) -> Bool {
   after.has_groups_of(before) and after.has_setting_of(before)
 }
 
+// The plan in which two groups have changed places.
+fn with_swap(garden: Garden, number: Int, other: Int) -> Garden? {
+  claim if result is some(swapped) { is_rearranged(swapped, garden) }
+
+  (group, neighbor) = (try garden.groups.get(number), try garden.groups.get(other))
+  var swapped = garden
+  swapped.remove_group(number)
+  swapped.set_group(other, Group { ..neighbor, center: group.center })
+  swapped.set_group(number, Group { ..group, center: neighbor.center })
+  swapped
+}
+
 // The plans in which a group has moved, or has changed places with one of its nearest neighbors.
 fn rearrangements(garden: Garden, number: Int) -> List<Garden> {
   claim every candidate in result { is_rearranged(candidate, garden) }
@@ -83,13 +95,9 @@ fn rearrangements(garden: Garden, number: Int) -> List<Garden> {
     .map((other, it) => (other, it))
     .filter(((other, _)) => other != number)
     .sorted_by(((_, it)) => it.center.squared_distance(group.center))
-  swaps = neighbors[..min(neighbors.size, 16)].map(((other, neighbor)) => {
-    var swapped = garden
-    swapped.remove_group(number)
-    swapped.set_group(other, Group { ..neighbor, center: group.center })
-    swapped.set_group(number, Group { ..group, center: neighbor.center })
-    swapped
-  })
+  swaps = neighbors[..min(neighbors.size, 16)].filter_map(
+    ((other, _)) => with_swap(garden, number, other)
+  )
 
   moves + swaps
 }
