@@ -24,7 +24,7 @@ Every change can be undone, and a plan can be saved to a file. The ⓘ button li
 
 | Rule | Proved | Only tested |
 |-|-|-|
-| A plant has its species' size. | In the view, each plant has its species' height and width for that month and year, the leafy part that its form gives, and no flower wider or higher than itself. It grows evenly from half size, to within a centimeter and 1%. | Where on the plant its flowers are, and that the leaves and flowers are drawn there. |
+| A plant has its species' size. | In the view, each plant has its species' height and width for that month and year, the leafy part that its form gives, and no flower beyond that width or height. It grows evenly from half size, to within a centimeter and 1%. | Where on the plant its flowers are, and that the leaves and flowers are drawn there. |
 | A flower counts toward a month's display only if it's blooming and visible from the chosen spot. | A plant has flowers to count in just the months when it's in flower and above ground. A month's seen and hidden totals, and each group's, are exactly the flowers that no plant is in the way of, and the rest. A plant isn't in the way if it's no nearer, well off to one side, or below the line of sight. It is if it's nearer, and the line passes well within its width and below its rounded top. | Each plant's direction and distance from the spot, which those proofs take as given. Lines that graze a plant's side or top, against rays traced over the plan. |
 | Dormant plants hide nothing. | No flower is ever hidden by a plant that's dormant that month. | |
 | Dormant plants keep their ground. | No two plants ever share ground, whatever the month, and every plant passes the check for being inside the bed. | That check's geometry, against a slow model. |
