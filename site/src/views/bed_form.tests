@@ -1,7 +1,8 @@
 import test_tabs { BrowserTab, css }
 import ../helpers { open_with, plants_in_view, saved_plan }
-import ../rules/outline { Outline, Point }
+import ../rules/outline { Bounds, Outline, Point }
 import ../rules/samples { bed_with, group_of, pink }
+import ../rules/shapes { Shape }
 
 with test_tabs
 
@@ -33,6 +34,19 @@ test "the bed takes a new size, and loses the plants that are left outside" {
   tab.type("Depth in cm", "300")
   tab.press("enter")
   expect tab.is_visible("The bed covers 15.0 m².") and plants_in_view(tab, "Pink") == 1
+}
+
+// The pink's ground touches the back edge, and the depth is an odd number.
+test "a new width leaves the back and front edges where they are" {
+  var garden = bed_with([group_of(1, pink, 200, 10)])
+  garden.reshape(Shape.straight.filling(Bounds { left: 0, top: 0, right: 400, bottom: 125 }))
+  tab = open_with(garden)
+  tab.click("Bed")
+  tab.type("Width in cm", "500")
+  tab.press("enter")
+  expect saved_plan(tab).bed.outline.bounds()
+    == Bounds { left: -50, top: 0, right: 450, bottom: 125 }
+  expect saved_plan(tab).bed.plants == garden.bed.plants
 }
 
 test "a size that's blank or silly changes nothing" {
