@@ -40,6 +40,23 @@ expect not outline_of([(0, 0), (300, 100), (300, 0), (0, 200)]).is_sound()
 expect not outline_of([(0, 0), (100, 0), (200, 0)]).is_sound()
 expect ell.resized(401, 100).bounds() == Bounds { left: -100, top: 50, right: 301, bottom: 150 }
 
+type Side = Int where 50 <= it <= 3000
+
+test "a resized outline has the size that was asked for, and doesn't move along a side that's kept" (
+  a: Point,
+  b: Point,
+  c: Point,
+  length: Side,
+) {
+  outline = Outline { corners: [a, b, c] }
+  if not outline.is_sound() { return }
+  wider = outline.resized(length, outline.bounds().depth())
+  deeper = outline.resized(outline.bounds().width(), length)
+  expect (wider.bounds().width(), deeper.bounds().depth()) == (length, length)
+  expect wider.corners.map(it => it.y) == [a.y, b.y, c.y]
+  expect deeper.corners.map(it => it.x) == [a.x, b.x, c.x]
+}
+
 test "an outline may touch itself at a corner or along an edge, and may not cross there" {
   for (corners, crosses) in [
     (outline_of([(0, 0), (200, 0), (200, 200), (100, 0), (0, 200)]).corners, false),
