@@ -137,10 +137,11 @@ pub fn Outline.crosses_itself(self) -> Bool {
 // Whether this could be a real bed.
 pub fn Outline.is_sound(self) -> Bool { @square_meters() >= 0.1 and not @crosses_itself() }
 
-// Stretches the outline about its center.
+// Stretches the outline about its center, or as near to that as keeps it in the garden.
 pub fn Outline.resized(self, width: Int, depth: Int) -> Outline {
-  (from, center) = (@bounds(), @bounds().center())
-  (left, top) = (F64(center.x - width / 2), F64(center.y - depth / 2))
+  from = @bounds()
+  left = F64((from.left + (from.width() - width) / 2).clamp(-farthest, farthest - width))
+  top = F64((from.top + (from.depth() - depth) / 2).clamp(-farthest, farthest - depth))
   corners = @corners.map(
     corner => Point.nearest(
       left + F64((corner.x - from.left) * width) / F64(max(1, from.width())),
