@@ -67,6 +67,16 @@ test "a new spread spaces a species afresh, and a new color doesn't" {
   expect places(garden, 2).size == 3 and nearest_gap(places(garden, 2)) >= 72.0
 }
 
+// The bed has ground for the giant or for the bulbs, which are the older group.
+test "a plant that's made narrower doesn't lose its place to a group that's waiting for room" {
+  var garden = bed_with([group_of(3, bulb, 50, 50), group_of(1, giant, 200, 100)])
+  garden.set_group(1, group_of(3, bulb, 200, 100))
+  garden.reshape(Shape.straight.filling(Bounds { left: 165, top: 65, right: 235, bottom: 135 }))
+  expect places(garden, 1).is_empty()
+  garden.set_species(giant, Species { ..garden.species_for(giant), spread: 116 })
+  expect places(garden, 2) == [Point { x: 200, y: 100 }]
+}
+
 test "a species is removed only if it's unused, and what was owned of it is forgotten" {
   var garden = bed_with([group_of(1, pink, 200, 100)])
   garden.set_owned(bulb, 4)
