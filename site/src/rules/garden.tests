@@ -1,6 +1,6 @@
 import ./group { Drift, Spacing }
 import ./outline { Bounds }
-import ./samples { Plantings, bed_with, bulb, empty_bed, giant, group_of, pink, planted }
+import ./samples { Planting, Plantings, bed_with, bulb, empty_bed, giant, group_of, pink, planted }
 import ./shapes { Shape }
 
 fn places(garden: Garden, group: Int) -> List<Point> {
@@ -75,6 +75,27 @@ test "a plant that's made narrower doesn't lose its place to a group that's wait
   expect places(garden, 1).is_empty()
   garden.set_species(giant, Species { ..garden.species_for(giant), spread: 116 })
   expect places(garden, 2) == [Point { x: 200, y: 100 }]
+}
+
+type Girth = Int where 100 <= it <= 160
+
+// Group 1 waits for the ground under a giant, whose group has to end up just as it would without
+// it.
+test "plants that are spaced afresh have first call on their own ground" (
+  plantings: Plantings,
+  spread: Girth,
+) {
+  var garden = planted([Planting { count: 1, species: bulb, x: 0, y: 0 }][..] + plantings)
+  under = garden.bed.plants.first_where(plant => plant.species == giant) else return
+  garden.set_group(1, group_of(3, bulb, under.at.x, under.at.y))
+  var alone = copy garden
+  alone.remove_group(1)
+  if alone.bed.plants != garden.bed.plants { return }
+
+  species = Species { ..garden.species_for(giant), spread }
+  garden.set_species(giant, copy species)
+  alone.set_species(giant, species)
+  expect garden.bed.plants_of(under.group) == alone.bed.plants_of(under.group)
 }
 
 test "a species is removed only if it's unused, and what was owned of it is forgotten" {
