@@ -264,8 +264,12 @@ pub fn Garden.set_species(edit self, number: Int, take species: Species) {
   claim identical(@groups, old @groups) and @spots == old @spots and identical(@owned, old @owned)
 
   if @is_name_taken(number, species.name) { return }
+  planted = @bed.plants.filter(plant => plant.species == number).map(plant => plant.group)
   if @species.get(number)?.spread != species.spread { @bed.dig_up_species(number) }
   @species[number] = species
+
+  // The groups that were dug up go first, or one that's waiting for room would take their ground.
+  for group in Set.of(planted) { @fill(group) }
   @fill_all()
 }
 
