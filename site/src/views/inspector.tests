@@ -1,4 +1,4 @@
-import test_tabs { css }
+import test_tabs { css, open_tab }
 import ../helpers { open_with, pink_behind_giant, plants_in_view, saved_plan }
 import ../rules/samples { bed_with, bulb, giant, group_of, pink }
 
@@ -26,6 +26,27 @@ test "a group's number, spacing and shape can be changed" {
   expect tab.is_visible("Plant them 48 cm apart.")
   expect saved_plan(tab).groups.get(1)
     == Group { ..group_of(5, pink, 200, 100), spacing: :wide, drift: :across }
+}
+
+test "asking for just the number that there's room for keeps those plants" {
+  tab = open_tab("/")
+  tab.click("Group 10, Peony")
+  tab.type("How many", "12")
+  tab.press("enter")
+  room = plants_in_view(tab, "Peony")
+  expect 1 < room < 12 and tab.is_visible("There's room here for {room} of the 12.")
+  tab.type("How many", "{room}")
+  tab.press("enter")
+  expect plants_in_view(tab, "Peony") == room
+}
+
+test "asking for one more plant doesn't leave fewer" {
+  tab = open_with(bed_with([group_of(3, pink, 0, 2), group_of(1, pink, 1, 0)]))
+  tab.click("Group 1, Pink")
+  expect saved_plan(tab).bed.plants_of(1).size == 3
+  tab.type("How many", "4")
+  tab.press("enter")
+  expect saved_plan(tab).bed.plants_of(1).size >= 3
 }
 
 test "a number that makes no sense is turned down" {
