@@ -83,3 +83,5 @@ pub fn Bed.reshape(edit self, take outline: Outline) {
 pub fn Bed.plants_of(self, group: Int) -> List<Plant> {
   @plants.filter(plant => plant.group == group)
 }
+
+pub fn Bed.count_of(self, group: Int) -> Size { @plants.count(plant => plant.group == group) }

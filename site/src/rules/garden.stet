@@ -165,11 +165,21 @@ spec fn Garden.only_adds_to(self, before: Garden) -> Bool {
     and every plant in @bed.plants { before.bed.plants.has(plant) or @is_on_a_site(plant) }
 }
 
+// Whether `group` differs from the one that has this number in nothing but its count.
+fn Garden.is_recount(self, number: Int, group: Group) -> Bool {
+  @groups.get(number) is some(current) and group == Group { ..current, count: group.count }
+}
+
 // Adds or replaces a group, and spaces its plants round all the others, which stay where they are.
 pub fn Garden.set_group(edit self, number: Int, group: Group) {
   claim every plant in old @bed.plants { plant.group == number or @bed.plants.has(plant) }
   claim every other: Int {
     other == number or @groups.get(other) == (old @groups).get(other)
+  }
+
+  // A new number alone costs a group no plant that it had room for, and still wants.
+  claim if (old self).is_recount(number, group) {
+    @bed.count_of(number) >= min((old @bed).count_of(number), group.count)
   }
 
   claim @has_setting_of(old self)
