@@ -70,6 +70,37 @@ pub fn Bed.dig_up_species(edit self, species: Int) {
   @plants.retain(plant => plant.species != species)
 }
 
+// The bed with no more than `most` of a group's plants. The last to be planted are the first to go.
+pub fn Bed.thinned(self, group: Int, most: Size) -> Bed {
+  claim result.outline == @outline
+  claim result.count_of(group) == min(@count_of(group), most)
+  claim every other: Int { other == group or result.count_of(other) == @count_of(other) }
+  claim every plant in result.plants { @plants.has(plant) }
+  claim every plant in @plants { plant.group == group or result.plants.has(plant) }
+
+  var plants = List<Plant>(), room = most
+  for done, plant in @plants {
+    invariant room == most - plants.count(it => it.group == group)
+    invariant every other: Int {
+      plants.count(it => it.group == other)
+        == if other == group {
+          min(@plants[..done].count(it => it.group == other), most)
+        } else {
+          @plants[..done].count(it => it.group == other)
+        }
+    }
+
+    if plant.group == group {
+      if room == 0 { continue }
+      room -= 1
+    }
+
+    plants.push(plant)
+  }
+
+  Bed { outline: @outline, plants }
+}
+
 // Plants that are left outside the new outline are dug up, and the rest stay where they are.
 pub fn Bed.reshape(edit self, take outline: Outline) {
   proved require outline.is_sound()

@@ -184,18 +184,50 @@ pub fn Garden.set_group(edit self, number: Int, group: Group) {
 
   claim @has_setting_of(old self)
   claim if @species.has(group.species) {
-    @groups.get(number) == group
-      and every plant in @bed.plants { plant.group != number or @is_on_a_site(plant) }
-      and @is_filled()
+    @groups.get(number) == group and @is_filled() and every plant in @bed.plants {
+      plant.group != number
+        or @is_on_a_site(plant)
+        or ((old self).is_recount(number, group) and (old @bed.plants).has(plant))
+    }
   } else {
     identical(self, old self)
   }
 
   if not @species.has(group.species) { return }
+
+  // A group's sites depend on its count, so planting it afresh may find less room than it has now.
+  var kept: Bed? = none
+  if @is_recount(number, group) { kept = @bed.thinned(number, group.count) }
   @bed.dig_up(number)
   @groups[number] = group
   @fill(number)
+  if kept is some(bed) and bed.count_of(number) > @bed.count_of(number) {
+    proof keeps_its_spacing(old self, bed.plants, @groups, number, group)
+    @bed = bed
+  }
+
   @fill_all()
+}
+
+// A group's spacing doesn't depend on its count.
+proof fn keeps_its_spacing(
+  before: Garden,
+  left: [Plant],
+  groups: Map<Int, Group>,
+  number: Int,
+  group: Group,
+) {
+  require before.is_recount(number, group)
+  require every plant in left { before.bed.plants.has(plant) }
+  require every other: Int {
+    groups.get(other) == if other == number { some(group) } else { before.groups.get(other) }
+  }
+
+  claim every a in left {
+    every b in left {
+      a.group != b.group or a == b or are_spaced(a, b, groups, before.species)
+    }
+  }
 }
 
 // The plants that are left keep their groups, and so their species and their spacing.
