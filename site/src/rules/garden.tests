@@ -37,6 +37,11 @@ test "a group at the edge flows into the bed" {
   expect places(bed_with([group_of(3, pink, 0, 100)]), 1).size == 3
 }
 
+// They're planted 108 cm apart, and each keeps 30 cm from the edge, so they need 168 of the 200.
+test "two giants fit front to back in the middle of an empty bed" {
+  expect places(bed_with([Group { ..group_of(2, giant, 200, 100), drift: :deep }]), 1).size == 2
+}
+
 test "a group leaves its neighbors room to grow where it can" {
   garden = bed_with([group_of(1, pink, 200, 100), group_of(3, pink, 200, 100)])
   expect garden.bed.plants.size == 4
