@@ -1,7 +1,10 @@
 import ./group { Drift, Spacing }
 import ./outline { Bounds }
-import ./samples { Planting, Plantings, bed_with, bulb, empty_bed, giant, group_of, pink, planted }
+import ./samples {
+  Few, Planting, Plantings, bed_with, bulb, empty_bed, giant, group_of, pink, planted,
+}
 import ./shapes { Shape }
+import ./species { Spread }
 
 fn places(garden: Garden, group: Int) -> List<Point> {
   garden.bed.plants_of(group).map(plant => plant.at)
@@ -40,6 +43,28 @@ test "a group at the edge flows into the bed" {
 // They're planted 108 cm apart, and each keeps 30 cm from the edge, so they need 168 of the 200.
 test "two giants fit front to back in the middle of an empty bed" {
   expect places(bed_with([Group { ..group_of(2, giant, 200, 100), drift: :deep }]), 1).size == 2
+}
+
+// The strip is too narrow for two plants abreast. A plant may stand up to a quarter of its spacing
+// from where it ideally would, so the strip has that much to spare at one end.
+test "a row of plants fits in a strip that's long enough for it" (
+  count: Few,
+  spread: Spread,
+  spacing: Spacing,
+  is_across: Bool,
+) {
+  var garden = empty_bed()
+  garden.set_species(pink, Species { ..garden.species_for(pink), spread })
+  (ground, pitch) = (spread / 4, spread * spacing.percent / 100 + 2)
+  (long, short) = (((count - 1) * pitch + pitch / 4) / 2 + ground + 2, ground + 2)
+  (x, y) = if is_across { (long, short) } else { (short, long) }
+  if not garden.reshape(Shape.straight.filling(Bounds { left: -x, top: -y, right: x, bottom: y })) {
+    return
+  }
+
+  drift = if is_across { Drift.across } else { :deep }
+  garden.set_group(1, Group { ..group_of(count, pink, 0, 0), spacing, drift })
+  expect places(garden, 1).size == count
 }
 
 test "a group leaves its neighbors room to grow where it can" {
