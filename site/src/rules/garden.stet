@@ -2,7 +2,7 @@
 import json { Json }
 import unicode
 import ./bed { Bed, Plant }
-import ./group { Group, are_crowded }
+import ./group { Group, Sweep, are_crowded }
 import ./outline { Outline, Point }
 import ./species { Name, Species }
 
@@ -163,6 +163,7 @@ spec fn Garden.only_adds_to(self, before: Garden) -> Bool {
     and identical(@groups, before.groups)
     and every plant in before.bed.plants { @bed.plants.has(plant) }
     and every plant in @bed.plants { before.bed.plants.has(plant) or @is_on_a_site(plant) }
+    and every group: Int { @bed.count_of(group) >= before.bed.count_of(group) }
 }
 
 // Whether `group` differs from the one that has this number in nothing but its count.
@@ -202,30 +203,29 @@ pub fn Garden.set_group(edit self, number: Int, group: Group) {
   @groups[number] = group
   @fill(number)
   if kept is some(bed) and bed.count_of(number) > @bed.count_of(number) {
-    proof keeps_its_spacing(old self, bed.plants, @groups, number, group)
+    proof stay_spaced(old self, bed.plants, @groups, @species)
     @bed = bed
   }
 
   @fill_all()
 }
 
-// A group's spacing doesn't depend on its count.
-proof fn keeps_its_spacing(
+// Plants stay far enough apart for as long as their group's spacing and their spread are the same.
+proof fn stay_spaced(
   before: Garden,
   left: [Plant],
   groups: Map<Int, Group>,
-  number: Int,
-  group: Group,
+  species: Map<Int, Species>,
 ) {
-  require before.is_recount(number, group)
-  require every plant in left { before.bed.plants.has(plant) }
-  require every other: Int {
-    groups.get(other) == if other == number { some(group) } else { before.groups.get(other) }
+  require every plant in left {
+    before.bed.plants.has(plant)
+      and groups.get(plant.group)?.spacing == before.groups.get(plant.group)?.spacing
+      and species.get(plant.species)?.spread == before.species.get(plant.species)?.spread
   }
 
   claim every a in left {
     every b in left {
-      a.group != b.group or a == b or are_spaced(a, b, groups, before.species)
+      a.group != b.group or a == b or are_spaced(a, b, groups, species)
     }
   }
 }
@@ -306,12 +306,14 @@ pub fn Garden.set_species(edit self, number: Int, take species: Species) {
   claim identical(@groups, old @groups) and @spots == old @spots and identical(@owned, old @owned)
 
   if @is_name_taken(number, species.name) { return }
-  planted = @bed.plants.filter(plant => plant.species == number).map(plant => plant.group)
+  planted = @groups.keys()
+    .filter(group => @bed.plants.any(plant => plant.group == group and plant.species == number))
   if @species.get(number)?.spread != species.spread { @bed.dig_up_species(number) }
   @species[number] = species
+  proof stay_spaced(old self, @bed.plants, @groups, @species)
 
   // The groups that were dug up go first, or one that's waiting for room would take their ground.
-  for group in Set.of(planted) { @fill(group) }
+  for group in planted { @fill(group) }
   @fill_all()
 }
 
@@ -361,11 +363,42 @@ fn Garden.fill_all(edit self) {
   claim @only_adds_to(old self)
   claim @is_filled()
 
-  for number in @groups.keys() { @fill(number) }
+  numbers = @groups.keys()
+  for done, number in numbers {
+    invariant @only_adds_to(old self)
+    invariant every earlier in numbers[..done] { @has_filled(earlier) }
+
+    @fill(number)
+  }
 }
 
-// Adds the plants that a group lacks. Places with room to grow are used up before tighter ones.
+// Adds the plants that a group lacks, from its center outward. A plant in the middle can leave too
+// little room on either side, so if that falls short, they're packed from whichever side fits most.
 fn Garden.fill(edit self, number: Int) {
+  claim @only_adds_to(old self)
+  claim @has_filled(number)
+  claim every other: Int {
+    if (old self).has_filled(other) { @has_filled(other) }
+  }
+
+  wanted = @groups.get(number)?.count else return
+  if @bed.count_of(number) >= wanted { return }
+
+  before = copy self
+  @plant(number, :outward)
+
+  // If no site was free, the order makes no difference.
+  if @bed.count_of(number) == before.bed.count_of(number) { return }
+  for sweep in [Sweep.from_left, :from_right, :from_back, :from_front] {
+    if @bed.count_of(number) >= wanted { return }
+    var packed = before
+    packed.plant(number, sweep)
+    if packed.bed.count_of(number) > @bed.count_of(number) { self = packed }
+  }
+}
+
+// Adds plants to a group, in one order. Places with room to grow are used up before tighter ones.
+fn Garden.plant(edit self, number: Int, sweep: Sweep) {
   claim @only_adds_to(old self)
   claim @has_filled(number)
   claim every other: Int {
@@ -374,10 +407,8 @@ fn Garden.fill(edit self, number: Int) {
 
   group = @groups.get(number) else return
   var placed = @bed.plants_of(number).map(plant => plant.at)
-  if placed.size >= group.count { return }
-
   species = copy @species_for(group.species)
-  sites = group.sites(species.spread)
+  sites = sweep.order(group.sites(species.spread))
   neighbors = @bed.plants
     .filter(plant => plant.group != number)
     .map(plant => (plant.at, @species_for(plant.species).spread))
@@ -387,6 +418,12 @@ fn Garden.fill(edit self, number: Int) {
     }
 
     invariant placed == @bed.plants.filter(plant => plant.group == number).map(plant => plant.at)
+    invariant every a in @bed.plants {
+      every b in @bed.plants {
+        a.group != b.group or a == b or are_spaced(a, b, @groups, @species)
+      }
+    }
+
     invariant pass < 2 or every at in sites { is_blocked(@bed, number, group, species, at) }
 
     for tried, at in sites {
@@ -395,6 +432,12 @@ fn Garden.fill(edit self, number: Int) {
       }
 
       invariant placed == @bed.plants.filter(plant => plant.group == number).map(plant => plant.at)
+      invariant every a in @bed.plants {
+        every b in @bed.plants {
+          a.group != b.group or a == b or are_spaced(a, b, @groups, @species)
+        }
+      }
+
       invariant not may_crowd
         or every site in sites[..tried] { is_blocked(@bed, number, group, species, site) }
 

@@ -62,6 +62,23 @@ pub fn Group.sites(self, spread: Int) -> List<Point> {
   sites.map(site => site.1)
 }
 
+// The order in which a group's sites are tried.
+pub type Sweep = outward | from_left | from_right | from_back | from_front
+
+// `sites` are those nearest the center first, which is also how ties are broken.
+pub fn Sweep.order(self, sites: [Point]) -> List<Point> {
+  claim every at in result { sites.has(at) }
+  claim every at in sites { result.has(at) }
+
+  sites.sorted_by(at => match self {
+    :outward => 0
+    :from_left => at.x
+    :from_right => -at.x
+    :from_back => at.y
+    :from_front => -at.y
+  })
+}
+
 // Leaves can mingle a little. Plants are crowded once they're closer than three quarters of the
 // distance at which they'd just touch.
 pub fn are_crowded(a: Point, a_spread: Int, b: Point, b_spread: Int) -> Bool {
