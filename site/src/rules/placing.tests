@@ -1,4 +1,7 @@
+import ./catalog { Stock }
+import ./example { example_garden }
 import ./samples { bed_with, bulb, empty_bed, giant, group_of, pink }
+import ./shapes { Shape }
 
 fn path(garden: Garden) -> Viewer { Viewer(garden, garden.spots[0]) }
 
@@ -47,4 +50,19 @@ test "a tall plant isn't put at the front just because nothing is behind it yet"
   var garden = bed_with([group_of(1, giant, 200, 40)])
   garden.set_species(pink, Species { ..garden.species_for(pink), heights: [140; 12] })
   expect with_new_group(garden, pink, path(garden)).bed.plants_of(2).all(plant => plant.at.y < 100)
+}
+
+test "a new group goes where it all fits, even if it's crowded there" {
+  garden = example_garden()
+  number = garden.next_group()
+  for stock in [Stock.cranesbill, :phlox, :dahlia] {
+    expect with_new_group(garden, stock.number(), path(garden)).bed.count_of(number) == 3
+  }
+}
+
+// The only free ground is at the front, where a giant would hide the pinks behind it.
+test "a new plant isn't left out of the bed to keep it from hiding others" {
+  var garden = bed_with([group_of(12, pink, 200, 40)])
+  garden.reshape(Shape.straight.filling(Bounds { left: 140, top: 0, right: 260, bottom: 200 }))
+  expect with_new_group(garden, giant, path(garden)).bed.count_of(2) == 1
 }
