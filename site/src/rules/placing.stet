@@ -4,7 +4,7 @@ import ./crowding { squeezes_in }
 import ./display { displays_of }
 import ./garden { Garden }
 import ./group { Group }
-import ./moves { with_group }
+import ./moves { with_group, with_species_at }
 import ./outline { Bounds, Point }
 import ./sight { Viewer }
 import ./species { Species, Year, last_year }
@@ -127,11 +127,14 @@ pub fn improve(garden: Garden, number: Int, viewer: Viewer, year: Year) -> Garde
 pub fn with_new_group(garden: Garden, species: Int, viewer: Viewer) -> Garden {
   claim result.adds_a_group_to(garden, species)
 
+  // No plant is left out that one of the places would have had room for.
+  claim every trial in trials_of(garden, species, viewer) {
+    trial.1.bed.plants.size <= result.bed.plants.size
+  }
+
   (number, plant) = (garden.next_group(), garden.species_for(species))
   start = natural_place(garden, plant, viewer)
-  group = Group(species, plant.spread, start)
-  candidates = places_to_try(garden, start).filter_map(center => {
-    candidate = try with_group(copy garden, number, Group { ..group, center })
+  candidates = trials_of(garden, species, viewer).map(((center, candidate)) => {
     faults = faults_of(candidate, viewer, last_year)
     (faults.weight() + sprawl(candidate, number) + out_of_row(center, start, viewer), candidate)
   })
@@ -139,8 +142,16 @@ pub fn with_new_group(garden: Garden, species: Int, viewer: Viewer) -> Garden {
   if candidates.min_by(it => it.0) is some((_, best)) { return best }
 
   var fallback = garden
-  fallback.set_group(number, group)
+  fallback.set_group(number, Group(species, plant.spread, start))
   fallback
+}
+
+// The places to try for a new group, each with the plan that it would give.
+fn trials_of(garden: Garden, species: Int, viewer: Viewer) -> List<(Point, Garden)> {
+  claim every trial in result { trial.1.adds_a_group_to(garden, species) }
+
+  places_to_try(garden, natural_place(garden, garden.species_for(species), viewer))
+    .filter_map(center => (center, try with_species_at(garden, species, center)))
 }
 
 // A cost for standing in front of a plant's natural place or behind it, which leaves the right
