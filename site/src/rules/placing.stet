@@ -123,7 +123,8 @@ pub fn improve(garden: Garden, number: Int, viewer: Viewer, year: Year) -> Garde
   best
 }
 
-// Adds a group where it does best once everything is full-grown, and moves no other plant.
+// Adds a group where the most of it fits, and of those places, where it does best once everything
+// is full-grown. It moves no other plant.
 pub fn with_new_group(garden: Garden, species: Int, viewer: Viewer) -> Garden {
   claim result.adds_a_group_to(garden, species)
 
@@ -134,7 +135,9 @@ pub fn with_new_group(garden: Garden, species: Int, viewer: Viewer) -> Garden {
 
   (number, plant) = (garden.next_group(), garden.species_for(species))
   start = natural_place(garden, plant, viewer)
-  candidates = trials_of(garden, species, viewer).map(((center, candidate)) => {
+  trials = trials_of(garden, species, viewer)
+  most = trials.map(it => it.1.bed.plants.size).max()
+  candidates = trials.filter(it => it.1.bed.plants.size == most).map(((center, candidate)) => {
     faults = faults_of(candidate, viewer, last_year)
     (faults.weight() + sprawl(candidate, number) + out_of_row(center, start, viewer), candidate)
   })

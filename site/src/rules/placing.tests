@@ -62,7 +62,7 @@ test "a new group goes where it all fits, even if it's crowded there" {
 
 // The only free ground is at the front, where a giant would hide the pinks behind it.
 test "a new plant isn't left out of the bed to keep it from hiding others" {
-  var garden = bed_with([group_of(12, pink, 200, 40)])
+  var garden = bed_with([group_of(7, pink, 200, 45)])
   garden.reshape(Shape.straight.filling(Bounds { left: 140, top: 0, right: 260, bottom: 200 }))
   expect with_new_group(garden, giant, path(garden)).bed.count_of(2) == 1
 }
