@@ -1,5 +1,6 @@
-import ./catalog { Stock }
-import ./example { example_garden }
+import ./catalog { Stock, catalog }
+import ./example { empty_garden, example_garden }
+import ./group { Spacing }
 import ./samples { bed_with, bulb, empty_bed, giant, group_of, pink }
 import ./shapes { Shape }
 
@@ -65,4 +66,21 @@ test "a new plant isn't left out of the bed to keep it from hiding others" {
   var garden = bed_with([group_of(7, pink, 200, 45)])
   garden.reshape(Shape.straight.filling(Bounds { left: 140, top: 0, right: 260, bottom: 200 }))
   expect with_new_group(garden, giant, path(garden)).bed.count_of(2) == 1
+}
+
+test "a better place doesn't give one group's plant away to another" {
+  garden = bed_with([group_of(3, giant, 0, 12), group_of(3, giant, 118, 0)])
+  for number in 1..=2 {
+    better = improve(garden, number, path(garden), 3) else continue
+    expect better.bed.count_of(1) >= garden.bed.count_of(1)
+    expect better.bed.count_of(2) >= garden.bed.count_of(2)
+  }
+}
+
+// Wherever they go, these hide a few of their own flowers, and close ones crowd each other.
+test "a group that's left outside an empty bed is brought back into it" {
+  var garden = empty_garden(catalog())
+  aster = group_of(12, Stock.aster.number(), 2000, 200)
+  garden.set_group(1, Group { ..aster, drift: :across, spacing: each(Spacing.normal, :close) })
+  expect improve(garden, 1, path(garden), 3)?.bed.count_of(1) == 12
 }
