@@ -111,6 +111,9 @@ pub fn improve(garden: Garden, number: Int, viewer: Viewer, year: Year) -> Garde
 
   // A fault is never mended by dropping a group, asking for fewer plants or changing the bed.
   claim if result is some(better) { is_rearranged(better, garden) }
+  claim if result is some(better) {
+    every other, _ in garden.groups { better.bed.count_of(other) >= garden.bed.count_of(other) }
+  }
 
   before = faults_of(garden, viewer, year)
   var best: Garden? = none, lightest = Int.max_value()

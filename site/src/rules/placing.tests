@@ -1,7 +1,7 @@
 import ./catalog { Stock, catalog }
 import ./example { empty_garden, example_garden }
-import ./group { Spacing }
-import ./samples { bed_with, bulb, empty_bed, giant, group_of, pink }
+import ./group { Drift, Spacing }
+import ./samples { Few, Plantings, bed_with, bulb, empty_bed, giant, group_of, pink, planted }
 import ./shapes { Shape }
 
 fn path(garden: Garden) -> Viewer { Viewer(garden, garden.spots[0]) }
@@ -83,4 +83,31 @@ test "a group that's left outside an empty bed is brought back into it" {
   aster = group_of(12, Stock.aster.number(), 2000, 200)
   garden.set_group(1, Group { ..aster, drift: :across, spacing: each(Spacing.normal, :close) })
   expect improve(garden, 1, path(garden), 3)?.bed.count_of(1) == 12
+}
+
+test "a better place costs no group a plant, and the year no flower in view" (
+  plantings: Plantings,
+) {
+  garden = planted(plantings)
+  for number, _ in garden.groups {
+    better = improve(garden, number, path(garden), 3) else continue
+    for other, _ in garden.groups {
+      expect better.bed.count_of(other) >= garden.bed.count_of(other)
+    }
+
+    expect displays_of(better, path(garden), 3).sum(it => it.seen)
+      >= displays_of(garden, path(garden), 3).sum(it => it.seen)
+  }
+}
+
+test "any group that's left outside a roomy bed is brought back into it, with all its plants" (
+  stock: Stock,
+  count: Few,
+  spacing: Spacing,
+  drift: Drift,
+) {
+  var garden = empty_garden(catalog())
+  garden.reshape(Shape.straight.filling(Bounds { left: -400, top: -900, right: 1100, bottom: 300 }))
+  garden.set_group(1, Group { ..group_of(count, stock.number(), 4000, 0), spacing, drift })
+  expect improve(garden, 1, path(garden), 3)?.bed.count_of(1) == count
 }
