@@ -9,16 +9,24 @@ import ./outline { Bounds, Point }
 import ./sight { Viewer }
 import ./species { Species, Year, last_year }
 
-// What's wrong with a plan, over one year as a viewer sees it.
-pub data Faults { missing_plants: Int, squeezes: Int, bare_months: Int, hidden_flowers: Int }
+// What's wrong with a plan, over one year as a viewer sees it. `squeezes` leaves out the pairs
+// within a group, which come from its spacing and not from its place.
+pub data Faults {
+  missing_plants: Int,
+  squeezes: Int,
+  bare_months: Int,
+  hidden_flowers: Int,
+  seen_flowers: Int,
+}
 
 pub fn faults_of(garden: Garden, viewer: Viewer, year: Year) -> Faults {
   displays = displays_of(garden, viewer, year)
   Faults {
     missing_plants: short_groups(garden).sum(short => short.wanted - short.planted),
-    squeezes: squeezes_in(garden).size,
+    squeezes: squeezes_in(garden).count(squeeze => squeeze.a.group != squeeze.b.group),
     bare_months: displays.count(display => display.is_bare()),
     hidden_flowers: displays.sum(display => display.hidden),
+    seen_flowers: displays.sum(display => display.seen),
   }
 }
 
@@ -34,20 +42,21 @@ fn sprawl(garden: Garden, number: Int) -> Int {
   places.sum(place => place.distance(middle).to_int_clamped()) / 8
 }
 
+// This goes by the flowers that are seen, since a plant that's missing has none that are hidden.
 fn Faults.improves_on(self, other: Faults) -> Bool {
   spec changes = [
     @missing_plants - other.missing_plants,
     @squeezes - other.squeezes,
     @bare_months - other.bare_months,
-    @hidden_flowers - other.hidden_flowers,
+    other.seen_flowers - @seen_flowers,
   ]
   claim result == (changes.all(change => change <= 0) and changes.any(change => change < 0))
 
-  self != other
+  Faults { ..self, hidden_flowers: other.hidden_flowers } != other
     and @missing_plants <= other.missing_plants
     and @squeezes <= other.squeezes
     and @bare_months <= other.bare_months
-    and @hidden_flowers <= other.hidden_flowers
+    and @seen_flowers >= other.seen_flowers
 }
 
 // About sixty places spread over the bed, nearest to `start` first.
@@ -118,6 +127,10 @@ pub fn improve(garden: Garden, number: Int, viewer: Viewer, year: Year) -> Garde
   before = faults_of(garden, viewer, year)
   var best: Garden? = none, lightest = Int.max_value()
   for candidate in rearrangements(garden, number) {
+    if garden.groups.any((other, _) => candidate.bed.count_of(other) < garden.bed.count_of(other)) {
+      continue
+    }
+
     after = faults_of(candidate, viewer, year)
     weight = after.weight() + sprawl(candidate, number)
     if after.improves_on(before) and weight < lightest { (best, lightest) = (candidate, weight) }

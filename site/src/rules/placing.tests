@@ -8,24 +8,39 @@ fn path(garden: Garden) -> Viewer { Viewer(garden, garden.spots[0]) }
 
 test "a hidden group is moved into view, and then left alone" {
   garden = bed_with([group_of(1, pink, 200, 30), group_of(1, giant, 200, 150)])
-  expect faults_of(garden, path(garden), 3)
-    == Faults { missing_plants: 0, squeezes: 0, bare_months: 10, hidden_flowers: 26 }
+  expect faults_of(garden, path(garden), 3) == Faults {
+    missing_plants: 0,
+    squeezes: 0,
+    bare_months: 10,
+    hidden_flowers: 26,
+    seen_flowers: 33,
+  }
+
   better = improve(garden, 1, path(garden), 3) else panic("there's room beside the giant")
-  expect faults_of(better, path(garden), 3)
-    == Faults { missing_plants: 0, squeezes: 0, bare_months: 8, hidden_flowers: 0 }
+  expect faults_of(better, path(garden), 3) == Faults {
+    missing_plants: 0,
+    squeezes: 0,
+    bare_months: 8,
+    hidden_flowers: 0,
+    seen_flowers: 59,
+  }
+
   expect better.bed.plants_of(2) == garden.bed.plants_of(2)
   expect improve(better, 1, path(garden), 3) is none
 }
 
-// The first giant leaves no room for three bulbs, and the next two are too close to each other.
+// The first giant leaves no room for three bulbs, and crowds the one beside it. The next two giants
+// are too close to each other, which no other place would mend.
 test "missing plants and crowded pairs are counted as faults" {
   garden = bed_with([
     group_of(1, giant, 70, 100),
     group_of(3, bulb, 70, 100),
     Group { ..group_of(2, giant, 280, 100), spacing: :close },
+    group_of(1, bulb, 85, 100),
   ])
+  expect squeezes_in(garden).size == 2
   faults = faults_of(garden, path(garden), 3)
-  expect (faults.missing_plants, faults.squeezes, faults.bare_months) == (3, 1, 11)
+  expect (faults.missing_plants, faults.squeezes, faults.bare_months) == (3, 1, 10)
 }
 
 test "a crowded group and one that doesn't fit are given room" {
