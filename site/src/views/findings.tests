@@ -60,6 +60,21 @@ test "a group that hides its own flowers is told so" {
     == "In May, 6 of its 18 flowers can be seen. Its own plants are in the way."
 }
 
+// The pinks stand in line, and hide some of their own flowers. The giant hides them all.
+test "the group that hides the most is named, though another was planted first" {
+  var garden =
+    bed_with([Group { ..group_of(3, pink, 200, 50), drift: :deep }, group_of(1, giant, 200, 165)])
+  garden.set_species(pink, Species {
+    ..garden.species_for(pink),
+    form: :bush,
+    heights: [150; 12],
+    flowering: [:june],
+  })
+
+  expect card(open_with(garden), "hidden")[1]
+    == "In June, 0 of its 18 flowers can be seen. Giant (2) is in the way."
+}
+
 test "a bare spell mentions hidden flowers if any of its months has them" {
   var garden = pink_behind_giant()
   garden.set_species(giant, Species { ..garden.species_for(giant), flowering: [] })
