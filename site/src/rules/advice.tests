@@ -1,8 +1,9 @@
 import ./crowding { squeezes_in }
 import ./display { displays_of }
+import ./garden { EyeHeight }
 import ./group { Group }
 import ./samples { Plantings, bed_with, bulb, empty_bed, giant, group_of, pink, planted }
-import ./sight { Viewer }
+import ./sight { Sighting, Viewer, look }
 
 fn from_path(garden: Garden, year: Year = 3) -> List<Display> {
   displays_of(garden, Viewer(garden, garden.spots[0]), year)
@@ -28,6 +29,27 @@ test "a hidden group is reported with its months and the group in its way" {
   garden = pink_behind_giant()
   [found] = hidden_groups(garden, from_path(garden)) else panic("one group is hidden")
   expect (found.showing.group, found.culprit, found.months) == (1, 2, [:june, :july])
+}
+
+// How many of a group's flowers another group would hide, if nothing else were in the bed.
+fn hidden_by(suspect: Int, group: Int, sightings: [Sighting], eye: EyeHeight) -> Int {
+  figures = sightings.map(it => it.figure)
+  screens = figures.filter(it => it.plant.group == suspect)
+  figures
+    .filter(it => it.plant.group == group)
+    .sum(it => it.blooms.count(bloom => screens.any(screen => screen.hides(it, bloom, eye))))
+}
+
+test "no group is in the way of more flowers than the one that's blamed" (plantings: Plantings) {
+  garden = planted(plantings)
+  viewer = Viewer(garden, garden.spots[0])
+  for warning in hidden_groups(garden, from_path(garden)) {
+    sightings = look(garden, viewer, warning.worst, 3)
+    most = hidden_by(warning.culprit, warning.showing.group, sightings, viewer.eye)
+    for suspect, _ in garden.groups {
+      expect hidden_by(suspect, warning.showing.group, sightings, viewer.eye) <= most
+    }
+  }
 }
 
 test "a warning takes half of the flowers" {
