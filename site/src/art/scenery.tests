@@ -54,7 +54,7 @@ test "a hidden flower's ring is drawn round that flower" {
     blooms: [bloom],
   }
 
-  sighting = Sighting { figure, seen: 0, hidden: [Hidden { bloom, behind: plant }] }
+  sighting = Sighting { figure, seen: 0, hidden: [Hidden { bloom, behind: [plant] }] }
 
   // At 4 m, a centimeter is 2.5 units, and the plant's foot is at (100, 400).
   expect mark_hidden_flowers([sighting], Viewer(garden, garden.spots[0]))

@@ -21,9 +21,9 @@ spec fn thousandths_seen(showing: Showing) -> Int {
 }
 
 // A warning has just the months in which its group is mostly hidden. Its counts are those of the
-// worst of them, and no group is blamed for more of those flowers than its culprit.
+// worst of them, and no group is in the way of more of those flowers than its culprit.
 spec fn is_fair(warning: HiddenGroup, displays: [Display]) -> Bool {
-  (group, behind) = (warning.showing.group, warning.showing.behind)
+  group = warning.showing.group
   has_just_its_months = every month: Month {
     warning.months.has(month) == any it in displays { it.month == month and is_spoiled(group, it) }
   }
@@ -38,8 +38,8 @@ spec fn is_fair(warning: HiddenGroup, displays: [Display]) -> Bool {
     }
   }
 
-  blames_the_right_group = behind.has(warning.culprit) and every suspect in behind {
-    behind.count(it => it == suspect) <= behind.count(it => it == warning.culprit)
+  blames_the_right_group = warning.showing.hidden_by(warning.culprit) > 0 and every suspect: Int {
+    warning.showing.hidden_by(suspect) <= warning.showing.hidden_by(warning.culprit)
   }
 
   has_just_its_months and quotes_one_of_them and none_is_worse and blames_the_right_group
@@ -68,8 +68,7 @@ fn hidden_group(group: Int, displays: [Display]) -> HiddenGroup? {
     .filter_map(display => display.showing(group).map(it => (display.month, it)))
     .filter(((_, showing)) => showing.is_mostly_hidden())
   (worst, showing) = try spoiled.min_by(((_, it)) => 1000 * it.seen / it.total())
-  culprit =
-    try showing.behind.max_by(candidate => showing.behind.count(other => other == candidate))
+  culprit = try showing.worst_blocker()
   HiddenGroup { months: spoiled.map(((month, _)) => month), worst, showing, culprit }
 }
 

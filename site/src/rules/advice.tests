@@ -53,8 +53,8 @@ test "no group is in the way of more flowers than the one that's blamed" (planti
 }
 
 test "a warning takes half of the flowers" {
-  expect Showing { group: 1, species: 1, seen: 2, behind: [2, 2] }.is_mostly_hidden()
-  expect not Showing { group: 1, species: 1, seen: 3, behind: [2, 2] }.is_mostly_hidden()
+  expect Showing { group: 1, species: 1, seen: 2, behind: [[2], [2]] }.is_mostly_hidden()
+  expect not Showing { group: 1, species: 1, seen: 3, behind: [[2], [2]] }.is_mostly_hidden()
 }
 
 test "the groups' flowers add up to the month's" (plantings: Plantings, year: Year) {
@@ -94,7 +94,7 @@ test "the worst month is the one with the smallest share, and the culprit hides 
     month,
     seen,
     hidden: behind.size,
-    showings: [Showing { group: 1, species: pink, seen, behind }],
+    showings: [Showing { group: 1, species: pink, seen, behind: behind.map(group => [group]) }],
   })
 
   found = hidden_group(1, displays) else panic("the group is hidden in two months")

@@ -4,10 +4,25 @@ import ./month { Month }
 import ./sight { Sighting, Viewer, look }
 import ./species { Year }
 
-// One group's flowers in one month. `behind` has a group's number for each flower that's hidden.
-pub data Showing { group: Int, species: Int, seen: Int, behind: List<Int> } where seen >= 0
+// One group's flowers in one month. For each flower that's hidden, `behind` has the groups that are
+// in its way.
+pub data Showing { group: Int, species: Int, seen: Int, behind: List<List<Int>> }
+  where seen >= 0 and behind.all(groups => not groups.is_empty())
 
 pub fn Showing.total(self) -> Int { @seen + @behind.size }
+
+pub fn Showing.hidden_by(self, group: Int) -> Int { @behind.count(groups => groups.has(group)) }
+
+// The group that's in the way of the most flowers.
+pub fn Showing.worst_blocker(self) -> Int? {
+  claim (result is none) == every groups in @behind { groups.is_empty() }
+  claim if result is some(worst) {
+    @hidden_by(worst) > 0 and every other: Int { @hidden_by(other) <= @hidden_by(worst) }
+  }
+
+  suspects = Set.of(@behind.flat_map(groups => groups)).keys()
+  suspects.max_by(group => @hidden_by(group))
+}
 
 // This is worth a warning: at least half of the flowers are out of sight.
 pub fn Showing.is_mostly_hidden(self) -> Bool { not @behind.is_empty() and @behind.size >= @seen }
@@ -32,28 +47,39 @@ spec fn hidden_in(group: Int, sightings: [Sighting]) -> Int {
   sightings.sum(it => if it.figure.plant.group == group { it.hidden.size } else { 0 })
 }
 
-spec fn is_in_the_way(blocker: Int, group: Int, sightings: [Sighting]) -> Bool {
-  any it in sightings {
-    it.figure.plant.group == group and any hidden in it.hidden { hidden.behind.group == blocker }
-  }
+// How many of a group's flowers have one of the blocker's plants in their way.
+spec fn hidden_behind(blocker: Int, group: Int, sightings: [Sighting]) -> Int {
+  sightings.sum(it => if it.figure.plant.group == group {
+    it.hidden.count(hidden => any plant in hidden.behind { plant.group == blocker })
+  } else {
+    0
+  })
 }
 
-// A showing counts its own group's flowers, and blames only groups that hide some of them.
+// A showing counts its own group's flowers, and blames just the groups that hide each one.
 spec fn is_tally_of(showing: Showing, sightings: [Sighting]) -> Bool {
   showing.seen == seen_in(showing.group, sightings)
     and showing.behind.size == hidden_in(showing.group, sightings)
-    and every blocker in showing.behind { is_in_the_way(blocker, showing.group, sightings) }
+    and every blocker: Int {
+      showing.hidden_by(blocker) == hidden_behind(blocker, showing.group, sightings)
+    }
 }
 
 fn showing_of(group: Int, species: Int, sightings: [Sighting]) -> Showing {
   claim result.group == group and result.species == species
   claim is_tally_of(result, sightings)
 
-  var seen = 0, behind = List<Int>()
-  for sighting in sightings {
+  var seen = 0, behind = List<List<Int>>()
+  for done, sighting in sightings {
+    invariant behind.size == hidden_in(group, sightings[..done])
+    invariant every blocker: Int {
+      behind.count(groups => groups.has(blocker))
+        == hidden_behind(blocker, group, sightings[..done])
+    }
+
     if sighting.figure.plant.group != group { continue }
     seen += sighting.seen
-    for hidden in sighting.hidden { behind.push(hidden.behind.group) }
+    behind.append(sighting.hidden.map(hidden => hidden.behind.map(plant => plant.group)))
   }
 
   Showing { group, species, seen, behind }

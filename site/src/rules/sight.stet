@@ -69,8 +69,8 @@ fn figure_of(garden: Garden, plant: Plant, viewer: Viewer, month: Month, year: Y
   }
 }
 
-// A flower that's out of sight, and a plant that's in its way.
-pub data Hidden { bloom: Bloom, behind: Plant }
+// A flower that's out of sight, and every plant that's in its way.
+pub data Hidden { bloom: Bloom, behind: List<Plant> }
 
 // One plant in the view. `seen` is how many of its flowers count toward the display.
 pub data Sighting { figure: Figure, seen: Int, hidden: List<Hidden> }
@@ -82,18 +82,21 @@ fn sight(figure: Figure, figures: [Figure], eye: EyeHeight) -> Sighting {
   claim result.seen + result.hidden.size == figure.blooms.size
   claim every hidden in result.hidden { figure.blooms.has(hidden.bloom) }
   claim every hidden in result.hidden {
-    any other in figures {
-      other.plant == hidden.behind and other.hides(figure, hidden.bloom, eye)
-    }
+    not hidden.behind.is_empty()
+      and every plant in hidden.behind {
+        any other in figures {
+          other.plant == plant and other.hides(figure, hidden.bloom, eye)
+        }
+      }
+      and every other in figures {
+        if other.hides(figure, hidden.bloom, eye) { hidden.behind.has(other.plant) }
+      }
   }
 
   var seen = 0, hidden = List<Hidden>()
   for bloom in figure.blooms {
-    if figures.find_where(other => other.hides(figure, bloom, eye)) is some(index) {
-      hidden.push(Hidden { bloom, behind: figures[index].plant })
-    } else {
-      seen += 1
-    }
+    behind = figures.filter(other => other.hides(figure, bloom, eye)).map(other => other.plant)
+    if behind.is_empty() { seen += 1 } else { hidden.push(Hidden { bloom, behind }) }
   }
 
   Sighting { figure, seen, hidden }
@@ -124,16 +127,28 @@ pub fn look(garden: Garden, viewer: Viewer, month: Month, year: Year) -> List<Si
     )
   }
 
-  // The rest are hidden, each by a plant that really is in its way.
+  // The rest are hidden, each by just the plants that are in its way.
   claim every sighting in result {
     sighting.seen + sighting.hidden.size == sighting.figure.blooms.size
   }
 
   claim every sighting in result {
     every hidden in sighting.hidden {
-      any other in result {
-        other.figure.plant == hidden.behind
-          and other.figure.hides(sighting.figure, hidden.bloom, viewer.eye)
+      not hidden.behind.is_empty() and every plant in hidden.behind {
+        any other in result {
+          other.figure.plant == plant
+            and other.figure.hides(sighting.figure, hidden.bloom, viewer.eye)
+        }
+      }
+    }
+  }
+
+  claim every sighting in result {
+    every hidden in sighting.hidden {
+      every other in result {
+        if other.figure.hides(sighting.figure, hidden.bloom, viewer.eye) {
+          hidden.behind.has(other.figure.plant)
+        }
       }
     }
   }
@@ -148,7 +163,7 @@ pub fn look(garden: Garden, viewer: Viewer, month: Month, year: Year) -> List<Si
   // A dormant plant hides nothing.
   claim every sighting in result {
     every hidden in sighting.hidden {
-      not garden.species_for(hidden.behind.species).is_dormant(month)
+      every plant in hidden.behind { not garden.species_for(plant.species).is_dormant(month) }
     }
   }
 
