@@ -2,6 +2,7 @@ import test_tabs { BrowserTab, css }
 import ../helpers { open_with, pink_behind_giant, point_to, saved_plan, tally }
 import ../rules/outline { Point }
 import ../rules/samples { bed_with, bulb, giant, group_of, pink }
+import ../rules/shapes { Shape }
 
 with test_tabs
 
@@ -72,6 +73,16 @@ test "the arrow keys move a group or a spot" {
   tab.press_in("Move Path", "down")
   expect place_of(tab, 1) == Point { x: 160, y: 30 }
   expect saved_plan(tab).spots[0].at == Point { x: 200, y: 510 }
+}
+
+// The corner shape leaves out the front right of the bed, where the pink was.
+test "the arrow keys can bring back a group that a new shape has left outside" {
+  var garden = bed_with([group_of(1, pink, 380, 190)])
+  garden.reshape(Shape.corner.filling(garden.bed.outline.bounds()))
+  expect garden.bed.plants.is_empty()
+  tab = open_with(garden)
+  for _ in 0..3 { tab.press_in("Group 1, Pink", "shift+up") }
+  expect saved_plan(tab).bed.plants.map(plant => plant.at) == [Point { x: 380, y: 40 }]
 }
 
 test "crowded plants are ringed from the year that they meet" {
