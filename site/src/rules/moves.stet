@@ -25,6 +25,9 @@ pub fn after_move(take garden: Garden, handle: Handle, dx: F64, dy: F64) -> Gard
         == after.bed.outline.bounds().nearest_to(group.center).moved(dx, dy)
   }
 
+  // A group is only stopped from leaving the bed. One that's already outside can go anywhere.
+  claim if handle is :group(number) and is_stranded(old garden, number) { result is not none }
+
   match handle {
     :group(number) => {
       group = try garden.groups.get(number)
@@ -61,6 +64,12 @@ fn with_corners(take garden: Garden, take corners: List<Point>) -> Garden? {
   if not (3 <= corners.size <= most_corners) { return none }
   if not garden.reshape(Outline { corners }) { return none }
   garden
+}
+
+// Whether a group is so far outside the bed that none of it is in.
+fn is_stranded(garden: Garden, number: Int) -> Bool {
+  group = garden.groups.get(number) else return false
+  garden.bed.count_of(number) == 0 and not garden.bed.outline.holds(group.center, 0)
 }
 
 // A group can't be put so far outside the bed that none of it is in.
