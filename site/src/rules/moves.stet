@@ -72,13 +72,11 @@ fn is_stranded(garden: Garden, number: Int) -> Bool {
   garden.bed.count_of(number) == 0 and not garden.bed.outline.holds(group.center, 0)
 }
 
-// A group can't be put so far outside the bed that none of it is in.
+// A group can't be stranded by a move, though one that already is can take steps toward the bed.
 pub fn with_group(take garden: Garden, number: Int, group: Group) -> Garden? {
+  was_stranded = is_stranded(garden, number)
   garden.set_group(number, group)
-  if garden.bed.plants_of(number).is_empty() and not garden.bed.outline.holds(group.center, 0) {
-    return none
-  }
-
+  if is_stranded(garden, number) and not was_stranded { return none }
   garden
 }
 
