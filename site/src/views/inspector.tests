@@ -49,6 +49,14 @@ test "asking for one more plant doesn't leave fewer" {
   expect saved_plan(tab).bed.plants_of(1).size >= 3
 }
 
+test "a number that's typed is kept when another group is pressed" {
+  tab = open_with(pink_behind_giant())
+  tab.click("Group 1, Pink")
+  tab.type("How many", "5")
+  tab.click("Group 2, Giant")
+  expect plants_in_view(tab, "Pink") == 5 and tab.is_visible("2. Giant")
+}
+
 test "a number that makes no sense is turned down" {
   tab = open_with(bed_with([group_of(3, pink, 200, 100)]))
   tab.click("Group 1, Pink")
