@@ -1,3 +1,4 @@
+import json
 import test_tabs { css, open_tab, wait }
 import ./helpers { open_with, pink_behind_giant, plants_in_view, saved_plan }
 
@@ -41,6 +42,39 @@ test "nothing is removed or played from another screen" {
   wait(5s)
   tab.click("Design")
   expect tab.is_visible("June, year 3") and saved_plan(tab) == pink_behind_giant()
+}
+
+type Press = mouse | finger | panel
+
+// A field that's removed while it has the focus never says that it has changed.
+test "what's typed in a field is kept, whatever is pressed next" {
+  set_time_limit(120s)
+  (opener, field, typed, saved) = each(
+    ("Group 1, Pink", "How many", "5", `"count":5`),
+    ("Bed", "Width in cm", "500", `"x":450`),
+    ("Spots", "Name of spot 1", "Gate", `"name":"Gate"`),
+  )
+  tab = open_with(pink_behind_giant())
+  tab.click(opener)
+  tab.type(field, typed)
+
+  // The giant is pressed to one side of its label.
+  giant = css("#plan [data-species=Giant] .reach")
+  box = tab.bounding_box(giant)
+  match each(Press.mouse, :finger, :panel) {
+    :mouse => {
+      tab.point_at(giant, box.width * 0.2, box.height * 0.5)
+      tab.pointer_down()
+      tab.pointer_up()
+    }
+    :finger => {
+      tab.finger_down(giant, box.width * 0.2, box.height * 0.5)
+      tab.finger_up()
+    }
+    :panel => tab.click("Plants")
+  }
+
+  expect json.encode(saved_plan(tab)).contains(saved)
 }
 
 test "the plan can still be changed when the browser's storage is full" {
