@@ -1,4 +1,6 @@
 // What's selected, and what's being dragged.
+import browser { document }
+import page
 import ../rules/moves { Handle, after_move, with_species_at }
 import ../rules/outline { Point }
 import ./plan
@@ -54,7 +56,20 @@ fn begin(held: Held, event: PointerEvent) {
   // A second finger takes over from the first, whose drag is given up.
   plan.drop_draft()
   @drag = Drag { held, pointer: event.id, from: (event.client_x, event.client_y) }
-  if held is :on_plan(handle) { attend_to(handle) }
+  if held is :on_plan(handle) { leave_field_for(handle) }
+}
+
+// Selecting a group removes the last one's fields, and a field only saves what's typed in it if it
+// has lost the focus first.
+action leave_field_for(handle: Handle) {
+  restart if running
+
+  if document.active_element is some(field) and page.exists("input:focus") {
+    field.blur()
+    await next_draw()
+  }
+
+  attend_to(handle)
 }
 
 pub fn grab(handle: Handle, event: PointerEvent) { begin(:on_plan(handle), event) }
