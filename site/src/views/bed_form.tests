@@ -71,6 +71,19 @@ test "a corner can be dragged, and so can a new one out of an edge" {
   expect corners(tab).size == 5 and corners(tab)[1].distance(Point { x: 200, y: 50 }) <= 2.0
 }
 
+test "the arrow keys pull one new corner out of an edge, however often they're pressed" {
+  tab = open_bed()
+  edge = each(1, 4)
+  tab.focus("New corner after {edge}")
+  for _ in 0..3 {
+    tab.press(if edge == 1 { "up" } else { "left" })
+  }
+
+  expect corners(tab).size == 5
+  expect corners(tab)[edge]
+    == if edge == 1 { Point { x: 200, y: -30 } } else { Point { x: -30, y: 100 } }
+}
+
 test "the outline can't be made to cross itself" {
   tab = open_bed()
   drag_handle(tab, "Corner 1", 430.0, 100.0)
