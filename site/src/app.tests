@@ -1,6 +1,7 @@
 import json
 import test_tabs { css, open_tab, wait }
 import ./helpers { open_with, pink_behind_giant, plants_in_view, saved_plan }
+import ./rules/moves { Handle, after_move }
 
 with test_tabs
 
@@ -42,6 +43,22 @@ test "nothing is removed or played from another screen" {
   wait(5s)
   tab.click("Design")
   expect tab.is_visible("June, year 3") and saved_plan(tab) == pink_behind_giant()
+}
+
+// The help says that the arrow keys move the marker that has the focus.
+test "two presses of an arrow key move any marker as far as one long drag" {
+  (side, label, handle) = each(
+    ("Advice", "Group 1, Pink", Handle.group(1)),
+    ("Spots", "Move Path", Handle.spot(0)),
+    ("Bed", "Corner 3", Handle.corner(2)),
+    ("Bed", "New corner after 3", Handle.edge(2)),
+  )
+  tab = open_with(pink_behind_giant())
+  tab.click(side)
+  tab.focus(label)
+  tab.press("down")
+  tab.press("down")
+  expect after_move(pink_behind_giant(), handle, 0.0, 20.0) == saved_plan(tab)
 }
 
 type Press = mouse | finger | panel
