@@ -130,5 +130,8 @@ pub fn nudge(handle: Handle, event: KeyEvent) {
   event.stop_propagation()
   cancel_drag()
   attend_to(handle)
-  if after_move(plan.saved, handle, dx, dy) is some(garden) { plan.replace_with(garden) }
+  plan.replace_with(after_move(plan.saved, handle, dx, dy) else return)
+
+  // The next press should move the corner that this one made, and not make another.
+  if handle is :edge(index) { Window.focus("corner-{index + 1}") }
 }

@@ -62,6 +62,7 @@ pub view OutlineHandles(outline: Outline) {
   for index, edge in outline.edges() key index {
     <span on.keydown={if not event.repeat { remove_on_delete(index, event) }} role="presentation">
       <Pin
+        id="corner-{index}"
         class="corner"
         handle={:corner(index)}
         at={edge.from}
