@@ -79,3 +79,14 @@ test "the picture has room for the top of the tallest plant" {
   frame = frame_for(garden, viewer)
   expect frame.top < foot.y - 400.0 * foot.scale and foot.y < frame.top + frame.height
 }
+
+// Its ground is in the bed, and half of its width hangs over the edge.
+test "the picture has room for the flowers of a plant at the side of the bed" {
+  garden = bed_with([group_of(1, giant, 370, 30)])
+  viewer = Viewer(garden, Spot { ..garden.spots[0], at: Point { x: 900, y: 100 } })
+  figure = copy look(garden, viewer, :august, 10)[0].figure
+  (foot, frame) = (Footing(figure, viewer), frame_for(garden, viewer))
+  expect figure.blooms.all(
+    bloom => foot.x + F64(bloom.across) * foot.scale < frame.left + frame.width
+  )
+}
