@@ -1,9 +1,9 @@
 import ../rules/bed { Plant }
 import ../rules/figure { Bloom }
-import ../rules/garden { Spot }
+import ../rules/garden { EyeHeight, Spot }
 import ../rules/group { Group }
 import ../rules/month { Month }
-import ../rules/samples { bed_with, empty_bed, giant, group_of, pink }
+import ../rules/samples { Plantings, bed_with, empty_bed, giant, group_of, pink, planted }
 import ../rules/sight { Hidden, look }
 import ../rules/species { Species, Year }
 import ./overhead { overhead_layers }
@@ -89,4 +89,30 @@ test "the picture has room for the flowers of a plant at the side of the bed" {
   expect figure.blooms.all(
     bloom => foot.x + F64(bloom.across) * foot.scale < frame.left + frame.width
   )
+}
+
+type Near = Int where -600 <= it <= 1000
+
+// A panorama can't show a plant that the viewer is standing in, or what's steeply above or below.
+test "the picture has room for every flower that's counted" (
+  plantings: Plantings,
+  x: Near,
+  y: Near,
+  eye: EyeHeight,
+) {
+  garden = planted(plantings)
+  viewer = Viewer(garden, Spot { ..garden.spots[0], at: Point { x, y }, eye })
+  frame = frame_for(garden, viewer)
+  for month in [Month.april, :june, :august] {
+    for figure in look(garden, viewer, month, 10).map(it => it.figure) {
+      foot = Footing(figure, viewer)
+      for bloom in figure.blooms {
+        across = foot.x + F64(bloom.across) * foot.scale
+        down = foot.y - F64(bloom.up) * foot.scale
+        if figure.distance < figure.radius or not (-1500.0 <= down <= 3000.0) { continue }
+        expect frame.left <= across <= frame.left + frame.width
+        expect frame.top <= down <= frame.top + frame.height
+      }
+    }
+  }
 }
