@@ -152,8 +152,15 @@ pub fn frame_for(garden: Garden, viewer: Viewer) -> Frame {
   var points = walk_round(corners, 50.0)
     .flat_map(place => [project(viewer, place, 0.0), project(viewer, place, 120.0)])
   for plant in garden.bed.plants {
-    tallest = F64(garden.species_for(plant.species).tallest())
-    points.push(project(viewer, (F64(plant.at.x), F64(plant.at.y)), tallest))
+    species = garden.species_for(plant.species)
+    place = (F64(plant.at.x), F64(plant.at.y))
+    (x, tip) = project(viewer, place, F64(species.tallest()))
+    (_, foot) = project(viewer, place, 0.0)
+
+    // A plant that the viewer is standing in would be endlessly wide.
+    radius = F64(species.spread) / 2.0
+    reach = unit * radius / max(viewer.at.distance(plant.at), radius)
+    points.extend([(x - reach, tip), (x + reach, foot)])
   }
 
   (xs, ys) = (points.map(point => point.0), points.map(point => point.1))
