@@ -71,3 +71,14 @@ test "a saved plan that can't be read is set aside, and the page says so" {
   start_empty(tab)
   expect tab.stored(:local, "{storage_key}.unread") == "\{broken"
 }
+
+// An earlier version of the page could save an outline that crossed itself.
+test "a saved plan that's refused can still be downloaded" {
+  text = json.encode(pink_behind_giant())
+    .replace(`{"x":400,"y":200},{"x":0,"y":200}`, `{"x":0,"y":200},{"x":400,"y":200}`)
+  tab = open_blank_tab()
+  tab.store(:local, storage_key, text)
+  tab.visit("/")
+  tab.click("Download it")
+  expect tab.downloads()[0].text() == text
+}
