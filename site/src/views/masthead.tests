@@ -1,6 +1,7 @@
 import json
 import test_tabs { css, open_blank_tab, open_tab }
 import ../helpers { open_with, pink_behind_giant, plants_in_view, saved_plan, storage_key }
+import ../rules/garden { Garden }
 
 with test_tabs
 
@@ -81,4 +82,26 @@ test "a saved plan that's refused can still be downloaded" {
   tab.visit("/")
   tab.click("Download it")
   expect tab.downloads()[0].text() == text
+}
+
+type Place = Int where 0 <= it <= 900
+
+// The plan loses a character, which may or may not leave it readable.
+test "whatever was saved is either opened or offered, even after more work and a reload" (
+  place: Place,
+  is_reloaded: Bool,
+) {
+  sound = json.encode(pink_behind_giant())
+  text = "{sound.first_bytes(place)}{sound.strip_prefix(sound.first_bytes(place + 1)) else ""}"
+  tab = open_blank_tab()
+  tab.store(:local, storage_key, text)
+  tab.visit("/")
+  start_empty(tab)
+  if is_reloaded { tab.reload() }
+  if json.try_decode<Garden>(text) is some(garden) {
+    expect saved_plan(tab).species == garden.species and not tab.is_visible("Download it")
+  } else {
+    tab.click("Download it")
+    expect tab.downloads()[0].text() == text
+  }
 }
