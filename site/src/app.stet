@@ -1,5 +1,6 @@
 // A planner for a flower bed, which shows the blooms that can really be seen in each month.
 import extra/panes { Pane, Panes }
+import widgets/dialog
 import widgets/tabs
 import widgets/toasts
 import widgets/tooltips
@@ -30,6 +31,7 @@ view Page() {
       some(:plant(number)) => <SpeciesForm number={number}/>
       none => {}
     }
+    <dialog.ConfirmDialog/>
     <toasts.ToastList/>
     <tooltips.Tooltips/>
   </div>

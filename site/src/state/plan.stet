@@ -5,6 +5,9 @@ import ../rules/example { example_garden }
 import ../rules/garden { Garden }
 
 live store = storage.slot("flower-border", example_garden(), on.outside_change: start_afresh())
+
+// A saved plan that can't be read is moved to this key by the next save.
+live set_aside = storage.slot("flower-border.unread", "", from_text: read_as_it_is, to_text: as_it_is)
 var history = History<Garden>.new(max_steps: 200)
 
 // The plan as it would be if the drag that's under way ended now. It isn't saved.
@@ -14,8 +17,19 @@ pub live saved = @store.value
 pub live garden = @draft else @saved
 pub live has_draft = @draft is not none
 pub live is_unreadable = @store.is_unreadable
+pub live has_set_aside = not @set_aside.value.is_empty()
 pub live can_undo = @history.can_undo()
 pub live can_redo = @history.can_redo()
+
+fn as_it_is(text: Text) -> Text { text }
+fn read_as_it_is(text: Str) -> Text? { text }
+
+// The text of the plan that couldn't be read, whether or not it has been set aside yet.
+pub fn unread_text() -> Text {
+  if @is_unreadable { Storage.get(:local, "flower-border") else "" } else { @set_aside.value }
+}
+
+pub fn discard_set_aside() { @set_aside.set("") }
 
 // Another tab has changed the plan, and Undo mustn't erase its work.
 fn start_afresh() {

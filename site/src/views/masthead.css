@@ -11,7 +11,7 @@
 .masthead h1 { font-size: 1.25rem; letter-spacing: 0; color: var(--primary-text); white-space: nowrap }
 .masthead h1 :global(svg) { margin-inline-end: 0.45rem; vertical-align: -0.12em }
 .masthead h1 span { font-style: italic; font-weight: 400 }
-.alert { flex-basis: 100%; margin-block: 0.4rem }
+.alert { display: flex; flex-wrap: wrap; gap: 0.4rem 0.7rem; align-items: center; flex-basis: 100%; margin-block: 0.4rem }
 .screens { flex: 1; align-self: stretch; margin: 0 0 0 2rem; border: 0; box-shadow: none }
 
 @media print { .masthead > :global(:not(h1)) { display: none } }

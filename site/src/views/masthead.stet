@@ -3,6 +3,7 @@ import browser
 import icons { Icon }
 import json
 import uploads
+import widgets/dialog
 import widgets/menus
 import widgets/tabs
 import widgets/toasts
@@ -84,12 +85,34 @@ pub view Masthead() {
       <Icon name={icons.info}/>
     </button>
     if @shows_help { <Help on.close={@shows_help = false}/> }
-    if plan.is_unreadable {
-      <p class="alert warning" role="alert">
-        "The plan that was saved in this browser couldn't be read, so this is the example."
-      </p>
-    }
+    if plan.is_unreadable or plan.has_set_aside { <UnreadPlan/> }
   </header>
+}
+
+view UnreadPlan() {
+  fn discard() {
+    question = "Discard the plan that couldn't be read?"
+    if await dialog.confirm(question, accept: "Discard", is_destructive: true) {
+      plan.discard_set_aside()
+    }
+  }
+
+  <div class="alert warning" role="alert">
+    if plan.is_unreadable {
+      "The plan that was saved in this browser couldn't be read, so this is the example."
+    } else {
+      "A plan that couldn't be read is still kept in this browser."
+    }
+    <button
+      class="small"
+      on.click={Files.download(File([plan.unread_text()], "flower-border-unread.json"))}
+    >
+      "Download it"
+    </button>
+    if not plan.is_unreadable {
+      <button class="small ghost" on.click={await discard()}>"Discard it"</button>
+    }
+  </div>
 }
 
 fn switch_to(take garden: Garden, news: Str) {

@@ -84,15 +84,18 @@ test "a saved plan that's refused can still be downloaded" {
   expect tab.downloads()[0].text() == text
 }
 
-type Place = Int where 0 <= it <= 900
-
-// The plan loses a character, which may or may not leave it readable.
-test "whatever was saved is either opened or offered, even after more work and a reload" (
-  place: Place,
-  is_reloaded: Bool,
-) {
-  sound = json.encode(pink_behind_giant())
-  text = "{sound.first_bytes(place)}{sound.strip_prefix(sound.first_bytes(place + 1)) else ""}"
+// The damage is to the syntax, a case, a range and a claim, and last of all is harmless.
+test "whatever was saved is either opened or offered, even after more work and a reload" {
+  set_time_limit(120s)
+  (sound, damaged) = each(
+    (`{"bed"`, `"bed"`),
+    (`"mound"`, `"climber"`),
+    (`"spread":40`, `"spread":4`),
+    (`"group":2`, `"group":9`),
+    (`"Giant"`, `"Géant"`),
+  )
+  is_reloaded = each(false, true)
+  text = json.encode(pink_behind_giant()).replace(sound, damaged)
   tab = open_blank_tab()
   tab.store(:local, storage_key, text)
   tab.visit("/")
@@ -104,4 +107,18 @@ test "whatever was saved is either opened or offered, even after more work and a
     tab.click("Download it")
     expect tab.downloads()[0].text() == text
   }
+}
+
+test "a plan that's set aside is only discarded once that's confirmed, and the new one is kept" {
+  tab = open_blank_tab()
+  tab.store(:local, storage_key, "\{broken")
+  tab.visit("/")
+  start_empty(tab)
+  tab.click("Discard it")
+  tab.click("Cancel")
+  expect tab.is_visible("Download it")
+  tab.click("Discard it")
+  tab.click("Discard")
+  tab.reload()
+  expect not tab.is_visible("Download it") and saved_plan(tab).groups.is_empty()
 }
