@@ -18,29 +18,42 @@ It opens on an example border that has a few faults to find. **New** starts an e
 - **Calendar** has a picture of each month, and a chart of how many of each group's flowers are in view.
 - **Shopping list** takes off what you already own, and can be copied, downloaded or printed.
 
-Every change can be undone, and a plan can be saved to a file. The ⓘ button lists the keys.
+The last 200 changes can be undone until the page is reloaded, and a plan can be saved to a file. The ⓘ button lists the keys.
+
+## Questions for the owner
+
+The brief doesn't settle these, so each is left as it was built.
+
+- **Should the page ask before it replaces a plan?** The browser keeps one plan. **New** and **Open** replace it at once, and **Example border** replaces the gardener's own species too. Undo brings it back, but not after a reload or another tab's change. Escape also closes the plant form without asking.
+- **Do owned plants belong to the plan or to the gardener?** **Empty bed** keeps the list of species and forgets how many are owned. Keeping the counts would also carry over the example's rose and hellebores.
+- **Should a plan whose outline crosses itself be mended?** Earlier versions could, rarely, save one. It can be downloaded but not opened. The page could open it with a rectangle round it, which would keep every plant and lose the shape.
+- **Should Find a better place look beyond the chosen spot and year?** A move that helps in year 1 from the path can hide flowers in year 10, or from the window.
+- **How large a bed has to be quick?** There's no limit on plants, and the page freezes while it looks for a place. The figures are under "What it assumes".
+- **Do the keys need a finer step?** They move a marker by 10 or 50 cm, where a mouse can place it to about a centimeter.
 
 ## The rules that it keeps
 
 | Rule | Proved | Only tested |
 |-|-|-|
-| A plant has its species' size. | In the view, each plant has its species' height and width for that month and year, the leafy part that its form gives, and no flower beyond that width or height. It grows evenly from half size, to within a centimeter and 1%. | Where on the plant its flowers are, and that the leaves and flowers are drawn there. |
+| A plant has its species' size. | In the view, each plant has its species' height and width for that month and year, the leafy part that its form gives, and no flower beyond that width or height. It grows evenly from half size, to within a centimeter and 1%. | Where on the plant its flowers are, that the leaves and flowers are drawn there, and that the picture has room for them. |
 | A flower counts toward a month's display only if it's blooming and visible from the chosen spot. | A plant has flowers to count in just the months when it's in flower and above ground. A month's seen and hidden totals, and each group's, are exactly the flowers that no plant is in the way of, and the rest. A plant isn't in the way if it's no nearer, well off to one side, or below the line of sight. It is if it's nearer, and the line passes well within its width and below its rounded top. | Each plant's direction and distance from the spot, which those proofs take as given. Lines that graze a plant's side or top, against rays traced over the plan. |
 | Dormant plants hide nothing. | No flower is ever hidden by a plant that's dormant that month. | |
 | Dormant plants keep their ground. | No two plants ever share ground, whatever the month, and every plant passes the check for being inside the bed. | That check's geometry, against a slow model. |
-| A group's plants are spaced round the others. | No group has more plants than were asked for, or two that are closer than its spacing. Setting a group stores it and puts its plants on its sites, which are the places that it may use. After any change to the groups, a species or the outline, each group is full or has no free site. | That the sites lie round the group's center in its shape, that roomy ones are used first, and the centimeters that each spacing stands for. |
-| A change moves only what it has to. | Adding, setting, dragging or removing a group moves no other group's plant. A new outline keeps every plant that's inside it. Changing a species moves only its own plants, and only if its spread has changed. | That dragging a corner or a spot puts it where it's dropped, and that a fair drag isn't refused. |
+| A group's plants are spaced round the others. | No group has more plants than were asked for, or two that are closer than its spacing. Setting a group stores it and puts any new plants on its sites, which are the places that it may use. A new number alone leaves it as many plants as it had, up to that number. After any change to the groups, a species or the outline, each group is full or has no free site. | That the sites lie round the group's center in its shape, that roomy ones are used first, that a row fits in a strip that's long enough, and the centimeters that each spacing stands for. |
+| A change moves only what it has to. | Adding, setting, dragging or removing a group moves no other group's plant. A new outline keeps every plant that's inside it. Changing a species moves only its own plants, and only if its spread has changed. A group that's left outside the bed is never refused a move. | That dragging a corner or a spot puts it where it's dropped, and that other fair drags aren't refused. That a new width or depth leaves the other alone, and that plants with a new spread get their ground back before a group that's waiting for it. |
 | The outline doesn't cross itself. | Every bed passes the check for that, and a new outline is refused just when it fails that check or encloses under 0.1 m². | The check and the area, against examples and a slow model. |
 | The shopping list matches the plants drawn, less those owned. | Each line's number plus what's owned equals that species' plants in the bed. No species that's needed is left out or listed twice, and no two have the same name. The Needed, Have and Buy table has one row for each species in the bed, with the right three figures. The view is given every plant in the bed, and no other. | The list's order and total, and the text that's copied or downloaded. |
-| Hidden blooms and bare months are pointed out. | A group is reported for just the months when at least half of its flowers are hidden, with the counts of the worst one. The group that's blamed does hide some of them, and no other is blamed for more. A month is reported as bare just when no flower is in view. | Naming a spot that sees it better, and putting months into words such as "March to May". |
+| Hidden blooms and bare months are pointed out. | A group is reported for just the months when at least half of its flowers are hidden, with the counts of the worst one. The group that's blamed is in the way of some of them, and no other is in the way of more. A month is reported as bare just when no flower is in view. | Naming a spot that sees it better, and putting months into words such as "March to May". |
 | Crowding is pointed out ahead of time. | Every pair of plants that's too close in any year is found, to within a centimeter of the rule below. Each two groups are reported once, with the first year that any of their plants are too close. | The rings on the plan. |
 | A group that doesn't fit is pointed out. | Just the groups with fewer plants than were asked for are reported, with both numbers. | |
 
 The proofs stop at the functions in rules/. That the page gives them the chosen spot, month and year, and shows their answers, is tested by reading the screen back. Forms, undo and saving are only tested too. No proof says that a call finishes, or that it can't panic.
 
-**Find a better place** never adds to the year's totals of hidden flowers, bare months, crowded pairs or missing plants, as seen from the chosen spot. That's checked on every call, and adding up those totals is only tested. It's proved to keep every group, with its species, number, spacing and shape. It tries about 80 arrangements, so it can miss a better one.
+**Find a better place** never costs a group a plant. Over the chosen year and from the chosen spot, it never leaves fewer flowers in view, more bare months or more crowded pairs from different groups. Those rules are checked on every call. Adding up the totals is only tested, and so is that it finds a place when there's one. It's proved to keep every group, with its species, number, spacing and shape. It tries about 80 arrangements, so it can miss a better one.
 
-**A saved plan or a file is checked each time that it's read.** It isn't opened if plants share ground or are outside the bed, a group has too many plants or has them too close, the outline crosses itself, two species have one name, or it refers to a group or a species that it lacks. A saved plan that's refused is set aside in the browser's storage, and the page says that it couldn't be read. Earlier versions could, rarely, save an outline that crossed itself, and such a plan is refused too.
+**Adding a plant with +** tries about 60 places, and is proved to take one of those that leave the most plants in the bed. Which of them it takes is only tested.
+
+**A saved plan or a file is checked each time that it's read.** It isn't opened if plants share ground or are outside the bed, a group has too many plants or has them too close, the outline crosses itself, two species have one name, or it refers to a group or a species that it lacks. A saved plan that's refused is set aside in the browser's storage, and the page offers it for download until it's discarded. Only the latest such plan is kept.
 
 ## What it assumes
 
@@ -50,14 +63,15 @@ The brief leaves these open, so they're choices.
 - A plant has from 1 to 20 flowers, by its form and spread, which stand for all of its real ones. They're the ones in the picture, and one is visible if its middle is.
 - Only leaves hide things. A plant's form says how much of its height is leafy, so you can see through tall verbena and not through a rose. Stems that stand through the winter hide as much as leaves do.
 - A group is reported as hidden in a month when at least half of its flowers are. A month is bare when no flower is in view.
-- If several plants are in a flower's way, the one that was planted first is blamed. So moving the group that's named may not be enough.
-- A group only uses ground near its center, in its own shape, and its first plant takes the middle. So it can be short of plants while there's room elsewhere in the bed.
+- The advice names the one group that's in the way of the most flowers. Others may hide them too, so moving it may not be enough.
+- A group only uses ground near its center, in its own shape, and a larger group reaches farther. So it can be short of plants while there's room elsewhere in the bed. It's planted from the middle outward, or from one side if more fit that way, which may still not be the tightest packing.
 - An outline may touch itself. Names that differ only in capitals or outer spaces count as the same.
 - A plant starts at half size and grows evenly to full size, unless it gets there in its first year. It never dies or seeds itself.
 - A plant's own ground is a circle half as wide as its full spread. Two plants are crowded when they're closer than three quarters of the distance at which they'd touch, even if one is dormant.
+- The picture leaves out what's steeply above or below the eye, and may cut off a plant that the viewer is standing in. Their flowers are still counted.
 - The ground is level, and the fence in the view is only a backdrop. Lengths are metric. The 37 plants in the list have typical figures for a temperate northern garden, which you can edit.
 
-A bed of about 100 plants answers within a fraction of a second. With 400, dragging is jerky, and finding a place takes about three seconds.
+A bed of about 100 plants answers within a fraction of a second. With 400, dragging is jerky, and finding a place takes about three seconds. With 1,000, it took some twenty in a test build.
 
 ## The code
 
