@@ -230,7 +230,7 @@ proof fn stay_spaced(
   }
 }
 
-// The plants that are left keep their groups, and so their species and their spacing.
+// The plants that are left keep their groups, and so their species.
 proof fn keeps_the_rest(before: Garden, left: [Plant], groups: Map<Int, Group>, removed: Int) {
   require every plant in left { plant.group != removed and before.bed.plants.has(plant) }
   require every number: Int {
@@ -238,11 +238,6 @@ proof fn keeps_the_rest(before: Garden, left: [Plant], groups: Map<Int, Group>, 
   }
 
   claim every plant in left { groups.get(plant.group)?.species == plant.species }
-  claim every a in left {
-    every b in left {
-      a.group != b.group or a == b or are_spaced(a, b, groups, before.species)
-    }
-  }
 }
 
 pub fn Garden.remove_group(edit self, number: Int) {
@@ -257,6 +252,7 @@ pub fn Garden.remove_group(edit self, number: Int) {
   @bed.dig_up(number)
   @groups.retain((other, _) => other != number)
   proof keeps_the_rest(old self, @bed.plants, @groups, number)
+  proof stay_spaced(old self, @bed.plants, @groups, @species)
   @fill_all()
 }
 

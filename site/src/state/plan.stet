@@ -7,7 +7,9 @@ import ../rules/garden { Garden }
 live store = storage.slot("flower-border", example_garden(), on.outside_change: start_afresh())
 
 // A saved plan that can't be read is moved to this key by the next save.
-live set_aside = storage.slot("flower-border.unread", "", from_text: read_as_it_is, to_text: as_it_is)
+live set_aside =
+  storage.slot("flower-border.unread", "", from_text: read_as_it_is, to_text: as_it_is)
+
 var history = History<Garden>.new(max_steps: 200)
 
 // The plan as it would be if the drag that's under way ended now. It isn't saved.
