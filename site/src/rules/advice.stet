@@ -68,7 +68,7 @@ fn hidden_group(group: Int, displays: [Display]) -> HiddenGroup? {
     .filter_map(display => display.showing(group).map(it => (display.month, it)))
     .filter(((_, showing)) => showing.is_mostly_hidden())
   (worst, showing) = try spoiled.min_by(((_, it)) => 1000 * it.seen / it.total())
-  culprit = try showing.worst_blocker()
+  culprit = showing.worst_blocker() else panic("a hidden flower has a plant in its way")
   HiddenGroup { months: spoiled.map(((month, _)) => month), worst, showing, culprit }
 }
 

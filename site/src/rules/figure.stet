@@ -118,8 +118,10 @@ proof fn offset_is_bounded(near: Figure, target: Figure, bloom: Bloom, bearing: 
   spec shift = (bearing - target.bearing).abs()
   spec angle = angle_between(near.bearing, bearing)
 
-  // The flower turns the line by `shift`, which moves it less at the nearer figure than at its own.
+  // The flower turns the line by `shift`.
   prove shift * target.distance <= bloom.across.abs() * radian
+
+  // That moves it less at the nearer figure than at its own.
   prove shift * near.distance <= bloom.across.abs() * radian
   prove (angle - near.angle_from(target)).abs() <= shift
 }

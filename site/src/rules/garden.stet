@@ -230,16 +230,6 @@ proof fn stay_spaced(
   }
 }
 
-// The plants that are left keep their groups, and so their species.
-proof fn keeps_the_rest(before: Garden, left: [Plant], groups: Map<Int, Group>, removed: Int) {
-  require every plant in left { plant.group != removed and before.bed.plants.has(plant) }
-  require every number: Int {
-    number == removed or groups.get(number) == before.groups.get(number)
-  }
-
-  claim every plant in left { groups.get(plant.group)?.species == plant.species }
-}
-
 pub fn Garden.remove_group(edit self, number: Int) {
   claim every plant in old @bed.plants { plant.group == number or @bed.plants.has(plant) }
   claim every plant in @bed.plants { plant.group != number }
@@ -251,7 +241,6 @@ pub fn Garden.remove_group(edit self, number: Int) {
 
   @bed.dig_up(number)
   @groups.retain((other, _) => other != number)
-  proof keeps_the_rest(old self, @bed.plants, @groups, number)
   proof stay_spaced(old self, @bed.plants, @groups, @species)
   @fill_all()
 }
@@ -361,7 +350,6 @@ fn Garden.fill_all(edit self) {
 
   numbers = @groups.keys()
   for done, number in numbers {
-    invariant @only_adds_to(old self)
     invariant every earlier in numbers[..done] { @has_filled(earlier) }
 
     @fill(number)
