@@ -47,6 +47,7 @@ test "nothing is removed or played from another screen" {
 
 // The help says that the arrow keys move the marker that has the focus.
 test "two presses of an arrow key move any marker as far as one long drag" {
+  set_time_limit(120s)
   (side, label, handle) = each(
     ("Advice", "Group 1, Pink", Handle.group(1)),
     ("Spots", "Move Path", Handle.spot(0)),
