@@ -20,17 +20,6 @@ It opens on an example border that has a few faults to find. **New** starts an e
 
 The last 200 changes can be undone until the page is reloaded, and a plan can be saved to a file. The ⓘ button lists the keys.
 
-## Questions for the owner
-
-The brief doesn't settle these, so each is left as it was built.
-
-- **Should the page ask before it replaces a plan?** The browser keeps one plan. **New** and **Open** replace it at once, and **Example border** replaces the gardener's own species too. Undo brings it back, but not after a reload or another tab's change. Escape also closes the plant form without asking.
-- **Do owned plants belong to the plan or to the gardener?** **Empty bed** keeps the list of species and forgets how many are owned. Keeping the counts would also carry over the example's rose and hellebores.
-- **Should a plan whose outline crosses itself be mended?** Earlier versions could, rarely, save one. It can be downloaded but not opened. The page could open it with a rectangle round it, which would keep every plant and lose the shape.
-- **Should Find a better place look beyond the chosen spot and year?** A move that helps in year 1 from the path can hide flowers in year 10, or from the window.
-- **How large a bed has to be quick?** There's no limit on plants, and the page freezes while it looks for a place. The figures are under "What it assumes".
-- **Do the keys need a finer step?** They move a marker by 10 or 50 cm, where a mouse can place it to about a centimeter.
-
 ## The rules that it keeps
 
 | Rule | Proved | Only tested |
@@ -69,6 +58,11 @@ The brief leaves these open, so they're choices.
 - A plant starts at half size and grows evenly to full size, unless it gets there in its first year. It never dies or seeds itself.
 - A plant's own ground is a circle half as wide as its full spread. Two plants are crowded when they're closer than three quarters of the distance at which they'd touch, even if one is dormant.
 - The picture leaves out what's steeply above or below the eye, and may cut off a plant that the viewer is standing in. Their flowers are still counted.
+- Counts of plants owned belong to the plan, so **Empty bed** forgets them. It keeps the list of species.
+- A plan whose outline crosses itself, which earlier versions could rarely save, is offered for download and isn't mended.
+- **Find a better place** heeds only the chosen spot and year. A move that helps in year 1 from the path can hide flowers in year 10, or from the window.
+- The arrow keys move a marker by 10 or 50 cm, where a mouse can place it to about a centimeter.
+- There's no limit on plants, and the page freezes while it looks for a place. The speeds below will do.
 - The ground is level, and the fence in the view is only a backdrop. Lengths are metric. The 37 plants in the list have typical figures for a temperate northern garden, which you can edit.
 
 A bed of about 100 plants answers within a fraction of a second. With 400, dragging is jerky, and finding a place takes about three seconds. With 1,000, it took some twenty in a test build.

@@ -2,6 +2,7 @@ import json
 import test_tabs { css, open_blank_tab, open_tab }
 import ../helpers { open_with, pink_behind_giant, plants_in_view, saved_plan, storage_key }
 import ../rules/garden { Garden }
+import ../rules/samples { pink }
 
 with test_tabs
 
@@ -22,10 +23,12 @@ test "starting again is saved, and can be undone and redone" {
   expect tab.count(css("#scene .plant")) == 0
 }
 
-test "an empty bed keeps one's own list of plants" {
-  tab = open_with(pink_behind_giant())
+test "an empty bed keeps one's own list of plants, and forgets how many are owned" {
+  var garden = pink_behind_giant()
+  garden.set_owned(pink, 2)
+  tab = open_with(garden)
   start_empty(tab)
-  expect saved_plan(tab).species == pink_behind_giant().species
+  expect saved_plan(tab).species == garden.species and saved_plan(tab).owned.is_empty()
 }
 
 test "a saved copy opens as the same plan" {
