@@ -1,12 +1,12 @@
 import json
-import test_tabs { css, open_blank_tab, open_tab }
+import test_tabs { BrowserTab, css, open_blank_tab, open_tab }
 import ../helpers { open_with, pink_behind_giant, plants_in_view, saved_plan, storage_key }
 import ../rules/garden { Garden }
 import ../rules/samples { pink }
 
 with test_tabs
 
-fn start_empty(tab: test_tabs.BrowserTab) {
+fn start_empty(tab: BrowserTab) {
   tab.click("New")
   tab.click("Empty bed")
 }
@@ -124,4 +124,27 @@ test "a plan that's set aside is only discarded once that's confirmed, and the n
   tab.click("Discard")
   tab.reload()
   expect not tab.is_visible("Download it") and saved_plan(tab).groups.is_empty()
+}
+
+// The example, with a third spot.
+fn open_changed_example() -> BrowserTab {
+  tab = open_tab("/")
+  tab.click("Spots")
+  tab.click("Add a spot")
+  tab
+}
+
+// How many groups, plants and spots there are.
+fn sizes(garden: Garden) -> (Int, Int, Int) {
+  (garden.groups.size, garden.bed.plants.size, garden.spots.size)
+}
+
+test "a plan outlasts Empty bed and a reload, unless the gardener agrees" {
+  tab = open_changed_example()
+  tab.click("New")
+  tab.click("Empty bed")
+  expect sizes(saved_plan(tab)) == (23, 91, 3)
+  tab.click("Cancel")
+  tab.reload()
+  expect sizes(saved_plan(tab)) == (23, 91, 3) and tab.count(css("#scene .plant")) == 91
 }
