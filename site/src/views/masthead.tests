@@ -1,8 +1,12 @@
 import json
 import test_tabs { BrowserTab, css, open_blank_tab, open_tab }
-import ../helpers { open_with, pink_behind_giant, plants_in_view, saved_plan, storage_key }
-import ../rules/garden { Garden }
+import ../helpers {
+  open_with, pink_behind_giant, pink_beside_giant, plants_in_view, saved_plan, storage_key,
+}
+import ../rules/example { example_garden }
+import ../rules/garden { Garden, Spot }
 import ../rules/samples { pink }
+import ../rules/species { Species }
 
 with test_tabs
 
@@ -147,4 +151,64 @@ test "a plan outlasts Empty bed and a reload, unless the gardener agrees" {
   tab.click("Cancel")
   tab.reload()
   expect sizes(saved_plan(tab)) == (23, 91, 3) and tab.count(css("#scene .plant")) == 91
+}
+
+type Way = empty_bed | example | file
+
+fn begin(tab: BrowserTab, way: Way) {
+  if way == :file {
+    tab.add_file("other.json", "application/json", json.encode(pink_beside_giant()).bytes)
+    tab.type(css("input[type=file]"), "other.json")
+  } else {
+    tab.click("New")
+    tab.click(if way == :example { "Example border" } else { "Empty bed" })
+  }
+}
+
+type Work = outline | species | group | spot | owned
+
+// The example, with one small change to one of its parts.
+fn example_with(work: Work) -> Garden {
+  var garden = example_garden()
+  match work {
+    :outline => garden.reshape(garden.bed.outline.resized(721, 260))
+    :species => garden.set_species(1, Species { ..garden.species_for(1), latin: "Mine" })
+    :group => garden.remove_group(23)
+    :spot => garden.set_spot(1, Spot { ..garden.spots[1], eye: 171 })
+    :owned => garden.set_owned(1, 7)
+  }
+
+  garden
+}
+
+test "no way of replacing a plan touches any kind of work before there's an answer" {
+  set_time_limit(120s)
+  garden = example_with(each(Work.outline, :species, :group, :spot, :owned))
+  tab = open_with(garden)
+  for way in Way.all {
+    begin(tab, way)
+    expect saved_plan(tab) == garden and tab.count(css("dialog")) == 1
+    tab.reload()
+    expect saved_plan(tab) == garden
+  }
+}
+
+test "declining leaves the plan, the selection, Undo and Redo as they were" {
+  set_time_limit(120s)
+  tab = open_with(pink_behind_giant())
+  tab.focus("Group 1, Pink")
+  tab.press("left")
+  moved_once = saved_plan(tab)
+  tab.press("left")
+  moved_twice = saved_plan(tab)
+  tab.click("Undo")
+  begin(tab, each(Way.empty_bed, :example, :file))
+  if each(false, true) { tab.press("escape") } else { tab.click("Cancel") }
+  expect saved_plan(tab) == moved_once and tab.is_visible("1. Pink")
+  expect tab.count(css("dialog")) == 0 and tab.downloads().is_empty()
+  tab.click("Redo")
+  expect saved_plan(tab) == moved_twice
+  tab.click("Undo")
+  tab.click("Undo")
+  expect saved_plan(tab) == pink_behind_giant() and tab.is_disabled("Undo")
 }
