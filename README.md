@@ -18,6 +18,8 @@ It opens on an example border that has a few faults to find. **New** starts an e
 - **Calendar** has a picture of each month, and a chart of how many of each group's flowers are in view.
 - **Shopping list** takes off what you already own, and can be copied, downloaded or printed.
 
+The browser keeps one plan, so **Empty bed**, **Example border** and **Open** ask before they replace it, unless it's exactly the example. **Save a copy first** downloads the plan as it stands at that press, and **Cancel** or Escape changes nothing. **Example border** and **Open** replace your own plants too, and the question says so.
+
 The last 200 changes can be undone until the page is reloaded, and a plan can be saved to a file. The ⓘ button lists the keys.
 
 ## The rules that it keeps
@@ -35,8 +37,9 @@ The last 200 changes can be undone until the page is reloaded, and a plan can be
 | Hidden blooms and bare months are pointed out. | A group is reported for just the months when at least half of its flowers are hidden, with the counts of the worst one. The group that's blamed is in the way of some of them, and no other is in the way of more. A month is reported as bare just when no flower is in view. | Naming a spot that sees it better, and putting months into words such as "March to May". |
 | Crowding is pointed out ahead of time. | Every pair of plants that's too close in any year is found, to within a centimeter of the rule below. Each two groups are reported once, with the first year that any of their plants are too close. | The rings on the plan. |
 | A group that doesn't fit is pointed out. | Just the groups with fewer plants than were asked for are reported, with both numbers. | |
+| New and Open never replace your work until you've agreed. | The action that replaces a plan only does so if the plan passed the check for being the example, or the answer was Replace, or it was Save a copy first and the download has been started. | That check, that New and Open go through that action, that each button gives its own answer, and what's in the copy. |
 
-The proofs stop at the functions in rules/. That the page gives them the chosen spot, month and year, and shows their answers, is tested by reading the screen back. Forms, undo and saving are only tested too. No proof says that a call finishes, or that it can't panic.
+Apart from that last row, the proofs stop at the functions in rules/. That the page gives them the chosen spot, month and year, and shows their answers, is tested by reading the screen back. Forms, undo and saving are only tested too. No proof says that a call finishes, or that it can't panic.
 
 **Find a better place** never costs a group a plant. Over the chosen year and from the chosen spot, it never leaves fewer flowers in view, more bare months or more crowded pairs from different groups. Those rules are checked on every call. Adding up the totals is only tested, and so is that it finds a place when there's one. It's proved to keep every group, with its species, number, spacing and shape. It tries about 80 arrangements, so it can miss a better one.
 

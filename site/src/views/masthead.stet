@@ -7,12 +7,12 @@ import widgets/dialog
 import widgets/menus
 import widgets/tabs
 import widgets/toasts
-import ../rules/example { empty_garden, example_garden }
 import ../rules/garden { Garden }
-import ../state/editing
 import ../state/panels { Screen }
 import ../state/plan
+import ../state/replacing
 import ./help { Help }
+import ./replace_question { ReplaceQuestion }
 
 pub view Masthead() {
   var shows_help = false
@@ -51,14 +51,8 @@ pub view Masthead() {
       view label() {
         <Icon name={icons.file_plus}/><span class="wide-only">"New"</span>
       }
-      <menus.MenuItem
-        on.click={switch_to(empty_garden(plan.saved.species), "Started an empty bed.")}
-      >
-        "Empty bed"
-      </menus.MenuItem>
-      <menus.MenuItem on.click={switch_to(example_garden(), "Opened the example.")}>
-        "Example border"
-      </menus.MenuItem>
+      <menus.MenuItem on.click={replacing.propose(:empty_bed)}>"Empty bed"</menus.MenuItem>
+      <menus.MenuItem on.click={replacing.propose(:example)}>"Example border"</menus.MenuItem>
     </menus.Menu>
     <uploads.FileButton
       class="ghost"
@@ -69,11 +63,7 @@ pub view Masthead() {
     >
       <Icon name={icons.folder_open}/><span class="wide-only">"Open"</span>
     </uploads.FileButton>
-    <button
-      class="ghost"
-      aria-label="Save a copy"
-      on.click={Files.download(File([json.encode(plan.saved)], "flower-border.json"))}
-    >
+    <button class="ghost" aria-label="Save a copy" on.click={replacing.save_copy()}>
       <Icon name={icons.download}/><span class="wide-only">"Save a copy"</span>
     </button>
     <button
@@ -85,6 +75,7 @@ pub view Masthead() {
       <Icon name={icons.info}/>
     </button>
     if @shows_help { <Help on.close={@shows_help = false}/> }
+    if replacing.proposed is some(replacement) { <ReplaceQuestion replacement={replacement}/> }
     if plan.is_unreadable or plan.has_set_aside { <UnreadPlan/> }
   </header>
 }
@@ -115,18 +106,12 @@ view UnreadPlan() {
   </div>
 }
 
-fn switch_to(take garden: Garden, news: Str) {
-  plan.replace_with(garden)
-  editing.select(none)
-  toasts.show("{news} Undo brings back the plan that you had.")
-}
-
 action open_file(file: File) {
   queue if running
 
   text = await Files.read_text(file) else ""
   if json.try_decode<Garden>(text) is some(garden) {
-    switch_to(garden, "Opened the file.")
+    replacing.propose(:file(garden))
   } else {
     toasts.show("That file isn't a plan from this page, so nothing has changed.", kind: :error)
   }

@@ -5,14 +5,26 @@ import ../helpers {
 }
 import ../rules/example { example_garden }
 import ../rules/garden { Garden, Spot }
-import ../rules/samples { pink }
+import ../rules/samples { giant, pink }
 import ../rules/species { Species }
 
 with test_tabs
 
+type Way = empty_bed | example | file
+
+fn begin(tab: BrowserTab, way: Way) {
+  if way == :file {
+    tab.add_file("other.json", "application/json", json.encode(pink_beside_giant()).bytes)
+    tab.type(css("input[type=file]"), "other.json")
+  } else {
+    tab.click("New")
+    tab.click(if way == :example { "Example border" } else { "Empty bed" })
+  }
+}
+
 fn start_empty(tab: BrowserTab) {
-  tab.click("New")
-  tab.click("Empty bed")
+  begin(tab, :empty_bed)
+  tab.click("Replace")
 }
 
 test "starting again is saved, and can be undone and redone" {
@@ -41,6 +53,7 @@ test "a saved copy opens as the same plan" {
   tab.add_file("plan.json", "application/json", tab.downloads()[0].body)
   start_empty(tab)
   tab.type(css("input[type=file]"), "plan.json")
+  tab.click("Replace")
   expect saved_plan(tab) == pink_behind_giant()
 }
 
@@ -68,6 +81,7 @@ test "two tabs show the same plan, and one can't undo the other's work" {
   expect plants_in_view(second, "Pink") == 0
   second.click("New")
   second.click("Example border")
+  second.click("Replace")
   expect plants_in_view(first, "Peony") == 1 and first.is_disabled("Undo")
 }
 
@@ -76,7 +90,7 @@ test "a saved plan that can't be read is set aside, and the page says so" {
   tab.store(:local, storage_key, "\{broken")
   tab.visit("/")
   expect tab.has_text(css("[role=alert]"), "couldn't be read")
-  start_empty(tab)
+  begin(tab, :empty_bed)
   expect tab.stored(:local, "{storage_key}.unread") == "\{broken"
 }
 
@@ -106,7 +120,8 @@ test "whatever was saved is either opened or offered, even after more work and a
   tab = open_blank_tab()
   tab.store(:local, storage_key, text)
   tab.visit("/")
-  start_empty(tab)
+  begin(tab, :empty_bed)
+  if json.try_decode<Garden>(text) is not none { tab.click("Replace") }
   if is_reloaded { tab.reload() }
   if json.try_decode<Garden>(text) is some(garden) {
     expect saved_plan(tab).species == garden.species and not tab.is_visible("Download it")
@@ -120,7 +135,7 @@ test "a plan that's set aside is only discarded once that's confirmed, and the n
   tab = open_blank_tab()
   tab.store(:local, storage_key, "\{broken")
   tab.visit("/")
-  start_empty(tab)
+  begin(tab, :empty_bed)
   tab.click("Discard it")
   tab.click("Cancel")
   expect tab.is_visible("Download it")
@@ -151,18 +166,6 @@ test "a plan outlasts Empty bed and a reload, unless the gardener agrees" {
   tab.click("Cancel")
   tab.reload()
   expect sizes(saved_plan(tab)) == (23, 91, 3) and tab.count(css("#scene .plant")) == 91
-}
-
-type Way = empty_bed | example | file
-
-fn begin(tab: BrowserTab, way: Way) {
-  if way == :file {
-    tab.add_file("other.json", "application/json", json.encode(pink_beside_giant()).bytes)
-    tab.type(css("input[type=file]"), "other.json")
-  } else {
-    tab.click("New")
-    tab.click(if way == :example { "Example border" } else { "Empty bed" })
-  }
 }
 
 type Work = outline | species | group | spot | owned
@@ -211,4 +214,70 @@ test "declining leaves the plan, the selection, Undo and Redo as they were" {
   tab.click("Undo")
   tab.click("Undo")
   expect saved_plan(tab) == pink_behind_giant() and tab.is_disabled("Undo")
+}
+
+test "the example is replaced with no question, even after a change that was undone" {
+  set_time_limit(120s)
+  (way, plants) = each((Way.empty_bed, 0), (Way.example, 91), (Way.file, 2))
+  is_fresh = each(true, false)
+  tab = if is_fresh { open_tab("/") } else { open_changed_example() }
+  if not is_fresh {
+    tab.click("Undo")
+    tab.reload()
+  }
+
+  begin(tab, way)
+  expect tab.count(css("dialog")) == 0 and tab.count(css("#scene .plant")) == plants
+}
+
+test "the question says whether one's own plants go, and one Undo takes back its Replace" {
+  (way, plants) = each((Way.empty_bed, 0), (Way.example, 91), (Way.file, 2))
+  tab = open_with(pink_behind_giant())
+  begin(tab, way)
+  expect tab.texts(css("dialog button")) == ["Save a copy first", "Replace", "Cancel"]
+  expect tab.has_text(css("dialog"), "your own plants will go too") == (way != :empty_bed)
+  tab.click("Replace")
+  expect saved_plan(tab) != pink_behind_giant() and saved_plan(tab).bed.plants.size == plants
+  expect tab.downloads().is_empty()
+  tab.click("Undo")
+  expect saved_plan(tab) == pink_behind_giant() and tab.is_disabled("Undo")
+}
+
+test "a copy can be saved first, and a file that isn't a plan is refused with no question" {
+  tab = open_changed_example()
+  mine = saved_plan(tab)
+  begin(tab, :empty_bed)
+  tab.click("Save a copy first")
+  expect sizes(saved_plan(tab)) == (0, 0, 1) and sizes(mine) == (23, 91, 3)
+  expect tab.downloads().map(file => json.try_decode<Garden>(file.text())) == [some(mine)]
+  tab.click("Undo")
+  tab.add_file("hello.json", "application/json", "hello".bytes)
+  tab.type(css("input[type=file]"), "hello.json")
+  expect tab.is_visible("That file isn't a plan from this page, so nothing has changed.")
+  expect saved_plan(tab) == mine and tab.count(css("dialog")) == 0
+}
+
+test "the copy and the empty bed have what another tab did while the question was open" {
+  first = open_with(pink_behind_giant())
+  second = open_tab("/")
+  begin(first, :empty_bed)
+  second.click("Plants")
+  second.click("Edit Bulb")
+  second.click("Delete plant")
+  latest = saved_plan(second)
+  first.click("Save a copy first")
+  expect json.try_decode<Garden>(first.downloads()[0].text()) == latest
+  expect saved_plan(first).species.keys() == [pink, giant] and saved_plan(first).groups.is_empty()
+}
+
+test "no key changes the plan behind the question, and a file can be chosen again after Cancel" {
+  tab = open_with(pink_behind_giant())
+  tab.click("Group 1, Pink")
+  begin(tab, :file)
+  tab.press("delete")
+  tab.press("enter")
+  expect saved_plan(tab) == pink_behind_giant() and tab.count(css("dialog")) == 0
+  begin(tab, :file)
+  tab.click("Replace")
+  expect saved_plan(tab) == pink_beside_giant()
 }
