@@ -82,3 +82,17 @@ test "a plant that isn't in the bed can be deleted" {
   tab.click("Delete plant")
   expect saved_plan(tab).species.keys() == [pink, giant]
 }
+
+test "Escape asks before it throws away a name, and Cancel doesn't" {
+  tab = open_new_form()
+  tab.type("Name", "Sea holly")
+  tab.press("escape")
+  expect tab.is_visible("A plant of your own")
+  tab.click("Keep editing")
+  expect tab.value("Name") == "Sea holly"
+  tab.click("Cancel")
+  expect tab.count(css("dialog")) == 0 and saved_plan(tab) == empty_bed()
+  tab.click("New plant")
+  tab.press("escape")
+  expect tab.count(css("dialog")) == 0
+}
