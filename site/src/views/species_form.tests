@@ -96,3 +96,67 @@ test "Escape asks before it throws away a name, and Cancel doesn't" {
   tab.press("escape")
   expect tab.count(css("dialog")) == 0
 }
+
+fn open_form(is_new: Bool) -> BrowserTab {
+  if is_new { return open_new_form() }
+  tab = open_with(empty_bed())
+  tab.click("Plants")
+  tab.click("Edit Bulb")
+  tab
+}
+
+// What isn't a number counts as an entry too, though it couldn't be saved.
+test "a change to any field outlasts Escape, until it's discarded" {
+  set_time_limit(120s)
+  tab = open_form(each(true, false))
+  (field, typed) = each(
+    ("Name", " "),
+    ("Botanical name", "Eryngium"),
+    ("Form", "Spires"),
+    ("Flowers", "Blue"),
+    ("Leaves", "Silver"),
+    ("Spread in cm", ""),
+    ("Years to full size", "99"),
+    ("Height in May", "tall"),
+    ("Stays green in winter", ""),
+    ("Flowers in May", ""),
+  )
+  is_checkbox = tab.attribute(field, "type") == "checkbox"
+  if is_checkbox { tab.click(field) } else { tab.type(field, typed) }
+  before = tab.screen()
+  tab.press("escape")
+  tab.click("Keep editing")
+  expect tab.screen() == before
+  tab.press("escape")
+  tab.click("Discard")
+  expect tab.count(css("dialog")) == 0 and saved_plan(tab) == empty_bed()
+}
+
+// A browser lets a page refuse only one Escape in a row, and then closes the dialog itself.
+test "however often Escape is pressed, the form keeps its entries" {
+  tab = open_new_form()
+  tab.type("Name", "Sea holly")
+  tab.type("Height in May", "tall")
+  for _ in 0..4 {
+    tab.press("escape")
+    expect tab.is_visible("Keep editing")
+    tab.press("escape")
+    expect not tab.is_visible("Keep editing")
+  }
+
+  expect (tab.value("Name"), tab.value("Height in May")) == ("Sea holly", "tall")
+  tab.type("Height in May", "45")
+  tab.click("Save plant")
+  expect saved_plan(tab).species.get(4)?.name == "Sea holly"
+}
+
+test "a form that's as it was opened closes at once" {
+  tab = open_form(each(true, false))
+  if each(false, true) {
+    tab.click("Flowers in May")
+    tab.click("Flowers in May")
+  }
+
+  tab.press("escape")
+  expect tab.count(css("dialog")) == 0
+}
