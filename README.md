@@ -18,7 +18,7 @@ It opens on an example border that has a few faults to find. **New** starts an e
 - **Calendar** has a picture of each month, and a chart of how many of each group's flowers are in view.
 - **Shopping list** takes off what you already own, and can be copied, downloaded or printed.
 
-The browser keeps one plan, so **Empty bed**, **Example border** and **Open** ask before they replace it, unless it's exactly the example. **Save a copy first** downloads the plan as it stands at that press, and **Cancel** or Escape changes nothing. **Example border** and **Open** replace your own plants too, and the question says so.
+The browser keeps one plan, so **Empty bed**, **Example border** and **Open** ask before they replace it, unless it's exactly the example. **Save a copy first** downloads the plan as it stands at that press, and **Cancel** or Escape changes nothing. **Example border** and **Open** replace your own plants too, and the question says so. In the plant form, Escape asks before it discards any change, and **Cancel** closes it at once.
 
 The last 200 changes can be undone until the page is reloaded, and a plan can be saved to a file. The ⓘ button lists the keys.
 

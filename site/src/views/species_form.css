@@ -10,6 +10,7 @@ form { max-inline-size: none; gap: 0.8rem }
 .month > input { inline-size: 88%; min-inline-size: 0; padding-inline: 0; text-align: center }
 .month label { gap: 0.25rem; font-size: 0.8rem }
 footer { justify-content: end }
+.discard-question { inline-size: 22rem }
 .delete { margin-inline-end: auto; color: var(--alarm) }
 
 @media (width < 44rem) {

@@ -16,6 +16,8 @@ pub view SpeciesForm(number: Int?) {
     none
   }) else Entry()
 
+  var first_entry = @entry
+  var is_asking = false
   var problem = ""
   live preview = @entry.preview()
 
@@ -36,11 +38,20 @@ pub view SpeciesForm(number: Int?) {
     panels.close_form()
   }
 
-  <dialog.AlertDialog
-    class="species-form"
-    aria-label="Plant details"
-    on.close={panels.close_form()}
-  >
+  fn escape() {
+    if @entry == @first_entry { panels.close_form() } else { @is_asking = true }
+  }
+
+  // The dialogs close in turn, so that the focus goes back to where it was before them both.
+  action discard() {
+    skip if running
+
+    @is_asking = false
+    await next_draw()
+    panels.close_form()
+  }
+
+  <dialog.AlertDialog class="species-form" aria-label="Plant details" on.close={escape()}>
     <form on.submit={save()} on.input={@problem = ""}>
       <h2>
         if number is none { "A plant of your own" } else { "Plant details" }
@@ -78,6 +89,28 @@ pub view SpeciesForm(number: Int?) {
         }
         <button type="button" on.click={panels.close_form()}>"Cancel"</button>
         <button class="primary">"Save plant"</button>
+      </footer>
+    </form>
+  </dialog.AlertDialog>
+  if @is_asking {
+    <DiscardQuestion on.keep={@is_asking = false} on.discard={discard()}/>
+  }
+}
+
+// Keep editing submits a form, since a click that changes the page clears any mistyped number.
+// Escape is handled as a key, or the browser could send it to the plant's dialog too.
+view DiscardQuestion(on.keep, on.discard) {
+  <dialog.AlertDialog
+    class="discard-question"
+    aria-label="Discard your changes?"
+    on.close={on.keep()}
+    on.keydown.escape.prevent={on.keep()}
+  >
+    <form on.submit={on.keep()}>
+      <h2>"Discard your changes?"</h2>
+      <footer>
+        <button autofocus>"Keep editing"</button>
+        <button type="button" class="danger" on.click={on.discard()}>"Discard"</button>
       </footer>
     </form>
   </dialog.AlertDialog>

@@ -108,7 +108,8 @@ fn open_form(is_new: Bool) -> BrowserTab {
 // What isn't a number counts as an entry too, though it couldn't be saved.
 test "a change to any field outlasts Escape, until it's discarded" {
   set_time_limit(120s)
-  tab = open_form(each(true, false))
+  is_new = each(true, false)
+  tab = open_form(is_new)
   (field, typed) = each(
     ("Name", " "),
     ("Botanical name", "Eryngium"),
@@ -130,6 +131,7 @@ test "a change to any field outlasts Escape, until it's discarded" {
   tab.press("escape")
   tab.click("Discard")
   expect tab.count(css("dialog")) == 0 and saved_plan(tab) == empty_bed()
+  expect tab.is_focused(if is_new { "New plant" } else { "Edit Bulb" })
 }
 
 // A browser lets a page refuse only one Escape in a row, and then closes the dialog itself.
