@@ -1,6 +1,8 @@
-import test_tabs { BrowserTab, css }
-import ../helpers { open_with, pink_behind_giant, pink_beside_giant, tally }
-import ../rules/garden { Spot }
+import test_tabs { BrowserTab, css, open_tab }
+import ../helpers { open_with, pink_behind_giant, pink_beside_giant, saved_plan, tally }
+import ../rules/catalog { Stock, catalog }
+import ../rules/example { empty_garden }
+import ../rules/garden { Garden, Spot }
 import ../rules/group { Group }
 import ../rules/outline { Bounds, Point }
 import ../rules/samples { bed_with, bulb, giant, group_of, pink }
@@ -151,4 +153,54 @@ test "a group that crowds itself can be spaced out" {
   expect card(tab, "crowded")[0] == "Giant (1) is crowded from year 3"
   tab.click("Space them out")
   expect card(tab, "crowded") == [] and tab.is_visible("Plant them 108 cm apart.")
+}
+
+test "spacing out is refused if it would crowd the neighbors, and they're named" {
+  tab = open_tab("/")
+  before = card(tab, "crowded")
+  tab.click("Space them out")
+  expect card(tab, "crowded") == before and tab.is_disabled("Undo")
+  expect tab.is_visible(
+    "Nothing has changed. At normal spacing, Delphinium (2) and Japanese anemone (3) would crowd each other from year 2, and Japanese anemone (3) and Masterwort (7) would crowd each other from year 2. Try moving the group, or planting fewer."
+  )
+}
+
+// Three anemones stand close together in the middle of a straight bed.
+fn anemones_in(width: Int, depth: Int) -> Garden {
+  bounds = Bounds { left: 0, top: 0, right: width, bottom: depth }
+  var garden = empty_garden(catalog())
+  garden.reshape(Shape.straight.filling(bounds))
+  garden.set_group(1, Group {
+    species: Stock.anemone.number(),
+    center: bounds.center(),
+    count: 3,
+    spacing: :close,
+    drift: :across,
+  })
+
+  garden
+}
+
+test "spacing out keeps all three anemones in a bed that has room" {
+  tab = open_with(anemones_in(400, 200))
+  expect card(tab, "crowded")[0] == "Japanese anemone (1) is crowded from year 4"
+  tab.click("Space them out")
+  expect card(tab, "crowded") == [] and tab.value("Spacing") == "normal"
+  expect saved_plan(tab).bed.plants.size == 3
+}
+
+test "spacing out is refused if it would cost a plant, but the Spacing field does as it's told" {
+  tab = open_with(anemones_in(150, 50))
+  tab.click("Space them out")
+  expect saved_plan(tab).bed.plants.size == 3
+  expect saved_plan(tab) == anemones_in(150, 50) and tab.is_disabled("Undo")
+  expect tab.is_visible(
+    "Nothing has changed. At normal spacing, only 2 of the 3 plants in Japanese anemone (1) would fit. Try moving the group, or planting fewer."
+  )
+  tab.click("Shopping list")
+  expect tab.texts(css(".slip li span")) == ["3 × Japanese anemone"]
+  tab.click("Design")
+  tab.click("Group 1, Japanese anemone")
+  tab.type("Spacing", "Normal")
+  expect saved_plan(tab).bed.plants.size == 2
 }
