@@ -14,6 +14,15 @@ fn is_crowding(garden: Garden, a: Plant, b: Plant, year: Year) -> Bool {
   )
 }
 
+// Whether some plant of one group is too close to some plant of the other.
+pub spec fn do_groups_crowd(garden: Garden, first: Int, second: Int, year: Year) -> Bool {
+  any a in garden.bed.plants {
+    any b in garden.bed.plants {
+      a.group == first and b.group == second and is_crowding(garden, a, b, year)
+    }
+  }
+}
+
 // Two plants that are crowded from the year `from` on.
 pub data Squeeze { a: Plant, b: Plant, from: Year }
 

@@ -1,8 +1,8 @@
 // The changes that the page works out for the gardener.
 import widgets/toasts
 import ../rules/garden { Garden }
-import ../rules/group { Group }
 import ../rules/placing { Faults, faults_of, improve, with_new_group }
+import ../rules/spacing { spaced_out }
 import ./editing
 import ./plan
 import ./viewing
@@ -15,8 +15,7 @@ pub fn add_group(species: Int) {
 
 pub fn space_out(number: Int) {
   group = plan.saved.groups.get(number) else return
-  spaced = Group { ..group, spacing: :normal }
-  plan.change(garden => garden.set_group(number, spaced))
+  plan.replace_with(spaced_out(plan.saved, number, group))
   editing.select(number)
 }
 

@@ -20,7 +20,9 @@ pub view ReplaceQuestion(replacement: Replacement) {
         " This browser keeps only one plan."
       </p>
       <footer>
-        <button class="primary" on.click={replacing.answer(:save_first)}>"Save a copy first"</button>
+        <button class="primary" on.click={replacing.answer(:save_first)}>
+          "Save a copy first"
+        </button>
         <button on.click={replacing.answer(:replace)}>"Replace"</button>
         <button autofocus on.click={replacing.answer(:cancel)}>"Cancel"</button>
       </footer>
