@@ -2,7 +2,7 @@
 import widgets/toasts
 import ../rules/garden { Garden }
 import ../rules/placing { Faults, faults_of, improve, with_new_group }
-import ../rules/spacing { spaced_out }
+import ../rules/spacing { Harm, spaced_out }
 import ./editing
 import ./plan
 import ./viewing
@@ -14,9 +14,26 @@ pub fn add_group(species: Int) {
 }
 
 pub fn space_out(number: Int) {
-  group = plan.saved.groups.get(number) else return
-  plan.replace_with(spaced_out(plan.saved, number, group))
+  spaced = spaced_out(plan.saved, number) catch harm {
+    toasts.show(describe_harm(plan.saved, harm), kind: :warning, duration: 12s)
+    return
+  }
+
+  plan.replace_with(spaced)
   editing.select(number)
+}
+
+fn describe_harm(garden: Garden, harm: Harm) -> Text {
+  losses = harm.short.map(
+    it => "only {it.planted} of the {it.wanted} plants in {garden.group_name(it.group)} would fit"
+  )
+  crowding = harm.crowded.map(it => {
+    (first, second) = (garden.group_name(it.first), garden.group_name(it.second))
+    "{first} and {second} would crowd each other from year {it.from}"
+  })
+
+  reasons = (losses + crowding).join(", and ")
+  "Nothing has changed. At normal spacing, {reasons}. Try moving the group, or planting fewer."
 }
 
 pub fn find_better_place(number: Int) {

@@ -1,0 +1,54 @@
+import ./advice { ShortGroup }
+import ./samples { Across, Down, Few, Plantings, bulb, giant, group_of, planted }
+
+// A slow model: the first year in which each two groups have plants that are closer than three
+// quarters of the distance at which they'd touch.
+fn first_years(garden: Garden) -> Map<(Int, Int), Int> {
+  var years = Map<(Int, Int), Int>()
+  for year in reverse 1..=10 {
+    for a in garden.bed.plants {
+      for b in garden.bed.plants {
+        spreads = garden.species_for(a.species).spread_in(year)
+          + garden.species_for(b.species).spread_in(year)
+        if a.group < b.group and a.at.distance(b.at) < F64(spreads * 3 / 8) {
+          years[(a.group, b.group)] = year
+        }
+      }
+    }
+  }
+
+  years
+}
+
+test "spacing out does as the Spacing field would, or else gives every harm and no other" (
+  earlier: Plantings,
+  count: Few,
+  x: Across,
+  y: Down,
+) {
+  var garden = planted(earlier)
+  (number, group) = (garden.next_group(), group_of(count, giant, x, y))
+  garden.set_group(number, Group { ..group, spacing: :close })
+
+  // These bulbs wait for any ground that the giants give up.
+  garden.set_group(garden.next_group(), group_of(7, bulb, x, y))
+  var wanted = copy garden
+  wanted.set_group(number, group)
+
+  (before, after) = (first_years(garden), first_years(wanted))
+  sooner = after.filter((pair, year) => (before.get(pair) else 11) > year)
+  fit = wanted.bed.count_of(number)
+  var short = List<ShortGroup>()
+  if fit < garden.bed.count_of(number) {
+    short.push(ShortGroup { group: number, planted: fit, wanted: count })
+  }
+
+  spaced = spaced_out(garden, number) catch harm {
+    expect not (short.is_empty() and sooner.is_empty())
+    expect harm.short == short
+    expect Map.of(harm.crowded, it => ((it.first, it.second), Int(it.from))) == sooner
+    return
+  }
+
+  expect spaced == wanted and short.is_empty() and sooner.is_empty()
+}
