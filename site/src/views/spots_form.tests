@@ -1,4 +1,4 @@
-import test_tabs { BrowserTab, css }
+import test_tabs { BrowserTab, css, open_tab }
 import ../helpers { open_with, pink_behind_giant, saved_plan, tally }
 
 with test_tabs
@@ -65,4 +65,15 @@ test "tabbing past a spot's marker doesn't choose it, and moving it does" {
   expect chosen(tab) == ["Seat 2"]
   tab.press("left")
   expect chosen(tab) == ["Path"]
+}
+
+test "undoing and redoing the removal of another spot leaves the view as it was" {
+  tab = open_tab("/")
+  tab.click("July")
+  tab.click("Kitchen window")
+  tab.click("Spots")
+  for button in ["Remove Path", "Undo", "Redo"] {
+    tab.click(button)
+    expect chosen(tab) == ["Kitchen window"] and tally(tab) == "280 flowers in view, 29 hidden"
+  }
 }
