@@ -1,5 +1,6 @@
 import test_tabs { BrowserTab, css, open_tab }
 import ../helpers { open_with, pink_behind_giant, saved_plan, tally }
+import ../rules/garden { Spot }
 
 with test_tabs
 
@@ -75,5 +76,72 @@ test "undoing and redoing the removal of another spot leaves the view as it was"
   for button in ["Remove Path", "Undo", "Redo"] {
     tab.click(button)
     expect chosen(tab) == ["Kitchen window"] and tally(tab) == "280 flowers in view, 29 hidden"
+  }
+}
+
+type Step = add | remove_first | remove_second | remove_last | rename | move | start_over
+
+fn take_step(tab: BrowserTab, step: Step) {
+  match step {
+    :add => tab.click("Add a spot")
+    :remove_first => tab.click("Remove Bench")
+    :remove_second => tab.click("Remove Path")
+    :remove_last => tab.click("Remove Gate")
+    :rename => {
+      tab.type("Name of spot 1", "Gate")
+      tab.press("enter")
+    }
+    :move => tab.press_in("Move Bench", "left")
+    :start_over => for button in ["New", "Empty bed", "Replace"] { tab.click(button) }
+  }
+}
+
+// No step changes an eye height, and each spot has its own, so that says which one it is.
+fn eyes(tab: BrowserTab) -> List<Int> { saved_plan(tab).spots.map(spot => spot.eye) }
+
+fn chosen_eye(tab: BrowserTab) -> Int {
+  tab.value(css(".chosen input[type=number]")).to_int() else panic("no spot is chosen")
+}
+
+fn open_three_spots() -> BrowserTab {
+  var garden = pink_behind_giant()
+  path = copy garden.spots[0]
+  garden.set_spot(0, Spot { ..path, name: "Bench", eye: 100 })
+  garden.add_spot(path)
+  garden.add_spot(Spot { ..path, name: "Gate", eye: 150 })
+  tab = open_with(garden)
+  tab.click("Spots")
+  tab
+}
+
+test "through Undo and Redo of any step, any spot stays chosen for as long as it exists" {
+  set_time_limit(120s)
+  tab = open_three_spots()
+  take_step(
+    tab,
+    each(Step.add, :remove_first, :remove_second, :remove_last, :rename, :move, :start_over),
+  )
+  for (there, back) in [("Undo", "Redo"), ("Redo", "Undo")] {
+    for index in 0..eyes(tab).size {
+      tab.click(css(".spots button:nth-child({index + 1})"))
+      for button in [there, back] {
+        before = chosen_eye(tab)
+        tab.click(button)
+        expect chosen_eye(tab) == before or not eyes(tab).has(before)
+      }
+    }
+
+    tab.click(there)
+  }
+}
+
+test "the chosen spot stays chosen when another tab removes or restores an earlier one" {
+  first = open_three_spots()
+  first.click("Look from Path")
+  second = open_tab("/")
+  second.click("Spots")
+  for button in ["Remove Bench", "Undo"] {
+    second.click(button)
+    expect chosen(first) == ["Path"]
   }
 }
