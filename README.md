@@ -37,10 +37,11 @@ The last 200 changes can be undone until the page is reloaded, and a plan can be
 | Hidden blooms and bare months are pointed out. | A group is reported for just the months when at least half of its flowers are hidden, with the counts of the worst one. The group that's blamed is in the way of some of them, and no other is in the way of more. A month is reported as bare just when no flower is in view. | Naming a spot that sees it better, and putting months into words such as "March to May". |
 | Crowding is pointed out ahead of time. | Every pair of plants that's too close in any year is found, to within a centimeter of the rule below. Each two groups are reported once, with the first year that any of their plants are too close. | The rings on the plan. |
 | A group that doesn't fit is pointed out. | Just the groups with fewer plants than were asked for are reported, with both numbers. | |
+| Undo and Redo don't change where you're looking from. | If a step changes only the chosen spot, it stays chosen. Otherwise, if a spot just like it is still there, such a spot is chosen. One of the plan's spots is always chosen. | That every step is followed, including another tab's, and which spot is chosen when none is just like it. |
 | Space them out never costs a plant, and never starts or hastens crowding between groups. | It gives the group normal spacing just when no group would have fewer plants, and no two groups would be crowded in a year when they weren't. Otherwise it's refused. | The groups, years and numbers that its message gives, against a slow model. |
 | New and Open never replace your work until you've agreed. | The action that replaces a plan only does so if the plan passed the check for being the example, or the answer was Replace, or it was Save a copy first and the download has been started. | That check, that New and Open go through that action, that each button gives its own answer, and what's in the copy. |
 
-Apart from that last row, the proofs stop at the functions in rules/. That the page gives them the chosen spot, month and year, and shows their answers, is tested by reading the screen back. Forms, undo and saving are only tested too. No proof says that a call finishes, or that it can't panic.
+Apart from the row on New and Open, the proofs stop at the functions in rules/. That the page gives them the chosen spot, month and year, and shows their answers, is tested by reading the screen back. Forms, undo and saving are only tested too. No proof says that a call finishes, or that it can't panic.
 
 **Find a better place** never costs a group a plant. Over the chosen year and from the chosen spot, it never leaves fewer flowers in view, more bare months or more crowded pairs from different groups. Those rules are checked on every call. Adding up the totals is only tested, and so is that it finds a place when there's one. It's proved to keep every group, with its species, number, spacing and shape. It tries about 80 arrangements, so it can miss a better one.
 
@@ -53,6 +54,7 @@ Apart from that last row, the proofs stop at the functions in rules/. That the p
 The brief leaves these open, so they're choices.
 
 - One spot is chosen at a time, and the view, the counts and the advice follow it. Advice on a hidden group names another spot that sees it better.
+- When a whole plan is replaced or brought back, the chosen spot is known by its name, or else by its place. Two spots that are alike in every way can't always be told apart, but have the same view.
 - A plant has from 1 to 20 flowers, by its form and spread, which stand for all of its real ones. They're the ones in the picture, and one is visible if its middle is.
 - Only leaves hide things. A plant's form says how much of its height is leafy, so you can see through tall verbena and not through a rose. Stems that stand through the winter hide as much as leaves do.
 - A group is reported as hidden in a month when at least half of its flowers are. A month is bare when no flower is in view.

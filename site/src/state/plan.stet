@@ -1,6 +1,7 @@
-// The plan that's being worked on, which is saved in the browser, and its history.
+// The plan that's being worked on, which is saved in the browser, its history and its chosen spot.
 import storage
 import extra/undo { History }
+import ../rules/choice { Choice }
 import ../rules/example { example_garden }
 import ../rules/garden { Garden }
 
@@ -15,7 +16,11 @@ var history = History<Garden>.new(max_steps: 200)
 // The plan as it would be if the drag that's under way ended now. It isn't saved.
 var draft: Garden? = none
 
+// This is renewed at each change to the saved plan, so it's never more than a step behind.
+var choice = Choice { spots: @store.value.spots, index: 0 }
+
 pub live saved = @store.value
+pub live spot_index = @choice.index_in(@saved.spots)
 pub live garden = @draft else @saved
 pub live has_draft = @draft is not none
 pub live is_unreadable = @store.is_unreadable
@@ -33,10 +38,18 @@ pub fn unread_text() -> Text {
 
 pub fn discard_set_aside() { @set_aside.set("") }
 
+pub fn choose_spot(index: Size) { @choice = Choice { spots: @saved.spots, index } }
+
+fn save(garden: Garden) {
+  @store.set(garden)
+  choose_spot(@spot_index)
+}
+
 // Another tab has changed the plan, and Undo mustn't erase its work.
 fn start_afresh() {
   @history.clear()
   @draft = none
+  choose_spot(@spot_index)
 }
 
 // Saves a plan, as one step of the history.
@@ -44,7 +57,7 @@ pub fn replace_with(take changed: Garden) {
   @draft = none
   if changed == @saved { return }
   @history.record(@saved)
-  @store.set(changed)
+  save(changed)
 }
 
 pub fn change(make_change: fn(edit Garden)) {
@@ -63,11 +76,11 @@ pub fn keep_draft() {
 pub fn step_back() {
   var earlier = copy @saved
   @draft = none
-  if @history.undo(edit earlier) { @store.set(earlier) }
+  if @history.undo(edit earlier) { save(earlier) }
 }
 
 pub fn step_forward() {
   var later = copy @saved
   @draft = none
-  if @history.redo(edit later) { @store.set(later) }
+  if @history.redo(edit later) { save(later) }
 }

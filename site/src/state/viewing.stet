@@ -10,10 +10,8 @@ pub var month = Month.june
 pub var year: Year = 3
 pub var is_playing = false
 pub var marks_hidden = true
-var chosen_spot: Size = 0
 
-// The spot that was chosen may since have been removed.
-pub live spot_index: Size = min(@chosen_spot, plan.garden.spots.size - 1)
+pub live spot_index = plan.spot_index
 pub live spot = plan.garden.spots[@spot_index]
 pub live viewer = Viewer(plan.garden, @spot)
 pub live sightings = look(plan.garden, @viewer, @month, @year)
@@ -23,7 +21,7 @@ pub live display = @displays[Int(@month)]
 
 pub fn show_month(month: Month) { (@month, @is_playing) = (month, false) }
 pub fn show_year(year: Year) { (@year, @is_playing) = (year, false) }
-pub fn look_from(index: Size) { @chosen_spot = index }
+pub fn look_from(index: Size) { plan.choose_spot(index) }
 pub fn mark_hidden(is_on: Bool) { @marks_hidden = is_on }
 pub fn play_or_pause() { @is_playing = not @is_playing }
 

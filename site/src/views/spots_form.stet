@@ -32,12 +32,7 @@ view SpotCard(index: Size, spot: Spot) {
     if Name.of(unicode.trim(typed)) is some(name) { set(Spot { ..spot, name }) }
   }
 
-  fn remove() {
-    // The spots after this one move up, and the choice moves with them.
-    chosen = viewing.spot_index
-    plan.change(garden => garden.remove_spot(index))
-    if chosen > index { viewing.look_from(chosen - 1) }
-  }
+  fn remove() { plan.change(garden => garden.remove_spot(index)) }
 
   <div class="spot" class.chosen={index == viewing.spot_index}>
     <header>
