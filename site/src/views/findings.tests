@@ -204,3 +204,19 @@ test "spacing out is refused if it would cost a plant, but the Spacing field doe
   tab.type("Spacing", "Normal")
   expect saved_plan(tab).bed.plants.size == 2
 }
+
+test "a bed that's made deep enough to swallow the path says so, from either spot" {
+  tab = open_tab("/")
+  tab.click("Bed")
+  tab.type("Depth in cm", "900")
+  tab.press("enter")
+  tab.click("Advice")
+  for name in ["Kitchen window", "Path"] {
+    tab.click(name)
+    expect card(tab, "inside") == ["Path is inside the bed", "Drag it out of the bed on the plan."]
+  }
+
+  expect tab.texts(css(".sidebar .badge")) == ["4"]
+  tab.click("Undo")
+  expect tab.texts(css(".sidebar .badge")) == ["3"] and card(tab, "inside") == []
+}
