@@ -1,13 +1,13 @@
-import test_tabs { BrowserTab, css, open_tab }
+import test_tabs { BrowserTab, css, in_row, open_tab }
 import ../helpers { open_with, pink_behind_giant, pink_beside_giant, saved_plan, tally }
 import ../rules/catalog { Stock, catalog }
 import ../rules/example { empty_garden }
 import ../rules/garden { Garden, Spot }
 import ../rules/group { Group }
-import ../rules/outline { Bounds, Point }
+import ../rules/outline { Bounds, Coordinate, Outline, Point }
 import ../rules/samples { bed_with, bulb, giant, group_of, pink }
 import ../rules/shapes { Shape }
-import ../rules/species { Species }
+import ../rules/species { Name, Species }
 
 with test_tabs
 
@@ -219,4 +219,36 @@ test "a bed that's made deep enough to swallow the path says so, from either spo
   expect tab.texts(css(".sidebar .badge")) == ["4"]
   tab.click("Undo")
   expect tab.texts(css(".sidebar .badge")) == ["3"] and card(tab, "inside") == []
+}
+
+// The bed is a square with its front right corner cut off, from (400, 100) to (100, 400).
+test "every spot that's inside the outline is named and counted, and none that's on an edge" {
+  var garden = bed_with([group_of(1, pink, 200, 100)])
+  garden.set_species(pink, Species { ..garden.species_for(pink), flowering: Month.all })
+  corners: List<(Coordinate, Coordinate)> = [(0, 0), (400, 0), (400, 100), (100, 400), (0, 400)]
+  garden.reshape(Outline { corners: corners.map(((x, y)) => Point { x, y }) })
+  places: List<(Name, Coordinate, Coordinate)> = [
+    ("Left edge", 0, 50),
+    ("Back edge", 50, 0),
+    ("Right edge", 400, 50),
+    ("Front edge", 50, 400),
+    ("Slant", 250, 250),
+    ("Corner", 400, 100),
+    ("Cut off", 300, 300),
+    ("Just in", 250, 249),
+    ("Stone", 1, 1),
+    ("Stone", 100, 100),
+  ]
+  for (name, x, y) in places {
+    garden.add_spot(Spot { name, setting: :seat, at: Point { x, y }, eye: 110 })
+  }
+
+  tab = open_with(garden)
+  expect tab.texts(css(".findings h3"))
+    == ["Just in is inside the bed", "Stone is inside the bed", "Stone is inside the bed"]
+  expect tab.texts(css(".sidebar .badge")) == ["3"] and tab.count(css(".all-clear")) == 0
+  tab.click(in_row("Just in is inside the bed", "Show me"))
+  expect tab.is_visible("As seen from Just in in year 3.") and tally(tab) == "13 flowers in view"
+  tab.press_in("Move Just in", "down")
+  expect tab.texts(css(".sidebar .badge")) == ["2"]
 }
