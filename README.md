@@ -14,7 +14,7 @@ It's written in Stet, whose pages are experimental. It has only been tried in Ch
 It opens on an example border that has a few faults to find. **New** starts an empty bed.
 
 - **Design.** Shape the bed, place your viewing spots, and add plants from the list or describe your own. Drag a group on the plan, and its plants are spaced round the others while the view follows. Pick any month of the first ten years, or press play.
-- **Advice** points out hidden blooms, bare months, crowding to come and groups that don't fit. **Find a better place** tries a group all over the bed, and in its neighbors' places. **Space them out** gives a close group normal spacing. If that would do harm, it changes nothing and says why, though the Spacing field always does as it's told.
+- **Advice** points out hidden blooms, bare months, crowding to come, groups that don't fit and spots that are inside the bed. **Find a better place** tries a group all over the bed, and in its neighbors' places. **Space them out** gives a close group normal spacing. If that would do harm, it changes nothing and says why, though the Spacing field always does as it's told.
 - **Calendar** has a picture of each month, and a chart of how many of each group's flowers are in view.
 - **Shopping list** takes off what you already own, and can be copied, downloaded or printed.
 
@@ -37,6 +37,7 @@ The last 200 changes can be undone until the page is reloaded, and a plan can be
 | Hidden blooms and bare months are pointed out. | A group is reported for just the months when at least half of its flowers are hidden, with the counts of the worst one. The group that's blamed is in the way of some of them, and no other is in the way of more. A month is reported as bare just when no flower is in view. | Naming a spot that sees it better, and putting months into words such as "March to May". |
 | Crowding is pointed out ahead of time. | Every pair of plants that's too close in any year is found, to within a centimeter of the rule below. Each two groups are reported once, with the first year that any of their plants are too close. | The rings on the plan. |
 | A group that doesn't fit is pointed out. | Just the groups with fewer plants than were asked for are reported, with both numbers. | |
+| A spot inside the bed is pointed out. | Just the spots that pass the check for being inside the outline are reported, once each, whichever is chosen. | That check, by which a spot exactly on the edge is outside, against a slow model. |
 | Undo and Redo don't change where you're looking from. | If a step changes only the chosen spot, it stays chosen. Otherwise, if a spot just like it is still there, such a spot is chosen. One of the plan's spots is always chosen. | That every step is followed, including another tab's, and which spot is chosen when none is just like it. |
 | Space them out never costs a plant, and never starts or hastens crowding between groups. | It gives the group normal spacing just when no group would have fewer plants, and no two groups would be crowded in a year when they weren't. Otherwise it's refused. | The groups, years and numbers that its message gives, against a slow model. |
 | New and Open never replace your work until you've agreed. | The action that replaces a plan only does so if the plan passed the check for being the example, or the answer was Replace, or it was Save a copy first and the download has been started. | That check, that New and Open go through that action, that each button gives its own answer, and what's in the copy. |

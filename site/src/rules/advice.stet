@@ -149,3 +149,18 @@ pub fn short_groups(garden: Garden) -> List<ShortGroup> {
 
   found
 }
+
+// The spots that are inside the bed, by their places in the list.
+pub fn spots_in_bed(garden: Garden) -> List<Size> {
+  claim every index in result { index < garden.spots.size }
+  claim every index in 0..garden.spots.size {
+    result.count(it => it == index) == if garden.bed.outline.surrounds(garden.spots[index].at) { 1 } else { 0 }
+  }
+
+  var found = List<Size>()
+  for index, spot in garden.spots {
+    if garden.bed.outline.surrounds(spot.at) { found.push(index) }
+  }
+
+  found
+}

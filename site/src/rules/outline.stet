@@ -72,6 +72,12 @@ fn Edge.is_left_of(self, point: Point) -> Bool {
   (@from.y > point.y) != (@to.y > point.y) and (@side_of(point) < 0) == (@to.y > @from.y)
 }
 
+fn Edge.passes_through(self, point: Point) -> Bool {
+  @side_of(point) == 0
+    and min(@from.x, @to.x) <= point.x <= max(@from.x, @to.x)
+    and min(@from.y, @to.y) <= point.y <= max(@from.y, @to.y)
+}
+
 fn Edge.separates(self, other: Edge) -> Bool { @side_of(other.from) * @side_of(other.to) < 0 }
 
 pub fn Edge.middle(self) -> Point { Bounds.around([@from, @to]).center() }
@@ -96,6 +102,11 @@ pub fn Outline.holds(self, center: Point, radius: Reach) -> Bool {
   }
 
   is_inside
+}
+
+// Whether a point is inside the outline. One that's exactly on an edge is outside.
+pub fn Outline.surrounds(self, point: Point) -> Bool {
+  @holds(point, 0) and not @edges().any(edge => edge.passes_through(point))
 }
 
 pub fn Outline.square_meters(self) -> F64 {

@@ -136,3 +136,16 @@ test "any bed holds just the circles that it goes round and keeps clear of" (
     }
   }
 }
+
+// A point of this grid that's off an edge is at least a tenth of a centimeter from it.
+test "any bed surrounds just the points that it goes round and doesn't touch" (doodle: Doodle) {
+  outline = drawn(doodle)
+  if outline.crosses_itself() { return }
+  for y in -25..=225 by 25 {
+    for x in [-25, -1, 0, 1, 25, 49, 50, 51, 75, 100, 124, 125, 126, 150, 199, 200, 201] {
+      is_clear = clearance(outline, F64(x), F64(y)) > 0.000001
+      expect outline.surrounds(Point { x, y })
+        == (is_clear and turns_round(outline, F64(x), F64(y)) != 0)
+    }
+  }
+}

@@ -12,7 +12,7 @@ article {
 
 article[data-kind="hidden"] { --tone: light-dark(#7a4bb5, #c0a4ee) }
 article[data-kind="bare"] { --tone: light-dark(#3b6ea5, #94bbe6) }
-article[data-kind="short"] { --tone: var(--alarm) }
+article:is([data-kind="short"], [data-kind="inside"]) { --tone: var(--alarm) }
 article[data-kind="crowded"] { --tone: light-dark(#b86a08, #ffb960) }
 h3 { position: relative; font-size: 1rem; line-height: 1.25 }
 h3 :global(svg) { position: absolute; inset: 0.1rem auto auto -1.55rem; color: var(--tone) }

@@ -1,7 +1,8 @@
-// The advice: hidden blooms, bare months, crowding to come, and groups that don't fit.
+// The advice: spots in the bed, hidden blooms, bare months, crowding, and groups that don't fit.
 import icons { Icon }
 import ../rules/advice {
   CrowdedGroups, HiddenGroup, ShortGroup, bare_spells, crowded_groups, hidden_groups, short_groups,
+  spots_in_bed,
 }
 import ../rules/display { displays_of }
 import ../rules/month { Month, describe }
@@ -12,6 +13,7 @@ import ../state/panels
 import ../state/plan
 import ../state/viewing
 
+live inside = spots_in_bed(plan.garden)
 live hidden = hidden_groups(plan.garden, viewing.displays)
 live bare = bare_spells(viewing.displays)
 live crowded = crowded_groups(viewing.squeezes)
@@ -22,7 +24,7 @@ live outlooks = plan.saved.spots
   .filter(spot => plan.saved.spots.get(viewing.spot_index) != spot)
   .map(spot => (spot.name, displays_of(plan.saved, Viewer(plan.saved, spot), viewing.year)))
 
-pub live count = @hidden.size + @bare.size + @crowded.size + @short.size
+pub live count = @inside.size + @hidden.size + @bare.size + @crowded.size + @short.size
 
 pub view Findings() {
   <div class="findings" tabindex="-1">
@@ -33,6 +35,7 @@ pub view Findings() {
         "Every month has flowers in view, no group is mostly hidden, and everything has room to grow."
       </p>
     }
+    for index in @inside { <InsideCard index={index}/> }
     for found in @hidden key found.showing.group { <HiddenCard found={found}/> }
     for spell in @bare key spell[0] { <BareCard months={spell}/> }
     for found in @short key found.group { <ShortCard found={found}/> }
@@ -56,6 +59,16 @@ view Remedies(group: Int, on.show) {
       <Icon name={icons.wand_sparkles}/>"Find a better place"
     </button>
   </footer>
+}
+
+view InsideCard(index: Size) {
+  spot = plan.garden.spots.get(index) else return
+
+  <article data-kind="inside">
+    <h3><Icon name={icons.map_pin}/>"{spot.name} is inside the bed"</h3>
+    <p>"Drag it out of the bed on the plan."</p>
+    <footer><ShowMe on.show={viewing.look_from(index)}/></footer>
+  </article>
 }
 
 view HiddenCard(found: HiddenGroup) {
