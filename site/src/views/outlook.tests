@@ -1,4 +1,4 @@
-import test_tabs { BrowserTab, css }
+import test_tabs { BoundingBox, BrowserTab, css, open_blank_tab }
 import ../helpers { open_with, pink_behind_giant, pink_beside_giant, tally }
 import ../rules/garden { Spot }
 import ../rules/outline { Point }
@@ -68,4 +68,31 @@ test "a later year shows what the spreading plants will hide" {
   expect tally(tab) == "13 flowers in view"
   tab.type("Year", "3")
   expect tally(tab) == "0 flowers in view, 13 hidden"
+}
+
+// A window that's narrowed after the page has opened starts with the panes of a wide one.
+type Device = touch_screen | narrow_window | narrowed_window
+
+fn open_phone(width: Int, device: Device) -> BrowserTab {
+  tab = open_blank_tab()
+  if device == :touch_screen { tab.add_touch_screen() }
+  if device != :narrowed_window { tab.resize(width, 800) }
+  tab.visit("/")
+  tab.resize(width, 800)
+  tab
+}
+
+fn controls(tab: BrowserTab) -> List<BoundingBox> {
+  tab.bounding_boxes(css(".picture :is(.caption, .marks, .spots, .zoomable-buttons button)"))
+}
+
+test "on a phone, nothing covers the example, and the view and the plan fit the screen together" {
+  tab = open_phone(390, each(Device.touch_screen, :narrow_window, :narrowed_window))
+  for spot in ["Path", "Kitchen window"] {
+    tab.click(spot)
+    drawn = tab.bounding_boxes(css("#scene :is(.plant, .soil)"))
+    expect controls(tab).count(control => drawn.any(it => it.overlaps(control))) == 0
+    (view, bed) = (tab.bounding_box(css("#outlook")), tab.bounding_box(css("#plan .soil")))
+    expect view.y >= 0.0 and view.y + view.height <= bed.y and bed.y + bed.height <= 800.0
+  }
 }
