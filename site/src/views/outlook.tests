@@ -1,5 +1,7 @@
-import test_tabs { BoundingBox, BrowserTab, css, open_blank_tab }
-import ../helpers { open_with, pink_behind_giant, pink_beside_giant, tally }
+import json
+import test_tabs { BoundingBox, BrowserTab, css, open_blank_tab, open_tab }
+import ../helpers { open_with, pink_behind_giant, pink_beside_giant, storage_key, tally }
+import ../rules/example { example_garden }
 import ../rules/garden { Spot }
 import ../rules/outline { Point }
 import ../rules/samples { bed_with, giant, group_of, pink }
@@ -95,4 +97,35 @@ test "on a phone, nothing covers the example, and the view and the plan fit the 
     (view, bed) = (tab.bounding_box(css("#outlook")), tab.bounding_box(css("#plan .soil")))
     expect view.y >= 0.0 and view.y + view.height <= bed.y and bed.y + bed.height <= 800.0
   }
+}
+
+// Any plan is drawn within the picture's box, so nothing that's clear of that can cover a plant.
+test "on any phone, each control is whole, and clear of the picture and of the others" {
+  set_time_limit(120s)
+  width = each(360, 390, 430)
+  tab = open_phone(width, each(Device.touch_screen, :narrow_window, :narrowed_window))
+  var garden = example_garden()
+  for _ in 0..4 {
+    garden.add_spot(Spot { ..garden.spots[1], name: "The bench by the old pear tree" })
+  }
+
+  tab.store(:local, storage_key, json.encode(garden))
+  tab.click("September")
+  tab.type("Year", "10")
+
+  // The divider starts where it is, and is then moved as far up as it goes.
+  for key in ["shift", "home"] {
+    tab.press_in(css("[role=separator]"), key)
+    (picture, months) = (tab.bounding_box(css("#scene")), tab.bounding_box(css(".timeline")))
+    boxes = controls(tab) + [picture, months]
+    expect boxes.all(box => boxes.count(other => other.overlaps(box)) == 1)
+    expect boxes.all(box => box.x >= 0.0 and box.x + box.width <= F64(width))
+    expect picture.height >= 150.0 and not tab.overflows_horizontally(css(".caption"))
+  }
+}
+
+test "on a wide screen, the controls lie over the picture" {
+  tab = open_tab("/")
+  tab.resize(each(960, 1280), 800)
+  expect controls(tab).all(control => control.overlaps(tab.bounding_box(css("#scene"))))
 }
