@@ -13,7 +13,7 @@ It's written in Stet, whose pages are experimental. It has only been tried in Ch
 
 It opens on an example border that has a few faults to find. **New** starts an empty bed.
 
-- **Design.** Shape the bed, place your viewing spots, and add plants from the list or describe your own. Drag a group on the plan, and its plants are spaced round the others while the view follows. Pick any month of the first ten years, or press play.
+- **Design.** Shape the bed, place your viewing spots, and add plants from the list or describe your own. Drag a group on the plan, and its plants are spaced round the others while the view follows. Pick any month of the first ten years, or press play. In a window up to 480 pixels wide, the view's caption and buttons go above and below the picture, and not over it.
 - **Advice** points out hidden blooms, bare months, crowding to come, groups that don't fit and spots that are inside the bed. **Find a better place** tries a group all over the bed, and in its neighbors' places. **Space them out** gives a close group normal spacing. If that would do harm, it changes nothing and says why, though the Spacing field always does as it's told.
 - **Calendar** has a picture of each month, and a chart of how many of each group's flowers are in view.
 - **Shopping list** takes off what you already own, and can be copied, downloaded or printed.
@@ -42,7 +42,7 @@ The last 200 changes can be undone until the page is reloaded, and a plan can be
 | Space them out never costs a plant, and never starts or hastens crowding between groups. | It gives the group normal spacing just when no group would have fewer plants, and no two groups would be crowded in a year when they weren't. Otherwise it's refused. | The groups, years and numbers that its message gives, against a slow model. |
 | New and Open never replace your work until you've agreed. | The action that replaces a plan only does so if the plan passed the check for being the example, or the answer was Replace, or it was Save a copy first and the download has been started. | That check, that New and Open go through that action, that each button gives its own answer, and what's in the copy. |
 
-Apart from the row on New and Open, the proofs stop at the functions in rules/. That the page gives them the chosen spot, month and year, and shows their answers, is tested by reading the screen back. Forms, undo and saving are only tested too. No proof says that a call finishes, or that it can't panic.
+Apart from the row on New and Open, the proofs stop at the functions in rules/. That the page gives them the chosen spot, month and year, and shows their answers, is tested by reading the screen back. Forms, the history, saving and the layout on a phone are only tested too. No proof says that a call finishes, or that it can't panic.
 
 **Find a better place** never costs a group a plant. Over the chosen year and from the chosen spot, it never leaves fewer flowers in view, more bare months or more crowded pairs from different groups. Those rules are checked on every call. Adding up the totals is only tested, and so is that it finds a place when there's one. It's proved to keep every group, with its species, number, spacing and shape. It tries about 80 arrangements, so it can miss a better one.
 
@@ -80,11 +80,12 @@ It's all in site/src.
 
 - rules/ has the plan, the lines of sight, the advice and the shopping list, as plain functions with their claims. Start with garden.stet and sight.stet.
 - art/ turns plants and scenery into SVG paths.
-- state/ has the saved plan with its history, and what's selected, dragged or shown.
+- state/ has the saved plan with its history and its chosen spot, the question before it's replaced, and what's selected, dragged or shown.
 - views/ has the markup, each file with its styles and page tests.
 
-It uses Stet's look, data tables, panes, zoomable, undo, uploads, icons, dialogs, menus, tabs, toasts, tooltips and shortcuts. Three parts that might have fitted were left:
+It uses Stet's look, data tables, panes, zoomable, undo, uploads, icons, dialogs, menus, tabs, toasts, tooltips and shortcuts. Four parts that might have fitted were left:
 
+- The dialog widget's ready-made question, for Escape in the plant form, since declining it cleared a mistyped number. That question is a dialog of its own, as is the one about replacing a plan, which has three answers.
 - The combobox, since plants are browsed by picture and dragged from a list that has to stay open.
 - The range slider for flowering times, since a season can run over the new year or come twice.
 - Zoomable on the plan, where a drag has to move a group and not the picture. The view has it.

@@ -32,6 +32,11 @@ h2, h3 { font-family: var(--font-heading); letter-spacing: 0; text-wrap: wrap }
   .screen[data-screen="design"] { grid-template: min(88vw + 14.5rem, 50rem) auto / minmax(0, 1fr) }
 }
 
+/* A phone's view has rows for its controls. */
+@media (width <= 480px) {
+  .screen[data-screen="design"] { grid-template-rows: calc(88vw + 17.5rem) auto }
+}
+
 @media print {
   .app { print-color-adjust: exact }
 }

@@ -1,4 +1,5 @@
 // A planner for a flower bed, which shows the blooms that can really be seen in each month.
+import viewport
 import extra/panes { Pane, Panes }
 import widgets/dialog
 import widgets/tabs
@@ -38,14 +39,20 @@ view Page() {
 }
 
 // The plan starts about as tall as the picture, or shorter if the window is too narrow for that.
-fn first_layout() -> List<Pane> {
+fn first_plan_height() -> Int {
   (width, height) = Window.size()
-  plan_height = min((height - 160) / 2, width / 2).clamp(160, 2000)
-  [Pane { label: "View", least: 220 }, Pane { label: "Plan", size: plan_height, least: 160 }]
+  min((height - 160) / 2, width / 2).clamp(160, 2000)
 }
 
 view Design() {
-  var halves = first_layout()
+  var plan_height = first_plan_height()
+
+  // On a phone, the view's controls take room from the picture (outlook.css).
+  live least_view_height = if viewport.width <= 480 { 380 } else { 220 }
+  live halves = [
+    Pane { label: "View", least: @least_view_height },
+    Pane { label: "Plan", size: @plan_height, least: 160 },
+  ]
 
   <Panes class="workspace" panes={@halves} is_stacked={true}>
     view pane(index) {

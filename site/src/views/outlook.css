@@ -25,3 +25,19 @@
   .corner { inset: auto auto 0.4rem 0.4rem; max-inline-size: calc(100% - 8.5rem) }
   .marks { inset: 2.3rem auto auto 0.4rem; padding-block: 0.1rem; font-size: 0.7rem }
 }
+
+/* On a phone, the controls go above and below the picture, where they can't cover any of it. */
+@media (width <= 480px) {
+  .picture {
+    display: grid;
+    grid-template: auto minmax(0, 1fr) 3rem / minmax(0, 1fr) auto;
+    background: var(--card);
+  }
+
+  /* The zoom buttons go in the corner of the nearest positioned element, and so in the last row. */
+  .picture > :global(.zoomable) { position: static; grid-area: 2 / 1 / 3 / 3 }
+  .picture :global(.zoomable-frame) { container-type: size }
+  .picture[data-setting="window"]::after { grid-area: 2 / 1 / 3 / 3 }
+  .caption, .marks { position: static; align-self: center; background: none }
+  .caption { display: block; padding: 0.25rem 0 0.2rem 0.65rem; white-space: nowrap }
+}
