@@ -154,7 +154,8 @@ pub fn short_groups(garden: Garden) -> List<ShortGroup> {
 pub fn spots_in_bed(garden: Garden) -> List<Size> {
   claim every index in result { index < garden.spots.size }
   claim every index in 0..garden.spots.size {
-    result.count(it => it == index) == if garden.bed.outline.surrounds(garden.spots[index].at) { 1 } else { 0 }
+    result.count(it => it == index)
+      == if garden.bed.outline.surrounds(garden.spots[index].at) { 1 } else { 0 }
   }
 
   var found = List<Size>()

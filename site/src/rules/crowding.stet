@@ -106,18 +106,25 @@ pub fn squeezes_in(garden: Garden) -> List<Squeeze> {
 // Two groups crowd each other in just the years when some squeeze between them has begun.
 pub proof fn squeezes_tell(garden: Garden, first: Int, second: Int, year: Year) {
   claim if squeezes_in(garden) returns squeezes {
-    first == second or do_groups_crowd(garden, first, second, year) == any it in squeezes {
-      it.from <= year and ((it.a.group == first and it.b.group == second) or (it.a.group == second and it.b.group == first))
-    }
+    first == second
+      or do_groups_crowd(garden, first, second, year) == any it in squeezes {
+        it.from <= year
+          and ((it.a.group == first and it.b.group == second)
+            or (it.a.group == second and it.b.group == first))
+      }
   }
 
   prove every a in garden.bed.plants {
-    every b in garden.bed.plants { is_crowding(garden, a, b, year) == is_crowding(garden, b, a, year) }
+    every b in garden.bed.plants {
+      is_crowding(garden, a, b, year) == is_crowding(garden, b, a, year)
+    }
   }
 
   prove every it in squeezes_in(garden) {
     if it.from <= year { is_crowding(garden, it.a, it.b, year) }
-  } by { stays_crowded(garden, it.a, it.b, it.from, year) }
+  } by {
+    stays_crowded(garden, it.a, it.b, it.from, year)
+  }
 }
 
 pub fn is_squeezed(plant: Plant, squeezes: [Squeeze], year: Year) -> Bool {
