@@ -39,7 +39,7 @@ The last 200 changes can be undone until the page is reloaded, and a plan can be
 | A group that doesn't fit is pointed out. | Just the groups with fewer plants than were asked for are reported, with both numbers. | |
 | A spot inside the bed is pointed out. | Just the spots that pass the check for being inside the outline are reported, once each, whichever is chosen. | That check, by which a spot exactly on the edge is outside, against a slow model. |
 | Undo and Redo don't change where you're looking from. | If a step changes only the chosen spot, it stays chosen. Otherwise, if a spot just like it is still there, such a spot is chosen. One of the plan's spots is always chosen. | That every step is followed, including another tab's, and which spot is chosen when none is just like it. |
-| Space them out never costs a plant, and never starts or hastens crowding between groups. | It gives the group normal spacing just when no group would have fewer plants, and no two groups would be crowded in a year when they weren't. Otherwise it's refused. | The groups, years and numbers that its message gives, against a slow model. |
+| Space them out never costs a plant, and never starts or hastens crowding between groups. | The rule is checked on every call, and that check is exact. The group gets normal spacing just when no group would have fewer plants, and no two groups would be crowded in a year when they weren't. | That a refusal leaves the plan alone, and the groups, years and numbers that its message gives, against a slow model. |
 | New and Open never replace your work until you've agreed. | The action that replaces a plan only does so if the plan passed the check for being the example, or the answer was Replace, or it was Save a copy first and the download has been started. | That check, that New and Open go through that action, that each button gives its own answer, and what's in the copy. |
 
 Apart from the row on New and Open, the proofs stop at the functions in rules/. That the page gives them the chosen spot, month and year, and shows their answers, is tested by reading the screen back. Forms, the history, saving and the layout on a phone are only tested too. No proof says that a call finishes, or that it can't panic.
