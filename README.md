@@ -16,7 +16,15 @@ It opens on an example border that has a few faults to find. **New** starts an e
 - **Design.** Shape the bed, place your viewing spots, and add plants from the list or describe your own. Drag a group on the plan, and its plants are spaced round the others while the view follows. Pick any month of the first ten years, or press play. In a window up to 480 pixels wide, the view's caption and buttons go above and below the picture, and not over it.
 - **Advice** points out hidden blooms, bare months, crowding to come, groups that don't fit and spots that are inside the bed. **Find a better place** tries a group all over the bed, and in its neighbors' places. **Space them out** gives a close group normal spacing. If that would do harm, it changes nothing and says why, though the Spacing field always does as it's told.
 - **Calendar** has a picture of each month, and a chart of how many of each group's flowers are in view.
-- **Shopping list** takes off what you already own, and can be copied, downloaded or printed.
+- **Shopping list** takes off what you already own, and can be copied, downloaded or printed. Have is all that you own, planted or not, so Buy is Needed less the larger of Have and In the ground.
+- **Planting plan** has a drawing to scale, and a key with each plant's center in centimeters from the left and from the back. Those start from the back left corner of the rectangle that just holds the outline. It's the same for every month, year and spot, and prints on upright A4 or Letter.
+
+A group that has plants can be ticked **In the ground**, in its settings or in the key. A short group's number then becomes the number that it has. **Years there already**, from 0 to 30, is added to its age wherever its size matters, and unticking forgets it. A plant in the ground never moves or goes, except by Undo, Redo, New or Open:
+
+- Its group can't be dragged, nudged, removed, or given another number, spacing or shape, until it's unticked.
+- **Find a better place** and **Space them out** leave it alone. Advice offers to move the other group that it names, or else says that nothing can move.
+- An outline that would cut into its ground is refused, and the groups are named.
+- A new spread for its species leaves it where it stands. That's refused if it would then share ground, cross the edge or be closer than its group's spacing.
 
 The browser keeps one plan, so **Empty bed**, **Example border** and **Open** ask before they replace it, unless it's exactly the example. **Save a copy first** downloads the plan as it stands at that press, and **Cancel** or Escape changes nothing. **Example border** and **Open** replace your own plants too, and the question says so. In the plant form, Escape asks before it discards any change, and **Cancel** closes it at once.
 
