@@ -4,7 +4,7 @@ import unicode
 import ./bed { Bed, Plant }
 import ./group { Group, Sweep, are_crowded }
 import ./outline { Outline, Point }
-import ./species { Name, Species }
+import ./species { Name, Species, YearsThere }
 
 pub type EyeHeight = Int where 30 <= it <= 800, "Eye height is from 30 to 800 cm."
 pub type Owned = Int where 0 <= it <= 9999, "Give a whole number from 0 to 9999."
@@ -24,6 +24,8 @@ pub type Garden {
   pub readonly groups: Map<Int, Group>,
   pub readonly spots: List<Spot>,
   pub readonly owned: Map<Int, Owned>,
+  // The groups that are in the ground, and how long each had been there when year 1 began.
+  pub readonly in_ground: Map<Int, YearsThere> = Map(),
 }
   claim not @spots.is_empty()
   claim every _, group in @groups { @species.has(group.species) }
@@ -101,6 +103,8 @@ pub fn Garden.group_name(self, number: Int) -> Text {
   group = @groups.get(number) else return "Group {number}"
   "{@species_for(group.species).name} ({number})"
 }
+
+pub fn Garden.is_in_ground(self, group: Int) -> Bool { @in_ground.has(group) }
 
 // Whether a plant of this group can't go at a place: its ground would cross the bed's edge or
 // another plant's, or it would be closer to one of its own group than their spacing.
@@ -332,6 +336,45 @@ pub fn Garden.set_owned(edit self, species: Int, count: Owned) {
   claim identical(self, Garden { ..old self, owned: @owned })
 
   if @species.has(species) { @owned[species] = count }
+}
+
+// Says how long a group has been in the ground, unless it has no plants. One that's short of plants
+// makes do with those that it has.
+pub fn Garden.put_in_ground(edit self, number: Int, years: YearsThere) {
+  claim if @bed.count_of(number) == 0 {
+    identical(self, old self)
+  } else {
+    @in_ground.get(number) == years
+      and (old @groups).get(number) is some(before)
+      and @groups.get(number) is some(after)
+      and after == Group { ..before, count: after.count }
+      and after.count == @bed.count_of(number)
+  }
+
+  claim every other: Int {
+    other == number
+      or (@groups.get(other) == (old @groups).get(other)
+        and @in_ground.get(other) == (old @in_ground).get(other))
+  }
+
+  claim identical(self, Garden { ..old self, groups: @groups, in_ground: @in_ground })
+
+  count = @bed.count_of(number)
+  if count == 0 { return }
+  group = @groups.get(number) else panic("no plant outlives its group")
+  @groups[number] = Group { ..group, count }
+  @in_ground[number] = years
+}
+
+// Frees a group to be moved, and forgets its years.
+pub fn Garden.lift(edit self, number: Int) {
+  claim every other: Int {
+    @in_ground.get(other) == if other == number { none } else { (old @in_ground).get(other) }
+  }
+
+  claim identical(self, Garden { ..old self, in_ground: @in_ground })
+
+  @in_ground.retain((other, _) => other != number)
 }
 
 pub fn Garden.add_spot(edit self, take spot: Spot) { @spots.push(spot) }

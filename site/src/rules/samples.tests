@@ -1,10 +1,12 @@
 // Small gardens for tests, with round numbers that can be worked through by hand.
 import ./garden { Garden, Spot }
-import ./group { Count, Group }
+import ./catalog { Stock, catalog }
+import ./example { empty_garden }
+import ./group { Count, Group, Spacing }
 import ./month { Month }
 import ./outline { Bounds, Coordinate, Point }
 import ./shapes { Shape }
-import ./species { Species }
+import ./species { Species, YearsThere }
 
 pub const pink = 1
 pub const giant = 2
@@ -62,6 +64,27 @@ pub fn group_of(count: Count, species: Int, x: Coordinate, y: Coordinate) -> Gro
 pub fn bed_with(groups: [Group]) -> Garden {
   var garden = empty_bed()
   for group in groups { garden.set_group(garden.next_group(), group) }
+  garden
+}
+
+// Three anemones are asked for in the middle of a straight bed.
+pub fn anemones_in(width: Int, depth: Int, spacing: Spacing = :close) -> Garden {
+  bounds = Bounds { left: 0, top: 0, right: width, bottom: depth }
+  var garden = empty_garden(catalog())
+  garden.reshape(Shape.straight.filling(bounds))
+  garden.set_group(1, Group {
+    species: Stock.anemone.number(),
+    center: bounds.center(),
+    count: 3,
+    spacing,
+    drift: :across,
+  })
+
+  garden
+}
+
+pub fn with_in_ground(take garden: Garden, groups: [Int], years: YearsThere = 0) -> Garden {
+  for group in groups { garden.put_in_ground(group, years) }
   garden
 }
 

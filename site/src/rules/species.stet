@@ -3,9 +3,11 @@
 import ./month { Month }
 
 pub const last_year = 10
+pub const most_years_there = 30
 
 // Year 1 is the year of planting.
 pub type Year = Int where 1 <= it <= last_year, "Choose from 1 to 10 years."
+pub type YearsThere = Int where 0 <= it <= most_years_there, "Give a whole number from 0 to 30."
 pub type Height = Int where 0 <= it <= 400, "A height is from 0 to 400 cm."
 pub type Spread = Int where 8 <= it <= 300, "The spread is from 8 to 300 cm."
 pub type Name = Text where 1 <= it.size <= 120, "Give it a short name."

@@ -1,11 +1,9 @@
 import test_tabs { BrowserTab, css, in_row, open_tab }
 import ../helpers { open_with, pink_behind_giant, pink_beside_giant, saved_plan, tally }
-import ../rules/catalog { Stock, catalog }
-import ../rules/example { empty_garden }
 import ../rules/garden { Garden, Spot }
 import ../rules/group { Group }
 import ../rules/outline { Bounds, Coordinate, Outline, Point }
-import ../rules/samples { bed_with, bulb, giant, group_of, pink }
+import ../rules/samples { anemones_in, bed_with, bulb, giant, group_of, pink }
 import ../rules/shapes { Shape }
 import ../rules/species { Name, Species }
 
@@ -163,22 +161,6 @@ test "spacing out is refused if it would crowd the neighbors, and they're named"
   expect tab.is_visible(
     "Nothing has changed. At normal spacing, Delphinium (2) and Japanese anemone (3) would crowd each other from year 2, and Japanese anemone (3) and Masterwort (7) would crowd each other from year 2. Try moving the group, or planting fewer."
   )
-}
-
-// Three anemones stand close together in the middle of a straight bed.
-fn anemones_in(width: Int, depth: Int) -> Garden {
-  bounds = Bounds { left: 0, top: 0, right: width, bottom: depth }
-  var garden = empty_garden(catalog())
-  garden.reshape(Shape.straight.filling(bounds))
-  garden.set_group(1, Group {
-    species: Stock.anemone.number(),
-    center: bounds.center(),
-    count: 3,
-    spacing: :close,
-    drift: :across,
-  })
-
-  garden
 }
 
 test "spacing out keeps all three anemones in a bed that has room" {

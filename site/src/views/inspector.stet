@@ -7,6 +7,7 @@ import ../state/helping
 import ../state/panels
 import ../state/plan
 import ../state/viewing
+import ./ground_box { GroundBox }
 import ./portrait { Portrait }
 
 pub view Inspector(number: Int) {
@@ -50,6 +51,21 @@ pub view Inspector(number: Int) {
           for drift in Drift.all { <option value={drift.name}>{drift.label}</option> }
         </select>
       </label>
+    </div>
+    <div class="ground">
+      <GroundBox number={number}/>
+      if plan.garden.in_ground.get(number) is some(years) {
+        <label>
+          "Years there already"
+          <input
+            type="number"
+            min="0"
+            max="30"
+            value={years}
+            on.change={plan.change(garden => garden.put_in_ground(number, value))}
+          />
+        </label>
+      }
     </div>
     <p id="fit" class="muted" class.short={planted < group.count}>
       if planted < group.count {

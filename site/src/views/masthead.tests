@@ -168,7 +168,7 @@ test "a plan outlasts Empty bed and a reload, unless the gardener agrees" {
   expect sizes(saved_plan(tab)) == (23, 91, 3) and tab.count(css("#scene .plant")) == 91
 }
 
-type Work = outline | species | group | spot | owned
+type Work = outline | species | group | spot | owned | tick
 
 // The example, with one small change to one of its parts.
 fn example_with(work: Work) -> Garden {
@@ -179,6 +179,7 @@ fn example_with(work: Work) -> Garden {
     :group => garden.remove_group(23)
     :spot => garden.set_spot(1, Spot { ..garden.spots[1], eye: 171 })
     :owned => garden.set_owned(1, 7)
+    :tick => garden.put_in_ground(8, 0)
   }
 
   garden
@@ -186,7 +187,7 @@ fn example_with(work: Work) -> Garden {
 
 test "no way of replacing a plan touches any kind of work before there's an answer" {
   set_time_limit(120s)
-  garden = example_with(each(Work.outline, :species, :group, :spot, :owned))
+  garden = example_with(each(Work.outline, :species, :group, :spot, :owned, :tick))
   tab = open_with(garden)
   for way in Way.all {
     begin(tab, way)

@@ -1,0 +1,23 @@
+// The box that says whether a group is in the ground.
+import ../state/plan
+
+pub view GroundBox(number: Int, ...input) {
+  fn tick(is_ticked: Bool) {
+    plan.change(garden => if is_ticked {
+      garden.put_in_ground(number, 0)
+    } else {
+      garden.lift(number)
+    })
+  }
+
+  <label>
+    <input
+      type="checkbox"
+      checked={plan.garden.is_in_ground(number)}
+      disabled={plan.garden.bed.count_of(number) == 0}
+      on.change={tick(checked)}
+      ...
+    />
+    "In the ground"
+  </label>
+}
