@@ -2,8 +2,13 @@ import ./crowding { squeezes_in }
 import ./display { displays_of }
 import ./garden { EyeHeight }
 import ./group { Group }
-import ./samples { Plantings, bed_with, bulb, empty_bed, giant, group_of, pink, planted }
+import ./outline { Bounds }
+import ./samples {
+  Plantings, bed_with, bulb, empty_bed, giant, group_of, pink, planted, with_in_ground,
+}
+import ./shapes { Shape }
 import ./sight { Sighting, Viewer, look }
+import ./species { YearsThere }
 
 fn from_path(garden: Garden, year: Year = 3) -> List<Display> {
   displays_of(garden, Viewer(garden, garden.spots[0]), year)
@@ -108,4 +113,30 @@ test "two groups are reported once, with the first year that any of their plants
     Squeeze { a: plants[1], b: plants[0], from: 2 },
   ]
   expect crowded_groups(squeezes) == [CrowdedGroups { first: 1, second: 2, from: 2 }]
+}
+
+// Every sample species is full-grown by year 3, so year 10 stands for any later one.
+test "a bed that's been there some years shows and crowds as a new one does that much later" (
+  plantings: Plantings,
+  years: YearsThere,
+  year: Year,
+) {
+  fresh = planted(plantings)
+  established = with_in_ground(fresh, fresh.groups.keys(), years: years)
+  expect from_path(established, year: year) == from_path(fresh, year: min(year + years, 10))
+  expect squeezes_in(established)
+    == squeezes_in(fresh).map(it => Squeeze { ..it, from: max(it.from - years, 1) })
+}
+
+// The bed is too small for them to be more than 70 cm apart. At 90 and 90 cm wide they're crowded
+// within 67, and at 90 and 120 within 78.
+test "two groups of one species each have their own size" {
+  var fresh = bed_with([group_of(1, giant, 100, 100)])
+  fresh.reshape(Shape.straight.filling(Bounds { left: 70, top: 70, right: 200, bottom: 130 }))
+  fresh.set_group(2, group_of(1, giant, 170, 100))
+  garden = with_in_ground(fresh, [2], years: 1)
+  figures = look(garden, Viewer(garden, garden.spots[0]), :june, 1).map(it => it.figure)
+  expect figures.map(it => (Int(it.height), Int(it.radius))) == [(90, 30), (135, 45)]
+  expect squeezes_in(fresh).map(it => it.from) == [3]
+  expect squeezes_in(garden).map(it => it.from) == [2]
 }

@@ -8,9 +8,9 @@ import ./species { Year, last_year, never_shrinks }
 fn is_crowding(garden: Garden, a: Plant, b: Plant, year: Year) -> Bool {
   are_crowded(
     a.at,
-    garden.species_for(a.species).spread_in(year),
+    garden.species_for(a.species).spread_in(garden.age_of(a.group, year)),
     b.at,
-    garden.species_for(b.species).spread_in(year),
+    garden.species_for(b.species).spread_in(garden.age_of(b.group, year)),
   )
 }
 
@@ -32,8 +32,8 @@ proof fn stays_crowded(garden: Garden, a: Plant, b: Plant, earlier: Year, later:
     is_crowding(garden, a, b, later)
   }
 
-  never_shrinks(garden.species_for(a.species), earlier, later)
-  never_shrinks(garden.species_for(b.species), earlier, later)
+  never_shrinks(garden.species_for(a.species), garden.age_of(a.group, earlier), garden.age_of(a.group, later))
+  never_shrinks(garden.species_for(b.species), garden.age_of(b.group, earlier), garden.age_of(b.group, later))
 }
 
 fn first_crowded_year(garden: Garden, a: Plant, b: Plant) -> Year? {

@@ -4,7 +4,7 @@ import unicode
 import ./bed { Bed, Plant }
 import ./group { Group, Sweep, are_crowded }
 import ./outline { Outline, Point }
-import ./species { Name, Species, YearsThere }
+import ./species { Age, Name, Species, Year, YearsThere }
 
 pub type EyeHeight = Int where 30 <= it <= 800, "Eye height is from 30 to 800 cm."
 pub type Owned = Int where 0 <= it <= 9999, "Give a whole number from 0 to 9999."
@@ -105,6 +105,13 @@ pub fn Garden.group_name(self, number: Int) -> Text {
 }
 
 pub fn Garden.is_in_ground(self, group: Int) -> Bool { @in_ground.has(group) }
+
+// How old a group's plants are in one of the plan's years.
+pub fn Garden.age_of(self, group: Int, year: Year) -> Age {
+  claim if @in_ground.get(group) is some(years) { result == year + years } else { result == year }
+
+  year + (@in_ground.get(group) else 0)
+}
 
 // Whether a plant of this group can't go at a place: its ground would cross the bed's edge or
 // another plant's, or it would be closer to one of its own group than their spacing.

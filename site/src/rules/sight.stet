@@ -4,7 +4,7 @@ import ./figure { Bearing, Bloom, Distance, Figure, half_turn, radian, scatter_b
 import ./garden { EyeHeight, Garden, Spot }
 import ./month { Month }
 import ./outline { Point }
-import ./species { Species, Year }
+import ./species { Age, Species, Year }
 
 // A viewer stands at a spot and faces the middle of the bed.
 pub data Viewer { at: Point, eye: EyeHeight, facing: F64 }
@@ -33,11 +33,11 @@ fn Viewer.distance_to(self, point: Point) -> Distance {
   @at.distance(point).round().to_int_clamped(1, 12_000)
 }
 
-// A figure is as tall and as wide as its species in that month and year, and as leafy as its form.
-// Its flowers are on it.
-spec fn is_true_to(figure: Figure, species: Species, month: Month, year: Year) -> Bool {
-  figure.height == species.height_in(month, year)
-    and figure.radius == species.spread_in(year) / 2
+// A figure is as tall and as wide as its species in that month and at that age, and as leafy as its
+// form. Its flowers are on it.
+spec fn is_true_to(figure: Figure, species: Species, month: Month, age: Age) -> Bool {
+  figure.height == species.height_in(month, age)
+    and figure.radius == species.spread_in(age) / 2
     and figure.leafy == figure.height * species.form.dense / 100
     and figure.blooms.size <= 20
     and every bloom in figure.blooms {
@@ -48,12 +48,18 @@ spec fn is_true_to(figure: Figure, species: Species, month: Month, year: Year) -
 fn figure_of(garden: Garden, plant: Plant, viewer: Viewer, month: Month, year: Year) -> Figure {
   require garden.species.has(plant.species)
   claim result.plant == plant
-  claim is_true_to(result, garden.species_for(plant.species), month, year)
+  claim is_true_to(
+    result,
+    garden.species_for(plant.species),
+    month,
+    garden.age_of(plant.group, year),
+  )
   claim result.blooms.is_empty() == not garden.species_for(plant.species).is_blooming(month)
   claim if garden.species_for(plant.species).is_dormant(month) { result.leafy == 0 }
 
   species = garden.species_for(plant.species)
-  (height, radius) = (species.height_in(month, year), species.spread_in(year) / 2)
+  age = garden.age_of(plant.group, year)
+  (height, radius) = (species.height_in(month, age), species.spread_in(age) / 2)
   Figure {
     plant,
     bearing: viewer.bearing_to(plant.at),
@@ -111,7 +117,12 @@ pub fn look(garden: Garden, viewer: Viewer, month: Month, year: Year) -> List<Si
   claim result.map(sighting => sighting.figure.plant) == garden.bed.plants
 
   claim every sighting in result {
-    is_true_to(sighting.figure, garden.species_for(sighting.figure.plant.species), month, year)
+    is_true_to(
+      sighting.figure,
+      garden.species_for(sighting.figure.plant.species),
+      month,
+      garden.age_of(sighting.figure.plant.group, year),
+    )
   }
 
   // Only a plant that's blooming has flowers to count.

@@ -1,5 +1,6 @@
 import ./advice { ShortGroup }
-import ./samples { Across, Down, Few, Plantings, bulb, giant, group_of, planted }
+import ./samples { Across, Down, Few, Plantings, bulb, giant, group_of, planted, with_in_ground }
+import ./species { YearsThere }
 
 // A slow model: the first year in which each two groups have plants that are closer than three
 // quarters of the distance at which they'd touch.
@@ -8,8 +9,9 @@ fn first_years(garden: Garden) -> Map<(Int, Int), Int> {
   for year in reverse 1..=10 {
     for a in garden.bed.plants {
       for b in garden.bed.plants {
-        spreads = garden.species_for(a.species).spread_in(year)
-          + garden.species_for(b.species).spread_in(year)
+        spreads = garden.species_for(a.species)
+            .spread_in(year + (garden.in_ground.get(a.group) else 0))
+          + garden.species_for(b.species).spread_in(year + (garden.in_ground.get(b.group) else 0))
         if a.group < b.group and a.at.distance(b.at) < F64(spreads * 3 / 8) {
           years[(a.group, b.group)] = year
         }
@@ -25,8 +27,9 @@ test "spacing out does as the Spacing field would, or else gives every harm and 
   count: Few,
   x: Across,
   y: Down,
+  years: YearsThere,
 ) {
-  var garden = planted(earlier)
+  var garden = with_in_ground(planted(earlier), [1, 3], years: years)
   (number, group) = (garden.next_group(), group_of(count, giant, x, y))
   garden.set_group(number, Group { ..group, spacing: :close })
 

@@ -1,13 +1,16 @@
-// What a kind of plant is like, and how big it is in any month and year. Lengths are in
+// What a kind of plant is like, and how big it is in any month at any age. Lengths are in
 // centimeters.
 import ./month { Month }
 
 pub const last_year = 10
 pub const most_years_there = 30
 
-// Year 1 is the year of planting.
+// Year 1 is the year when the plan is planted.
 pub type Year = Int where 1 <= it <= last_year, "Choose from 1 to 10 years."
 pub type YearsThere = Int where 0 <= it <= most_years_there, "Give a whole number from 0 to 30."
+
+// A plant's age is 1 in the year when it goes into the ground.
+pub type Age = Int where 1 <= it <= last_year + most_years_there
 pub type Height = Int where 0 <= it <= 400, "A height is from 0 to 400 cm."
 pub type Spread = Int where 8 <= it <= 300, "The spread is from 8 to 300 cm."
 pub type Name = Text where 1 <= it.size <= 120, "Give it a short name."
@@ -74,41 +77,41 @@ pub fn Species.is_blooming(self, month: Month) -> Bool {
 }
 
 // A plant starts at half its full size, and grows evenly from there.
-fn Species.percent_grown(self, year: Year) -> Percent {
+fn Species.percent_grown(self, age: Age) -> Percent {
   claim result >= 50
 
-  if year >= @years_to_mature { return 100 }
-  50 + 50 * (year - 1) / (@years_to_mature - 1)
+  if age >= @years_to_mature { return 100 }
+  50 + 50 * (age - 1) / (@years_to_mature - 1)
 }
 
-// Whether `size` is on the straight line from half of `full` in year 1 to all of it in the year
+// Whether `size` is on the straight line from half of `full` at age 1 to all of it at the age
 // `mature`. Rounding may be out by a centimeter and a hundredth of the full size.
-spec fn is_on_course(size: Int, full: Int, year: Int, mature: Int) -> Bool {
+spec fn is_on_course(size: Int, full: Int, age: Int, mature: Int) -> Bool {
   steps = 2 * (mature - 1)
-  100 * (size * steps - full * (mature - 1 + year - 1)).abs() <= (100 + full) * steps
+  100 * (size * steps - full * (mature - 1 + age - 1)).abs() <= (100 + full) * steps
 }
 
-pub fn Species.height_in(self, month: Month, year: Year) -> Height {
+pub fn Species.height_in(self, month: Month, age: Age) -> Height {
   claim (result == 0) == @is_dormant(month)
   claim result <= @heights[Int(month)]
-  claim if year >= @years_to_mature { result == @heights[Int(month)] }
-  claim if year < @years_to_mature {
-    is_on_course(result, @heights[Int(month)], year, @years_to_mature)
+  claim if age >= @years_to_mature { result == @heights[Int(month)] }
+  claim if age < @years_to_mature {
+    is_on_course(result, @heights[Int(month)], age, @years_to_mature)
   }
 
-  (@heights[Int(month)] * @percent_grown(year)).ceil_div(100)
+  (@heights[Int(month)] * @percent_grown(age)).ceil_div(100)
 }
 
 // The spread doesn't depend on the month, since a dormant plant's roots are still there.
-pub fn Species.spread_in(self, year: Year) -> Int {
+pub fn Species.spread_in(self, age: Age) -> Int {
   claim @spread / 2 <= result <= @spread
-  claim if year >= @years_to_mature { result == @spread }
-  claim if year < @years_to_mature { is_on_course(result, @spread, year, @years_to_mature) }
+  claim if age >= @years_to_mature { result == @spread }
+  claim if age < @years_to_mature { is_on_course(result, @spread, age, @years_to_mature) }
 
-  @spread * @percent_grown(year) / 100
+  @spread * @percent_grown(age) / 100
 }
 
-pub proof fn never_shrinks(species: Species, earlier: Year, later: Year) {
+pub proof fn never_shrinks(species: Species, earlier: Age, later: Age) {
   claim if earlier <= later { species.spread_in(earlier) <= species.spread_in(later) }
 }
 

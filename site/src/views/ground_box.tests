@@ -89,3 +89,30 @@ test "an older plan opens as it was, from a file or from the browser, with nothi
   tab.click("Shopping list")
   expect tab.texts(css(".slip li span")) == ["1 × Giant", "2 × Pink"]
 }
+
+test "an established lupine hides the masterwort in its first June" {
+  tab = open_tab("/")
+  tab.type("Year", "1")
+  tab.click("Group 8, Lupine")
+  tab.click("In the ground")
+  expect tab.count(css("[data-kind=hidden]")) == 0 and tab.has_text(css("#progress"), "53 cm tall")
+  expect tab.count(css(`#plan [data-species=Lupine] .reach[r="13"]`)) == 3
+  give_years(tab, "1")
+  expect tab.has_text(css("#progress"), "105 cm tall") and tab.is_visible("June, year 1")
+  expect tab.count(css(`#plan [data-species=Lupine] .reach[r="27"]`)) == 3
+  expect tab.is_visible("Masterwort (7) is hidden in June and July")
+  expect tab.has_text(
+    css("[data-kind=hidden]"),
+    "0 of its 15 flowers can be seen. Lupine (8) is in the way.",
+  )
+  tab.click("Calendar")
+  expect tab.is_visible("7. Masterwort in June: 0 of 15 in view")
+}
+
+test "a border that's been there two years has its third July in year 1" {
+  tab = open_with(with_in_ground(example_garden(), example_garden().groups.keys(), years: 2))
+  tab.type("Year", "1")
+  tab.click("July")
+  expect tally(tab) == "291 flowers in view, 18 hidden"
+  expect tab.is_visible("Japanese anemone (3) is crowded from year 2")
+}

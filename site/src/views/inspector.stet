@@ -91,7 +91,8 @@ pub view Inspector(number: Int) {
 }
 
 fn progress(number: Int, species: Species) -> Text {
-  (month, height) = (viewing.month, species.height_in(viewing.month, viewing.year))
+  month = viewing.month
+  height = species.height_in(month, plan.garden.age_of(number, viewing.year))
   if height == 0 { return "Dormant in {month.label}" }
   showing = viewing.display.showing(number) else return "{height} cm tall in {month.label}"
   "{height} cm tall, {showing.seen} of {showing.total().with_noun("flower", "flowers")} in view"
