@@ -1,4 +1,4 @@
-// The plants in the ground. There's no month anywhere in this file, so a dormant plant keeps its
+// The plants in the bed. There's no month anywhere in this file, so a dormant plant keeps its
 // ground just as any other does.
 import json { Json }
 import ./outline { Outline, Point }

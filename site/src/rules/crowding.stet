@@ -32,8 +32,16 @@ proof fn stays_crowded(garden: Garden, a: Plant, b: Plant, earlier: Year, later:
     is_crowding(garden, a, b, later)
   }
 
-  never_shrinks(garden.species_for(a.species), garden.age_of(a.group, earlier), garden.age_of(a.group, later))
-  never_shrinks(garden.species_for(b.species), garden.age_of(b.group, earlier), garden.age_of(b.group, later))
+  never_shrinks(
+    garden.species_for(a.species),
+    garden.age_of(a.group, earlier),
+    garden.age_of(a.group, later),
+  )
+  never_shrinks(
+    garden.species_for(b.species),
+    garden.age_of(b.group, earlier),
+    garden.age_of(b.group, later),
+  )
 }
 
 fn first_crowded_year(garden: Garden, a: Plant, b: Plant) -> Year? {

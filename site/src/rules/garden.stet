@@ -17,6 +17,9 @@ pub table Setting | label: Str | eye: EyeHeight {
 
 pub data Spot { name: Name, setting: Setting, at: Point, eye: EyeHeight }
 
+// A change is refused for the sake of these groups, which are in the ground.
+pub data InGround { groups: List<Int> }
+
 // Species and groups are known by their numbers, and spots by their places in the list.
 pub type Garden {
   pub readonly bed: Bed,
@@ -104,6 +107,10 @@ pub fn Garden.group_name(self, number: Int) -> Text {
   "{@species_for(group.species).name} ({number})"
 }
 
+pub fn Garden.group_names(self, numbers: [Int]) -> Text {
+  numbers.sorted().map(number => @group_name(number)).join(", ")
+}
+
 pub fn Garden.is_in_ground(self, group: Int) -> Bool { @in_ground.has(group) }
 
 // How old a group's plants are in one of the plan's years.
@@ -141,12 +148,13 @@ spec fn Garden.is_on_a_site(self, plant: Plant) -> Bool {
     and group.sites(species.spread).has(plant.at)
 }
 
-// Whether two plans have the same outline, species, spots and plants owned.
+// Whether two plans have the same outline, species, spots, plants owned and groups in the ground.
 pub spec fn Garden.has_setting_of(self, other: Garden) -> Bool {
   @bed.outline == other.bed.outline
     and identical(@species, other.species)
     and @spots == other.spots
     and identical(@owned, other.owned)
+    and identical(@in_ground, other.in_ground)
 }
 
 // Whether two plans have the same groups, though perhaps in other places.
@@ -183,6 +191,7 @@ fn Garden.is_recount(self, number: Int, group: Group) -> Bool {
 }
 
 // Adds or replaces a group, and spaces its plants round all the others, which stay where they are.
+// A group that's in the ground is left as it is.
 pub fn Garden.set_group(edit self, number: Int, group: Group) {
   claim every plant in old @bed.plants { plant.group == number or @bed.plants.has(plant) }
   claim every other: Int {
@@ -195,7 +204,7 @@ pub fn Garden.set_group(edit self, number: Int, group: Group) {
   }
 
   claim @has_setting_of(old self)
-  claim if @species.has(group.species) {
+  claim if @species.has(group.species) and not @is_in_ground(number) {
     @groups.get(number) == group and @is_filled() and every plant in @bed.plants {
       plant.group != number
         or @is_on_a_site(plant)
@@ -205,7 +214,7 @@ pub fn Garden.set_group(edit self, number: Int, group: Group) {
     identical(self, old self)
   }
 
-  if not @species.has(group.species) { return }
+  if not @species.has(group.species) or @is_in_ground(number) { return }
 
   // A group's sites depend on its count, so planting it afresh may find less room than it has now.
   var kept: Bed? = none
@@ -241,15 +250,23 @@ proof fn stay_spaced(
   }
 }
 
+// A group that's in the ground stays.
 pub fn Garden.remove_group(edit self, number: Int) {
   claim every plant in old @bed.plants { plant.group == number or @bed.plants.has(plant) }
-  claim every plant in @bed.plants { plant.group != number }
   claim every other: Int {
-    @groups.get(other) == if other == number { none } else { (old @groups).get(other) }
+    other == number or @groups.get(other) == (old @groups).get(other)
   }
 
-  claim @has_setting_of(old self) and @is_filled()
+  claim @has_setting_of(old self)
+  claim if @is_in_ground(number) {
+    identical(self, old self)
+  } else {
+    not @groups.has(number)
+      and @is_filled()
+      and every plant in @bed.plants { plant.group != number }
+  }
 
+  if @is_in_ground(number) { return }
   @bed.dig_up(number)
   @groups.retain((other, _) => other != number)
   proof stay_spaced(old self, @bed.plants, @groups, @species)

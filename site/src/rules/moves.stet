@@ -1,14 +1,15 @@
 // What happens when something on the plan is dragged, or nudged with the arrow keys.
-import ./garden { Garden, Setting, Spot }
+import ./garden { Garden, InGround, Setting, Spot }
 import ./group { Group }
 import ./outline { Bounds, Outline, Point, most_corners }
 
 // Moving the middle of an edge makes a new corner there.
 pub type Handle = group(Int) | spot(Size) | corner(Size) | edge(Size)
 
-// The garden after a move, or none if that's no place for the thing, or it no longer exists.
+// The garden after a move, or none if that's no place for the thing, or it no longer exists. Fails
+// if the move would disturb plants that are in the ground.
 pub fn after_move(take garden: Garden, handle: Handle, dx: F64, dy: F64) -> Garden? {
-  claim if result is some(after) {
+  claim if succeeds and result is some(after) {
     after.has_groups_of(old garden) and every plant in (old garden).bed.plants {
       after.bed.plants.has(plant) or match handle {
         :group(number) => plant.group == number
@@ -19,17 +20,22 @@ pub fn after_move(take garden: Garden, handle: Handle, dx: F64, dy: F64) -> Gard
   }
 
   // A group whose center is outside the bed's bounds is moved from the nearest point of them.
-  claim if result is some(after) and handle is :group(number) {
+  claim if succeeds and result is some(after) and handle is :group(number) {
     (old garden).groups.get(number) is some(group)
       and after.groups.get(number)?.center
         == after.bed.outline.bounds().nearest_to(group.center).moved(dx, dy)
   }
 
   // A group is only stopped from leaving the bed. One that's already outside can go anywhere.
-  claim if handle is :group(number) and is_stranded(old garden, number) { result is not none }
+  claim if handle is :group(number) and is_stranded(old garden, number) {
+    succeeds and result is not none
+  }
+
+  claim if handle is :group(number) { fails == (old garden).is_in_ground(number) }
 
   match handle {
     :group(number) => {
+      if garden.is_in_ground(number) { fail InGround { groups: [number] } }
       group = try garden.groups.get(number)
       center = garden.bed.outline.bounds().nearest_to(group.center).moved(dx, dy)
       with_group(garden, number, Group { ..group, center })

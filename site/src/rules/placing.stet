@@ -94,15 +94,17 @@ fn with_swap(garden: Garden, number: Int, other: Int) -> Garden? {
 }
 
 // The plans in which a group has moved, or has changed places with one of its nearest neighbors.
+// Groups that are in the ground take no part.
 fn rearrangements(garden: Garden, number: Int) -> List<Garden> {
   claim every candidate in result { is_rearranged(candidate, garden) }
 
+  if garden.is_in_ground(number) { return [] }
   group = garden.groups.get(number) else return []
   moves = places_to_try(garden, group.center)
     .filter_map(center => with_group(garden, number, Group { ..group, center }))
   neighbors = garden.groups
     .map((other, it) => (other, it))
-    .filter(((other, _)) => other != number)
+    .filter(((other, _)) => other != number and not garden.is_in_ground(other))
     .sorted_by(((_, it)) => it.center.squared_distance(group.center))
   swaps = neighbors[..min(neighbors.size, 16)].filter_map(
     ((other, _)) => with_swap(garden, number, other)

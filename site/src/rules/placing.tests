@@ -1,7 +1,9 @@
 import ./catalog { Stock, catalog }
 import ./example { empty_garden, example_garden }
 import ./group { Drift, Spacing }
-import ./samples { Few, Plantings, bed_with, bulb, empty_bed, giant, group_of, pink, planted }
+import ./samples {
+  Few, Plantings, bed_with, bulb, empty_bed, giant, group_of, pink, planted, with_in_ground,
+}
 import ./shapes { Shape }
 
 fn path(garden: Garden) -> Viewer { Viewer(garden, garden.spots[0]) }
@@ -125,4 +127,12 @@ test "any group that's left outside a roomy bed is brought back into it, with al
   garden.reshape(Shape.straight.filling(Bounds { left: -400, top: -900, right: 1100, bottom: 300 }))
   garden.set_group(1, Group { ..group_of(count, stock.number(), 4000, 0), spacing, drift })
   expect improve(garden, 1, path(garden), 3)?.bed.count_of(1) == count
+}
+
+test "no better place is found by moving a group that's in the ground, even in a swap" {
+  var garden = bed_with([group_of(1, pink, 200, 30), group_of(1, giant, 200, 150)])
+  garden.reshape(Shape.straight.filling(Bounds { left: 165, top: 0, right: 235, bottom: 184 }))
+  (moved, ticked) = (each(1, 2), each(1, 2))
+  expect improve(garden, moved, path(garden), 3) is not none
+  expect improve(with_in_ground(garden, [ticked]), moved, path(garden), 3) is none
 }

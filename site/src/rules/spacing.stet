@@ -84,7 +84,8 @@ fn harm_of(after: Garden, before: Garden) -> Harm? {
 }
 
 fn with_normal_spacing(take garden: Garden, number: Int) -> Garden {
-  claim if (old garden).groups.get(number) is some(group) {
+  claim if not (old garden).is_in_ground(number)
+      and (old garden).groups.get(number) is some(group) {
     result.groups.get(number) == Group { ..group, spacing: :normal }
   }
 

@@ -1,6 +1,8 @@
 // What's selected, and what's being dragged.
 import browser { document }
 import page
+import widgets/toasts
+import ../rules/garden { InGround }
 import ../rules/moves { Handle, after_move, with_species_at }
 import ../rules/outline { Point }
 import ./plan
@@ -12,7 +14,14 @@ const drag_threshold = 4.0
 // Either something on the plan is being moved, or a species is being carried there from the list.
 type Held = on_plan(Handle) | from_list(species: Int)
 
-data Drag { held: Held, pointer: Int, from: (F64, F64), to: (F64, F64)? = none }
+// `refusal` is why the plan hasn't followed the pointer to `to`.
+data Drag {
+  held: Held,
+  pointer: Int,
+  from: (F64, F64),
+  to: (F64, F64)? = none,
+  refusal: InGround? = none,
+}
 
 var drag: Drag? = none
 var chosen_group: Int? = none
@@ -35,8 +44,14 @@ pub live in_the_air: (Int, F64, F64)? = match @drag {
 
 pub fn select(group: Int?) { @chosen_group = group }
 
+fn ask_to_untick(refusal: InGround) {
+  names = plan.saved.group_names(refusal.groups)
+  toasts.show("{names} stays where it is. Untick “In the ground” first.")
+}
+
 pub fn remove_selected() {
   number = @selected else return
+  if plan.saved.is_in_ground(number) { return ask_to_untick(InGround { groups: [number] }) }
   plan.change(garden => garden.remove_group(number))
   select(none)
 }
@@ -82,7 +97,7 @@ fn track(event: PointerEvent) -> (F64, F64)? {
   (dx, dy) = (event.client_x - current.from.0, event.client_y - current.from.1)
   if event.id != current.pointer { return none }
   if current.to is none and dx.hypot(dy) < drag_threshold { return none }
-  @drag = Drag { ..current, to: (event.client_x, event.client_y) }
+  @drag = Drag { ..current, to: (event.client_x, event.client_y), refusal: none }
   (dx, dy)
 }
 
@@ -90,7 +105,16 @@ fn track(event: PointerEvent) -> (F64, F64)? {
 pub fn follow(event: PointerEvent, centimeters_per_pixel: F64) {
   (dx, dy) = track(event) else return
   some(:on_plan(handle)) = @drag?.held else return
-  moved = after_move(plan.saved, handle, dx * centimeters_per_pixel, dy * centimeters_per_pixel)
+  moved = after_move(
+    plan.saved,
+    handle,
+    dx * centimeters_per_pixel,
+    dy * centimeters_per_pixel,
+  ) catch refusal {
+    if edit @drag is some(current) { current.refusal = refusal }
+    return
+  }
+
   if moved is some(garden) { plan.show_draft(garden) }
 }
 
@@ -107,6 +131,7 @@ pub fn carry(event: PointerEvent, place: Point?) {
 pub fn release(event: PointerEvent) {
   if @drag?.pointer != event.id { return }
   if @drag?.held is some(:from_list(_)) and plan.has_draft { select(plan.saved.next_group()) }
+  if @drag?.refusal is some(refusal) { ask_to_untick(refusal) }
   @drag = none
   plan.keep_draft()
 }
@@ -130,7 +155,8 @@ pub fn nudge(handle: Handle, event: KeyEvent) {
   event.stop_propagation()
   cancel_drag()
   attend_to(handle)
-  plan.replace_with(after_move(plan.saved, handle, dx, dy) else return)
+  moved = after_move(plan.saved, handle, dx, dy) catch refusal { return ask_to_untick(refusal) }
+  plan.replace_with(moved else return)
 
   // The next press should move the corner that this one made, and not make another.
   if handle is :edge(index) { Window.focus("corner-{index + 1}") }

@@ -22,7 +22,10 @@ pub view Help(on.close) {
         </li>
         <li>"A dormant plant is a dashed circle. It hides nothing, and keeps its ground."</li>
         <li>
-          "Most plants start at half size in year 1. An orange ring on the plan means that one has grown into its neighbor."
+          "A group that's ticked “In the ground” has a padlock and dark rings. It stays put, and is older by its years there."
+        </li>
+        <li>
+          "Most new plants start at half size in year 1. An orange ring on the plan means that one has grown into its neighbor."
         </li>
         <li>
           "The sizes and seasons are typical of a mild northern garden. Edit any plant to match yours."

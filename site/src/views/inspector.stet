@@ -16,6 +16,7 @@ pub view Inspector(number: Int) {
   group = plan.garden.groups.get(number) else return
   species = plan.garden.species_for(group.species)
   planted = plan.garden.bed.plants_of(number).size
+  is_in_ground = plan.garden.is_in_ground(number)
 
   <section class="inspector" aria-label="Selected group">
     <header>
@@ -35,19 +36,28 @@ pub view Inspector(number: Int) {
           type="number"
           min="1"
           max="50"
+          disabled={is_in_ground}
           value={group.count}
           on.change={set(Group { ..group, count: value })}
         />
       </label>
       <label>
         "Spacing"
-        <select value={group.spacing} on.change={set(Group { ..group, spacing: value })}>
+        <select
+          disabled={is_in_ground}
+          value={group.spacing}
+          on.change={set(Group { ..group, spacing: value })}
+        >
           for spacing in Spacing.all { <option value={spacing.name}>{spacing.label}</option> }
         </select>
       </label>
       <label>
         "Shape"
-        <select value={group.drift} on.change={set(Group { ..group, drift: value })}>
+        <select
+          disabled={is_in_ground}
+          value={group.drift}
+          on.change={set(Group { ..group, drift: value })}
+        >
           for drift in Drift.all { <option value={drift.name}>{drift.label}</option> }
         </select>
       </label>
@@ -68,7 +78,9 @@ pub view Inspector(number: Int) {
       }
     </div>
     <p id="fit" class="muted" class.short={planted < group.count}>
-      if planted < group.count {
+      if is_in_ground {
+        "Untick first to move, change or remove it."
+      } else if planted < group.count {
         "There's room here for {planted} of the {group.count}."
       } else if planted > 1 {
         "Plant them {group.pitch(species.spread)} cm apart."
@@ -77,13 +89,13 @@ pub view Inspector(number: Int) {
       }
     </p>
     <footer>
-      <button class="small" on.click={helping.find_better_place(number)}>
+      <button class="small" disabled={is_in_ground} on.click={helping.find_better_place(number)}>
         <Icon name={icons.wand_sparkles}/>"Find a better place"
       </button>
       <button class="small ghost" on.click={panels.open_form(:plant(group.species))}>
         "Details"
       </button>
-      <button class="small ghost" on.click={editing.remove_selected()}>
+      <button class="small ghost" disabled={is_in_ground} on.click={editing.remove_selected()}>
         <Icon name={icons.trash_2}/>"Remove"
       </button>
     </footer>

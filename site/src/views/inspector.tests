@@ -1,6 +1,6 @@
 import test_tabs { css, open_tab }
 import ../helpers { open_with, pink_behind_giant, plants_in_view, saved_plan }
-import ../rules/samples { bed_with, bulb, giant, group_of, pink }
+import ../rules/samples { bed_with, bulb, giant, group_of, pink, with_in_ground }
 
 with test_tabs
 
@@ -83,4 +83,20 @@ test "Delete removes just the selected group, and not while typing" {
   expect saved_plan(tab).groups.keys() == [1]
   tab.press("ctrl+z")
   expect saved_plan(tab) == pink_behind_giant()
+}
+
+test "a group in the ground can't be changed or removed until it's unticked" {
+  tab = open_with(with_in_ground(pink_behind_giant(), [2]))
+  tab.click("Group 2, Giant")
+  controls = [
+    "How many",
+    "Spacing",
+    "Shape",
+    "Remove",
+    css(".inspector button", text: "Find a better place"),
+  ]
+  expect controls.all(control => tab.is_disabled(control))
+  expect tab.texts(css("#fit")) == ["Untick first to move, change or remove it."]
+  tab.click("In the ground")
+  expect controls.all(control => tab.is_enabled(control))
 }

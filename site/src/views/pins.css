@@ -20,6 +20,7 @@
 .pin[aria-pressed="true"] { z-index: 2; background: #28502f; color: #fff; box-shadow: 0 0 0 2px #fff, 0 1px 5px 2px #0006 }
 .label { inline-size: 1.2rem; block-size: 1.2rem; font-size: 0.68rem; font-weight: 700 }
 .label.short { background: #b3391a; color: #fff }
+.label.in-ground { inline-size: auto; gap: 1px; padding-inline: 2px; border-radius: 3px; cursor: pointer }
 .label:hover { z-index: 3 }
 .corner { z-index: 1; inline-size: 0.85rem; block-size: 0.85rem; border-radius: 2px; box-shadow: 0 0 0 2px #28502f }
 .edge { inline-size: 0.55rem; block-size: 0.55rem }

@@ -1,4 +1,5 @@
 // The markers on the plan: groups' labels, the bed's corners, and the viewing spots.
+import icons { Icon }
 import widgets/toasts
 import ../art/chart { meters }
 import ../rules/garden { Spot }
@@ -30,17 +31,24 @@ view Pin(handle: Handle, at: Point, children: view(), ...button) {
 
 pub view GroupLabel(number: Int, group: Group) {
   name = plan.garden.species.get(group.species)?.name else return
+  is_in_ground = plan.garden.is_in_ground(number)
 
   <Pin
     class="label"
     class.short={plan.garden.bed.plants_of(number).size < group.count}
+    class.in-ground={is_in_ground}
     handle={:group(number)}
     at={label_place(plan.garden, number, group)}
     aria-label="Group {number}, {name}"
+    aria-description={if is_in_ground { some("In the ground") } else { none }}
     aria-pressed={editing.selected == number}
     on.click={editing.select(number)}
   >
-    "{number}"<span class="name">{name}</span>
+    if is_in_ground { <Icon name={icons.lock}/> }
+    "{number}"
+    <span class="name">
+      {name} if is_in_ground { ", in the ground" }
+    </span>
   </Pin>
 }
 

@@ -19,6 +19,11 @@
 
 .group { cursor: grab }
 .group:active { cursor: grabbing }
+.group.in-ground { cursor: pointer }
+
+/* A plant in the ground has a ring round the ground that's its own. */
+.ground { fill: none; stroke: #1d160f; stroke-width: 2px; vector-effect: non-scaling-stroke }
+
 .reach { fill: transparent; vector-effect: non-scaling-stroke }
 .dormant .reach { fill: #ffffff12; stroke: #f3e9d8a6; stroke-dasharray: 3 3 }
 .selected .reach { stroke: #fff; stroke-width: 2px }

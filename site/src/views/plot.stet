@@ -59,6 +59,7 @@ view GroupOfPlants(number: Int) {
   <g
     class="group"
     class.selected={editing.selected == number}
+    class.in-ground={plan.garden.is_in_ground(number)}
     on.pointerdown={editing.grab(:group(number), event)}
     on.pointermove={}
   >
@@ -80,6 +81,9 @@ view PlantFromAbove(figure: Figure) {
       <circle class="crown" r="2.4" style.fill={species.color.petal}/>
     } else {
       <Drawing sprite={Sprite(figure, species, viewing.month)} is_from_above={true}/>
+    }
+    if plan.garden.is_in_ground(figure.plant.group) {
+      <circle class="ground" r={figure.plant.ground}/>
     }
     <circle class="reach" r={figure.radius}/>
   </g>

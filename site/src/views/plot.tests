@@ -1,7 +1,7 @@
 import test_tabs { BrowserTab, css }
 import ../helpers { open_with, pink_behind_giant, point_to, saved_plan, tally }
 import ../rules/outline { Point }
-import ../rules/samples { bed_with, bulb, giant, group_of, pink }
+import ../rules/samples { bed_with, bulb, giant, group_of, pink, with_in_ground }
 import ../rules/shapes { Shape }
 
 with test_tabs
@@ -116,4 +116,42 @@ test "a plant can be selected in the view" {
   tab.pointer_down()
   tab.pointer_up()
   expect tab.is_visible("1. Giant") and tab.count(css(".pointers")) == 1
+}
+
+test "a group in the ground is marked, and a click selects it with no complaint" {
+  tab = open_with(with_in_ground(pink_behind_giant(), [2]))
+  expect tab.count(css(".label svg")) == 1 and tab.count(css("#plan .ground")) == 1
+  expect tab.attribute(css("#plan [data-species=Giant] .ground"), "r") == "30"
+  expect tab.attribute("Group 2, Giant", "aria-description") == "In the ground"
+  expect tab.attribute("Group 1, Pink", "aria-description") is none
+  tab.click("Group 2, Giant")
+  expect tab.is_visible("2. Giant") and tab.count(css(".toast")) == 0
+}
+
+type Attempt = drag | arrow | delete | backspace
+
+test "a group in the ground isn't dragged, nudged or removed until it's unticked" {
+  set_time_limit(120s)
+  attempt = each(Attempt.drag, :arrow, :delete, :backspace)
+  garden = with_in_ground(pink_behind_giant(), [2])
+  tab = open_with(garden)
+  tab.click("Group 2, Giant")
+  for is_ticked in [true, false] {
+    match attempt {
+      :drag => {
+        pick_up_and_carry(tab, (230.0, 150.0), (330.0, 100.0))
+        tab.pointer_up()
+      }
+      :arrow => tab.press_in("Group 2, Giant", "left")
+      :delete | :backspace => tab.press_in("Group 2, Giant", attempt.name)
+    }
+
+    expect (saved_plan(tab).bed == garden.bed) == is_ticked
+    expect tab.count(css(".toast")) == 1
+    if is_ticked {
+      expect saved_plan(tab) == garden and tab.is_disabled("Undo")
+      expect tab.is_visible("Giant (2) stays where it is. Untick “In the ground” first.")
+      tab.click("In the ground")
+    }
+  }
 }
