@@ -273,10 +273,37 @@ pub fn Garden.remove_group(edit self, number: Int) {
   @fill_all()
 }
 
-// Returns false, and changes nothing, if the outline couldn't be a real bed's.
+// The groups in the ground that have a plant whose ground isn't all inside an outline.
+fn Garden.groups_cut_by(self, outline: Outline) -> List<Int> {
+  claim every number: Int {
+    result.has(number)
+      == (@is_in_ground(number) and any plant in @bed.plants {
+        plant.group == number and not outline.holds(plant.at, plant.ground)
+      })
+  }
+
+  @in_ground.keys().filter(
+    number => @bed.plants.any(
+      plant => plant.group == number and not outline.holds(plant.at, plant.ground)
+    )
+  )
+}
+
+// Returns false, and changes nothing, if the outline couldn't be a real bed's. Fails if it would
+// cut into the ground of plants that are in the ground.
 pub fn Garden.reshape(edit self, take outline: Outline) -> ignorable Bool {
-  claim result == outline.is_sound()
-  claim if result { @bed.outline == outline and @is_filled() } else { identical(self, old self) }
+  claim fails
+    == (outline.is_sound() and any plant in old @bed.plants {
+      @is_in_ground(plant.group) and not outline.holds(plant.at, plant.ground)
+    })
+
+  claim if succeeds { result == outline.is_sound() }
+  claim if succeeds and result {
+    @bed.outline == outline and @is_filled()
+  } else {
+    identical(self, old self)
+  }
+
   claim identical(self, Garden { ..old self, bed: @bed })
 
   // Every plant that's inside the new outline stays where it is.
@@ -285,6 +312,8 @@ pub fn Garden.reshape(edit self, take outline: Outline) -> ignorable Bool {
   }
 
   if not outline.is_sound() { return false }
+  groups = @groups_cut_by(outline)
+  if not groups.is_empty() { fail InGround { groups } }
   @bed.reshape(outline)
   @fill_all()
   true

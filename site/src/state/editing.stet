@@ -44,14 +44,22 @@ pub live in_the_air: (Int, F64, F64)? = match @drag {
 
 pub fn select(group: Int?) { @chosen_group = group }
 
-fn ask_to_untick(refusal: InGround) {
+fn ask_to_untick(number: Int) {
+  toasts.show("{plan.saved.group_name(number)} stays where it is. Untick “In the ground” first.")
+}
+
+pub fn refuse_outline(refusal: InGround) {
   names = plan.saved.group_names(refusal.groups)
-  toasts.show("{names} stays where it is. Untick “In the ground” first.")
+  toasts.show("That outline would cut into what's in the ground: {names}.", duration: 12s)
+}
+
+fn refuse_move(handle: Handle, refusal: InGround) {
+  if handle is :group(number) { ask_to_untick(number) } else { refuse_outline(refusal) }
 }
 
 pub fn remove_selected() {
   number = @selected else return
-  if plan.saved.is_in_ground(number) { return ask_to_untick(InGround { groups: [number] }) }
+  if plan.saved.is_in_ground(number) { return ask_to_untick(number) }
   plan.change(garden => garden.remove_group(number))
   select(none)
 }
@@ -131,7 +139,10 @@ pub fn carry(event: PointerEvent, place: Point?) {
 pub fn release(event: PointerEvent) {
   if @drag?.pointer != event.id { return }
   if @drag?.held is some(:from_list(_)) and plan.has_draft { select(plan.saved.next_group()) }
-  if @drag?.refusal is some(refusal) { ask_to_untick(refusal) }
+  if @drag is some(Drag { held: :on_plan(handle), refusal: some(refusal), .. }) {
+    refuse_move(handle, refusal)
+  }
+
   @drag = none
   plan.keep_draft()
 }
@@ -155,7 +166,10 @@ pub fn nudge(handle: Handle, event: KeyEvent) {
   event.stop_propagation()
   cancel_drag()
   attend_to(handle)
-  moved = after_move(plan.saved, handle, dx, dy) catch refusal { return ask_to_untick(refusal) }
+  moved = after_move(plan.saved, handle, dx, dy) catch refusal {
+    return refuse_move(handle, refusal)
+  }
+
   plan.replace_with(moved else return)
 
   // The next press should move the corner that this one made, and not make another.

@@ -3,6 +3,7 @@ import widgets/toasts
 import ../art/sketch { outline_path }
 import ../rules/outline { Bounds, Outline }
 import ../rules/shapes { Shape }
+import ../state/editing
 import ../state/plan
 
 type Length = Int where 50 <= it <= 3000, "A bed is from 50 to 3000 cm each way."
@@ -10,7 +11,8 @@ type Length = Int where 50 <= it <= 3000, "A bed is from 50 to 3000 cm each way.
 // Corners are rounded to the centimeter, so even a stretch can make a narrow bed cross itself.
 fn reshape(take outline: Outline) {
   var garden = plan.saved
-  if garden.reshape(outline) {
+  is_sound = garden.reshape(outline) catch refusal { return editing.refuse_outline(refusal) }
+  if is_sound {
     plan.replace_with(garden)
   } else {
     toasts.show("Part of the bed would be too narrow, so it hasn't changed.")

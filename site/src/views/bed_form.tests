@@ -1,7 +1,8 @@
 import test_tabs { BrowserTab, css }
 import ../helpers { open_with, plants_in_view, saved_plan }
+import ../rules/example { example_garden }
 import ../rules/outline { Bounds, Outline, Point }
-import ../rules/samples { bed_with, group_of, pink }
+import ../rules/samples { bed_with, giant, group_of, pink, with_in_ground }
 import ../rules/shapes { Shape }
 
 with test_tabs
@@ -110,4 +111,63 @@ test "corners can be removed until three are left" {
   expect tab.is_visible("The bed covers 4.0 m².")
   tab.press_in("Corner 1", "delete")
   expect corners(tab).size == 3 and tab.is_visible("The bed needs that corner to keep a shape.")
+}
+
+test "a depth that would cut into the rose is refused once that's in the ground" {
+  garden = with_in_ground(example_garden(), [1])
+  tab = open_with(garden)
+  tab.click("Bed")
+  tab.type("Depth in cm", "200")
+  tab.press("enter")
+  expect tab.is_visible("That outline would cut into what's in the ground: Shrub rose (1).")
+  expect saved_plan(tab) == garden and tab.value("Depth in cm") == "260"
+}
+
+type Cut = width | shape | corner_drag | edge_drag | corner_key | edge_key | corner_removal
+
+// Groups 1 and 2 touch the right edge, near the front. Group 3 is there too but can be dug up, and
+// group 4 is well clear.
+test "every way of cutting into plants in the ground is refused, and names just their groups" {
+  set_time_limit(120s)
+  garden = with_in_ground(
+    bed_with([
+      group_of(1, pink, 390, 190),
+      group_of(1, pink, 390, 150),
+      group_of(1, pink, 390, 110),
+      group_of(1, giant, 150, 60),
+    ]),
+    [4, 2, 1],
+  )
+  tab = open_with(garden)
+  tab.click("Bed")
+  match each(Cut.width, :shape, :corner_drag, :edge_drag, :corner_key, :edge_key, :corner_removal) {
+    :width => {
+      tab.type("Width in cm", "398")
+      tab.press("enter")
+    }
+    :shape => tab.click("Island")
+    :corner_drag => drag_handle(tab, "Corner 3", 350.0, 200.0)
+    :edge_drag => drag_handle(tab, "New corner after 2", 350.0, 100.0)
+    :corner_key => tab.press_in("Corner 3", "left")
+    :edge_key => tab.press_in("New corner after 2", "left")
+    :corner_removal => tab.double_click("Corner 3")
+  }
+
+  expect tab.is_visible("That outline would cut into what's in the ground: Pink (1), Pink (2).")
+  expect saved_plan(tab) == garden and tab.is_disabled("Undo")
+}
+
+test "a corner that's dragged over a plant in the ground and clear again is taken, with no complaint" {
+  garden = with_in_ground(bed_with([group_of(1, pink, 380, 100)]), [1])
+  tab = open_with(garden)
+  tab.click("Bed")
+  scale = tab.bounding_box(css("#plan")).width / 488.0
+  tab.hover("Corner 3")
+  tab.pointer_down()
+  for x in [300.0, 430.0] {
+    tab.point_at(css("#plan"), (x + 44.0) * scale, 244.0 * scale)
+  }
+
+  tab.pointer_up()
+  expect corners(tab)[2].distance(Point { x: 430, y: 200 }) <= 2.0 and tab.count(css(".toast")) == 0
 }

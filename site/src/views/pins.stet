@@ -54,7 +54,11 @@ pub view GroupLabel(number: Int, group: Group) {
 
 pub view OutlineHandles(outline: Outline) {
   fn remove(index: Size) {
-    if without_corner(plan.saved, index) is some(garden) {
+    reshaped = without_corner(plan.saved, index) catch refusal {
+      return editing.refuse_outline(refusal)
+    }
+
+    if reshaped is some(garden) {
       plan.replace_with(garden)
     } else {
       toasts.show("The bed needs that corner to keep a shape.")
