@@ -63,11 +63,35 @@ pub fn Bed.dig_up(edit self, group: Int) {
   @plants.retain(plant => plant.group != group)
 }
 
-pub fn Bed.dig_up_species(edit self, species: Int) {
-  claim @plants == (old @plants).filter(plant => plant.species != species)
+pub fn Bed.dig_up_species(edit self, species: Int, spared_groups: [Int]) {
+  claim @plants
+    == (old @plants).filter(plant => plant.species != species or spared_groups.has(plant.group))
   claim @outline == old @outline
 
-  @plants.retain(plant => plant.species != species)
+  @plants.retain(plant => plant.species != species or spared_groups.has(plant.group))
+}
+
+// The plant as it would be if all of one species had this much ground.
+pub fn Plant.resized(self, species: Int, ground: Ground) -> Plant {
+  if @species == species { Plant { ..self, ground } } else { self }
+}
+
+// Whether one of the bed's plants would still fit, if all of its species had this much ground.
+pub fn Bed.could_resize(self, plant: Plant, ground: Ground) -> Bool {
+  @outline.holds(plant.at, ground)
+    and @plants.all(
+      other => other.at == plant.at
+        or not Plant { ..plant, ground }.shares_ground(other.resized(plant.species, ground))
+    )
+}
+
+// Gives each plant of a species this much ground, where it stands.
+pub fn Bed.resize(edit self, species: Int, ground: Ground) {
+  proved require every plant in @plants { plant.species != species or @could_resize(plant, ground) }
+  claim @plants == (old @plants).map(plant => plant.resized(species, ground))
+  claim @outline == old @outline
+
+  @plants = @plants.map(plant => plant.resized(species, ground))
 }
 
 // The bed with no more than `most` of a group's plants. The last to be planted are the first to go.

@@ -325,10 +325,61 @@ fn Garden.is_name_taken(self, number: Int, name: Str) -> Bool {
   @species.any((other, it) => other != number and unicode.name_key(it.name) == key)
 }
 
-// Adds or replaces a species, unless its name is taken. Its groups are spaced afresh if its spread
-// has changed.
-pub fn Garden.set_species(edit self, number: Int, take species: Species) {
-  claim if (old self).is_name_taken(number, species.name) {
+// Whether a plant in the ground couldn't stay where it is if its species were changed to this one:
+// it would cross the edge, share ground with a plant that stays too, or be closer to one of its own
+// group than their spacing.
+spec fn Garden.would_cramp(self, plant: Plant, species: Species) -> Bool {
+  group = @groups.get(plant.group) else return false
+  not @bed.outline.holds(plant.at, species.ground()) or any other in @bed.plants {
+    other.at != plant.at
+      and if other.species != plant.species {
+        plant.at.is_within(species.ground() + other.ground, other.at)
+      } else {
+        (@is_in_ground(other.group) and plant.at.is_within(2 * species.ground(), other.at))
+          or (other.group == plant.group
+            and plant.at.is_within(group.pitch(species.spread), other.at))
+      }
+  }
+}
+
+// The bed once a species has a new spread. Its plants that are in the ground stay where they stand,
+// and the rest are dug up. Fails with the groups that couldn't stay.
+fn Garden.bed_for_spread(self, number: Int, species: Species) -> Bed {
+  var bed = @bed
+  bed.dig_up_species(number, @in_ground.keys())
+  cramped = bed.plants.filter(plant => {
+    if plant.species != number { return false }
+    group = @groups.get(plant.group) else panic("no plant outlives its group")
+    not bed.could_resize(plant, species.ground())
+      or bed.plants.any(
+        other => other.group == plant.group
+          and other.at != plant.at
+          and plant.at.is_within(group.pitch(species.spread), other.at)
+      )
+  })
+
+  if not cramped.is_empty() {
+    fail InGround { groups: Set.of(cramped.map(plant => plant.group)).keys() }
+  }
+
+  bed.resize(number, species.ground())
+  bed
+}
+
+// Adds or replaces a species, unless its name is taken. If its spread has changed, its groups are
+// spaced afresh, apart from those in the ground. Fails if those couldn't stay as they are.
+pub fn Garden.set_species(edit self, number: Int, species: Species) {
+  spec is_new_spread = (old @species).get(number)?.spread != species.spread
+  claim fails
+    == (not (old self).is_name_taken(number, species.name)
+      and is_new_spread
+      and any plant in old @bed.plants {
+        plant.species == number
+          and @is_in_ground(plant.group)
+          and (old self).would_cramp(plant, species)
+      })
+
+  claim if fails or (old self).is_name_taken(number, species.name) {
     identical(self, old self)
   } else {
     @species.get(number) == species and @is_filled()
@@ -340,19 +391,17 @@ pub fn Garden.set_species(edit self, number: Int, take species: Species) {
 
   // No other species' plant moves, and its own only move if their spread has changed.
   claim every plant in old @bed.plants {
-    @bed.plants.has(plant)
-      or (plant.species == number and (old @species).get(number)?.spread != species.spread)
+    @bed.plants.has(plant) or (plant.species == number and is_new_spread)
   }
 
-  claim @bed.outline == old @bed.outline
+  claim @bed.outline == old @bed.outline and identical(@in_ground, old @in_ground)
   claim identical(@groups, old @groups) and @spots == old @spots and identical(@owned, old @owned)
 
   if @is_name_taken(number, species.name) { return }
   planted = @groups.keys()
     .filter(group => @bed.plants.any(plant => plant.group == group and plant.species == number))
-  if @species.get(number)?.spread != species.spread { @bed.dig_up_species(number) }
+  if @species.get(number)?.spread != species.spread { @bed = @bed_for_spread(number, species) }
   @species[number] = species
-  proof stay_spaced(old self, @bed.plants, @groups, @species)
 
   // The groups that were dug up go first, or one that's waiting for room would take their ground.
   for group in planted { @fill(group) }

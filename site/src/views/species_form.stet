@@ -28,7 +28,14 @@ pub view SpeciesForm(number: Int?) {
       return
     }
 
-    plan.change(garden => garden.set_species(number else garden.next_species(), species))
+    var garden = plan.saved
+    garden.set_species(number else garden.next_species(), species) catch refusal {
+      names = garden.group_names(refusal.groups)
+      @problem = "There's no room for that spread round what's in the ground: {names}. Choose a smaller one, or untick “In the ground” first."
+      return
+    }
+
+    plan.replace_with(garden)
     panels.close_form()
     if number is none { panels.find_plant(species.name) }
   }

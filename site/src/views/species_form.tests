@@ -1,6 +1,8 @@
 import test_tabs { BrowserTab, css, role }
 import ../helpers { open_with, pink_behind_giant, saved_plan, tally }
-import ../rules/samples { bulb, empty_bed, giant, pink }
+import ../rules/example { example_garden }
+import ../rules/outline { Point }
+import ../rules/samples { bulb, empty_bed, giant, pink, with_in_ground }
 
 with test_tabs
 
@@ -161,4 +163,21 @@ test "a form that's as it was opened closes at once" {
 
   tab.press("escape")
   expect tab.count(css("dialog")) == 0
+}
+
+test "a spread that a rose in the ground has no room for is refused, and the entries are kept" {
+  garden = with_in_ground(example_garden(), [1])
+  tab = open_with(garden)
+  tab.click("Group 1, Shrub rose")
+  tab.click("Details")
+  tab.type("Botanical name", "Rosa rugosa")
+  tab.type("Spread in cm", "220")
+  expect refusal(tab)
+    == "There's no room for that spread round what's in the ground: Shrub rose (1). Choose a smaller one, or untick “In the ground” first."
+  expect (tab.value("Spread in cm"), tab.value("Botanical name")) == ("220", "Rosa rugosa")
+  expect saved_plan(tab) == garden
+  tab.type("Spread in cm", "120")
+  expect refusal(tab) == "" and tab.count(css("dialog")) == 0
+  expect saved_plan(tab).bed.plants_of(1).map(plant => (plant.at, Int(plant.ground)))
+    == [(Point { x: 58, y: 52 }, 30)]
 }
