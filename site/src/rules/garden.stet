@@ -52,6 +52,24 @@ pub type Garden {
   // The shopping list goes by name, and a new species mustn't inherit a count of plants owned.
   claim have_different_names(@species)
   claim every number, _ in @owned { @species.has(number) }
+  // A group in the ground has all its plants, so it's never given more.
+  // allow(slow-guard): a bed has tens of groups and hundreds of plants.
+  claim every number, _ in @in_ground {
+    @groups.get(number)?.count == @bed.plants.count(plant => plant.group == number)
+  }
+  // A plant in the ground never moves or goes. `lift` claims to leave the bed alone.
+  claim every pub method except [lift] { @keeps_what_is_in_ground(old self) }
+
+// Whether each plant that was in the ground still is, in the same place.
+pub spec fn Garden.keeps_what_is_in_ground(self, before: Garden) -> Bool {
+  every plant in before.bed.plants {
+    if before.is_in_ground(plant.group) {
+      @is_in_ground(plant.group) and any it in @bed.plants {
+        it.at == plant.at and it.group == plant.group and it.species == plant.species
+      }
+    }
+  }
+}
 
 spec fn are_spaced(
   a: Plant,

@@ -162,6 +162,7 @@ test "a plan reads back as it was saved" (plantings: Plantings) {
 test "a saved plan that the forms couldn't have made isn't read" {
   var garden = bed_with([group_of(12, bulb, 100, 100), group_of(2, giant, 280, 100)])
   garden.set_owned(pink, 4)
+  garden.put_in_ground(2, 5)
   saved = json.encode(garden)
   for (original, allowed, refused) in [
     (`"count":12`, `"count":13`, `"count":11`),
@@ -170,10 +171,20 @@ test "a saved plan that the forms couldn't have made isn't read" {
     (`"name":"Giant"`, `"name":"Bulbs"`, `"name":"Bulb"`),
     (`"name":"Giant"`, `"name":"GIANT"`, `"name":" BULB"`),
     (`"owned":[[1,4]]`, `"owned":[[3,4]]`, `"owned":[[4,4]]`),
+    (`"in_ground":[[2,5]]`, `"in_ground":[[1,5]]`, `"in_ground":[[3,5]]`),
+    (`"in_ground":[[2,5]]`, `"in_ground":[[2,30]]`, `"in_ground":[[2,31]]`),
   ] {
     expect saved.contains(original)
     expect json.try_decode<Garden>(saved.replace(original, allowed)) is not none
     expect json.try_decode<Garden>(saved.replace(original, refused)) is none
+  }
+}
+
+test "a saved group may be short of plants, unless it's in the ground" {
+  garden = bed_with([group_of(2, giant, 280, 100)])
+  for (plan, is_read) in [(garden, true), (with_in_ground(garden, [1]), false)] {
+    short = json.encode(plan).replace(`"count":2,`, `"count":3,`)
+    expect (json.try_decode<Garden>(short) is not none) == is_read
   }
 }
 

@@ -19,6 +19,8 @@ pub fn after_move(take garden: Garden, handle: Handle, dx: F64, dy: F64) -> Gard
     }
   }
 
+  claim if succeeds and result is some(after) { after.keeps_what_is_in_ground(old garden) }
+
   // A group whose center is outside the bed's bounds is moved from the nearest point of them.
   claim if succeeds and result is some(after) and handle is :group(number) {
     (old garden).groups.get(number) is some(group)
@@ -60,6 +62,8 @@ pub fn after_move(take garden: Garden, handle: Handle, dx: F64, dy: F64) -> Gard
 }
 
 pub fn without_corner(take garden: Garden, index: Size) -> Garden? {
+  claim if succeeds and result is some(after) { after.keeps_what_is_in_ground(old garden) }
+
   var corners = garden.bed.outline.corners
   if index >= corners.size { return none }
   _ = corners.remove(index)

@@ -78,11 +78,14 @@ fn places_to_try(garden: Garden, start: Point) -> List<Point> {
 }
 
 spec fn is_rearranged(after: Garden, before: Garden) -> Bool {
-  after.has_groups_of(before) and after.has_setting_of(before)
+  after.has_groups_of(before)
+    and after.has_setting_of(before)
+    and after.keeps_what_is_in_ground(before)
 }
 
 // The plan in which two groups have changed places.
 fn with_swap(garden: Garden, number: Int, other: Int) -> Garden? {
+  proved require not garden.is_in_ground(number) and not garden.is_in_ground(other)
   claim if result is some(swapped) { is_rearranged(swapped, garden) }
 
   (group, neighbor) = (try garden.groups.get(number), try garden.groups.get(other))
@@ -120,7 +123,8 @@ pub fn improve(garden: Garden, number: Int, viewer: Viewer, year: Year) -> Garde
     faults_of(better, viewer, year).improves_on(faults_of(garden, viewer, year))
   }
 
-  // A fault is never mended by dropping a group, asking for fewer plants or changing the bed.
+  // A fault is never mended by dropping a group, asking for fewer plants, changing the bed or
+  // moving what's in the ground.
   claim if result is some(better) { is_rearranged(better, garden) }
   claim if result is some(better) {
     every other, _ in garden.groups { better.bed.count_of(other) >= garden.bed.count_of(other) }

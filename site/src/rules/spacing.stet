@@ -102,6 +102,7 @@ pub fn spaced_out(garden: Garden, number: Int) -> Garden {
     is_no_worse(result, garden) and result == with_normal_spacing(garden, number)
   }
 
+  claim if succeeds { result.keeps_what_is_in_ground(garden) }
   claim if fails { not is_no_worse(with_normal_spacing(garden, number), garden) }
 
   spaced = with_normal_spacing(garden, number)
