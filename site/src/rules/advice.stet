@@ -124,6 +124,17 @@ pub fn crowded_groups(squeezes: [Squeeze]) -> List<CrowdedGroups> {
   found
 }
 
+// Which of the groups that a warning names to offer to move. They may be the same one.
+pub fn group_to_move(garden: Garden, preferred: Int, other: Int) -> Int? {
+  claim (result is none) == (garden.is_in_ground(preferred) and garden.is_in_ground(other))
+  claim if result is some(group) {
+    not garden.is_in_ground(group)
+      and (group == preferred or (group == other and garden.is_in_ground(preferred)))
+  }
+
+  [preferred, other].first_where(group => not garden.is_in_ground(group))
+}
+
 // A group that hasn't room for all its plants.
 pub data ShortGroup { group: Int, planted: Int, wanted: Int }
 

@@ -18,5 +18,6 @@ h3 { position: relative; font-size: 1rem; line-height: 1.25 }
 h3 :global(svg) { position: absolute; inset: 0.1rem auto auto -1.55rem; color: var(--tone) }
 article p { color: var(--muted-foreground); line-height: 1.4 }
 footer { display: flex; flex-wrap: wrap; gap: 0.35rem; margin-block-start: 0.15rem }
+footer button { block-size: auto; max-inline-size: 100%; white-space: normal; text-align: start }
 .all-clear { display: grid; justify-items: center; gap: 0.5rem; padding: 1.5rem 1rem; text-align: center }
 .all-clear :global(svg) { font-size: 2rem; color: var(--primary-text) }

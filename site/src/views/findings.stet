@@ -1,8 +1,8 @@
 // The advice: spots in the bed, hidden blooms, bare months, crowding, and groups that don't fit.
 import icons { Icon }
 import ../rules/advice {
-  CrowdedGroups, HiddenGroup, ShortGroup, bare_spells, crowded_groups, hidden_groups, short_groups,
-  spots_in_bed,
+  CrowdedGroups, HiddenGroup, ShortGroup, bare_spells, crowded_groups, group_to_move, hidden_groups,
+  short_groups, spots_in_bed,
 }
 import ../rules/display { displays_of }
 import ../rules/month { Month, describe }
@@ -52,12 +52,34 @@ view ShowMe(on.show) {
   <button class="small" on.click={show()}>"Show me"</button>
 }
 
-view Remedies(group: Int, on.show) {
+// `group` is the one that's best moved, and `other` is any other that the card names.
+view Remedies(group: Int, other: Int, on.show) {
+  live movable = group_to_move(plan.garden, group, other)
+  live in_ground = [group, other].first_where(it => plan.garden.is_in_ground(it))
+
+  if @movable is none {
+    <p>
+      if group == other {
+        "It's in the ground, so it can't move."
+      } else {
+        "Both are in the ground, so neither can move."
+      }
+    </p>
+  } else if @in_ground is some(fixed) {
+    <p>"{plan.garden.group_name(fixed)} is in the ground, so it stays put."</p>
+  }
   <footer>
     <ShowMe on.show={on.show()}/>
-    <button class="small" on.click={helping.find_better_place(group)}>
-      <Icon name={icons.wand_sparkles}/>"Find a better place"
-    </button>
+    if @movable is some(moved) {
+      <button class="small" on.click={helping.find_better_place(moved)}>
+        <Icon name={icons.wand_sparkles}/>
+        if @in_ground is none {
+          "Find a better place"
+        } else {
+          "Find a better place for {plan.garden.group_name(moved)}"
+        }
+      </button>
+    }
   </footer>
 }
 
@@ -99,7 +121,7 @@ view HiddenCard(found: HiddenGroup) {
       }
       if @better_spot is some((name, _)) { " It shows better from {name}." }
     </p>
-    <Remedies group={@showing.group} on.show={show()}/>
+    <Remedies group={@showing.group} other={found.culprit} on.show={show()}/>
   </article>
 }
 
@@ -136,13 +158,14 @@ view ShortCard(found: ShortGroup) {
     <p>
       "There's room for {found.planted} of its {found.wanted}. The rest aren't drawn or on the shopping list."
     </p>
-    <Remedies group={found.group} on.show={editing.select(found.group)}/>
+    <Remedies group={found.group} other={found.group} on.show={editing.select(found.group)}/>
   </article>
 }
 
 view CrowdedCard(found: CrowdedGroups) {
   live first = plan.garden.group_name(found.first)
   live second = plan.garden.group_name(found.second)
+  live can_both_move = not [found.first, found.second].any(it => plan.garden.is_in_ground(it))
 
   fn show() {
     viewing.show_year(found.from)
@@ -152,19 +175,23 @@ view CrowdedCard(found: CrowdedGroups) {
   <article data-kind="crowded">
     if found.first == found.second {
       <h3><Icon name={icons.shrink}/>"{@first} is crowded from year {found.from}"</h3>
-      <p>"Close planting fills in sooner, but will need thinning."</p>
-      <footer>
-        <ShowMe on.show={show()}/>
-        <button class="small" on.click={helping.space_out(found.first)}>
-          <Icon name={icons.expand}/>"Space them out"
-        </button>
-      </footer>
+      if @can_both_move {
+        <p>"Close planting fills in sooner, but will need thinning."</p>
+        <footer>
+          <ShowMe on.show={show()}/>
+          <button class="small" on.click={helping.space_out(found.first)}>
+            <Icon name={icons.expand}/>"Space them out"
+          </button>
+        </footer>
+      } else {
+        <Remedies group={found.first} other={found.first} on.show={show()}/>
+      }
     } else {
       <h3>
         <Icon name={icons.shrink}/>"{@first} and {@second} crowd each other from year {found.from}"
       </h3>
-      <p>"Move one of them, or plant fewer."</p>
-      <Remedies group={found.second} on.show={show()}/>
+      if @can_both_move { <p>"Move one of them, or plant fewer."</p> }
+      <Remedies group={found.second} other={found.first} on.show={show()}/>
     }
   </article>
 }

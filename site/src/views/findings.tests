@@ -1,9 +1,10 @@
 import test_tabs { BrowserTab, css, in_row, open_tab }
 import ../helpers { open_with, pink_behind_giant, pink_beside_giant, saved_plan, tally }
+import ../rules/example { example_garden }
 import ../rules/garden { Garden, Spot }
 import ../rules/group { Group }
 import ../rules/outline { Bounds, Coordinate, Outline, Point }
-import ../rules/samples { anemones_in, bed_with, bulb, giant, group_of, pink }
+import ../rules/samples { anemones_in, bed_with, bulb, giant, group_of, pink, with_in_ground }
 import ../rules/shapes { Shape }
 import ../rules/species { Name, Species }
 
@@ -233,4 +234,51 @@ test "every spot that's inside the outline is named and counted, and none that's
   expect tab.is_visible("As seen from Just in in year 3.") and tally(tab) == "13 flowers in view"
   tab.press_in("Move Just in", "down")
   expect tab.texts(css(".sidebar .badge")) == ["2"]
+}
+
+fn buttons(tab: BrowserTab, kind: Str) -> List<Text> { tab.texts(css("[data-kind={kind}] button")) }
+
+test "a better place for the masterwort is a swap with the lupines, unless they're in the ground" {
+  set_time_limit(120s)
+  is_ticked = each(false, true)
+  tab = open_with(with_in_ground(example_garden(), if is_ticked { [8][..] } else { [] }))
+  tab.click(css("[data-kind=hidden] button", showing: "Find a better place"))
+  lupines = saved_plan(tab).bed.plants_of(8).map(plant => (Int(plant.at.x), Int(plant.at.y)))
+  expect (lupines.sorted() == [(240, 132), (290, 132), (341, 132)]) == is_ticked
+  expect tab.has_text(css(".toasts"), "Swapped with Lupine (8)") == not is_ticked
+}
+
+test "a hidden group that's in the ground has a better place found for what hides it" {
+  tab = open_with(with_in_ground(example_garden(), [7]))
+  expect card(tab, "hidden")[2] == "Masterwort (7) is in the ground, so it stays put."
+  tab.click("Find a better place for Lupine (8)")
+  expect saved_plan(tab).bed.plants_of(7) == example_garden().bed.plants_of(7)
+  expect saved_plan(tab).bed.plants_of(8) != example_garden().bed.plants_of(8)
+  expect tab.is_visible("8. Lupine")
+}
+
+test "of two groups that crowd each other, it's the one that isn't in the ground that's moved" {
+  (ticked, fixed, moved) = each((1, "Giant (1)", "Bulb (2)"), (2, "Bulb (2)", "Giant (1)"))
+  garden = bed_with([group_of(1, giant, 200, 100), group_of(1, bulb, 215, 100)])
+  tab = open_with(with_in_ground(garden, [ticked]))
+  expect card(tab, "crowded")[1..] == ["{fixed} is in the ground, so it stays put."]
+  tab.click("Find a better place for {moved}")
+  expect card(tab, "crowded") == []
+  expect saved_plan(tab).bed.plants_of(ticked) == garden.bed.plants_of(ticked)
+}
+
+test "if neither of two crowded groups can move, that's said and no remedy is offered" {
+  garden = bed_with([group_of(1, giant, 200, 100), group_of(1, bulb, 215, 100)])
+  tab = open_with(with_in_ground(garden, [1, 2]))
+  expect card(tab, "crowded")[1..] == ["Both are in the ground, so neither can move."]
+  expect buttons(tab, "crowded") == ["Show me"]
+}
+
+test "a border that's all in the ground is offered no remedy" {
+  tab = open_with(with_in_ground(example_garden(), example_garden().groups.keys(), years: 2))
+  tab.type("Year", "1")
+  expect card(tab, "hidden")[2..] == ["Both are in the ground, so neither can move."]
+  expect card(tab, "crowded")
+    == ["Japanese anemone (3) is crowded from year 2", "It's in the ground, so it can't move."]
+  expect buttons(tab, "hidden") == ["Show me"] and buttons(tab, "crowded") == ["Show me"]
 }
