@@ -2,12 +2,15 @@
 // from the numbers that the groups asked for.
 import ./garden { Garden }
 
-pub data Need { key species: Int, planted: Int, owned: Int, to_buy: Int }
+// `owned` counts all that the gardener has, planted or not, so it may include those in the ground.
+pub data Need { key species: Int, planted: Int, in_ground: Int, owned: Int, to_buy: Int }
 
 fn need_for(garden: Garden, species: Int) -> Need {
   planted = garden.bed.plants.count(plant => plant.species == species)
+  in_ground =
+    garden.bed.plants.count(plant => plant.species == species and garden.is_in_ground(plant.group))
   owned = garden.owned.get(species) else 0
-  Need { species, planted, owned, to_buy: max(0, planted - owned) }
+  Need { species, planted, in_ground, owned, to_buy: max(0, planted - max(in_ground, owned)) }
 }
 
 spec fn drawn(garden: Garden, species: Int) -> Int {
@@ -16,12 +19,31 @@ spec fn drawn(garden: Garden, species: Int) -> Int {
 
 spec fn owned(garden: Garden, species: Int) -> Int { garden.owned.get(species) else 0 }
 
-// The rows of the Needed, Have and Buy table.
+spec fn dug_in(garden: Garden, species: Int) -> Int {
+  garden.bed.plants.count(plant => plant.species == species and garden.in_ground.has(plant.group))
+}
+
+// The plants that needn't be bought. One that's both owned and in the ground counts once.
+spec fn at_hand(garden: Garden, species: Int) -> Int {
+  if dug_in(garden, species) > owned(garden, species) {
+    dug_in(garden, species)
+  } else {
+    owned(garden, species)
+  }
+}
+
+// The rows of the Needed, In the ground, Have and Buy table.
 pub fn needs_of(garden: Garden) -> List<Need> {
   claim every row in result {
     row.planted == drawn(garden, row.species)
+      and row.in_ground == dug_in(garden, row.species)
       and row.owned == owned(garden, row.species)
-      and row.to_buy == if row.owned >= row.planted { 0 } else { row.planted - row.owned }
+      and row.to_buy
+        == if at_hand(garden, row.species) >= row.planted {
+          0
+        } else {
+          row.planted - at_hand(garden, row.species)
+        }
   }
 
   // There's one row for each species that has a plant in the bed, and no other.
@@ -38,14 +60,21 @@ pub fn needs_of(garden: Garden) -> List<Need> {
 }
 
 pub fn shopping_list(garden: Garden) -> List<Need> {
-  // What's bought and what's owned make up just the plants that are drawn, with none left over.
+  // What's bought and what's at hand make up just the plants that are drawn, with none left over.
   claim every line in result {
-    line.to_buy > 0 and line.to_buy + owned(garden, line.species) == drawn(garden, line.species)
+    line.to_buy > 0 and line.to_buy + at_hand(garden, line.species) == drawn(garden, line.species)
+  }
+
+  // Nothing is bought for a place that already has its plant.
+  claim every line in result {
+    line.to_buy <= garden.bed.plants.count(
+      plant => plant.species == line.species and not garden.in_ground.has(plant.group)
+    )
   }
 
   // No plant is forgotten, and no species is listed twice.
   claim every plant in garden.bed.plants {
-    drawn(garden, plant.species) <= owned(garden, plant.species)
+    drawn(garden, plant.species) <= at_hand(garden, plant.species)
       or any line in result { line.species == plant.species }
   }
 

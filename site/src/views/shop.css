@@ -1,7 +1,7 @@
 .shop { display: flex; flex-wrap: wrap-reverse; gap: 1.5rem 2rem; align-items: flex-end }
 h2 { font-size: 1.35rem }
 .stock { flex: 3 1 28rem; display: grid; gap: 0.5rem; min-inline-size: 0 }
-.plant { display: flex; gap: 0.6rem; align-items: center; white-space: normal; line-height: 1.15 }
+.plant { display: flex; gap: 0.6rem; align-items: center; white-space: normal; overflow-wrap: anywhere; line-height: 1.15 }
 .thumb { --portrait-size: 2.1rem }
 input { inline-size: 4rem; text-align: end }
 
@@ -19,6 +19,12 @@ footer { display: flex; gap: 0.4rem }
 ul { margin: 0; padding: 0; list-style: none }
 li { display: flex; flex-wrap: wrap; column-gap: 0.8rem; align-items: baseline; justify-content: space-between; margin: 0; padding-block: 0.25rem; border-block-start: 1px dotted var(--border) }
 li i { font-family: var(--font-heading); font-size: 0.9rem }
+
+@media (width < 576px) {
+  .stock :global(:is(td, th)) { padding-inline: 0 0.25rem }
+  .stock :global(th *) { white-space: normal }
+  input { inline-size: 3.2rem; padding-inline: 0.2rem }
+}
 
 @media (width < 30rem) { .thumb { display: none } }
 

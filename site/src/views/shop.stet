@@ -3,6 +3,7 @@ import browser
 import fields
 import icons { Icon }
 import locale
+import viewport
 import extra/data_table
 import widgets/toasts
 import ../rules/garden { Owned }
@@ -10,7 +11,16 @@ import ../rules/shopping { Need, needs_of, shopping_list }
 import ../state/plan
 import ./portrait { Portrait }
 
-data Row { species: Int, name: Text, latin: Text, planted: Int, owned: Int, to_buy: Int }
+data Row {
+  species: Int,
+  name: Text,
+  latin: Text,
+  planted: Int,
+  in_ground: Int,
+  owned: Int,
+  to_buy: Int,
+}
+
 Row is fields.Fields
 
 fn rows_for(needs: [Need]) -> List<Row> {
@@ -21,6 +31,7 @@ fn rows_for(needs: [Need]) -> List<Row> {
       name: species.name,
       latin: species.latin,
       planted: need.planted,
+      in_ground: need.in_ground,
       owned: need.owned,
       to_buy: need.to_buy,
     }
@@ -34,7 +45,9 @@ pub view Shop() {
   <div class="shop">
     <section class="stock">
       <h2>"What's in the plan"</h2>
-      <p class="muted">"Say how many you already have, and they come off the list."</p>
+      <p class="muted">
+        "“Have” means all that you own, planted or not. Those come off the list, or the plants in the ground do if there are more of them."
+      </p>
       <StockTable/>
     </section>
     <Slip/>
@@ -42,11 +55,19 @@ pub view Shop() {
 }
 
 view StockTable() {
+  // A phone has room for all five columns only if they're narrow (shop.css).
+  live is_narrow = viewport.width < 576
   live columns = [
-    data_table.column("name", "Plant"),
-    data_table.column("planted", "Needed", width: 96, numeric: true),
-    data_table.column("owned", "Have", width: 84, numeric: true),
-    data_table.column("to_buy", "Buy", width: 60, numeric: true),
+    data_table.column("name", "Plant", width: if @is_narrow { 90 } else { none }),
+    data_table.column("planted", "Needed", width: if @is_narrow { 68 } else { 96 }, numeric: true),
+    data_table.column(
+      "in_ground",
+      "In the ground",
+      width: if @is_narrow { 64 } else { 132 },
+      numeric: true,
+    ),
+    data_table.column("owned", "Have", width: if @is_narrow { 60 } else { 84 }, numeric: true),
+    data_table.column("to_buy", "Buy", width: if @is_narrow { 48 } else { 60 }, numeric: true),
   ]
   live table = data_table.table(
     rows_for(needs_of(plan.garden)),

@@ -1,7 +1,8 @@
 import test_tabs { BrowserTab, css, open_tab }
-import ../helpers { open_with, plants_in_view }
+import ../helpers { open_with, plants_in_view, saved_plan }
 import ../rules/catalog { Stock }
-import ../rules/samples { bed_with, bulb, empty_bed, giant, group_of, pink }
+import ../rules/example { example_garden }
+import ../rules/samples { bed_with, bulb, empty_bed, giant, group_of, pink, with_in_ground }
 
 with test_tabs
 
@@ -34,7 +35,8 @@ test "plants that are owned come off the list, and spares count for nothing else
   own(tab, "Pink", "2")
   own(tab, "Giant", "4")
   expect lines(tab) == ["3 × Pink"] and tab.is_visible("To buy: 3 plants")
-  expect tab.texts(css(".stock tbody td")) == ["Giant", "1", "", "0", "Pink", "5", "", "3"]
+  expect tab.texts(css(".stock tbody td"))
+    == ["Giant", "1", "0", "", "0", "Pink", "5", "0", "", "3"]
   expect (tab.value("Giant already owned"), tab.value("Pink already owned")) == ("4", "2")
   own(tab, "Pink", "-1")
   expect lines(tab) == ["3 × Pink"]
@@ -90,4 +92,59 @@ test "an empty bed has an empty list" {
   tab = open_with(empty_bed())
   tab.click("Shopping list")
   expect tab.is_visible("To buy: 0 plants") and tab.is_visible("Nothing is planted yet.")
+}
+
+fn tick(tab: BrowserTab, label: Str) {
+  tab.click("Design")
+  tab.click(label)
+  tab.click("In the ground")
+  tab.click("Shopping list")
+}
+
+test "plants in the ground come off the list, and those that are owned too come off only once" {
+  set_time_limit(120s)
+  tab = open_tab("/")
+  tick(tab, "Group 1, Shrub rose")
+  expect tab.is_visible("To buy: 88 plants")
+  tick(tab, "Group 17, Hellebore")
+  expect tab.is_visible("To buy: 87 plants")
+  expect tab.texts(css(".stock th")) == ["Plant", "Needed", "In the ground", "Have", "Buy"]
+  expect tab.texts(css(".stock tbody tr", showing: "Hellebore")) == ["Hellebore 3 3 0"]
+  expect tab.value("Hellebore already owned") == "2"
+  tick(tab, "Group 8, Lupine")
+  expect tab.is_visible("To buy: 84 plants") and saved_plan(tab).owned == example_garden().owned
+  expect tab.has_text(css(".stock"), "all that you own, planted or not")
+}
+
+test "a second rose has to be bought, though the first is both owned and in the ground" {
+  var garden = with_in_ground(example_garden(), [1, 17, 8])
+  garden.reshape(garden.bed.outline.resized(1000, 260))
+  garden.set_group(24, group_of(1, Stock.rose.number(), -70, 60))
+  tab = open_with(garden)
+  tab.click("Shopping list")
+  expect lines(tab).has("1 × Shrub rose") and tab.is_visible("To buy: 85 plants")
+}
+
+test "owning more than are in the ground takes the rest off too" {
+  tab = open_list()
+  tick(tab, "Group 3, Pink")
+  for (owned, pinks) in [("0", "3 × Pink"), ("2", "3 × Pink"), ("4", "1 × Pink")] {
+    own(tab, "Pink", owned)
+    expect lines(tab) == ["1 × Giant", "{pinks}"]
+  }
+}
+
+test "a border that's all in the ground has nothing to buy" {
+  tab = open_with(with_in_ground(example_garden(), example_garden().groups.keys()))
+  tab.click("Shopping list")
+  expect tab.is_visible("To buy: 0 plants")
+  expect tab.is_visible("You already have every plant in the plan.")
+}
+
+test "a phone shows all of the table's columns at once" {
+  tab = open_tab("/")
+  tab.resize(360, 740)
+  tab.click("Shopping list")
+  expect tab.bounding_boxes(css(".stock th")).all(box => box.x + box.width <= 360.0)
+  expect not tab.overflows_horizontally(css(".stock :is(th span, .plant)"))
 }
