@@ -10,6 +10,7 @@ import ./state/panels
 import ./views/calendar { Calendar }
 import ./views/masthead { Masthead }
 import ./views/outlook { Outlook }
+import ./views/planting { Planting }
 import ./views/plot { Plot }
 import ./views/shop { Shop }
 import ./views/sidebar { Sidebar }
@@ -24,6 +25,7 @@ view Page() {
           :design => <Design/>
           :calendar => <Calendar/>
           :shopping => <Shop/>
+          :planting => <Planting/>
         }
       </tabs.Panel>
     </main>

@@ -27,7 +27,9 @@ test "playing goes on into the next year, and choosing a month stops it" {
 test "every screen fits a phone" {
   tab = open_tab("/")
   tab.resize(360, 740)
-  for place in ["Plants", "Bed", "Spots", "Calendar", "Shopping list", "How it works"] {
+  for place in [
+    "Plants", "Bed", "Spots", "Calendar", "Shopping list", "Planting plan", "How it works",
+  ] {
     tab.click(place)
     expect not tab.overflows_horizontally(css("html"))
   }

@@ -9,6 +9,7 @@ pub table Screen | label: Str {
   design         | "Design"
   calendar       | "Calendar"
   shopping       | "Shopping list"
+  planting       | "Planting plan"
 }
 
 pub table Side | label: Str {
