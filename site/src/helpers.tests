@@ -39,3 +39,9 @@ pub fn point_to(tab: BrowserTab, x: F64, y: F64) {
   scale = tab.bounding_box(css("#plan")).width / 460.0
   tab.point_at(css("#plan"), (x + 30.0) * scale, (y + 30.0) * scale)
 }
+
+pub fn open_planting(garden: Garden) -> BrowserTab {
+  tab = open_with(garden)
+  tab.click("Planting plan")
+  tab
+}

@@ -1,5 +1,5 @@
 // The measurements to take outside. There's no month, year or spot anywhere in this file.
-import ./bed { Plant }
+import ./bed { Ground, Plant }
 import ./garden { Garden }
 import ./outline { Bounds, Outline, Point }
 
@@ -10,8 +10,8 @@ pub fn Place.of(point: Point, bounds: Bounds) -> Place {
   Place { from_left: point.x - bounds.left, from_back: point.y - bounds.top }
 }
 
-// One group in the key, with the center of each of its plants.
-pub data Listing { key group: Int, places: List<Place> }
+// One group in the key and the drawing, with the center of each of its plants.
+pub data Listing { key group: Int, ground: Ground, places: List<Place> }
 
 // Whether measuring from the outline's leftmost and rearmost corners gives this place.
 spec fn is_place_of(place: Place, plant: Plant, outline: Outline) -> Bool {
@@ -45,7 +45,12 @@ fn listing_of(garden: Garden, group: Int) -> Listing {
 
   bounds = garden.bed.outline.bounds()
   places = garden.bed.plants_of(group).map(plant => Place.of(plant.at, bounds))
-  Listing { group, places: places.sorted_by(place => (place.from_back, place.from_left)) }
+  species = garden.groups.get(group)?.species else panic("no group has this number")
+  Listing {
+    group,
+    ground: garden.species_for(species).ground(),
+    places: places.sorted_by(place => (place.from_back, place.from_left)),
+  }
 }
 
 pub fn listings_of(garden: Garden) -> List<Listing> {

@@ -2,6 +2,7 @@
 import ../rules/planting { Listing, listings_of, still_to_plant }
 import ../state/plan
 import ./ground_box { GroundBox }
+import ./planting_drawing { PlantingDrawing }
 
 pub view Planting() {
   live listings = listings_of(plan.garden)
@@ -18,6 +19,7 @@ pub view Planting() {
         "There's nothing to plant. Plants appear here as you put them in the bed."
       </p>
     } else {
+      <PlantingDrawing listings={@listings}/>
       <section aria-label="Key">
         <h3>"Key"</h3>
         <p class="muted">

@@ -1,20 +1,13 @@
 import test_tabs { BrowserTab, css, open_tab }
-import ../helpers { open_with, saved_plan }
+import ../helpers { open_planting, saved_plan }
 import ../rules/catalog { Stock }
 import ../rules/example { example_garden }
-import ../rules/garden { Garden }
 import ../rules/samples {
   anemones_in, bed_with, bulb, empty_bed, giant, group_of, pink, with_in_ground,
 }
 import ../rules/species { Species }
 
 with test_tabs
-
-fn open_planting(garden: Garden) -> BrowserTab {
-  tab = open_with(garden)
-  tab.click("Planting plan")
-  tab
-}
 
 fn heading(tab: BrowserTab) -> Text { tab.texts(css(".planting h2")).join("") }
 
