@@ -39,6 +39,8 @@ h2, h3 { font-family: var(--font-heading); letter-spacing: 0; text-wrap: wrap }
 
 @media print {
   .app { print-color-adjust: exact }
+  .app:has([data-screen="planting"]) > :not(main) { display: none }
+  .screen[data-screen="planting"] { padding: 0 }
 }
 
 /* Stripes stand for hidden flowers wherever there's a bar. */

@@ -16,7 +16,7 @@
 
 @media print { .masthead > :global(:not(h1)) { display: none } }
 
-@media (width < 66rem) {
+@media (width < 70rem) {
   .masthead { column-gap: 0; padding-block-start: 0.3rem }
   .masthead h1 { flex: 1 }
   .screens { order: 1; flex-basis: 100%; margin: 0 }

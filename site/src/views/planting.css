@@ -1,5 +1,6 @@
 .planting { display: grid; grid-template-columns: minmax(0, 1fr); gap: 1rem }
-h2 { font-size: 1.35rem }
+header { display: flex; gap: 1rem; align-items: end; justify-content: space-between }
+h2 { font-size: clamp(1.1rem, 5vw, 1.35rem); white-space: nowrap }
 h2 small { display: block; font: 0.85rem var(--font-sans) }
 section { margin: 0 }
 
@@ -21,3 +22,10 @@ section { margin: 0 }
 .key :global(label) { display: flex; gap: 0.35rem; align-items: center; font: inherit }
 .places { grid-column: 1 / -1; font-variant-numeric: tabular-nums }
 .places span { margin-inline-end: 0.4rem; white-space: nowrap }
+
+@media print {
+  .planting { font-size: 9pt }
+  header button { display: none }
+  section > :is(h3, p) { break-after: avoid }
+  .key { columns: 2 }
+}

@@ -1,4 +1,6 @@
 // The planting plan: where each plant goes, to take outside.
+import browser
+import icons { Icon }
 import ../rules/planting { Listing, listings_of, still_to_plant }
 import ../state/plan
 import ./ground_box { GroundBox }
@@ -13,6 +15,9 @@ pub view Planting() {
         <small class="muted">"Planting plan"</small>
         " {still_to_plant(plan.garden).with_noun("plant", "plants")} still to plant"
       </h2>
+      if not @listings.is_empty() {
+        <button class="small" on.click={Window.print()}><Icon name={icons.printer}/>"Print"</button>
+      }
     </header>
     if @listings.is_empty() {
       <p class="muted">

@@ -91,3 +91,37 @@ test "an empty bed has nothing to plant" {
   tab = open_planting(empty_bed())
   expect tab.has_text(css(".planting"), "There's nothing to plant.") and tab.count(css(".key")) == 0
 }
+
+// Between its margins, A4 is about 700 pixels wide, and Letter about 950 high.
+test "a printout has just the heading, the whole drawing and the key, even when zoomed in" {
+  set_time_limit(120s)
+  var garden = example_garden()
+  garden.reshape(garden.bed.outline.resized(720, each(260, 3000)))
+  tab = open_planting(garden)
+  tab.click("Zoom in")
+  tab.resize(700, 950)
+  expect tab.is_visible("Print") and tab.is_visible(css("h1"))
+  tab.set_printing(true)
+  expect tab.texts(css("button, h1")) == []
+    and tab.texts(css(".key b")).size
+      == garden.groups.count((number, _) => garden.bed.count_of(number) > 0)
+  expect heading(tab).ends_with("still to plant") and not tab.overflows_horizontally(css("html"))
+  drawing = tab.bounding_box(css("figure"))
+  expect drawing.y + drawing.height <= 950.0
+  expect tab.bounding_boxes(css("#sheet, .places span"))
+    .all(box => 0.0 <= box.x and box.x + box.width <= 700.0)
+}
+
+test "the longest names, and a group of fifty, fit a phone" {
+  var garden = bed_with([group_of(50, bulb, 200, 100)])
+  garden.set_species(bulb, Species {
+    ..garden.species_for(bulb),
+    name: "W".repeat(120),
+    latin: "w".repeat(300),
+  })
+
+  tab = open_planting(garden)
+  tab.resize(360, 740)
+  expect places(tab, 1).size == 50
+  expect not tab.overflows_horizontally(css("html, .key li, [role=tablist]"))
+}

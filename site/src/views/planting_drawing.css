@@ -28,3 +28,12 @@ figcaption .in-ground { background: radial-gradient(#fff 1.5px, #333 2px) }
 figcaption .corner { scale: 0.7; rotate: 45deg; border-radius: 0; background: #000 }
 
 @media screen { #sheet { max-block-size: max(90vh, 30rem) } }
+
+/* Paper gets the whole bed on its first sheet, however far the screen is zoomed in. */
+@media print {
+  .drawing { break-inside: avoid }
+  .drawing :global(.zoomable > :not(.zoomable-frame)) { display: none }
+  .drawing :global(.zoomable-picture) { translate: none !important; scale: none !important }
+  #sheet { max-block-size: 20cm }
+  figcaption { min-block-size: 0; padding: 0 }
+}
