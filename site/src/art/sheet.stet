@@ -43,7 +43,7 @@ fn Mark.area(self) -> Area {
 }
 
 // A group's number, with a line to one of its plants.
-pub data Tag { key group: Int, area: Area, plant: Place }
+pub data Tag { key group: Int, area: Area, point: F64, plant: Place }
 
 // `point` is how many centimeters there are to a point of lettering. `frame` holds the bed and all
 // the tags, and `paper` has room round that for the measurements.
@@ -57,10 +57,16 @@ pub fn Sheet.new(width: Int, depth: Int, marks: [Mark], span: F64) -> Sheet {
   // The corner's mark mustn't be covered either.
   var taken: List<Area> = [Area.around(0.0, 0.0, 6.0 * point, 6.0 * point)]
   var tags = List<Tag>()
-  for group in Set.of(marks.map(mark => mark.group)) {
-    tag = tag_for(group, marks, taken, point)
+
+  // Tags are smaller where groups are close together, or they'd have to stand far from their
+  // plants.
+  groups = Set.of(marks.map(mark => mark.group))
+  room = (F64(width * depth) / F64(groups.size)).sqrt()
+  tag_point = (room / 50.0).clamp(point / 2.0, point)
+  for group in groups {
+    tag = tag_for(group, marks, taken, tag_point)
     frame = frame.with(tag.area)
-    taken.push(tag.area.grown(point))
+    taken.push(tag.area.grown(tag_point))
     tags.push(tag)
   }
 
@@ -95,8 +101,8 @@ fn tag_for(group: Int, marks: [Mark], taken: [Area], point: F64) -> Tag {
           down,
         )
         if taken.any(other => other.overlaps(area)) { continue }
-        tag = Tag { group, area, plant: mark.place }
-        cost = gap / point + near.sum(other => tag.clash(other, point))
+        tag = Tag { group, area, point, plant: mark.place }
+        cost = gap / point + near.sum(other => tag.clash(other))
         if best is none or cost < least { (best, least) = (tag, cost) }
       }
     }
@@ -109,15 +115,16 @@ fn tag_for(group: Int, marks: [Mark], taken: [Area], point: F64) -> Tag {
 
 // How much longer a tag's line may be, in points, to keep clear of a plant. Hiding its center is
 // worst, and a tag that only touches another group's plant could be taken for that group's.
-fn Tag.clash(self, mark: Mark, point: F64) -> F64 {
+fn Tag.clash(self, mark: Mark) -> F64 {
   distance = @area.distance_to(mark.place)
-  if distance < 1.5 * point { return 1000.0 }
+  if distance < 1.5 * @point { return 1000.0 }
   if mark.group == @group {
     return if distance < mark.radius { 15.0 } else { 0.0 }
   }
 
-  if distance < mark.radius + 2.0 * point { return 40.0 }
-  if @line_distance_to(mark.place) < mark.radius + point { 15.0 } else { 0.0 }
+  if distance < mark.radius { return 150.0 }
+  if distance < mark.radius + 2.0 * @point { return 40.0 }
+  if @line_distance_to(mark.place) < mark.radius + @point { 15.0 } else { 0.0 }
 }
 
 fn Tag.line_distance_to(self, place: Place) -> F64 {

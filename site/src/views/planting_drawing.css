@@ -12,18 +12,18 @@ text { fill: #000; font-size: 9.5px; text-anchor: middle; dominant-baseline: cen
 :is(.size, .tag) text { font-weight: 700 }
 .grid { stroke: #b5b5b5; stroke-width: calc(0.5 * var(--point)) }
 .outline { fill: none; stroke: #000; stroke-width: calc(1.3 * var(--point)); stroke-linejoin: round }
-.measure, .leader, .links { fill: none; stroke: #000; stroke-width: calc(0.7 * var(--point)) }
+.measure, .leader, .links { fill: none; stroke: #000; stroke-width: calc(0.5 * var(--point)) }
 .origin { fill: #000 }
-.tag rect { fill: #fff; stroke: #000; stroke-width: calc(0.6 * var(--point)) }
+.tag rect { fill: #fff; stroke: #000; stroke-width: calc(0.5 * var(--point)) }
 
-.plant { fill: #fff; stroke: #000; stroke-width: calc(0.7 * var(--pen)) }
+.plant { fill: #fff; stroke: #000; stroke-width: calc(0.75 * var(--pen)) }
 .center { fill: #000 }
 .in-ground .plant { fill: #333 }
 .in-ground :is(.center, text) { fill: #fff }
 
 figcaption { display: flex; flex-wrap: wrap; align-content: start; min-block-size: 2.6rem; padding-inline-end: 7.5rem; gap: 0.1rem 1.2rem; font-size: 0.85rem }
 figcaption span { display: flex; gap: 0.4rem; align-items: center }
-figcaption i { flex: none; inline-size: 0.9rem; block-size: 0.9rem; border: 1px solid #888; border-radius: 50%; background: radial-gradient(#000 1.5px, #fff 2px) }
+figcaption i { flex: none; inline-size: 0.9rem; block-size: 0.9rem; border: 1px solid light-dark(#000, #fff); border-radius: 50%; background: radial-gradient(#000 1.5px, #fff 2px) }
 figcaption .in-ground { background: radial-gradient(#fff 1.5px, #333 2px) }
 figcaption .corner { scale: 0.7; rotate: 45deg; border-radius: 0; background: #000 }
 

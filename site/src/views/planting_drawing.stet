@@ -38,8 +38,9 @@ pub view PlantingDrawing(listings: List<Listing>) {
           (x, y) = tag.area.middle()
           <line class="leader" x1={x} y1={y} x2={tag.plant.from_left} y2={tag.plant.from_back}/>
         }
+        for listing in listings { <path class="links" d={links_between(listing.places)}/> }
         for listing in listings { <MarkedGroup listing={listing} point={@sheet.point}/> }
-        for tag in @sheet.tags { <NumberTag tag={tag} point={@sheet.point}/> }
+        for tag in @sheet.tags { <NumberTag tag={tag}/> }
       </svg>
     </Zoomable>
     <figcaption class="muted">
@@ -107,34 +108,28 @@ view Rulers(sheet: Sheet, width: Int, depth: Int) {
 }
 
 view MarkedGroup(listing: Listing, point: F64) {
-  // A small plant has finer lines, or it would be a blot whether it's in the ground or not.
-  pen = min(point, F64(listing.ground) / 3.5)
-
-  // Each plant has its group's number too, unless that would be only a speck.
-  lettering = min(point, F64(listing.ground) / 13.5)
+  // A small plant has finer lines and lettering, or it would be a blot. Zooming in shows them.
+  (pen, lettering) = (min(point, F64(listing.ground) / 5.0), min(point, F64(listing.ground) / 14.0))
 
   <g
     data-group="{listing.group}"
     class.in-ground={plan.garden.is_in_ground(listing.group)}
     style.--pen="{pen}px"
   >
-    <path class="links" d={links_between(listing.places)}/>
     for index, place in listing.places key index {
       <circle class="plant" cx={place.from_left} cy={place.from_back} r={listing.ground}/>
-      <circle class="center" cx={place.from_left} cy={place.from_back} r={1.4 * pen}/>
-      if lettering >= point / 3.0 {
-        <Words
-          x={F64(place.from_left)}
-          y={F64(place.from_back) - 6.5 * lettering}
-          point={lettering}
-          text="{listing.group}"
-        />
-      }
+      <circle class="center" cx={place.from_left} cy={place.from_back} r={1.2 * pen}/>
+      <Words
+        x={F64(place.from_left)}
+        y={F64(place.from_back) - 1.2 * pen - 4.6 * lettering}
+        point={lettering}
+        text="{listing.group}"
+      />
     }
   </g>
 }
 
-view NumberTag(tag: Tag, point: F64) {
+view NumberTag(tag: Tag) {
   (area, (x, y)) = (tag.area, tag.area.middle())
 
   <g class="tag">
@@ -145,7 +140,7 @@ view NumberTag(tag: Tag, point: F64) {
       height={area.height()}
       rx={area.height() / 5.0}
     />
-    <Words x={x} y={y} point={point} text="{tag.group}"/>
+    <Words x={x} y={y} point={tag.point} text="{tag.group}"/>
   </g>
 }
 

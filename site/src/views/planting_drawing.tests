@@ -38,6 +38,7 @@ test "the drawing has the grid's meters, the corner, the bed's size and each gro
   expect tab.texts(css("#sheet .down")) == ["0 m", "1 m", "2 m"]
   expect tab.texts(css("#sheet .size")) == ["400 cm wide", "200 cm deep"]
   expect tab.texts(css("#sheet .tag")) == ["1", "2"]
+  expect tab.texts(css("#sheet [data-group] text")) == ["1", "2", "2", "2"]
   (corner, bed) =
     (tab.bounding_box(css("#sheet .origin")), tab.bounding_box(css("#sheet .outline")))
   expect (corner.x + corner.width / 2.0 - bed.x).hypot(corner.y + corner.height / 2.0 - bed.y) < 3.0
