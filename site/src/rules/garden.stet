@@ -360,28 +360,88 @@ spec fn Garden.would_cramp(self, plant: Plant, species: Species) -> Bool {
   }
 }
 
+spec fn Garden.would_cramp_any(self, number: Int, species: Species) -> Bool {
+  any plant in @bed.plants {
+    plant.species == number and @is_in_ground(plant.group) and @would_cramp(plant, species)
+  }
+}
+
+// `left` is the bed without the species' plants that aren't in the ground.
+fn Garden.is_cramped(self, left: Bed, plant: Plant, species: Species) -> Bool {
+  proved require @bed.plants.has(plant)
+    and @is_in_ground(plant.group)
+    and left.outline == @bed.outline
+  proved require left.plants
+    == @bed.plants.filter(it => it.species != plant.species or @is_in_ground(it.group))
+  claim result == @would_cramp(plant, species)
+
+  group = @groups.get(plant.group) else panic("no plant outlives its group")
+  not left.could_resize(plant, species.ground())
+    or left.plants.any(
+      other => other.group == plant.group
+        and other.at != plant.at
+        and plant.at.is_within(group.pitch(species.spread), other.at)
+    )
+}
+
 // The bed once a species has a new spread. Its plants that are in the ground stay where they stand,
 // and the rest are dug up. Fails with the groups that couldn't stay.
 fn Garden.bed_for_spread(self, number: Int, species: Species) -> Bed {
-  var bed = @bed
-  bed.dig_up_species(number, @in_ground.keys())
-  cramped = bed.plants.filter(plant => {
-    if plant.species != number { return false }
-    group = @groups.get(plant.group) else panic("no plant outlives its group")
-    not bed.could_resize(plant, species.ground())
-      or bed.plants.any(
-        other => other.group == plant.group
-          and other.at != plant.at
-          and plant.at.is_within(group.pitch(species.spread), other.at)
-      )
-  })
+  claim fails == @would_cramp_any(number, species)
+  claim if succeeds {
+    result.outline == @bed.outline
+      and result.plants
+        == @bed.plants
+          .filter(plant => plant.species != number or @is_in_ground(plant.group))
+          .map(plant => plant.resized(number, species.ground()))
+  }
 
+  var bed = @bed
+  spared = @in_ground.keys()
+  bed.dig_up_species(number, spared)
+  proof filter_same(
+    @bed.plants,
+    plant => plant.species != number or spared.has(plant.group),
+    plant => plant.species != number or @is_in_ground(plant.group),
+  )
+  cramped = bed.plants.filter(plant => plant.species == number and @is_cramped(bed, plant, species))
   if not cramped.is_empty() {
     fail InGround { groups: Set.of(cramped.map(plant => plant.group)).keys() }
   }
 
+  prove every plant in bed.plants { plant.species != number or not @would_cramp(plant, species) }
   bed.resize(number, species.ground())
   bed
+}
+
+// Stores a species, unless its name is taken. Nothing is planted in place of what's dug up.
+fn Garden.store_species(edit self, number: Int, species: Species) -> Bool {
+  spec is_taken = (old self).is_name_taken(number, species.name)
+  spec is_new_spread = (old @species).get(number)?.spread != species.spread
+  claim fails == (not is_taken and is_new_spread and (old self).would_cramp_any(number, species))
+  claim if succeeds { result == not is_taken }
+  claim if fails or is_taken { identical(self, old self) } else { @species.get(number) == species }
+  claim every other: Int {
+    other == number or @species.get(other) == (old @species).get(other)
+  }
+
+  claim every plant in old @bed.plants {
+    @bed.plants.has(plant) or (plant.species == number and is_new_spread)
+  }
+
+  claim @keeps_what_is_in_ground(old self) and @bed.outline == old @bed.outline
+  claim identical(self, Garden { ..old self, bed: @bed, species: @species })
+
+  if @is_name_taken(number, species.name) { return false }
+  if @species.get(number)?.spread == species.spread {
+    @species[number] = species
+    proof stay_spaced(old self, @bed.plants, @groups, @species)
+  } else {
+    @bed = @bed_for_spread(number, species)
+    @species[number] = species
+  }
+
+  true
 }
 
 // Adds or replaces a species, unless its name is taken. If its spread has changed, its groups are
@@ -391,11 +451,7 @@ pub fn Garden.set_species(edit self, number: Int, species: Species) {
   claim fails
     == (not (old self).is_name_taken(number, species.name)
       and is_new_spread
-      and any plant in old @bed.plants {
-        plant.species == number
-          and @is_in_ground(plant.group)
-          and (old self).would_cramp(plant, species)
-      })
+      and (old self).would_cramp_any(number, species))
 
   claim if fails or (old self).is_name_taken(number, species.name) {
     identical(self, old self)
@@ -415,11 +471,9 @@ pub fn Garden.set_species(edit self, number: Int, species: Species) {
   claim @bed.outline == old @bed.outline and identical(@in_ground, old @in_ground)
   claim identical(@groups, old @groups) and @spots == old @spots and identical(@owned, old @owned)
 
-  if @is_name_taken(number, species.name) { return }
   planted = @groups.keys()
     .filter(group => @bed.plants.any(plant => plant.group == group and plant.species == number))
-  if @species.get(number)?.spread != species.spread { @bed = @bed_for_spread(number, species) }
-  @species[number] = species
+  if not @store_species(number, species) { return }
 
   // The groups that were dug up go first, or one that's waiting for room would take their ground.
   for group in planted { @fill(group) }

@@ -67,10 +67,17 @@ pub fn listings_of(garden: Garden) -> List<Listing> {
     every earlier in 0..later { result[earlier].group < result[later].group }
   }
 
-  garden.groups.keys()
-    .sorted()
-    .map(group => listing_of(garden, group))
-    .filter(it => not it.places.is_empty())
+  planted_groups(garden).map(group => listing_of(garden, group))
+}
+
+fn planted_groups(garden: Garden) -> List<Int> {
+  claim every group in result { garden.groups.has(group) and garden.bed.count_of(group) > 0 }
+  claim every plant in garden.bed.plants { result.has(plant.group) }
+  claim every later in 0..result.size {
+    every earlier in 0..later { result[earlier] < result[later] }
+  }
+
+  garden.groups.keys().filter(group => garden.bed.count_of(group) > 0).sorted()
 }
 
 pub fn still_to_plant(garden: Garden) -> Int {
