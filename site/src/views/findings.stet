@@ -52,7 +52,7 @@ view ShowMe(on.show) {
   <button class="small" on.click={show()}>"Show me"</button>
 }
 
-// `group` is the one that's best moved, and `other` is any other that the card names.
+// `group` is the one that's best moved, and `other` is moved instead if that's in the ground.
 view Remedies(group: Int, other: Int, on.show) {
   live movable = group_to_move(plan.garden, group, other)
   live in_ground = [group, other].first_where(it => plan.garden.is_in_ground(it))
@@ -101,6 +101,13 @@ view HiddenCard(found: HiddenGroup) {
       == false
   )
 
+  // What's in the way is only offered a move if the hidden group can't have one.
+  live stand_in = if plan.garden.is_in_ground(@showing.group) {
+    found.culprit
+  } else {
+    @showing.group
+  }
+
   fn show() {
     viewing.show_month(found.worst)
     viewing.mark_hidden(true)
@@ -121,7 +128,7 @@ view HiddenCard(found: HiddenGroup) {
       }
       if @better_spot is some((name, _)) { " It shows better from {name}." }
     </p>
-    <Remedies group={@showing.group} other={found.culprit} on.show={show()}/>
+    <Remedies group={@showing.group} other={@stand_in} on.show={show()}/>
   </article>
 }
 

@@ -242,7 +242,7 @@ test "a better place for the masterwort is a swap with the lupines, unless they'
   set_time_limit(120s)
   is_ticked = each(false, true)
   tab = open_with(with_in_ground(example_garden(), if is_ticked { [8][..] } else { [] }))
-  tab.click(css("[data-kind=hidden] button", showing: "Find a better place"))
+  tab.click(css("[data-kind=hidden] button", text: "Find a better place"))
   lupines = saved_plan(tab).bed.plants_of(8).map(plant => (Int(plant.at.x), Int(plant.at.y)))
   expect (lupines.sorted() == [(240, 132), (290, 132), (341, 132)]) == is_ticked
   expect tab.has_text(css(".toasts"), "Swapped with Lupine (8)") == not is_ticked

@@ -1,5 +1,6 @@
+import json
 import test_tabs { BrowserTab, css }
-import ../helpers { open_with, pink_behind_giant, point_to, saved_plan, tally }
+import ../helpers { open_with, pink_behind_giant, point_to, saved_plan, storage_key, tally }
 import ../rules/outline { Point }
 import ../rules/samples { bed_with, bulb, giant, group_of, pink, with_in_ground }
 import ../rules/shapes { Shape }
@@ -154,4 +155,14 @@ test "a group in the ground isn't dragged, nudged or removed until it's unticked
       tab.click("In the ground")
     }
   }
+}
+
+test "a group that another tab ticks in the middle of a drag stays where it was" {
+  tab = open_with(pink_behind_giant())
+  pick_up_and_carry(tab, (200.0, 30.0), (50.0, 150.0))
+  ticked = with_in_ground(pink_behind_giant(), [1])
+  tab.store(:local, storage_key, json.encode(ticked))
+  if each(false, true) { point_to(tab, 60.0, 150.0) }
+  tab.pointer_up()
+  expect saved_plan(tab) == ticked and tally(tab) == "0 flowers in view, 13 hidden"
 }
