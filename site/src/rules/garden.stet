@@ -651,15 +651,27 @@ fn Garden.plant(edit self, number: Int, sweep: Sweep) {
 
       prove @bed.plants.count(plant => plant.group == number) < group.count
       seed = u8.wrap(number *% 37 +% placed.size)
-      if @bed.add(Plant {
-        group: number,
-        species: group.species,
-        at,
-        ground: species.ground(),
-        seed,
-      }) {
-        placed.push(at)
+      plant = Plant { group: number, species: group.species, at, ground: species.ground(), seed }
+      prove every other in @bed.plants { other.group != number or placed.has(other.at) }
+      prove every other in @bed.plants {
+        other.group != number
+          or (are_spaced(plant, other, @groups, @species)
+            and are_spaced(other, plant, @groups, @species))
+      } by {
+        spaced_both_ways(plant, other, @groups, @species)
       }
+
+      if @bed.add(plant) { placed.push(at) }
     }
+  }
+}
+
+proof fn spaced_both_ways(a: Plant, b: Plant, groups: Map<Int, Group>, species: Map<Int, Species>) {
+  claim if a.group == b.group
+      and a.species == b.species
+      and groups.get(a.group) is some(group)
+      and species.get(a.species) is some(kind)
+      and not a.at.is_within(group.pitch(kind.spread), b.at) {
+    are_spaced(a, b, groups, species) and are_spaced(b, a, groups, species)
   }
 }
