@@ -34,20 +34,22 @@ The last 200 changes can be undone until the page is reloaded, and a plan can be
 
 | Rule | Proved | Only tested |
 |-|-|-|
-| A plant has its species' size. | In the view, each plant has its species' height and width for that month and year, the leafy part that its form gives, and no flower beyond that width or height. It grows evenly from half size, to within a centimeter and 1%. | Where on the plant its flowers are, that the leaves and flowers are drawn there, and that the picture has room for them. |
+| A plant has its species' size. | In the view, each plant has its species' height and width for that month and its age, which is the plan's year plus its group's years in the ground. It has the leafy part that its form gives, and no flower beyond that width or height. It grows evenly from half size, to within a centimeter and 1%. | Where on the plant its flowers are, that the leaves and flowers are drawn there, and that the picture has room for them. |
 | A flower counts toward a month's display only if it's blooming and visible from the chosen spot. | A plant has flowers to count in just the months when it's in flower and above ground. A month's seen and hidden totals, and each group's, are exactly the flowers that no plant is in the way of, and the rest. A plant isn't in the way if it's no nearer, well off to one side, or below the line of sight. It is if it's nearer, and the line passes well within its width and below its rounded top. | Each plant's direction and distance from the spot, which those proofs take as given. Lines that graze a plant's side or top, against rays traced over the plan. |
 | Dormant plants hide nothing. | No flower is ever hidden by a plant that's dormant that month. | |
 | Dormant plants keep their ground. | No two plants ever share ground, whatever the month, and every plant passes the check for being inside the bed. | That check's geometry, against a slow model. |
 | A group's plants are spaced round the others. | No group has more plants than were asked for, or two that are closer than its spacing. Setting a group stores it and puts any new plants on its sites, which are the places that it may use. A new number alone leaves it as many plants as it had, up to that number. After any change to the groups, a species or the outline, each group is full or has no free site. | That the sites lie round the group's center in its shape, that roomy ones are used first, that a row fits in a strip that's long enough, and the centimeters that each spacing stands for. |
-| A change moves only what it has to. | Adding, setting, dragging or removing a group moves no other group's plant. A new outline keeps every plant that's inside it. Changing a species moves only its own plants, and only if its spread has changed. A group that's left outside the bed is never refused a move. | That dragging a corner or a spot puts it where it's dropped, and that other fair drags aren't refused. That a new width or depth leaves the other alone, and that plants with a new spread get their ground back before a group that's waiting for it. |
-| The outline doesn't cross itself. | Every bed passes the check for that, and a new outline is refused just when it fails that check or encloses under 0.1 m². | The check and the area, against examples and a slow model. |
-| The shopping list matches the plants drawn, less those owned. | Each line's number plus what's owned equals that species' plants in the bed. No species that's needed is left out or listed twice, and no two have the same name. The Needed, Have and Buy table has one row for each species in the bed, with the right three figures. The view is given every plant in the bed, and no other. | The list's order and total, and the text that's copied or downloaded. |
+| A change moves only what it has to. | Adding, setting, dragging or removing a group moves no other group's plant. A new outline that's taken keeps every plant that's inside it. Changing a species moves only its own plants, and only if its spread has changed. A group that's left outside the bed is never refused a move. | That dragging a corner or a spot puts it where it's dropped, and that other fair drags aren't refused. That a new width or depth leaves the other alone, and that plants with a new spread get their ground back before a group that's waiting for it. |
+| The outline doesn't cross itself. | Every bed passes the check for that, and a new outline is refused just when it fails that check, encloses under 0.1 m² or would cut into a plant that's in the ground. | The check and the area, against examples and a slow model. |
+| A plant in the ground never moves or goes. | No way of changing a plan moves or removes one, and its group always has just its number of plants. That covers drags, Find a better place and Space them out. Ticking and unticking move nothing and leave Have alone. An outline is refused for its sake just when its ground wouldn't be inside, and a new spread just when it would cross the edge, share ground with a plant that stays, or be closer than its spacing. The group that advice offers to move is never in the ground, and there's none just when both that it's given are. | That the page only swaps in a whole plan for Undo, Redo, New, Open or another tab's change. Which groups a refusal names, which a card considers, and the marks on the plan. |
+| The planting plan gives every plant exactly once, at its exact place. | The key has just the groups with plants, once each and by number. Each has as many places as plants, and those are just its plants' centers, measured from the outline's leftmost and rearmost corners and ordered back to front, then left to right. The count still to plant is the plants that aren't in the ground. | That the key and the drawing show those places, where the numbers go on the drawing, and the printout. |
+| The shopping list matches the plants drawn, less those owned or in the ground. | Each line's number, plus the larger of what's owned and what's in the ground, equals that species' plants in the bed. Nothing is bought for a place that already has its plant. No species that's needed is left out or listed twice, and no two have the same name. The table has one row for each species in the bed, with the right four figures. The view is given every plant in the bed, and no other. | The list's order and total, and the text that's copied or downloaded. |
 | Hidden blooms and bare months are pointed out. | A group is reported for just the months when at least half of its flowers are hidden, with the counts of the worst one. The group that's blamed is in the way of some of them, and no other is in the way of more. A month is reported as bare just when no flower is in view. | Naming a spot that sees it better, and putting months into words such as "March to May". |
-| Crowding is pointed out ahead of time. | Every pair of plants that's too close in any year is found, to within a centimeter of the rule below. Each two groups are reported once, with the first year that any of their plants are too close. | The rings on the plan. |
+| Crowding is pointed out ahead of time. | Every pair of plants that's too close in any year is found, to within a centimeter of the rule below. Each two groups are reported once, with the first year that any of their plants are too close. | That it goes by each plant's own age, and the rings on the plan. |
 | A group that doesn't fit is pointed out. | Just the groups with fewer plants than were asked for are reported, with both numbers. | |
 | A spot inside the bed is pointed out. | Just the spots that pass the check for being inside the outline are reported, once each, whichever is chosen. | That check, by which a spot exactly on the edge is outside, against a slow model. |
 | Undo and Redo don't change where you're looking from. | If a step changes only the chosen spot, it stays chosen. Otherwise, if a spot just like it is still there, such a spot is chosen. One of the plan's spots is always chosen. | That every step is followed, including another tab's, and which spot is chosen when none is just like it. |
-| Space them out never costs a plant, and never starts or hastens crowding between groups. | The rule is checked on every call, and that check is exact. The group gets normal spacing just when no group would have fewer plants, and no two groups would be crowded in a year when they weren't. | That a refusal leaves the plan alone, and the groups, years and numbers that its message gives, against a slow model. |
+| Space them out never costs a plant, and never starts or hastens crowding between groups. | The rule is checked on every call, and that check is exact. A group that isn't in the ground gets normal spacing just when no group would have fewer plants, and no two groups would be crowded in a year when they weren't. | That a refusal leaves the plan alone, and the groups, years and numbers that its message gives, against a slow model. |
 | New and Open never replace your work until you've agreed. | The action that replaces a plan only does so if the plan passed the check for being the example, or the answer was Replace, or it was Save a copy first and the download has been started. | That check, that New and Open go through that action, that each button gives its own answer, and what's in the copy. |
 
 Apart from the row on New and Open, the proofs stop at the functions in rules/. That the page gives them the chosen spot, month and year, and shows their answers, is tested by reading the screen back. Forms, the history, saving and the layout on a phone are only tested too. No proof says that a call finishes, or that it can't panic.
@@ -56,7 +58,7 @@ Apart from the row on New and Open, the proofs stop at the functions in rules/. 
 
 **Adding a plant with +** tries about 60 places, and is proved to take one of those that leave the most plants in the bed. Which of them it takes is only tested.
 
-**A saved plan or a file is checked each time that it's read.** It isn't opened if plants share ground or are outside the bed, a group has too many plants or has them too close, the outline crosses itself, two species have one name, or it refers to a group or a species that it lacks. A saved plan that's refused is set aside in the browser's storage, and the page offers it for download until it's discarded. Only the latest such plan is kept.
+**A saved plan or a file is checked each time that it's read.** It isn't opened if plants share ground or are outside the bed, a group has too many plants or has them too close, one in the ground is short of plants, the outline crosses itself, two species have one name, or it refers to a group or a species that it lacks. A saved plan that's refused is set aside in the browser's storage, and the page offers it for download until it's discarded. Only the latest such plan is kept.
 
 ## What it assumes
 
@@ -72,6 +74,9 @@ The brief leaves these open, so they're choices.
 - An outline may touch itself. Names that differ only in capitals or outer spaces count as the same.
 - A plant starts at half size and grows evenly to full size, unless it gets there in its first year. It never dies or seeds itself.
 - A plant's own ground is a circle half as wide as its full spread. Two plants are crowded when they're closer than three quarters of the distance at which they'd touch, even if one is dormant.
+- A new spread for plants in the ground is refused if they'd share ground with any plant of another species, ticked or not, since changing a species moves only its own.
+- A corner that's dragged into a plant in the ground stops at the last place that was clear, as it does when the outline would cross itself. The groups are named when it's let go.
+- The planting plan draws each plant as its own ground, and not at its spread, so that no two overlap. The whole bed goes on one sheet, so a long or very full one is small on paper. On screen it can be zoomed, and the key is exact at any size.
 - The picture leaves out what's steeply above or below the eye, and may cut off a plant that the viewer is standing in. Their flowers are still counted.
 - Counts of plants owned belong to the plan, so **Empty bed** forgets them. It keeps the list of species.
 - A plan whose outline crosses itself, which earlier versions could rarely save, is offered for download and isn't mended.
@@ -80,20 +85,21 @@ The brief leaves these open, so they're choices.
 - There's no limit on plants, and the page freezes while it looks for a place. The speeds below will do.
 - The ground is level, and the fence in the view is only a backdrop. Lengths are metric. The 37 plants in the list have typical figures for a temperate northern garden, which you can edit.
 
-A bed of about 100 plants answers within a fraction of a second. With 400, dragging is jerky, and finding a place takes about three seconds. With 1,000, it took some twenty in a test build.
+A bed of about 100 plants answers within a fraction of a second. With 400, dragging is jerky, and finding a place takes about three seconds. With 1,000, that takes some fifteen, and the planting plan opens in under a second.
 
 ## The code
 
 It's all in site/src.
 
-- rules/ has the plan, the lines of sight, the advice and the shopping list, as plain functions with their claims. Start with garden.stet and sight.stet.
-- art/ turns plants and scenery into SVG paths.
+- rules/ has the plan, the lines of sight, the advice, the shopping list and the planting plan's key, as plain functions with their claims. Start with garden.stet and sight.stet.
+- art/ turns plants and scenery into SVG paths, and lays out the planting plan's drawing.
 - state/ has the saved plan with its history and its chosen spot, the question before it's replaced, and what's selected, dragged or shown.
 - views/ has the markup, each file with its styles and page tests.
 
-It uses Stet's look, data tables, panes, zoomable, undo, uploads, icons, dialogs, menus, tabs, toasts, tooltips and shortcuts. Four parts that might have fitted were left:
+It uses Stet's look, data tables, panes, zoomable, undo, uploads, icons, dialogs, menus, tabs, toasts, tooltips and shortcuts. Five parts that might have fitted were left:
 
 - The dialog widget's ready-made question, for Escape in the plant form, since declining it cleared a mistyped number. That question is a dialog of its own, as is the one about replacing a plan, which has three answers.
 - The combobox, since plants are browsed by picture and dragged from a list that has to stay open.
+- A data table for the planting plan's key, since a long one draws only the rows in view. The key has to print whole, and an entry can have fifty places to wrap, so it's a list.
 - The range slider for flowering times, since a season can run over the new year or come twice.
-- Zoomable on the plan, where a drag has to move a group and not the picture. The view has it.
+- Zoomable on the plan, where a drag has to move a group and not the picture. The view and the planting plan have it.
