@@ -26,6 +26,12 @@ A group that has plants can be ticked **In the ground**, in its settings or in t
 - An outline that would cut into its ground is refused, and the groups are named.
 - A new spread for its species leaves it where it stands. That's refused if it would then share ground, cross the edge or be closer than its group's spacing.
 
+**Swap**, on a line of the list to buy, makes that plant's groups into groups of another, as one step of Undo. Each keeps its number, How many, spacing and shape, and Have stays as it was for both plants. No plant of any other species moves or goes. The new plants take the old ones' places until the group is next moved or changed. The message names the groups, and tells of each of these exceptions:
+
+- A group in the ground isn't swapped.
+- A wider plant doesn't take a place where it would cross the edge, share ground or be closer than its group's spacing. It goes elsewhere round the group's center, or is left out if there's no room. If that leaves the group short, and spacing all of it afresh fits more, that's done instead.
+- A group that was short of plants gets any room that comes free, as it does after any change.
+
 The browser keeps one plan, so **Empty bed**, **Example border** and **Open** ask before they replace it, unless it's exactly the example. **Save a copy first** downloads the plan as it stands at that press, and **Cancel** or Escape changes nothing. **Example border** and **Open** replace your own plants too, and the question says so. In the plant form, Escape asks before it discards any change, and **Cancel** closes it at once.
 
 The last 200 changes can be undone until the page is reloaded, and a plan can be saved to a file. The ⓘ button lists the keys.
