@@ -480,6 +480,67 @@ pub fn Garden.set_species(edit self, number: Int, species: Species) {
   @fill_all()
 }
 
+// Whether a swap of this species would change the group.
+pub fn Garden.is_swappable(self, number: Int, species: Int) -> Bool {
+  @groups.get(number)?.species == species and not @is_in_ground(number)
+}
+
+// Makes one species' groups into groups of another, apart from those in the ground. Each new plant
+// takes an old one's place, unless it's too wide to stand there.
+pub fn Garden.swap_species(edit self, from: Int, to: Int) {
+  if from == to or not @species.has(to) { return }
+  numbers = @groups.keys().filter(number => @is_swappable(number, from))
+  formers = @bed.plants.filter(plant => @is_swappable(plant.group, from))
+  @hand_over(numbers, to)
+  displaced = @take_places(formers)
+
+  // These go first, or a group that's waiting for room would take their ground.
+  for number in displaced { @refill(number) }
+  @fill_all()
+}
+
+// Digs some groups up, and gives them another species.
+fn Garden.hand_over(edit self, numbers: [Int], species: Int) {
+  for number in numbers {
+    group = @groups.get(number) else panic("no group has this number")
+    @bed.dig_up(number)
+    @groups[number] = Group { ..group, species }
+  }
+}
+
+// Puts one of its group's plants where each of these stood, if it can. Returns the groups that have
+// had to give up a place.
+fn Garden.take_places(edit self, formers: [Plant]) -> Set<Int> {
+  var displaced = Set<Int>()
+  for former in formers {
+    if not @take_place(former) { displaced.add(former.group) }
+  }
+
+  displaced
+}
+
+fn Garden.take_place(edit self, former: Plant) -> Bool {
+  group = @groups.get(former.group) else panic("no plant outlives its group")
+  species = copy @species_for(group.species)
+  pitch = group.pitch(species.spread)
+  if @bed.plants.any(it => it.group == former.group and former.at.is_within(pitch, it.at)) {
+    return false
+  }
+
+  @bed.add(Plant { ..former, species: group.species, ground: species.ground() })
+}
+
+// Adds the plants that a group lacks, round those that it has. If those are in the way, and more
+// fit without them, it's spaced afresh.
+fn Garden.refill(edit self, number: Int) {
+  @fill(number)
+  if @groups.get(number)?.count == @bed.count_of(number) { return }
+  var afresh = copy self
+  afresh.bed.dig_up(number)
+  afresh.fill(number)
+  if afresh.bed.count_of(number) > @bed.count_of(number) { self = afresh }
+}
+
 pub fn Garden.is_planted(self, species: Int) -> Bool {
   @groups.any((_, group) => group.species == species)
 }

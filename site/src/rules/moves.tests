@@ -21,6 +21,7 @@ type Change =
   | remove_corner(Few)
   | reshape(Shape, Shift)
   | respread(Kind, Spread)
+  | swap(Kind, Kind)
   | add(Kind)
   | find_place(Few)
   | space_out(Few)
@@ -42,6 +43,7 @@ fn after_change(take garden: Garden, change: Change) -> Garden? {
       garden.reshape(shape.filling(Bounds { left, top: 0, right: 400, bottom: 200 }))
     :respread(kind, spread) =>
       garden.set_species(kind, Species { ..garden.species_for(kind), spread })
+    :swap(from, to) => garden.swap_species(from, to)
     :add(kind) => return with_new_group(garden, kind, viewer)
     :find_place(number) => return improve(garden, number, viewer, 3)
     :space_out(number) => return spaced_out(garden, number)

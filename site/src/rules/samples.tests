@@ -88,6 +88,11 @@ pub fn with_in_ground(take garden: Garden, groups: [Int], years: YearsThere = 0)
   garden
 }
 
+pub fn swapped(take garden: Garden, from: Int, to: Int) -> Garden {
+  garden.swap_species(from, to)
+  garden
+}
+
 pub type Across = Int where -20 <= it <= 420
 pub type Down = Int where -20 <= it <= 220
 pub type Few = Int where 1 <= it <= 7
