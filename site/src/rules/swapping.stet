@@ -1,0 +1,68 @@
+// What came of swapping one plant for another, which the gardener has to be told.
+import ./bed { Plant }
+import ./garden { Garden }
+
+// Why a plant couldn't stand in an old one's place. A neighbor is a plant of another group.
+pub type Obstacle = edge | neighbor | spacing
+
+// Some plants, and the groups that they're in.
+pub data Tally { plants: Int, groups: List<Int> }
+
+// `gained` are the plants that short groups have found room for, whatever their species.
+pub data Outcome {
+  swapped: List<Int>,
+  in_ground: List<Int>,
+  obstacles: List<Obstacle>,
+  moved: Tally,
+  left_out: Tally,
+  gained: Tally,
+}
+
+pub fn Outcome.is_as_asked(self) -> Bool {
+  @in_ground.is_empty() and @moved.groups.is_empty() and @left_out.groups.is_empty()
+}
+
+fn tally(groups: [Int], plants_in: fn(Int) -> Int) -> Tally {
+  counts = groups.map(group => (group, plants_in(group))).filter(it => it.1 > 0)
+  Tally { plants: counts.sum(it => it.1), groups: counts.map(it => it.0) }
+}
+
+fn has_place_of(garden: Garden, former: Plant) -> Bool {
+  garden.bed.plants.any(plant => plant.group == former.group and plant.at == former.at)
+}
+
+// Whether a new plant would meet an obstacle, if all of them stood in the old ones' places.
+fn would_meet(obstacle: Obstacle, former: Plant, before: Garden, to: Int) -> Bool {
+  group = before.groups.get(former.group) else panic("no plant outlives its group")
+  species = before.species_for(to)
+  ground = species.ground()
+  others = before.bed.plants.filter(other => other.at != former.at)
+  match obstacle {
+    :edge => not before.bed.outline.holds(former.at, ground)
+    :neighbor => others.any(other => {
+      theirs = if before.is_swappable(other.group, former.species) { ground } else { other.ground }
+      other.group != former.group and former.at.is_within(ground + theirs, other.at)
+    })
+    :spacing => others.any(
+      other => other.group == former.group
+        and former.at.is_within(group.pitch(species.spread), other.at)
+    )
+  }
+}
+
+// `after` is `before` with the species `from` swapped for `to`.
+pub fn outcome_of(before: Garden, after: Garden, from: Int, to: Int) -> Outcome {
+  numbers = before.groups.keys().sorted()
+  lost = before.bed.plants.filter(plant => not has_place_of(after, plant))
+  Outcome {
+    swapped: numbers.filter(number => before.is_swappable(number, from)),
+    in_ground: numbers.filter(number => after.groups.get(number)?.species == from),
+    obstacles: Obstacle.all.filter(it => lost.any(plant => would_meet(it, plant, before, to))),
+    moved: tally(numbers, number => {
+      left_out = max(0, before.bed.count_of(number) - after.bed.count_of(number))
+      lost.count(plant => plant.group == number) - left_out
+    }),
+    left_out: tally(numbers, number => before.bed.count_of(number) - after.bed.count_of(number)),
+    gained: tally(numbers, number => after.bed.count_of(number) - before.bed.count_of(number)),
+  }
+}
