@@ -50,3 +50,4 @@ h2, h3 { font-family: var(--font-heading); letter-spacing: 0; text-wrap: wrap }
 
 /* Toasts keep clear of the selected group's settings, which are in the other corner. */
 .toasts { --toasts-inset: auto auto 1rem 1rem }
+.toast { overflow-wrap: anywhere }

@@ -17,7 +17,9 @@ input { inline-size: 4rem; text-align: end }
 
 footer { display: flex; gap: 0.4rem }
 ul { margin: 0; padding: 0; list-style: none }
-li { display: flex; flex-wrap: wrap; column-gap: 0.8rem; align-items: baseline; justify-content: space-between; margin: 0; padding-block: 0.25rem; border-block-start: 1px dotted var(--border) }
+li { display: flex; gap: 0.8rem; align-items: center; margin: 0; padding-block: 0.25rem; border-block-start: 1px dotted var(--border) }
+li > button { flex: none }
+.names { flex: 1; display: flex; flex-wrap: wrap; column-gap: 0.8rem; align-items: baseline; justify-content: space-between; overflow-wrap: anywhere }
 li i { font-family: var(--font-heading); font-size: 0.9rem }
 
 @media (width < 576px) {
@@ -27,8 +29,9 @@ li i { font-family: var(--font-heading); font-size: 0.9rem }
 }
 
 @media (width < 30rem) { .thumb { display: none } }
+@media screen and (width < 30rem) { .names { display: grid } }
 
 @media print {
-  .stock, footer { display: none }
+  .stock, footer, li > button { display: none }
   .slip { box-shadow: none }
 }

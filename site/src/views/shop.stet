@@ -9,7 +9,9 @@ import widgets/toasts
 import ../rules/garden { Owned }
 import ../rules/shopping { Need, needs_of, shopping_list }
 import ../state/plan
+import ../state/swapping
 import ./portrait { Portrait }
+import ./swap_form { SwapForm }
 
 data Row {
   species: Int,
@@ -128,8 +130,17 @@ view Slip() {
   live rows = rows_for(shopping_list(plan.garden))
   live total = @rows.sum(row => row.to_buy)
 
+  // The old line goes, so the focus moves to the new plant's, or to the heading if it has none.
+  action swap(from: Int, to: Int) {
+    restart if running
+
+    swapping.swap(from, to)
+    await next_draw()
+    Window.focus(if @rows.any(row => row.species == to) { "swap-{to}" } else { "to-buy" })
+  }
+
   <section class="slip">
-    <h2>"To buy: {@total.with_noun("plant", "plants")}"</h2>
+    <h2 id="to-buy" tabindex="-1">"To buy: {@total.with_noun("plant", "plants")}"</h2>
     if plan.garden.bed.plants.is_empty() {
       <p class="muted">"Plants appear here as you put them in the bed."</p>
     } else if @rows.is_empty() {
@@ -149,9 +160,38 @@ view Slip() {
       </footer>
       <ul>
         for row in @rows key row.species {
-          <li><span>"{row.to_buy} × {row.name}"</span> <i class="muted">{row.latin}</i></li>
+          <Line row={row} on.swap={swap(row.species, value)}/>
         }
       </ul>
     }
   </section>
+}
+
+view Line(row: Row, on.swap: Int) {
+  var is_choosing = false
+
+  <li>
+    <div class="names">
+      <span>"{row.to_buy} × {row.name}"</span> <i class="muted">{row.latin}</i>
+    </div>
+    <button
+      id="swap-{row.species}"
+      class="small"
+      aria-label="Swap {row.name}"
+      on.click={@is_choosing = true}
+    >
+      "Swap"
+    </button>
+    if @is_choosing {
+      <SwapForm
+        species={row.species}
+        name={row.name}
+        on.choose={
+          @is_choosing = false
+          on.swap(value)
+        }
+        on.close={@is_choosing = false}
+      />
+    }
+  </li>
 }
