@@ -3,7 +3,7 @@ import json { Json }
 import unicode
 import ./bed { Bed, Plant }
 import ./group { Group, Sweep, are_crowded }
-import ./outline { Outline, Point }
+import ./outline { Outline, Point, holds_what_is_smaller }
 import ./species { Age, Name, Species, Year, YearsThere }
 
 pub type EyeHeight = Int where 30 <= it <= 800, "Eye height is from 30 to 800 cm."
@@ -482,57 +482,374 @@ pub fn Garden.set_species(edit self, number: Int, species: Species) {
 
 // Whether a swap of this species would change the group.
 pub fn Garden.is_swappable(self, number: Int, species: Int) -> Bool {
+  claim result == (@groups.get(number)?.species == species and not @in_ground.has(number))
+
   @groups.get(number)?.species == species and not @is_in_ground(number)
+}
+
+// Whether a group has a plant just where this one of its plants stood.
+pub fn Garden.has_place_of(self, former: Plant) -> Bool {
+  @bed.plants.any(plant => plant.group == former.group and plant.at == former.at)
+}
+
+// Whether this species would be too wide for a plant's place, if all that's swapped with it stayed
+// put: it would cross the edge, share ground, or be closer to one of its group than their spacing.
+spec fn Garden.is_too_tight(self, former: Plant, species: Species) -> Bool {
+  group = @groups.get(former.group) else return false
+  not @bed.outline.holds(former.at, species.ground()) or any other in @bed.plants {
+    other.at != former.at
+      and if @is_swappable(other.group, former.species) {
+        former.at.is_within(2 * species.ground(), other.at)
+          or (other.group == former.group
+            and former.at.is_within(group.pitch(species.spread), other.at))
+      } else {
+        former.at.is_within(species.ground() + other.ground, other.at)
+      }
+  }
 }
 
 // Makes one species' groups into groups of another, apart from those in the ground. Each new plant
 // takes an old one's place, unless it's too wide to stand there.
 pub fn Garden.swap_species(edit self, from: Int, to: Int) {
-  if from == to or not @species.has(to) { return }
-  numbers = @groups.keys().filter(number => @is_swappable(number, from))
-  formers = @bed.plants.filter(plant => @is_swappable(plant.group, from))
-  @hand_over(numbers, to)
-  displaced = @take_places(formers)
+  claim every plant in old @bed.plants { plant.species == from or @bed.plants.has(plant) }
+  claim @has_setting_of(old self)
+  claim if from != to and @species.has(to) { @is_filled() } else { identical(self, old self) }
+  claim every number: Int {
+    if @species.has(to) and (old self).is_swappable(number, from) {
+      (old @groups).get(number) is some(group)
+        and @groups.get(number) == Group { ..group, species: to }
+    } else {
+      @groups.get(number) == (old @groups).get(number)
+    }
+  }
 
-  // These go first, or a group that's waiting for room would take their ground.
-  for number in displaced { @refill(number) }
-  @fill_all()
+  // A group keeps all its places, unless one of them is too tight for the new plant.
+  claim every former in old @bed.plants {
+    @has_place_of(former)
+      or (@species.get(to) is some(species) and any plant in old @bed.plants {
+        plant.group == former.group and (old self).is_too_tight(plant, species)
+      })
+  }
+
+  // A plant that's no wider never spoils a measurement that has been printed.
+  claim if @species.get(from) is some(was)
+      and @species.get(to) is some(now)
+      and now.spread <= was.spread {
+    every former in old @bed.plants { @has_place_of(former) }
+  }
+
+  if from == to or not @species.has(to) { return }
+  prove every plant in @bed.plants {
+    plant.species != from
+      or @species_for(to).spread > @species_for(from).spread
+      or not @is_too_tight(plant, @species_for(to))
+  } by {
+    no_wider_fits(self, plant, @species_for(to))
+  }
+
+  displaced = @swap_in_place(from, to)
+  spec in_place = self
+  @refill_all(displaced)
+  prove every former in old @bed.plants {
+    displaced.has(former.group) or not in_place.has_place_of(former) or @has_place_of(former)
+  }
+
+  prove every plant in old @bed.plants { not @is_in_ground(plant.group) or @bed.plants.has(plant) }
+}
+
+// Gives the groups their new species, with a plant in each old place that has room for one. Returns
+// the groups that have had to give up a place.
+fn Garden.swap_in_place(edit self, from: Int, to: Int) -> List<Int> {
+  proved require @species.has(to)
+  claim @has_setting_of(old self)
+  claim every number: Int {
+    if (old self).is_swappable(number, from) {
+      (old @groups).get(number) is some(group)
+        and @groups.get(number) == Group { ..group, species: to }
+    } else {
+      @groups.get(number) == (old @groups).get(number)
+    }
+  }
+
+  claim every plant in old @bed.plants {
+    (old self).is_swappable(plant.group, from) or @bed.plants.has(plant)
+  }
+
+  claim every former in old @bed.plants { result.has(former.group) or @has_place_of(former) }
+  claim every number in result {
+    (old self).is_swappable(number, from) and any plant in old @bed.plants {
+      plant.group == number and (old self).is_too_tight(plant, @species_for(to))
+    }
+  }
+
+  numbers = @groups.keys().filter(number => @is_swappable(number, from))
+  heirs = @heirs_of(from, to)
+  @hand_over(numbers, to)
+  spec cleared = self
+  left = @put_all(heirs)
+  prove every former in old @bed.plants {
+    not (old self).is_swappable(former.group, from)
+      or any heir in heirs { heir.group == former.group and heir.at == former.at }
+  }
+
+  prove every heir in left {
+    any plant in old @bed.plants {
+      plant.group == heir.group and (old self).is_too_tight(plant, @species_for(to))
+    }
+  } by {
+    hemmed_in_is_too_tight(old self, cleared, heirs, heir, from, to)
+  }
+
+  left.map(plant => plant.group)
+}
+
+// `cleared` is `before` with the swapped groups dug up and given their new species.
+proof fn hemmed_in_is_too_tight(
+  before: Garden,
+  cleared: Garden,
+  heirs: [Plant],
+  heir: Plant,
+  from: Int,
+  to: Int,
+) {
+  require cleared.has_setting_of(before) and before.species.has(to)
+  require every plant in cleared.bed.plants {
+    before.bed.plants.has(plant) and not before.is_swappable(plant.group, from)
+  }
+
+  require every it in heirs {
+    before.is_swappable(it.group, from) and any plant in before.bed.plants {
+      it == Plant { ..plant, species: to, ground: before.species_for(to).ground() }
+    }
+  }
+
+  require cleared.groups.get(heir.group)?.spacing == before.groups.get(heir.group)?.spacing
+  require heirs.has(heir) and cleared.is_hemmed_in(heir, heirs)
+  claim any plant in before.bed.plants {
+    plant.group == heir.group and before.is_too_tight(plant, before.species_for(to))
+  }
+}
+
+// A plant has room for its own species, and so for any that's no wider.
+proof fn no_wider_fits(garden: Garden, plant: Plant, species: Species) {
+  require garden.bed.plants.has(plant)
+  claim if garden.species.get(plant.species) is some(was) and species.spread <= was.spread {
+    not garden.is_too_tight(plant, species)
+  }
+
+  was = garden.species.get(plant.species) else return
+  group = garden.groups.get(plant.group) else return
+  if species.spread > was.spread { return }
+  prove species.ground() <= plant.ground and group.pitch(species.spread) <= group.pitch(was.spread)
+  holds_what_is_smaller(garden.bed.outline, plant.at, species.ground(), plant.ground)
+  prove every other in garden.bed.plants {
+    other.at == plant.at or not plant.at.is_within(plant.ground + other.ground, other.at)
+  }
+
+  prove every other in garden.bed.plants {
+    other.at == plant.at
+      or other.group != plant.group
+      or not plant.at.is_within(group.pitch(was.spread), other.at)
+  }
+}
+
+// A plant of the new species in the place of each one that's swapped.
+fn Garden.heirs_of(self, from: Int, to: Int) -> List<Plant> {
+  spec ground = @species_for(to).ground()
+  claim every plant in @bed.plants {
+    not @is_swappable(plant.group, from) or result.has(Plant { ..plant, species: to, ground })
+  }
+
+  claim every heir in result {
+    @is_swappable(heir.group, from)
+      and any plant in @bed.plants { heir == Plant { ..plant, species: to, ground } }
+  }
+
+  claim every number: Int {
+    result.count(heir => heir.group == number) <= @bed.count_of(number)
+  }
+
+  claim every later in 0..result.size {
+    every earlier in 0..later { result[earlier].at != result[later].at }
+  }
+
+  var heirs = List<Plant>()
+  for done, plant in @bed.plants {
+    invariant every it in @bed.plants[..done] {
+      not @is_swappable(it.group, from) or heirs.has(Plant { ..it, species: to, ground })
+    }
+
+    invariant every heir in heirs {
+      @is_swappable(heir.group, from)
+        and any it in @bed.plants[..done] { heir == Plant { ..it, species: to, ground } }
+    }
+
+    invariant every number: Int {
+      heirs.count(heir => heir.group == number)
+        <= @bed.plants[..done].count(it => it.group == number)
+    }
+
+    invariant every later in 0..heirs.size {
+      every earlier in 0..later { heirs[earlier].at != heirs[later].at }
+    }
+
+    prove every earlier in 0..done { @bed.plants[earlier].at != plant.at }
+    if @is_swappable(plant.group, from) {
+      heirs.push(Plant { ..plant, species: to, ground: @species_for(to).ground() })
+    }
+  }
+
+  heirs
 }
 
 // Digs some groups up, and gives them another species.
 fn Garden.hand_over(edit self, numbers: [Int], species: Int) {
-  for number in numbers {
+  proved require @species.has(species)
+    and every number in numbers { @groups.has(number) and not @is_in_ground(number) }
+  claim @has_setting_of(old self)
+  claim every plant in old @bed.plants { numbers.has(plant.group) or @bed.plants.has(plant) }
+  claim every plant in @bed.plants {
+    (old @bed.plants).has(plant) and not numbers.has(plant.group)
+  }
+
+  claim every number: Int {
+    if numbers.has(number) {
+      (old @groups).get(number) is some(group) and @groups.get(number) == Group { ..group, species }
+    } else {
+      @groups.get(number) == (old @groups).get(number)
+    }
+  }
+
+  for done, number in numbers {
+    invariant every plant in old @bed.plants { numbers.has(plant.group) or @bed.plants.has(plant) }
+    invariant every plant in @bed.plants {
+      (old @bed.plants).has(plant) and not numbers[..done].has(plant.group)
+    }
+
+    invariant every other: Int {
+      if numbers[..done].has(other) {
+        (old @groups).get(other) is some(it) and @groups.get(other) == Group { ..it, species }
+      } else {
+        @groups.get(other) == (old @groups).get(other)
+      }
+    }
+
     group = @groups.get(number) else panic("no group has this number")
     @bed.dig_up(number)
     @groups[number] = Group { ..group, species }
   }
 }
 
-// Puts one of its group's plants where each of these stood, if it can. Returns the groups that have
-// had to give up a place.
-fn Garden.take_places(edit self, formers: [Plant]) -> Set<Int> {
-  var displaced = Set<Int>()
-  for former in formers {
-    if not @take_place(former) { displaced.add(former.group) }
-  }
-
-  displaced
+// Whether a plant is one that its group could have.
+spec fn Garden.suits_its_group(self, plant: Plant) -> Bool {
+  @groups.get(plant.group)?.species == plant.species
+    and @species.get(plant.species)?.ground() == plant.ground
+    and not @is_in_ground(plant.group)
 }
 
-fn Garden.take_place(edit self, former: Plant) -> Bool {
-  group = @groups.get(former.group) else panic("no plant outlives its group")
-  species = copy @species_for(group.species)
-  pitch = group.pitch(species.spread)
-  if @bed.plants.any(it => it.group == former.group and former.at.is_within(pitch, it.at)) {
+// Whether two plants would share ground, or be closer than their group's spacing.
+spec fn Garden.would_clash(self, plant: Plant, other: Plant) -> Bool {
+  group = @groups.get(plant.group) else return false
+  species = @species.get(plant.species) else return false
+  plant.at.is_within(plant.ground + other.ground, other.at)
+    or (other.group == plant.group and plant.at.is_within(group.pitch(species.spread), other.at))
+}
+
+// Adds each plant that has room just where it is, and returns the rest.
+fn Garden.put_all(edit self, plants: [Plant]) -> List<Plant> {
+  proved require every plant in plants { @suits_its_group(plant) }
+  proved require every number, group in @groups {
+    @bed.count_of(number) + plants.count(plant => plant.group == number) <= group.count
+  }
+
+  proved require every later in 0..plants.size {
+    every earlier in 0..later { plants[earlier].at != plants[later].at }
+  }
+
+  claim @has_setting_of(old self) and identical(@groups, old @groups)
+  claim every plant in old @bed.plants { @bed.plants.has(plant) }
+  claim every plant in plants { @bed.plants.has(plant) or result.has(plant) }
+  claim every plant in result { plants.has(plant) and (old self).is_hemmed_in(plant, plants) }
+
+  var left = List<Plant>()
+  for done, plant in plants {
+    invariant @has_setting_of(old self) and identical(@groups, old @groups)
+    invariant every it in old @bed.plants { @bed.plants.has(it) }
+    invariant every it in @bed.plants { (old @bed.plants).has(it) or plants[..done].has(it) }
+    invariant every it in plants[..done] { @bed.plants.has(it) or left.has(it) }
+    invariant every it in left { plants.has(it) and (old self).is_hemmed_in(it, plants) }
+    invariant every number: Int {
+      @bed.count_of(number)
+        <= (old @bed).count_of(number) + plants[..done].count(it => it.group == number)
+    }
+
+    prove plants[..done].count(it => it.group == plant.group)
+      < plants.count(it => it.group == plant.group)
+    if not @put(plant) { left.push(plant) }
+  }
+
+  left
+}
+
+// Whether a plant would cross the edge, or clash with one that's in the bed or comes with it.
+spec fn Garden.is_hemmed_in(self, plant: Plant, others: [Plant]) -> Bool {
+  not @bed.outline.holds(plant.at, plant.ground)
+    or any other in @bed.plants { @would_clash(plant, other) }
+    or any other in others { other.at != plant.at and @would_clash(plant, other) }
+}
+
+fn Garden.put(edit self, plant: Plant) -> Bool {
+  proved require @suits_its_group(plant)
+  proved require @groups.get(plant.group) is some(it) and @bed.count_of(plant.group) < it.count
+  claim result
+    == (@bed.outline.holds(plant.at, plant.ground)
+      and every other in old @bed.plants { not (old self).would_clash(plant, other) })
+
+  claim @bed.plants == if result { old @bed.plants + [plant] } else { old @bed.plants }
+  claim @has_setting_of(old self) and identical(@groups, old @groups)
+
+  group = @groups.get(plant.group) else panic("no plant outlives its group")
+  pitch = group.pitch(@species_for(plant.species).spread)
+  if @bed.plants.any(it => it.group == plant.group and plant.at.is_within(pitch, it.at)) {
     return false
   }
 
-  @bed.add(Plant { ..former, species: group.species, ground: species.ground() })
+  prove every other in @bed.plants {
+    other.group != plant.group
+      or (are_spaced(plant, other, @groups, @species)
+        and are_spaced(other, plant, @groups, @species))
+  } by {
+    spaced_both_ways(plant, other, @groups, @species)
+  }
+
+  @bed.add(plant)
+}
+
+// The groups that have given up places go first, or one that's waiting would take their ground.
+fn Garden.refill_all(edit self, displaced: [Int]) {
+  proved require every number in displaced { not @is_in_ground(number) }
+  claim @has_setting_of(old self) and identical(@groups, old @groups) and @is_filled()
+  claim every plant in old @bed.plants { displaced.has(plant.group) or @bed.plants.has(plant) }
+
+  for number in displaced {
+    invariant @has_setting_of(old self) and identical(@groups, old @groups)
+    invariant every plant in old @bed.plants {
+      displaced.has(plant.group) or @bed.plants.has(plant)
+    }
+
+    @refill(number)
+  }
+
+  @fill_all()
 }
 
 // Adds the plants that a group lacks, round those that it has. If those are in the way, and more
 // fit without them, it's spaced afresh.
 fn Garden.refill(edit self, number: Int) {
+  proved require not @is_in_ground(number)
+  claim @has_setting_of(old self) and identical(@groups, old @groups)
+  claim every plant in old @bed.plants { plant.group == number or @bed.plants.has(plant) }
+
   @fill(number)
   if @groups.get(number)?.count == @bed.count_of(number) { return }
   var afresh = copy self

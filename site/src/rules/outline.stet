@@ -92,10 +92,48 @@ pub fn Outline.edges(self) -> List<Edge> { List.filled_by(@corners.size, index =
 
 pub fn Outline.bounds(self) -> Bounds { Bounds.around(@corners) }
 
+// How many of the first few edges are to the left of a point.
+spec fn Outline.crossings(self, point: Point, edges: Size) -> Int {
+  range_list(0, edges).count(index => @edge(index).is_left_of(point))
+}
+
+// No edge cuts into the circle, and a ray from its center crosses an odd number of them.
+spec fn Outline.encloses(self, center: Point, radius: Reach) -> Bool {
+  opaque
+
+  @crossings(center, @corners.size) % 2 == 1
+    and every index in 0..@corners.size { not @edge(index).is_within(radius, center) }
+}
+
+pub proof fn holds_what_is_smaller(outline: Outline, center: Point, small: Reach, large: Reach) {
+  claim if small <= large and outline.holds(center, large) { outline.holds(center, small) }
+
+  if small > large { return }
+  prove every index in 0..outline.corners.size {
+    not outline.edge(index).is_within(small, center) or outline.edge(index).is_within(large, center)
+  } by {
+    reaches_farther(outline.edge(index), center, small, large)
+  }
+}
+
+proof fn reaches_farther(edge: Edge, point: Point, small: Reach, large: Reach) {
+  claim if small <= large and edge.is_within(small, point) { edge.is_within(large, point) }
+
+  if small > large { return }
+  squared_length = edge.from.squared_distance(edge.to)
+  prove small * small <= large * large and squared_length >= 0
+  prove small * small * squared_length <= large * large * squared_length
+}
+
 // Whether all of a circle is inside the outline.
 pub fn Outline.holds(self, center: Point, radius: Reach) -> Bool {
+  claim result == @encloses(center, radius)
+
   var is_inside = false
   for index in 0..@corners.size {
+    invariant every earlier in 0..index { not @edge(earlier).is_within(radius, center) }
+    invariant is_inside == (@crossings(center, index) % 2 == 1)
+
     edge = @edge(index)
     if edge.is_within(radius, center) { return false }
     if edge.is_left_of(center) { is_inside = not is_inside }

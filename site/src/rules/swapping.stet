@@ -23,12 +23,10 @@ pub fn Outcome.is_as_asked(self) -> Bool {
 }
 
 fn tally(groups: [Int], plants_in: fn(Int) -> Int) -> Tally {
+  claim every group in groups { plants_in(group) <= 0 or result.groups.has(group) }
+
   counts = groups.map(group => (group, plants_in(group))).filter(it => it.1 > 0)
   Tally { plants: counts.sum(it => it.1), groups: counts.map(it => it.0) }
-}
-
-fn has_place_of(garden: Garden, former: Plant) -> Bool {
-  garden.bed.plants.any(plant => plant.group == former.group and plant.at == former.at)
 }
 
 // Whether a new plant would meet an obstacle, if all of them stood in the old ones' places.
@@ -52,8 +50,23 @@ fn would_meet(obstacle: Obstacle, former: Plant, before: Garden, to: Int) -> Boo
 
 // `after` is `before` with the species `from` swapped for `to`.
 pub fn outcome_of(before: Garden, after: Garden, from: Int, to: Int) -> Outcome {
+  claim every number: Int {
+    result.swapped.has(number) == before.is_swappable(number, from)
+  }
+
+  // A group never loses a place without being named.
+  claim every former in before.bed.plants {
+    after.has_place_of(former)
+      or result.moved.groups.has(former.group)
+      or result.left_out.groups.has(former.group)
+  }
+
   numbers = before.groups.keys().sorted()
-  lost = before.bed.plants.filter(plant => not has_place_of(after, plant))
+  lost = before.bed.plants.filter(plant => not after.has_place_of(plant))
+  prove every former in lost {
+    numbers.has(former.group) and lost.count(plant => plant.group == former.group) > 0
+  }
+
   Outcome {
     swapped: numbers.filter(number => before.is_swappable(number, from)),
     in_ground: numbers.filter(number => after.groups.get(number)?.species == from),

@@ -4,6 +4,9 @@ import ../rules/swapping { Obstacle, Outcome, Tally, outcome_of }
 import ./plan
 
 pub fn swap(from: Int, to: Int) {
+  // It's one step of Undo, however many groups it changes.
+  claim plan.replace_with.calls.size == 1 and plan.change never called
+
   var after = copy plan.saved
   after.swap_species(from, to)
   outcome = outcome_of(plan.saved, after, from, to)
