@@ -56,6 +56,10 @@ pub fn needs_of(garden: Garden) -> List<Need> {
     every earlier in 0..later { result[earlier].species != result[later].species }
   }
 
+  prove every plant in garden.bed.plants {
+    garden.species.keys().has(plant.species) and need_for(garden, plant.species).planted > 0
+  }
+
   garden.species.keys().map(species => need_for(garden, species)).filter(need => need.planted > 0)
 }
 
