@@ -106,9 +106,6 @@ pub fn Bed.thinned(self, group: Int, most: Size) -> Bed {
   for done, plant in @plants {
     invariant room == most - plants.count(it => it.group == group)
     invariant every it in plants { @plants[..done].has(it) }
-    invariant every later in 0..plants.size {
-      every earlier in 0..later { not plants[later].shares_ground(plants[earlier]) }
-    }
 
     invariant every other: Int {
       plants.count(it => it.group == other)

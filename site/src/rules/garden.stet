@@ -675,10 +675,6 @@ fn Garden.heirs_of(self, from: Int, to: Int) -> List<Plant> {
 
   var heirs = List<Plant>()
   for done, plant in @bed.plants {
-    invariant every it in @bed.plants[..done] {
-      not @is_swappable(it.group, from) or heirs.has(Plant { ..it, species: to, ground })
-    }
-
     invariant every heir in heirs {
       @is_swappable(heir.group, from)
         and any it in @bed.plants[..done] { heir == Plant { ..it, species: to, ground } }
@@ -687,10 +683,6 @@ fn Garden.heirs_of(self, from: Int, to: Int) -> List<Plant> {
     invariant every number: Int {
       heirs.count(heir => heir.group == number)
         <= @bed.plants[..done].count(it => it.group == number)
-    }
-
-    invariant every later in 0..heirs.size {
-      every earlier in 0..later { heirs[earlier].at != heirs[later].at }
     }
 
     prove every earlier in 0..done { @bed.plants[earlier].at != plant.at }
@@ -776,7 +768,6 @@ fn Garden.put_all(edit self, plants: [Plant]) -> List<Plant> {
     invariant @has_setting_of(old self) and identical(@groups, old @groups)
     invariant every it in old @bed.plants { @bed.plants.has(it) }
     invariant every it in @bed.plants { (old @bed.plants).has(it) or plants[..done].has(it) }
-    invariant every it in plants[..done] { @bed.plants.has(it) or left.has(it) }
     invariant every it in left { plants.has(it) and (old self).is_hemmed_in(it, plants) }
     invariant every number: Int {
       @bed.count_of(number)

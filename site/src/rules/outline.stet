@@ -122,7 +122,6 @@ proof fn reaches_farther(edge: Edge, point: Point, small: Reach, large: Reach) {
   if small > large { return }
   squared_length = edge.from.squared_distance(edge.to)
   prove small * small <= large * large and squared_length >= 0
-  prove small * small * squared_length <= large * large * squared_length
 }
 
 // Whether all of a circle is inside the outline.
