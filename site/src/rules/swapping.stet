@@ -79,3 +79,17 @@ pub fn outcome_of(before: Garden, after: Garden, from: Int, to: Int) -> Outcome 
     gained: tally(numbers, number => after.bed.count_of(number) - before.bed.count_of(number)),
   }
 }
+
+// How far apart a group's nearest two plants are, if they still stand where wider ones did.
+pub fn inherited_gap(garden: Garden, number: Int) -> Int? {
+  group = try garden.groups.get(number)
+  spread = garden.species_for(group.species).spread
+  places = garden.bed.plants_of(number).map(plant => plant.at)
+  gap = try places.flat_map(a => places.filter(b => b != a).map(b => a.distance(b))).min()
+
+  // Sites are up to 3 cm farther apart than the spacing, and more when something is between them.
+  if gap <= F64(group.pitch(spread) + 3) { return none }
+  sites = group.sites(spread)
+  if places.all(at => sites.has(at)) { return none }
+  gap.to_int_clamped()
+}

@@ -74,3 +74,8 @@ test "that's so for every swap in the example too" {
     for to, _ in garden.species { expect_it_adds_up(garden, group.species, to) }
   }
 }
+
+test "a group that was spaced as usual has no inherited gap" (plantings: Plantings) {
+  garden = planted(plantings)
+  expect garden.groups.all((number, _) => inherited_gap(garden, number) is none)
+}

@@ -2,6 +2,7 @@
 import icons { Icon }
 import ../rules/group { Count, Drift, Group, Spacing }
 import ../rules/species { Species }
+import ../rules/swapping { inherited_gap }
 import ../state/editing
 import ../state/helping
 import ../state/panels
@@ -82,6 +83,8 @@ pub view Inspector(number: Int) {
         "Untick first to move, change or remove it."
       } else if planted < group.count {
         "There's room here for {planted} of the {group.count}."
+      } else if inherited_gap(plan.garden, number) is some(gap) {
+        "They stand at least {gap} cm apart. Moving or changing the group makes that {group.pitch(species.spread)}."
       } else if planted > 1 {
         "Plant them {group.pitch(species.spread)} cm apart."
       } else {

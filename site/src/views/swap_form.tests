@@ -124,7 +124,10 @@ test "a group keeps its settings, and is spaced as usual when it's next changed"
   expect advice(tab, "crowded") == []
   tab.click("Group 3, Phlox")
   expect ["How many", "Spacing", "Shape"].map(it => tab.value(it)) == ["3", "close", "across"]
+  expect tab.texts(css("#fit"))
+    == ["They stand at least 49 cm apart. Moving or changing the group makes that 39."]
   tab.press_in("Group 3, Phlox", "up")
+  expect tab.texts(css("#fit")) == ["Plant them 39 cm apart."]
   var usual = example_garden()
   usual.set_group(3, Group {
     ..group_of(3, Stock.phlox.number(), 340, 20),
