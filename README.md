@@ -26,7 +26,7 @@ A group that has plants can be ticked **In the ground**, in its settings or in t
 - An outline that would cut into its ground is refused, and the groups are named.
 - A new spread for its species leaves it where it stands. That's refused if it would then share ground, cross the edge or be closer than its group's spacing.
 
-**Swap**, on a line of the list to buy, makes that plant's groups into groups of another, as one step of Undo. Each keeps its number, How many, spacing and shape, and Have stays as it was for both plants. No plant of any other species moves or goes. The new plants take the old ones' places until the group is next moved or changed. The message names the groups, and tells of each of these exceptions:
+**Swap**, on a line of the list to buy, makes that plant's groups into groups of another, as one step of Undo. Each keeps its number, How many, spacing and shape, and Have stays as it was for both plants. No plant of any other species moves or goes. The new plants take the old ones' places until the group is next moved or changed, and its settings say so if they stand farther apart than usual. The message names the groups, and tells of each of these exceptions:
 
 - A group in the ground isn't swapped.
 - A wider plant doesn't take a place where it would cross the edge, share ground or be closer than its group's spacing. It goes elsewhere round the group's center, or is left out if there's no room. If that leaves the group short, and spacing all of it afresh fits more, that's done instead.
@@ -47,7 +47,9 @@ The last 200 changes can be undone until the page is reloaded, and a plan can be
 | A group's plants are spaced round the others. | No group has more plants than were asked for, or two that are closer than its spacing. Setting a group stores it and puts any new plants on its sites, which are the places that it may use. A new number alone leaves it as many plants as it had, up to that number. After any change to the groups, a species or the outline, each group is full or has no free site. | That the sites lie round the group's center in its shape, that roomy ones are used first, that a row fits in a strip that's long enough, and the centimeters that each spacing stands for. |
 | A change moves only what it has to. | Adding, setting, dragging or removing a group moves no other group's plant. A new outline that's taken keeps every plant that's inside it. Changing a species moves only its own plants, and only if its spread has changed. A group that's left outside the bed is never refused a move. | That dragging a corner or a spot puts it where it's dropped, and that other fair drags aren't refused. That a new width or depth leaves the other alone, and that plants with a new spread get their ground back before a group that's waiting for it. |
 | The outline doesn't cross itself. | Every bed passes the check for that, and a new outline is refused just when it fails that check, encloses under 0.1 m² or would cut into a plant that's in the ground. | The check and the area, against examples and a slow model. |
-| A plant in the ground never moves or goes. | No way of changing a plan moves or removes one, and its group always has just its number of plants. That covers drags, Find a better place and Space them out. Ticking and unticking move nothing and leave Have alone. An outline is refused for its sake just when its ground wouldn't be inside, and a new spread just when it would cross the edge, share ground with a plant that stays, or be closer than its spacing. The group that advice offers to move is never in the ground, and there's none just when both that it's given are. | That the page only swaps in a whole plan for Undo, Redo, New, Open or another tab's change. Which groups a refusal names, which a card considers, and the marks on the plan. |
+| A plant in the ground never moves or goes. | No way of changing a plan moves or removes one, and its group always has just its number of plants. That covers drags, swaps, Find a better place and Space them out. Ticking and unticking move nothing and leave Have alone. An outline is refused for its sake just when its ground wouldn't be inside, and a new spread just when it would cross the edge, share ground with a plant that stays, or be closer than its spacing. The group that advice offers to move is never in the ground, and there's none just when both that it's given are. | That the page only swaps in a whole plan for Undo, Redo, New, Open or another tab's change. Which groups a refusal names, which a card considers, and the marks on the plan. |
+| A swap moves or removes no plant of any other species. | Every other species' plant stays. Just the old plant's groups that aren't in the ground change, and only in their species. Have, the list of plants and the outline stay. A plant that's no wider takes every old place. With a wider one, a group keeps all its places unless one would cross the edge, share ground or break its spacing. The message is given just the groups that were swapped, and every group that has lost a place. | Which places a group keeps when it can't keep them all, and that it gets its room before a group that's waiting. The message's numbers, reasons and words, and the plants that are offered. |
+| One Undo brings back the plan from before a swap. | A swap hands the history one new plan, however many groups it changes. | That Undo brings back exactly the old one. |
 | The planting plan gives every plant exactly once, at its exact place. | The key has just the groups with plants, once each and by number. Each has as many places as plants, and those are just its plants' centers, measured from the outline's leftmost and rearmost corners and ordered back to front, then left to right. The count still to plant is the plants that aren't in the ground. | That the key and the drawing show those places, where the numbers go on the drawing, and the printout. |
 | The shopping list matches the plants drawn, less those owned or in the ground. | Each line's number, plus the larger of what's owned and what's in the ground, equals that species' plants in the bed. Nothing is bought for a place that already has its plant. No species that's needed is left out or listed twice, and no two have the same name. The table has one row for each species in the bed, with the right four figures. The view is given every plant in the bed, and no other. | The list's order and total, and the text that's copied or downloaded. |
 | Hidden blooms and bare months are pointed out. | A group is reported for just the months when at least half of its flowers are hidden, with the counts of the worst one. The group that's blamed is in the way of some of them, and no other is in the way of more. A month is reported as bare just when no flower is in view. | Naming a spot that sees it better, and putting months into words such as "March to May". |
@@ -58,7 +60,7 @@ The last 200 changes can be undone until the page is reloaded, and a plan can be
 | Space them out never costs a plant, and never starts or hastens crowding between groups. | The rule is checked on every call, and that check is exact. A group that isn't in the ground gets normal spacing just when no group would have fewer plants, and no two groups would be crowded in a year when they weren't. | That a refusal leaves the plan alone, and the groups, years and numbers that its message gives, against a slow model. |
 | New and Open never replace your work until you've agreed. | The action that replaces a plan only does so if the plan passed the check for being the example, or the answer was Replace, or it was Save a copy first and the download has been started. | That check, that New and Open go through that action, that each button gives its own answer, and what's in the copy. |
 
-Apart from the row on New and Open, the proofs stop at the functions in rules/. That the page gives them the chosen spot, month and year, and shows their answers, is tested by reading the screen back. Forms, the history, saving and the layout on a phone are only tested too. No proof says that a call finishes, or that it can't panic.
+Apart from the rows on undoing a swap and on New and Open, the proofs stop at the functions in rules/. That the page gives them the chosen spot, month and year, and shows their answers, is tested by reading the screen back. Forms, the history, saving and the layout on a phone are only tested too. No proof says that a call finishes, or that it can't panic.
 
 **Find a better place** never costs a group a plant. Over the chosen year and from the chosen spot, it never leaves fewer flowers in view, more bare months or more crowded pairs from different groups. Those rules are checked on every call. Adding up the totals is only tested, and so is that it finds a place when there's one. It's proved to keep every group, with its species, number, spacing and shape. It tries about 80 arrangements, so it can miss a better one.
 
@@ -81,6 +83,7 @@ The brief leaves these open, so they're choices.
 - A plant starts at half size and grows evenly to full size, unless it gets there in its first year. It never dies or seeds itself.
 - A plant's own ground is a circle half as wide as its full spread. Two plants are crowded when they're closer than three quarters of the distance at which they'd touch, even if one is dormant.
 - A new spread for plants in the ground is refused if they'd share ground with any plant of another species, ticked or not, since changing a species moves only its own.
+- A swap for a wider plant goes ahead even if that leaves a group short or empty, since the message says so and Undo takes it back. The old places are tried in the order that they were planted, which may not keep the most.
 - A corner that's dragged into a plant in the ground stops at the last place that was clear, as it does when the outline would cross itself. The groups are named when it's let go.
 - The planting plan draws each plant as its own ground, and not at its spread, so that no two overlap. The whole bed goes on one sheet, so a long or very full one is small on paper. On screen it can be zoomed, and the key is exact at any size.
 - The picture leaves out what's steeply above or below the eye, and may cut off a plant that the viewer is standing in. Their flowers are still counted.
@@ -91,13 +94,13 @@ The brief leaves these open, so they're choices.
 - There's no limit on plants, and the page freezes while it looks for a place. The speeds below will do.
 - The ground is level, and the fence in the view is only a backdrop. Lengths are metric. The 37 plants in the list have typical figures for a temperate northern garden, which you can edit.
 
-A bed of about 100 plants answers within a fraction of a second. With 400, dragging is jerky, and finding a place takes about three seconds. With 1,000, that takes some fifteen, and the planting plan opens in under a second.
+A bed of about 100 plants answers within a fraction of a second. With 400, dragging is jerky, and finding a place takes about three seconds. With 1,000, that takes some fifteen, and the planting plan opens in under a second. Swapping all 1,000 takes under a second too if the new plant is no wider, and up to ten seconds if it's much wider.
 
 ## The code
 
 It's all in site/src.
 
-- rules/ has the plan, the lines of sight, the advice, the shopping list and the planting plan's key, as plain functions with their claims. Start with garden.stet and sight.stet.
+- rules/ has the plan, the lines of sight, the advice, the shopping list, what came of a swap and the planting plan's key, as plain functions with their claims. Start with garden.stet and sight.stet.
 - art/ turns plants and scenery into SVG paths, and lays out the planting plan's drawing.
 - state/ has the saved plan with its history and its chosen spot, the question before it's replaced, and what's selected, dragged or shown.
 - views/ has the markup, each file with its styles and page tests.
@@ -105,7 +108,7 @@ It's all in site/src.
 It uses Stet's look, data tables, panes, zoomable, undo, uploads, icons, dialogs, menus, tabs, toasts, tooltips and shortcuts. Five parts that might have fitted were left:
 
 - The dialog widget's ready-made question, for Escape in the plant form, since declining it cleared a mistyped number. That question is a dialog of its own, as is the one about replacing a plan, which has three answers.
-- The combobox, since plants are browsed by picture and dragged from a list that has to stay open.
+- The combobox, since plants are browsed by picture and dragged from a list that has to stay open. Swap uses the browser's own select, which shows a few dozen names in order, finds one by its first letters, and doesn't bring up a phone's keyboard.
 - A data table for the planting plan's key, since a long one draws only the rows in view. The key has to print whole, and an entry can have fifty places to wrap, so it's a list.
 - The range slider for flowering times, since a season can run over the new year or come twice.
 - Zoomable on the plan, where a drag has to move a group and not the picture. The view and the planting plan have it.
