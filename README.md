@@ -38,33 +38,37 @@ The last 200 changes can be undone until the page is reloaded, and a plan can be
 
 ## The rules that it keeps
 
+A plant's ground is a circle half as wide as its full spread, so two plants' leaves can overlap though they share no ground.
+
 | Rule | Proved | Only tested |
 |-|-|-|
 | A plant has its species' size. | In the view, each plant has its species' height and width for that month and its age, which is the plan's year plus its group's years in the ground. It has the leafy part that its form gives, and no flower beyond that width or height. It grows evenly from half size, to within a centimeter and 1%. | Where on the plant its flowers are, that the leaves and flowers are drawn there, and that the picture has room for them. |
 | A flower counts toward a month's display only if it's blooming and visible from the chosen spot. | A plant has flowers to count in just the months when it's in flower and above ground. A month's seen and hidden totals, and each group's, are exactly the flowers that no plant is in the way of, and the rest. A plant isn't in the way if it's no nearer, well off to one side, or below the line of sight. It is if it's nearer, and the line passes well within its width and below its rounded top. | Each plant's direction and distance from the spot, which those proofs take as given. Lines that graze a plant's side or top, against rays traced over the plan. |
 | Dormant plants hide nothing. | No flower is ever hidden by a plant that's dormant that month. | |
 | Dormant plants keep their ground. | No two plants ever share ground, whatever the month, and every plant passes the check for being inside the bed. | That check's geometry, against a slow model. |
-| A group's plants are spaced round the others. | No group has more plants than were asked for, or two that are closer than its spacing. Setting a group stores it and puts any new plants on its sites, which are the places that it may use. A new number alone leaves it as many plants as it had, up to that number. After any change to the groups, a species or the outline, each group is full or has no free site. | That the sites lie round the group's center in its shape, that roomy ones are used first, that a row fits in a strip that's long enough, and the centimeters that each spacing stands for. |
+| A group's plants are spaced round the others. | No group has more plants than were asked for, or two that are closer than its spacing. Each group has a set of places to try, and a group that's added, moved or given new settings puts any new plants on those. Changing only How many leaves it as many plants as it had, up to that number. After any change to the groups, a species or the outline, each group is full or none of its places is free. | That those places lie round the group's center in its shape, that roomy ones are used first, that a row fits in a strip that's long enough, and the centimeters that each spacing stands for. |
 | A change moves only what it has to. | Adding, setting, dragging or removing a group moves no other group's plant. A new outline that's taken keeps every plant that's inside it. Changing a species moves only its own plants, and only if its spread has changed. A group that's left outside the bed is never refused a move. | That dragging a corner or a spot puts it where it's dropped, and that other fair drags aren't refused. That a new width or depth leaves the other alone, and that plants with a new spread get their ground back before a group that's waiting for it. |
 | The outline doesn't cross itself. | Every bed passes the check for that, and a new outline is refused just when it fails that check, encloses under 0.1 m² or would cut into a plant that's in the ground. | The check and the area, against examples and a slow model. |
 | A plant in the ground never moves or goes. | No way of changing a plan moves or removes one, and its group always has just its number of plants. That covers drags, swaps, Find a better place and Space them out. Ticking and unticking move nothing and leave Have alone. An outline is refused for its sake just when its ground wouldn't be inside, and a new spread just when it would cross the edge, share ground with a plant that stays, or be closer than its spacing. The group that advice offers to move is never in the ground, and there's none just when both that it's given are. | That the page only swaps in a whole plan for Undo, Redo, New, Open or another tab's change. Which groups a refusal names, which a card considers, and the marks on the plan. |
-| A swap moves or removes no plant of any other species. | Every other species' plant stays. Just the old plant's groups that aren't in the ground change, and only in their species. Have, the list of plants and the outline stay. A plant that's no wider takes every old place. With a wider one, a group keeps all its places unless one would cross the edge, share ground or break its spacing. The message is given just the groups that were swapped, and every group that has lost a place. | Which places a group keeps when it can't keep them all, and that it gets its room before a group that's waiting. The message's numbers, reasons and words, and the plants that are offered. |
+| A swap moves or removes no plant of any other species. | Every other species' plant stays. Just the old plant's groups that aren't in the ground change, and only in their species. Have, the list of plants and the outline stay. A plant that's no wider takes every old place. With a wider one, a group keeps all its places unless one would cross the edge, share ground or break its spacing. The message is given just the groups that were swapped, and every group that has lost a place. | Which places a group keeps when it can't keep them all, and that it gets its room before a group that's waiting. The message's numbers, reasons and words, the plants that are offered, and the gap that a swapped group's settings give. |
 | One Undo brings back the plan from before a swap. | A swap hands the history one new plan, however many groups it changes. | That Undo brings back exactly the old one. |
 | The planting plan gives every plant exactly once, at its exact place. | The key has just the groups with plants, once each and by number. Each has as many places as plants, and those are just its plants' centers, measured from the outline's leftmost and rearmost corners and ordered back to front, then left to right. The count still to plant is the plants that aren't in the ground. | That the key and the drawing show those places, where the numbers go on the drawing, and the printout. |
 | The shopping list matches the plants drawn, less those owned or in the ground. | Each line's number, plus the larger of what's owned and what's in the ground, equals that species' plants in the bed. Nothing is bought for a place that already has its plant. No species that's needed is left out or listed twice, and no two have the same name. The table has one row for each species in the bed, with the right four figures. The view is given every plant in the bed, and no other. | The list's order and total, and the text that's copied or downloaded. |
 | Hidden blooms and bare months are pointed out. | A group is reported for just the months when at least half of its flowers are hidden, with the counts of the worst one. The group that's blamed is in the way of some of them, and no other is in the way of more. A month is reported as bare just when no flower is in view. | Naming a spot that sees it better, and putting months into words such as "March to May". |
-| Crowding is pointed out ahead of time. | Every pair of plants that's too close in any year is found, to within a centimeter of the rule below. Each two groups are reported once, with the first year that any of their plants are too close. | That it goes by each plant's own age, and the rings on the plan. |
+| Crowding is pointed out ahead of time. | Every pair of plants that's too close in any of the ten years is found, to within a centimeter. Too close is under three quarters of the distance at which they'd touch. Each two groups are reported once, with the first year that any of their plants are too close. | That it goes by each plant's own age, and the rings on the plan. |
 | A group that doesn't fit is pointed out. | Just the groups with fewer plants than were asked for are reported, with both numbers. | |
 | A spot inside the bed is pointed out. | Just the spots that pass the check for being inside the outline are reported, once each, whichever is chosen. | That check, by which a spot exactly on the edge is outside, against a slow model. |
 | Undo and Redo don't change where you're looking from. | If a step changes only the chosen spot, it stays chosen. Otherwise, if a spot just like it is still there, such a spot is chosen. One of the plan's spots is always chosen. | That every step is followed, including another tab's, and which spot is chosen when none is just like it. |
 | Space them out never costs a plant, and never starts or hastens crowding between groups. | The rule is checked on every call, and that check is exact. A group that isn't in the ground gets normal spacing just when no group would have fewer plants, and no two groups would be crowded in a year when they weren't. | That a refusal leaves the plan alone, and the groups, years and numbers that its message gives, against a slow model. |
-| New and Open never replace your work until you've agreed. | The action that replaces a plan only does so if the plan passed the check for being the example, or the answer was Replace, or it was Save a copy first and the download has been started. | That check, that New and Open go through that action, that each button gives its own answer, and what's in the copy. |
+| New and Open never replace your work until you've agreed. | A plan is only replaced if it passed the check for being the example, or you answered Replace, or you answered Save a copy first and the download has been started. | That check, that New and Open have no other way to replace a plan, that each button gives its own answer, and what's in the copy. |
 
 Apart from the rows on undoing a swap and on New and Open, the proofs stop at the functions in rules/. That the page gives them the chosen spot, month and year, and shows their answers, is tested by reading the screen back. Forms, the history, saving and the layout on a phone are only tested too. No proof says that a call finishes, or that it can't panic.
 
-**Find a better place** never costs a group a plant. Over the chosen year and from the chosen spot, it never leaves fewer flowers in view, more bare months or more crowded pairs from different groups. Those rules are checked on every call. Adding up the totals is only tested, and so is that it finds a place when there's one. It's proved to keep every group, with its species, number, spacing and shape. It tries about 80 arrangements, so it can miss a better one.
+**Find a better place** never costs a group a plant. Over the chosen year and from the chosen spot, it never leaves fewer flowers in view, more bare months or more crowded pairs from different groups. All but the last are checked on every call, by the year's totals, so one month can still lose flowers. For crowding, the check is only that no more pairs of plants are crowded by year 10. So a move can bring crowding forward into the chosen year, or spread it to more groups (REVIEWS.md). Adding up the totals is only tested. It's proved to keep every group, with its species, number, spacing and shape.
 
-**Adding a plant with +** tries about 60 places, and is proved to take one of those that leave the most plants in the bed. Which of them it takes is only tested.
+**Adding a plant with +** is proved to take, of the places that it tries, one that leaves the most plants in the bed. Which of those it takes is only tested.
+
+Nothing is proved about where those two look. Both try up to about 60 places, and Find a better place also tries changing places with the nearest groups. So they can miss a good place, and in a narrow L-shaped border they can find none, even when it's empty (REVIEWS.md).
 
 **A saved plan or a file is checked each time that it's read.** It isn't opened if plants share ground or are outside the bed, a group has too many plants or has them too close, one in the ground is short of plants, the outline crosses itself, two species have one name, or it refers to a group or a species that it lacks. A saved plan that's refused is set aside in the browser's storage, and the page offers it for download until it's discarded. Only the latest such plan is kept.
 
