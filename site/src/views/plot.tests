@@ -1,6 +1,7 @@
 import json
 import test_tabs { BrowserTab, css }
 import ../helpers { open_with, pink_behind_giant, point_to, saved_plan, storage_key, tally }
+import ../rules/example { example_garden }
 import ../rules/outline { Point }
 import ../rules/samples { bed_with, bulb, giant, group_of, pink, with_in_ground }
 import ../rules/shapes { Shape }
@@ -165,4 +166,35 @@ test "a group that another tab ticks in the middle of a drag stays where it was"
   if each(false, true) { point_to(tab, 60.0, 150.0) }
   tab.pointer_up()
   expect saved_plan(tab) == ticked and tally(tab) == "0 flowers in view, 13 hidden"
+}
+
+// Where a place in the garden is drawn, in pixels from the plan's top left corner. This goes by the
+// soil on the screen, so it shares no sums with the page.
+fn pixels_to(tab: BrowserTab, place: Point) -> (F64, F64) {
+  bounds = saved_plan(tab).bed.outline.bounds()
+  (frame, soil) = (tab.bounding_box(css("#plan")), tab.bounding_box(css("#plan .soil")))
+  across = F64(place.x - bounds.left) / F64(bounds.width())
+  down = F64(place.y - bounds.top) / F64(bounds.depth())
+  (soil.x - frame.x + across * soil.width, soil.y - frame.y + down * soil.height)
+}
+
+test "the example's spots land where they're dropped, under every panel, and a click moves neither" {
+  set_time_limit(120s)
+  tab = open_with(example_garden())
+  tab.resize(1366, 850)
+  tab.click(each("Advice", "Plants", "Bed", "Spots"))
+  for index, place in [Point { x: 360, y: -25 }, Point { x: 745, y: 130 }] {
+    marker = "Move {example_garden().spots[index].name}"
+    tab.click(marker)
+    expect saved_plan(tab) == example_garden()
+    (x, y) = pixels_to(tab, place)
+    tab.hover(marker)
+    tab.pointer_down()
+    tab.point_at(css("#plan"), x, y)
+    tab.pointer_up()
+    expect saved_plan(tab).spots[index].at.distance(place) <= 3.0
+    expect tab.count(css("[data-kind=inside]")) == 0
+    tab.click("Undo")
+    expect saved_plan(tab) == example_garden() and tab.is_disabled("Undo")
+  }
 }
