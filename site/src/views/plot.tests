@@ -2,9 +2,11 @@ import json
 import test_tabs { BrowserTab, css }
 import ../helpers { open_with, pink_behind_giant, point_to, saved_plan, storage_key, tally }
 import ../rules/example { example_garden }
+import ../rules/garden { Spot }
 import ../rules/outline { Point }
 import ../rules/samples { bed_with, bulb, giant, group_of, pink, with_in_ground }
 import ../rules/shapes { Shape }
+import ../state/panels { Side }
 
 with test_tabs
 
@@ -197,4 +199,42 @@ test "the example's spots land where they're dropped, under every panel, and a c
     tab.click("Undo")
     expect saved_plan(tab) == example_garden() and tab.is_disabled("Undo")
   }
+}
+
+type Device = mouse | phone
+
+// The sample bed, and a strip of the lawn round it.
+type InView = Point where -25 <= it.x <= 425 and -25 <= it.y <= 225
+
+test "a spot lands where it's dropped, wherever it was and whichever panel is showing" (
+  from: Point,
+  to: InView,
+  side: Side,
+  device: Device,
+) {
+  set_time_limit(120s)
+  var garden = bed_with([])
+  garden.set_spot(0, Spot { ..garden.spots[0], at: from })
+  tab = open_with(garden)
+  if device == :phone { tab.resize(390, 1000) }
+  tab.click(side.label)
+  (x, y) = pixels_to(tab, to)
+  centimeters_per_pixel = 400.0 / tab.bounding_box(css("#plan .soil")).width
+
+  // The marker is taken by its middle, and goes a long way round so that it's never just a click.
+  if device == :phone {
+    tab.finger_down("Move Path", 13.6, 13.6)
+    tab.finger_move(css("#plan"), x + 20.0, y)
+    tab.finger_move(css("#plan"), x, y)
+    tab.finger_up()
+  } else {
+    tab.point_at("Move Path", 13.6, 13.6)
+    tab.pointer_down()
+    tab.point_at(css("#plan"), x + 20.0, y)
+    tab.point_at(css("#plan"), x, y)
+    tab.pointer_up()
+  }
+
+  // It's right to the centimeter, or to the pixel on a plan of a whole garden.
+  expect saved_plan(tab).spots[0].at.distance(to) <= 1.0 + 2.0 * centimeters_per_pixel
 }
