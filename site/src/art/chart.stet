@@ -40,9 +40,8 @@ pub fn Chart.percent_of(self, point: Point) -> (F64, F64) {
   (across, down)
 }
 
-// The point that's some fraction of the way across and down the chart, if that's on it.
-pub fn Chart.point_at(self, across: F64, down: F64) -> Point? {
-  if not (0.0 <= across <= 1.0 and 0.0 <= down <= 1.0) { return none }
+// The point that's some fraction of the way across and down the chart, which may be beyond it.
+pub fn Chart.point_at(self, across: F64, down: F64) -> Point {
   Point.nearest(
     F64(@bounds.left) + across * F64(@bounds.width()),
     F64(@bounds.top) + down * F64(@bounds.depth()),

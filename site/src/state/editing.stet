@@ -2,6 +2,7 @@
 import browser { document }
 import page
 import widgets/toasts
+import ../art/chart { Chart }
 import ../rules/garden { InGround }
 import ../rules/moves { Handle, after_move, with_species_at }
 import ../rules/outline { Point }
@@ -109,16 +110,25 @@ fn track(event: PointerEvent) -> (F64, F64)? {
   (dx, dy)
 }
 
-// Each draft starts from the saved plan, so whatever the drag passes over is left as it was.
-pub fn follow(event: PointerEvent, centimeters_per_pixel: F64) {
-  (dx, dy) = track(event) else return
+// How far a drag of so many pixels moves something, in centimeters. A distant spot's marker is held
+// at the frame's edge (pins.css), so a spot goes to the pointer, and not just as far as it has come.
+fn shift_of(handle: Handle, pixels: (F64, F64), event: PointerEvent, chart: Chart) -> (F64, F64) {
+  if handle is :spot(index) and plan.saved.spots.get(index) is some(spot) {
+    place = chart.point_at(event.x / event.width, event.y / event.height)
+    return (F64(place.x - spot.at.x), F64(place.y - spot.at.y))
+  }
+
+  centimeters_per_pixel = F64(chart.bounds.width()) / event.width
+  (pixels.0 * centimeters_per_pixel, pixels.1 * centimeters_per_pixel)
+}
+
+// `event` is that of the element that the chart fills. Each draft starts from the saved plan, so
+// whatever the drag passes over is left as it was.
+pub fn follow(event: PointerEvent, chart: Chart) {
+  pixels = track(event) else return
   some(:on_plan(handle)) = @drag?.held else return
-  moved = after_move(
-    plan.saved,
-    handle,
-    dx * centimeters_per_pixel,
-    dy * centimeters_per_pixel,
-  ) catch refusal {
+  (dx, dy) = shift_of(handle, pixels, event, chart)
+  moved = after_move(plan.saved, handle, dx, dy) catch refusal {
     if edit @drag is some(current) { current.refusal = refusal }
     return
   }

@@ -103,7 +103,9 @@ view Offer(number: Int, species: Species) {
 // The point of the garden that the pointer is over, if it's over the plan.
 fn place_under(event: PointerEvent) -> Point? {
   box = try page.rect("#plan")
-  panels.chart.point_at((event.client_x - box.x) / box.width, (event.client_y - box.y) / box.height)
+  (across, down) = ((event.client_x - box.x) / box.width, (event.client_y - box.y) / box.height)
+  if not (0.0 <= across <= 1.0 and 0.0 <= down <= 1.0) { return none }
+  panels.chart.point_at(across, down)
 }
 
 // The picture that follows the pointer until it reaches the bed.

@@ -17,7 +17,7 @@ pub view Plot() {
     <div
       id="plan"
       style.--aspect={panels.chart.aspect()}
-      on.pointermove={editing.follow(event, F64(panels.chart.bounds.width()) / event.width)}
+      on.pointermove={editing.follow(event, panels.chart)}
       on.pointerup={editing.release(event)}
       on.pointercancel={editing.cancel_drag()}
     >

@@ -1,4 +1,5 @@
 import json
+import random
 import test_tabs { BrowserTab, css }
 import ../helpers { open_with, pink_behind_giant, point_to, saved_plan, storage_key, tally }
 import ../rules/example { example_garden }
@@ -203,38 +204,53 @@ test "the example's spots land where they're dropped, under every panel, and a c
 
 type Device = mouse | phone
 
-// The sample bed, and a strip of the lawn round it.
-type InView = Point where -25 <= it.x <= 425 and -25 <= it.y <= 225
-
-test "a spot lands where it's dropped, wherever it was and whichever panel is showing" (
-  from: Point,
-  to: InView,
-  side: Side,
-  device: Device,
-) {
-  set_time_limit(120s)
-  var garden = bed_with([])
-  garden.set_spot(0, Spot { ..garden.spots[0], at: from })
-  tab = open_with(garden)
-  if device == :phone { tab.resize(390, 1000) }
-  tab.click(side.label)
-  (x, y) = pixels_to(tab, to)
-  centimeters_per_pixel = 400.0 / tab.bounding_box(css("#plan .soil")).width
-
-  // The marker is taken by its middle, and goes a long way round so that it's never just a click.
+// The marker is taken off center, and goes a long way round so that it's never just a click.
+fn drop_path(tab: BrowserTab, device: Device, place: Point) {
+  (x, y) = pixels_to(tab, place)
   if device == :phone {
-    tab.finger_down("Move Path", 13.6, 13.6)
-    tab.finger_move(css("#plan"), x + 20.0, y)
+    tab.finger_down("Move Path", 9.0, 18.0)
+    tab.finger_move(css("#plan"), x, y + 20.0)
     tab.finger_move(css("#plan"), x, y)
     tab.finger_up()
   } else {
-    tab.point_at("Move Path", 13.6, 13.6)
+    tab.point_at("Move Path", 9.0, 18.0)
     tab.pointer_down()
-    tab.point_at(css("#plan"), x + 20.0, y)
+    tab.point_at(css("#plan"), x, y + 20.0)
     tab.point_at(css("#plan"), x, y)
     tab.pointer_up()
   }
+}
 
-  // It's right to the centimeter, or to the pixel on a plan of a whole garden.
-  expect saved_plan(tab).spots[0].at.distance(to) <= 1.0 + 2.0 * centimeters_per_pixel
+// Opening a browser is slow, so each one has several drops drawn for it.
+test "a spot lands where it's dropped, wherever it was and whichever panel is showing" {
+  set_time_limit(120s)
+  (side, device) = (Side.all[each(0..Side.all.size)], each(Device.mouse, :phone))
+  var garden = bed_with([]), dice = random.new(u64(2 * Int(side) + Int(device)))
+  tab = open_with(garden)
+  if device == :phone { tab.resize(390, 1000) }
+  tab.click(side.label)
+  for reach in [3800, 2000, 1000, 500, 300, 200, 100] {
+    from = Point { x: 200 - reach + dice.below(2 * reach), y: 100 - reach + dice.below(2 * reach) }
+    to = Point { x: dice.below(450) - 25, y: dice.below(250) - 25 }
+    garden.set_spot(0, Spot { ..garden.spots[0], at: from })
+    tab.store(:local, storage_key, json.encode(garden))
+    centimeters_per_pixel = 400.0 / tab.bounding_box(css("#plan .soil")).width
+    drop_path(tab, device, to)
+
+    // It's right to the centimeter, or to the pixel on a plan of a whole garden.
+    expect saved_plan(tab).spots[0].at.distance(to) <= 1.0 + 2.0 * centimeters_per_pixel
+  }
+}
+
+// Path's marker is held at the frame's edge, which is nearly 3 m from the spot.
+test "a press that barely moves leaves a distant spot alone, and the keys move it from where it is" {
+  tab = open_with(bed_with([]))
+  tab.point_at("Move Path", 13.0, 13.0)
+  tab.pointer_down()
+  tab.point_at("Move Path", 15.0, 14.0)
+  tab.pointer_up()
+  expect tab.is_disabled("Undo")
+  tab.press_in("Move Path", "up")
+  tab.press_in("Move Path", "shift+left")
+  expect saved_plan(tab).spots[0].at == Point { x: 150, y: 490 }
 }
