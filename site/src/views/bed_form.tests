@@ -1,6 +1,8 @@
 import test_tabs { BrowserTab, css }
 import ../helpers { open_with, plants_in_view, saved_plan }
-import ../rules/example { example_garden }
+import ../rules/catalog { catalog }
+import ../rules/example { empty_garden, example_garden }
+import ../rules/garden { Garden }
 import ../rules/outline { Bounds, Outline, Point }
 import ../rules/samples { bed_with, giant, group_of, pink, with_in_ground }
 import ../rules/shapes { Shape }
@@ -170,4 +172,53 @@ test "a corner that's dragged over a plant in the ground and clear again is take
 
   tab.pointer_up()
   expect corners(tab)[2].distance(Point { x: 430, y: 200 }) <= 2.0 and tab.count(css(".toast")) == 0
+}
+
+fn open_bed_of(garden: Garden) -> BrowserTab {
+  tab = open_with(garden)
+  tab.click("Bed")
+  tab
+}
+
+fn step(tab: BrowserTab, field: Str, centimeters: Int) {
+  tab.focus(field)
+  for _ in 0..centimeters.abs() {
+    tab.press(if centimeters > 0 { "up" } else { "down" })
+  }
+}
+
+fn enter(tab: BrowserTab, field: Str, length: Str) {
+  tab.type(field, length)
+  tab.press("enter")
+}
+
+test "an island that's stepped down to 400 is the oval that typing gives, and one Undo from 720" {
+  set_time_limit(120s)
+  tab = open_bed_of(empty_garden(catalog()))
+  tab.click("Island")
+  island = saved_plan(tab)
+  step(tab, "Width in cm", -320)
+  expect tab.is_visible("The bed covers 8.0 m².")
+  stepped = saved_plan(tab)
+  tab.click("Undo")
+  expect saved_plan(tab) == island
+  enter(tab, "Width in cm", "400")
+  expect saved_plan(tab) == stepped
+}
+
+test "a corner bed's long arm narrows as its depth is stepped down" {
+  tab = open_bed_of(empty_garden(catalog()))
+  tab.click("Corner")
+  step(tab, "Depth in cm", -40)
+  expect corners(tab)[2].y - corners(tab)[1].y == 92
+}
+
+test "the example is just as it was after its width is stepped down to 600 and back" {
+  set_time_limit(120s)
+  tab = open_bed_of(example_garden())
+  step(tab, "Width in cm", -120)
+  expect tab.value("Width in cm") == "600" and saved_plan(tab).bed.plants.size < 91
+  step(tab, "Width in cm", 120)
+  expect saved_plan(tab) == example_garden() and tab.count(css("#plan .plant")) == 91
+  expect tab.is_disabled("Undo")
 }
