@@ -1,5 +1,7 @@
+import json
+import random
 import test_tabs { BrowserTab, css }
-import ../helpers { open_with, plants_in_view, saved_plan }
+import ../helpers { open_with, plants_in_view, saved_plan, storage_key }
 import ../rules/catalog { catalog }
 import ../rules/example { empty_garden, example_garden }
 import ../rules/garden { Garden }
@@ -221,4 +223,34 @@ test "the example is just as it was after its width is stepped down to 600 and b
   step(tab, "Width in cm", 120)
   expect saved_plan(tab) == example_garden() and tab.count(css("#plan .plant")) == 91
   expect tab.is_disabled("Undo")
+}
+
+// The pink touches the back edge and the giant the left one, so in the ground they refuse some
+// steps.
+test "any run of steps gives the plan that typing its last number gives, in one step of Undo" {
+  set_time_limit(120s)
+  shape = Shape.all[each(0..Shape.all.size)]
+  field = each("Width in cm", "Depth in cm")
+  var dice = random.new(u64(Int(shape)))
+  tab = open_bed()
+  for is_ticked in [false, false, true] {
+    var garden = bed_with([])
+    (right, bottom) = (200 + dice.below(200), 100 + dice.below(100))
+    garden.reshape(shape.filling(Bounds { left: 0, top: 0, right, bottom }))
+    garden.set_group(1, group_of(5, pink, right / 2, 0))
+    garden.set_group(2, group_of(1, giant, 0, bottom / 2))
+    garden.set_group(3, group_of(7, pink, dice.below(right), dice.below(bottom)))
+    if is_ticked { garden = with_in_ground(garden, [1, 2]) }
+    tab.store(:local, storage_key, json.encode(garden))
+
+    for centimeters in [-dice.below(20), dice.below(20), -dice.below(10)] {
+      step(tab, field, centimeters)
+    }
+
+    (length, stepped) = (tab.value(field), saved_plan(tab))
+    if stepped != garden { tab.click("Undo") }
+    expect saved_plan(tab) == garden and tab.is_disabled("Undo")
+    enter(tab, field, length)
+    expect saved_plan(tab) == stepped
+  }
 }
