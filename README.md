@@ -19,6 +19,8 @@ It opens on an example border that has a few faults to find. **New** starts an e
 - **Shopping list** takes off what you already own, and can be copied, downloaded or printed. Have is all that you own, planted or not, so Buy is Needed less the larger of Have and In the ground.
 - **Planting plan** has a drawing to scale, and a key with each plant's center in centimeters from the left and from the back. Those start from the back left corner of the rectangle that just holds the outline. It's the same for every month, year and spot, and prints on upright A4 or Letter.
 
+A run of steps on the arrows of **Width** or **Depth** gives the plan that typing its last accepted number would have given, plants included, and is at most one step of Undo. It ends when you leave the field, or change the plan another way, such as by typing a number.
+
 A group that has plants can be ticked **In the ground**, in its settings or in the key. A short group's number then becomes the number that it has. **Years there already**, from 0 to 30, is added to its age wherever its size matters, and unticking forgets it. A plant in the ground never moves or goes, except by Undo, Redo, New or Open:
 
 - Its group can't be dragged, nudged, removed, or given another number, spacing or shape, until it's unticked.
@@ -48,6 +50,7 @@ A plant's ground is a circle half as wide as its full spread, so two plants' lea
 | Dormant plants keep their ground. | No two plants ever share ground, whatever the month, and every plant passes the check for being inside the bed. | That check's geometry, against a slow model. |
 | A group's plants are spaced round the others. | No group has more plants than were asked for, or two that are closer than its spacing. Each group has a set of places to try, and a group that's added, moved or given new settings puts any new plants on those. Changing only How many leaves it as many plants as it had, up to that number. After any change to the groups, a species or the outline, each group is full or none of its places is free. | That those places lie round the group's center in its shape, that roomy ones are used first, that a row fits in a strip that's long enough, and the centimeters that each spacing stands for. |
 | A change moves only what it has to. | Adding, setting, dragging or removing a group moves no other group's plant. A new outline that's taken keeps every plant that's inside it. Changing a species moves only its own plants, and only if its spread has changed. A group that's left outside the bed is never refused a move. | That dragging a corner or a spot puts it where it's dropped, under any panel for a spot, and that other fair drags aren't refused. That a new width or depth leaves the other alone, and that plants with a new spread get their ground back before a group that's waiting for it. |
+| A width or depth gives the same plan whether it's typed or stepped to. | | All of it, on drawn runs of steps in both fields, and that a run is at most one step of Undo. |
 | The outline doesn't cross itself. | Every bed passes the check for that, and a new outline is refused just when it fails that check, encloses under 0.1 m² or would cut into a plant that's in the ground. | The check and the area, against examples and a slow model. |
 | A plant in the ground never moves or goes. | No way of changing a plan moves or removes one, and its group always has just its number of plants. That covers drags, swaps, Find a better place and Space them out. Ticking and unticking move nothing and leave Have alone. An outline is refused for its sake just when its ground wouldn't be inside, and a new spread just when it would cross the edge, share ground with a plant that stays, or be closer than its spacing. The group that advice offers to move is never in the ground, and there's none just when both that it's given are. | That the page only swaps in a whole plan for Undo, Redo, New, Open or another tab's change. Which groups a refusal names, which a card considers, and the marks on the plan. |
 | A swap moves or removes no plant of any other species. | Every other species' plant stays. Just the old plant's groups that aren't in the ground change, and only in their species. Have, the list of plants and the outline stay. A plant that's no wider takes every old place. With a wider one, a group keeps all its places unless one would cross the edge, share ground or break its spacing. The message is given just the groups that were swapped, and every group that has lost a place. | Which places a group keeps when it can't keep them all, and that it gets its room before a group that's waiting. The message's numbers, reasons and words, the plants that are offered, and the gap that a swapped group's settings give. |

@@ -45,3 +45,11 @@ pub fn open_planting(garden: Garden) -> BrowserTab {
   tab.click("Planting plan")
   tab
 }
+
+// Clicks one of the arrows at the end of a number field.
+pub fn click_arrow(tab: BrowserTab, field: Str, is_up: Bool = true) {
+  box = tab.bounding_box(field)
+  tab.point_at(field, box.width - 18.0, box.height / 2.0 + if is_up { -4.0 } else { 4.0 })
+  tab.pointer_down()
+  tab.pointer_up()
+}

@@ -16,6 +16,10 @@ var history = History<Garden>.new(max_steps: 200)
 // The plan as it would be if the drag that's under way ended now. It isn't saved.
 var draft: Garden? = none
 
+// The plan from before a run of small steps, for as long as they've left it changed. The run goes
+// into the history as one step when it ends.
+var before_run: Garden? = none
+
 // This is renewed at each change to the saved plan, so it's never more than a step behind.
 var choice = Choice { spots: @store.value.spots, index: 0 }
 
@@ -25,8 +29,11 @@ pub live garden = @draft else @saved
 pub live has_draft = @draft is not none
 pub live is_unreadable = @store.is_unreadable
 pub live has_set_aside = not @set_aside.value.is_empty()
-pub live can_undo = @history.can_undo()
-pub live can_redo = @history.can_redo()
+pub live can_undo = @before_run is not none or @history.can_undo()
+pub live can_redo = @before_run is none and @history.can_redo()
+
+// What each step of a run has to be worked out from, so that no step builds on the last.
+pub live start_of_run = @before_run else @saved
 
 fn as_it_is(text: Text) -> Text { text }
 fn read_as_it_is(text: Str) -> Text? { text }
@@ -48,7 +55,7 @@ fn save(garden: Garden) {
 // Another tab has changed the plan, and Undo mustn't erase its work.
 fn start_afresh() {
   @history.clear()
-  @draft = none
+  (@draft, @before_run) = (none, none)
   choose_spot(@spot_index)
 }
 
@@ -56,8 +63,20 @@ fn start_afresh() {
 pub fn replace_with(take changed: Garden) {
   @draft = none
   if changed == @saved { return }
+  end_run()
   @history.record(@saved)
   save(changed)
+}
+
+// Saves a plan in place of the last step of the run, or begins a run with it.
+pub fn continue_run(take changed: Garden) {
+  @draft = none
+  @before_run = if changed == @start_of_run { none } else { @start_of_run }
+  save(changed)
+}
+
+pub fn end_run() {
+  if @before_run.take() is some(before) { @history.record(before) }
 }
 
 pub fn change(make_change: fn(edit Garden)) {
@@ -76,11 +95,13 @@ pub fn keep_draft() {
 pub fn step_back() {
   var earlier = copy @saved
   @draft = none
+  end_run()
   if @history.undo(edit earlier) { save(earlier) }
 }
 
 pub fn step_forward() {
   var later = copy @saved
   @draft = none
+  end_run()
   if @history.redo(edit later) { save(later) }
 }

@@ -1,6 +1,7 @@
 // The bed's shape and size.
 import widgets/toasts
 import ../art/sketch { outline_path }
+import ../rules/garden { Garden }
 import ../rules/outline { Bounds, Outline }
 import ../rules/shapes { Shape }
 import ../state/editing
@@ -8,28 +9,42 @@ import ../state/plan
 
 type Length = Int where 50 <= it <= 3000, "A bed is from 50 to 3000 cm each way."
 
-// Corners are rounded to the centimeter, so even a stretch can make a narrow bed cross itself.
-fn reshape(take outline: Outline) {
-  var garden = plan.saved
-  is_sound = garden.reshape(outline) catch refusal { return editing.refuse_outline(refusal) }
-  if is_sound {
-    plan.replace_with(garden)
-  } else {
-    toasts.show("Part of the bed would be too narrow, so it hasn't changed.")
+// The plan with a new outline, or none once the gardener has been told why it's refused. Corners
+// are rounded to the centimeter, so even a stretch can make a narrow bed cross itself.
+fn reshaped(take garden: Garden, take outline: Outline) -> Garden? {
+  is_sound = garden.reshape(outline) catch refusal {
+    editing.refuse_outline(refusal)
+    return none
   }
+
+  if is_sound { return garden }
+  toasts.show("Part of the bed would be too narrow, so it hasn't changed.")
+  none
+}
+
+fn start_from(shape: Shape) {
+  outline = shape.filling(plan.saved.bed.outline.bounds())
+  plan.replace_with(reshaped(plan.saved, outline) else return)
 }
 
 pub view BedForm() {
+  // Whether a field's number was last changed by typing, and not by its arrows.
+  var is_typed = false
   live outline = plan.garden.bed.outline
   live bounds = @outline.bounds()
 
-  fn resize(width: Int, depth: Int) { reshape(plan.saved.bed.outline.resized(width, depth)) }
+  // A stretch rounds each corner and digs up what's left outside, so steps mustn't add up.
+  fn resize(width: Int, depth: Int) {
+    from = if @is_typed { plan.saved } else { plan.start_of_run }
+    garden = reshaped(from, from.bed.outline.resized(width, depth)) else return
+    if @is_typed { plan.replace_with(garden) } else { plan.continue_run(garden) }
+  }
 
   <div class="stack bed-form">
     <h3>"Start from a shape"</h3>
     <div class="shapes">
       for shape in Shape.all {
-        <button on.click={reshape(shape.filling(plan.saved.bed.outline.bounds()))}>
+        <button on.click={start_from(shape)}>
           <svg viewBox="0 0 100 56" aria-hidden="true">
             <path
               d={outline_path(shape.filling(Bounds { left: 0, top: 0, right: 100, bottom: 56 }))}
@@ -40,7 +55,12 @@ pub view BedForm() {
       }
     </div>
     <h3>"Size"</h3>
-    <div class="sizes">
+    // A browser calls a step a replacement, or has no name for it.
+    <div
+      class="sizes"
+      on.input={@is_typed = event.input_type is not ("insertReplacementText" | "")}
+      on.focusout={plan.end_run()}
+    >
       <label>
         "Width in cm"
         <input

@@ -1,7 +1,7 @@
 import json
 import random
 import test_tabs { BrowserTab, css }
-import ../helpers { open_with, plants_in_view, saved_plan, storage_key }
+import ../helpers { click_arrow, open_with, plants_in_view, saved_plan, storage_key }
 import ../rules/catalog { catalog }
 import ../rules/example { empty_garden, example_garden }
 import ../rules/garden { Garden }
@@ -253,4 +253,70 @@ test "any run of steps gives the plan that typing its last number gives, in one 
     enter(tab, field, length)
     expect saved_plan(tab) == stepped
   }
+}
+
+fn widths_undone(tab: BrowserTab) -> List<Text> {
+  var widths = [tab.value("Width in cm")].list()
+  while tab.is_enabled("Undo") {
+    tab.click("Undo")
+    widths.push(tab.value("Width in cm"))
+  }
+
+  widths
+}
+
+test "a run ends when the field is left, and a number that's typed is a step of its own" {
+  tab = open_bed()
+  step(tab, "Width in cm", 3)
+  tab.press("tab")
+  step(tab, "Width in cm", 2)
+  enter(tab, "Width in cm", "500")
+  enter(tab, "Width in cm", "600")
+  step(tab, "Width in cm", -4)
+  expect widths_undone(tab) == ["596", "600", "500", "405", "403", "400"]
+}
+
+test "a run that changes the plan can be undone at once, and one that comes back keeps Redo" {
+  tab = open_bed()
+  tab.click("Island")
+  tab.click("Undo")
+  step(tab, "Depth in cm", 2)
+  expect tab.is_enabled("Undo") and tab.is_disabled("Redo")
+  step(tab, "Depth in cm", -2)
+  expect tab.is_disabled("Undo")
+  tab.click("Redo")
+  expect tab.is_visible("The bed covers 6.1 m².")
+}
+
+// The pink's ground ends 10 cm from the right edge, which comes in by half of each step.
+test "a step that would cut into a plant in the ground is refused, and the run goes on" {
+  garden = with_in_ground(bed_with([group_of(1, pink, 380, 100)]), [1])
+  tab = open_bed_of(garden)
+  step(tab, "Width in cm", -22)
+  expect tab.value("Width in cm") == "380" and saved_plan(tab).bed.plants == garden.bed.plants
+  expect tab.has_text(css(".toasts"), "would cut into what's in the ground: Pink (1).")
+  step(tab, "Width in cm", 5)
+  expect widths_undone(tab) == ["385", "400"]
+}
+
+test "another tab's change ends a run, and isn't lost to the next step or to Undo" {
+  tab = open_bed()
+  step(tab, "Width in cm", 3)
+  theirs = bed_with([group_of(1, giant, 200, 100)])
+  tab.store(:local, storage_key, json.encode(theirs))
+  step(tab, "Width in cm", 2)
+  expect saved_plan(tab).bed.plants == theirs.bed.plants
+  expect widths_undone(tab) == ["402", "400"] and saved_plan(tab) == theirs
+}
+
+test "clicks on a field's arrow are a run too" {
+  tab = open_bed()
+  tab.click("Island")
+  island = saved_plan(tab)
+  for _ in 0..12 { click_arrow(tab, "Width in cm", is_up: false) }
+  stepped = saved_plan(tab)
+  tab.click("Undo")
+  expect saved_plan(tab) == island
+  enter(tab, "Width in cm", "388")
+  expect saved_plan(tab) == stepped
 }
