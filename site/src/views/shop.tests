@@ -1,5 +1,5 @@
 import test_tabs { BrowserTab, css, open_tab }
-import ../helpers { open_with, plants_in_view, saved_plan }
+import ../helpers { click_arrow, open_with, plants_in_view, saved_plan }
 import ../rules/catalog { Stock }
 import ../rules/example { example_garden }
 import ../rules/samples { bed_with, bulb, empty_bed, giant, group_of, pink, with_in_ground }
@@ -147,4 +147,28 @@ test "a phone shows all of the table's columns at once" {
   tab.click("Shopping list")
   expect tab.bounding_boxes(css(".stock th")).all(box => box.x + box.width <= 360.0)
   expect not tab.overflows_horizontally(css(".stock :is(th span, .plant)"))
+}
+
+fn sort_by(tab: BrowserTab, heading: Str) { tab.click(css(".stock th button", text: heading)) }
+
+fn have_and_buy(tab: BrowserTab, name: Str) -> (Text, Text) {
+  row = tab.texts(css(".stock tbody tr", showing: name))[0]
+  (tab.value("{name} already owned"), row.cut_last(' ').1 else "")
+}
+
+test "three clicks on Lupine's arrow are all Lupine's, however the table is sorted" {
+  set_time_limit(120s)
+  tab = open_tab("/")
+  tab.resize(1366, 850)
+  tab.click("Shopping list")
+  sort_by(tab, each("Buy", "Have"))
+  click_arrow(tab, "Lupine already owned")
+  for _ in 0..2 {
+    tab.pointer_down()
+    tab.pointer_up()
+  }
+
+  expect have_and_buy(tab, "Lupine") == ("3", "0") and tab.is_visible("To buy: 85 plants")
+  expect have_and_buy(tab, "Japanese anemone") == ("0", "3")
+  expect have_and_buy(tab, "Foxglove") == ("0", "3")
 }
