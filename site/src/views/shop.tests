@@ -1,7 +1,8 @@
+import random
 import test_tabs { BrowserTab, css, open_tab }
 import ../helpers { click_arrow, open_with, plants_in_view, saved_plan }
-import ../rules/catalog { Stock }
-import ../rules/example { example_garden }
+import ../rules/catalog { Stock, catalog }
+import ../rules/example { empty_garden, example_garden }
 import ../rules/samples { bed_with, bulb, empty_bed, giant, group_of, pink, with_in_ground }
 
 with test_tabs
@@ -171,4 +172,47 @@ test "three clicks on Lupine's arrow are all Lupine's, however the table is sort
   expect have_and_buy(tab, "Lupine") == ("3", "0") and tab.is_visible("To buy: 85 plants")
   expect have_and_buy(tab, "Japanese anemone") == ("0", "3")
   expect have_and_buy(tab, "Foxglove") == ("0", "3")
+}
+
+// Each is three plants.
+const five_kinds = [Stock.aster, :catmint, :lupine, :salvia, :yarrow]
+
+fn open_five_kinds() -> BrowserTab {
+  var garden = empty_garden(catalog())
+  for i, stock in five_kinds {
+    garden.set_group(i + 1, group_of(3, stock.number(), 80 + 140 * i, 90))
+  }
+
+  tab = open_with(garden)
+  tab.click("Shopping list")
+  tab
+}
+
+fn names(tab: BrowserTab) -> List<Text> { tab.texts(css(".stock .plant")) }
+
+// In the narrower window, the list to buy is above the table.
+test "no Have moves any row on the screen, in any order or window, and the figures follow at once" {
+  set_time_limit(120s)
+  tab = open_five_kinds()
+  tab.resize(each(1366, 700), 1000)
+  var dice = random.new(3), owned = List.filled(five_kinds.size, 0)
+  for heading in ["Buy", "Buy", "Buy", "Have", "Have", "Needed"] {
+    sort_by(tab, heading)
+    before = (names(tab), tab.bounding_boxes(css(".stock tbody tr")))
+    for _ in 0..4 {
+      which = dice.below(five_kinds.size)
+      name = five_kinds[which].label
+      if dice.below(3) == 0 {
+        click_arrow(tab, "{name} already owned")
+        owned[which] += 1
+      } else {
+        owned[which] = dice.below(5)
+        own(tab, name, "{owned[which]}")
+      }
+
+      expect (names(tab), tab.bounding_boxes(css(".stock tbody tr"))) == before
+      expect have_and_buy(tab, name) == ("{owned[which]}", "{max(0, 3 - owned[which])}")
+      expect lines(tab).size == owned.count(it => it < 3)
+    }
+  }
 }
