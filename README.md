@@ -16,7 +16,7 @@ It opens on an example border that has a few faults to find. **New** starts an e
 - **Design.** Shape the bed, place your viewing spots, and add plants from the list or describe your own. Drag a group on the plan, and its plants are spaced round the others while the view follows. Pick any month of the first ten years, or press play. In a window up to 480 pixels wide, the view's caption and buttons go above and below the picture, and not over it.
 - **Advice** points out hidden blooms, bare months, crowding to come, groups that don't fit and spots that are inside the bed. **Find a better place** tries a group all over the bed, and in its neighbors' places. **Space them out** gives a close group normal spacing. If that would do harm, it changes nothing and says why, though the Spacing field always does as it's told.
 - **Calendar** has a picture of each month, and a chart of how many of each group's flowers are in view.
-- **Shopping list** takes off what you already own, and can be copied, downloaded or printed. Have is all that you own, planted or not, so Buy is Needed less the larger of Have and In the ground.
+- **Shopping list** takes off what you already own, and can be copied, downloaded or printed. Have is all that you own, planted or not, so Buy is Needed less the larger of Have and In the ground. Changing a Have moves no row until you press a heading, which sorts by the figures as they are then, or leave the table.
 - **Planting plan** has a drawing to scale, and a key with each plant's center in centimeters from the left and from the back. Those start from the back left corner of the rectangle that just holds the outline. It's the same for every month, year and spot, and prints on upright A4 or Letter.
 
 A run of steps on the arrows of **Width** or **Depth** gives the plan that typing its last accepted number would have given, plants included, and is at most one step of Undo. It ends when you leave the field, or change the plan another way, such as by typing a number.
@@ -56,7 +56,7 @@ A plant's ground is a circle half as wide as its full spread, so two plants' lea
 | A swap moves or removes no plant of any other species. | Every other species' plant stays. Just the old plant's groups that aren't in the ground change, and only in their species. Have, the list of plants and the outline stay. A plant that's no wider takes every old place. With a wider one, a group keeps all its places unless one would cross the edge, share ground or break its spacing. The message is given just the groups that were swapped, and every group that has lost a place. | Which places a group keeps when it can't keep them all, and that it gets its room before a group that's waiting. The message's numbers, reasons and words, the plants that are offered, and the gap that a swapped group's settings give. |
 | One Undo brings back the plan from before a swap. | A swap hands the history one new plan, however many groups it changes. | That Undo brings back exactly the old one. |
 | The planting plan gives every plant exactly once, at its exact place. | The key has just the groups with plants, once each and by number. Each has as many places as plants, and those are just its plants' centers, measured from the outline's leftmost and rearmost corners and ordered back to front, then left to right. The count still to plant is the plants that aren't in the ground. | That the key and the drawing show those places, where the numbers go on the drawing, and the printout. |
-| The shopping list matches the plants drawn, less those owned or in the ground. | Each line's number, plus the larger of what's owned and what's in the ground, equals that species' plants in the bed. Nothing is bought for a place that already has its plant. No species that's needed is left out or listed twice, and no two have the same name. The table has one row for each species in the bed, with the right four figures. The view is given every plant in the bed, and no other. | The list's order and total, and the text that's copied or downloaded. |
+| The shopping list matches the plants drawn, less those owned or in the ground. | Each line's number, plus the larger of what's owned and what's in the ground, equals that species' plants in the bed. Nothing is bought for a place that already has its plant. No species that's needed is left out or listed twice, and no two have the same name. The table has one row for each species in the bed, with the right four figures. The view is given every plant in the bed, and no other. | The list's order and total, the text that's copied or downloaded, and that the table's rows stay put while Have is changed. |
 | Hidden blooms and bare months are pointed out. | A group is reported for just the months when at least half of its flowers are hidden, with the counts of the worst one. The group that's blamed is in the way of some of them, and no other is in the way of more. A month is reported as bare just when no flower is in view. | Naming a spot that sees it better, and putting months into words such as "March to May". |
 | Crowding is pointed out ahead of time. | Every pair of plants that's too close in any of the ten years is found, to within a centimeter. Too close is under three quarters of the distance at which they'd touch. Each two groups are reported once, with the first year that any of their plants are too close. | That it goes by each plant's own age, and the rings on the plan. |
 | A group that doesn't fit is pointed out. | Just the groups with fewer plants than were asked for are reported, with both numbers. | |

@@ -15,6 +15,8 @@ input { inline-size: 4rem; text-align: end }
   box-shadow: 0 1px 2px #0002, 0 6px 18px -8px #0004;
 }
 
+@media screen { .slip.held { block-size: var(--held-height); align-content: start; overflow-y: auto } }
+
 footer { display: flex; gap: 0.4rem }
 ul { margin: 0; padding: 0; list-style: none }
 li { display: flex; gap: 0.8rem; align-items: center; margin: 0; padding-block: 0.25rem; border-block-start: 1px dotted var(--border) }

@@ -3,6 +3,7 @@ import browser
 import fields
 import icons { Icon }
 import locale
+import page
 import viewport
 import extra/data_table
 import widgets/toasts
@@ -43,20 +44,52 @@ fn rows_for(needs: [Need]) -> List<Row> {
   rows
 }
 
+// From a change to a Have until the focus leaves the table, its rows stay under the pointer.
 pub view Shop() {
+  // The figures that the table goes on being sorted by.
+  var held_rows: List<Row> = []
+
+  // In a narrow window the list is above the table, which it would move as lines come and go.
+  var held_height: F64? = none
+
+  fn set_owned(species: Int, count: Owned) {
+    if @held_rows.is_empty() { @held_rows = rows_for(needs_of(plan.garden)) }
+    if page.rect(".slip") is some(slip)
+        and page.rect(".stock") is some(stock)
+        and slip.y < stock.y {
+      @held_height = slip.height
+    }
+
+    plan.change(garden => garden.set_owned(species, count))
+  }
+
+  // This waits for the focus to arrive elsewhere, since it's also lost on the way to another row's
+  // field, or to another window.
+  fn watch_focus(stock: HTMLElement) {
+    document.on_focusin(_ => {
+      if not stock.contains(document.active_element) { (@held_rows, @held_height) = ([], none) }
+    })
+  }
+
   <div class="shop">
-    <section class="stock">
+    <section class="stock" tabindex="-1" on.mount={watch_focus(element)}>
       <h2>"What's in the plan"</h2>
       <p class="muted">
         "“Have” means all that you own, planted or not. Those come off the list, or the plants in the ground do if there are more of them."
       </p>
-      <StockTable/>
+      <StockTable
+        held_rows={@held_rows}
+        on.own={set_owned(value.0, value.1)}
+        on.sort={@held_rows = []}
+      />
     </section>
-    <Slip/>
+    <Slip height={@held_height}/>
   </div>
 }
 
-view StockTable() {
+view StockTable(held_rows: List<Row>, on.own: (Int, Owned), on.sort) {
+  live rows = rows_for(needs_of(plan.garden))
+
   // A phone has room for all five columns only if they're narrow (shop.css).
   live is_narrow = viewport.width < 576
   live columns = [
@@ -72,10 +105,11 @@ view StockTable() {
     data_table.column("to_buy", "Buy", width: if @is_narrow { 48 } else { 60 }, numeric: true),
   ]
   live table = data_table.table(
-    rows_for(needs_of(plan.garden)),
+    @rows.map(row => held_rows.first_where(it => it.species == row.species) else row),
     row => "{row.species}",
     @columns,
     is_paged: false,
+    on.query: on.sort(),
   )
 
   <data_table.Table
@@ -84,7 +118,8 @@ view StockTable() {
     empty="Nothing is planted yet."
     cards={false}
   >
-    view cell(row, field) {
+    view cell(sorted, field) {
+      row = @rows.first_where(it => it.species == sorted.species) else return
       match field {
         "name" => <span class="plant">
           if plan.garden.species.get(row.species) is some(species) {
@@ -97,7 +132,7 @@ view StockTable() {
           min="0"
           aria-label="{row.name} already owned"
           value={Owned.of(row.owned)}
-          on.change={plan.change(garden => garden.set_owned(row.species, value else 0))}
+          on.change={on.own((row.species, value else 0))}
         />
         else => "{@table.cell_text(row, field)}"
       }
@@ -126,7 +161,7 @@ action copy_list(text: Text) {
   )
 }
 
-view Slip() {
+view Slip(height: F64?) {
   live rows = rows_for(shopping_list(plan.garden))
   live total = @rows.sum(row => row.to_buy)
 
@@ -139,7 +174,7 @@ view Slip() {
     Window.focus(if @rows.any(row => row.species == to) { "swap-{to}" } else { "to-buy" })
   }
 
-  <section class="slip">
+  <section class="slip" class.held={height is not none} style.--held-height="{height else 0.0}px">
     <h2 id="to-buy" tabindex="-1">"To buy: {@total.with_noun("plant", "plants")}"</h2>
     if plan.garden.bed.plants.is_empty() {
       <p class="muted">"Plants appear here as you put them in the bed."</p>

@@ -216,3 +216,27 @@ test "no Have moves any row on the screen, in any order or window, and the figur
     }
   }
 }
+
+test "a heading sorts by the figures as they are when it's pressed" {
+  tab = open_five_kinds()
+  sort_by(tab, "Buy")
+  own(tab, "Aster", "2")
+  own(tab, "Lupine", "1")
+  sort_by(tab, "Buy")
+  expect names(tab)[3..] == ["Lupine", "Aster"]
+  own(tab, "Catmint", "3")
+  sort_by(tab, "Have")
+  expect names(tab) == ["Salvia", "Yarrow", "Lupine", "Aster", "Catmint"]
+}
+
+test "the table is sorted again, and the list takes its own height, once the table is left" {
+  tab = open_five_kinds()
+  tab.resize(700, 1000)
+  sort_by(tab, "Buy")
+  height = tab.bounding_box(css(".slip")).height
+  own(tab, "Yarrow", "3")
+  tab.click(css(".stock .plant", text: "Aster"))
+  expect names(tab)[4] == "Yarrow" and tab.bounding_box(css(".slip")).height == height
+  tab.click("Copy")
+  expect names(tab)[0] == "Yarrow" and tab.bounding_box(css(".slip")).height < height
+}
