@@ -2,7 +2,8 @@ import ./catalog { Stock, catalog }
 import ./example { empty_garden, example_garden }
 import ./group { Drift, Spacing }
 import ./samples {
-  Few, Plantings, bed_with, bulb, empty_bed, giant, group_of, pink, planted, with_in_ground,
+  Few, Plantings, bed_with, bulb, empty_bed, giant, group_of, pink, planted, swapped,
+  with_in_ground,
 }
 import ./shapes { Shape }
 
@@ -135,4 +136,40 @@ test "no better place is found by moving a group that's in the ground, even in a
   (moved, ticked) = (each(1, 2), each(1, 2))
   expect improve(garden, moved, path(garden), 3) is not none
   expect improve(with_in_ground(garden, [ticked]), moved, path(garden), 3) is none
+}
+
+// A slow count for each year, from the rule in the README.
+fn crowded_by_year(garden: Garden) -> List<Int> {
+  List.filled_by(10, passed => {
+    plants = garden.bed.plants.map(plant => {
+      age = garden.age_of(plant.group, passed + 1)
+      (plant, garden.species_for(plant.species).spread_in(age))
+    })
+
+    plants.sum(
+      ((a, a_spread)) => plants.count(
+        ((b, b_spread)) => a.group < b.group and a.at.is_within((a_spread + b_spread) * 3 / 8, b.at)
+      )
+    )
+  })
+}
+
+fn is_no_more_crowded(after: Garden, before: Garden) -> Bool {
+  (now, was) = (crowded_by_year(after), crowded_by_year(before))
+  every year in 0..10 { now[year] <= was[year] }
+}
+
+test "a better place for the mahonia doesn't bring its crowding forward" {
+  garden = swapped(example_garden(), Stock.catmint.number(), Stock.mahonia.number())
+  expect crowded_by_year(garden) == [0, 0, 0, 0, 1, 2, 2, 3, 3, 3]
+  better = improve(garden, 21, path(garden), 3) else garden
+  expect is_no_more_crowded(better, garden)
+}
+
+test "the example's masterwort has a better place, where no two groups ever crowd each other" {
+  garden = example_garden()
+  better = improve(garden, 7, path(garden), 3) else panic("it can change places with the lupines")
+  expect faults_of(better, path(garden), 3).hidden_flowers
+    < faults_of(garden, path(garden), 3).hidden_flowers
+  expect crowded_by_year(better) == List.filled(10, 0)
 }
