@@ -23,6 +23,16 @@ pub spec fn do_groups_crowd(garden: Garden, first: Int, second: Int, year: Year)
   }
 }
 
+// How many pairs of plants from different groups are too close in a year.
+pub spec fn crowded_pairs(garden: Garden, year: Year) -> Int {
+  plants = garden.bed.plants
+  range_list(0, plants.size).sum(later => crowded_by(garden, plants[later], plants[..later], year))
+}
+
+spec fn crowded_by(garden: Garden, plant: Plant, others: [Plant], year: Year) -> Int {
+  others.count(other => other.group != plant.group and is_crowding(garden, other, plant, year))
+}
+
 // Two plants that are crowded from the year `from` on.
 pub data Squeeze { a: Plant, b: Plant, from: Year }
 

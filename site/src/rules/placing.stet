@@ -1,6 +1,6 @@
 // Looks for a good place for a group, by trying it all over the bed.
 import ./advice { short_groups }
-import ./crowding { squeezes_in }
+import ./crowding { crowded_pairs, squeezes_in }
 import ./display { displays_of }
 import ./garden { Garden }
 import ./group { Group }
@@ -121,6 +121,13 @@ pub fn improve(garden: Garden, number: Int, viewer: Viewer, year: Year) -> Garde
   // Nothing gets worse for the sake of something else.
   claim if result is some(better) {
     faults_of(better, viewer, year).improves_on(faults_of(garden, viewer, year))
+  }
+
+  // No year is left with more crowded pairs of plants from different groups than it had.
+  claim if result is some(better) {
+    every any_year: Year {
+      crowded_pairs(better, any_year) <= crowded_pairs(garden, any_year)
+    }
   }
 
   // A fault is never mended by dropping a group, asking for fewer plants, changing the bed or
