@@ -67,7 +67,7 @@ A plant's ground is a circle half as wide as its full spread, so two plants' lea
 
 Apart from the rows on undoing a swap and on New and Open, the proofs stop at the functions in rules/. That the page gives them the chosen spot, month and year, and shows their answers, is tested by reading the screen back. Forms, the history, saving and the layout on a phone are only tested too. No proof says that a call finishes, or that it can't panic.
 
-**Find a better place** never costs a group a plant. Over the chosen year and from the chosen spot, it never leaves fewer flowers in view, more bare months or more crowded pairs from different groups. All but the last are checked on every call, by the year's totals, so one month can still lose flowers. For crowding, the check is only that no more pairs of plants are crowded by year 10. So a move can bring crowding forward into the chosen year, or spread it to more groups (REVIEWS.md). Adding up the totals is only tested. It's proved to keep every group, with its species, number, spacing and shape.
+**Find a better place** never costs a group a plant. In none of the ten years does it leave more crowded pairs of plants from different groups than that year had, though they may be other pairs. Over the chosen year and from the chosen spot, it never leaves fewer flowers in view or more bare months. Those go by the year's totals, so one month can still lose flowers. Every place is checked for all of this before it's taken, and if none will do, nothing moves and it says so. The check is proved, down to its count of crowded pairs, but adding up the flowers and the bare months is only tested. It's proved to keep every group, with its species, number, spacing and shape.
 
 **Adding a plant with +** is proved to take, of the places that it tries, one that leaves the most plants in the bed. Which of those it takes is only tested.
 

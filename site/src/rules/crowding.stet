@@ -25,8 +25,12 @@ pub spec fn do_groups_crowd(garden: Garden, first: Int, second: Int, year: Year)
 
 // How many pairs of plants from different groups are too close in a year.
 pub spec fn crowded_pairs(garden: Garden, year: Year) -> Int {
+  crowded_among_first(garden, garden.bed.plants.size, year)
+}
+
+spec fn crowded_among_first(garden: Garden, count: Size, year: Year) -> Int {
   plants = garden.bed.plants
-  range_list(0, plants.size).sum(later => crowded_by(garden, plants[later], plants[..later], year))
+  range_list(0, count).sum(later => crowded_by(garden, plants[later], plants[..later], year))
 }
 
 spec fn crowded_by(garden: Garden, plant: Plant, others: [Plant], year: Year) -> Int {
@@ -87,6 +91,10 @@ spec fn is_reported(garden: Garden, a: Plant, b: Plant, squeezes: [Squeeze]) -> 
   }
 }
 
+spec fn between_groups(squeezes: [Squeeze], year: Year) -> Int {
+  squeezes.count(it => it.a.group != it.b.group and it.from <= year)
+}
+
 pub fn squeezes_in(garden: Garden) -> List<Squeeze> {
   spec plants = garden.bed.plants
 
@@ -97,17 +105,27 @@ pub fn squeezes_in(garden: Garden) -> List<Squeeze> {
 
   claim every it in result { is_crowding(garden, it.a, it.b, it.from) }
 
+  // No pair is reported twice, so counting squeezes counts crowded pairs.
+  claim every year: Year { between_groups(result, year) == crowded_pairs(garden, year) }
+
   // Each pair is two of the bed's plants, so none is said to crowd itself.
   claim every it in result { plants.has(it.a) and plants.has(it.b) and it.a != it.b }
 
   var found = List<Squeeze>()
   for later, b in garden.bed.plants {
+    invariant every year: Year { between_groups(found, year) == crowded_among_first(garden, later, year) }
+
     for earlier, a in garden.bed.plants[..later] {
       invariant every j in 0..later {
         every i in 0..j { is_reported(garden, plants[i], plants[j], found) }
       }
 
       invariant every i in 0..earlier { is_reported(garden, plants[i], b, found) }
+
+      invariant every year: Year {
+        between_groups(found, year)
+          == crowded_among_first(garden, later, year) + crowded_by(garden, b, plants[..earlier], year)
+      }
 
       // Two plants never share ground, so they're never equal.
       invariant every it in found { plants.has(it.a) and plants.has(it.b) and it.a != it.b }

@@ -9,30 +9,37 @@ import ./outline { Bounds, Point }
 import ./sight { Viewer }
 import ./species { Species, Year, last_year }
 
-// What's wrong with a plan, over one year as a viewer sees it. `squeezes` leaves out the pairs
-// within a group, which come from its spacing and not from its place.
+// What's wrong with a plan, over one year as a viewer sees it. `squeezes` has the first crowded
+// year of each pair of plants that will ever be crowded. It leaves out the pairs within a group,
+// which come from its spacing and not from its place.
 pub data Faults {
   missing_plants: Int,
-  squeezes: Int,
+  squeezes: List<Year>,
   bare_months: Int,
   hidden_flowers: Int,
   seen_flowers: Int,
 }
 
 pub fn faults_of(garden: Garden, viewer: Viewer, year: Year) -> Faults {
+  claim every any_year: Year {
+    result.squeezes_by(any_year) == crowded_pairs(garden, any_year)
+  }
+
   displays = displays_of(garden, viewer, year)
   Faults {
     missing_plants: short_groups(garden).sum(short => short.wanted - short.planted),
-    squeezes: squeezes_in(garden).count(squeeze => squeeze.a.group != squeeze.b.group),
+    squeezes: squeezes_in(garden).filter(it => it.a.group != it.b.group).map(it => it.from),
     bare_months: displays.count(display => display.is_bare()),
     hidden_flowers: displays.sum(display => display.hidden),
     seen_flowers: displays.sum(display => display.seen),
   }
 }
 
+fn Faults.squeezes_by(self, year: Year) -> Int { @squeezes.count(from => from <= year) }
+
 // How much the faults matter, counted in hidden flowers.
 fn Faults.weight(self) -> Int {
-  60 * @missing_plants + 60 * @bare_months + 20 * @squeezes + @hidden_flowers
+  60 * @missing_plants + 60 * @bare_months + 20 * @squeezes.size + @hidden_flowers
 }
 
 // A small cost for a group that's strung out, so that a place where it stays together is preferred.
@@ -46,15 +53,23 @@ fn sprawl(garden: Garden, number: Int) -> Int {
 fn Faults.improves_on(self, other: Faults) -> Bool {
   spec changes = [
     @missing_plants - other.missing_plants,
-    @squeezes - other.squeezes,
+    @squeezes.size - other.squeezes.size,
     @bare_months - other.bare_months,
     other.seen_flowers - @seen_flowers,
   ]
-  claim result == (changes.all(change => change <= 0) and changes.any(change => change < 0))
+  claim result
+    == (changes.all(change => change <= 0)
+      and changes.any(change => change < 0)
+      and every year: Year { @squeezes_by(year) <= other.squeezes_by(year) })
 
-  Faults { ..self, hidden_flowers: other.hidden_flowers } != other
+  for year in 1..=last_year {
+    if @squeezes_by(year) > other.squeezes_by(year) { return false }
+  }
+
+  mine = (@missing_plants, @squeezes.size, @bare_months, @seen_flowers)
+  mine != (other.missing_plants, other.squeezes.size, other.bare_months, other.seen_flowers)
     and @missing_plants <= other.missing_plants
-    and @squeezes <= other.squeezes
+    and @squeezes.size <= other.squeezes.size
     and @bare_months <= other.bare_months
     and @seen_flowers >= other.seen_flowers
 }

@@ -13,7 +13,7 @@ test "a hidden group is moved into view, and then left alone" {
   garden = bed_with([group_of(1, pink, 200, 30), group_of(1, giant, 200, 150)])
   expect faults_of(garden, path(garden), 3) == Faults {
     missing_plants: 0,
-    squeezes: 0,
+    squeezes: [],
     bare_months: 10,
     hidden_flowers: 26,
     seen_flowers: 33,
@@ -22,7 +22,7 @@ test "a hidden group is moved into view, and then left alone" {
   better = improve(garden, 1, path(garden), 3) else panic("there's room beside the giant")
   expect faults_of(better, path(garden), 3) == Faults {
     missing_plants: 0,
-    squeezes: 0,
+    squeezes: [],
     bare_months: 8,
     hidden_flowers: 0,
     seen_flowers: 59,
@@ -43,7 +43,7 @@ test "missing plants and crowded pairs are counted as faults" {
   ])
   expect squeezes_in(garden).size == 2
   faults = faults_of(garden, path(garden), 3)
-  expect (faults.missing_plants, faults.squeezes, faults.bare_months) == (3, 1, 10)
+  expect (faults.missing_plants, faults.squeezes, faults.bare_months) == (3, [2], 10)
 }
 
 test "a crowded group and one that doesn't fit are given room" {
@@ -103,7 +103,7 @@ test "a group that's left outside an empty bed is brought back into it" {
   expect improve(garden, 1, path(garden), 3)?.bed.count_of(1) == 12
 }
 
-test "a better place costs no group a plant, and the year no flower in view" (
+test "a better place costs no group a plant, the year no flower in view, and no year its room" (
   plantings: Plantings,
 ) {
   garden = planted(plantings)
@@ -115,6 +115,7 @@ test "a better place costs no group a plant, and the year no flower in view" (
 
     expect displays_of(better, path(garden), 3).sum(it => it.seen)
       >= displays_of(garden, path(garden), 3).sum(it => it.seen)
+    expect is_no_more_crowded(better, garden)
   }
 }
 

@@ -111,7 +111,7 @@ fn track(event: PointerEvent) -> (F64, F64)? {
 }
 
 // How far a drag of so many pixels moves something, in centimeters. A distant spot's marker is held
-// at the frame's edge (pins.css), so a spot goes to the pointer, and not just as far as it has come.
+// at the frame's edge (pins.css), so a spot goes to the pointer, however far that has come.
 fn shift_of(handle: Handle, pixels: (F64, F64), event: PointerEvent, chart: Chart) -> (F64, F64) {
   if handle is :spot(index) and plan.saved.spots.get(index) is some(spot) {
     place = chart.point_at(event.x / event.width, event.y / event.height)

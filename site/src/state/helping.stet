@@ -71,7 +71,7 @@ fn describe_gains(before: Faults, after: Faults) -> Text {
   }
 
   if after.bare_months < before.bare_months { gains.push("fewer bare months") }
-  if after.squeezes < before.squeezes { gains.push("less crowding") }
+  if after.squeezes.size < before.squeezes.size { gains.push("less crowding") }
   if after.missing_plants < before.missing_plants { gains.push("more plants fit") }
   gains.join(", ")
 }

@@ -1,10 +1,13 @@
 import test_tabs { BrowserTab, css, in_row, open_tab }
 import ../helpers { open_with, pink_behind_giant, pink_beside_giant, saved_plan, tally }
+import ../rules/catalog { Stock }
 import ../rules/example { example_garden }
 import ../rules/garden { Garden, Spot }
 import ../rules/group { Group }
 import ../rules/outline { Bounds, Coordinate, Outline, Point }
-import ../rules/samples { anemones_in, bed_with, bulb, giant, group_of, pink, with_in_ground }
+import ../rules/samples {
+  anemones_in, bed_with, bulb, giant, group_of, pink, swapped, with_in_ground,
+}
 import ../rules/shapes { Shape }
 import ../rules/species { Name, Species }
 
@@ -281,4 +284,14 @@ test "a border that's all in the ground is offered no remedy" {
   expect card(tab, "crowded")
     == ["Japanese anemone (3) is crowded from year 2", "It's in the ground, so it can't move."]
   expect buttons(tab, "hidden") == ["Show me"] and buttons(tab, "crowded") == ["Show me"]
+}
+
+test "a better place for the mahonia leaves nothing crowded in the year that's shown" {
+  set_time_limit(120s)
+  garden = swapped(example_garden(), Stock.catmint.number(), Stock.mahonia.number())
+  tab = open_with(garden)
+  heading = "Tulip (14) and Mahonia (21) crowd each other from year 5"
+  tab.click(in_row(heading, "Find a better place"))
+  expect tab.count(css("#plan .crowded")) == 0
+  expect tab.is_visible("Moved: 22 fewer flowers hidden over the year, less crowding.")
 }
