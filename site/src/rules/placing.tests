@@ -2,7 +2,7 @@ import ./catalog { Stock, catalog }
 import ./example { empty_garden, example_garden }
 import ./group { Drift, Spacing }
 import ./samples {
-  Few, Plantings, bed_with, bulb, empty_bed, giant, group_of, pink, planted, swapped,
+  Few, Plantings, bed_with, bulb, ell_border, empty_bed, giant, group_of, pink, planted, swapped,
   with_in_ground,
 }
 import ./shapes { Shape }
@@ -173,4 +173,25 @@ test "the example's masterwort has a better place, where no two groups ever crow
   expect faults_of(better, path(garden), 3).hidden_flowers
     < faults_of(garden, path(garden), 3).hidden_flowers
   expect crowded_by_year(better) == List.filled(10, 0)
+}
+
+test "all of a new group is planted in an empty L-shaped border" {
+  (stock, garden) = each(
+    (Stock.lupine, ell_border(1500, 1200, 80)),
+    (Stock.lavender, ell_border(1500, 1200, 80)),
+    (Stock.lupine, ell_border(2000, 1500, 100)),
+    (Stock.lupine, ell_border(1200, 1000, 60)),
+  )
+  expect with_new_group(garden, stock.number(), path(garden)).bed.count_of(1) == 3
+}
+
+test "a group on the lawn beside an L-shaped border is brought into it" {
+  var garden = ell_border(1500, 1200, 80)
+  garden.set_group(1, Group {
+    ..group_of(3, Stock.lavender.number(), 750, 600),
+    drift: each(Drift.round, :across),
+  })
+
+  expect garden.bed.plants.is_empty()
+  expect improve(garden, 1, path(garden), 3)?.bed.count_of(1) == 3
 }

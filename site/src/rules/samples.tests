@@ -4,7 +4,7 @@ import ./catalog { Stock, catalog }
 import ./example { empty_garden }
 import ./group { Count, Group, Spacing }
 import ./month { Month }
-import ./outline { Bounds, Coordinate, Point }
+import ./outline { Bounds, Coordinate, Outline, Point }
 import ./shapes { Shape }
 import ./species { Species, YearsThere }
 
@@ -81,6 +81,19 @@ pub fn anemones_in(width: Int, depth: Int, spacing: Spacing = :close) -> Garden 
   })
 
   garden
+}
+
+// An empty bed with the usual list of plants.
+pub fn border_round(corners: [(Coordinate, Coordinate)]) -> Garden {
+  var garden = empty_garden(catalog())
+  is_sound = garden.reshape(Outline { corners: corners.map(((x, y)) => Point { x, y }) })
+  if not is_sound { panic("those corners make no bed") }
+  garden
+}
+
+// An L along the back and the left.
+pub fn ell_border(width: Coordinate, depth: Coordinate, arm: Coordinate) -> Garden {
+  border_round([(0, 0), (width, 0), (width, arm), (arm, arm), (arm, depth), (0, depth)])
 }
 
 pub fn with_in_ground(take garden: Garden, groups: [Int], years: YearsThere = 0) -> Garden {
