@@ -172,6 +172,10 @@ pub fn improve(garden: Garden, number: Int, viewer: Viewer, year: Year) -> Garde
 pub fn with_new_group(garden: Garden, species: Int, viewer: Viewer) -> Garden {
   claim result.adds_a_group_to(garden, species)
 
+  // The group is never put on the lawn, even if there's no room for it.
+  claim result.groups.get(garden.next_group()) is some(group)
+    and (garden.bed.outline.holds(group.center, 0) or garden.bed.outline.corners.has(group.center))
+
   // No plant is left out that one of the places would have had room for.
   claim every trial in trials_of(garden, species, viewer) {
     trial.1.bed.plants.size <= result.bed.plants.size

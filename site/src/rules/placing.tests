@@ -1,9 +1,10 @@
 import ./catalog { Stock, catalog }
 import ./example { empty_garden, example_garden }
 import ./group { Drift, Spacing }
+import ./outline { Coordinate, Outline }
 import ./samples {
-  Few, Plantings, bed_with, bulb, ell_border, empty_bed, giant, group_of, pink, planted, swapped,
-  with_in_ground,
+  Few, Plantings, bed_with, border_round, bulb, ell_border, empty_bed, giant, group_of, pink,
+  planted, swapped, with_in_ground,
 }
 import ./shapes { Shape }
 
@@ -194,4 +195,78 @@ test "a group on the lawn beside an L-shaped border is brought into it" {
 
   expect garden.bed.plants.is_empty()
   expect improve(garden, 1, path(garden), 3)?.bed.count_of(1) == 3
+}
+
+type Length = Int where 600 <= it <= 3000
+type Breadth = Int where 60 <= it <= 200
+type Share = Int where 0 <= it <= 100
+type Arms = List<Share> where 1 <= it.size <= 9
+
+// A border along one side of a garden, with arms that stand out from it: an L, a U, an E or a comb.
+// Each arm's length is a share of the garden's depth, on top of 1 m.
+data Comb {
+  width: Length,
+  depth: Length,
+  breadth: Breadth,
+  arms: Arms,
+  is_mirrored: Bool,
+  is_turned: Bool,
+  is_slanted: Bool,
+}
+
+// The long side and then each arm, before the comb is mirrored, turned or slanted.
+fn Comb.parts(self) -> List<Bounds> {
+  count = min(@arms.size, @width / (@breadth + 30))
+  arms = List.filled_by(count, i => {
+    left = i * (@width - @breadth) / max(1, count - 1)
+    bottom = @breadth + 100 + @arms[i] * (@depth - @breadth - 100) / 100
+    Bounds { left, top: @breadth, right: left + @breadth, bottom }
+  })
+
+  [Bounds { left: 0, top: 0, right: @width, bottom: @breadth }] + arms
+}
+
+fn Comb.place_of(self, x: Int, y: Int) -> (Coordinate, Coordinate) {
+  across = x - if @is_slanted { y / 2 } else { 0 }
+  down = if @is_mirrored { -y } else { y }
+  if @is_turned { (down, across) } else { (across, down) }
+}
+
+fn Comb.border(self) -> Garden {
+  arms = @parts()[1..].reversed().flat_map(it => [
+    (it.right, it.top),
+    (it.right, it.bottom),
+    (it.left, it.bottom),
+    (it.left, it.top),
+  ])
+  corners = [(0, 0), (@width, 0), (@width, @breadth)] + arms
+  border_round(corners.map(((x, y)) => @place_of(x, y)))
+}
+
+fn Comb.outline_of(self, part: Bounds) -> Outline {
+  Bounds { left, top, right, bottom } = part
+  corners = [(left, top), (right, top), (right, bottom), (left, bottom)]
+  border_round(corners.map(((x, y)) => @place_of(x, y))).bed.outline
+}
+
+test "in any border of narrow arms, each arm has a place to try that's well inside it" (
+  comb: Comb,
+) {
+  garden = comb.border()
+  places = places_to_try(garden, Point { x: 0, y: 0 })
+  expect places.size <= 80 and places.all(place => garden.bed.outline.holds(place, 0))
+  for part in comb.parts() {
+    arm = comb.outline_of(part)
+    expect places.any(place => arm.holds(place, 0) and garden.bed.outline.holds(place, 10))
+  }
+}
+
+test "in any empty border of narrow arms, a new group is planted and a stray one is brought in" (
+  comb: Comb,
+) {
+  var garden = comb.border()
+  peony = Stock.peony.number()
+  expect with_new_group(garden, peony, path(garden)).bed.count_of(1) == 1
+  garden.set_group(1, group_of(1, peony, 3900, 3900))
+  expect improve(garden, 1, path(garden), 3)?.bed.count_of(1) == 1
 }
