@@ -69,9 +69,9 @@ Apart from the rows on undoing a swap and on New and Open, the proofs stop at th
 
 **Find a better place** never costs a group a plant. In none of the ten years does it leave more crowded pairs of plants from different groups than that year had, though they may be other pairs. Over the chosen year and from the chosen spot, it never leaves fewer flowers in view or more bare months. Those go by the year's totals, so one month can still lose flowers. Every place is checked for all of this before it's taken, and if none will do, nothing moves and it says so. The check is proved, down to its count of crowded pairs, but adding up the flowers and the bare months is only tested. It's proved to keep every group, with its species, number, spacing and shape.
 
-**Adding a plant with +** is proved to take, of the places that it tries, one that leaves the most plants in the bed. Which of those it takes is only tested.
+**Adding a plant with +** is proved never to center the group on the lawn, and to take, of the places that it tries, one that leaves the most plants in the bed. Which of those it takes is only tested.
 
-Nothing is proved about where those two look. Both try up to about 60 places, and Find a better place also tries changing places with the nearest groups. So they can miss a good place, and in a narrow L-shaped border they can find none, even when it's empty (REVIEWS.md).
+Both try up to about 60 places in the bed, on a grid and down the middle of any arm that's too narrow for it. Find a better place also tries changing places with the nearest groups. That they look along every arm is only tested, on drawn Ls, Us and combs. The places are about an eighth of the bed's size apart, so they can miss a good one.
 
 **A saved plan or a file is checked each time that it's read.** It isn't opened if plants share ground or are outside the bed, a group has too many plants or has them too close, one in the ground is short of plants, the outline crosses itself, two species have one name, or it refers to a group or a species that it lacks. A saved plan that's refused is set aside in the browser's storage, and the page offers it for download until it's discarded. Only the latest such plan is kept.
 
@@ -108,7 +108,7 @@ A bed of about 100 plants answers within a fraction of a second. With 400, dragg
 
 It's all in site/src.
 
-- rules/ has the plan, the lines of sight, the advice, the shopping list, what came of a swap and the planting plan's key, as plain functions with their claims. Start with garden.stet and sight.stet.
+- rules/ has the plan, the lines of sight, the advice, the search for a place, the shopping list, what came of a swap and the planting plan's key, as plain functions with their claims. Start with garden.stet and sight.stet.
 - art/ turns plants and scenery into SVG paths, and lays out the planting plan's drawing.
 - state/ has the saved plan with its history and its chosen spot, the question before it's replaced, and what's selected, dragged or shown.
 - views/ has the markup, each file with its styles and page tests.

@@ -113,7 +113,9 @@ pub fn squeezes_in(garden: Garden) -> List<Squeeze> {
 
   var found = List<Squeeze>()
   for later, b in garden.bed.plants {
-    invariant every year: Year { between_groups(found, year) == crowded_among_first(garden, later, year) }
+    invariant every year: Year {
+      between_groups(found, year) == crowded_among_first(garden, later, year)
+    }
 
     for earlier, a in garden.bed.plants[..later] {
       invariant every j in 0..later {
@@ -124,7 +126,8 @@ pub fn squeezes_in(garden: Garden) -> List<Squeeze> {
 
       invariant every year: Year {
         between_groups(found, year)
-          == crowded_among_first(garden, later, year) + crowded_by(garden, b, plants[..earlier], year)
+          == crowded_among_first(garden, later, year)
+            + crowded_by(garden, b, plants[..earlier], year)
       }
 
       // Two plants never share ground, so they're never equal.

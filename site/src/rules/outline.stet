@@ -72,7 +72,7 @@ fn Edge.is_left_of(self, point: Point) -> Bool {
   (@from.y > point.y) != (@to.y > point.y) and (@side_of(point) < 0) == (@to.y > @from.y)
 }
 
-fn Edge.passes_through(self, point: Point) -> Bool {
+pub fn Edge.passes_through(self, point: Point) -> Bool {
   @side_of(point) == 0
     and min(@from.x, @to.x) <= point.x <= max(@from.x, @to.x)
     and min(@from.y, @to.y) <= point.y <= max(@from.y, @to.y)
@@ -157,6 +157,23 @@ fn Edge.meeting(self, y: Coordinate) -> (F64, Int)? {
   (dx, dy) = (@to.x - @from.x, @to.y - @from.y)
   x = F64(2 * dy * @from.x + (2 * (y - @from.y) + 1) * dx) / F64(2 * dy)
   (x, if dy > 0 { 1 } else { -1 })
+}
+
+// The stretches of a level line that are inside the outline, from left to right.
+pub fn Outline.spans_at(self, y: Coordinate) -> List<Edge> {
+  ends = @edges()
+    .filter_map(edge => edge.meeting(y))
+    .map(((x, _)) => Point.nearest(x, F64(y)))
+    .sorted_by(end => end.x)
+  List.filled_by(ends.size / 2, i => Edge { from: ends[2 * i], to: ends[2 * i + 1] })
+}
+
+// These exchange x and y, so that what's written for level lines serves for upright ones.
+pub fn Point.transposed(self) -> Point { Point { x: @y, y: @x } }
+pub fn Edge.transposed(self) -> Edge { Edge { from: @from.transposed(), to: @to.transposed() } }
+
+pub fn Outline.transposed(self) -> Outline {
+  Outline { corners: @corners.map(corner => corner.transposed()) }
 }
 
 // An outline can cross itself at a corner, where no edge separates another. It then goes round some

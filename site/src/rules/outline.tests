@@ -149,3 +149,10 @@ test "any bed surrounds just the points that it goes round and doesn't touch" (d
     }
   }
 }
+
+test "a level line's spans are just its points that are inside" (x: Near, y: Near) {
+  notched =
+    outline_of([(0, 0), (200, 0), (200, 200), (150, 200), (150, 50), (50, 50), (50, 200), (0, 200)])
+  expect notched.spans_at(y).any(span => span.from.x <= x < span.to.x)
+    == (0 <= x < 200 and 0 <= y < 200 and not (50 <= x < 150 and y >= 50))
+}

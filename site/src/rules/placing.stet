@@ -3,6 +3,7 @@ import ./advice { short_groups }
 import ./crowding { crowded_pairs, squeezes_in }
 import ./display { displays_of }
 import ./garden { Garden }
+import ./grid { places_over }
 import ./group { Group }
 import ./moves { with_group, with_species_at }
 import ./outline { Bounds, Point }
@@ -74,22 +75,11 @@ fn Faults.improves_on(self, other: Faults) -> Bool {
     and @seen_flowers >= other.seen_flowers
 }
 
-// About sixty places spread over the bed, nearest to `start` first.
+// Places all over the bed, nearest to `start` first.
 fn places_to_try(garden: Garden, start: Point) -> List<Point> {
-  bounds = garden.bed.outline.bounds()
-  step = (F64(bounds.width() * bounds.depth()) / 60.0).sqrt().to_int_clamped(15, 2000)
-  var places = List<Point>()
-  for row in 0..=bounds.depth() / step {
-    for column in 0..=bounds.width() / step {
-      place = Point.nearest(
-        F64(bounds.left + step * column + step / 2),
-        F64(bounds.top + step * row + step / 2),
-      )
-      if garden.bed.outline.holds(place, 0) { places.push(place) }
-    }
-  }
+  claim every place in result { garden.bed.outline.holds(place, 0) }
 
-  places.sorted_by(place => place.squared_distance(start))
+  places_over(garden.bed.outline).sorted_by(place => place.squared_distance(start))
 }
 
 spec fn is_rearranged(after: Garden, before: Garden) -> Bool {
@@ -192,14 +182,19 @@ pub fn with_new_group(garden: Garden, species: Int, viewer: Viewer) -> Garden {
 
   if candidates.min_by(it => it.0) is some((_, best)) { return best }
 
+  // Only a sliver of a bed has no place to try.
   var fallback = garden
-  fallback.set_group(number, Group(species, plant.spread, start))
+  fallback.set_group(number, Group(species, plant.spread, garden.bed.outline.corners[0]))
   fallback
 }
 
 // The places to try for a new group, each with the plan that it would give.
 fn trials_of(garden: Garden, species: Int, viewer: Viewer) -> List<(Point, Garden)> {
   claim every trial in result { trial.1.adds_a_group_to(garden, species) }
+  claim every trial in result {
+    trial.1.groups.get(garden.next_group()) is some(group)
+      and garden.bed.outline.holds(group.center, 0)
+  }
 
   places_to_try(garden, natural_place(garden, garden.species_for(species), viewer))
     .filter_map(center => (center, try with_species_at(garden, species, center)))

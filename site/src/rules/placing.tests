@@ -209,9 +209,9 @@ data Comb {
   depth: Length,
   breadth: Breadth,
   arms: Arms,
-  is_mirrored: Bool,
-  is_turned: Bool,
-  is_slanted: Bool,
+  is_mirrored: Bool = false,
+  is_turned: Bool = false,
+  is_slanted: Bool = false,
 }
 
 // The long side and then each arm, before the comb is mirrored, turned or slanted.
@@ -269,4 +269,37 @@ test "in any empty border of narrow arms, a new group is planted and a stray one
   expect with_new_group(garden, peony, path(garden)).bed.count_of(1) == 1
   garden.set_group(1, group_of(1, peony, 3900, 3900))
   expect improve(garden, 1, path(garden), 3)?.bed.count_of(1) == 1
+}
+
+// Each has an arm that's 1 m long, and the grid has a row within 35 cm of its end.
+test "a short arm is looked in, though a row of the grid grazes its end" {
+  comb = each(
+    Comb { width: 1585, depth: 600, breadth: 62, arms: [53, 0] },
+    Comb { width: 2230, depth: 600, breadth: 148, arms: [0] },
+    Comb { width: 2181, depth: 2132, breadth: 100, arms: [0, 16], is_mirrored: true },
+    Comb { width: 618, depth: 2738, breadth: 199, arms: [26, 0], is_mirrored: true },
+  )
+  places = places_to_try(comb.border(), Point { x: 0, y: 0 })
+  expect comb.parts().all(part => places.any(place => comb.outline_of(part).holds(place, 15)))
+}
+
+test "when one arm of an L is full, a new group goes in the other" {
+  var garden = ell_border(1500, 1200, 80)
+  is_back_full = each(true, false)
+  for i in 0..(if is_back_full { 25 } else { 20 }) {
+    (x, y) = if is_back_full { (40 + 59 * i, 40) } else { (40, 40 + 59 * i) }
+    garden.set_group(i + 1, group_of(1, Stock.rose.number(), x, y))
+  }
+
+  lupines =
+    with_new_group(garden, Stock.lupine.number(), path(garden)).bed.plants_of(garden.next_group())
+  expect lupines.size == 3
+  expect lupines.all(plant => if is_back_full { plant.at.y > 80 } else { plant.at.x > 80 })
+}
+
+test "a plant that's too wide for every arm is still left in the bed, and not on the lawn" {
+  garden = ell_border(1500, 1200, 60)
+  after = with_new_group(garden, Stock.choisya.number(), path(garden))
+  expect after.bed.plants.is_empty()
+  expect after.groups.get(1) is some(group) and garden.bed.outline.surrounds(group.center)
 }

@@ -1,6 +1,7 @@
 import test_tabs { BrowserTab, css }
 import ../helpers { open_with, pink_behind_giant, plants_in_view, point_to, saved_plan, tally }
-import ../rules/samples { empty_bed }
+import ../rules/catalog { Stock }
+import ../rules/samples { ell_border, empty_bed, group_of }
 
 with test_tabs
 
@@ -62,4 +63,16 @@ test "a plant that's carried away again isn't planted" {
   expect plants_in_view(tab, "Giant") == 0 and tab.count(css(".carried")) == 1
   tab.pointer_up()
   expect saved_plan(tab) == empty_bed() and tab.count(css(".carried")) == 0
+}
+
+test "in an L-shaped border, + plants a whole group, and one on the lawn is found a better place" {
+  var garden = ell_border(1500, 1200, 80)
+  garden.set_group(1, group_of(3, Stock.lavender.number(), 750, 600))
+  tab = open_with(garden)
+  tab.click("Find a better place")
+  tab.click("Plants")
+  tab.click("Add Lupine")
+  expect (plants_in_view(tab, "Lavender"), plants_in_view(tab, "Lupine")) == (3, 3)
+  tab.click("Advice")
+  expect tab.count(css("[data-kind=short]")) == 0 and tab.count(css("[data-kind=bare]")) > 0
 }
