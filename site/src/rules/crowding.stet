@@ -5,6 +5,8 @@ import ./garden { Garden }
 import ./group { are_crowded }
 import ./species { Year, last_year, never_shrinks }
 
+const widest_spread = 300
+
 fn is_crowding(garden: Garden, a: Plant, b: Plant, year: Year) -> Bool {
   are_crowded(
     a.at,
@@ -74,7 +76,9 @@ fn first_crowded_year(garden: Garden, a: Plant, b: Plant) -> Year? {
     stays_crowded(garden, a, b, earlier, later)
   }
 
-  // Plants never shrink, so the last year rules out most pairs at once.
+  // Most pairs are too far apart for any plants, and plants never shrink, so the last year rules
+  // out most of the rest.
+  if not are_crowded(a.at, widest_spread, b.at, widest_spread) { return none }
   if not is_crowding(garden, a, b, last_year) { return none }
   for year in 1..=last_year {
     if is_crowding(garden, a, b, year) { return year }

@@ -92,7 +92,8 @@ pub fn with_group(take garden: Garden, number: Int, group: Group) -> Garden? {
 
 pub fn with_species_at(garden: Garden, species: Int, center: Point) -> Garden? {
   claim if result is some(after) {
-    after.adds_a_group_to(garden, species) and after.groups.get(garden.next_group())?.center == center
+    after.adds_a_group_to(garden, species)
+      and after.groups.get(garden.next_group())?.center == center
   }
 
   spread = (try garden.species.get(species)).spread
