@@ -28,7 +28,7 @@ A group that has plants can be ticked **In the ground**, in its settings or in t
 - An outline that would cut into its ground is refused, and the groups are named.
 - A new spread for its species leaves it where it stands. That's refused if it would then share ground, cross the edge or be closer than its group's spacing.
 
-**Swap**, on a line of the list to buy, makes that plant's groups into groups of another, as one step of Undo. Each keeps its number, How many, spacing and shape, and Have stays as it was for both plants. No plant of any other species moves or goes. The new plants take the old ones' places until the group is next moved or changed, and its settings say so if they stand farther apart than usual. The message names the groups, and tells of each of these exceptions:
+**Swap**, on a line of the list to buy, makes that plant's groups into groups of another, as one step of Undo. Each keeps its number, How many, spacing and shape, and Have stays as it was for both plants. No plant of any other species moves or goes. The new plants take the old ones' places until the group is next moved or changed, and its settings usually say so if they stand farther apart than usual (see Limits). The message names the groups, and tells of each of these exceptions:
 
 - A group in the ground isn't swapped.
 - A wider plant doesn't take a place where it would cross the edge, share ground or be closer than its group's spacing. It goes elsewhere round the group's center, or is left out if there's no room. If that leaves the group short, and spacing all of it afresh fits more, that's done instead.
@@ -45,7 +45,7 @@ A plant's ground is a circle half as wide as its full spread, so two plants' lea
 | Rule | Proved | Only tested |
 |-|-|-|
 | A plant has its species' size. | In the view, each plant has its species' height and width for that month and its age, which is the plan's year plus its group's years in the ground. It has the leafy part that its form gives, and no flower beyond that width or height. It grows evenly from half size, to within a centimeter and 1%. | Where on the plant its flowers are, that the leaves and flowers are drawn there, and that the picture has room for them. |
-| A flower counts toward a month's display only if it's blooming and visible from the chosen spot. | A plant has flowers to count in just the months when it's in flower and above ground. A month's seen and hidden totals, and each group's, are exactly the flowers that no plant is in the way of, and the rest. A plant isn't in the way if it's no nearer, well off to one side, or below the line of sight. It is if it's nearer, and the line passes well within its width and below its rounded top. | Each plant's direction and distance from the spot, which those proofs take as given. Lines that graze a plant's side or top, against rays traced over the plan. |
+| A flower counts toward a month's display only if it's blooming and visible from the chosen spot. | A plant has flowers to count in just the months when it's in flower and above ground. A month's seen and hidden totals, and each group's, are exactly the flowers that no plant is in the way of, and the rest. A plant isn't in the way if its center is no nearer, or it's well off to one side or below the line of sight. It is if it's nearer, and the line passes well within its width and below its rounded top. | Each plant's direction and distance from the spot, which those proofs take as given. Lines that graze a plant's side or top, against rays traced over the plan. |
 | Dormant plants hide nothing. | No flower is ever hidden by a plant that's dormant that month. | |
 | Dormant plants keep their ground. | No two plants ever share ground, whatever the month, and every plant passes the check for being inside the bed. | That check's geometry, against a slow model. |
 | A group's plants are spaced round the others. | No group has more plants than were asked for, or two that are closer than its spacing. Each group has a set of places to try, and a group that's added, moved or given new settings puts any new plants on those. Changing only How many leaves it as many plants as it had, up to that number. After any change to the groups, a species or the outline, each group is full or none of its places is free. | That those places lie round the group's center in its shape, that roomy ones are used first, that a row fits in a strip that's long enough, and the centimeters that each spacing stands for. |
@@ -53,7 +53,7 @@ A plant's ground is a circle half as wide as its full spread, so two plants' lea
 | A width or depth gives the same plan whether it's typed or stepped to. | | All of it, on drawn runs of steps in both fields, and that a run is at most one step of Undo. |
 | The outline doesn't cross itself. | Every bed passes the check for that, and a new outline is refused just when it fails that check, encloses under 0.1 m² or would cut into a plant that's in the ground. | The check and the area, against examples and a slow model. |
 | A plant in the ground never moves or goes. | No way of changing a plan moves or removes one, and its group always has just its number of plants. That covers drags, swaps, Find a better place and Space them out. Ticking and unticking move nothing and leave Have alone. An outline is refused for its sake just when its ground wouldn't be inside, and a new spread just when it would cross the edge, share ground with a plant that stays, or be closer than its spacing. The group that advice offers to move is never in the ground, and there's none just when both that it's given are. | That the page only swaps in a whole plan for Undo, Redo, New, Open or another tab's change. Which groups a refusal names, which a card considers, and the marks on the plan. |
-| A swap moves or removes no plant of any other species. | Every other species' plant stays. Just the old plant's groups that aren't in the ground change, and only in their species. Have, the list of plants and the outline stay. A plant that's no wider takes every old place. With a wider one, a group keeps all its places unless one would cross the edge, share ground or break its spacing. The message is given just the groups that were swapped, and every group that has lost a place. | Which places a group keeps when it can't keep them all, and that it gets its room before a group that's waiting. The message's numbers, reasons and words, the plants that are offered, and the gap that a swapped group's settings give. |
+| A swap moves or removes no plant of any other species. | Every other species' plant stays. Just the old plant's groups that aren't in the ground change, and only in their species. Have, the list of plants and the outline stay. A plant that's no wider takes every old place. With a wider one, a group keeps all its places unless one would cross the edge, share ground or break its spacing. The message is given just the groups that were swapped, and every group that has lost a place. | Which places a group keeps when it can't keep them all, and that it gets its room before a group that's waiting. The message's numbers, reasons and words, the plants that are offered, and the gap that a swapped group's settings give, which can be wrong for a small one. |
 | One Undo brings back the plan from before a swap. | A swap hands the history one new plan, however many groups it changes. | That Undo brings back exactly the old one. |
 | The planting plan gives every plant exactly once, at its exact place. | The key has just the groups with plants, once each and by number. Each has as many places as plants, and those are just its plants' centers, measured from the outline's leftmost and rearmost corners and ordered back to front, then left to right. The count still to plant is the plants that aren't in the ground. | That the key and the drawing show those places, where the numbers go on the drawing, and the printout. |
 | The shopping list matches the plants drawn, less those owned or in the ground. | Each line's number, plus the larger of what's owned and what's in the ground, equals that species' plants in the bed. Nothing is bought for a place that already has its plant. No species that's needed is left out or listed twice, and no two have the same name. The table has one row for each species in the bed, with the right four figures. The view is given every plant in the bed, and no other. | The list's order and total, the text that's copied or downloaded, and that the table's rows stay put while Have is changed. |
@@ -73,7 +73,7 @@ Apart from the rows on undoing a swap and on New and Open, the proofs stop at th
 
 Both try up to about 60 places in the bed, on a grid and down the middle of any arm that's too narrow for it. Find a better place also tries changing places with the nearest groups. That they look along every arm is only tested, on drawn Ls, Us and combs. The places are about an eighth of the bed's size apart, so they can miss a good one.
 
-**A saved plan or a file is checked each time that it's read.** It isn't opened if plants share ground or are outside the bed, a group has too many plants or has them too close, one in the ground is short of plants, the outline crosses itself, two species have one name, or it refers to a group or a species that it lacks. A saved plan that's refused is set aside in the browser's storage, and the page offers it for download until it's discarded. Only the latest such plan is kept.
+**A saved plan or a file is checked each time that it's read.** It isn't opened if plants share ground or are outside the bed, a group has too many plants or has them too close, one in the ground is short of plants, the outline crosses itself, two species have one name, or it refers to a group or a species that it lacks. A saved plan that's refused is set aside in the browser's storage, and the page offers it for download until it's discarded. That only holds for one such plan at a time (see Limits).
 
 ## What it assumes
 
@@ -90,19 +90,30 @@ The brief leaves these open, so they're choices.
 - A plant starts at half size and grows evenly to full size, unless it gets there in its first year. It never dies or seeds itself.
 - A plant's own ground is a circle half as wide as its full spread. Two plants are crowded when they're closer than three quarters of the distance at which they'd touch, even if one is dormant.
 - A new spread for plants in the ground is refused if they'd share ground with any plant of another species, ticked or not, since changing a species moves only its own.
-- A swap for a wider plant goes ahead even if that leaves a group short or empty, since the message says so and Undo takes it back. The old places are tried in the order that they were planted, which may not keep the most.
+- In a swap for a wider plant, the old places are tried in the order that they were planted, which may not keep the most.
 - A corner that's dragged into a plant in the ground stops at the last place that was clear, as it does when the outline would cross itself. The groups are named when it's let go.
 - The planting plan draws each plant as its own ground, and not at its spread, so that no two overlap. The whole bed goes on one sheet, so a long or very full one is small on paper. On screen it can be zoomed, and the key is exact at any size.
 - The picture leaves out what's steeply above or below the eye, and may cut off a plant that the viewer is standing in. Their flowers are still counted.
-- Counts of plants owned belong to the plan, so **Empty bed** forgets them. It keeps the list of species.
 - A plan whose outline crosses itself, which earlier versions could rarely save, is offered for download and isn't mended.
-- **Find a better place** heeds only the chosen spot and year. A move that helps in year 1 from the path can hide flowers in year 10, or from the window.
 - The arrow keys move a marker by 10 or 50 cm, where a mouse can place it to about a centimeter.
 - A spot that's out of the frame has its marker held at the edge. A drag puts the spot under the pointer, and the arrow keys move it from where it really is.
 - There's no limit on plants, and the page freezes while it looks for a place. The speeds below will do.
 - The ground is level, and the fence in the view is only a backdrop. Lengths are metric. The 37 plants in the list have typical figures for a temperate northern garden, which you can edit.
 
-A bed of about 100 plants answers within a fraction of a second. With 400, dragging is jerky, and finding a place takes about three seconds. With 1,000, that takes some fifteen, and the planting plan opens in under a second. Swapping all 1,000 takes under a second too if the new plant is no wider, and up to ten seconds if it's much wider.
+A bed of about 100 plants answers within a fraction of a second. With 400, dragging is jerky, and finding a place takes about three seconds. With 1,000, that takes some fifteen, and the planting plan opens in under a second. Swapping all 1,000 takes under a second too if the new plant is no wider.
+
+## Limits
+
+These are known, and stay as they are.
+
+- **A swap can empty a group.** One for a wider plant goes ahead even if it leaves plants out. The message says so only afterward, and Undo is gone after a reload.
+- **A swap for a much wider plant is slow.** With 1,000 plants, it can freeze the page for 20 seconds or more.
+- **A small swapped group's settings can give the wrong gap.** They may give the new plant's usual spacing, though its plants stand farther apart. The planting plan has their real places.
+- **Find a better place heeds one spot and one year for flowers.** A move that helps in year 1 from the path can hide flowers in year 10, or from the window, and its message lists only gains.
+- **A flower under a shrub's leaves counts as in view** if its plant is nearer than the shrub's center. Leaves overhead hide nothing.
+- **Empty bed forgets every Have,** and its question doesn't say so. It keeps the list of species.
+- **The plant form overwrites another tab's edit** to the same plant, with no warning.
+- **A second saved plan that can't be read may be lost.** If the first hasn't been discarded, the second is offered only until the plan is next changed. The download is then the first again.
 
 ## The code
 
