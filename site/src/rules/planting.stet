@@ -45,6 +45,13 @@ fn listing_of(garden: Garden, group: Int) -> Listing {
 
   bounds = garden.bed.outline.bounds()
   places = garden.bed.plants_of(group).map(plant => Place.of(plant.at, bounds))
+
+  // Without this step, the proof needs the longer search.
+  prove every plant in garden.bed.plants {
+    is_place_of(Place.of(plant.at, bounds), plant, garden.bed.outline)
+      and (plant.group != group or places.has(Place.of(plant.at, bounds)))
+  }
+
   species = garden.groups.get(group)?.species else panic("no group has this number")
   Listing {
     group,
