@@ -114,6 +114,8 @@ These are known, and stay as they are.
 - **Empty bed forgets every Have,** and its question doesn't say so. It keeps the list of species.
 - **The plant form overwrites another tab's edit** to the same plant, with no warning.
 - **A second saved plan that can't be read may be lost.** If the first hasn't been discarded, the second is offered only until the plan is next changed. The download is then the first again.
+- **+ can leave a group short in a narrow arm that runs from back to front,** since it gives a new group the shape Left to right.
+- **Each step of How many is a step of Undo.**
 
 ## The code
 
