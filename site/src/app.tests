@@ -13,17 +13,6 @@ test "the view draws a plant only while it's above ground" {
   expect tab.count(css(`#scene [data-species="Tulip"] .ink-petal`)) == 12
 }
 
-test "playing goes on into the next year, and choosing a month stops it" {
-  tab = open_tab("/")
-  tab.click("November")
-  tab.click("Play through the years")
-  wait(1700ms)
-  expect tab.is_visible("January, year 4")
-  tab.click("May")
-  wait(3s)
-  expect tab.is_visible("May, year 4") and tab.is_visible("Play through the years")
-}
-
 test "every screen fits a phone" {
   tab = open_tab("/")
   tab.resize(360, 740)

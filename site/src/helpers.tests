@@ -34,6 +34,12 @@ pub fn plants_in_view(tab: BrowserTab, species: Str) -> Int {
   tab.count(css("#scene [data-species=\"{species}\"]"))
 }
 
+// Goes to the planting plan, and reads a group's places from its key.
+pub fn places_in_key(tab: BrowserTab, group: Int) -> List<Text> {
+  tab.click("Planting plan")
+  tab.texts(css(".key [data-group=\"{group}\"] .places span"))
+}
+
 // The sample bed is 400 by 200 cm, and its chart has a margin of 30 cm.
 pub fn point_to(tab: BrowserTab, x: F64, y: F64) {
   scale = tab.bounding_box(css("#plan")).width / 460.0

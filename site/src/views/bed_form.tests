@@ -89,6 +89,17 @@ test "the arrow keys pull one new corner out of an edge, however often they're p
     == if edge == 1 { Point { x: 200, y: -30 } } else { Point { x: -30, y: 100 } }
 }
 
+test "a bed can have 40 corners, and no more" {
+  set_time_limit(120s)
+  tab = open_bed_of(empty_garden(catalog()))
+  tab.click("Straight")
+  for _ in 0..36 { tab.press_in("New corner after 1", "up") }
+  full = saved_plan(tab)
+  expect corners(tab).size == 40
+  tab.press_in("New corner after 1", "up")
+  expect saved_plan(tab) == full
+}
+
 test "the outline can't be made to cross itself" {
   tab = open_bed()
   drag_handle(tab, "Corner 1", 430.0, 100.0)

@@ -1,5 +1,7 @@
 import test_tabs { BrowserTab, css, in_row, open_tab }
-import ../helpers { open_with, pink_behind_giant, pink_beside_giant, saved_plan, tally }
+import ../helpers {
+  open_with, pink_behind_giant, pink_beside_giant, places_in_key, saved_plan, tally,
+}
 import ../rules/catalog { Stock }
 import ../rules/example { example_garden }
 import ../rules/garden { Garden, Spot }
@@ -30,6 +32,16 @@ test "a hidden group is named, with what hides it and where it can be seen from"
   expect tab.is_visible("June, year 3") and tab.is_visible("1. Pink")
   tab.click("Bench")
   expect card(tab, "hidden") == []
+}
+
+test "Show me on a hidden group goes back to its month, and brings the rings back" {
+  tab = open_tab("/")
+  tab.click("Ring hidden flowers")
+  tab.click("April")
+  expect tab.count(css(".hidden-flowers")) == 0
+  tab.click(in_row("Masterwort (7) is hidden in June", "Show me"))
+  expect tab.is_visible("June, year 3") and tab.is_checked("Ring hidden flowers")
+  expect tab.count(css(".hidden-flowers")) == 1
 }
 
 test "a group that's partly hidden has its counts, and a spot that's no better isn't offered" {
@@ -240,6 +252,19 @@ test "every spot that's inside the outline is named and counted, and none that's
 }
 
 fn buttons(tab: BrowserTab, kind: Str) -> List<Text> { tab.texts(css("[data-kind={kind}] button")) }
+
+// README.md goes through this one.
+test "the example's masterwort changes places with the lupines, and comes into view" {
+  set_time_limit(120s)
+  tab = open_tab("/")
+  expect tab.is_visible("June, year 3") and tab.is_visible("As seen from Path in year 3.")
+  expect tally(tab) == "236 flowers in view, 31 hidden"
+  tab.click(in_row("Masterwort (7) is hidden in June", "Find a better place"))
+  expect tab.is_visible("Swapped with Lupine (8): 43 fewer flowers hidden over the year.")
+  expect tally(tab) == "265 flowers in view, 2 hidden"
+  expect places_in_key(tab, 7) == ["(249, 132)", "(290, 132)", "(332, 132)"]
+  expect places_in_key(tab, 8) == ["(240, 84)", "(290, 84)", "(341, 84)"]
+}
 
 test "a better place for the masterwort is a swap with the lupines, unless they're in the ground" {
   set_time_limit(120s)

@@ -1,5 +1,7 @@
-import test_tabs { BrowserTab, css }
-import ../helpers { open_with, pink_behind_giant, plants_in_view, point_to, saved_plan, tally }
+import test_tabs { BrowserTab, css, open_tab }
+import ../helpers {
+  open_with, pink_behind_giant, places_in_key, plants_in_view, point_to, saved_plan, tally,
+}
 import ../rules/catalog { Stock }
 import ../rules/samples { ell_border, empty_bed, group_of }
 
@@ -47,6 +49,15 @@ test "adding twice makes two groups" {
   tab.click("Add Pink")
   tab.click("Add Pink")
   expect saved_plan(tab).groups.size == 2 and plants_in_view(tab, "Pink") == 6
+}
+
+test "+ finds room for three phlox at the left of the example" {
+  set_time_limit(120s)
+  tab = open_tab("/")
+  tab.click("Plants")
+  tab.click("Add Phlox")
+  expect tab.is_visible("24. Phlox")
+  expect places_in_key(tab, 24) == ["(83, 113)", "(20, 125)", "(41, 185)"]
 }
 
 test "a plant that's dragged from the list is planted where it's dropped" {

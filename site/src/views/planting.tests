@@ -1,5 +1,5 @@
 import test_tabs { BrowserTab, css, open_tab }
-import ../helpers { open_planting, saved_plan }
+import ../helpers { open_planting, places_in_key, saved_plan }
 import ../rules/catalog { Stock }
 import ../rules/example { example_garden }
 import ../rules/samples {
@@ -11,18 +11,14 @@ with test_tabs
 
 fn heading(tab: BrowserTab) -> Text { tab.texts(css(".planting h2")).join("") }
 
-fn places(tab: BrowserTab, group: Int) -> List<Text> {
-  tab.texts(css(".key [data-group=\"{group}\"] .places span"))
-}
-
 test "the key gives each group's names, number and places, from back to front and left to right" {
   tab = open_planting(example_garden())
   expect heading(tab) == "Planting plan 91 plants still to plant"
     and tab.count(css(".key li")) == 23
   expect tab.texts(css(`.key [data-group="17"] :is(b, i, .count)`))
     == ["17. Hellebore", "Helleborus × hybridus", "3 plants"]
-  expect places(tab, 17) == ["(60, 142)", "(107, 142)", "(83, 182)"]
-  crocuses = places(tab, 23)
+  expect places_in_key(tab, 17) == ["(60, 142)", "(107, 142)", "(83, 182)"]
+  crocuses = places_in_key(tab, 23)
   expect crocuses.size == 12 and (crocuses[0], crocuses[11]) == ("(288, 214)", "(273, 241)")
 }
 
@@ -65,17 +61,17 @@ test "places are measured from the outline's corner, wherever a new width has pu
   rose = Stock.rose.number()
   garden.set_species(rose, Species { ..garden.species_for(rose), spread: 120 })
   tab = open_planting(garden)
-  expect places(tab, 1) == ["(58, 52)"]
+  expect places_in_key(tab, 1) == ["(58, 52)"]
   tab.click("Design")
   tab.click("Bed")
   tab.type("Width in cm", "800")
-  tab.click("Planting plan")
-  expect places(tab, 1) == ["(98, 52)"]
+  expect places_in_key(tab, 1) == ["(98, 52)"]
 }
 
 test "a short group has just the plants that fit" {
   tab = open_planting(anemones_in(150, 50, spacing: :normal))
-  expect places(tab, 1) == ["(24, 25)", "(92, 25)"] and tab.texts(css(".count")) == ["2 plants"]
+  expect places_in_key(tab, 1) == ["(24, 25)", "(92, 25)"]
+    and tab.texts(css(".count")) == ["2 plants"]
 }
 
 // The bulbs find no room under the giant, and group 1 is the last to be added.
@@ -122,6 +118,6 @@ test "the longest names, and a group of fifty, fit a phone" {
 
   tab = open_planting(garden)
   tab.resize(360, 740)
-  expect places(tab, 1).size == 50
+  expect places_in_key(tab, 1).size == 50
   expect not tab.overflows_horizontally(css("html, .key li, [role=tablist]"))
 }

@@ -22,6 +22,25 @@ test "an upstairs window sees over what hides a flower from the path" {
   expect tally(tab) == "13 flowers in view"
 }
 
+test "a seat sees less of the example than the path does, and eyes are from 30 to 800 cm up" {
+  tab = open_tab("/")
+  tab.click("July")
+  tab.click("Spots")
+  expect tally(tab) == "291 flowers in view, 18 hidden"
+  tab.type("Kind of Path", "Seat")
+  expect tab.value("Eye height at Path") == "110"
+  expect tally(tab) == "276 flowers in view, 33 hidden"
+  for refused in ["29", "801"] {
+    tab.type("Eye height at Path", refused)
+    tab.press("enter")
+    expect saved_plan(tab).spots[0].eye == 110 and tally(tab) == "276 flowers in view, 33 hidden"
+  }
+
+  tab.type("Eye height at Path", "800")
+  tab.press("enter")
+  expect tally(tab) == "309 flowers in view"
+}
+
 test "a new spot is chosen and can be renamed, but not to nothing" {
   tab = open_spots()
   tab.click("Add a spot")

@@ -1,6 +1,6 @@
 import json
 import test_tabs { BrowserTab, css, open_tab, role }
-import ../helpers { open_with, plants_in_view, saved_plan, storage_key }
+import ../helpers { open_with, places_in_key, plants_in_view, saved_plan, storage_key }
 import ../rules/catalog { Stock }
 import ../rules/example { example_garden }
 import ../rules/garden { Garden }
@@ -33,11 +33,6 @@ fn message(tab: BrowserTab) -> Text { tab.texts(css(".toast")).join("").replace(
 
 fn offered(tab: BrowserTab) -> List<Text> { tab.texts(css("dialog option:not([hidden])")) }
 
-fn places(tab: BrowserTab, group: Int) -> List<Text> {
-  tab.click("Planting plan")
-  tab.texts(css(".key [data-group=\"{group}\"] .places span"))
-}
-
 fn advice(tab: BrowserTab, kind: Str) -> List<Text> {
   tab.click("Design")
   tab.texts(css(".findings [data-kind=\"{kind}\"] h3"))
@@ -56,7 +51,7 @@ test "Stonecrop takes Lupine's places, and every screen follows, before a reload
   for _ in 0..2 {
     expect lines_of(tab, ["Lupine", "Stonecrop"]) == ["3 × Stonecrop"]
     expect tab.is_visible("To buy: 88 plants")
-    expect places(tab, 8) == ["(240, 132)", "(290, 132)", "(341, 132)"]
+    expect places_in_key(tab, 8) == ["(240, 132)", "(290, 132)", "(341, 132)"]
     expect tab.is_visible("8. Stonecrop")
       and tab.texts(css(`.key li:not([data-group="8"])`)) == others
     expect not advice(tab, "hidden").any(it => it.starts_with("Masterwort (7)"))
@@ -79,8 +74,8 @@ test "groups of one plant share a line, and are swapped together in one step of 
   heather = saved_plan(tab)
   expect message(tab).contains("Swapped Catmint for Winter heather in groups 8 and 21.")
   expect lines_of(tab, names) == ["6 × Winter heather"]
-  expect places(tab, 8) == ["(240, 132)", "(290, 132)", "(341, 132)"]
-  expect places(tab, 21) == ["(355, 212)", "(405, 212)", "(456, 212)"]
+  expect places_in_key(tab, 8) == ["(240, 132)", "(290, 132)", "(341, 132)"]
+  expect places_in_key(tab, 21) == ["(355, 212)", "(405, 212)", "(456, 212)"]
   expect advice(tab, "bare") == ["No flowers to see in November"]
   tab.click("Undo")
   expect lines_of(tab, names) == ["6 × Catmint"] and saved_plan(tab) == catmint
@@ -120,7 +115,7 @@ test "a group keeps its settings, and is spaced as usual when it's next changed"
   tab = open_tab("/")
   expect not advice(tab, "crowded").is_empty()
   swap(tab, "Japanese anemone", "Phlox")
-  expect places(tab, 3) == ["(340, 30)", "(390, 30)", "(439, 30)"]
+  expect places_in_key(tab, 3) == ["(340, 30)", "(390, 30)", "(439, 30)"]
   expect advice(tab, "crowded") == []
   tab.click("Group 3, Phlox")
   expect ["How many", "Spacing", "Shape"].map(it => tab.value(it)) == ["3", "close", "across"]
@@ -171,7 +166,7 @@ test "a swap fits a phone, and isn't in the list that's copied, downloaded or pr
   set_time_limit(120s)
   tab = open_tab("/")
   tab.resize(360, 740)
-  crocuses = places(tab, 23)
+  crocuses = places_in_key(tab, 23)
   tab.click("Shopping list")
   tab.click("Swap Crocus")
   box = tab.bounding_box(css("dialog"))
@@ -189,7 +184,7 @@ test "a swap fits a phone, and isn't in the list that's copied, downloaded or pr
   copied = tab.copied() else ""
   expect copied.lines().has("12 × Snowdrop (Galanthus nivalis)") and not copied.contains("Swap")
   expect tab.downloads()[0].text() == copied
-  expect places(tab, 23) == crocuses and crocuses.size == 12
+  expect places_in_key(tab, 23) == crocuses and crocuses.size == 12
   expect (crocuses[0], crocuses[11]) == ("(288, 214)", "(273, 241)")
 }
 
@@ -264,6 +259,15 @@ test "the message says what else happened and why, and one Undo takes it all bac
   expect message(tab) == said
   tab.click("Undo")
   expect tab.stored(:local, storage_key) == json.encode(garden) and tab.is_disabled("Undo")
+}
+
+test "catmint is too wide for two of the salvias' places, and the row spreads out" {
+  set_time_limit(120s)
+  tab = open_tab("/")
+  swap(tab, "Salvia", "Catmint")
+  expect message(tab)
+    == "Swapped Salvia for Catmint in group 19. Catmint is wider, and in the old places it would be closer than its spacing. So 2 plants in group 19 had to move: see the planting plan."
+  expect places_in_key(tab, 19) == ["(220, 182)", "(270, 182)", "(321, 182)"]
 }
 
 test "with no other plant, there's nothing to confirm" {
