@@ -75,8 +75,8 @@ pub type Garden {
   claim every number, _ in @in_ground {
     @groups.get(number)?.count == @bed.plants.count(plant => plant.group == number)
   }
-  // A plant in the ground never moves or goes. `lift` claims to leave the bed alone.
-  claim every pub method except [lift] { @keeps_what_is_in_ground(old self) }
+  // A plant in the ground never moves or goes. Unmarking it claims to leave the bed alone.
+  claim every pub method except [unmark_in_ground] { @keeps_what_is_in_ground(old self) }
 
 // Reading a plan tests the claims above, and those of its bed.
 pub Garden is Json

@@ -35,7 +35,7 @@ test "a plan reads back as it was saved" (plantings: Plantings) {
 test "a saved plan that the forms couldn't have made isn't read" {
   var garden = bed_with([group_of(12, bulb, 100, 100), group_of(2, giant, 280, 100)])
   garden.set_owned(pink, 4)
-  garden.put_in_ground(2, 5)
+  garden.mark_in_ground(2, 5)
   saved = json.encode(garden)
   for (original, allowed, refused) in [
     (`"count":12`, `"count":13`, `"count":11`),

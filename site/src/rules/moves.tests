@@ -31,8 +31,8 @@ type Changes = List<Change> where it.size <= 8
 fn after_change(take garden: Garden, change: Change) -> Garden? {
   viewer = Viewer(garden, garden.spots[0])
   match change {
-    :tick(number) => garden.put_in_ground(number, 1)
-    :untick(number) => garden.lift(number)
+    :tick(number) => garden.mark_in_ground(number, 1)
+    :untick(number) => garden.unmark_in_ground(number)
     :set(number, it) => garden.set_group(number, group_of(it.count, it.species, it.x, it.y))
     :remove(number) => garden.remove_group(number)
     :drag(number, dx, dy) => return after_move(garden, :group(number), F64(dx), F64(dy))

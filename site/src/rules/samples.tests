@@ -97,7 +97,7 @@ pub fn ell_border(width: Coordinate, depth: Coordinate, arm: Coordinate) -> Gard
 }
 
 pub fn with_in_ground(take garden: Garden, groups: [Int], years: YearsThere = 0) -> Garden {
-  for group in groups { garden.put_in_ground(group, years) }
+  for group in groups { garden.mark_in_ground(group, years) }
   garden
 }
 

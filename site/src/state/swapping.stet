@@ -1,6 +1,6 @@
 // Swapping one plant for another, and saying what came of it.
 import widgets/toasts
-import ../rules/swapping { Obstacle, Outcome, Tally, outcome_of }
+import ../rules/swap_outcome { Obstacle, Outcome, Tally, outcome_of }
 import ./plan
 
 pub fn swap(from: Int, to: Int) {

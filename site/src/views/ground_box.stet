@@ -4,9 +4,9 @@ import ../state/plan
 pub view GroundBox(number: Int, ...input) {
   fn tick(is_ticked: Bool) {
     plan.change(garden => if is_ticked {
-      garden.put_in_ground(number, 0)
+      garden.mark_in_ground(number, 0)
     } else {
-      garden.lift(number)
+      garden.unmark_in_ground(number)
     })
   }
 

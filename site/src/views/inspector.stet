@@ -2,7 +2,7 @@
 import icons { Icon }
 import ../rules/group { Count, Drift, Group, Spacing }
 import ../rules/species { Species }
-import ../rules/swapping { inherited_gap }
+import ../rules/swap_outcome { inherited_gap }
 import ../state/editing
 import ../state/helping
 import ../state/panels
@@ -73,7 +73,7 @@ pub view Inspector(number: Int) {
             min="0"
             max="30"
             value={years}
-            on.change={plan.change(garden => garden.put_in_ground(number, value))}
+            on.change={plan.change(garden => garden.mark_in_ground(number, value))}
           />
         </label>
       }

@@ -179,7 +179,7 @@ fn example_with(work: Work) -> Garden {
     :group => garden.remove_group(23)
     :spot => garden.set_spot(1, Spot { ..garden.spots[1], eye: 171 })
     :owned => garden.set_owned(1, 7)
-    :tick => garden.put_in_ground(8, 0)
+    :tick => garden.mark_in_ground(8, 0)
   }
 
   garden

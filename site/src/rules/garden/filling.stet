@@ -2,7 +2,7 @@
 part of garden
 
 // Gives each group that's short of plants any room that has come free.
-fn Garden.fill_all(edit self) {
+fn Garden.fill_every_group(edit self) {
   claim @only_adds_to(old self)
   claim @is_filled()
 
@@ -10,13 +10,13 @@ fn Garden.fill_all(edit self) {
   for done, number in numbers {
     invariant every earlier in numbers[..done] { @has_filled(earlier) }
 
-    @fill(number)
+    @fill_group(number)
   }
 }
 
 // Adds the plants that a group lacks, from its center outward. A plant in the middle can leave too
 // little room on either side, so if that falls short, they're packed from whichever side fits most.
-fn Garden.fill(edit self, number: Int) {
+fn Garden.fill_group(edit self, number: Int) {
   claim @only_adds_to(old self)
   claim @has_filled(number)
   claim every other: Int {
@@ -27,20 +27,20 @@ fn Garden.fill(edit self, number: Int) {
   if @bed.count_of(number) >= wanted { return }
 
   before = copy self
-  @plant(number, :outward)
+  @fill_in_order(number, :outward)
 
   // If no site was free, the order makes no difference.
   if @bed.count_of(number) == before.bed.count_of(number) { return }
   for sweep in [Sweep.from_left, :from_right, :from_back, :from_front] {
     if @bed.count_of(number) >= wanted { return }
     var packed = before
-    packed.plant(number, sweep)
+    packed.fill_in_order(number, sweep)
     if packed.bed.count_of(number) > @bed.count_of(number) { self = packed }
   }
 }
 
 // Adds plants to a group, in one order. Places with room to grow are used up before tighter ones.
-fn Garden.plant(edit self, number: Int, sweep: Sweep) {
+fn Garden.fill_in_order(edit self, number: Int, sweep: Sweep) {
   claim @only_adds_to(old self)
   claim @has_filled(number)
   claim every other: Int {

@@ -32,13 +32,13 @@ pub fn Garden.set_group(edit self, number: Int, group: Group) {
   if @is_recount(number, group) { kept = @bed.thinned(number, group.count) }
   @bed.dig_up(number)
   @groups[number] = group
-  @fill(number)
+  @fill_group(number)
   if kept is some(bed) and bed.count_of(number) > @bed.count_of(number) {
     proof stay_spaced(old self, bed.plants, @groups, @species)
     @bed = bed
   }
 
-  @fill_all()
+  @fill_every_group()
 }
 
 // Whether `group` differs from the one that has this number in nothing but its count.
@@ -66,7 +66,7 @@ pub fn Garden.remove_group(edit self, number: Int) {
   @bed.dig_up(number)
   @groups.retain((other, _) => other != number)
   proof stay_spaced(old self, @bed.plants, @groups, @species)
-  @fill_all()
+  @fill_every_group()
 }
 
 // Whether two plans have the same groups, though perhaps in other places.

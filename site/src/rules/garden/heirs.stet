@@ -43,7 +43,7 @@ fn Garden.heirs_of(self, from: Int, to: Int) -> List<Plant> {
 }
 
 // Adds each plant that has room just where it is, and returns the rest.
-fn Garden.put_all(edit self, plants: [Plant]) -> List<Plant> {
+fn Garden.settle_heirs(edit self, plants: [Plant]) -> List<Plant> {
   proved require every plant in plants { @suits_its_group(plant) }
   proved require every number, group in @groups {
     @bed.count_of(number) + plants.count(plant => plant.group == number) <= group.count
@@ -71,13 +71,14 @@ fn Garden.put_all(edit self, plants: [Plant]) -> List<Plant> {
 
     prove plants[..done].count(it => it.group == plant.group)
       < plants.count(it => it.group == plant.group)
-    if not @put(plant) { left.push(plant) }
+    if not @settle_heir(plant) { left.push(plant) }
   }
 
   left
 }
 
-fn Garden.put(edit self, plant: Plant) -> Bool {
+// Adds a plant if it has room just where it is.
+fn Garden.settle_heir(edit self, plant: Plant) -> Bool {
   proved require @suits_its_group(plant)
   proved require @groups.get(plant.group) is some(it) and @bed.count_of(plant.group) < it.count
   claim result

@@ -12,7 +12,7 @@ pub fn Garden.age_of(self, group: Int, year: Year) -> Age {
 
 // Says how long a group has been in the ground, unless it has no plants. One that's short of plants
 // makes do with those that it has.
-pub fn Garden.put_in_ground(edit self, number: Int, years: YearsThere) {
+pub fn Garden.mark_in_ground(edit self, number: Int, years: YearsThere) {
   claim if @bed.count_of(number) == 0 {
     identical(self, old self)
   } else {
@@ -39,7 +39,7 @@ pub fn Garden.put_in_ground(edit self, number: Int, years: YearsThere) {
 }
 
 // Frees a group to be moved, and forgets its years.
-pub fn Garden.lift(edit self, number: Int) {
+pub fn Garden.unmark_in_ground(edit self, number: Int) {
   claim every other: Int {
     @in_ground.get(other) == if other == number { none } else { (old @in_ground).get(other) }
   }

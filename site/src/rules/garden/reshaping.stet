@@ -27,7 +27,7 @@ pub fn Garden.reshape(edit self, take outline: Outline) -> ignorable Bool {
   groups = @groups_cut_by(outline)
   if not groups.is_empty() { fail InGround { groups } }
   @bed.reshape(outline)
-  @fill_all()
+  @fill_every_group()
   true
 }
 

@@ -33,8 +33,8 @@ pub fn Garden.set_species(edit self, number: Int, species: Species) {
   if not @store_species(number, species) { return }
 
   // The groups that were dug up go first, or one that's waiting for room would take their ground.
-  for group in planted { @fill(group) }
-  @fill_all()
+  for group in planted { @fill_group(group) }
+  @fill_every_group()
 }
 
 // Stores a species, unless its name is taken. Nothing is planted in place of what's dug up.

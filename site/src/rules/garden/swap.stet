@@ -43,7 +43,7 @@ pub fn Garden.swap_species(edit self, from: Int, to: Int) {
 
   displaced = @swap_in_place(from, to)
   spec in_place = self
-  @refill_all(displaced)
+  @make_up_for_lost_places(displaced)
   prove every former in old @bed.plants {
     displaced.has(former.group) or not in_place.has_place_of(former) or @has_place_of(former)
   }
@@ -92,7 +92,7 @@ fn Garden.swap_in_place(edit self, from: Int, to: Int) -> List<Int> {
   heirs = @heirs_of(from, to)
   @hand_over(numbers, to)
   spec cleared = self
-  left = @put_all(heirs)
+  left = @settle_heirs(heirs)
   prove every former in old @bed.plants {
     not (old self).is_swappable(former.group, from)
       or any heir in heirs { heir.group == former.group and heir.at == former.at }
@@ -148,7 +148,7 @@ fn Garden.hand_over(edit self, numbers: [Int], species: Int) {
 }
 
 // The groups that have given up places go first, or one that's waiting would take their ground.
-fn Garden.refill_all(edit self, displaced: [Int]) {
+fn Garden.make_up_for_lost_places(edit self, displaced: [Int]) {
   proved require every number in displaced { not @is_in_ground(number) }
   claim @has_setting_of(old self) and identical(@groups, old @groups) and @is_filled()
   claim every plant in old @bed.plants { displaced.has(plant.group) or @bed.plants.has(plant) }
@@ -159,24 +159,24 @@ fn Garden.refill_all(edit self, displaced: [Int]) {
       displaced.has(plant.group) or @bed.plants.has(plant)
     }
 
-    @refill(number)
+    @fill_or_respace(number)
   }
 
-  @fill_all()
+  @fill_every_group()
 }
 
 // Adds the plants that a group lacks, round those that it has. If those are in the way, and more
 // fit without them, it's spaced afresh.
-fn Garden.refill(edit self, number: Int) {
+fn Garden.fill_or_respace(edit self, number: Int) {
   proved require not @is_in_ground(number)
   claim @has_setting_of(old self) and identical(@groups, old @groups)
   claim every plant in old @bed.plants { plant.group == number or @bed.plants.has(plant) }
 
-  @fill(number)
+  @fill_group(number)
   if @groups.get(number)?.count == @bed.count_of(number) { return }
   var afresh = copy self
   afresh.bed.dig_up(number)
-  afresh.fill(number)
+  afresh.fill_group(number)
   if afresh.bed.count_of(number) > @bed.count_of(number) { self = afresh }
 }
 

@@ -1,4 +1,4 @@
-// What came of swapping one plant for another, which the gardener has to be told.
+// What came of a swap, which the gardener has to be told. garden/swap.stet makes the swap itself.
 import ./bed { Plant }
 import ./garden { Garden }
 
