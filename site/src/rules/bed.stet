@@ -1,7 +1,7 @@
 // The plants in the bed. There's no month anywhere in this file, so a dormant plant keeps its
 // ground just as any other does.
 import json { Json }
-import ./outline { Outline, Point }
+import ./outline { Outline, Point, Reach }
 
 pub type Ground = Int where 1 <= it <= 100
 
@@ -16,6 +16,11 @@ fn Plant.shares_ground(self, other: Plant) -> Bool {
   claim result == (dx * dx + dy * dy < (@ground + other.ground) * (@ground + other.ground))
 
   @at.is_within(@ground + other.ground, other.at)
+}
+
+// Whether it's closer than `pitch`, its group's spacing, to another of that group among `plants`.
+pub fn Plant.breaks_spacing(self, pitch: Reach, plants: [Plant]) -> Bool {
+  plants.any(other => other.group == @group and @at.is_within(pitch, other.at) and other.at != @at)
 }
 
 pub type Bed { pub readonly outline: Outline, pub readonly plants: List<Plant> }

@@ -19,7 +19,7 @@ import unicode
 import ./bed { Bed, Plant }
 import ./group { Group, Sweep, are_crowded }
 import ./outline { Outline, Point, holds_what_is_smaller }
-import ./species { Age, Name, Species, Year, YearsThere }
+import ./species { Age, Name, Species, Spread, Year, YearsThere }
 
 part garden/groups, garden/reshaping, garden/species_list, garden/swap, garden/in_ground
 part garden/spots, garden/filling, garden/group_spacing, garden/new_spread, garden/heirs

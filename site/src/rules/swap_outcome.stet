@@ -41,10 +41,7 @@ fn would_meet(obstacle: Obstacle, former: Plant, before: Garden, to: Int) -> Boo
       theirs = if before.is_swappable(other.group, former.species) { ground } else { other.ground }
       other.group != former.group and former.at.is_within(ground + theirs, other.at)
     })
-    :spacing => others.any(
-      other => other.group == former.group
-        and former.at.is_within(group.pitch(species.spread), other.at)
-    )
+    :spacing => former.breaks_spacing(group.pitch(species.spread), others)
   }
 }
 

@@ -6,7 +6,14 @@ fn Garden.fill_every_group(edit self) {
   claim @only_adds_to(old self)
   claim @is_filled()
 
-  numbers = @groups.keys()
+  @fill_groups(@groups.keys())
+}
+
+// Fills some groups in turn, so the first has first call on the room that there is.
+fn Garden.fill_groups(edit self, numbers: [Int]) {
+  claim @only_adds_to(old self)
+  claim every number in numbers { @has_filled(number) }
+
   for done, number in numbers {
     invariant every earlier in numbers[..done] { @has_filled(earlier) }
 
@@ -48,62 +55,49 @@ fn Garden.fill_in_order(edit self, number: Int, sweep: Sweep) {
   }
 
   group = @groups.get(number) else return
-  var placed = @bed.plants_of(number).map(plant => plant.at)
   species = copy @species_for(group.species)
   sites = sweep.order(group.sites(species.spread))
   neighbors = @bed.plants
     .filter(plant => plant.group != number)
     .map(plant => (plant.at, @species_for(plant.species).spread))
-  for pass, may_crowd in [false, true] {
-    invariant every other, it in @groups {
-      @bed.plants.count(plant => plant.group == other) <= it.count
+  @fill_sites(number, group, species, sites, neighbors)
+  @fill_sites(number, group, species, sites, [])
+}
+
+// Puts a plant on each free site in turn, until the group is full. It passes over a site where the
+// plant would crowd one of `neighbors`, which are places with their plants' spreads.
+fn Garden.fill_sites(
+  edit self,
+  number: Int,
+  group: Group,
+  species: Species,
+  sites: [Point],
+  neighbors: [(Point, Spread)],
+) {
+  proved require @groups.get(number) == group and @species.get(group.species) == species
+  proved require every at in sites { group.sites(species.spread).has(at) }
+  claim @only_adds_to(old self)
+  claim if neighbors.is_empty() and @bed.count_of(number) < group.count {
+    every at in sites { is_blocked(@bed, number, group, species, at) }
+  }
+
+  (ground, pitch) = (species.ground(), group.pitch(species.spread))
+  var placed = @bed.plants_of(number)
+  for tried, at in sites {
+    invariant @only_adds_to(old self)
+    invariant placed == @bed.plants_of(number) and placed.size == @bed.count_of(number)
+    invariant not neighbors.is_empty()
+      or every site in sites[..tried] { is_blocked(@bed, number, group, species, site) }
+
+    if placed.size >= group.count { return }
+    seed = u8.wrap(number *% 37 +% placed.size)
+    plant = Plant { group: number, species: group.species, at, ground, seed }
+    if plant.breaks_spacing(pitch, placed) { continue }
+    if neighbors.any(((other, spread)) => are_crowded(at, species.spread, other, spread)) {
+      continue
     }
 
-    invariant placed == @bed.plants.filter(plant => plant.group == number).map(plant => plant.at)
-    invariant every a in @bed.plants {
-      every b in @bed.plants {
-        a.group != b.group or a == b or are_spaced(a, b, @groups, @species)
-      }
-    }
-
-    invariant pass < 2 or every at in sites { is_blocked(@bed, number, group, species, at) }
-
-    for tried, at in sites {
-      invariant every other, it in @groups {
-        @bed.plants.count(plant => plant.group == other) <= it.count
-      }
-
-      invariant placed == @bed.plants.filter(plant => plant.group == number).map(plant => plant.at)
-      invariant every a in @bed.plants {
-        every b in @bed.plants {
-          a.group != b.group or a == b or are_spaced(a, b, @groups, @species)
-        }
-      }
-
-      invariant not may_crowd
-        or every site in sites[..tried] { is_blocked(@bed, number, group, species, site) }
-
-      if placed.size >= group.count { return }
-      if placed.any(other => at.is_within(group.pitch(species.spread), other)) { continue }
-      if not may_crowd
-          and neighbors.any(((other, spread)) => are_crowded(at, species.spread, other, spread)) {
-        continue
-      }
-
-      prove @bed.plants.count(plant => plant.group == number) < group.count
-      seed = u8.wrap(number *% 37 +% placed.size)
-      plant = Plant { group: number, species: group.species, at, ground: species.ground(), seed }
-      prove every other in @bed.plants { other.group != number or placed.has(other.at) }
-      prove every other in @bed.plants {
-        other.group != number
-          or (are_spaced(plant, other, @groups, @species)
-            and are_spaced(other, plant, @groups, @species))
-      } by {
-        spaced_both_ways(plant, other, @groups, @species)
-      }
-
-      if @bed.add(plant) { placed.push(at) }
-    }
+    if @add_spaced(plant) { placed.push(plant) }
   }
 }
 

@@ -1,5 +1,34 @@
-// Keeps a group's plants as far apart as its spacing.
+// Keeps a group's plants as far apart as its spacing. Every plant enters the bed by `add_spaced`.
 part of garden
+
+// Adds a plant that keeps its group's spacing, if its ground is free.
+fn Garden.add_spaced(edit self, plant: Plant) -> Bool {
+  proved require @suits_its_group(plant)
+  proved require @groups.get(plant.group) is some(group)
+    and @bed.count_of(plant.group) < group.count
+    and not plant.breaks_spacing(group.pitch(@species_for(plant.species).spread), @bed.plants)
+  claim result == (old @bed).has_room_for(plant)
+  claim @bed.plants == if result { old @bed.plants + [plant] } else { old @bed.plants }
+  claim @has_setting_of(old self) and identical(@groups, old @groups)
+
+  prove every other in @bed.plants {
+    other.group != plant.group
+      or other.at == plant.at
+      or (are_spaced(plant, other, @groups, @species)
+        and are_spaced(other, plant, @groups, @species))
+  } by {
+    spaced_both_ways(plant, other, @groups, @species)
+  }
+
+  @bed.add(plant)
+}
+
+// Whether a plant is one that its group could have.
+spec fn Garden.suits_its_group(self, plant: Plant) -> Bool {
+  @groups.get(plant.group)?.species == plant.species
+    and @species.get(plant.species)?.ground() == plant.ground
+    and not @is_in_ground(plant.group)
+}
 
 spec fn are_spaced(
   a: Plant,

@@ -90,26 +90,7 @@ fn Garden.settle_heir(edit self, plant: Plant) -> Bool {
 
   group = @groups.get(plant.group) else panic("no plant outlives its group")
   pitch = group.pitch(@species_for(plant.species).spread)
-  if @bed.plants.any(it => it.group == plant.group and plant.at.is_within(pitch, it.at)) {
-    return false
-  }
-
-  prove every other in @bed.plants {
-    other.group != plant.group
-      or (are_spaced(plant, other, @groups, @species)
-        and are_spaced(other, plant, @groups, @species))
-  } by {
-    spaced_both_ways(plant, other, @groups, @species)
-  }
-
-  @bed.add(plant)
-}
-
-// Whether a plant is one that its group could have.
-spec fn Garden.suits_its_group(self, plant: Plant) -> Bool {
-  @groups.get(plant.group)?.species == plant.species
-    and @species.get(plant.species)?.ground() == plant.ground
-    and not @is_in_ground(plant.group)
+  not plant.breaks_spacing(pitch, @bed.plants) and @add_spaced(plant)
 }
 
 // Whether a plant would cross the edge, or clash with one that's in the bed or comes with it.

@@ -42,11 +42,7 @@ fn Garden.is_cramped(self, left: Bed, plant: Plant, species: Species) -> Bool {
 
   group = @groups.get(plant.group) else panic("no plant outlives its group")
   not left.could_resize(plant, species.ground())
-    or left.plants.any(
-      other => other.group == plant.group
-        and other.at != plant.at
-        and plant.at.is_within(group.pitch(species.spread), other.at)
-    )
+    or plant.breaks_spacing(group.pitch(species.spread), left.plants)
 }
 
 spec fn Garden.would_cramp_any(self, number: Int, species: Species) -> Bool {

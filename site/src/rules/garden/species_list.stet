@@ -28,34 +28,9 @@ pub fn Garden.set_species(edit self, number: Int, species: Species) {
   claim @bed.outline == old @bed.outline and identical(@in_ground, old @in_ground)
   claim identical(@groups, old @groups) and @spots == old @spots and identical(@owned, old @owned)
 
-  planted = @groups.keys()
+  if @is_name_taken(number, species.name) { return }
+  standing = @groups.keys()
     .filter(group => @bed.plants.any(plant => plant.group == group and plant.species == number))
-  if not @store_species(number, species) { return }
-
-  // The groups that were dug up go first, or one that's waiting for room would take their ground.
-  for group in planted { @fill_group(group) }
-  @fill_every_group()
-}
-
-// Stores a species, unless its name is taken. Nothing is planted in place of what's dug up.
-fn Garden.store_species(edit self, number: Int, species: Species) -> Bool {
-  spec is_taken = (old self).is_name_taken(number, species.name)
-  spec is_new_spread = (old @species).get(number)?.spread != species.spread
-  claim fails == (not is_taken and is_new_spread and (old self).would_cramp_any(number, species))
-  claim if succeeds { result == not is_taken }
-  claim if fails or is_taken { identical(self, old self) } else { @species.get(number) == species }
-  claim every other: Int {
-    other == number or @species.get(other) == (old @species).get(other)
-  }
-
-  claim every plant in old @bed.plants {
-    @bed.plants.has(plant) or (plant.species == number and is_new_spread)
-  }
-
-  claim @keeps_what_is_in_ground(old self) and @bed.outline == old @bed.outline
-  claim identical(self, Garden { ..old self, bed: @bed, species: @species })
-
-  if @is_name_taken(number, species.name) { return false }
   if @species.get(number)?.spread == species.spread {
     @species[number] = species
     proof stay_spaced(old self, @bed.plants, @groups, @species)
@@ -64,7 +39,9 @@ fn Garden.store_species(edit self, number: Int, species: Species) -> Bool {
     @species[number] = species
   }
 
-  true
+  // The groups that were dug up go first, or one that's waiting for room would take their ground.
+  @fill_groups(standing)
+  @fill_every_group()
 }
 
 // Whether a species other than this one has the name, however it's capitalized.
