@@ -1,7 +1,8 @@
 import json
 import test_tabs { css, open_tab, wait }
-import ./helpers { open_with, pink_behind_giant, plants_in_view, saved_plan }
+import ./helpers { open_with, plants_in_view, saved_plan }
 import ./rules/moves { Handle, after_move }
+import ./rules/samples { pink_behind_giant }
 
 with test_tabs
 

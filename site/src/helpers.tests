@@ -2,7 +2,6 @@
 import json
 import test_tabs { BrowserTab, css, open_blank_tab }
 import ./rules/garden { Garden }
-import ./rules/samples { bed_with, giant, group_of, pink }
 
 pub const storage_key = "flower-border"
 
@@ -13,19 +12,15 @@ pub fn open_with(garden: Garden) -> BrowserTab {
   tab
 }
 
+// Opens a plan, and goes to one of the screens or of the panels beside the view.
+pub fn open_at(place: Str, garden: Garden) -> BrowserTab {
+  tab = open_with(garden)
+  tab.click(place)
+  tab
+}
+
 pub fn saved_plan(tab: BrowserTab) -> Garden {
   json.decode<Garden>(tab.stored(:local, storage_key) else "") catch _ { panic("no plan is saved") }
-}
-
-// Group 1 is a pink with 13 flowers. Group 2 is a giant that hides it in June and July.
-pub fn pink_behind_giant() -> Garden {
-  bed_with([group_of(1, pink, 200, 30), group_of(1, giant, 200, 150)])
-}
-
-// The pink peeps round the giant. In June and July, 12 of its 13 flowers show in year 2, and 4
-// after.
-pub fn pink_beside_giant() -> Garden {
-  bed_with([group_of(1, pink, 276, 30), group_of(1, giant, 200, 150)])
 }
 
 pub fn tally(tab: BrowserTab) -> Text { tab.texts(css("#tally")).join("") }
@@ -33,6 +28,8 @@ pub fn tally(tab: BrowserTab) -> Text { tab.texts(css("#tally")).join("") }
 pub fn plants_in_view(tab: BrowserTab, species: Str) -> Int {
   tab.count(css("#scene [data-species=\"{species}\"]"))
 }
+
+pub fn lines_to_buy(tab: BrowserTab) -> List<Text> { tab.texts(css(".slip li span")) }
 
 // Goes to the planting plan, and reads a group's places from its key.
 pub fn places_in_key(tab: BrowserTab, group: Int) -> List<Text> {
@@ -46,10 +43,9 @@ pub fn point_to(tab: BrowserTab, x: F64, y: F64) {
   tab.point_at(css("#plan"), (x + 30.0) * scale, (y + 30.0) * scale)
 }
 
-pub fn open_planting(garden: Garden) -> BrowserTab {
-  tab = open_with(garden)
-  tab.click("Planting plan")
-  tab
+pub fn enter(tab: BrowserTab, field: Str, text: Str) {
+  tab.type(field, text)
+  tab.press("enter")
 }
 
 // Clicks one of the arrows at the end of a number field.

@@ -4,7 +4,8 @@ import ./garden { EyeHeight }
 import ./group { Group }
 import ./outline { Bounds }
 import ./samples {
-  Plantings, bed_with, bulb, empty_bed, giant, group_of, pink, planted, with_in_ground,
+  Plantings, bed_with, bulb, empty_bed, giant, group_of, pink, pink_behind_giant, planted,
+  with_in_ground,
 }
 import ./shapes { Shape }
 import ./sight { Sighting, Viewer, look }
@@ -12,10 +13,6 @@ import ./species { YearsThere }
 
 fn from_path(garden: Garden, year: Year = 3) -> List<Display> {
   displays_of(garden, Viewer(garden, garden.spots[0]), year)
-}
-
-fn pink_behind_giant() -> Garden {
-  bed_with([group_of(1, pink, 200, 30), group_of(1, giant, 200, 150)])
 }
 
 test "a month counts only the flowers that are blooming and in view" {

@@ -1,10 +1,5 @@
 import ./samples {
-  Plantings, bed_with, bulb, empty_bed, giant, group_of, pink, planted, with_in_ground,
-}
-import ./species { Spread }
-
-fn places(garden: Garden, group: Int) -> List<Point> {
-  garden.bed.plants_of(group).map(plant => plant.at)
+  Plantings, bed_with, bulb, empty_bed, giant, group_of, pink, places, planted, with_in_ground,
 }
 
 fn nearest_gap(points: [Point]) -> F64 {

@@ -1,8 +1,6 @@
 import json
-import ./garden { Garden }
-import ./outline { Bounds }
 import ./placing { improve, with_new_group }
-import ./samples { Across, Down, Few, Kind, Planting, Plantings, group_of, planted, with_in_ground }
+import ./samples { Few, Kind, Planting, Plantings, group_of, places, planted, with_in_ground }
 import ./shapes { Shape }
 import ./sight { Viewer }
 import ./spacing { spaced_out }
@@ -50,10 +48,6 @@ fn after_change(take garden: Garden, change: Change) -> Garden? {
   }
 
   garden
-}
-
-fn places(garden: Garden, group: Int) -> List<Point> {
-  garden.bed.plants_of(group).map(plant => plant.at)
 }
 
 test "whatever is done, a group in the ground has the same plants, and the plan can be read back" (

@@ -4,14 +4,14 @@ import ./group { Drift, Spacing }
 import ./outline { Coordinate, Outline }
 import ./samples {
   Few, Plantings, bed_with, border_round, bulb, ell_border, empty_bed, giant, group_of, pink,
-  planted, swapped, with_in_ground,
+  pink_behind_giant, planted, swapped, with_in_ground,
 }
 import ./shapes { Shape }
 
 fn path(garden: Garden) -> Viewer { Viewer(garden, garden.spots[0]) }
 
 test "a hidden group is moved into view, and then left alone" {
-  garden = bed_with([group_of(1, pink, 200, 30), group_of(1, giant, 200, 150)])
+  garden = pink_behind_giant()
   expect faults_of(garden, path(garden), 3) == Faults {
     missing_plants: 0,
     squeezes: [],
@@ -133,7 +133,7 @@ test "any group that's left outside a roomy bed is brought back into it, with al
 }
 
 test "no better place is found by moving a group that's in the ground, even in a swap" {
-  var garden = bed_with([group_of(1, pink, 200, 30), group_of(1, giant, 200, 150)])
+  var garden = pink_behind_giant()
   garden.reshape(Shape.straight.filling(Bounds { left: 165, top: 0, right: 235, bottom: 184 }))
   (moved, ticked) = (each(1, 2), each(1, 2))
   expect improve(garden, moved, path(garden), 3) is not none

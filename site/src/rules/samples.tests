@@ -67,6 +67,17 @@ pub fn bed_with(groups: [Group]) -> Garden {
   garden
 }
 
+// Group 1 is a pink with 13 flowers. Group 2 is a giant that hides it in June and July.
+pub fn pink_behind_giant() -> Garden {
+  bed_with([group_of(1, pink, 200, 30), group_of(1, giant, 200, 150)])
+}
+
+// The pink peeps round the giant. In June and July, 12 of its 13 flowers show in year 2, and 4
+// after.
+pub fn pink_beside_giant() -> Garden {
+  bed_with([group_of(1, pink, 276, 30), group_of(1, giant, 200, 150)])
+}
+
 // Three anemones are asked for in the middle of a straight bed.
 pub fn anemones_in(width: Int, depth: Int, spacing: Spacing = :close) -> Garden {
   bounds = Bounds { left: 0, top: 0, right: width, bottom: depth }
@@ -104,6 +115,10 @@ pub fn with_in_ground(take garden: Garden, groups: [Int], years: YearsThere = 0)
 pub fn swapped(take garden: Garden, from: Int, to: Int) -> Garden {
   garden.swap_species(from, to)
   garden
+}
+
+pub fn places(garden: Garden, group: Int) -> List<Point> {
+  garden.bed.plants_of(group).map(plant => plant.at)
 }
 
 pub type Across = Int where -20 <= it <= 420

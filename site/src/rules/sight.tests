@@ -1,10 +1,6 @@
 import ./catalog { Stock, catalog }
 import ./outline { Coordinate }
-import ./samples { Plantings, bed_with, giant, group_of, pink, planted }
-
-fn pink_behind_giant() -> Garden {
-  bed_with([group_of(1, pink, 200, 30), group_of(1, giant, 200, 150)])
-}
+import ./samples { Plantings, bed_with, giant, group_of, pink, pink_behind_giant, planted }
 
 fn viewer_at(garden: Garden, x: Coordinate, y: Coordinate, eye: EyeHeight = 160) -> Viewer {
   Viewer(garden, Spot { name: "Here", setting: :path, at: Point { x, y }, eye })

@@ -1,21 +1,15 @@
 import json
 import random
 import test_tabs { BrowserTab, css }
-import ../helpers { click_arrow, open_with, plants_in_view, saved_plan, storage_key }
+import ../helpers { click_arrow, enter, open_at, plants_in_view, saved_plan, storage_key }
 import ../rules/catalog { catalog }
 import ../rules/example { empty_garden, example_garden }
-import ../rules/garden { Garden }
-import ../rules/outline { Bounds, Outline, Point }
+import ../rules/outline { Point }
 import ../rules/samples { bed_with, giant, group_of, pink, with_in_ground }
-import ../rules/shapes { Shape }
 
 with test_tabs
 
-fn open_bed() -> BrowserTab {
-  tab = open_with(bed_with([group_of(1, pink, 380, 100)]))
-  tab.click("Bed")
-  tab
-}
+fn pink_at_the_right() -> Garden { bed_with([group_of(1, pink, 380, 100)]) }
 
 fn corners(tab: BrowserTab) -> List<Point> { saved_plan(tab).bed.outline.corners }
 
@@ -29,15 +23,12 @@ fn drag_handle(tab: BrowserTab, handle: Str, x: F64, y: F64) {
 }
 
 test "the bed takes a new size, and loses the plants that are left outside" {
-  tab = open_bed()
+  tab = open_at("Bed", pink_at_the_right())
   expect tab.is_visible("The bed covers 8.0 m².")
-  tab.type("Width in cm", "250")
-  tab.press("enter")
+  enter(tab, "Width in cm", "250")
   expect tab.is_visible("The bed covers 5.0 m².") and plants_in_view(tab, "Pink") == 0
-  tab.type("Width in cm", "500")
-  tab.press("enter")
-  tab.type("Depth in cm", "300")
-  tab.press("enter")
+  enter(tab, "Width in cm", "500")
+  enter(tab, "Depth in cm", "300")
   expect tab.is_visible("The bed covers 15.0 m².") and plants_in_view(tab, "Pink") == 1
 }
 
@@ -45,31 +36,28 @@ test "the bed takes a new size, and loses the plants that are left outside" {
 test "a new width leaves the back and front edges where they are" {
   var garden = bed_with([group_of(1, pink, 200, 10)])
   garden.reshape(Shape.straight.filling(Bounds { left: 0, top: 0, right: 400, bottom: 125 }))
-  tab = open_with(garden)
-  tab.click("Bed")
-  tab.type("Width in cm", "500")
-  tab.press("enter")
+  tab = open_at("Bed", garden)
+  enter(tab, "Width in cm", "500")
   expect saved_plan(tab).bed.outline.bounds()
     == Bounds { left: -50, top: 0, right: 450, bottom: 125 }
   expect saved_plan(tab).bed.plants == garden.bed.plants
 }
 
 test "a size that's blank or silly changes nothing" {
-  tab = open_bed()
-  tab.type("Width in cm", each("", "4", "99999"))
-  tab.press("enter")
+  tab = open_at("Bed", pink_at_the_right())
+  enter(tab, "Width in cm", each("", "4", "99999"))
   expect tab.is_visible("The bed covers 8.0 m².") and tab.is_disabled("Undo")
 }
 
 // Sixteen corners on an ellipse of 4 m by 2 m enclose 8 × 2 × 1 × sin 22.5° square meters.
 test "a shape fills the bed's width and depth" {
-  tab = open_bed()
+  tab = open_at("Bed", pink_at_the_right())
   tab.click("Island")
   expect tab.is_visible("The bed covers 6.1 m².")
 }
 
 test "a corner can be dragged, and so can a new one out of an edge" {
-  tab = open_bed()
+  tab = open_at("Bed", pink_at_the_right())
   drag_handle(tab, "Corner 4", 60.0, 180.0)
   expect corners(tab)[3].distance(Point { x: 60, y: 180 }) <= 2.0
   drag_handle(tab, "New corner after 1", 200.0, 50.0)
@@ -77,7 +65,7 @@ test "a corner can be dragged, and so can a new one out of an edge" {
 }
 
 test "the arrow keys pull one new corner out of an edge, however often they're pressed" {
-  tab = open_bed()
+  tab = open_at("Bed", pink_at_the_right())
   edge = each(1, 4)
   tab.focus("New corner after {edge}")
   for _ in 0..3 {
@@ -91,7 +79,7 @@ test "the arrow keys pull one new corner out of an edge, however often they're p
 
 test "a bed can have 40 corners, and no more" {
   set_time_limit(120s)
-  tab = open_bed_of(empty_garden(catalog()))
+  tab = open_at("Bed", empty_garden(catalog()))
   tab.click("Straight")
   for _ in 0..36 { tab.press_in("New corner after 1", "up") }
   full = saved_plan(tab)
@@ -101,7 +89,7 @@ test "a bed can have 40 corners, and no more" {
 }
 
 test "the outline can't be made to cross itself" {
-  tab = open_bed()
+  tab = open_at("Bed", pink_at_the_right())
   drag_handle(tab, "Corner 1", 430.0, 100.0)
   expect tab.is_disabled("Undo")
 }
@@ -112,16 +100,14 @@ test "a size that would make the outline cross itself is refused" {
   var garden = bed_with([])
   notched = [(0, 0), (400, 100), (400, 200), (190, 48), (0, 200)]
   expect garden.reshape(Outline { corners: notched.map(((x, y)) => Point { x, y }) })
-  tab = open_with(garden)
-  tab.click("Bed")
-  tab.type("Depth in cm", "60")
-  tab.press("enter")
+  tab = open_at("Bed", garden)
+  enter(tab, "Depth in cm", "60")
   expect tab.is_visible("Part of the bed would be too narrow, so it hasn't changed.")
   expect saved_plan(tab) == garden and tab.value("Depth in cm") == "200"
 }
 
 test "corners can be removed until three are left" {
-  tab = open_bed()
+  tab = open_at("Bed", pink_at_the_right())
   tab.double_click("Corner 4")
   expect tab.is_visible("The bed covers 4.0 m².")
   tab.press_in("Corner 1", "delete")
@@ -130,10 +116,8 @@ test "corners can be removed until three are left" {
 
 test "a depth that would cut into the rose is refused once that's in the ground" {
   garden = with_in_ground(example_garden(), [1])
-  tab = open_with(garden)
-  tab.click("Bed")
-  tab.type("Depth in cm", "200")
-  tab.press("enter")
+  tab = open_at("Bed", garden)
+  enter(tab, "Depth in cm", "200")
   expect tab.is_visible("That outline would cut into what's in the ground: Shrub rose (1).")
   expect saved_plan(tab) == garden and tab.value("Depth in cm") == "260"
 }
@@ -153,13 +137,9 @@ test "every way of cutting into plants in the ground is refused, and names just 
     ]),
     [4, 2, 1],
   )
-  tab = open_with(garden)
-  tab.click("Bed")
+  tab = open_at("Bed", garden)
   match each(Cut.width, :shape, :corner_drag, :edge_drag, :corner_key, :edge_key, :corner_removal) {
-    :width => {
-      tab.type("Width in cm", "398")
-      tab.press("enter")
-    }
+    :width => enter(tab, "Width in cm", "398")
     :shape => tab.click("Island")
     :corner_drag => drag_handle(tab, "Corner 3", 350.0, 200.0)
     :edge_drag => drag_handle(tab, "New corner after 2", 350.0, 100.0)
@@ -173,9 +153,8 @@ test "every way of cutting into plants in the ground is refused, and names just 
 }
 
 test "a corner that's dragged over a plant in the ground and clear again is taken, with no complaint" {
-  garden = with_in_ground(bed_with([group_of(1, pink, 380, 100)]), [1])
-  tab = open_with(garden)
-  tab.click("Bed")
+  garden = with_in_ground(pink_at_the_right(), [1])
+  tab = open_at("Bed", garden)
   scale = tab.bounding_box(css("#plan")).width / 488.0
   tab.hover("Corner 3")
   tab.pointer_down()
@@ -187,12 +166,6 @@ test "a corner that's dragged over a plant in the ground and clear again is take
   expect corners(tab)[2].distance(Point { x: 430, y: 200 }) <= 2.0 and tab.count(css(".toast")) == 0
 }
 
-fn open_bed_of(garden: Garden) -> BrowserTab {
-  tab = open_with(garden)
-  tab.click("Bed")
-  tab
-}
-
 fn step(tab: BrowserTab, field: Str, centimeters: Int) {
   tab.focus(field)
   for _ in 0..centimeters.abs() {
@@ -200,14 +173,9 @@ fn step(tab: BrowserTab, field: Str, centimeters: Int) {
   }
 }
 
-fn enter(tab: BrowserTab, field: Str, length: Str) {
-  tab.type(field, length)
-  tab.press("enter")
-}
-
 test "an island that's stepped down to 400 is the oval that typing gives, and one Undo from 720" {
   set_time_limit(120s)
-  tab = open_bed_of(empty_garden(catalog()))
+  tab = open_at("Bed", empty_garden(catalog()))
   tab.click("Island")
   island = saved_plan(tab)
   step(tab, "Width in cm", -320)
@@ -220,7 +188,7 @@ test "an island that's stepped down to 400 is the oval that typing gives, and on
 }
 
 test "a corner bed's long arm narrows as its depth is stepped down" {
-  tab = open_bed_of(empty_garden(catalog()))
+  tab = open_at("Bed", empty_garden(catalog()))
   tab.click("Corner")
   step(tab, "Depth in cm", -40)
   expect corners(tab)[2].y - corners(tab)[1].y == 92
@@ -228,7 +196,7 @@ test "a corner bed's long arm narrows as its depth is stepped down" {
 
 test "the example is just as it was after its width is stepped down to 600 and back" {
   set_time_limit(120s)
-  tab = open_bed_of(example_garden())
+  tab = open_at("Bed", example_garden())
   step(tab, "Width in cm", -120)
   expect tab.value("Width in cm") == "600" and saved_plan(tab).bed.plants.size < 91
   step(tab, "Width in cm", 120)
@@ -243,7 +211,7 @@ test "any run of steps gives the plan that typing its last number gives, in one 
   shape = Shape.all[each(0..Shape.all.size)]
   field = each("Width in cm", "Depth in cm")
   var dice = random.new(u64(Int(shape)))
-  tab = open_bed()
+  tab = open_at("Bed", pink_at_the_right())
   for is_ticked in [false, false, true] {
     var garden = bed_with([])
     (right, bottom) = (200 + dice.below(200), 100 + dice.below(100))
@@ -277,7 +245,7 @@ fn widths_undone(tab: BrowserTab) -> List<Text> {
 }
 
 test "a run ends when the field is left, and a number that's typed is a step of its own" {
-  tab = open_bed()
+  tab = open_at("Bed", pink_at_the_right())
   step(tab, "Width in cm", 3)
   tab.press("tab")
   step(tab, "Width in cm", 2)
@@ -288,7 +256,7 @@ test "a run ends when the field is left, and a number that's typed is a step of 
 }
 
 test "a run that changes the plan can be undone at once, and one that comes back keeps Redo" {
-  tab = open_bed()
+  tab = open_at("Bed", pink_at_the_right())
   tab.click("Island")
   tab.click("Undo")
   step(tab, "Depth in cm", 2)
@@ -301,8 +269,8 @@ test "a run that changes the plan can be undone at once, and one that comes back
 
 // The pink's ground ends 10 cm from the right edge, which comes in by half of each step.
 test "a step that would cut into a plant in the ground is refused, and the run goes on" {
-  garden = with_in_ground(bed_with([group_of(1, pink, 380, 100)]), [1])
-  tab = open_bed_of(garden)
+  garden = with_in_ground(pink_at_the_right(), [1])
+  tab = open_at("Bed", garden)
   step(tab, "Width in cm", -22)
   expect tab.value("Width in cm") == "380" and saved_plan(tab).bed.plants == garden.bed.plants
   expect tab.has_text(css(".toasts"), "would cut into what's in the ground: Pink (1).")
@@ -311,7 +279,7 @@ test "a step that would cut into a plant in the ground is refused, and the run g
 }
 
 test "another tab's change ends a run, and isn't lost to the next step or to Undo" {
-  tab = open_bed()
+  tab = open_at("Bed", pink_at_the_right())
   step(tab, "Width in cm", 3)
   theirs = bed_with([group_of(1, giant, 200, 100)])
   tab.store(:local, storage_key, json.encode(theirs))
@@ -321,7 +289,7 @@ test "another tab's change ends a run, and isn't lost to the next step or to Und
 }
 
 test "clicks on a field's arrow are a run too" {
-  tab = open_bed()
+  tab = open_at("Bed", pink_at_the_right())
   tab.click("Island")
   island = saved_plan(tab)
   for _ in 0..12 { click_arrow(tab, "Width in cm", is_up: false) }

@@ -1,12 +1,13 @@
-import test_tabs { BrowserTab, css }
-import ../helpers { open_with, pink_behind_giant, pink_beside_giant }
-import ../rules/samples { bed_with, empty_bed, giant, group_of, pink }
+import test_tabs { css }
+import ../helpers { open_at }
+import ../rules/samples {
+  bed_with, empty_bed, giant, group_of, pink, pink_behind_giant, pink_beside_giant,
+}
 
 with test_tabs
 
 test "each month has its own picture and count" {
-  tab = open_with(pink_behind_giant())
-  tab.click("Calendar")
+  tab = open_at("Calendar", pink_behind_giant())
   expect tab.texts(css(".postcard small")) == [
     "bare", "bare", "bare", "bare", "13 in view", "bare", "bare", "20 in view", "bare", "bare",
     "bare", "bare",
@@ -20,8 +21,7 @@ test "each month has its own picture and count" {
 }
 
 test "the chart has a row for each group, in order of flowering, and follows the year" {
-  tab = open_with(bed_with([group_of(1, giant, 200, 150), group_of(1, pink, 260, 30)]))
-  tab.click("Calendar")
+  tab = open_at("Calendar", bed_with([group_of(1, giant, 200, 150), group_of(1, pink, 260, 30)]))
   expect tab.texts(css("tbody td")) == [
     "2. Pink", "", "", "", "", "13", "0 of 13", "0 of 13", "", "", "", "", "",
     "1. Giant", "", "", "", "", "", "", "", "20", "", "", "", "",
@@ -35,8 +35,7 @@ test "the chart has a row for each group, in order of flowering, and follows the
 }
 
 test "a month that's partly hidden counts what's in view, and is flagged from half" {
-  tab = open_with(pink_beside_giant())
-  tab.click("Calendar")
+  tab = open_at("Calendar", pink_beside_giant())
   expect tab.texts(css(".postcard small"))[4..7] == ["13 in view", "4 in view", "4 in view"]
   expect tab.texts(css("tbody .bare")) == ["4 of 13", "4 of 13"]
   tab.type("Year", "2")
@@ -48,7 +47,6 @@ test "a month that's partly hidden counts what's in view, and is flagged from ha
 }
 
 test "an empty bed has a calendar too" {
-  tab = open_with(empty_bed())
-  tab.click("Calendar")
+  tab = open_at("Calendar", empty_bed())
   expect tab.count(css(".postcard .bare")) == 12 and tab.is_visible("Nothing is planted yet.")
 }

@@ -1,14 +1,13 @@
 import test_tabs { BrowserTab, css, in_row, open_tab }
-import ../helpers {
-  open_with, pink_behind_giant, pink_beside_giant, places_in_key, saved_plan, tally,
-}
+import ../helpers { enter, lines_to_buy, open_with, places_in_key, saved_plan, tally }
 import ../rules/catalog { Stock }
 import ../rules/example { example_garden }
-import ../rules/garden { Garden, Spot }
+import ../rules/garden { Spot }
 import ../rules/group { Group }
 import ../rules/outline { Bounds, Coordinate, Outline, Point }
 import ../rules/samples {
-  anemones_in, bed_with, bulb, giant, group_of, pink, swapped, with_in_ground,
+  anemones_in, bed_with, bulb, giant, group_of, pink, pink_behind_giant, pink_beside_giant, swapped,
+  with_in_ground,
 }
 import ../rules/shapes { Shape }
 import ../rules/species { Name, Species }
@@ -196,7 +195,7 @@ test "spacing out is refused if it would cost a plant, but the Spacing field doe
     "Nothing has changed. At normal spacing, only 2 of the 3 plants in Japanese anemone (1) would fit. Try moving the group, or planting fewer."
   )
   tab.click("Shopping list")
-  expect tab.texts(css(".slip li span")) == ["3 × Japanese anemone"]
+  expect lines_to_buy(tab) == ["3 × Japanese anemone"]
   tab.click("Design")
   tab.click("Group 1, Japanese anemone")
   tab.type("Spacing", "Normal")
@@ -206,8 +205,7 @@ test "spacing out is refused if it would cost a plant, but the Spacing field doe
 test "a bed that's made deep enough to swallow the path says so, from either spot" {
   tab = open_tab("/")
   tab.click("Bed")
-  tab.type("Depth in cm", "900")
-  tab.press("enter")
+  enter(tab, "Depth in cm", "900")
   tab.click("Advice")
   for name in ["Kitchen window", "Path"] {
     tab.click(name)

@@ -1,14 +1,13 @@
 import test_tabs { BrowserTab, css, open_blank_tab, open_tab }
-import ../helpers { open_with, pink_behind_giant, plants_in_view, saved_plan, storage_key, tally }
+import ../helpers { enter, lines_to_buy, open_with, plants_in_view, saved_plan, storage_key, tally }
 import ../rules/example { example_garden }
-import ../rules/samples { anemones_in, bed_with, bulb, giant, group_of, with_in_ground }
+import ../rules/samples {
+  anemones_in, bed_with, bulb, giant, group_of, pink_behind_giant, with_in_ground,
+}
 
 with test_tabs
 
-fn give_years(tab: BrowserTab, years: Str) {
-  tab.type("Years there already", years)
-  tab.press("enter")
-}
+fn give_years(tab: BrowserTab, years: Str) { enter(tab, "Years there already", years) }
 
 test "a tick and its years are saved, and only whole years from 0 to 30 are taken" {
   tab = open_tab("/")
@@ -57,8 +56,7 @@ test "a short group's number becomes the number that it has, and stays so in a w
   tab.click("In the ground")
   expect tab.value("How many") == "2" and not tab.is_visible("Japanese anemone (1) doesn't fit")
   tab.click("Bed")
-  tab.type("Width in cm", "400")
-  tab.press("enter")
+  enter(tab, "Width in cm", "400")
   expect tab.is_visible("The bed covers 2.0 m².") and plants_in_view(tab, "Japanese anemone") == 2
 }
 
@@ -87,7 +85,7 @@ test "an older plan opens as it was, from a file or from the browser, with nothi
     == [(60, 60), (79, 92), (98, 60), (200, 100)]
   expect tally(tab) == "39 flowers in view" and tab.is_visible("Bulb (3) doesn't fit")
   tab.click("Shopping list")
-  expect tab.texts(css(".slip li span")) == ["1 × Giant", "2 × Pink"]
+  expect lines_to_buy(tab) == ["1 × Giant", "2 × Pink"]
 }
 
 test "an established lupine hides the masterwort in its first June" {

@@ -1,6 +1,6 @@
 import test_tabs { css, open_tab }
-import ../helpers { open_with, pink_behind_giant, plants_in_view, saved_plan }
-import ../rules/samples { bed_with, bulb, giant, group_of, pink, with_in_ground }
+import ../helpers { enter, open_with, plants_in_view, saved_plan }
+import ../rules/samples { bed_with, bulb, giant, group_of, pink, pink_behind_giant, with_in_ground }
 
 with test_tabs
 
@@ -18,8 +18,7 @@ test "the selected group says how it's doing in the month that's shown" {
 test "a group's number, spacing and shape can be changed" {
   tab = open_with(bed_with([group_of(1, pink, 200, 100)]))
   tab.click("Group 1, Pink")
-  tab.type("How many", "5")
-  tab.press("enter")
+  enter(tab, "How many", "5")
   expect plants_in_view(tab, "Pink") == 5 and tab.is_visible("Plant them 36 cm apart.")
   tab.type("Spacing", "Wide")
   tab.type("Shape", "Left to right")
@@ -31,12 +30,10 @@ test "a group's number, spacing and shape can be changed" {
 test "asking for just the number that there's room for keeps those plants" {
   tab = open_tab("/")
   tab.click("Group 10, Peony")
-  tab.type("How many", "12")
-  tab.press("enter")
+  enter(tab, "How many", "12")
   room = plants_in_view(tab, "Peony")
   expect 1 < room < 12 and tab.is_visible("There's room here for {room} of the 12.")
-  tab.type("How many", "{room}")
-  tab.press("enter")
+  enter(tab, "How many", "{room}")
   expect plants_in_view(tab, "Peony") == room
 }
 
@@ -44,8 +41,7 @@ test "asking for one more plant doesn't leave fewer" {
   tab = open_with(bed_with([group_of(3, pink, 0, 2), group_of(1, pink, 1, 0)]))
   tab.click("Group 1, Pink")
   expect saved_plan(tab).bed.plants_of(1).size == 3
-  tab.type("How many", "4")
-  tab.press("enter")
+  enter(tab, "How many", "4")
   expect saved_plan(tab).bed.plants_of(1).size >= 3
 }
 
@@ -61,8 +57,7 @@ test "a number that makes no sense is turned down" {
   tab = open_with(bed_with([group_of(3, pink, 200, 100)]))
   tab.click("Group 1, Pink")
   for typed in ["0", "51", "", "2.5"] {
-    tab.type("How many", typed)
-    tab.press("enter")
+    enter(tab, "How many", typed)
     expect plants_in_view(tab, "Pink") == 3
   }
 }

@@ -1,11 +1,8 @@
-import json
 import test_tabs { BrowserTab, css, open_blank_tab, open_tab }
-import ../helpers {
-  open_with, pink_behind_giant, pink_beside_giant, plants_in_view, saved_plan, storage_key,
-}
+import ../helpers { open_with, plants_in_view, saved_plan, storage_key }
 import ../rules/example { example_garden }
-import ../rules/garden { Garden, Spot }
-import ../rules/samples { giant, pink }
+import ../rules/garden { Spot }
+import ../rules/samples { giant, pink, pink_behind_giant, pink_beside_giant }
 import ../rules/species { Species }
 
 with test_tabs

@@ -1,17 +1,14 @@
 import test_tabs { BrowserTab, css, open_tab }
-import ../helpers {
-  open_with, pink_behind_giant, places_in_key, plants_in_view, point_to, saved_plan, tally,
-}
+import ../helpers { open_at, open_with, places_in_key, plants_in_view, point_to, saved_plan, tally }
 import ../rules/catalog { Stock }
-import ../rules/samples { ell_border, empty_bed, group_of }
+import ../rules/samples { ell_border, empty_bed, group_of, pink_behind_giant }
 
 with test_tabs
 
 fn names(tab: BrowserTab) -> List<Text> { tab.texts(css(".nursery b")) }
 
 fn carry_giant_over_the_bed() -> BrowserTab {
-  tab = open_with(empty_bed())
-  tab.click("Plants")
+  tab = open_at("Plants", empty_bed())
   tab.point_at(css("[data-offer=Giant]"), 20.0, 20.0)
   tab.pointer_down()
   point_to(tab, 300.0, 60.0)
@@ -32,8 +29,7 @@ test "the list can be narrowed by name, color and month" {
 }
 
 test "a bare month leads to the plants that flower then, whatever was searched for" {
-  tab = open_with(pink_behind_giant())
-  tab.click("Plants")
+  tab = open_at("Plants", pink_behind_giant())
   tab.type("Search plants", "giant")
   tab.click("Advice")
   tab.click("April")
@@ -44,8 +40,7 @@ test "a bare month leads to the plants that flower then, whatever was searched f
 }
 
 test "adding twice makes two groups" {
-  tab = open_with(empty_bed())
-  tab.click("Plants")
+  tab = open_at("Plants", empty_bed())
   tab.click("Add Pink")
   tab.click("Add Pink")
   expect saved_plan(tab).groups.size == 2 and plants_in_view(tab, "Pink") == 6

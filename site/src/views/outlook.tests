@@ -1,10 +1,10 @@
 import json
 import test_tabs { BoundingBox, BrowserTab, css, open_blank_tab, open_tab }
-import ../helpers { open_with, pink_behind_giant, pink_beside_giant, storage_key, tally }
+import ../helpers { open_with, storage_key, tally }
 import ../rules/example { example_garden }
 import ../rules/garden { Spot }
 import ../rules/outline { Point }
-import ../rules/samples { bed_with, giant, group_of, pink }
+import ../rules/samples { bed_with, giant, group_of, pink, pink_behind_giant, pink_beside_giant }
 
 with test_tabs
 

@@ -1,5 +1,5 @@
 import test_tabs { BrowserTab, css, open_tab }
-import ../helpers { open_planting, places_in_key, saved_plan }
+import ../helpers { open_at, places_in_key, saved_plan }
 import ../rules/catalog { Stock }
 import ../rules/example { example_garden }
 import ../rules/samples {
@@ -12,7 +12,7 @@ with test_tabs
 fn heading(tab: BrowserTab) -> Text { tab.texts(css(".planting h2")).join("") }
 
 test "the key gives each group's names, number and places, from back to front and left to right" {
-  tab = open_planting(example_garden())
+  tab = open_at("Planting plan", example_garden())
   expect heading(tab) == "Planting plan 91 plants still to plant"
     and tab.count(css(".key li")) == 23
   expect tab.texts(css(`.key [data-group="17"] :is(b, i, .count)`))
@@ -37,7 +37,7 @@ test "the planting plan is the same in any month and year, and from any spot" {
 }
 
 test "a group is ticked in the key with no row moving, and one Undo takes that back" {
-  tab = open_planting(example_garden())
+  tab = open_at("Planting plan", example_garden())
   tab.resize(each(1280, 360), 800)
   tab.focus("In the ground: Crocus (23)")
   rows = tab.bounding_boxes(css(".key li"))
@@ -51,7 +51,10 @@ test "a group is ticked in the key with no row moving, and one Undo takes that b
 }
 
 test "a border that's all in the ground keeps its key, with nothing still to plant" {
-  tab = open_planting(with_in_ground(example_garden(), example_garden().groups.keys(), years: 2))
+  tab = open_at(
+    "Planting plan",
+    with_in_ground(example_garden(), example_garden().groups.keys(), years: 2),
+  )
   expect heading(tab) == "Planting plan 0 plants still to plant"
   expect tab.count(css(".key input:checked")) == 23
 }
@@ -60,7 +63,7 @@ test "places are measured from the outline's corner, wherever a new width has pu
   var garden = with_in_ground(example_garden(), [1])
   rose = Stock.rose.number()
   garden.set_species(rose, Species { ..garden.species_for(rose), spread: 120 })
-  tab = open_planting(garden)
+  tab = open_at("Planting plan", garden)
   expect places_in_key(tab, 1) == ["(58, 52)"]
   tab.click("Design")
   tab.click("Bed")
@@ -69,7 +72,7 @@ test "places are measured from the outline's corner, wherever a new width has pu
 }
 
 test "a short group has just the plants that fit" {
-  tab = open_planting(anemones_in(150, 50, spacing: :normal))
+  tab = open_at("Planting plan", anemones_in(150, 50, spacing: :normal))
   expect places_in_key(tab, 1) == ["(24, 25)", "(92, 25)"]
     and tab.texts(css(".count")) == ["2 plants"]
 }
@@ -80,11 +83,11 @@ test "the key goes by number, and leaves out a group with no plants" {
     bed_with([group_of(1, pink, 50, 50), group_of(1, giant, 200, 100), group_of(3, bulb, 200, 100)])
   garden.remove_group(1)
   garden.set_group(1, group_of(1, pink, 350, 50))
-  expect open_planting(garden).texts(css(".key b")) == ["1. Pink", "2. Giant"]
+  expect open_at("Planting plan", garden).texts(css(".key b")) == ["1. Pink", "2. Giant"]
 }
 
 test "an empty bed has nothing to plant" {
-  tab = open_planting(empty_bed())
+  tab = open_at("Planting plan", empty_bed())
   expect tab.has_text(css(".planting"), "There's nothing to plant.") and tab.count(css(".key")) == 0
 }
 
@@ -93,7 +96,7 @@ test "a printout has just the heading, the whole drawing and the key, even when 
   set_time_limit(120s)
   var garden = example_garden()
   garden.reshape(garden.bed.outline.resized(720, each(260, 3000)))
-  tab = open_planting(garden)
+  tab = open_at("Planting plan", garden)
   tab.click("Zoom in")
   tab.resize(700, 950)
   expect tab.is_visible("Print") and tab.is_visible(css("h1"))
@@ -116,7 +119,7 @@ test "the longest names, and a group of fifty, fit a phone" {
     latin: "w".repeat(300),
   })
 
-  tab = open_planting(garden)
+  tab = open_at("Planting plan", garden)
   tab.resize(360, 740)
   expect places_in_key(tab, 1).size == 50
   expect not tab.overflows_horizontally(css("html, .key li, [role=tablist]"))

@@ -1,8 +1,8 @@
 import test_tabs { BrowserTab, css }
-import ../helpers { open_planting }
+import ../helpers { open_at }
 import ../rules/example { example_garden }
 import ../rules/outline { Bounds }
-import ../rules/samples { bed_with, bulb, empty_bed, giant, group_of, pink, with_in_ground }
+import ../rules/samples { bed_with, bulb, empty_bed, giant, group_of, pink }
 import ../rules/shapes { Shape }
 
 with test_tabs
@@ -12,7 +12,7 @@ test "every plant is drawn once, in its own group, where it stands in the bed" {
   set_time_limit(120s)
   var garden = example_garden()
   garden.reshape(garden.bed.outline.resized(800, 300))
-  tab = open_planting(garden)
+  tab = open_at("Planting plan", garden)
   bed = tab.bounding_box(css("#sheet .outline"))
   (across, down) = (bed.x + bed.width / 2.0, bed.y + bed.height / 2.0)
   meters = tab.bounding_boxes(css("#sheet .across")).map(box => box.x + box.width / 2.0)
@@ -33,7 +33,10 @@ test "every plant is drawn once, in its own group, where it stands in the bed" {
 }
 
 test "the drawing has the grid's meters, the corner, the bed's size and each group's number" {
-  tab = open_planting(bed_with([group_of(1, giant, 200, 100), group_of(3, bulb, 50, 50)]))
+  tab = open_at("Planting plan", bed_with([
+    group_of(1, giant, 200, 100),
+    group_of(3, bulb, 50, 50),
+  ]))
   expect tab.texts(css("#sheet .across")) == ["0 m", "1 m", "2 m", "3 m", "4 m"]
   expect tab.texts(css("#sheet .down")) == ["0 m", "1 m", "2 m"]
   expect tab.texts(css("#sheet .size")) == ["400 cm wide", "200 cm deep"]
@@ -45,7 +48,10 @@ test "the drawing has the grid's meters, the corner, the bed's size and each gro
 }
 
 test "a group's plants are filled in as it's ticked" {
-  tab = open_planting(bed_with([group_of(1, giant, 200, 100), group_of(3, bulb, 50, 50)]))
+  tab = open_at("Planting plan", bed_with([
+    group_of(1, giant, 200, 100),
+    group_of(3, bulb, 50, 50),
+  ]))
   expect tab.count(css("#sheet .in-ground")) == 0
   tab.click("In the ground: Bulb (2)")
   expect tab.count(css("#sheet .in-ground .plant")) == 3 and tab.count(css("#sheet .plant")) == 4
@@ -68,7 +74,7 @@ test "a bed of any size fits on the sheet, with labels that don't run together o
   garden.reshape(Shape.straight.filling(Bounds { left: 0, top: 0, right: width, bottom: depth }))
   garden.set_group(1, group_of(7, bulb, 20, 20))
   garden.set_group(2, group_of(1, pink, width - 10, depth - 10))
-  tab = open_planting(garden)
+  tab = open_at("Planting plan", garden)
   for window in [1280, 360] {
     tab.resize(window, 800)
     expect is_on_the_sheet(tab, css("#sheet :is(text, .outline, .plant)"))

@@ -1,11 +1,11 @@
 import json
 import random
 import test_tabs { BrowserTab, css }
-import ../helpers { open_with, pink_behind_giant, point_to, saved_plan, storage_key, tally }
+import ../helpers { open_with, point_to, saved_plan, storage_key, tally }
 import ../rules/example { example_garden }
 import ../rules/garden { Spot }
 import ../rules/outline { Point }
-import ../rules/samples { bed_with, bulb, giant, group_of, pink, with_in_ground }
+import ../rules/samples { bed_with, bulb, giant, group_of, pink, pink_behind_giant, with_in_ground }
 import ../rules/shapes { Shape }
 import ../state/panels { Side }
 

@@ -1,56 +1,50 @@
 import random
 import test_tabs { BrowserTab, css, open_tab }
-import ../helpers { click_arrow, open_with, plants_in_view, saved_plan }
+import ../helpers { click_arrow, enter, lines_to_buy, open_at, plants_in_view, saved_plan }
 import ../rules/catalog { Stock, catalog }
 import ../rules/example { empty_garden, example_garden }
+import ../rules/garden { Garden }
 import ../rules/samples { bed_with, bulb, empty_bed, giant, group_of, pink, with_in_ground }
 
 with test_tabs
 
 // There are five pinks in two groups, and a giant. The bulbs find no room under the giant.
-fn open_list() -> BrowserTab {
-  tab = open_with(bed_with([
+fn pinks_and_a_giant() -> Garden {
+  bed_with([
     group_of(3, pink, 60, 60),
     group_of(1, giant, 200, 100),
     group_of(2, pink, 340, 60),
     group_of(3, bulb, 200, 100),
-  ]))
-  tab.click("Shopping list")
-  tab
+  ])
 }
 
-fn lines(tab: BrowserTab) -> List<Text> { tab.texts(css(".slip li span")) }
-
-fn own(tab: BrowserTab, name: Str, count: Str) {
-  tab.type("{name} already owned", count)
-  tab.press("enter")
-}
+fn own(tab: BrowserTab, name: Str, count: Str) { enter(tab, "{name} already owned", count) }
 
 test "the list adds up a species' groups, and leaves out plants that didn't fit" {
-  tab = open_list()
-  expect lines(tab) == ["1 × Giant", "5 × Pink"] and tab.is_visible("To buy: 6 plants")
+  tab = open_at("Shopping list", pinks_and_a_giant())
+  expect lines_to_buy(tab) == ["1 × Giant", "5 × Pink"] and tab.is_visible("To buy: 6 plants")
 }
 
 test "plants that are owned come off the list, and spares count for nothing else" {
-  tab = open_list()
+  tab = open_at("Shopping list", pinks_and_a_giant())
   own(tab, "Pink", "2")
   own(tab, "Giant", "4")
-  expect lines(tab) == ["3 × Pink"] and tab.is_visible("To buy: 3 plants")
+  expect lines_to_buy(tab) == ["3 × Pink"] and tab.is_visible("To buy: 3 plants")
   expect tab.texts(css(".stock tbody td"))
     == ["Giant", "1", "0", "", "0", "Pink", "5", "0", "", "3"]
   expect (tab.value("Giant already owned"), tab.value("Pink already owned")) == ("4", "2")
   own(tab, "Pink", "-1")
-  expect lines(tab) == ["3 × Pink"]
+  expect lines_to_buy(tab) == ["3 × Pink"]
   own(tab, "Pink", "5")
   expect tab.is_visible("You already have every plant in the plan.")
   own(tab, "Giant", "")
   tab.reload()
   tab.click("Shopping list")
-  expect lines(tab) == ["1 × Giant"] and tab.value("Pink already owned") == "5"
+  expect lines_to_buy(tab) == ["1 × Giant"] and tab.value("Pink already owned") == "5"
 }
 
 test "the list that's copied or downloaded is the one that's shown" {
-  tab = open_list()
+  tab = open_at("Shopping list", pinks_and_a_giant())
   own(tab, "Pink", "2")
   tab.click("Copy")
   tab.click("Download")
@@ -86,12 +80,11 @@ test "each of the example's lines is its plants on the plan, less those owned" {
   tab.click("Shopping list")
   tab.click("Copy")
   expect expected.size == 22 and tab.copied() == expected.join("\n") + "\n"
-  expect tab.texts(css(".slip li span")) == expected.map(line => copy line.cut_text(" (").0)
+  expect lines_to_buy(tab) == expected.map(line => copy line.cut_text(" (").0)
 }
 
 test "an empty bed has an empty list" {
-  tab = open_with(empty_bed())
-  tab.click("Shopping list")
+  tab = open_at("Shopping list", empty_bed())
   expect tab.is_visible("To buy: 0 plants") and tab.is_visible("Nothing is planted yet.")
 }
 
@@ -121,23 +114,21 @@ test "a second rose has to be bought, though the first is both owned and in the 
   var garden = with_in_ground(example_garden(), [1, 17, 8])
   garden.reshape(garden.bed.outline.resized(1000, 260))
   garden.set_group(24, group_of(1, Stock.rose.number(), -70, 60))
-  tab = open_with(garden)
-  tab.click("Shopping list")
-  expect lines(tab).has("1 × Shrub rose") and tab.is_visible("To buy: 85 plants")
+  tab = open_at("Shopping list", garden)
+  expect lines_to_buy(tab).has("1 × Shrub rose") and tab.is_visible("To buy: 85 plants")
 }
 
 test "owning more than are in the ground takes the rest off too" {
-  tab = open_list()
+  tab = open_at("Shopping list", pinks_and_a_giant())
   tick(tab, "Group 3, Pink")
   for (owned, pinks) in [("0", "3 × Pink"), ("2", "3 × Pink"), ("4", "1 × Pink")] {
     own(tab, "Pink", owned)
-    expect lines(tab) == ["1 × Giant", "{pinks}"]
+    expect lines_to_buy(tab) == ["1 × Giant", "{pinks}"]
   }
 }
 
 test "a border that's all in the ground has nothing to buy" {
-  tab = open_with(with_in_ground(example_garden(), example_garden().groups.keys()))
-  tab.click("Shopping list")
+  tab = open_at("Shopping list", with_in_ground(example_garden(), example_garden().groups.keys()))
   expect tab.is_visible("To buy: 0 plants")
   expect tab.is_visible("You already have every plant in the plan.")
 }
@@ -177,15 +168,13 @@ test "three clicks on Lupine's arrow are all Lupine's, however the table is sort
 // Each is three plants.
 const five_kinds = [Stock.aster, :catmint, :lupine, :salvia, :yarrow]
 
-fn open_five_kinds() -> BrowserTab {
+fn bed_of_five_kinds() -> Garden {
   var garden = empty_garden(catalog())
   for i, stock in five_kinds {
     garden.set_group(i + 1, group_of(3, stock.number(), 80 + 140 * i, 90))
   }
 
-  tab = open_with(garden)
-  tab.click("Shopping list")
-  tab
+  garden
 }
 
 fn names(tab: BrowserTab) -> List<Text> { tab.texts(css(".stock .plant")) }
@@ -193,7 +182,7 @@ fn names(tab: BrowserTab) -> List<Text> { tab.texts(css(".stock .plant")) }
 // In the narrower window, the list to buy is above the table.
 test "no Have moves any row on the screen, in any order or window, and the figures follow at once" {
   set_time_limit(120s)
-  tab = open_five_kinds()
+  tab = open_at("Shopping list", bed_of_five_kinds())
   tab.resize(each(1366, 700), 1000)
   var dice = random.new(3), owned = List.filled(five_kinds.size, 0)
   for heading in ["Buy", "Buy", "Buy", "Have", "Have", "Needed"] {
@@ -212,13 +201,13 @@ test "no Have moves any row on the screen, in any order or window, and the figur
 
       expect (names(tab), tab.bounding_boxes(css(".stock tbody tr"))) == before
       expect have_and_buy(tab, name) == ("{owned[which]}", "{max(0, 3 - owned[which])}")
-      expect lines(tab).size == owned.count(it => it < 3)
+      expect lines_to_buy(tab).size == owned.count(it => it < 3)
     }
   }
 }
 
 test "a heading sorts by the figures as they are when it's pressed" {
-  tab = open_five_kinds()
+  tab = open_at("Shopping list", bed_of_five_kinds())
   sort_by(tab, "Buy")
   own(tab, "Aster", "2")
   own(tab, "Lupine", "1")
@@ -230,7 +219,7 @@ test "a heading sorts by the figures as they are when it's pressed" {
 }
 
 test "the table is sorted again, and the list takes its own height, once the table is left" {
-  tab = open_five_kinds()
+  tab = open_at("Shopping list", bed_of_five_kinds())
   tab.resize(700, 1000)
   sort_by(tab, "Buy")
   height = tab.bounding_box(css(".slip")).height

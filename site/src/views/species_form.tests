@@ -1,14 +1,13 @@
-import test_tabs { BrowserTab, css, role }
-import ../helpers { open_with, pink_behind_giant, saved_plan, tally }
+import test_tabs { BrowserTab, css }
+import ../helpers { open_at, open_with, saved_plan, tally }
 import ../rules/example { example_garden }
 import ../rules/outline { Point }
-import ../rules/samples { bulb, empty_bed, giant, pink, with_in_ground }
+import ../rules/samples { empty_bed, giant, pink, pink_behind_giant, with_in_ground }
 
 with test_tabs
 
 fn open_new_form() -> BrowserTab {
-  tab = open_with(empty_bed())
-  tab.click("Plants")
+  tab = open_at("Plants", empty_bed())
   tab.click("New plant")
   tab
 }
@@ -78,8 +77,7 @@ test "changing a plant's heights changes what it hides" {
 }
 
 test "a plant that isn't in the bed can be deleted" {
-  tab = open_with(pink_behind_giant())
-  tab.click("Plants")
+  tab = open_at("Plants", pink_behind_giant())
   tab.click("Edit Bulb")
   tab.click("Delete plant")
   expect saved_plan(tab).species.keys() == [pink, giant]
@@ -101,8 +99,7 @@ test "Escape asks before it throws away a name, and Cancel doesn't" {
 
 fn open_form(is_new: Bool) -> BrowserTab {
   if is_new { return open_new_form() }
-  tab = open_with(empty_bed())
-  tab.click("Plants")
+  tab = open_at("Plants", empty_bed())
   tab.click("Edit Bulb")
   tab
 }

@@ -1,24 +1,18 @@
 import test_tabs { BrowserTab, css, open_tab }
-import ../helpers { open_with, pink_behind_giant, saved_plan, tally }
-import ../rules/garden { Spot }
+import ../helpers { enter, open_at, saved_plan, tally }
+import ../rules/garden { Garden }
+import ../rules/samples { pink_behind_giant }
 
 with test_tabs
-
-fn open_spots() -> BrowserTab {
-  tab = open_with(pink_behind_giant())
-  tab.click("Spots")
-  tab
-}
 
 fn chosen(tab: BrowserTab) -> List<Text> { tab.texts(css(".spots [aria-pressed=true]")) }
 
 test "an upstairs window sees over what hides a flower from the path" {
-  tab = open_spots()
+  tab = open_at("Spots", pink_behind_giant())
   expect tab.is_visible("4.0 m from the middle of the bed") and tab.is_disabled("Remove Path")
   tab.type("Kind of Path", "Window")
   expect tab.value("Eye height at Path") == "170"
-  tab.type("Eye height at Path", "800")
-  tab.press("enter")
+  enter(tab, "Eye height at Path", "800")
   expect tally(tab) == "13 flowers in view"
 }
 
@@ -31,30 +25,26 @@ test "a seat sees less of the example than the path does, and eyes are from 30 t
   expect tab.value("Eye height at Path") == "110"
   expect tally(tab) == "276 flowers in view, 33 hidden"
   for refused in ["29", "801"] {
-    tab.type("Eye height at Path", refused)
-    tab.press("enter")
+    enter(tab, "Eye height at Path", refused)
     expect saved_plan(tab).spots[0].eye == 110 and tally(tab) == "276 flowers in view, 33 hidden"
   }
 
-  tab.type("Eye height at Path", "800")
-  tab.press("enter")
+  enter(tab, "Eye height at Path", "800")
   expect tally(tab) == "309 flowers in view"
 }
 
 test "a new spot is chosen and can be renamed, but not to nothing" {
-  tab = open_spots()
+  tab = open_at("Spots", pink_behind_giant())
   tab.click("Add a spot")
-  tab.type("Name of spot 2", " Bench ")
-  tab.press("enter")
-  tab.type("Name of spot 2", "  ")
-  tab.press("enter")
+  enter(tab, "Name of spot 2", " Bench ")
+  enter(tab, "Name of spot 2", "  ")
   expect chosen(tab) == ["Bench"] and tab.value("Name of spot 2") == "Bench"
   tab.click("Look from Path")
   expect chosen(tab) == ["Path"]
 }
 
 test "removing one spot keeps the choice of another, and a double click removes only one" {
-  tab = open_spots()
+  tab = open_at("Spots", pink_behind_giant())
   for _ in 0..3 { tab.click("Add a spot") }
   tab.click("Look from Seat 3")
   tab.double_click("Remove Path")
@@ -63,14 +53,14 @@ test "removing one spot keeps the choice of another, and a double click removes 
 }
 
 test "undoing the chosen spot falls back to one that's left" {
-  tab = open_spots()
+  tab = open_at("Spots", pink_behind_giant())
   tab.click("Add a spot")
   tab.click("Undo")
   expect chosen(tab) == ["Path"]
 }
 
 test "dragging a spot round the bed changes what's seen" {
-  tab = open_spots()
+  tab = open_at("Spots", pink_behind_giant())
   tab.hover("Move Path")
   tab.pointer_down()
   tab.point_at(css(".plot"), 700.0, 60.0)
@@ -79,7 +69,7 @@ test "dragging a spot round the bed changes what's seen" {
 }
 
 test "tabbing past a spot's marker doesn't choose it, and moving it does" {
-  tab = open_spots()
+  tab = open_at("Spots", pink_behind_giant())
   tab.click("Add a spot")
   tab.focus("Move Path")
   expect chosen(tab) == ["Seat 2"]
@@ -106,10 +96,7 @@ fn take_step(tab: BrowserTab, step: Step) {
     :remove_first => tab.click("Remove Bench")
     :remove_second => tab.click("Remove Path")
     :remove_last => tab.click("Remove Gate")
-    :rename => {
-      tab.type("Name of spot 1", "Gate")
-      tab.press("enter")
-    }
+    :rename => enter(tab, "Name of spot 1", "Gate")
     :move => tab.press_in("Move Bench", "left")
     :start_over => for button in ["New", "Empty bed", "Replace"] { tab.click(button) }
   }
@@ -122,20 +109,18 @@ fn chosen_eye(tab: BrowserTab) -> Int {
   tab.value(css(".chosen input[type=number]")).to_int() else panic("no spot is chosen")
 }
 
-fn open_three_spots() -> BrowserTab {
+fn three_spots() -> Garden {
   var garden = pink_behind_giant()
   path = copy garden.spots[0]
   garden.set_spot(0, Spot { ..path, name: "Bench", eye: 100 })
   garden.add_spot(path)
   garden.add_spot(Spot { ..path, name: "Gate", eye: 150 })
-  tab = open_with(garden)
-  tab.click("Spots")
-  tab
+  garden
 }
 
 test "through Undo and Redo of any step, any spot stays chosen for as long as it exists" {
   set_time_limit(120s)
-  tab = open_three_spots()
+  tab = open_at("Spots", three_spots())
   take_step(
     tab,
     each(Step.add, :remove_first, :remove_second, :remove_last, :rename, :move, :start_over),
@@ -155,7 +140,7 @@ test "through Undo and Redo of any step, any spot stays chosen for as long as it
 }
 
 test "the chosen spot stays chosen when another tab removes or restores an earlier one" {
-  first = open_three_spots()
+  first = open_at("Spots", three_spots())
   first.click("Look from Path")
   second = open_tab("/")
   second.click("Spots")

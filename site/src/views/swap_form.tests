@@ -1,20 +1,13 @@
 import json
 import test_tabs { BrowserTab, css, open_tab, role }
-import ../helpers { open_with, places_in_key, plants_in_view, saved_plan, storage_key }
+import ../helpers { lines_to_buy, open_at, places_in_key, plants_in_view, saved_plan, storage_key }
 import ../rules/catalog { Stock }
 import ../rules/example { example_garden }
-import ../rules/garden { Garden }
 import ../rules/group { Group }
 import ../rules/samples { bed_with, bulb, giant, group_of, pink, with_in_ground }
 import ../rules/species { Species }
 
 with test_tabs
-
-fn open_list(garden: Garden) -> BrowserTab {
-  tab = open_with(garden)
-  tab.click("Shopping list")
-  tab
-}
 
 fn swap(tab: BrowserTab, from: Str, to: Str) {
   tab.click("Shopping list")
@@ -25,7 +18,7 @@ fn swap(tab: BrowserTab, from: Str, to: Str) {
 
 fn lines_of(tab: BrowserTab, names: [Str]) -> List<Text> {
   tab.click("Shopping list")
-  tab.texts(css(".slip li span")).filter(line => names.any(name => line.ends_with(name)))
+  lines_to_buy(tab).filter(line => names.any(name => line.ends_with(name)))
 }
 
 // A toast's text ends with its Dismiss button.
@@ -135,7 +128,7 @@ test "a group keeps its settings, and is spaced as usual when it's next changed"
 
 test "all the other plants are offered by name, and Escape or Cancel changes nothing" {
   set_time_limit(120s)
-  tab = open_list(example_garden())
+  tab = open_at("Shopping list", example_garden())
   tab.click("Swap Lupine")
   names = offered(tab)
   expect names.size == 36 and (names[0], names[35]) == ("Allium", "Yarrow")
@@ -198,7 +191,7 @@ test "the longest names fit a phone" {
   })
 
   garden.set_species(bulb, Species { ..garden.species_for(bulb), name: second })
-  tab = open_list(garden)
+  tab = open_at("Shopping list", garden)
   tab.resize(360, 740)
   tab.click("Swap {first}")
   tab.type("Swap for", second)
@@ -213,7 +206,7 @@ test "a swap is made and undone by keyboard alone, and the focus stays in the li
   (letter, focused) = each(("g", "Swap Giant"), ("b", css("#to-buy")))
   var garden = bed_with([group_of(1, pink, 200, 100)])
   garden.set_owned(bulb, 1)
-  tab = open_list(garden)
+  tab = open_at("Shopping list", garden)
   tab.resize(360, 740)
   tab.focus("Print")
   for key in ["tab", "enter", letter, "tab", "tab", "enter"] { tab.press(key) }
@@ -225,7 +218,7 @@ test "a swap is made and undone by keyboard alone, and the focus stays in the li
 
 test "the message says which groups stay because they're in the ground" {
   garden = with_in_ground(bed_with([60, 140, 220, 300].map(x => group_of(1, pink, x, 100))), [2])
-  tab = open_list(garden)
+  tab = open_at("Shopping list", garden)
   swap(tab, "Pink", "Bulb")
   expect message(tab)
     == "Swapped Pink for Bulb in groups 1, 3 and 4. Pink stays in group 2, since it's in the ground there."
@@ -254,7 +247,7 @@ test "the message says what else happened and why, and one Undo takes it all bac
       "Swapped Giant for Pink in group 1. There's now room for 3 plants in group 2 that didn't fit before.",
     ),
   )
-  tab = open_list(garden)
+  tab = open_at("Shopping list", garden)
   swap(tab, from, to)
   expect message(tab) == said
   tab.click("Undo")
@@ -274,14 +267,14 @@ test "with no other plant, there's nothing to confirm" {
   var garden = bed_with([group_of(1, pink, 200, 100)])
   garden.remove_species(giant)
   garden.remove_species(bulb)
-  tab = open_list(garden)
+  tab = open_at("Shopping list", garden)
   tab.click("Swap Pink")
   expect tab.has_text(css("dialog"), "There's no other plant yet.")
   expect tab.is_disabled(role(:button, "Swap"))
 }
 
 test "an open swap follows what another tab does to the plan" {
-  tab = open_list(bed_with([group_of(1, pink, 200, 100)]))
+  tab = open_at("Shopping list", bed_with([group_of(1, pink, 200, 100)]))
   tab.click("Swap Pink")
   tab.type("Swap for", "Bulb")
   var garden = saved_plan(tab)

@@ -1,8 +1,7 @@
 import ../group { Drift, Spacing }
 import ../outline { Bounds }
-import ../samples { Few, bed_with, bulb, empty_bed, giant, group_of, pink }
+import ../samples { Few, bed_with, bulb, empty_bed, giant, group_of, pink, places }
 import ../shapes { Shape }
-import ../species { Spread }
 
 test "a single plant goes just where it's put" (drift: Drift) {
   garden = bed_with([Group { ..group_of(1, pink, 130, 70), drift }])

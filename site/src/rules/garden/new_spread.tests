@@ -1,5 +1,4 @@
-import ../samples { bed_with, bulb, group_of, pink, with_in_ground }
-import ../species { Spread }
+import ../samples { bed_with, bulb, group_of, pink, places, with_in_ground }
 
 // Group 1 is in the ground. The spread that's given is the largest that it can take, where ground
 // is a quarter of the spread and normal spacing is nine tenths.

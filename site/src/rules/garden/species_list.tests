@@ -1,5 +1,7 @@
 import ../outline { Bounds }
-import ../samples { Planting, Plantings, bed_with, bulb, empty_bed, giant, group_of, pink, planted }
+import ../samples {
+  Planting, Plantings, bed_with, bulb, empty_bed, giant, group_of, pink, places, planted,
+}
 import ../shapes { Shape }
 
 test "a species can't take another's name, and can keep its own" {

@@ -1,7 +1,6 @@
 import ../samples {
-  Kind, Plantings, bed_with, bulb, giant, group_of, pink, planted, swapped, with_in_ground,
+  Kind, Plantings, bed_with, bulb, giant, group_of, pink, places, planted, swapped, with_in_ground,
 }
-import ../species { Spread }
 
 test "a swap gives the new plants the old ones' places, and swapping back gives the plan back" {
   var before = bed_with([
