@@ -37,12 +37,6 @@ pub fn places_in_key(tab: BrowserTab, group: Int) -> List<Text> {
   tab.texts(css(".key [data-group=\"{group}\"] .places span"))
 }
 
-// The sample bed is 400 by 200 cm, and its chart has a margin of 30 cm.
-pub fn point_to(tab: BrowserTab, x: F64, y: F64) {
-  scale = tab.bounding_box(css("#plan")).width / 460.0
-  tab.point_at(css("#plan"), (x + 30.0) * scale, (y + 30.0) * scale)
-}
-
 pub fn enter(tab: BrowserTab, field: Str, text: Str) {
   tab.type(field, text)
   tab.press("enter")
@@ -53,5 +47,27 @@ pub fn click_arrow(tab: BrowserTab, field: Str, is_up: Bool = true) {
   box = tab.bounding_box(field)
   tab.point_at(field, box.width - 18.0, box.height / 2.0 + if is_up { -4.0 } else { 4.0 })
   tab.pointer_down()
+  tab.pointer_up()
+}
+
+// Where a place in the garden is drawn, in pixels from the plan's top left corner. This goes by the
+// soil on the screen, so it shares no sums with the page. The soil has to be the saved outline's.
+pub fn pixels_to(tab: BrowserTab, x: Int, y: Int) -> (F64, F64) {
+  bounds = saved_plan(tab).bed.outline.bounds()
+  (frame, soil) = (tab.bounding_box(css("#plan")), tab.bounding_box(css("#plan .soil")))
+  across = F64(x - bounds.left) / F64(bounds.width())
+  down = F64(y - bounds.top) / F64(bounds.depth())
+  (soil.x - frame.x + across * soil.width, soil.y - frame.y + down * soil.height)
+}
+
+pub fn point_to(tab: BrowserTab, x: Int, y: Int) {
+  (across, down) = pixels_to(tab, x, y)
+  tab.point_at(css("#plan"), across, down)
+}
+
+pub fn drag_to(tab: BrowserTab, marker: Str, x: Int, y: Int) {
+  tab.hover(marker)
+  tab.pointer_down()
+  point_to(tab, x, y)
   tab.pointer_up()
 }

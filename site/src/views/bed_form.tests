@@ -1,7 +1,7 @@
 import json
 import random
 import test_tabs { BrowserTab, css }
-import ../helpers { click_arrow, enter, open_at, plants_in_view, saved_plan, storage_key }
+import ../helpers { click_arrow, drag_to, enter, open_at, plants_in_view, point_to, saved_plan, storage_key }
 import ../rules/catalog { catalog }
 import ../rules/example { empty_garden, example_garden }
 import ../rules/outline { Point }
@@ -12,15 +12,6 @@ with test_tabs
 fn pink_at_the_right() -> Garden { bed_with([group_of(1, pink, 380, 100)]) }
 
 fn corners(tab: BrowserTab) -> List<Point> { saved_plan(tab).bed.outline.corners }
-
-// While it's being shaped, the sample bed's chart has a margin of 44 cm.
-fn drag_handle(tab: BrowserTab, handle: Str, x: F64, y: F64) {
-  scale = tab.bounding_box(css("#plan")).width / 488.0
-  tab.hover(handle)
-  tab.pointer_down()
-  tab.point_at(css("#plan"), (x + 44.0) * scale, (y + 44.0) * scale)
-  tab.pointer_up()
-}
 
 test "the bed takes a new size, and loses the plants that are left outside" {
   tab = open_at("Bed", pink_at_the_right())
@@ -58,9 +49,9 @@ test "a shape fills the bed's width and depth" {
 
 test "a corner can be dragged, and so can a new one out of an edge" {
   tab = open_at("Bed", pink_at_the_right())
-  drag_handle(tab, "Corner 4", 60.0, 180.0)
+  drag_to(tab, "Corner 4", 60, 180)
   expect corners(tab)[3].distance(Point { x: 60, y: 180 }) <= 2.0
-  drag_handle(tab, "New corner after 1", 200.0, 50.0)
+  drag_to(tab, "New corner after 1", 200, 50)
   expect corners(tab).size == 5 and corners(tab)[1].distance(Point { x: 200, y: 50 }) <= 2.0
 }
 
@@ -90,7 +81,7 @@ test "a bed can have 40 corners, and no more" {
 
 test "the outline can't be made to cross itself" {
   tab = open_at("Bed", pink_at_the_right())
-  drag_handle(tab, "Corner 1", 430.0, 100.0)
+  drag_to(tab, "Corner 1", 430, 100)
   expect tab.is_disabled("Undo")
 }
 
@@ -141,8 +132,8 @@ test "every way of cutting into plants in the ground is refused, and names just 
   match each(Cut.width, :shape, :corner_drag, :edge_drag, :corner_key, :edge_key, :corner_removal) {
     :width => enter(tab, "Width in cm", "398")
     :shape => tab.click("Island")
-    :corner_drag => drag_handle(tab, "Corner 3", 350.0, 200.0)
-    :edge_drag => drag_handle(tab, "New corner after 2", 350.0, 100.0)
+    :corner_drag => drag_to(tab, "Corner 3", 350, 200)
+    :edge_drag => drag_to(tab, "New corner after 2", 350, 100)
     :corner_key => tab.press_in("Corner 3", "left")
     :edge_key => tab.press_in("New corner after 2", "left")
     :corner_removal => tab.double_click("Corner 3")
@@ -155,13 +146,10 @@ test "every way of cutting into plants in the ground is refused, and names just 
 test "a corner that's dragged over a plant in the ground and clear again is taken, with no complaint" {
   garden = with_in_ground(pink_at_the_right(), [1])
   tab = open_at("Bed", garden)
-  scale = tab.bounding_box(css("#plan")).width / 488.0
   tab.hover("Corner 3")
   tab.pointer_down()
-  for x in [300.0, 430.0] {
-    tab.point_at(css("#plan"), (x + 44.0) * scale, 244.0 * scale)
-  }
-
+  point_to(tab, 300, 200)
+  point_to(tab, 430, 200)
   tab.pointer_up()
   expect corners(tab)[2].distance(Point { x: 430, y: 200 }) <= 2.0 and tab.count(css(".toast")) == 0
 }

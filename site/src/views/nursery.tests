@@ -11,7 +11,7 @@ fn carry_giant_over_the_bed() -> BrowserTab {
   tab = open_at("Plants", empty_bed())
   tab.point_at(css("[data-offer=Giant]"), 20.0, 20.0)
   tab.pointer_down()
-  point_to(tab, 300.0, 60.0)
+  point_to(tab, 300, 60)
   tab
 }
 

@@ -1,7 +1,7 @@
 import json
 import random
 import test_tabs { BrowserTab, css }
-import ../helpers { open_with, point_to, saved_plan, storage_key, tally }
+import ../helpers { drag_to, open_with, pixels_to, point_to, saved_plan, storage_key, tally }
 import ../rules/example { example_garden }
 import ../rules/garden { Spot }
 import ../rules/outline { Point }
@@ -11,7 +11,7 @@ import ../state/panels { Side }
 
 with test_tabs
 
-fn pick_up_and_carry(tab: BrowserTab, from: (F64, F64), to: (F64, F64)) {
+fn pick_up_and_carry(tab: BrowserTab, from: (Int, Int), to: (Int, Int)) {
   point_to(tab, from.0, from.1)
   tab.pointer_down()
   point_to(tab, to.0, to.1)
@@ -29,8 +29,8 @@ test "the plan draws each plant where it stands, as wide as it is that year" {
 
 test "the view follows a drag, which is saved as one step when it's dropped" {
   tab = open_with(pink_behind_giant())
-  pick_up_and_carry(tab, (200.0, 30.0), (100.0, 100.0))
-  point_to(tab, 50.0, 150.0)
+  pick_up_and_carry(tab, (200, 30), (100, 100))
+  point_to(tab, 50, 150)
   expect tally(tab) == "13 flowers in view" and saved_plan(tab) == pink_behind_giant()
   tab.pointer_up()
   expect place_of(tab, 1).distance(Point { x: 50, y: 150 }) <= 2.0
@@ -40,15 +40,15 @@ test "the view follows a drag, which is saved as one step when it's dropped" {
 
 test "a click selects a group and moves nothing" {
   tab = open_with(pink_behind_giant())
-  pick_up_and_carry(tab, (230.0, 150.0), (231.0, 150.0))
+  pick_up_and_carry(tab, (230, 150), (231, 150))
   tab.pointer_up()
   expect tab.attribute("Group 2, Giant", "aria-pressed") == "true" and tab.is_disabled("Undo")
 }
 
 test "a group that's dragged off the bed stays where it last fitted" {
   tab = open_with(pink_behind_giant())
-  pick_up_and_carry(tab, (200.0, 30.0), (30.0, 30.0))
-  point_to(tab, -28.0, -28.0)
+  pick_up_and_carry(tab, (200, 30), (30, 30))
+  point_to(tab, -28, -28)
   tab.pointer_up()
   expect place_of(tab, 1).distance(Point { x: 30, y: 30 }) <= 2.0
 }
@@ -56,7 +56,7 @@ test "a group that's dragged off the bed stays where it last fitted" {
 test "a dormant plant keeps its ground when another is dropped on it" {
   tab = open_with(bed_with([group_of(1, bulb, 100, 100), group_of(1, pink, 300, 100)]))
   expect tab.count(css("#plan .dormant[data-species=Bulb]")) == 1
-  pick_up_and_carry(tab, (300.0, 100.0), (100.0, 100.0))
+  pick_up_and_carry(tab, (300, 100), (100, 100))
   tab.pointer_up()
   expect place_of(tab, 1) == Point { x: 100, y: 100 }
   expect 13.0 <= place_of(tab, 2).distance(place_of(tab, 1)) <= 30.0
@@ -107,9 +107,9 @@ test "Escape or Undo in the middle of a drag gives it up, and nothing else" {
   tab = open_with(pink_behind_giant())
   tab.press_in("Group 2, Giant", "up")
   before = saved_plan(tab)
-  pick_up_and_carry(tab, (200.0, 30.0), (50.0, 150.0))
+  pick_up_and_carry(tab, (200, 30), (50, 150))
   tab.press(each("escape", "ctrl+z"))
-  point_to(tab, 60.0, 150.0)
+  point_to(tab, 60, 150)
   tab.pointer_up()
   expect saved_plan(tab) == before and tally(tab) == "0 flowers in view, 13 hidden"
 }
@@ -144,7 +144,7 @@ test "a group in the ground isn't dragged, nudged or removed until it's unticked
   for is_ticked in [true, false] {
     match attempt {
       :drag => {
-        pick_up_and_carry(tab, (230.0, 150.0), (330.0, 100.0))
+        pick_up_and_carry(tab, (230, 150), (330, 100))
         tab.pointer_up()
       }
       :arrow => tab.press_in("Group 2, Giant", "left")
@@ -163,22 +163,12 @@ test "a group in the ground isn't dragged, nudged or removed until it's unticked
 
 test "a group that another tab ticks in the middle of a drag stays where it was" {
   tab = open_with(pink_behind_giant())
-  pick_up_and_carry(tab, (200.0, 30.0), (50.0, 150.0))
+  pick_up_and_carry(tab, (200, 30), (50, 150))
   ticked = with_in_ground(pink_behind_giant(), [1])
   tab.store(:local, storage_key, json.encode(ticked))
-  if each(false, true) { point_to(tab, 60.0, 150.0) }
+  if each(false, true) { point_to(tab, 60, 150) }
   tab.pointer_up()
   expect saved_plan(tab) == ticked and tally(tab) == "0 flowers in view, 13 hidden"
-}
-
-// Where a place in the garden is drawn, in pixels from the plan's top left corner. This goes by the
-// soil on the screen, so it shares no sums with the page.
-fn pixels_to(tab: BrowserTab, place: Point) -> (F64, F64) {
-  bounds = saved_plan(tab).bed.outline.bounds()
-  (frame, soil) = (tab.bounding_box(css("#plan")), tab.bounding_box(css("#plan .soil")))
-  across = F64(place.x - bounds.left) / F64(bounds.width())
-  down = F64(place.y - bounds.top) / F64(bounds.depth())
-  (soil.x - frame.x + across * soil.width, soil.y - frame.y + down * soil.height)
 }
 
 test "the example's spots land where they're dropped, under every panel, and a click moves neither" {
@@ -190,11 +180,7 @@ test "the example's spots land where they're dropped, under every panel, and a c
     marker = "Move {example_garden().spots[index].name}"
     tab.click(marker)
     expect saved_plan(tab) == example_garden()
-    (x, y) = pixels_to(tab, place)
-    tab.hover(marker)
-    tab.pointer_down()
-    tab.point_at(css("#plan"), x, y)
-    tab.pointer_up()
+    drag_to(tab, marker, place.x, place.y)
     expect saved_plan(tab).spots[index].at.distance(place) <= 3.0
     expect tab.count(css("[data-kind=inside]")) == 0
     tab.click("Undo")
@@ -206,7 +192,7 @@ type Device = mouse | phone
 
 // The marker is taken off center, and goes a long way round so that it's never just a click.
 fn drop_path(tab: BrowserTab, device: Device, place: Point) {
-  (x, y) = pixels_to(tab, place)
+  (x, y) = pixels_to(tab, place.x, place.y)
   if device == :phone {
     tab.finger_down("Move Path", 9.0, 18.0)
     tab.finger_move(css("#plan"), x, y + 20.0)
