@@ -1,3 +1,4 @@
+import ./combs { Comb }
 import ./outline { Bounds }
 import ./shapes { Shape }
 
@@ -39,4 +40,28 @@ test "any bed with room for a plant somewhere has places to try, and not too man
 test "a sliver has no more places for their being farther apart" {
   corners = [(0, 0), (1084, 0), (46, -9)].map(((x, y)) => Point { x, y })
   expect places_over(Outline { corners }).size <= 60
+}
+
+test "in any border of narrow arms, each arm has a place to try that's well inside it" (
+  comb: Comb,
+) {
+  garden = comb.border()
+  places = places_over(garden.bed.outline)
+  expect places.size <= 80 and places.all(place => garden.bed.outline.holds(place, 0))
+  for part in comb.parts() {
+    arm = comb.outline_of(part)
+    expect places.any(place => arm.holds(place, 0) and garden.bed.outline.holds(place, 10))
+  }
+}
+
+// Each has an arm that's 1 m long, and the grid has a row within 35 cm of its end.
+test "a short arm is looked in, though a row of the grid grazes its end" {
+  comb = each(
+    Comb { width: 1585, depth: 600, breadth: 62, arms: [53, 0] },
+    Comb { width: 2230, depth: 600, breadth: 148, arms: [0] },
+    Comb { width: 2181, depth: 2132, breadth: 100, arms: [0, 16], is_mirrored: true },
+    Comb { width: 618, depth: 2738, breadth: 199, arms: [26, 0], is_mirrored: true },
+  )
+  places = places_over(comb.border().bed.outline)
+  expect comb.parts().all(part => places.any(place => comb.outline_of(part).holds(place, 15)))
 }

@@ -1,18 +1,16 @@
 import ./catalog { Stock, catalog }
+import ./combs { Comb }
 import ./example { empty_garden, example_garden }
 import ./group { Drift, Spacing }
-import ./outline { Coordinate, Outline }
 import ./samples {
-  Few, Plantings, bed_with, border_round, bulb, ell_border, empty_bed, giant, group_of, pink,
+  Few, Plantings, bed_with, bulb, ell_border, empty_bed, giant, group_of, on_path, pink,
   pink_behind_giant, planted, swapped, with_in_ground,
 }
 import ./shapes { Shape }
 
-fn path(garden: Garden) -> Viewer { Viewer(garden, garden.spots[0]) }
-
 test "a hidden group is moved into view, and then left alone" {
   garden = pink_behind_giant()
-  expect faults_of(garden, path(garden), 3) == Faults {
+  expect faults_of(garden, on_path(garden), 3) == Faults {
     missing_plants: 0,
     squeezes: [],
     bare_months: 10,
@@ -20,8 +18,8 @@ test "a hidden group is moved into view, and then left alone" {
     seen_flowers: 33,
   }
 
-  better = improve(garden, 1, path(garden), 3) else panic("there's room beside the giant")
-  expect faults_of(better, path(garden), 3) == Faults {
+  better = improve(garden, 1, on_path(garden), 3) else panic("there's room beside the giant")
+  expect faults_of(better, on_path(garden), 3) == Faults {
     missing_plants: 0,
     squeezes: [],
     bare_months: 8,
@@ -30,7 +28,7 @@ test "a hidden group is moved into view, and then left alone" {
   }
 
   expect better.bed.plants_of(2) == garden.bed.plants_of(2)
-  expect improve(better, 1, path(garden), 3) is none
+  expect improve(better, 1, on_path(garden), 3) is none
 }
 
 // The first giant leaves no room for three bulbs, and crowds the one beside it. The next two giants
@@ -43,40 +41,42 @@ test "missing plants and crowded pairs are counted as faults" {
     group_of(1, bulb, 85, 100),
   ])
   expect squeezes_in(garden).size == 2
-  faults = faults_of(garden, path(garden), 3)
+  faults = faults_of(garden, on_path(garden), 3)
   expect (faults.missing_plants, faults.squeezes, faults.bare_months) == (3, [2], 10)
 }
 
 test "a crowded group and one that doesn't fit are given room" {
   garden = bed_with([group_of(1, giant, 200, 100), group_of(3, bulb, each(200, 215), 100)])
-  better = improve(garden, 2, path(garden), 3) else panic("the bed is mostly empty")
+  better = improve(garden, 2, on_path(garden), 3) else panic("the bed is mostly empty")
   expect better.bed.plants.size == 4 and squeezes_in(better).is_empty()
 }
 
 test "in an empty bed, a tall plant goes at the back and a low one at the front" {
   garden = empty_bed()
-  expect with_new_group(garden, giant, path(garden)).bed.plants.all(plant => plant.at.y < 70)
-  expect with_new_group(garden, bulb, path(garden)).bed.plants.all(plant => plant.at.y > 115)
+  expect with_new_group(garden, giant, on_path(garden)).bed.plants.all(plant => plant.at.y < 70)
+  expect with_new_group(garden, bulb, on_path(garden)).bed.plants.all(plant => plant.at.y > 115)
 }
 
 test "a new group isn't hidden, and moves nothing" {
   garden = bed_with([group_of(1, giant, 200, 160)])
-  planted = with_new_group(garden, pink, path(garden))
+  planted = with_new_group(garden, pink, on_path(garden))
   expect planted.bed.plants_of(2).size == 3 and planted.bed.plants_of(1) == garden.bed.plants
-  expect faults_of(planted, path(garden), 3).hidden_flowers == 0
+  expect faults_of(planted, on_path(garden), 3).hidden_flowers == 0
 }
 
 test "a tall plant isn't put at the front just because nothing is behind it yet" {
   var garden = bed_with([group_of(1, giant, 200, 40)])
   garden.set_species(pink, Species { ..garden.species_for(pink), heights: [140; 12] })
-  expect with_new_group(garden, pink, path(garden)).bed.plants_of(2).all(plant => plant.at.y < 100)
+  expect with_new_group(garden, pink, on_path(garden)).bed
+    .plants_of(2)
+    .all(plant => plant.at.y < 100)
 }
 
 test "a new group goes where it all fits, even if it's crowded there" {
   garden = example_garden()
   number = garden.next_group()
   for stock in [Stock.cranesbill, :phlox, :dahlia] {
-    expect with_new_group(garden, stock.number(), path(garden)).bed.count_of(number) == 3
+    expect with_new_group(garden, stock.number(), on_path(garden)).bed.count_of(number) == 3
   }
 }
 
@@ -84,13 +84,13 @@ test "a new group goes where it all fits, even if it's crowded there" {
 test "a new plant isn't left out of the bed to keep it from hiding others" {
   var garden = bed_with([group_of(7, pink, 200, 45)])
   garden.reshape(Shape.straight.filling(Bounds { left: 140, top: 0, right: 260, bottom: 200 }))
-  expect with_new_group(garden, giant, path(garden)).bed.count_of(2) == 1
+  expect with_new_group(garden, giant, on_path(garden)).bed.count_of(2) == 1
 }
 
 test "a better place doesn't give one group's plant away to another" {
   garden = bed_with([group_of(3, giant, 0, 12), group_of(3, giant, 118, 0)])
   for number in 1..=2 {
-    better = improve(garden, number, path(garden), 3) else continue
+    better = improve(garden, number, on_path(garden), 3) else continue
     expect better.bed.count_of(1) >= garden.bed.count_of(1)
     expect better.bed.count_of(2) >= garden.bed.count_of(2)
   }
@@ -101,7 +101,7 @@ test "a group that's left outside an empty bed is brought back into it" {
   var garden = empty_garden(catalog())
   aster = group_of(12, Stock.aster.number(), 2000, 200)
   garden.set_group(1, Group { ..aster, drift: :across, spacing: each(Spacing.normal, :close) })
-  expect improve(garden, 1, path(garden), 3)?.bed.count_of(1) == 12
+  expect improve(garden, 1, on_path(garden), 3)?.bed.count_of(1) == 12
 }
 
 test "a better place costs no group a plant, the year no flower in view, and no year its room" (
@@ -109,13 +109,13 @@ test "a better place costs no group a plant, the year no flower in view, and no 
 ) {
   garden = planted(plantings)
   for number, _ in garden.groups {
-    better = improve(garden, number, path(garden), 3) else continue
+    better = improve(garden, number, on_path(garden), 3) else continue
     for other, _ in garden.groups {
       expect better.bed.count_of(other) >= garden.bed.count_of(other)
     }
 
-    expect displays_of(better, path(garden), 3).sum(it => it.seen)
-      >= displays_of(garden, path(garden), 3).sum(it => it.seen)
+    expect displays_of(better, on_path(garden), 3).sum(it => it.seen)
+      >= displays_of(garden, on_path(garden), 3).sum(it => it.seen)
     expect is_no_more_crowded(better, garden)
   }
 }
@@ -129,15 +129,15 @@ test "any group that's left outside a roomy bed is brought back into it, with al
   var garden = empty_garden(catalog())
   garden.reshape(Shape.straight.filling(Bounds { left: -400, top: -900, right: 1100, bottom: 300 }))
   garden.set_group(1, Group { ..group_of(count, stock.number(), 4000, 0), spacing, drift })
-  expect improve(garden, 1, path(garden), 3)?.bed.count_of(1) == count
+  expect improve(garden, 1, on_path(garden), 3)?.bed.count_of(1) == count
 }
 
 test "no better place is found by moving a group that's in the ground, even in a swap" {
   var garden = pink_behind_giant()
   garden.reshape(Shape.straight.filling(Bounds { left: 165, top: 0, right: 235, bottom: 184 }))
   (moved, ticked) = (each(1, 2), each(1, 2))
-  expect improve(garden, moved, path(garden), 3) is not none
-  expect improve(with_in_ground(garden, [ticked]), moved, path(garden), 3) is none
+  expect improve(garden, moved, on_path(garden), 3) is not none
+  expect improve(with_in_ground(garden, [ticked]), moved, on_path(garden), 3) is none
 }
 
 // A slow count for each year, from the rule in the README.
@@ -164,15 +164,16 @@ fn is_no_more_crowded(after: Garden, before: Garden) -> Bool {
 test "a better place for the mahonia doesn't bring its crowding forward" {
   garden = swapped(example_garden(), Stock.catmint.number(), Stock.mahonia.number())
   expect crowded_by_year(garden) == [0, 0, 0, 0, 1, 2, 2, 3, 3, 3]
-  better = improve(garden, 21, path(garden), 3) else garden
+  better = improve(garden, 21, on_path(garden), 3) else garden
   expect is_no_more_crowded(better, garden)
 }
 
 test "the example's masterwort has a better place, where no two groups ever crowd each other" {
   garden = example_garden()
-  better = improve(garden, 7, path(garden), 3) else panic("it can change places with the lupines")
-  expect faults_of(better, path(garden), 3).hidden_flowers
-    < faults_of(garden, path(garden), 3).hidden_flowers
+  better =
+    improve(garden, 7, on_path(garden), 3) else panic("it can change places with the lupines")
+  expect faults_of(better, on_path(garden), 3).hidden_flowers
+    < faults_of(garden, on_path(garden), 3).hidden_flowers
   expect crowded_by_year(better) == List.filled(10, 0)
 }
 
@@ -183,7 +184,7 @@ test "all of a new group is planted in an empty L-shaped border" {
     (Stock.lupine, ell_border(2000, 1500, 100)),
     (Stock.lupine, ell_border(1200, 1000, 60)),
   )
-  expect with_new_group(garden, stock.number(), path(garden)).bed.count_of(1) == 3
+  expect with_new_group(garden, stock.number(), on_path(garden)).bed.count_of(1) == 3
 }
 
 test "a group on the lawn beside an L-shaped border is brought into it" {
@@ -194,71 +195,7 @@ test "a group on the lawn beside an L-shaped border is brought into it" {
   })
 
   expect garden.bed.plants.is_empty()
-  expect improve(garden, 1, path(garden), 3)?.bed.count_of(1) == 3
-}
-
-type Length = Int where 600 <= it <= 3000
-type Breadth = Int where 60 <= it <= 200
-type Share = Int where 0 <= it <= 100
-type Arms = List<Share> where 1 <= it.size <= 9
-
-// A border along one side of a garden, with arms that stand out from it: an L, a U, an E or a comb.
-// Each arm's length is a share of the garden's depth, on top of 1 m.
-data Comb {
-  width: Length,
-  depth: Length,
-  breadth: Breadth,
-  arms: Arms,
-  is_mirrored: Bool = false,
-  is_turned: Bool = false,
-  is_slanted: Bool = false,
-}
-
-// The long side and then each arm, before the comb is mirrored, turned or slanted.
-fn Comb.parts(self) -> List<Bounds> {
-  count = min(@arms.size, @width / (@breadth + 30))
-  arms = List.filled_by(count, i => {
-    left = i * (@width - @breadth) / max(1, count - 1)
-    bottom = @breadth + 100 + @arms[i] * (@depth - @breadth - 100) / 100
-    Bounds { left, top: @breadth, right: left + @breadth, bottom }
-  })
-
-  [Bounds { left: 0, top: 0, right: @width, bottom: @breadth }] + arms
-}
-
-fn Comb.place_of(self, x: Int, y: Int) -> (Coordinate, Coordinate) {
-  across = x - if @is_slanted { y / 2 } else { 0 }
-  down = if @is_mirrored { -y } else { y }
-  if @is_turned { (down, across) } else { (across, down) }
-}
-
-fn Comb.border(self) -> Garden {
-  arms = @parts()[1..].reversed().flat_map(it => [
-    (it.right, it.top),
-    (it.right, it.bottom),
-    (it.left, it.bottom),
-    (it.left, it.top),
-  ])
-  corners = [(0, 0), (@width, 0), (@width, @breadth)] + arms
-  border_round(corners.map(((x, y)) => @place_of(x, y)))
-}
-
-fn Comb.outline_of(self, part: Bounds) -> Outline {
-  Bounds { left, top, right, bottom } = part
-  corners = [(left, top), (right, top), (right, bottom), (left, bottom)]
-  border_round(corners.map(((x, y)) => @place_of(x, y))).bed.outline
-}
-
-test "in any border of narrow arms, each arm has a place to try that's well inside it" (
-  comb: Comb,
-) {
-  garden = comb.border()
-  places = places_to_try(garden, Point { x: 0, y: 0 })
-  expect places.size <= 80 and places.all(place => garden.bed.outline.holds(place, 0))
-  for part in comb.parts() {
-    arm = comb.outline_of(part)
-    expect places.any(place => arm.holds(place, 0) and garden.bed.outline.holds(place, 10))
-  }
+  expect improve(garden, 1, on_path(garden), 3)?.bed.count_of(1) == 3
 }
 
 test "in any empty border of narrow arms, a new group is planted and a stray one is brought in" (
@@ -266,21 +203,9 @@ test "in any empty border of narrow arms, a new group is planted and a stray one
 ) {
   var garden = comb.border()
   peony = Stock.peony.number()
-  expect with_new_group(garden, peony, path(garden)).bed.count_of(1) == 1
+  expect with_new_group(garden, peony, on_path(garden)).bed.count_of(1) == 1
   garden.set_group(1, group_of(1, peony, 3900, 3900))
-  expect improve(garden, 1, path(garden), 3)?.bed.count_of(1) == 1
-}
-
-// Each has an arm that's 1 m long, and the grid has a row within 35 cm of its end.
-test "a short arm is looked in, though a row of the grid grazes its end" {
-  comb = each(
-    Comb { width: 1585, depth: 600, breadth: 62, arms: [53, 0] },
-    Comb { width: 2230, depth: 600, breadth: 148, arms: [0] },
-    Comb { width: 2181, depth: 2132, breadth: 100, arms: [0, 16], is_mirrored: true },
-    Comb { width: 618, depth: 2738, breadth: 199, arms: [26, 0], is_mirrored: true },
-  )
-  places = places_to_try(comb.border(), Point { x: 0, y: 0 })
-  expect comb.parts().all(part => places.any(place => comb.outline_of(part).holds(place, 15)))
+  expect improve(garden, 1, on_path(garden), 3)?.bed.count_of(1) == 1
 }
 
 test "when one arm of an L is full, a new group goes in the other" {
@@ -291,15 +216,15 @@ test "when one arm of an L is full, a new group goes in the other" {
     garden.set_group(i + 1, group_of(1, Stock.rose.number(), x, y))
   }
 
-  lupines =
-    with_new_group(garden, Stock.lupine.number(), path(garden)).bed.plants_of(garden.next_group())
+  lupines = with_new_group(garden, Stock.lupine.number(), on_path(garden)).bed
+    .plants_of(garden.next_group())
   expect lupines.size == 3
   expect lupines.all(plant => if is_back_full { plant.at.y > 80 } else { plant.at.x > 80 })
 }
 
 test "a plant that's too wide for every arm is still left in the bed, and not on the lawn" {
   garden = ell_border(1500, 1200, 60)
-  after = with_new_group(garden, Stock.choisya.number(), path(garden))
+  after = with_new_group(garden, Stock.choisya.number(), on_path(garden))
   expect after.bed.plants.is_empty()
   expect after.groups.get(1) is some(group) and garden.bed.outline.surrounds(group.center)
 }

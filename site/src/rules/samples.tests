@@ -1,12 +1,14 @@
 // Small gardens for tests, with round numbers that can be worked through by hand.
-import ./garden { Garden, Spot }
 import ./catalog { Stock, catalog }
+import ./display { Display, displays_of }
 import ./example { empty_garden }
+import ./garden { Garden, Spot }
 import ./group { Count, Group, Spacing }
 import ./month { Month }
 import ./outline { Bounds, Coordinate, Outline, Point }
 import ./shapes { Shape }
-import ./species { Species, YearsThere }
+import ./sight { Viewer }
+import ./species { Species, Year, YearsThere }
 
 pub const pink = 1
 pub const giant = 2
@@ -119,6 +121,12 @@ pub fn swapped(take garden: Garden, from: Int, to: Int) -> Garden {
 
 pub fn places(garden: Garden, group: Int) -> List<Point> {
   garden.bed.plants_of(group).map(plant => plant.at)
+}
+
+pub fn on_path(garden: Garden) -> Viewer { Viewer(garden, garden.spots[0]) }
+
+pub fn from_path(garden: Garden, year: Year = 3) -> List<Display> {
+  displays_of(garden, on_path(garden), year)
 }
 
 pub type Across = Int where -20 <= it <= 420

@@ -1,10 +1,11 @@
-import json
-import ./placing { improve, with_new_group }
-import ./samples { Few, Kind, Planting, Plantings, group_of, places, planted, with_in_ground }
-import ./shapes { Shape }
-import ./sight { Viewer }
-import ./spacing { spaced_out }
-import ./species { Species, Spread }
+import ../moves { after_move, without_corner }
+import ../outline { Bounds }
+import ../placing { improve, with_new_group }
+import ../samples {
+  Few, Kind, Planting, Plantings, group_of, on_path, places, planted, with_in_ground,
+}
+import ../shapes { Shape }
+import ../spacing { spaced_out }
 
 type Shift = Int where -120 <= it <= 120
 
@@ -27,7 +28,7 @@ type Change =
 type Changes = List<Change> where it.size <= 8
 
 fn after_change(take garden: Garden, change: Change) -> Garden? {
-  viewer = Viewer(garden, garden.spots[0])
+  viewer = on_path(garden)
   match change {
     :tick(number) => garden.mark_in_ground(number, 1)
     :untick(number) => garden.unmark_in_ground(number)
