@@ -5,6 +5,15 @@ import ./samples {
 }
 import ./sight { Sighting, look }
 
+// How many of a group's flowers another group would hide, if nothing else were in the bed.
+fn hidden_by(suspect: Int, group: Int, sightings: [Sighting], eye: EyeHeight) -> Int {
+  figures = sightings.map(it => it.figure)
+  screens = figures.filter(it => it.plant.group == suspect)
+  figures
+    .filter(it => it.plant.group == group)
+    .sum(it => it.blooms.count(bloom => screens.any(screen => screen.hides(it, bloom, eye))))
+}
+
 test "a month whose flowers are all hidden is bare" {
   expect bare_spells(from_path(pink_behind_giant()))
     == [[:june, :july], Month.september.through(:april)]
@@ -15,15 +24,6 @@ test "a hidden group is reported with its months and the group in its way" {
   garden = pink_behind_giant()
   [found] = hidden_groups(garden, from_path(garden)) else panic("one group is hidden")
   expect (found.showing.group, found.culprit, found.months) == (1, 2, [:june, :july])
-}
-
-// How many of a group's flowers another group would hide, if nothing else were in the bed.
-fn hidden_by(suspect: Int, group: Int, sightings: [Sighting], eye: EyeHeight) -> Int {
-  figures = sightings.map(it => it.figure)
-  screens = figures.filter(it => it.plant.group == suspect)
-  figures
-    .filter(it => it.plant.group == group)
-    .sum(it => it.blooms.count(bloom => screens.any(screen => screen.hides(it, bloom, eye))))
 }
 
 test "no group is in the way of more flowers than the one that's blamed" (plantings: Plantings) {

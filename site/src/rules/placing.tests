@@ -8,6 +8,27 @@ import ./samples {
 }
 import ./shapes { Shape }
 
+// A slow count for each year, from the rule in the README.
+fn crowded_by_year(garden: Garden) -> List<Int> {
+  List.filled_by(10, passed => {
+    plants = garden.bed.plants.map(plant => {
+      age = garden.age_of(plant.group, passed + 1)
+      (plant, garden.species_for(plant.species).spread_in(age))
+    })
+
+    plants.sum(
+      ((a, a_spread)) => plants.count(
+        ((b, b_spread)) => a.group < b.group and a.at.is_within((a_spread + b_spread) * 3 / 8, b.at)
+      )
+    )
+  })
+}
+
+fn is_no_more_crowded(after: Garden, before: Garden) -> Bool {
+  (now, was) = (crowded_by_year(after), crowded_by_year(before))
+  every year in 0..10 { now[year] <= was[year] }
+}
+
 test "a hidden group is moved into view, and then left alone" {
   garden = pink_behind_giant()
   expect faults_of(garden, on_path(garden), 3) == Faults {
@@ -138,27 +159,6 @@ test "no better place is found by moving a group that's in the ground, even in a
   (moved, ticked) = (each(1, 2), each(1, 2))
   expect improve(garden, moved, on_path(garden), 3) is not none
   expect improve(with_in_ground(garden, [ticked]), moved, on_path(garden), 3) is none
-}
-
-// A slow count for each year, from the rule in the README.
-fn crowded_by_year(garden: Garden) -> List<Int> {
-  List.filled_by(10, passed => {
-    plants = garden.bed.plants.map(plant => {
-      age = garden.age_of(plant.group, passed + 1)
-      (plant, garden.species_for(plant.species).spread_in(age))
-    })
-
-    plants.sum(
-      ((a, a_spread)) => plants.count(
-        ((b, b_spread)) => a.group < b.group and a.at.is_within((a_spread + b_spread) * 3 / 8, b.at)
-      )
-    )
-  })
-}
-
-fn is_no_more_crowded(after: Garden, before: Garden) -> Bool {
-  (now, was) = (crowded_by_year(after), crowded_by_year(before))
-  every year in 0..10 { now[year] <= was[year] }
 }
 
 test "a better place for the mahonia doesn't bring its crowding forward" {

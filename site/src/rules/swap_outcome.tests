@@ -12,6 +12,17 @@ fn outcome(before: Garden, from: Int, to: Int) -> Outcome {
   outcome_of(before, swapped(before, from, to), from, to)
 }
 
+fn expect_it_adds_up(before: Garden, from: Int, to: Int) {
+  after = swapped(before, from, to)
+  found = outcome_of(before, after, from, to)
+  stood = Set.of(before.bed.plants.map(plant => (plant.group, plant.at)))
+  in_new_places = after.bed.plants.count(plant => not stood.has((plant.group, plant.at)))
+  expect found.moved.plants + found.gained.plants == in_new_places
+  expect before.bed.plants.size - found.left_out.plants + found.gained.plants
+    == after.bed.plants.size
+  expect found.obstacles.is_empty() == (found.moved == nothing and found.left_out == nothing)
+}
+
 test "the groups that were swapped are told from those in the ground, and go by number" {
   var garden = bed_with([60, 140, 220, 300].map(x => group_of(1, pink, x, 100)))
   garden.remove_group(1)
@@ -46,17 +57,6 @@ test "plants that a short group finds room for are counted" {
   found =
     outcome(bed_with([group_of(1, giant, 200, 100), group_of(3, bulb, 200, 100)]), giant, pink)
   expect found.gained == Tally { plants: 3, groups: [2] } and found.is_as_asked()
-}
-
-fn expect_it_adds_up(before: Garden, from: Int, to: Int) {
-  after = swapped(before, from, to)
-  found = outcome_of(before, after, from, to)
-  stood = Set.of(before.bed.plants.map(plant => (plant.group, plant.at)))
-  in_new_places = after.bed.plants.count(plant => not stood.has((plant.group, plant.at)))
-  expect found.moved.plants + found.gained.plants == in_new_places
-  expect before.bed.plants.size - found.left_out.plants + found.gained.plants
-    == after.bed.plants.size
-  expect found.obstacles.is_empty() == (found.moved == nothing and found.left_out == nothing)
 }
 
 test "the figures add up, and there's a reason just when a place is given up" (

@@ -1,7 +1,9 @@
 import json
 import random
 import test_tabs { BrowserTab, css }
-import ../helpers { click_arrow, drag_to, enter, open_at, plants_in_view, point_to, saved_plan, storage_key }
+import ../helpers {
+  click_arrow, drag_to, enter, open_at, plants_in_view, point_to, saved_plan, storage_key,
+}
 import ../rules/catalog { catalog }
 import ../rules/example { empty_garden, example_garden }
 import ../rules/outline { Point }
@@ -12,6 +14,23 @@ with test_tabs
 fn pink_at_the_right() -> Garden { bed_with([group_of(1, pink, 380, 100)]) }
 
 fn corners(tab: BrowserTab) -> List<Point> { saved_plan(tab).bed.outline.corners }
+
+fn step(tab: BrowserTab, field: Str, centimeters: Int) {
+  tab.focus(field)
+  for _ in 0..centimeters.abs() {
+    tab.press(if centimeters > 0 { "up" } else { "down" })
+  }
+}
+
+fn widths_undone(tab: BrowserTab) -> List<Text> {
+  var widths = [tab.value("Width in cm")].list()
+  while tab.is_enabled("Undo") {
+    tab.click("Undo")
+    widths.push(tab.value("Width in cm"))
+  }
+
+  widths
+}
 
 test "the bed takes a new size, and loses the plants that are left outside" {
   tab = open_at("Bed", pink_at_the_right())
@@ -154,13 +173,6 @@ test "a corner that's dragged over a plant in the ground and clear again is take
   expect corners(tab)[2].distance(Point { x: 430, y: 200 }) <= 2.0 and tab.count(css(".toast")) == 0
 }
 
-fn step(tab: BrowserTab, field: Str, centimeters: Int) {
-  tab.focus(field)
-  for _ in 0..centimeters.abs() {
-    tab.press(if centimeters > 0 { "up" } else { "down" })
-  }
-}
-
 test "an island that's stepped down to 400 is the oval that typing gives, and one Undo from 720" {
   set_time_limit(120s)
   tab = open_at("Bed", empty_garden(catalog()))
@@ -220,16 +232,6 @@ test "any run of steps gives the plan that typing its last number gives, in one 
     enter(tab, field, length)
     expect saved_plan(tab) == stepped
   }
-}
-
-fn widths_undone(tab: BrowserTab) -> List<Text> {
-  var widths = [tab.value("Width in cm")].list()
-  while tab.is_enabled("Undo") {
-    tab.click("Undo")
-    widths.push(tab.value("Width in cm"))
-  }
-
-  widths
 }
 
 test "a run ends when the field is left, and a number that's typed is a step of its own" {

@@ -18,6 +18,8 @@ fn card(tab: BrowserTab, kind: Str) -> List<Text> {
   tab.texts(css("[data-kind={kind}] :is(h3, p)"))
 }
 
+fn buttons(tab: BrowserTab, kind: Str) -> List<Text> { tab.texts(css("[data-kind={kind}] button")) }
+
 test "a hidden group is named, with what hides it and where it can be seen from" {
   var garden = pink_behind_giant()
   garden.add_spot(Spot { name: "Bench", setting: :seat, at: Point { x: 200, y: -170 }, eye: 110 })
@@ -248,8 +250,6 @@ test "every spot that's inside the outline is named and counted, and none that's
   tab.press_in("Move Just in", "down")
   expect tab.texts(css(".sidebar .badge")) == ["2"]
 }
-
-fn buttons(tab: BrowserTab, kind: Str) -> List<Text> { tab.texts(css("[data-kind={kind}] button")) }
 
 // README.md goes through this one.
 test "the example's masterwort changes places with the lupines, and comes into view" {

@@ -24,6 +24,36 @@ fn start_empty(tab: BrowserTab) {
   tab.click("Replace")
 }
 
+// The example, with a third spot.
+fn open_changed_example() -> BrowserTab {
+  tab = open_tab("/")
+  tab.click("Spots")
+  tab.click("Add a spot")
+  tab
+}
+
+// How many groups, plants and spots there are.
+fn sizes(garden: Garden) -> (Int, Int, Int) {
+  (garden.groups.size, garden.bed.plants.size, garden.spots.size)
+}
+
+type Work = outline | species | group | spot | owned | tick
+
+// The example, with one small change to one of its parts.
+fn example_with(work: Work) -> Garden {
+  var garden = example_garden()
+  match work {
+    :outline => garden.reshape(garden.bed.outline.resized(721, 260))
+    :species => garden.set_species(1, Species { ..garden.species_for(1), latin: "Mine" })
+    :group => garden.remove_group(23)
+    :spot => garden.set_spot(1, Spot { ..garden.spots[1], eye: 171 })
+    :owned => garden.set_owned(1, 7)
+    :tick => garden.mark_in_ground(8, 0)
+  }
+
+  garden
+}
+
 test "starting again is saved, and can be undone and redone" {
   tab = open_with(pink_behind_giant())
   expect tab.is_disabled("Undo") and tab.is_disabled("Redo")
@@ -142,19 +172,6 @@ test "a plan that's set aside is only discarded once that's confirmed, and the n
   expect not tab.is_visible("Download it") and saved_plan(tab).groups.is_empty()
 }
 
-// The example, with a third spot.
-fn open_changed_example() -> BrowserTab {
-  tab = open_tab("/")
-  tab.click("Spots")
-  tab.click("Add a spot")
-  tab
-}
-
-// How many groups, plants and spots there are.
-fn sizes(garden: Garden) -> (Int, Int, Int) {
-  (garden.groups.size, garden.bed.plants.size, garden.spots.size)
-}
-
 test "a plan outlasts Empty bed and a reload, unless the gardener agrees" {
   tab = open_changed_example()
   tab.click("New")
@@ -163,23 +180,6 @@ test "a plan outlasts Empty bed and a reload, unless the gardener agrees" {
   tab.click("Cancel")
   tab.reload()
   expect sizes(saved_plan(tab)) == (23, 91, 3) and tab.count(css("#scene .plant")) == 91
-}
-
-type Work = outline | species | group | spot | owned | tick
-
-// The example, with one small change to one of its parts.
-fn example_with(work: Work) -> Garden {
-  var garden = example_garden()
-  match work {
-    :outline => garden.reshape(garden.bed.outline.resized(721, 260))
-    :species => garden.set_species(1, Species { ..garden.species_for(1), latin: "Mine" })
-    :group => garden.remove_group(23)
-    :spot => garden.set_spot(1, Spot { ..garden.spots[1], eye: 171 })
-    :owned => garden.set_owned(1, 7)
-    :tick => garden.mark_in_ground(8, 0)
-  }
-
-  garden
 }
 
 test "no way of replacing a plan touches any kind of work before there's an answer" {

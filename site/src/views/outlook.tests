@@ -12,6 +12,22 @@ fn rings(tab: BrowserTab) -> Int {
   (tab.attribute(css(".hidden-flowers"), "d") else "").bytes.count(byte => byte == 'M')
 }
 
+// A window that's narrowed after the page has opened starts with the panes of a wide one.
+type Device = touch_screen | narrow_window | narrowed_window
+
+fn open_phone(width: Int, device: Device) -> BrowserTab {
+  tab = open_blank_tab()
+  if device == :touch_screen { tab.add_touch_screen() }
+  if device != :narrowed_window { tab.resize(width, 800) }
+  tab.visit("/")
+  tab.resize(width, 800)
+  tab
+}
+
+fn controls(tab: BrowserTab) -> List<BoundingBox> {
+  tab.bounding_boxes(css(".picture :is(.caption, .marks, .spots, .zoomable-buttons button)"))
+}
+
 test "the caption counts the flowers in view, and the hidden ones are ringed" {
   tab = open_with(pink_behind_giant())
   expect tally(tab) == "0 flowers in view, 13 hidden" and rings(tab) == 13
@@ -70,22 +86,6 @@ test "a later year shows what the spreading plants will hide" {
   expect tally(tab) == "13 flowers in view"
   tab.type("Year", "3")
   expect tally(tab) == "0 flowers in view, 13 hidden"
-}
-
-// A window that's narrowed after the page has opened starts with the panes of a wide one.
-type Device = touch_screen | narrow_window | narrowed_window
-
-fn open_phone(width: Int, device: Device) -> BrowserTab {
-  tab = open_blank_tab()
-  if device == :touch_screen { tab.add_touch_screen() }
-  if device != :narrowed_window { tab.resize(width, 800) }
-  tab.visit("/")
-  tab.resize(width, 800)
-  tab
-}
-
-fn controls(tab: BrowserTab) -> List<BoundingBox> {
-  tab.bounding_boxes(css(".picture :is(.caption, .marks, .spots, .zoomable-buttons button)"))
 }
 
 test "on a phone, nothing covers the example, and the view and the plan fit the screen together" {

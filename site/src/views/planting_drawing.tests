@@ -7,6 +7,16 @@ import ../rules/shapes { Shape }
 
 with test_tabs
 
+fn is_on_the_sheet(tab: BrowserTab, target: Str) -> Bool {
+  sheet = tab.bounding_box(css("#sheet"))
+  tab.bounding_boxes(target).all(
+    box => sheet.x <= box.x
+      and box.x + box.width <= sheet.x + sheet.width
+      and sheet.y <= box.y
+      and box.y + box.height <= sheet.y + sheet.height
+  )
+}
+
 // Each center is measured on the screen, against the outline as it's drawn there.
 test "every plant is drawn once, in its own group, where it stands in the bed" {
   set_time_limit(120s)
@@ -55,16 +65,6 @@ test "a group's plants are filled in as it's ticked" {
   expect tab.count(css("#sheet .in-ground")) == 0
   tab.click("In the ground: Bulb (2)")
   expect tab.count(css("#sheet .in-ground .plant")) == 3 and tab.count(css("#sheet .plant")) == 4
-}
-
-fn is_on_the_sheet(tab: BrowserTab, target: Str) -> Bool {
-  sheet = tab.bounding_box(css("#sheet"))
-  tab.bounding_boxes(target).all(
-    box => sheet.x <= box.x
-      and box.x + box.width <= sheet.x + sheet.width
-      and sheet.y <= box.y
-      and box.y + box.height <= sheet.y + sheet.height
-  )
 }
 
 test "a bed of any size fits on the sheet, with labels that don't run together or under a button" {

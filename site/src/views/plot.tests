@@ -19,6 +19,25 @@ fn pick_up_and_carry(tab: BrowserTab, from: (Int, Int), to: (Int, Int)) {
 
 fn place_of(tab: BrowserTab, group: Int) -> Point { saved_plan(tab).bed.plants_of(group)[0].at }
 
+type Device = mouse | phone
+
+// The marker is taken off center, and goes a long way round so that it's never just a click.
+fn drop_path(tab: BrowserTab, device: Device, place: Point) {
+  (x, y) = pixels_to(tab, place.x, place.y)
+  if device == :phone {
+    tab.finger_down("Move Path", 9.0, 18.0)
+    tab.finger_move(css("#plan"), x, y + 20.0)
+    tab.finger_move(css("#plan"), x, y)
+    tab.finger_up()
+  } else {
+    tab.point_at("Move Path", 9.0, 18.0)
+    tab.pointer_down()
+    tab.point_at(css("#plan"), x, y + 20.0)
+    tab.point_at(css("#plan"), x, y)
+    tab.pointer_up()
+  }
+}
+
 test "the plan draws each plant where it stands, as wide as it is that year" {
   tab = open_with(pink_behind_giant())
   expect tab.attribute(css("#plan [data-species=Giant]"), "transform") == "translate(200 150)"
@@ -185,25 +204,6 @@ test "the example's spots land where they're dropped, under every panel, and a c
     expect tab.count(css("[data-kind=inside]")) == 0
     tab.click("Undo")
     expect saved_plan(tab) == example_garden() and tab.is_disabled("Undo")
-  }
-}
-
-type Device = mouse | phone
-
-// The marker is taken off center, and goes a long way round so that it's never just a click.
-fn drop_path(tab: BrowserTab, device: Device, place: Point) {
-  (x, y) = pixels_to(tab, place.x, place.y)
-  if device == :phone {
-    tab.finger_down("Move Path", 9.0, 18.0)
-    tab.finger_move(css("#plan"), x, y + 20.0)
-    tab.finger_move(css("#plan"), x, y)
-    tab.finger_up()
-  } else {
-    tab.point_at("Move Path", 9.0, 18.0)
-    tab.pointer_down()
-    tab.point_at(css("#plan"), x, y + 20.0)
-    tab.point_at(css("#plan"), x, y)
-    tab.pointer_up()
   }
 }
 

@@ -20,6 +20,34 @@ fn pinks_and_a_giant() -> Garden {
 
 fn own(tab: BrowserTab, name: Str, count: Str) { enter(tab, "{name} already owned", count) }
 
+fn tick(tab: BrowserTab, label: Str) {
+  tab.click("Design")
+  tab.click(label)
+  tab.click("In the ground")
+  tab.click("Shopping list")
+}
+
+fn sort_by(tab: BrowserTab, heading: Str) { tab.click(css(".stock th button", text: heading)) }
+
+fn have_and_buy(tab: BrowserTab, name: Str) -> (Text, Text) {
+  row = tab.texts(css(".stock tbody tr", showing: name))[0]
+  (tab.value("{name} already owned"), row.cut_last(' ').1 else "")
+}
+
+// Each is three plants.
+const five_kinds = [Stock.aster, :catmint, :lupine, :salvia, :yarrow]
+
+fn bed_of_five_kinds() -> Garden {
+  var garden = empty_garden(catalog())
+  for i, stock in five_kinds {
+    garden.set_group(i + 1, group_of(3, stock.number(), 80 + 140 * i, 90))
+  }
+
+  garden
+}
+
+fn names(tab: BrowserTab) -> List<Text> { tab.texts(css(".stock .plant")) }
+
 test "the list adds up a species' groups, and leaves out plants that didn't fit" {
   tab = open_at("Shopping list", pinks_and_a_giant())
   expect lines_to_buy(tab) == ["1 × Giant", "5 × Pink"] and tab.is_visible("To buy: 6 plants")
@@ -88,13 +116,6 @@ test "an empty bed has an empty list" {
   expect tab.is_visible("To buy: 0 plants") and tab.is_visible("Nothing is planted yet.")
 }
 
-fn tick(tab: BrowserTab, label: Str) {
-  tab.click("Design")
-  tab.click(label)
-  tab.click("In the ground")
-  tab.click("Shopping list")
-}
-
 test "plants in the ground come off the list, and those that are owned too come off only once" {
   set_time_limit(120s)
   tab = open_tab("/")
@@ -141,13 +162,6 @@ test "a phone shows all of the table's columns at once" {
   expect not tab.overflows_horizontally(css(".stock :is(th span, .plant)"))
 }
 
-fn sort_by(tab: BrowserTab, heading: Str) { tab.click(css(".stock th button", text: heading)) }
-
-fn have_and_buy(tab: BrowserTab, name: Str) -> (Text, Text) {
-  row = tab.texts(css(".stock tbody tr", showing: name))[0]
-  (tab.value("{name} already owned"), row.cut_last(' ').1 else "")
-}
-
 test "three clicks on Lupine's arrow are all Lupine's, however the table is sorted" {
   set_time_limit(120s)
   tab = open_tab("/")
@@ -164,20 +178,6 @@ test "three clicks on Lupine's arrow are all Lupine's, however the table is sort
   expect have_and_buy(tab, "Japanese anemone") == ("0", "3")
   expect have_and_buy(tab, "Foxglove") == ("0", "3")
 }
-
-// Each is three plants.
-const five_kinds = [Stock.aster, :catmint, :lupine, :salvia, :yarrow]
-
-fn bed_of_five_kinds() -> Garden {
-  var garden = empty_garden(catalog())
-  for i, stock in five_kinds {
-    garden.set_group(i + 1, group_of(3, stock.number(), 80 + 140 * i, 90))
-  }
-
-  garden
-}
-
-fn names(tab: BrowserTab) -> List<Text> { tab.texts(css(".stock .plant")) }
 
 // In the narrower window, the list to buy is above the table.
 test "no Have moves any row on the screen, in any order or window, and the figures follow at once" {

@@ -17,6 +17,13 @@ fn refusal(tab: BrowserTab) -> Text {
   tab.texts(css("dialog .alert")).join("")
 }
 
+fn open_form(is_new: Bool) -> BrowserTab {
+  if is_new { return open_new_form() }
+  tab = open_at("Plants", empty_bed())
+  tab.click("Edit Bulb")
+  tab
+}
+
 test "a plant of one's own is saved as it was described, and can be planted" {
   tab = open_new_form()
   tab.type("Name", " Winter iris ")
@@ -95,13 +102,6 @@ test "Escape asks before it throws away a name, and Cancel doesn't" {
   tab.click("New plant")
   tab.press("escape")
   expect tab.count(css("dialog")) == 0
-}
-
-fn open_form(is_new: Bool) -> BrowserTab {
-  if is_new { return open_new_form() }
-  tab = open_at("Plants", empty_bed())
-  tab.click("Edit Bulb")
-  tab
 }
 
 // What isn't a number counts as an entry too, though it couldn't be saved.

@@ -7,6 +7,36 @@ with test_tabs
 
 fn chosen(tab: BrowserTab) -> List<Text> { tab.texts(css(".spots [aria-pressed=true]")) }
 
+type Step = add | remove_first | remove_second | remove_last | rename | move | start_over
+
+fn take_step(tab: BrowserTab, step: Step) {
+  match step {
+    :add => tab.click("Add a spot")
+    :remove_first => tab.click("Remove Bench")
+    :remove_second => tab.click("Remove Path")
+    :remove_last => tab.click("Remove Gate")
+    :rename => enter(tab, "Name of spot 1", "Gate")
+    :move => tab.press_in("Move Bench", "left")
+    :start_over => for button in ["New", "Empty bed", "Replace"] { tab.click(button) }
+  }
+}
+
+// No step changes an eye height, and each spot has its own, so that says which one it is.
+fn eyes(tab: BrowserTab) -> List<Int> { saved_plan(tab).spots.map(spot => spot.eye) }
+
+fn chosen_eye(tab: BrowserTab) -> Int {
+  tab.value(css(".chosen input[type=number]")).to_int() else panic("no spot is chosen")
+}
+
+fn three_spots() -> Garden {
+  var garden = pink_behind_giant()
+  path = copy garden.spots[0]
+  garden.set_spot(0, Spot { ..path, name: "Bench", eye: 100 })
+  garden.add_spot(path)
+  garden.add_spot(Spot { ..path, name: "Gate", eye: 150 })
+  garden
+}
+
 test "an upstairs window sees over what hides a flower from the path" {
   tab = open_at("Spots", pink_behind_giant())
   expect tab.is_visible("4.0 m from the middle of the bed") and tab.is_disabled("Remove Path")
@@ -86,36 +116,6 @@ test "undoing and redoing the removal of another spot leaves the view as it was"
     tab.click(button)
     expect chosen(tab) == ["Kitchen window"] and tally(tab) == "280 flowers in view, 29 hidden"
   }
-}
-
-type Step = add | remove_first | remove_second | remove_last | rename | move | start_over
-
-fn take_step(tab: BrowserTab, step: Step) {
-  match step {
-    :add => tab.click("Add a spot")
-    :remove_first => tab.click("Remove Bench")
-    :remove_second => tab.click("Remove Path")
-    :remove_last => tab.click("Remove Gate")
-    :rename => enter(tab, "Name of spot 1", "Gate")
-    :move => tab.press_in("Move Bench", "left")
-    :start_over => for button in ["New", "Empty bed", "Replace"] { tab.click(button) }
-  }
-}
-
-// No step changes an eye height, and each spot has its own, so that says which one it is.
-fn eyes(tab: BrowserTab) -> List<Int> { saved_plan(tab).spots.map(spot => spot.eye) }
-
-fn chosen_eye(tab: BrowserTab) -> Int {
-  tab.value(css(".chosen input[type=number]")).to_int() else panic("no spot is chosen")
-}
-
-fn three_spots() -> Garden {
-  var garden = pink_behind_giant()
-  path = copy garden.spots[0]
-  garden.set_spot(0, Spot { ..path, name: "Bench", eye: 100 })
-  garden.add_spot(path)
-  garden.add_spot(Spot { ..path, name: "Gate", eye: 150 })
-  garden
 }
 
 test "through Undo and Redo of any step, any spot stays chosen for as long as it exists" {
