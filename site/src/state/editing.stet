@@ -1,4 +1,5 @@
-// What's selected, and what's being dragged.
+// What's selected, and what's being dragged. A drag ends in `release`, which saves its draft, or in
+// `cancel_drag`, which doesn't.
 import browser { document }
 import page
 import widgets/toasts
@@ -6,6 +7,7 @@ import ../art/chart { Chart }
 import ../rules/garden { InGround }
 import ../rules/moves { Handle, after_move, with_species_at }
 import ../rules/outline { Point }
+import ./draft
 import ./plan
 import ./viewing
 
@@ -28,7 +30,7 @@ var drag: Drag? = none
 var chosen_group: Int? = none
 
 // The group that was chosen may since have been removed.
-pub live selected = if @chosen_group is some(number) and plan.garden.groups.has(number) {
+pub live selected = if @chosen_group is some(number) and plan.shown.groups.has(number) {
   some(number)
 } else {
   none
@@ -38,7 +40,7 @@ pub live is_dragging = @drag is not none
 
 // A species that's being carried, and where the pointer is, until it's over the bed.
 pub live in_the_air: (Int, F64, F64)? = match @drag {
-  some(Drag { held: :from_list(species), to: some((x, y)), .. }) if not plan.has_draft =>
+  some(Drag { held: :from_list(species), to: some((x, y)), .. }) if draft.garden is none =>
     (species, x, y)
   else => none
 }
@@ -78,7 +80,7 @@ fn begin(held: Held, event: PointerEvent) {
   if event.button != 0 { return }
 
   // A second finger takes over from the first, whose drag is given up.
-  plan.drop_draft()
+  cancel_drag()
   @drag = Drag { held, pointer: event.id, from: (event.client_x, event.client_y) }
   if held is :on_plan(handle) { leave_field_for(handle) }
 }
@@ -133,33 +135,36 @@ pub fn follow(event: PointerEvent, chart: Chart) {
     return
   }
 
-  if moved is some(garden) { plan.show_draft(garden) }
+  if moved is some(garden) { draft.show(garden) }
 }
 
 pub fn carry(event: PointerEvent, place: Point?) {
   if track(event) is none { return }
   some(:from_list(species)) = @drag?.held else return
   if place is some(center) and with_species_at(plan.saved, species, center) is some(garden) {
-    plan.show_draft(garden)
+    draft.show(garden)
   } else {
-    plan.drop_draft()
+    draft.discard()
   }
 }
 
 pub fn release(event: PointerEvent) {
   if @drag?.pointer != event.id { return }
-  if @drag?.held is some(:from_list(_)) and plan.has_draft { select(plan.saved.next_group()) }
+  if @drag?.held is some(:from_list(_)) and draft.garden is not none {
+    select(plan.saved.next_group())
+  }
+
   if @drag is some(Drag { held: :on_plan(handle), refusal: some(refusal), .. }) {
     refuse_move(handle, refusal)
   }
 
   @drag = none
-  plan.keep_draft()
+  if draft.garden is some(dropped) { plan.replace_with(dropped) }
 }
 
 pub fn cancel_drag() {
   @drag = none
-  plan.drop_draft()
+  draft.discard()
 }
 
 pub fn nudge(handle: Handle, event: KeyEvent) {

@@ -5,6 +5,7 @@ import ../rules/garden { Garden }
 import ../rules/outline { Bounds, Outline }
 import ../rules/shapes { Shape }
 import ../state/editing
+import ../state/history
 import ../state/plan
 
 type Length = Int where 50 <= it <= 3000, "A bed is from 50 to 3000 cm each way."
@@ -30,12 +31,12 @@ fn start_from(shape: Shape) {
 pub view BedForm() {
   // Whether a field's number was last changed by typing, and not by its arrows.
   var is_typed = false
-  live outline = plan.garden.bed.outline
+  live outline = plan.shown.bed.outline
   live bounds = @outline.bounds()
 
   // A stretch rounds each corner and digs up what's left outside, so steps mustn't add up.
   fn resize(width: Int, depth: Int) {
-    from = if @is_typed { plan.saved } else { plan.start_of_run }
+    from = if @is_typed { plan.saved } else { history.start_of_run(plan.saved) }
     garden = reshaped(from, from.bed.outline.resized(width, depth)) else return
     if @is_typed { plan.replace_with(garden) } else { plan.continue_run(garden) }
   }
@@ -59,7 +60,7 @@ pub view BedForm() {
     <div
       class="sizes"
       on.input={@is_typed = event.input_type is not ("insertReplacementText" | "")}
-      on.focusout={plan.end_run()}
+      on.focusout={history.end_run()}
     >
       <label>
         "Width in cm"

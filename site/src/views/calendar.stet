@@ -42,7 +42,7 @@ fn open_design(month: Month, group: Int?) {
 }
 
 view Postcard(month: Month) {
-  live sightings = look(plan.garden, viewing.viewer, month, viewing.year)
+  live sightings = look(plan.shown, viewing.viewer, month, viewing.year)
   live display = viewing.displays[Int(month)]
 
   <button
@@ -63,11 +63,11 @@ Row is fields.Fields
 
 // Groups are listed in the order that they come into flower.
 fn rows() -> List<Row> {
-  plan.garden.groups
+  plan.shown.groups
     .map((group, it) => Row {
       group,
       species: it.species,
-      name: plan.garden.species_for(it.species).name,
+      name: plan.shown.species_for(it.species).name,
     })
     .sorted_by(
       row => (
@@ -101,7 +101,7 @@ view BloomChart() {
 }
 
 view BloomCell(row: Row, month: Month) {
-  species = plan.garden.species.get(row.species) else return
+  species = plan.shown.species.get(row.species) else return
 
   if viewing.displays[Int(month)].showing(row.group) is some(showing) {
     <button

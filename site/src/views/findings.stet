@@ -13,11 +13,11 @@ import ../state/panels
 import ../state/plan
 import ../state/viewing
 
-live inside = spots_in_bed(plan.garden)
-live hidden = hidden_groups(plan.garden, viewing.displays)
+live inside = spots_in_bed(plan.shown)
+live hidden = hidden_groups(plan.shown, viewing.displays)
 live bare = bare_spells(viewing.displays)
 live crowded = crowded_groups(viewing.squeezes)
-live short = short_groups(plan.garden)
+live short = short_groups(plan.shown)
 
 // The year from each of the other spots. It waits for a drag to end, which keeps the drag smooth.
 live outlooks = plan.saved.spots
@@ -54,8 +54,8 @@ view ShowMe(on.show) {
 
 // `group` is the one that's best moved, and `other` is moved instead if that's in the ground.
 view Remedies(group: Int, other: Int, on.show) {
-  live movable = group_to_move(plan.garden, group, other)
-  live in_ground = [group, other].first_where(it => plan.garden.is_in_ground(it))
+  live movable = group_to_move(plan.shown, group, other)
+  live in_ground = [group, other].first_where(it => plan.shown.is_in_ground(it))
 
   if @movable is none {
     <p>
@@ -66,7 +66,7 @@ view Remedies(group: Int, other: Int, on.show) {
       }
     </p>
   } else if @in_ground is some(fixed) {
-    <p>"{plan.garden.group_name(fixed)} is in the ground, so it stays put."</p>
+    <p>"{plan.shown.group_name(fixed)} is in the ground, so it stays put."</p>
   }
   <footer>
     <ShowMe on.show={on.show()}/>
@@ -76,7 +76,7 @@ view Remedies(group: Int, other: Int, on.show) {
         if @in_ground is none {
           "Find a better place"
         } else {
-          "Find a better place for {plan.garden.group_name(moved)}"
+          "Find a better place for {plan.shown.group_name(moved)}"
         }
       </button>
     }
@@ -84,7 +84,7 @@ view Remedies(group: Int, other: Int, on.show) {
 }
 
 view InsideCard(index: Size) {
-  spot = plan.garden.spots.get(index) else return
+  spot = plan.shown.spots.get(index) else return
 
   <article data-kind="inside">
     <h3><Icon name={icons.map_pin}/>"{spot.name} is inside the bed"</h3>
@@ -102,7 +102,7 @@ view HiddenCard(found: HiddenGroup) {
   )
 
   // What's in the way is only offered a move if the hidden group can't have one.
-  live stand_in = if plan.garden.is_in_ground(@showing.group) {
+  live stand_in = if plan.shown.is_in_ground(@showing.group) {
     found.culprit
   } else {
     @showing.group
@@ -117,14 +117,14 @@ view HiddenCard(found: HiddenGroup) {
   <article data-kind="hidden">
     <h3>
       <Icon name={icons.eye_off}/>
-      "{plan.garden.group_name(@showing.group)} is hidden in {describe(found.months)}"
+      "{plan.shown.group_name(@showing.group)} is hidden in {describe(found.months)}"
     </h3>
     <p>
       "In {found.worst.label}, {@showing.seen} of its {@showing.total().with_noun("flower", "flowers")} can be seen. "
       if found.culprit == @showing.group {
         "Its own plants are in the way."
       } else {
-        "{plan.garden.group_name(found.culprit)} is in the way."
+        "{plan.shown.group_name(found.culprit)} is in the way."
       }
       if @better_spot is some((name, _)) { " It shows better from {name}." }
     </p>
@@ -161,7 +161,7 @@ view BareCard(months: List<Month>) {
 
 view ShortCard(found: ShortGroup) {
   <article data-kind="short">
-    <h3><Icon name={icons.circle_alert}/>"{plan.garden.group_name(found.group)} doesn't fit"</h3>
+    <h3><Icon name={icons.circle_alert}/>"{plan.shown.group_name(found.group)} doesn't fit"</h3>
     <p>
       "There's room for {found.planted} of its {found.wanted}. The rest aren't drawn or on the shopping list."
     </p>
@@ -170,9 +170,9 @@ view ShortCard(found: ShortGroup) {
 }
 
 view CrowdedCard(found: CrowdedGroups) {
-  live first = plan.garden.group_name(found.first)
-  live second = plan.garden.group_name(found.second)
-  live can_both_move = not [found.first, found.second].any(it => plan.garden.is_in_ground(it))
+  live first = plan.shown.group_name(found.first)
+  live second = plan.shown.group_name(found.second)
+  live can_both_move = not [found.first, found.second].any(it => plan.shown.is_in_ground(it))
 
   fn show() {
     viewing.show_year(found.from)

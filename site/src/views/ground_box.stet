@@ -13,8 +13,8 @@ pub view GroundBox(number: Int, ...input) {
   <label>
     <input
       type="checkbox"
-      checked={plan.garden.is_in_ground(number)}
-      disabled={plan.garden.bed.count_of(number) == 0}
+      checked={plan.shown.is_in_ground(number)}
+      disabled={plan.shown.bed.count_of(number) == 0}
       on.change={tick(checked)}
       ...
     />

@@ -14,10 +14,10 @@ import ./portrait { Portrait }
 pub view Inspector(number: Int) {
   fn set(changed: Group) { plan.change(garden => garden.set_group(number, changed)) }
 
-  group = plan.garden.groups.get(number) else return
-  species = plan.garden.species_for(group.species)
-  planted = plan.garden.bed.plants_of(number).size
-  is_in_ground = plan.garden.is_in_ground(number)
+  group = plan.shown.groups.get(number) else return
+  species = plan.shown.species_for(group.species)
+  planted = plan.shown.bed.plants_of(number).size
+  is_in_ground = plan.shown.is_in_ground(number)
 
   <section class="inspector" aria-label="Selected group">
     <header>
@@ -65,7 +65,7 @@ pub view Inspector(number: Int) {
     </div>
     <div class="ground">
       <GroundBox number={number}/>
-      if plan.garden.in_ground.get(number) is some(years) {
+      if plan.shown.in_ground.get(number) is some(years) {
         <label>
           "Years there already"
           <input
@@ -83,7 +83,7 @@ pub view Inspector(number: Int) {
         "Untick first to move, change or remove it."
       } else if planted < group.count {
         "There's room here for {planted} of the {group.count}."
-      } else if inherited_gap(plan.garden, number) is some(gap) {
+      } else if inherited_gap(plan.shown, number) is some(gap) {
         "They stand at least {gap} cm apart. Moving or changing the group makes that {group.pitch(species.spread)}."
       } else if planted > 1 {
         "Plant them {group.pitch(species.spread)} cm apart."
@@ -107,7 +107,7 @@ pub view Inspector(number: Int) {
 
 fn progress(number: Int, species: Species) -> Text {
   month = viewing.month
-  height = species.height_in(month, plan.garden.age_of(number, viewing.year))
+  height = species.height_in(month, plan.shown.age_of(number, viewing.year))
   if height == 0 { return "Dormant in {month.label}" }
   showing = viewing.display.showing(number) else return "{height} cm tall in {month.label}"
   "{height} cm tall, {showing.seen} of {showing.total().with_noun("flower", "flowers")} in view"

@@ -8,9 +8,11 @@ import widgets/menus
 import widgets/tabs
 import widgets/toasts
 import ../rules/garden { Garden }
+import ../state/history
 import ../state/panels { Screen }
 import ../state/plan
 import ../state/replacing
+import ../state/unread
 import ./help { Help }
 import ./replace_question { ReplaceQuestion }
 
@@ -33,7 +35,7 @@ pub view Masthead() {
       class="ghost icon"
       aria-label="Undo"
       data-tip="Undo"
-      disabled={not plan.can_undo}
+      disabled={not history.can_undo}
       on.click={plan.step_back()}
     >
       <Icon name={icons.undo_2}/>
@@ -42,7 +44,7 @@ pub view Masthead() {
       class="ghost icon"
       aria-label="Redo"
       data-tip="Redo"
-      disabled={not plan.can_redo}
+      disabled={not history.can_redo}
       on.click={plan.step_forward()}
     >
       <Icon name={icons.redo_2}/>
@@ -76,16 +78,14 @@ pub view Masthead() {
     </button>
     if @shows_help { <Help on.close={@shows_help = false}/> }
     if replacing.proposed is some(replacement) { <ReplaceQuestion replacement={replacement}/> }
-    if plan.is_unreadable or plan.has_set_aside { <UnreadPlan/> }
+    if unread.exists { <UnreadPlan/> }
   </header>
 }
 
 view UnreadPlan() {
   fn discard() {
     question = "Discard the plan that couldn't be read?"
-    if await dialog.confirm(question, accept: "Discard", is_destructive: true) {
-      plan.discard_set_aside()
-    }
+    if await dialog.confirm(question, accept: "Discard", is_destructive: true) { unread.discard() }
   }
 
   <div class="alert warning" role="alert">
@@ -96,7 +96,7 @@ view UnreadPlan() {
     }
     <button
       class="small"
-      on.click={Files.download(File([plan.unread_text()], "flower-border-unread.json"))}
+      on.click={Files.download(File([unread.saved_text()], "flower-border-unread.json"))}
     >
       "Download it"
     </button>

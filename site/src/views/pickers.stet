@@ -7,7 +7,7 @@ import ../state/viewing
 
 pub view SpotPicker(...div) {
   <div class="spots segmented" role="group" aria-label="Look from" ...>
-    for index, spot in plan.garden.spots key index {
+    for index, spot in plan.shown.spots key index {
       <button
         class="small"
         aria-pressed={index == viewing.spot_index}

@@ -30,15 +30,15 @@ view Pin(handle: Handle, at: Point, children: view(), ...button) {
 }
 
 pub view GroupLabel(number: Int, group: Group) {
-  name = plan.garden.species.get(group.species)?.name else return
-  is_in_ground = plan.garden.is_in_ground(number)
+  name = plan.shown.species.get(group.species)?.name else return
+  is_in_ground = plan.shown.is_in_ground(number)
 
   <Pin
     class="label"
-    class.short={plan.garden.bed.plants_of(number).size < group.count}
+    class.short={plan.shown.bed.plants_of(number).size < group.count}
     class.in-ground={is_in_ground}
     handle={:group(number)}
-    at={label_place(plan.garden, number, group)}
+    at={label_place(plan.shown, number, group)}
     aria-label="Group {number}, {name}"
     aria-description={if is_in_ground { some("In the ground") } else { none }}
     aria-pressed={editing.selected == number}
@@ -92,7 +92,7 @@ pub view OutlineHandles(outline: Outline) {
 }
 
 pub view SpotMarker(index: Size, spot: Spot) {
-  live distance = spot.at.distance(plan.garden.bed.outline.bounds().center())
+  live distance = spot.at.distance(plan.shown.bed.outline.bounds().center())
 
   <Pin
     class="spot"

@@ -7,13 +7,13 @@ import ./ground_box { GroundBox }
 import ./planting_drawing { PlantingDrawing }
 
 pub view Planting() {
-  live listings = listings_of(plan.garden)
+  live listings = listings_of(plan.shown)
 
   <div class="planting">
     <header>
       <h2>
         <small class="muted">"Planting plan"</small>
-        " {still_to_plant(plan.garden).with_noun("plant", "plants")} still to plant"
+        " {still_to_plant(plan.shown).with_noun("plant", "plants")} still to plant"
       </h2>
       if not @listings.is_empty() {
         <button class="small" on.click={Window.print()}><Icon name={icons.printer}/>"Print"</button>
@@ -39,8 +39,8 @@ pub view Planting() {
 }
 
 view KeyEntry(listing: Listing) {
-  group = plan.garden.groups.get(listing.group) else return
-  species = plan.garden.species_for(group.species)
+  group = plan.shown.groups.get(listing.group) else return
+  species = plan.shown.species_for(group.species)
 
   <li data-group="{listing.group}">
     <div class="about">
@@ -51,7 +51,7 @@ view KeyEntry(listing: Listing) {
     <span class="count">{listing.places.size.with_noun("plant", "plants")}</span>
     <GroundBox
       number={listing.group}
-      aria-label="In the ground: {plan.garden.group_name(listing.group)}"
+      aria-label="In the ground: {plan.shown.group_name(listing.group)}"
     />
     <p class="places">
       for index, place in listing.places key index {

@@ -7,7 +7,7 @@ import ../rules/planting { Listing }
 import ../state/plan
 
 pub view PlantingDrawing(listings: List<Listing>) {
-  live outline = plan.garden.bed.outline
+  live outline = plan.shown.bed.outline
   live bounds = @outline.bounds()
   live marks = listings.flat_map(listing => listing.places.map(place => Mark {
     group: listing.group,
@@ -113,7 +113,7 @@ view MarkedGroup(listing: Listing, point: F64) {
 
   <g
     data-group="{listing.group}"
-    class.in-ground={plan.garden.is_in_ground(listing.group)}
+    class.in-ground={plan.shown.is_in_ground(listing.group)}
     style.--pen="{pen}px"
   >
     for index, place in listing.places key index {

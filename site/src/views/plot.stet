@@ -11,7 +11,7 @@ import ./drawing { Drawing }
 import ./pins { GroupLabel, OutlineHandles, SpotMarker }
 
 pub view Plot() {
-  live outline = plan.garden.bed.outline
+  live outline = plan.shown.bed.outline
 
   <div class="plot" role="presentation" on.click={if event.target_is_self { editing.select(none) }}>
     <div
@@ -29,7 +29,7 @@ pub view Plot() {
           on.click={editing.select(none)}
         />
         <path class="grid" d={panels.chart.grid()}/>
-        for number, _ in plan.garden.groups { <GroupOfPlants number={number}/> }
+        for number, _ in plan.shown.groups { <GroupOfPlants number={number}/> }
         if panels.side == :spots {
           (eye, middle) = (viewing.spot.at, @outline.bounds().center())
           <line class="gaze" x1={eye.x} y1={eye.y} x2={middle.x} y2={middle.y}/>
@@ -38,14 +38,14 @@ pub view Plot() {
       if panels.side == :bed {
         <OutlineHandles outline={@outline}/>
       } else if panels.side != :spots {
-        for number, group in plan.garden.groups { <GroupLabel number={number} group={group}/> }
+        for number, group in plan.shown.groups { <GroupLabel number={number} group={group}/> }
       }
-      for index, spot in plan.garden.spots key index { <SpotMarker index={index} spot={spot}/> }
+      for index, spot in plan.shown.spots key index { <SpotMarker index={index} spot={spot}/> }
     </div>
-    if not plan.garden.groups.is_empty() and panels.side is :advice | :plants {
+    if not plan.shown.groups.is_empty() and panels.side is :advice | :plants {
       <p class="hint">"Drag a group, and watch the view change."</p>
     }
-    if plan.garden.groups.is_empty() and panels.side == :advice {
+    if plan.shown.groups.is_empty() and panels.side == :advice {
       <button class="primary invitation" on.click={panels.browse_plants(none)}>
         "Choose some plants"
       </button>
@@ -59,7 +59,7 @@ view GroupOfPlants(number: Int) {
   <g
     class="group"
     class.selected={editing.selected == number}
-    class.in-ground={plan.garden.is_in_ground(number)}
+    class.in-ground={plan.shown.is_in_ground(number)}
     on.pointerdown={editing.grab(:group(number), event)}
     on.pointermove={}
   >
@@ -68,7 +68,7 @@ view GroupOfPlants(number: Int) {
 }
 
 view PlantFromAbove(figure: Figure) {
-  species = plan.garden.species.get(figure.plant.species) else return
+  species = plan.shown.species.get(figure.plant.species) else return
 
   <g
     class="plant"
@@ -82,7 +82,7 @@ view PlantFromAbove(figure: Figure) {
     } else {
       <Drawing sprite={Sprite(figure, species, viewing.month)} is_from_above={true}/>
     }
-    if plan.garden.is_in_ground(figure.plant.group) {
+    if plan.shown.is_in_ground(figure.plant.group) {
       <circle class="ground" r={figure.plant.ground}/>
     }
     <circle class="reach" r={figure.radius}/>

@@ -9,9 +9,9 @@ import ../state/plan
 import ../state/viewing
 import ./drawing { Drawing }
 
-live corners = plan.garden.bed.outline.corners
+live corners = plan.shown.bed.outline.corners
 live scenery = Scenery(@corners, viewing.viewer)
-live frame = frame_for(plan.garden, viewing.viewer)
+live frame = frame_for(plan.shown, viewing.viewer)
 
 // `children` are drawn over the plants.
 pub view Scene(month: Month, sightings: List<Sighting>, children: view(), ...svg) {
@@ -51,7 +51,7 @@ pub view Markings() {
 view Standing(figure: Figure, month: Month) {
   live footing = Footing(figure, viewing.viewer)
 
-  species = plan.garden.species.get(figure.plant.species) else return
+  species = plan.shown.species.get(figure.plant.species) else return
 
   // The ground under a plant is a circle, seen at a slant.
   slant = min(@footing.y / 1000.0, 0.45)

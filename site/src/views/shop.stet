@@ -28,7 +28,7 @@ Row is fields.Fields
 
 fn rows_for(needs: [Need]) -> List<Row> {
   var rows = needs.map(need => {
-    species = plan.garden.species_for(need.species)
+    species = plan.shown.species_for(need.species)
     Row {
       species: need.species,
       name: species.name,
@@ -53,7 +53,7 @@ pub view Shop() {
   var held_height: F64? = none
 
   fn set_owned(species: Int, count: Owned) {
-    if @held_rows.is_empty() { @held_rows = rows_for(needs_of(plan.garden)) }
+    if @held_rows.is_empty() { @held_rows = rows_for(needs_of(plan.shown)) }
     if page.rect(".slip") is some(slip)
         and page.rect(".stock") is some(stock)
         and slip.y < stock.y {
@@ -88,7 +88,7 @@ pub view Shop() {
 }
 
 view StockTable(held_rows: List<Row>, on.own: (Int, Owned), on.sort) {
-  live rows = rows_for(needs_of(plan.garden))
+  live rows = rows_for(needs_of(plan.shown))
 
   // A phone has room for all five columns only if they're narrow (shop.css).
   live is_narrow = viewport.width < 576
@@ -122,7 +122,7 @@ view StockTable(held_rows: List<Row>, on.own: (Int, Owned), on.sort) {
       row = @rows.first_where(it => it.species == sorted.species) else return
       match field {
         "name" => <span class="plant">
-          if plan.garden.species.get(row.species) is some(species) {
+          if plan.shown.species.get(row.species) is some(species) {
             <Portrait class="thumb" species={species}/>
           }
           {row.name}
@@ -162,7 +162,7 @@ action copy_list(text: Text) {
 }
 
 view Slip(height: F64?) {
-  live rows = rows_for(shopping_list(plan.garden))
+  live rows = rows_for(shopping_list(plan.shown))
   live total = @rows.sum(row => row.to_buy)
 
   // The old line goes, so the focus moves to the new plant's, or to the heading if it has none.
@@ -176,7 +176,7 @@ view Slip(height: F64?) {
 
   <section class="slip" class.held={height is not none} style.--held-height="{height else 0.0}px">
     <h2 id="to-buy" tabindex="-1">"To buy: {@total.with_noun("plant", "plants")}"</h2>
-    if plan.garden.bed.plants.is_empty() {
+    if plan.shown.bed.plants.is_empty() {
       <p class="muted">"Plants appear here as you put them in the bed."</p>
     } else if @rows.is_empty() {
       <p class="muted">"You already have every plant in the plan."</p>

@@ -18,13 +18,13 @@ pub view SpotsForm() {
     <p class="muted">
       "Drag a spot on the plan to where you stand or sit. The view, the counts and the advice all follow the one that's chosen."
     </p>
-    for index, spot in plan.garden.spots key index { <SpotCard index={index} spot={spot}/> }
+    for index, spot in plan.shown.spots key index { <SpotCard index={index} spot={spot}/> }
     <button on.click={add()}><Icon name={icons.plus}/>"Add a spot"</button>
   </div>
 }
 
 view SpotCard(index: Size, spot: Spot) {
-  live distance = spot.at.distance(plan.garden.bed.outline.bounds().center())
+  live distance = spot.at.distance(plan.shown.bed.outline.bounds().center())
 
   fn set(changed: Spot) { plan.change(garden => garden.set_spot(index, changed)) }
 
@@ -48,7 +48,7 @@ view SpotCard(index: Size, spot: Spot) {
       <button
         class="ghost icon small"
         aria-label="Remove {spot.name}"
-        disabled={plan.garden.spots.size == 1}
+        disabled={plan.shown.spots.size == 1}
         on.click={if event.click_count < 2 { remove() }}
       >
         <Icon name={icons.trash_2}/>

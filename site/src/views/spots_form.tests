@@ -1,5 +1,6 @@
+import json
 import test_tabs { BrowserTab, css, open_tab }
-import ../helpers { enter, open_at, saved_plan, tally }
+import ../helpers { enter, open_at, open_with, saved_plan, storage_key, tally }
 import ../rules/garden { Garden }
 import ../rules/samples { pink_behind_giant }
 
@@ -137,6 +138,12 @@ test "through Undo and Redo of any step, any spot stays chosen for as long as it
 
     tab.click(there)
   }
+}
+
+test "the spot that the page opens on is followed too, though it was never chosen by hand" {
+  tab = open_with(pink_behind_giant())
+  tab.store(:local, storage_key, json.encode(three_spots()))
+  expect chosen(tab) == ["Path"] and saved_plan(tab).spots[0].name == "Bench"
 }
 
 test "the chosen spot stays chosen when another tab removes or restores an earlier one" {

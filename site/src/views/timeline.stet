@@ -58,6 +58,6 @@ view MonthBar(display: Display, fullest: Int) {
 
 fn seen_in_color(display: Display, color: Color) -> Int {
   display.showings
-    .filter(it => plan.garden.species.get(it.species)?.color == color)
+    .filter(it => plan.shown.species.get(it.species)?.color == color)
     .sum(it => it.seen)
 }
