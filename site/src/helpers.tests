@@ -42,6 +42,8 @@ pub fn enter(tab: BrowserTab, field: Str, text: Str) {
   tab.press("enter")
 }
 
+pub fn own(tab: BrowserTab, name: Str, count: Str) { enter(tab, "{name} already owned", count) }
+
 // Clicks one of the arrows at the end of a number field.
 pub fn click_arrow(tab: BrowserTab, field: Str, is_up: Bool = true) {
   box = tab.bounding_box(field)

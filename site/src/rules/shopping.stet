@@ -1,16 +1,29 @@
 // What to buy. It's counted from the plants in the bed, which are the ones that are drawn, and not
 // from the numbers that the groups asked for.
+import fields { Fields }
 import ./garden { Garden }
 
 // `owned` counts all that the gardener has, planted or not, so it may include those in the ground.
-pub data Need { key species: Int, planted: Int, in_ground: Int, owned: Int, to_buy: Int }
+pub data Need {
+  key species: Int,
+  name: Text,
+  latin: Text,
+  planted: Int,
+  in_ground: Int,
+  owned: Int,
+  to_buy: Int,
+}
+
+pub Need is Fields
 
 fn need_for(garden: Garden, species: Int) -> Need {
   planted = garden.bed.plants.count(plant => plant.species == species)
   in_ground =
     garden.bed.plants.count(plant => plant.species == species and garden.is_in_ground(plant.group))
   owned = garden.owned.get(species) else 0
-  Need { species, planted, in_ground, owned, to_buy: max(0, planted - max(in_ground, owned)) }
+  to_buy = max(0, planted - max(in_ground, owned))
+  (name, latin) = (garden.species_for(species).name, garden.species_for(species).latin)
+  Need { species, name, latin, planted, in_ground, owned, to_buy }
 }
 
 spec fn drawn(garden: Garden, species: Int) -> Int {
