@@ -1,5 +1,6 @@
 // The part of the garden that the plan shows, and where things go on it.
 import ../rules/garden { Garden }
+import ../rules/group { Group }
 import ../rules/outline { Bounds, Point }
 
 pub data Chart { bounds: Bounds }
@@ -55,6 +56,14 @@ pub fn Chart.grid(self) -> Text {
     .filled_by(121, i => 100 * (i - 60))
     .map(step => "M{x + step} {y - 6000}v12000M{x - 6000} {y + step}h12000")
     .join("")
+}
+
+// Where a group's label goes: on its middle plant, or where its plants would be.
+pub fn label_place(garden: Garden, number: Int, group: Group) -> Point {
+  places = garden.bed.plants_of(number).map(plant => plant.at)
+  middle = Bounds.around(places).center()
+  places.min_by(place => place.squared_distance(middle))
+    else garden.bed.outline.bounds().nearest_to(group.center)
 }
 
 pub fn meters(centimeters: F64) -> Text { "{(centimeters / 100.0).to_fixed(1)} m" }

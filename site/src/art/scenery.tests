@@ -3,7 +3,7 @@ import ../rules/figure { Bloom }
 import ../rules/garden { EyeHeight, Spot }
 import ../rules/group { Group }
 import ../rules/month { Month }
-import ../rules/samples { Plantings, bed_with, empty_bed, giant, group_of, pink, planted }
+import ../rules/samples { SampleGroups, bed_from, bed_with, empty_bed, giant, group_of, pink }
 import ../rules/sight { Hidden, look }
 import ../rules/species { Species, Year }
 import ./overhead { overhead_layers }
@@ -95,12 +95,12 @@ type Near = Int where -600 <= it <= 1000
 
 // A panorama can't show a plant that the viewer is standing in, or what's steeply above or below.
 test "the picture has room for every flower that's counted" (
-  plantings: Plantings,
+  samples: SampleGroups,
   x: Near,
   y: Near,
   eye: EyeHeight,
 ) {
-  garden = planted(plantings)
+  garden = bed_from(samples)
   viewer = Viewer(garden, Spot { ..garden.spots[0], at: Point { x, y }, eye })
   frame = frame_for(garden, viewer)
   for month in [Month.april, :june, :august] {

@@ -1,14 +1,14 @@
 import ../rules/planting { listings_of }
-import ../rules/samples { Plantings, planted }
+import ../rules/samples { SampleGroups, bed_from }
 
 type Length = Int where 400 <= it <= 8000
 
 test "each group has one tag, which leads to one of its plants and hides no center or other tag" (
-  plantings: Plantings,
+  samples: SampleGroups,
   width: Length,
   is_phone: Bool,
 ) {
-  listings = listings_of(planted(plantings))
+  listings = listings_of(bed_from(samples))
   marks = listings.flat_map(it => it.places.map(place => Mark {
     group: it.group,
     place,

@@ -135,14 +135,14 @@ pub fn group_to_move(garden: Garden, preferred: Int, other: Int) -> Int? {
   [preferred, other].first_where(group => not garden.is_in_ground(group))
 }
 
-// A group that hasn't room for all its plants.
-pub data ShortGroup { group: Int, planted: Int, wanted: Int }
+// A group that hasn't room for all its plants. `fitted` is how many it has.
+pub data ShortGroup { group: Int, fitted: Int, wanted: Int }
 
 pub fn short_groups(garden: Garden) -> List<ShortGroup> {
   claim every it in result {
-    it.planted == garden.bed.plants.count(plant => plant.group == it.group)
+    it.fitted == garden.bed.plants.count(plant => plant.group == it.group)
       and garden.groups.get(it.group)?.count == it.wanted
-      and it.planted < it.wanted
+      and it.fitted < it.wanted
   }
 
   claim every number, group in garden.groups {
@@ -152,9 +152,9 @@ pub fn short_groups(garden: Garden) -> List<ShortGroup> {
 
   var found = List<ShortGroup>()
   for number, group in garden.groups {
-    planted = garden.bed.plants_of(number).size
-    if planted < group.count {
-      found.push(ShortGroup { group: number, planted, wanted: group.count })
+    fitted = garden.bed.plants_of(number).size
+    if fitted < group.count {
+      found.push(ShortGroup { group: number, fitted, wanted: group.count })
     }
   }
 

@@ -1,7 +1,7 @@
 import ./garden { EyeHeight }
 import ./samples {
-  Plantings, bed_with, bulb, empty_bed, from_path, giant, group_of, on_path, pink,
-  pink_behind_giant, planted,
+  SampleGroups, bed_from, bed_with, bulb, empty_bed, from_path, giant, group_of, on_path, pink,
+  pink_behind_giant,
 }
 import ./sight { Sighting, look }
 
@@ -26,8 +26,8 @@ test "a hidden group is reported with its months and the group in its way" {
   expect (found.showing.group, found.culprit, found.months) == (1, 2, [:june, :july])
 }
 
-test "no group is in the way of more flowers than the one that's blamed" (plantings: Plantings) {
-  garden = planted(plantings)
+test "no group is in the way of more flowers than the one that's blamed" (samples: SampleGroups) {
+  garden = bed_from(samples)
   viewer = on_path(garden)
   for warning in hidden_groups(garden, from_path(garden)) {
     sightings = look(garden, viewer, warning.worst, 3)
@@ -41,7 +41,7 @@ test "no group is in the way of more flowers than the one that's blamed" (planti
 test "a group that doesn't all fit is reported" {
   garden =
     bed_with([group_of(1, giant, 200, 100), group_of(3, bulb, 200, 100), group_of(3, pink, 50, 50)])
-  expect short_groups(garden) == [ShortGroup { group: 2, planted: 0, wanted: 3 }]
+  expect short_groups(garden) == [ShortGroup { group: 2, fitted: 0, wanted: 3 }]
 }
 
 test "the worst month is the one with the smallest share, and the culprit hides the most then" {

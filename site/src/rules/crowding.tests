@@ -2,7 +2,7 @@ import ./advice { CrowdedGroups, crowded_groups }
 import ./group { Group }
 import ./outline { Bounds }
 import ./samples {
-  Plantings, bed_with, bulb, from_path, giant, group_of, on_path, planted, with_in_ground,
+  SampleGroups, bed_from, bed_with, bulb, from_path, giant, group_of, on_path, with_in_ground,
 }
 import ./shapes { Shape }
 import ./sight { look }
@@ -25,11 +25,11 @@ test "plants crowd each other even if they're never above ground together" {
 
 // Every sample species is full-grown by year 3, so year 10 stands for any later one.
 test "a bed that's been there some years shows and crowds as a new one does that much later" (
-  plantings: Plantings,
+  samples: SampleGroups,
   years: YearsThere,
   year: Year,
 ) {
-  fresh = planted(plantings)
+  fresh = bed_from(samples)
   established = with_in_ground(fresh, fresh.groups.keys(), years: years)
   expect from_path(established, year: year) == from_path(fresh, year: min(year + years, 10))
   expect squeezes_in(established)

@@ -1,4 +1,4 @@
-import ./samples { Plantings, from_path, pink_behind_giant, planted }
+import ./samples { SampleGroups, bed_from, from_path, pink_behind_giant }
 
 test "a month counts only the flowers that are blooming and in view" {
   displays = from_path(pink_behind_giant())
@@ -11,8 +11,8 @@ test "a warning takes half of the flowers" {
   expect not Showing { group: 1, species: 1, seen: 3, behind: [[2], [2]] }.is_mostly_hidden()
 }
 
-test "the groups' flowers add up to the month's" (plantings: Plantings, year: Year) {
-  for display in from_path(planted(plantings), year: year) {
+test "the groups' flowers add up to the month's" (samples: SampleGroups, year: Year) {
+  for display in from_path(bed_from(samples), year: year) {
     expect display.showings.sum(it => it.seen) == display.seen
     expect display.showings.sum(it => it.behind.size) == display.hidden
   }

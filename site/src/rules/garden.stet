@@ -115,8 +115,9 @@ pub fn Garden.group_names(self, numbers: [Int]) -> Text {
   numbers.sorted().map(number => @group_name(number)).join(", ")
 }
 
-// Whether two plans have the same outline, species, spots, plants owned and groups in the ground.
-pub spec fn Garden.has_setting_of(self, other: Garden) -> Bool {
+// Whether two plans differ in nothing but their groups and those groups' plants. The same groups
+// are in the ground in both.
+pub spec fn Garden.is_same_but_for_groups(self, other: Garden) -> Bool {
   @bed.outline == other.bed.outline
     and identical(@species, other.species)
     and @spots == other.spots

@@ -1,5 +1,5 @@
 import ./samples {
-  Plantings, bed_with, bulb, empty_bed, giant, group_of, pink, places, planted, with_in_ground,
+  SampleGroups, bed_from, bed_with, bulb, empty_bed, giant, group_of, pink, places, with_in_ground,
 }
 
 fn nearest_gap(points: [Point]) -> F64 {
@@ -11,8 +11,8 @@ fn with_spread(take garden: Garden, species: Int, spread: Spread) -> Garden {
   garden
 }
 
-test "no group has more plants than were asked for, or has them too close" (plantings: Plantings) {
-  garden = planted(plantings)
+test "no group has more plants than were asked for, or has them too close" (samples: SampleGroups) {
+  garden = bed_from(samples)
   for number, group in garden.groups {
     found = places(garden, number)
     expect found.size <= group.count
@@ -21,8 +21,8 @@ test "no group has more plants than were asked for, or has them too close" (plan
   }
 }
 
-test "a plan reads back as it was saved" (plantings: Plantings) {
-  garden = planted(plantings)
+test "a plan reads back as it was saved" (samples: SampleGroups) {
+  garden = bed_from(samples)
   expect json.try_decode<Garden>(json.encode(garden)) == garden
 }
 

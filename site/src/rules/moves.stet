@@ -1,7 +1,8 @@
-// What happens when something on the plan is dragged, or nudged with the arrow keys.
-import ./garden { Garden, InGround, Setting, Spot }
+// The plan that comes of moving a group, a spot or a corner, of dropping a new group on the bed, or
+// of removing a corner.
+import ./garden { Garden, InGround, Spot }
 import ./group { Group }
-import ./outline { Bounds, Outline, Point, most_corners }
+import ./outline { Outline, Point, most_corners }
 
 // Moving the middle of an edge makes a new corner there.
 pub type Handle = group(Int) | spot(Size) | corner(Size) | edge(Size)
@@ -98,22 +99,4 @@ pub fn with_species_at(garden: Garden, species: Int, center: Point) -> Garden? {
 
   spread = (try garden.species.get(species)).spread
   with_group(garden, garden.next_group(), Group(species, spread, center))
-}
-
-// Each new spot starts a little farther round the bed than the last.
-pub fn new_spot(garden: Garden) -> Spot {
-  var number = garden.spots.size + 1
-  while garden.spots.any(spot => spot.name == "Seat {number}") { number += 1 }
-  (bounds, angle) = (garden.bed.outline.bounds(), 1.0 + 0.45 * F64(number))
-  at = bounds.center()
-    .moved(angle.cos() * F64(bounds.width() / 2 + 280), angle.sin() * F64(bounds.depth() / 2 + 280))
-  Spot { name: "Seat {number}", setting: :seat, at, eye: Setting.seat.eye }
-}
-
-// Where a group's label goes: on its middle plant, or where its plants would be.
-pub fn label_place(garden: Garden, number: Int, group: Group) -> Point {
-  places = garden.bed.plants_of(number).map(plant => plant.at)
-  middle = Bounds.around(places).center()
-  places.min_by(place => place.squared_distance(middle))
-    else garden.bed.outline.bounds().nearest_to(group.center)
 }

@@ -28,7 +28,7 @@ pub fn faults_of(garden: Garden, viewer: Viewer, year: Year) -> Faults {
 
   displays = displays_of(garden, viewer, year)
   Faults {
-    missing_plants: short_groups(garden).sum(short => short.wanted - short.planted),
+    missing_plants: short_groups(garden).sum(short => short.wanted - short.fitted),
     squeezes: squeezes_in(garden).filter(it => it.a.group != it.b.group).map(it => it.from),
     bare_months: displays.count(display => display.is_bare()),
     hidden_flowers: displays.sum(display => display.hidden),
@@ -84,21 +84,21 @@ fn places_to_try(garden: Garden, start: Point) -> List<Point> {
 
 spec fn is_rearranged(after: Garden, before: Garden) -> Bool {
   after.has_groups_of(before)
-    and after.has_setting_of(before)
+    and after.is_same_but_for_groups(before)
     and after.keeps_what_is_in_ground(before)
 }
 
 // The plan in which two groups have changed places.
-fn with_swap(garden: Garden, number: Int, other: Int) -> Garden? {
+fn with_places_exchanged(garden: Garden, number: Int, other: Int) -> Garden? {
   proved require not garden.is_in_ground(number) and not garden.is_in_ground(other)
-  claim if result is some(swapped) { is_rearranged(swapped, garden) }
+  claim if result is some(exchanged) { is_rearranged(exchanged, garden) }
 
   (group, neighbor) = (try garden.groups.get(number), try garden.groups.get(other))
-  var swapped = garden
-  swapped.remove_group(number)
-  swapped.set_group(other, Group { ..neighbor, center: group.center })
-  swapped.set_group(number, Group { ..group, center: neighbor.center })
-  swapped
+  var exchanged = garden
+  exchanged.remove_group(number)
+  exchanged.set_group(other, Group { ..neighbor, center: group.center })
+  exchanged.set_group(number, Group { ..group, center: neighbor.center })
+  exchanged
 }
 
 // The plans in which a group has moved, or has changed places with one of its nearest neighbors.
@@ -114,11 +114,11 @@ fn rearrangements(garden: Garden, number: Int) -> List<Garden> {
     .map((other, it) => (other, it))
     .filter(((other, _)) => other != number and not garden.is_in_ground(other))
     .sorted_by(((_, it)) => it.center.squared_distance(group.center))
-  swaps = neighbors[..min(neighbors.size, 16)].filter_map(
-    ((other, _)) => with_swap(garden, number, other)
+  exchanges = neighbors[..min(neighbors.size, 16)].filter_map(
+    ((other, _)) => with_places_exchanged(garden, number, other)
   )
 
-  moves + swaps
+  moves + exchanges
 }
 
 // The best rearrangement that mends something, if there's one.

@@ -3,8 +3,8 @@ import ./combs { Comb }
 import ./example { empty_garden, example_garden }
 import ./group { Drift, Spacing }
 import ./samples {
-  Few, Plantings, bed_with, bulb, ell_border, empty_bed, giant, group_of, on_path, pink,
-  pink_behind_giant, planted, swapped, with_in_ground,
+  Few, SampleGroups, bed_from, bed_with, bulb, ell_border, empty_bed, giant, group_of, on_path,
+  pink, pink_behind_giant, swapped, with_in_ground,
 }
 import ./shapes { Shape }
 
@@ -126,9 +126,9 @@ test "a group that's left outside an empty bed is brought back into it" {
 }
 
 test "a better place costs no group a plant, the year no flower in view, and no year its room" (
-  plantings: Plantings,
+  samples: SampleGroups,
 ) {
-  garden = planted(plantings)
+  garden = bed_from(samples)
   for number, _ in garden.groups {
     better = improve(garden, number, on_path(garden), 3) else continue
     for other, _ in garden.groups {
@@ -153,7 +153,7 @@ test "any group that's left outside a roomy bed is brought back into it, with al
   expect improve(garden, 1, on_path(garden), 3)?.bed.count_of(1) == count
 }
 
-test "no better place is found by moving a group that's in the ground, even in a swap" {
+test "no better place is found by moving a group that's in the ground, or by taking its place" {
   var garden = pink_behind_giant()
   garden.reshape(Shape.straight.filling(Bounds { left: 165, top: 0, right: 235, bottom: 184 }))
   (moved, ticked) = (each(1, 2), each(1, 2))

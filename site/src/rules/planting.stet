@@ -74,10 +74,10 @@ pub fn listings_of(garden: Garden) -> List<Listing> {
     every earlier in 0..later { result[earlier].group < result[later].group }
   }
 
-  planted_groups(garden).map(group => listing_of(garden, group))
+  groups_with_plants(garden).map(group => listing_of(garden, group))
 }
 
-fn planted_groups(garden: Garden) -> List<Int> {
+fn groups_with_plants(garden: Garden) -> List<Int> {
   claim every group in result { garden.groups.has(group) and garden.bed.count_of(group) > 0 }
   claim every plant in garden.bed.plants { result.has(plant.group) }
   claim every later in 0..result.size {

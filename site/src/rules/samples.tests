@@ -135,9 +135,9 @@ pub type Few = Int where 1 <= it <= 7
 pub type Kind = Int where 1 <= it <= 3
 
 // A group for a test to generate.
-pub data Planting { count: Few, species: Kind, x: Across, y: Down }
-pub type Plantings = List<Planting> where it.size <= 8
+pub data SampleGroup { count: Few, species: Kind, x: Across, y: Down }
+pub type SampleGroups = List<SampleGroup> where it.size <= 8
 
-pub fn planted(plantings: [Planting]) -> Garden {
-  bed_with(plantings.map(it => group_of(it.count, it.species, it.x, it.y)))
+pub fn bed_from(samples: [SampleGroup]) -> Garden {
+  bed_with(samples.map(it => group_of(it.count, it.species, it.x, it.y)))
 }

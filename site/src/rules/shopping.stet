@@ -3,12 +3,13 @@
 import fields { Fields }
 import ./garden { Garden }
 
-// `owned` counts all that the gardener has, planted or not, so it may include those in the ground.
+// `needed` counts the species' plants that are drawn in the bed. `owned` counts all that the
+// gardener has, planted or not, so it may include those in the ground.
 pub data Need {
   key species: Int,
   name: Text,
   latin: Text,
-  planted: Int,
+  needed: Int,
   in_ground: Int,
   owned: Int,
   to_buy: Int,
@@ -17,13 +18,13 @@ pub data Need {
 pub Need is Fields
 
 fn need_for(garden: Garden, species: Int) -> Need {
-  planted = garden.bed.plants.count(plant => plant.species == species)
+  needed = garden.bed.plants.count(plant => plant.species == species)
   in_ground =
     garden.bed.plants.count(plant => plant.species == species and garden.is_in_ground(plant.group))
   owned = garden.owned.get(species) else 0
-  to_buy = max(0, planted - max(in_ground, owned))
+  to_buy = max(0, needed - max(in_ground, owned))
   (name, latin) = (garden.species_for(species).name, garden.species_for(species).latin)
-  Need { species, name, latin, planted, in_ground, owned, to_buy }
+  Need { species, name, latin, needed, in_ground, owned, to_buy }
 }
 
 spec fn drawn(garden: Garden, species: Int) -> Int {
@@ -48,19 +49,19 @@ spec fn at_hand(garden: Garden, species: Int) -> Int {
 // The rows of the Needed, In the ground, Have and Buy table.
 pub fn needs_of(garden: Garden) -> List<Need> {
   claim every row in result {
-    row.planted == drawn(garden, row.species)
+    row.needed == drawn(garden, row.species)
       and row.in_ground == dug_in(garden, row.species)
       and row.owned == owned(garden, row.species)
       and row.to_buy
-        == if at_hand(garden, row.species) >= row.planted {
+        == if at_hand(garden, row.species) >= row.needed {
           0
         } else {
-          row.planted - at_hand(garden, row.species)
+          row.needed - at_hand(garden, row.species)
         }
   }
 
   // There's one row for each species that has a plant in the bed, and no other.
-  claim every row in result { row.planted > 0 }
+  claim every row in result { row.needed > 0 }
   claim every plant in garden.bed.plants {
     any row in result { row.species == plant.species }
   }
@@ -70,10 +71,10 @@ pub fn needs_of(garden: Garden) -> List<Need> {
   }
 
   prove every plant in garden.bed.plants {
-    garden.species.keys().has(plant.species) and need_for(garden, plant.species).planted > 0
+    garden.species.keys().has(plant.species) and need_for(garden, plant.species).needed > 0
   }
 
-  garden.species.keys().map(species => need_for(garden, species)).filter(need => need.planted > 0)
+  garden.species.keys().map(species => need_for(garden, species)).filter(need => need.needed > 0)
 }
 
 pub fn shopping_list(garden: Garden) -> List<Need> {

@@ -1,6 +1,6 @@
 import ./catalog { Stock, catalog }
 import ./outline { Coordinate }
-import ./samples { Plantings, bed_with, giant, group_of, pink, pink_behind_giant, planted }
+import ./samples { SampleGroups, bed_from, bed_with, giant, group_of, pink, pink_behind_giant }
 
 fn viewer_at(garden: Garden, x: Coordinate, y: Coordinate, eye: EyeHeight = 160) -> Viewer {
   Viewer(garden, Spot { name: "Here", setting: :path, at: Point { x, y }, eye })
@@ -53,11 +53,11 @@ test "a plant on the viewer's right has a positive bearing" {
 // The bed's middle is at (200, 100). The dot and cross products measure along and across the line
 // to it, which gives each bearing's cosine and sine with no angles.
 test "from any spot, a figure's bearing and distance lead back to its plant" (
-  plantings: Plantings,
+  samples: SampleGroups,
   at: Point,
 ) {
   if at == Point { x: 200, y: 100 } { return }
-  garden = planted(plantings)
+  garden = bed_from(samples)
   (ahead_x, ahead_y) = (F64(200 - at.x), F64(100 - at.y))
   for sighting in look(garden, viewer_at(garden, at.x, at.y), :june, 1) {
     figure = sighting.figure
@@ -103,13 +103,13 @@ fn model_hides(viewer: Viewer, blocker: Figure, target: Figure, bloom: Bloom, ma
 type Along = Int where -300 <= it <= 700
 
 test "the count agrees with rays traced over the plan, to within 2 cm" (
-  plantings: Plantings,
+  samples: SampleGroups,
   x: Along,
   is_behind: Bool,
   eye: EyeHeight,
   year: Year,
 ) {
-  garden = planted(plantings)
+  garden = bed_from(samples)
   viewer = viewer_at(garden, x, if is_behind { -300 } else { 500 }, eye: eye)
   for month in [Month.april, :june, :august] {
     sightings = look(garden, viewer, month, year)

@@ -75,10 +75,10 @@ fn harm_of(after: Garden, before: Garden) -> Harm? {
   short = before.groups
     .map((number, group) => ShortGroup {
       group: number,
-      planted: after.bed.count_of(number),
+      fitted: after.bed.count_of(number),
       wanted: group.count,
     })
-    .filter(it => it.planted < before.bed.count_of(it.group))
+    .filter(it => it.fitted < before.bed.count_of(it.group))
   if short.is_empty() and crowded.is_empty() { return none }
   Harm { short, crowded }
 }

@@ -1,5 +1,7 @@
 import ./advice { ShortGroup }
-import ./samples { Across, Down, Few, Plantings, bulb, giant, group_of, planted, with_in_ground }
+import ./samples {
+  Across, Down, Few, SampleGroups, bed_from, bulb, giant, group_of, with_in_ground,
+}
 import ./species { YearsThere }
 
 // A slow model: the first year in which each two groups have plants that are closer than three
@@ -23,13 +25,13 @@ fn first_years(garden: Garden) -> Map<(Int, Int), Int> {
 }
 
 test "spacing out does as the Spacing field would, or else gives every harm and no other" (
-  earlier: Plantings,
+  earlier: SampleGroups,
   count: Few,
   x: Across,
   y: Down,
   years: YearsThere,
 ) {
-  var garden = with_in_ground(planted(earlier), [1, 3], years: years)
+  var garden = with_in_ground(bed_from(earlier), [1, 3], years: years)
   (number, group) = (garden.next_group(), group_of(count, giant, x, y))
   garden.set_group(number, Group { ..group, spacing: :close })
 
@@ -43,7 +45,7 @@ test "spacing out does as the Spacing field would, or else gives every harm and 
   fit = wanted.bed.count_of(number)
   var short = List<ShortGroup>()
   if fit < garden.bed.count_of(number) {
-    short.push(ShortGroup { group: number, planted: fit, wanted: count })
+    short.push(ShortGroup { group: number, fitted: fit, wanted: count })
   }
 
   spaced = spaced_out(garden, number) catch harm {

@@ -3,7 +3,7 @@ import ./group { Group }
 import ./outline { Bounds }
 import ./shapes { Shape }
 import ./samples {
-  Kind, Plantings, bed_with, bulb, giant, group_of, pink, planted, swapped, with_in_ground,
+  Kind, SampleGroups, bed_from, bed_with, bulb, giant, group_of, pink, swapped, with_in_ground,
 }
 
 const nothing = Tally { plants: 0, groups: [] }
@@ -60,11 +60,11 @@ test "plants that a short group finds room for are counted" {
 }
 
 test "the figures add up, and there's a reason just when a place is given up" (
-  plantings: Plantings,
+  samples: SampleGroups,
   from: Kind,
   to: Kind,
 ) {
-  expect_it_adds_up(with_in_ground(planted(plantings), [2]), from, to)
+  expect_it_adds_up(with_in_ground(bed_from(samples), [2]), from, to)
 }
 
 test "that's so for every swap in the example too" {
@@ -75,7 +75,7 @@ test "that's so for every swap in the example too" {
   }
 }
 
-test "a group that was spaced as usual has no inherited gap" (plantings: Plantings) {
-  garden = planted(plantings)
+test "a group that was spaced as usual has no inherited gap" (samples: SampleGroups) {
+  garden = bed_from(samples)
   expect garden.groups.all((number, _) => inherited_gap(garden, number) is none)
 }

@@ -25,7 +25,7 @@ pub fn space_out(number: Int) {
 
 fn describe_harm(garden: Garden, harm: Harm) -> Text {
   losses = harm.short.map(
-    it => "only {it.planted} of the {it.wanted} plants in {garden.group_name(it.group)} would fit"
+    it => "only {it.fitted} of the {it.wanted} plants in {garden.group_name(it.group)} would fit"
   )
   crowding = harm.crowded.map(it => {
     (first, second) = (garden.group_name(it.first), garden.group_name(it.second))

@@ -163,7 +163,7 @@ view ShortCard(found: ShortGroup) {
   <article data-kind="short">
     <h3><Icon name={icons.circle_alert}/>"{plan.shown.group_name(found.group)} doesn't fit"</h3>
     <p>
-      "There's room for {found.planted} of its {found.wanted}. The rest aren't drawn or on the shopping list."
+      "There's room for {found.fitted} of its {found.wanted}. The rest aren't drawn or on the shopping list."
     </p>
     <Remedies group={found.group} other={found.group} on.show={editing.select(found.group)}/>
   </article>

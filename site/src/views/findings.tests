@@ -264,7 +264,7 @@ test "the example's masterwort changes places with the lupines, and comes into v
   expect places_in_key(tab, 8) == ["(240, 84)", "(290, 84)", "(341, 84)"]
 }
 
-test "a better place for the masterwort is a swap with the lupines, unless they're in the ground" {
+test "the masterwort changes places with the lupines, unless they're in the ground" {
   set_time_limit(120s)
   is_ticked = each(false, true)
   tab = open_with(with_in_ground(example_garden(), if is_ticked { [8][..] } else { [] }))

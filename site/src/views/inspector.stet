@@ -16,7 +16,7 @@ pub view Inspector(number: Int) {
 
   group = plan.shown.groups.get(number) else return
   species = plan.shown.species_for(group.species)
-  planted = plan.shown.bed.plants_of(number).size
+  fitted = plan.shown.bed.plants_of(number).size
   is_in_ground = plan.shown.is_in_ground(number)
 
   <section class="inspector" aria-label="Selected group">
@@ -78,14 +78,14 @@ pub view Inspector(number: Int) {
         </label>
       }
     </div>
-    <p id="fit" class="muted" class.short={planted < group.count}>
+    <p id="fit" class="muted" class.short={fitted < group.count}>
       if is_in_ground {
         "Untick first to move, change or remove it."
-      } else if planted < group.count {
-        "There's room here for {planted} of the {group.count}."
+      } else if fitted < group.count {
+        "There's room here for {fitted} of the {group.count}."
       } else if inherited_gap(plan.shown, number) is some(gap) {
         "They stand at least {gap} cm apart. Moving or changing the group makes that {group.pitch(species.spread)}."
-      } else if planted > 1 {
+      } else if fitted > 1 {
         "Plant them {group.pitch(species.spread)} cm apart."
       } else {
         "It spreads to {species.spread} cm."

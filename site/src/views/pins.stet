@@ -1,10 +1,10 @@
 // The markers on the plan: groups' labels, the bed's corners, and the viewing spots.
 import icons { Icon }
 import widgets/toasts
-import ../art/chart { meters }
+import ../art/chart { label_place, meters }
 import ../rules/garden { Spot }
 import ../rules/group { Group }
-import ../rules/moves { Handle, label_place, without_corner }
+import ../rules/moves { Handle, without_corner }
 import ../rules/outline { Outline, Point }
 import ../state/editing
 import ../state/panels

@@ -1,4 +1,5 @@
-// The list of plants to buy, which can be copied, downloaded or printed, and has a Swap on each line.
+// The list of plants to buy, which can be copied, downloaded or printed, and has a Swap on each
+// line.
 import browser
 import icons { Icon }
 import widgets/toasts

@@ -89,7 +89,7 @@ pub view SpeciesForm(number: Int?) {
       </div>
       if not @problem.is_empty() { <p class="alert danger" role="alert">{@problem}</p> }
       <footer>
-        if number is some(known) and not plan.saved.is_planted(known) {
+        if number is some(known) and not plan.saved.uses_species(known) {
           <button type="button" class="ghost delete" on.click={delete(known)}>
             "Delete plant"
           </button>

@@ -3,14 +3,13 @@ import icons { Icon }
 import unicode
 import ../art/chart { meters }
 import ../rules/garden { Setting, Spot }
-import ../rules/moves { new_spot }
 import ../rules/species { Name }
 import ../state/plan
 import ../state/viewing
 
 pub view SpotsForm() {
   fn add() {
-    plan.change(garden => garden.add_spot(new_spot(garden)))
+    plan.change(garden => garden.add_spot(garden.next_spot()))
     viewing.look_from(plan.saved.spots.size - 1)
   }
 

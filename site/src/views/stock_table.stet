@@ -26,7 +26,7 @@ pub view StockTable(hold: table_hold) {
   live is_narrow = viewport.width < 576
   live columns = [
     data_table.column("sort_key.name", "Plant", width: if @is_narrow { 90 } else { none }),
-    figure_column("planted", "Needed", if @is_narrow { 68 } else { 96 }),
+    figure_column("needed", "Needed", if @is_narrow { 68 } else { 96 }),
     figure_column("in_ground", "In the ground", if @is_narrow { 64 } else { 132 }),
     figure_column("owned", "Have", if @is_narrow { 60 } else { 84 }),
     figure_column("to_buy", "Buy", if @is_narrow { 48 } else { 60 }),

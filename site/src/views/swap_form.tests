@@ -210,7 +210,7 @@ test "a swap is made and undone by keyboard alone, and the focus stays in the li
   tab.resize(360, 740)
   tab.focus("Print")
   for key in ["tab", "enter", letter, "tab", "tab", "enter"] { tab.press(key) }
-  expect not saved_plan(tab).is_planted(pink) and tab.is_focused(focused)
+  expect not saved_plan(tab).uses_species(pink) and tab.is_focused(focused)
   expect 0.0 <= tab.bounding_box(focused).y < 740.0
   tab.press("ctrl+z")
   expect saved_plan(tab) == garden

@@ -124,7 +124,7 @@ spec fn is_blocked(bed: Bed, number: Int, group: Group, species: Species, at: Po
 
 // Whether this plan is `before` with some plants added, each on one of its group's sites.
 spec fn Garden.only_adds_to(self, before: Garden) -> Bool {
-  @has_setting_of(before)
+  @is_same_but_for_groups(before)
     and identical(@groups, before.groups)
     and every plant in before.bed.plants { @bed.plants.has(plant) }
     and every plant in @bed.plants { before.bed.plants.has(plant) or @is_on_a_site(plant) }

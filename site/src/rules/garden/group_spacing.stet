@@ -9,7 +9,7 @@ fn Garden.add_spaced(edit self, plant: Plant) -> Bool {
     and not plant.breaks_spacing(group.pitch(@species_for(plant.species).spread), @bed.plants)
   claim result == (old @bed).has_room_for(plant)
   claim @bed.plants == if result { old @bed.plants + [plant] } else { old @bed.plants }
-  claim @has_setting_of(old self) and identical(@groups, old @groups)
+  claim @is_same_but_for_groups(old self) and identical(@groups, old @groups)
 
   prove every other in @bed.plants {
     other.group != plant.group

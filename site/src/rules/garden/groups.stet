@@ -14,7 +14,7 @@ pub fn Garden.set_group(edit self, number: Int, group: Group) {
     @bed.count_of(number) >= min((old @bed).count_of(number), group.count)
   }
 
-  claim @has_setting_of(old self)
+  claim @is_same_but_for_groups(old self)
   claim if @species.has(group.species) and not @is_in_ground(number) {
     @groups.get(number) == group and @is_filled() and every plant in @bed.plants {
       plant.group != number
@@ -53,7 +53,7 @@ pub fn Garden.remove_group(edit self, number: Int) {
     other == number or @groups.get(other) == (old @groups).get(other)
   }
 
-  claim @has_setting_of(old self)
+  claim @is_same_but_for_groups(old self)
   claim if @is_in_ground(number) {
     identical(self, old self)
   } else {
@@ -83,7 +83,7 @@ pub spec fn Garden.has_groups_of(self, other: Garden) -> Bool {
 // Whether this plan is `before` with a new group of a species, and no plant moved.
 pub spec fn Garden.adds_a_group_to(self, before: Garden, species: Int) -> Bool {
   @groups.get(before.next_group())?.species == species
-    and @has_setting_of(before)
+    and @is_same_but_for_groups(before)
     and every number, group in before.groups { @groups.get(number) == group }
     and every plant in before.bed.plants { @bed.plants.has(plant) }
 }

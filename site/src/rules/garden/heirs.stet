@@ -53,14 +53,14 @@ fn Garden.settle_heirs(edit self, plants: [Plant]) -> List<Plant> {
     every earlier in 0..later { plants[earlier].at != plants[later].at }
   }
 
-  claim @has_setting_of(old self) and identical(@groups, old @groups)
+  claim @is_same_but_for_groups(old self) and identical(@groups, old @groups)
   claim every plant in old @bed.plants { @bed.plants.has(plant) }
   claim every plant in plants { @bed.plants.has(plant) or result.has(plant) }
   claim every plant in result { plants.has(plant) and (old self).is_hemmed_in(plant, plants) }
 
   var left = List<Plant>()
   for done, plant in plants {
-    invariant @has_setting_of(old self) and identical(@groups, old @groups)
+    invariant @is_same_but_for_groups(old self) and identical(@groups, old @groups)
     invariant every it in old @bed.plants { @bed.plants.has(it) }
     invariant every it in @bed.plants { (old @bed.plants).has(it) or plants[..done].has(it) }
     invariant every it in left { plants.has(it) and (old self).is_hemmed_in(it, plants) }
@@ -86,7 +86,7 @@ fn Garden.settle_heir(edit self, plant: Plant) -> Bool {
       and every other in old @bed.plants { not (old self).would_clash(plant, other) })
 
   claim @bed.plants == if result { old @bed.plants + [plant] } else { old @bed.plants }
-  claim @has_setting_of(old self) and identical(@groups, old @groups)
+  claim @is_same_but_for_groups(old self) and identical(@groups, old @groups)
 
   group = @groups.get(plant.group) else panic("no plant outlives its group")
   pitch = group.pitch(@species_for(plant.species).spread)
@@ -117,7 +117,7 @@ proof fn hemmed_in_is_too_tight(
   from: Int,
   to: Int,
 ) {
-  require cleared.has_setting_of(before) and before.species.has(to)
+  require cleared.is_same_but_for_groups(before) and before.species.has(to)
   require every plant in cleared.bed.plants {
     before.bed.plants.has(plant) and not before.is_swappable(plant.group, from)
   }

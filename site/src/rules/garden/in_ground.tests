@@ -2,7 +2,7 @@ import ../moves { after_move, without_corner }
 import ../outline { Bounds }
 import ../placing { improve, with_new_group }
 import ../samples {
-  Few, Kind, Planting, Plantings, group_of, on_path, places, planted, with_in_ground,
+  Few, Kind, SampleGroup, SampleGroups, bed_from, group_of, on_path, places, with_in_ground,
 }
 import ../shapes { Shape }
 import ../spacing { spaced_out }
@@ -12,7 +12,7 @@ type Shift = Int where -120 <= it <= 120
 type Change =
   | tick(Few)
   | untick(Few)
-  | set(Few, Planting)
+  | set(Few, SampleGroup)
   | remove(Few)
   | drag(Few, Shift, Shift)
   | drag_corner(Few, Shift, Shift)
@@ -52,11 +52,11 @@ fn after_change(take garden: Garden, change: Change) -> Garden? {
 }
 
 test "whatever is done, a group in the ground has the same plants, and the plan can be read back" (
-  plantings: Plantings,
+  samples: SampleGroups,
   changes: Changes,
 ) {
   set_time_limit(120s)
-  var garden = with_in_ground(planted(plantings), [1, 2, 5])
+  var garden = with_in_ground(bed_from(samples), [1, 2, 5])
   for change in changes {
     changed = (after_change(garden, change) catch _ { continue }) else continue
     for number, _ in garden.in_ground {

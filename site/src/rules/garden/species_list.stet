@@ -58,7 +58,8 @@ fn have_different_names(species: Map<Int, Species>) -> Bool {
   }
 }
 
-pub fn Garden.is_planted(self, species: Int) -> Bool {
+// Whether a group is of this species, even one that has no room for a plant.
+pub fn Garden.uses_species(self, species: Int) -> Bool {
   @groups.any((_, group) => group.species == species)
 }
 
@@ -66,7 +67,7 @@ pub fn Garden.is_planted(self, species: Int) -> Bool {
 pub fn Garden.remove_species(edit self, number: Int) {
   claim @bed == old @bed and identical(@groups, old @groups) and @spots == old @spots
   claim every other: Int {
-    if other == number and not @is_planted(number) {
+    if other == number and not @uses_species(number) {
       not @species.has(other) and not @owned.has(other)
     } else {
       @species.get(other) == (old @species).get(other)
@@ -74,7 +75,7 @@ pub fn Garden.remove_species(edit self, number: Int) {
     }
   }
 
-  if @is_planted(number) { return }
+  if @uses_species(number) { return }
   @species.retain((other, _) => other != number)
   @owned.retain((other, _) => other != number)
 }

@@ -1,6 +1,6 @@
 import ../outline { Bounds }
 import ../samples {
-  Planting, Plantings, bed_with, bulb, empty_bed, giant, group_of, pink, places, planted,
+  SampleGroup, SampleGroups, bed_from, bed_with, bulb, empty_bed, giant, group_of, pink, places,
 }
 import ../shapes { Shape }
 
@@ -46,10 +46,10 @@ type Girth = Int where 100 <= it <= 160
 // Group 1 waits for the ground under a giant, whose group has to end up just as it would without
 // it.
 test "plants that are spaced afresh have first call on their own ground" (
-  plantings: Plantings,
+  samples: SampleGroups,
   spread: Girth,
 ) {
-  var garden = planted([Planting { count: 1, species: bulb, x: 0, y: 0 }][..] + plantings)
+  var garden = bed_from([SampleGroup { count: 1, species: bulb, x: 0, y: 0 }][..] + samples)
   under = garden.bed.plants.first_where(plant => plant.species == giant) else return
   garden.set_group(1, group_of(3, bulb, under.at.x, under.at.y))
   var alone = copy garden

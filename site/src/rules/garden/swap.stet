@@ -6,7 +6,7 @@ part of garden
 // takes an old one's place, unless it's too wide to stand there.
 pub fn Garden.swap_species(edit self, from: Int, to: Int) {
   claim every plant in old @bed.plants { plant.species == from or @bed.plants.has(plant) }
-  claim @has_setting_of(old self)
+  claim @is_same_but_for_groups(old self)
   claim if from != to and @species.has(to) { @is_filled() } else { identical(self, old self) }
   claim every number: Int {
     if @species.has(to) and (old self).is_swappable(number, from) {
@@ -67,7 +67,7 @@ pub fn Garden.has_place_of(self, former: Plant) -> Bool {
 // the groups that have had to give up a place.
 fn Garden.swap_in_place(edit self, from: Int, to: Int) -> List<Int> {
   proved require @species.has(to)
-  claim @has_setting_of(old self)
+  claim @is_same_but_for_groups(old self)
   claim every number: Int {
     if (old self).is_swappable(number, from) {
       (old @groups).get(number) is some(group)
@@ -113,7 +113,7 @@ fn Garden.swap_in_place(edit self, from: Int, to: Int) -> List<Int> {
 fn Garden.hand_over(edit self, numbers: [Int], species: Int) {
   proved require @species.has(species)
     and every number in numbers { @groups.has(number) and not @is_in_ground(number) }
-  claim @has_setting_of(old self)
+  claim @is_same_but_for_groups(old self)
   claim every plant in old @bed.plants { numbers.has(plant.group) or @bed.plants.has(plant) }
   claim every plant in @bed.plants {
     (old @bed.plants).has(plant) and not numbers.has(plant.group)
@@ -150,11 +150,11 @@ fn Garden.hand_over(edit self, numbers: [Int], species: Int) {
 // The groups that have given up places go first, or one that's waiting would take their ground.
 fn Garden.make_up_for_lost_places(edit self, displaced: [Int]) {
   proved require every number in displaced { not @is_in_ground(number) }
-  claim @has_setting_of(old self) and identical(@groups, old @groups) and @is_filled()
+  claim @is_same_but_for_groups(old self) and identical(@groups, old @groups) and @is_filled()
   claim every plant in old @bed.plants { displaced.has(plant.group) or @bed.plants.has(plant) }
 
   for number in displaced {
-    invariant @has_setting_of(old self) and identical(@groups, old @groups)
+    invariant @is_same_but_for_groups(old self) and identical(@groups, old @groups)
     invariant every plant in old @bed.plants {
       displaced.has(plant.group) or @bed.plants.has(plant)
     }
@@ -169,7 +169,7 @@ fn Garden.make_up_for_lost_places(edit self, displaced: [Int]) {
 // fit without them, it's spaced afresh.
 fn Garden.fill_or_respace(edit self, number: Int) {
   proved require not @is_in_ground(number)
-  claim @has_setting_of(old self) and identical(@groups, old @groups)
+  claim @is_same_but_for_groups(old self) and identical(@groups, old @groups)
   claim every plant in old @bed.plants { plant.group == number or @bed.plants.has(plant) }
 
   @fill_group(number)

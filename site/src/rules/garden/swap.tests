@@ -1,5 +1,6 @@
 import ../samples {
-  Kind, Plantings, bed_with, bulb, giant, group_of, pink, places, planted, swapped, with_in_ground,
+  Kind, SampleGroups, bed_from, bed_with, bulb, giant, group_of, pink, places, swapped,
+  with_in_ground,
 }
 
 test "a swap gives the new plants the old ones' places, and swapping back gives the plan back" {
@@ -86,11 +87,11 @@ test "a swapped group finds its room before one that's waiting does" {
 }
 
 test "any swap leaves the other plants alone, and one for a plant that's no wider keeps every place" (
-  plantings: Plantings,
+  samples: SampleGroups,
   from: Kind,
   to: Kind,
 ) {
-  before = with_in_ground(planted(plantings), [2])
+  before = with_in_ground(bed_from(samples), [2])
   after = swapped(before, from, to)
   is_wider = before.species_for(to).spread > before.species_for(from).spread
   for number, group in before.groups {
