@@ -152,7 +152,7 @@ pub fn short_groups(garden: Garden) -> List<ShortGroup> {
 
   var found = List<ShortGroup>()
   for number, group in garden.groups {
-    fitted = garden.bed.plants_of(number).size
+    fitted = garden.bed.count_of(number)
     if fitted < group.count {
       found.push(ShortGroup { group: number, fitted, wanted: group.count })
     }

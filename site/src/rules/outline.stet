@@ -168,13 +168,13 @@ pub fn Outline.spans_at(self, y: Coordinate) -> List<Edge> {
   List.filled_by(ends.size / 2, i => Edge { from: ends[2 * i], to: ends[2 * i + 1] })
 }
 
-// These exchange x and y, so that what's written for level lines serves for upright ones.
-pub fn Point.transposed(self) -> Point { Point { x: @y, y: @x } }
-pub fn Edge.transposed(self) -> Edge { Edge { from: @from.transposed(), to: @to.transposed() } }
-
-pub fn Outline.transposed(self) -> Outline {
-  Outline { corners: @corners.map(corner => corner.transposed()) }
+// The same for an upright line, from back to front. Exchanging x and y makes it a level one.
+pub fn Outline.upright_spans_at(self, x: Coordinate) -> List<Edge> {
+  Outline { corners: @corners.map(corner => corner.transposed()) }.spans_at(x)
+    .map(span => Edge { from: span.from.transposed(), to: span.to.transposed() })
 }
+
+fn Point.transposed(self) -> Point { Point { x: @y, y: @x } }
 
 // An outline can cross itself at a corner, where no edge separates another. It then goes round some
 // ground twice, or round two pieces in opposite directions.

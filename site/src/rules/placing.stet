@@ -10,6 +10,9 @@ import ./outline { Bounds, Point }
 import ./sight { Viewer }
 import ./species { Species, Year, last_year }
 
+// A group tries changing places with this many of its nearest neighbors, since each is slow to try.
+const most_neighbors = 16
+
 // What's wrong with a plan, over one year as a viewer sees it. `squeezes` has the first crowded
 // year of each pair of plants that will ever be crowded. It leaves out the pairs within a group,
 // which come from its spacing and not from its place.
@@ -67,12 +70,14 @@ fn Faults.improves_on(self, other: Faults) -> Bool {
     if @squeezes_by(year) > other.squeezes_by(year) { return false }
   }
 
-  mine = (@missing_plants, @squeezes.size, @bare_months, @seen_flowers)
-  mine != (other.missing_plants, other.squeezes.size, other.bare_months, other.seen_flowers)
-    and @missing_plants <= other.missing_plants
-    and @squeezes.size <= other.squeezes.size
+  is_no_worse = @missing_plants <= other.missing_plants
     and @bare_months <= other.bare_months
     and @seen_flowers >= other.seen_flowers
+  mends_something = @missing_plants < other.missing_plants
+    or @squeezes.size < other.squeezes.size
+    or @bare_months < other.bare_months
+    or @seen_flowers > other.seen_flowers
+  is_no_worse and mends_something
 }
 
 // Places all over the bed, nearest to `start` first.
@@ -114,7 +119,7 @@ fn rearrangements(garden: Garden, number: Int) -> List<Garden> {
     .map((other, it) => (other, it))
     .filter(((other, _)) => other != number and not garden.is_in_ground(other))
     .sorted_by(((_, it)) => it.center.squared_distance(group.center))
-  exchanges = neighbors[..min(neighbors.size, 16)].filter_map(
+  exchanges = neighbors[..min(neighbors.size, most_neighbors)].filter_map(
     ((other, _)) => with_places_exchanged(garden, number, other)
   )
 
@@ -167,17 +172,18 @@ pub fn with_new_group(garden: Garden, species: Int, viewer: Viewer) -> Garden {
     and (garden.bed.outline.holds(group.center, 0) or garden.bed.outline.corners.has(group.center))
 
   // No plant is left out that one of the places would have had room for.
-  claim every trial in trials_of(garden, species, viewer) {
+  spec preferred = natural_place(garden, garden.species_for(species), viewer)
+  claim every trial in trials_of(garden, species, preferred) {
     trial.1.bed.plants.size <= result.bed.plants.size
   }
 
   (number, plant) = (garden.next_group(), garden.species_for(species))
-  start = natural_place(garden, plant, viewer)
-  trials = trials_of(garden, species, viewer)
+  natural = natural_place(garden, plant, viewer)
+  trials = trials_of(garden, species, natural)
   most = trials.map(it => it.1.bed.plants.size).max()
   candidates = trials.filter(it => it.1.bed.plants.size == most).map(((center, candidate)) => {
     faults = faults_of(candidate, viewer, last_year)
-    (faults.weight() + sprawl(candidate, number) + out_of_row(center, start, viewer), candidate)
+    (faults.weight() + sprawl(candidate, number) + out_of_row(center, natural, viewer), candidate)
   })
 
   if candidates.min_by(it => it.0) is some((_, best)) { return best }
@@ -188,15 +194,16 @@ pub fn with_new_group(garden: Garden, species: Int, viewer: Viewer) -> Garden {
   fallback
 }
 
-// The places to try for a new group, each with the plan that it would give.
-fn trials_of(garden: Garden, species: Int, viewer: Viewer) -> List<(Point, Garden)> {
+// The places to try for a new group, nearest to `start` first, each with the plan that it would
+// give.
+fn trials_of(garden: Garden, species: Int, start: Point) -> List<(Point, Garden)> {
   claim every trial in result { trial.1.adds_a_group_to(garden, species) }
   claim every trial in result {
     trial.1.groups.get(garden.next_group()) is some(group)
       and garden.bed.outline.holds(group.center, 0)
   }
 
-  places_to_try(garden, natural_place(garden, garden.species_for(species), viewer))
+  places_to_try(garden, start)
     .filter_map(center => (center, try with_species_at(garden, species, center)))
 }
 

@@ -16,7 +16,7 @@ pub view Inspector(number: Int) {
 
   group = plan.shown.groups.get(number) else return
   species = plan.shown.species_for(group.species)
-  fitted = plan.shown.bed.plants_of(number).size
+  fitted = plan.shown.bed.count_of(number)
   is_in_ground = plan.shown.is_in_ground(number)
 
   <section class="inspector" aria-label="Selected group">

@@ -35,7 +35,7 @@ pub view GroupLabel(number: Int, group: Group) {
 
   <Pin
     class="label"
-    class.short={plan.shown.bed.plants_of(number).size < group.count}
+    class.short={plan.shown.bed.count_of(number) < group.count}
     class.in-ground={is_in_ground}
     handle={:group(number)}
     at={label_place(plan.shown, number, group)}
