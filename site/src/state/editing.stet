@@ -112,11 +112,21 @@ fn track(event: PointerEvent) -> (F64, F64)? {
   (dx, dy)
 }
 
+// The point of the garden that the pointer is at, which may be beyond the plan's edge.
+data Aim { place: Point, is_over_plan: Bool }
+
+fn aim_of(event: PointerEvent, chart: Chart) -> Aim? {
+  box = try page.rect("#plan")
+  (across, down) = ((event.client_x - box.x) / box.width, (event.client_y - box.y) / box.height)
+  is_over_plan = 0.0 <= across <= 1.0 and 0.0 <= down <= 1.0
+  Aim { place: chart.point_at(across, down), is_over_plan }
+}
+
 // How far a drag of so many pixels moves something, in centimeters. A distant spot's marker is held
 // at the frame's edge (pins.css), so a spot goes to the pointer, however far that has come.
-fn shift_of(handle: Handle, pixels: (F64, F64), event: PointerEvent, chart: Chart) -> (F64, F64) {
+fn shift_of(handle: Handle, pixels: (F64, F64), event: PointerEvent, chart: Chart) -> (F64, F64)? {
   if handle is :spot(index) and plan.saved.spots.get(index) is some(spot) {
-    place = chart.point_at(event.x / event.width, event.y / event.height)
+    place = (try aim_of(event, chart)).place
     return (F64(place.x - spot.at.x), F64(place.y - spot.at.y))
   }
 
@@ -129,7 +139,7 @@ fn shift_of(handle: Handle, pixels: (F64, F64), event: PointerEvent, chart: Char
 pub fn follow(event: PointerEvent, chart: Chart) {
   pixels = track(event) else return
   some(:on_plan(handle)) = @drag?.held else return
-  (dx, dy) = shift_of(handle, pixels, event, chart)
+  (dx, dy) = shift_of(handle, pixels, event, chart) else return
   moved = after_move(plan.saved, handle, dx, dy) catch refusal {
     if edit @drag is some(current) { current.refusal = refusal }
     return
@@ -138,10 +148,12 @@ pub fn follow(event: PointerEvent, chart: Chart) {
   if moved is some(garden) { draft.show(garden) }
 }
 
-pub fn carry(event: PointerEvent, place: Point?) {
+pub fn carry(event: PointerEvent, chart: Chart) {
   if track(event) is none { return }
   some(:from_list(species)) = @drag?.held else return
-  if place is some(center) and with_species_at(plan.saved, species, center) is some(garden) {
+  if aim_of(event, chart) is some(aim)
+      and aim.is_over_plan
+      and with_species_at(plan.saved, species, aim.place) is some(garden) {
     draft.show(garden)
   } else {
     draft.discard()

@@ -1,10 +1,8 @@
 // The plants to choose from.
 import icons { Icon }
 import locale
-import page
 import text_search
 import ../rules/month { Month, describe }
-import ../rules/outline { Point }
 import ../rules/species { Species }
 import ../state/editing
 import ../state/helping
@@ -63,7 +61,7 @@ view Offer(number: Int, species: Species) {
       class="grip"
       data-offer={species.name}
       on.pointerdown={editing.pick_up(number, event)}
-      on.pointermove={if editing.is_dragging { editing.carry(event, place_under(event)) }}
+      on.pointermove={editing.carry(event, panels.chart)}
       on.pointerup={editing.release(event)}
       on.pointercancel={editing.cancel_drag()}
     >
@@ -98,14 +96,6 @@ view Offer(number: Int, species: Species) {
       <Icon name={icons.plus}/>
     </button>
   </li>
-}
-
-// The point of the garden that the pointer is over, if it's over the plan.
-fn place_under(event: PointerEvent) -> Point? {
-  box = try page.rect("#plan")
-  (across, down) = ((event.client_x - box.x) / box.width, (event.client_y - box.y) / box.height)
-  if not (0.0 <= across <= 1.0 and 0.0 <= down <= 1.0) { return none }
-  panels.chart.point_at(across, down)
 }
 
 // The picture that follows the pointer until it reaches the bed.

@@ -1,6 +1,7 @@
 import test_tabs { BrowserTab, css, open_tab }
 import ../helpers { open_at, open_with, places_in_key, plants_in_view, point_to, saved_plan, tally }
 import ../rules/catalog { Stock }
+import ../rules/outline { Point }
 import ../rules/samples { ell_border, empty_bed, group_of, pink_behind_giant }
 
 with test_tabs

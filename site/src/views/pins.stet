@@ -13,6 +13,8 @@ import ../state/viewing
 import ./pickers { SettingIcon }
 
 // A button that sits at a point of the plan, and is moved by dragging or with the arrow keys.
+// Having an `on.pointermove`, even an empty one, makes it follow the pointer beyond its own edges.
+// The moves then bubble up to the plan, which handles them (plot.stet).
 view Pin(handle: Handle, at: Point, children: view(), ...button) {
   live place = panels.chart.percent_of(at)
 

@@ -53,6 +53,7 @@ pub view Plot() {
   </div>
 }
 
+// As on a pin, the empty `on.pointermove` keeps a drag's moves coming to the plan wherever it goes.
 view GroupOfPlants(number: Int) {
   live figures = viewing.sightings.map(it => it.figure).filter(it => it.plant.group == number)
 
