@@ -67,3 +67,30 @@ spec fn Garden.would_cramp(self, plant: Plant, species: Species) -> Bool {
       }
   }
 }
+
+// The plants that a new spread leaves standing are still far enough apart.
+proof fn stay_spaced_at_new_spread(
+  before: Garden,
+  left: [Plant],
+  number: Int,
+  species: Map<Int, Species>,
+) {
+  require every other: Int {
+    other == number or species.get(other) == before.species.get(other)
+  }
+
+  require species.get(number) is some(changed)
+    and not before.would_cramp_any(number, changed)
+    and every plant in left {
+      any former in before.bed.plants {
+        plant == former.resized(number, changed.ground())
+          and (former.species != number or before.is_in_ground(former.group))
+      }
+    }
+
+  claim every a in left {
+    every b in left {
+      a.group != b.group or a == b or are_spaced(a, b, before.groups, species)
+    }
+  }
+}

@@ -37,7 +37,11 @@ pub fn Garden.set_species(edit self, number: Int, species: Species) {
   } else {
     @bed = @bed_for_spread(number, species)
     @species[number] = species
+    proof stay_spaced_at_new_spread(old self, @bed.plants, number, @species)
   }
+
+  // Without this step, the proof needs the longer search.
+  prove @keeps_what_is_in_ground(old self)
 
   // The groups that were dug up go first, or one that's waiting for room would take their ground.
   @fill_groups(standing)
