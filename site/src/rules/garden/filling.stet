@@ -14,11 +14,7 @@ fn Garden.fill_groups(edit self, numbers: [Int]) {
   claim @only_adds_to(old self)
   claim every number in numbers { @has_filled(number) }
 
-  for done, number in numbers {
-    invariant every earlier in numbers[..done] { @has_filled(earlier) }
-
-    @fill_group(number)
-  }
+  for number in numbers { @fill_group(number) }
 }
 
 // Adds the plants that a group lacks, from its center outward. A plant in the middle can leave too

@@ -61,7 +61,6 @@ fn Garden.settle_heirs(edit self, plants: [Plant]) -> List<Plant> {
   var left = List<Plant>()
   for done, plant in plants {
     invariant @is_same_but_for_groups(old self) and identical(@groups, old @groups)
-    invariant every it in old @bed.plants { @bed.plants.has(it) }
     invariant every it in @bed.plants { (old @bed.plants).has(it) or plants[..done].has(it) }
     invariant every it in left { plants.has(it) and (old self).is_hemmed_in(it, plants) }
     invariant every number: Int {

@@ -40,12 +40,14 @@ pub fn Garden.set_species(edit self, number: Int, species: Species) {
     proof stay_spaced_at_new_spread(old self, @bed.plants, number, @species)
   }
 
-  // Without this step, the proof needs the longer search.
-  prove @keeps_what_is_in_ground(old self)
-
   // The groups that were dug up go first, or one that's waiting for room would take their ground.
   @fill_groups(standing)
   @fill_every_group()
+
+  // Without this step, the proof needs the longer search.
+  prove every plant in old @bed.plants {
+    not @is_in_ground(plant.group) or @bed.plants.has(plant.resized(number, species.ground()))
+  }
 }
 
 // Whether a species other than this one has the name, however it's capitalized.
