@@ -66,7 +66,7 @@ Assumed:
 
 ### Where plants stand
 
-A plant's *ground* is a circle half as wide as its full spread, so two plants' leaves can overlap though they share no ground. A plant has *room* if its ground is inside the bed and shared with no other, and it's no closer to one of its own group than their spacing.
+A plant's *ground* is a circle half as wide as its full spread, so two plants' leaves can overlap though they share no ground. A plant has *room* if its ground passes the check for being inside the bed, it shares that ground with no other, and it's no closer to one of its own group than their spacing.
 
 Proved:
 
@@ -156,7 +156,7 @@ Only tested:
 
 ### Find a better place, +, and Space them out
 
-**Find a better place** checks every place before it's taken. If none will do, nothing moves and it says so. **Space them out** gives a close group normal spacing, and its rule is checked on every call too.
+**Find a better place** checks every place before it's taken. If none will do, nothing moves and it says so. **Space them out** is offered for a group that crowds itself, and its rule is checked on every call too.
 
 Proved:
 
@@ -164,11 +164,12 @@ Proved:
 - It leaves none of the ten years with more crowded pairs of plants from different groups, though they may be other pairs.
 - By its own totals for the chosen year and spot, it never leaves fewer flowers in view or more bare months. One month can still lose flowers.
 - Pressing + never centers the group on the lawn. Of the places that it tries, it takes one that leaves the most plants in the bed.
-- Space them out goes ahead just when no group would have fewer plants, and no two groups would be crowded in a year when they weren't.
+- Space them out gives a group that isn't in the ground normal spacing just when no group would have fewer plants, and no two groups would be crowded in a year when they weren't.
 
 Only tested:
 
-- Those totals of flowers and bare months are added up correctly, and + takes the best of the places that fit the most.
+- Those totals of flowers and bare months are added up correctly.
+- Among the places that fit the most, + prefers one where the group is seen and hides little, with tall plants toward the back.
 - Both searches try up to about 60 places, on a grid and down the middle of any arm that's too narrow for it. That's tested on drawn Ls, Us and combs. The places are about an eighth of the bed's size apart, so they can miss a good one.
 - Find a better place also tries changing places with the nearest groups.
 - When Space them out refuses, it changes nothing and says why, with the groups, years and numbers that a slow model gives. The Spacing field always does as it's told.
@@ -180,7 +181,7 @@ Only tested:
 Proved:
 
 - The table has one row for each species in the bed, with the right four figures. Needed is exactly that species' plants in the bed.
-- The list leaves out no species that has to be bought, lists none twice, and buys nothing for a place that already has its plant.
+- Each line of the list has just that species' Buy. The list leaves out no species that has to be bought, lists none twice, and buys nothing for a place that already has its plant.
 
 Only tested:
 
